@@ -1,0 +1,35 @@
+# Notes
+
+## Open questions
+- **What if the person needed a service that the guide didn't offer them?** Then there's no correct path to compare with, and no answer would have been right. The adviser records it as a *missing service*. It blames no question, and editors get a list of these. That also goes for a service that was added after the person answered.
+- **What counts as rewording?** We took it to be any change to what a person reads at that question: its text, its hint, or its answers' words, number or order. Changing where an answer leads isn't rewording.
+- **Is the ranking by people or by results?** The brief says people, so someone whom one wording misleads three times counts once.
+
+## Rules that always hold
+| Who | May see | May do |
+|-|-|-|
+| Employee | The published guide, and their own saved paths with their outcomes | Answer the guide, save the result, and withdraw it until it has an outcome |
+| Adviser | Also everyone's saved paths, and the ranking | Also record and correct outcomes |
+| Editor | What an employee sees, the draft, and the ranking, which names nobody | What an employee does, and edit and publish the guide |
+| Admin | What an editor sees, and the list of accounts | What an editor does, and invite people, give roles and disable accounts |
+
+1. Every branch of a published guide ends at a service, and no two end at the same one.
+2. Nobody but me and the advisers can see my saved paths.
+3. Nobody can save a path in my name, or change one that I've saved.
+4. A saved path really leads to a service, in the guide as I saw it.
+5. Only advisers record outcomes. Editors and admins can't.
+6. Each wrong result is blamed on exactly one question: the last one that the path taken shares with the correct path. A right result is blamed on none.
+7. Rewording a question starts a fresh count, and the old count is kept. A wrong result counts against the words that the person read, however late its outcome is recorded.
+8. A published guide is never changed or removed, and neither an outcome nor its path is ever removed.
+
+## Other rules
+- Editors share one draft. Employees see none of it, and no count restarts, until it's published as a new *edition*.
+- Someone who is partway through when an edition is published is told so, and may finish and save on the one that they began.
+- Going back to an earlier wording starts a fresh count too. Moving a question keeps its count, and a removed question's counts can still be read.
+- An adviser may correct any outcome, which moves its blame, even under an old wording. They may record the outcome of their own path.
+- A question's rate is out of the people with an outcome who were still on the correct path when they reached it.
+- Questions that misled equally many people share a rank. The one with the higher rate is listed first, and after that they go in the guide's order.
+- Two services, or two answers to one question, are the same if their names differ only in case or spacing.
+- A question has 2 to 8 answers, a path has at most 12 questions, and a guide has at most 200.
+- An answer can only be removed once it leads nowhere.
+- Editors read a missing service's name as the adviser typed it. They never see an employee's note or an adviser's reply.
