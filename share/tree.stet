@@ -1,0 +1,40 @@
+// The guide is a tree of questions. It's one nested value, so no answer can lead in a circle, and
+// there's only one way to reach each place in it.
+
+// A form shows the message that follows each `where`.
+pub type QuestionText = Text
+  where not it.is_blank() and it.char_count() <= 160, "Enter a question of up to 160 characters."
+
+pub type AnswerLabel = Text
+  where not it.is_blank() and it.char_count() <= 100, "Enter an answer of up to 100 characters."
+
+pub type ServiceName = Text
+  where not it.is_blank() and it.char_count() <= 60, "Name the service in up to 60 characters."
+
+pub type Explanation = Text where it.char_count() <= 300, "Keep this to 300 characters."
+
+pub data Service { name: ServiceName, description: Explanation = "", contact: Explanation = "" }
+
+// The id stays the same when the question is reworded or moved.
+pub data Question { id: Text, text: QuestionText, hint: Explanation = "", answers: List<Answer> }
+
+// The id tells an answer from the others to the same question.
+pub data Answer { key id: Int, label: AnswerLabel, next: Node = :open }
+
+// Only a draft has open ends.
+pub type Node = open | service(Service) | question(Question)
+
+// The position of the answer that was chosen at each question, from the first question on.
+pub type Route = List<Int>
+
+// Returns where a route leads, or none if it has an answer that isn't offered.
+pub fn Node.at(self, route: [Int]) -> read Node? {
+  from self
+
+  if route.is_empty() { return self }
+  :question(question) = self else return none
+  answer = try question.answers.get(route[0])
+  answer.next.at(route[1..])
+}
+
+pub fn Node.has_service_at(self, route: [Int]) -> Bool { @at(route) is some(:service(_)) }
