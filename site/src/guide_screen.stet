@@ -1,11 +1,10 @@
 // The guide, as an employee sees it.
 import ../../src/guide
-import ./layout { Layout }
+import ./layout { Shell }
 
-view GuideScreen() at "/" in Layout {
+view GuideScreen() at "/" in Shell {
   live published = await Server.guide.published(none)
 
   <h1>"Find a service"</h1>
   if @published is none { <p class="empty">"The guide hasn't been published yet."</p> }
-  <button on.click={Server.sign_out("/")}>"Sign out"</button>
 }

@@ -1,4 +1,10 @@
 // What the screens share.
+import avatar { Avatar }
+import icons { Icon }
+import router
+import widgets/dialog
+import widgets/toasts
+import ../../src/account
 import ./sign_in { SignInAgain }
 
 // Goes around every screen.
@@ -6,13 +12,62 @@ pub view Layout(children: view()) {
   <title>"Where the Questions Misled"</title>
   if Server.session_ended { <SignInAgain/> }
 
-  // Put any header in here too. An invisible screen keeps its typing and its scroll position.
-  <div class.signed-out={Server.session_ended}>
-    <main class="flow narrow">children()</main>
-  </div>
+  // An invisible screen keeps its typing and its scroll position.
+  <div class.signed-out={Server.session_ended}>children()</div>
 
   // The last title wins, and the screen's may be private.
   if Server.session_ended { <title>"Sign in again"</title> }
+}
+
+// Goes around the screens that need an account.
+pub view Shell(children: view()) in Layout {
+  live me = await Server.account.me()
+
+  task live { await Server.follow_changes() }
+
+  <div class="shell">
+    <header>
+      <a class="brand" href="/"><Icon name={icons.signpost}/>"Where the Questions Misled"</a>
+      <nav>
+        <NavLink section="" label="Guide" icon={icons.compass}/>
+        if @me.duties.has(:manage_people) {
+          <NavLink section="people" label="People" icon={icons.users}/>
+        }
+      </nav>
+      <div class="row">
+        <a class="profile" href="/account" aria-label="Your account">
+          <Avatar name={@me.name}/>
+          <span class="wide-only">{@me.name} <small>{@me.role.name}</small></span>
+        </a>
+        <button
+          class="ghost icon"
+          aria-label="Sign out"
+          title="Sign out"
+          on.click={Server.sign_out("/")}
+        >
+          <Icon name={icons.log_out}/>
+        </button>
+      </div>
+    </header>
+    <main class="flow">children()</main>
+  </div>
+  <dialog.ConfirmDialog/>
+  <toasts.ToastList/>
+}
+
+// Goes around the screens that a visitor may open.
+pub view Porch(children: view()) in Layout { <main class="flow narrow">children()</main> }
+
+view NavLink(section: Str, label: Str, icon: icons.Drawing) {
+  live is_current = (router.segments().first() else "") == section
+
+  <a href={address_of(section)} aria-current={if @is_current { "page" }}>
+    <Icon name={icon}/>{label}
+  </a>
+}
+
+fn address_of(section: Str) -> Href {
+  if section.is_empty() { "/" } else { "/{section}" }
 }
 
 // An input and its label. If what's typed is refused, Stet puts the reason after the label, inside
