@@ -1,6 +1,11 @@
 // The guide is a tree of questions. It's one nested value, so no answer can lead in a circle, and
 // there's only one way to reach each place in it.
 
+// These keep a guide small enough to send to the page whole.
+pub const max_answers = 8
+pub const max_path_length = 12
+pub const max_questions = 200
+
 // A form shows the message that follows each `where`.
 pub type QuestionText = Text
   where not it.is_blank() and it.char_count() <= 160, "Enter a question of up to 160 characters."

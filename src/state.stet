@@ -4,6 +4,7 @@ import server/members
 import server/saved_state
 import server/store
 import ../share/tree { Node }
+import ./flaws
 import ./roles { Role }
 
 // A form shows the message that follows each `where`.
@@ -57,5 +58,13 @@ pub State is saved_state.Stored {
     editions_are_fixed = editions.all_old_rows(before.editions, _ => false)
     kept_editions = tx.keeps_rule("a published guide is never changed", editions_are_fixed)
     proved require kept_editions
+
+    is_sound = editions.all_new_values(
+      before.editions,
+      edition => edition.root,
+      root => flaws.in_edition(root) is none,
+    )
+    kept_sound = tx.keeps_rule("each published branch ends at a different service", is_sound)
+    proved require kept_sound
   }
 }

@@ -1,6 +1,6 @@
 // These tests break each rule in `State.rules` on purpose. The mutations never do, so nothing else
 // would notice if a rule were weakened or removed.
-import ../share/tree { small_guide }
+import ../share/tree { ask, end, small_guide }
 
 fn an_edition() -> Edition {
   Edition { root: small_guide(), published_at: Moment.epoch() }
@@ -27,4 +27,9 @@ test "a published guide is never changed" {
   expect is_allowed("ed", Role.admin.rank(), db => db.editions.put(2, later))
   expect not is_allowed("ed", Role.admin.rank(), db => db.editions.put(1, later))
   expect not is_allowed("ed", Role.admin.rank(), db => db.editions.remove(1))
+}
+
+test "each published branch ends at a different service" {
+  flawed = Edition { ..an_edition(), root: ask("Q", [end("IT"), each(end("it"), Node.open)]) }
+  expect not is_allowed("ed", Role.editor.rank(), db => db.editions.put(2, flawed))
 }

@@ -1,0 +1,60 @@
+// What a tree has to be like before it's saved as a draft, or published.
+import unicode
+import ../share/outline
+import ../share/tree { Node, Question, max_answers, max_path_length, max_questions }
+
+// Returns why this can't be saved as a draft, in words for its editor.
+pub fn in_draft(root: Node) -> Text? {
+  for place in outline.places(root) {
+    if place.route.size > max_path_length {
+      return "A path can have at most {max_path_length} questions."
+    }
+
+    if root.at(place.route) is some(:question(question)) and in_question(question) is some(flaw) {
+      return flaw
+    }
+  }
+
+  if outline.junctions(root).size > max_questions {
+    return "A guide can have at most {max_questions} questions."
+  }
+
+  name = try first_repeat(outline.destinations(root).map(it => Text(it.service.name)))
+  "Another branch already ends at {name}. Each needs a different service."
+}
+
+// Returns why this can't be published.
+pub fn in_edition(root: Node) -> Text? {
+  if root is not :question(_) { return "The guide has to begin with a question." }
+  if not outline.open_ends(root).is_empty() {
+    return "Every answer has to lead to a question or a service first."
+  }
+
+  in_draft(root)
+}
+
+fn in_question(question: Question) -> Text? {
+  answers = question.answers
+  if not (2 <= answers.size <= max_answers) {
+    return "A question needs 2 to {max_answers} answers."
+  }
+
+  if Set.of(answers.map(answer => answer.id)).size < answers.size {
+    return "Two answers have the same id. Reload the page and try again."
+  }
+
+  label = try first_repeat(answers.map(answer => Text(answer.label)))
+  "Two answers say “{label}”, so nobody could tell them apart."
+}
+
+// Two names are the same if they have the same key, which ignores case and spacing.
+pub fn name_key(name: Str) -> Text { unicode.name_key(name).words().list().join(" ") }
+
+fn first_repeat(names: [Text]) -> Text? {
+  var seen = Set<Text>()
+  for name in names {
+    if not seen.add(name_key(name)) { return name }
+  }
+
+  none
+}

@@ -1,0 +1,48 @@
+import ../share/tree { Answer, ask, end, small_guide }
+
+fn mentions(flaw: Text?, words: Str) -> Bool { flaw is some(text) and text.contains(words) }
+
+// Makes a guide whose longest path has this many questions.
+fn chain(depth: Int) -> Node {
+  if depth == 0 { return end("Last") }
+  ask("Question {depth}?", [chain(depth - 1), end("Service {depth}")])
+}
+
+expect in_edition(small_guide()) is none
+
+test "no two branches end at the same service, however it's spelled" {
+  twin = each("Café Team", "CAFÉ TEAM", " café   team ")
+  guide = ask("Q", [end("Café Team"), ask("R", [end("IT"), end(twin)])])
+  expect mentions(in_draft(guide), "Another branch")
+    and mentions(in_edition(guide), "Another branch")
+}
+
+test "only a draft may be unfinished" {
+  unfinished = each(Node.open, end("IT"), ask("Q", [end("IT"), ask("R", [end("HR"), :open])]))
+  expect in_draft(unfinished) is none and in_edition(unfinished) is not none
+}
+
+test "a question has 2 to 8 answers" {
+  count = each(0..10)
+  expect (in_draft(ask("Q", List.filled(count, Node.open))) is none) == (2 <= count <= 8)
+}
+
+test "a question's answers can be told apart" {
+  second = each(Answer { id: 2, label: "YES" }, Answer { id: 1, label: "No" })
+  answers: List<Answer> = [Answer { id: 1, label: "Yes" }, second]
+  expect mentions(in_draft(:question(Question { id: "q", text: "Q", answers })), "Two answers")
+}
+
+test "a path has at most 12 questions" {
+  expect in_draft(chain(12)) is none and mentions(in_draft(chain(13)), "at most 12")
+}
+
+fn bush(questions: Int, name: Str) -> Node {
+  if questions == 0 { return end(name) }
+  left = (questions - 1) / 2
+  ask(name, [bush(left, "{name}a"), bush(questions - 1 - left, "{name}b")])
+}
+
+test "a guide has at most 200 questions" {
+  expect in_draft(bush(200, "x")) is none and mentions(in_draft(bush(201, "x")), "at most 200")
+}
