@@ -19,7 +19,7 @@ fn add_places(edit found: List<Place>, node: Node, place: Place) {
   found.push(place)
   :question(question) = node else return
   for position, answer in question.answers {
-    next = Place { id: place_id(question.id, answer.id), route: place.route + [position] }
+    next = Place { id: place_id(question.id, answer.id), route: copy place.route + [position] }
     add_places(edit found, answer.next, next)
   }
 }
