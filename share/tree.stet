@@ -43,3 +43,9 @@ pub fn Node.at(self, route: [Int]) -> read Node? {
 }
 
 pub fn Node.has_service_at(self, route: [Int]) -> Bool { @at(route) is some(:service(_)) }
+
+// What a question's answers lead to, apart from open ends.
+pub fn Node.filled_branches(self) -> List<Node> {
+  :question(question) = self else return []
+  question.answers.map(answer => answer.next).filter(next => next is not :open)
+}
