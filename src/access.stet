@@ -2,6 +2,7 @@
 // themselves.
 import calls
 import ./roles { Duty }
+import ./state { SavedDraft, State }
 
 // A query passes `user.role`. A mutation passes `tx.role`, which is what the rules look at.
 pub fn permit(rank: Int, duty: Duty) {
@@ -13,4 +14,9 @@ table refusal(duty: Duty) -> Str {
   :see_ranking   => "Only editors and advisers can see the ranking."
   :edit_guide    => "Only editors can work on the guide."
   :manage_people => "Only admins can manage accounts."
+}
+
+pub fn draft(db: State, rank: Int) -> SavedDraft {
+  permit(rank, :edit_guide)
+  db.draft()
 }

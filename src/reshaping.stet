@@ -16,16 +16,20 @@ pub fn node_at(root: Node, place_id: Str) -> Node {
   root.at(route_to(root, place_id)) else panic("a place's route leads to it")
 }
 
-// Puts `node` at a place, and returns what was there.
-pub fn swap(edit root: Node, place_id: Str, take node: Node) -> Node {
+// Puts `node` at a place, instead of whatever was there.
+pub fn put(edit root: Node, place_id: Str, take node: Node) {
   route = route_to(root, place_id)
-  swap_at(edit root, route, node)
+  put_at(edit root, route, node)
 }
 
-fn swap_at(edit root: Node, route: [Int], take node: Node) -> Node {
-  [position, ..] = route else return replace(edit root, node)
+fn put_at(edit root: Node, route: [Int], take node: Node) {
+  [position, ..] = route else {
+    root = node
+    return
+  }
+
   :question(question) = edit root else panic("a place's route passes only questions")
-  swap_at(edit question.answers[position].next, route[1..], node)
+  put_at(edit question.answers[position].next, route[1..], node)
 }
 
 // Puts `node` at an open end, so that it can't replace another editor's work.
@@ -34,7 +38,7 @@ pub fn fill(edit root: Node, place_id: Str, take node: Node) {
     fail calls.invalid("Someone has already put something there.")
   }
 
-  _ = swap(edit root, place_id, node)
+  put(edit root, place_id, node)
 }
 
 pub fn move(edit root: Node, from_id: Str, to_id: Str) {
@@ -44,13 +48,13 @@ pub fn move(edit root: Node, from_id: Str, to_id: Str) {
 
   moved = node_at(root, from_id)
   fill(edit root, to_id, moved)
-  _ = swap(edit root, from_id, :open)
+  put(edit root, from_id, :open)
 }
 
 // Puts a question at a place. Its first answer leads to what was there.
 pub fn insert_before(edit root: Node, place_id: Str, take question: Question) {
   if edit question.answers.get(0) is some(first) { first.next = node_at(root, place_id) }
-  _ = swap(edit root, place_id, :question(question))
+  put(edit root, place_id, :question(question))
 }
 
 // Takes out a question that has only one answer which leads anywhere, and keeps what follows it.
@@ -58,7 +62,7 @@ pub fn skip(edit root: Node, place_id: Str) {
   [kept] = node_at(root, place_id).filled_branches() else fail calls.invalid(
     "A question can only be skipped when just one of its answers leads anywhere."
   )
-  _ = swap(edit root, place_id, kept)
+  put(edit root, place_id, kept)
 }
 
 pub fn new_question(id: Str, form: QuestionForm) -> Question {

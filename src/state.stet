@@ -14,9 +14,13 @@ pub type UserName = Text
 // The guide as it was published. Editions are numbered from 1.
 pub data Edition { root: Node, published_at: Moment }
 
+// `revision` goes up with each edit.
+pub data SavedDraft { root: Node = :open, revision: Int = 0 }
+
 pub type State {
   // By user id. Show these to others, and not email addresses.
   pub names: store.Table<Text, UserName> = store.Table(),
+  drafts: store.Table<Text, SavedDraft> = store.Table(),    // Its one row is under `draft_key`.
   pub editions: store.Table<Int, Edition> = store.Table(),  // by number
 }
 
@@ -24,6 +28,13 @@ pub State is store.Tables
 
 // The number of the newest edition, or 0 if there's none.
 pub fn State.latest_edition(self) -> Int { @editions.size() }
+
+pub fn State.published_root(self) -> Node { @editions.get(@latest_edition())?.root else :open }
+
+const draft_key = "guide"
+
+pub fn State.draft(self) -> SavedDraft { @drafts.get(draft_key) else SavedDraft {} }
+pub fn State.save_draft(edit self, take draft: SavedDraft) { @drafts.put(draft_key, draft) }
 
 pub const database = saved_state.Database<State>.new()
 
@@ -47,13 +58,21 @@ pub State is saved_state.Stored {
   // nothing is saved. state.tests breaks each one on purpose.
   fn rules(before: State, after: State, edit tx: saved_state.Tx) {
     // A new table won't compile until it's listed here. Give it a rule, or write `name: _`.
-    State { names, editions } = after
+    State { names, drafts, editions } = after
 
     only_own_name = names.all_changes(before.names, (member_id, _, _) => member_id == tx.user_id)
     tx.guard_rule(
       "only an admin can set someone else's name",
       only_own_name or tx.role >= Role.admin.rank(),
     )
+
+    is_guide_untouched = drafts.all_changes(before.drafts, (_, _, _) => false)
+      and editions.all_changes(before.editions, (_, _, _) => false)
+    kept_editors = tx.keeps_rule(
+      "only editors and admins change the guide",
+      is_guide_untouched or roles.may(tx.role, :edit_guide),
+    )
+    proved require kept_editors
 
     editions_are_fixed = editions.all_old_rows(before.editions, _ => false)
     kept_editions = tx.keeps_rule("a published guide is never changed", editions_are_fixed)

@@ -33,3 +33,10 @@ test "each published branch ends at a different service" {
   flawed = Edition { ..an_edition(), root: ask("Q", [end("IT"), each(end("it"), Node.open)]) }
   expect not is_allowed("ed", Role.editor.rank(), db => db.editions.put(2, flawed))
 }
+
+test "only editors and admins change the guide" {
+  role = each(Role.employee, Role.adviser, Role.editor, Role.admin)
+  may_edit = role is :editor | :admin
+  expect is_allowed("ed", role.rank(), db => db.save_draft(SavedDraft { revision: 1 })) == may_edit
+  expect is_allowed("ed", role.rank(), db => db.editions.put(2, an_edition())) == may_edit
+}
