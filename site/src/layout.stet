@@ -30,6 +30,9 @@ pub view Shell(children: view()) in Layout {
       <a class="brand" href="/"><Icon name={icons.signpost}/>"Where the Questions Misled"</a>
       <nav>
         <NavLink section="" label="Guide" icon={icons.compass}/>
+        if @me.duties.has(:edit_guide) {
+          <NavLink section="editor" label="Editor" icon={icons.pencil_line}/>
+        }
         if @me.duties.has(:manage_people) {
           <NavLink section="people" label="People" icon={icons.users}/>
         }

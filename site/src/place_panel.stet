@@ -1,0 +1,48 @@
+// What an editor can do at one place in the draft.
+import widgets/tabs
+import ../../share/outline { Place }
+import ../../src/drafting { Workbench }
+import ./question_forms { NewQuestionForm, QuestionEditor }
+import ./service_forms { NewServiceForm, ServiceEditor }
+
+pub view PlacePanel(bench: Workbench, place: Place) {
+  <div class="card stack">
+    <p class="muted">
+      if outline.steps(bench.root, place.route).last() is some(step) {
+        "After “{step.answer}” to “{step.question}”"
+      } else {
+        "Everyone starts here."
+      }
+    </p>
+    match bench.root.at(place.route) {
+      some(:question(question)) => <QuestionEditor key={question.id} question={question}/>
+      some(:service(service)) => <ServiceEditor place_id={place.id} service={service}/>
+      else => <OpenEnd place={place}/>
+    }
+  </div>
+}
+
+table Filling | label: Str {
+  service     | "End at a service"
+  question    | "Ask a question"
+}
+
+view OpenEnd(place: Place) {
+  var filling = if place.route.is_empty() { Filling.question } else { Filling.service }
+
+  <tabs.Tabs
+    id="filling"
+    aria-label="What comes here"
+    items={Filling.all}
+    selected={@filling}
+    on.select={@filling = value}
+  >
+    view label(tab) { {tab.label} }
+  </tabs.Tabs>
+  <tabs.Panel id="filling">
+    match @filling {
+      :service => <NewServiceForm place_id={place.id}/>
+      :question => <NewQuestionForm on.add={await Server.drafting.add_question(place.id, value)}/>
+    }
+  </tabs.Panel>
+}
