@@ -13,6 +13,8 @@
 
 h1 { font-size: 1.9rem }
 main { overflow-wrap: anywhere }
+.nowrap { flex-wrap: nowrap }
+.nowrap > button { flex: none }
 .lead { font-size: 1.15rem }
 .short-form { max-width: 30rem }
 .eyebrow {

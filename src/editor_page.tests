@@ -1,7 +1,7 @@
 // Scenes in which editors use the page.
 import test_tabs { BrowserTab, css }
-import server/scenarios
-import ./drafting { junction_of, publish_example }
+import server/scenarios { wait }
+import ./drafting { junction_of, publish_example, reword_draft }
 import ./main { play }
 import ./people { invited }
 
@@ -72,5 +72,74 @@ test "one editor's rewording doesn't overwrite another's unasked" {
     second.click("Save question")
     expect second.screen().contains("This changed to “What's wrong?” while you were editing")
     expect junction_of(admin, "What's wrong?").place.id == "start"
+  })
+}
+
+test "an editor fills the last open end, checks the changes and publishes" {
+  play(() => {
+    tab = begin_guide()
+    expect not tab.is_visible("Review and publish")
+    tab.click("Fill 1 open end")
+    tab.type("Service", "Reception")
+    tab.click("Add service")
+    tab.click("Review and publish")
+    expect tab.texts(css(".changes li"))
+      == ["Adds “Is it about pay?”", "Adds Payroll", "Adds Reception"]
+    tab.click("Publish")
+    expect tab.is_visible("Edition 1 is live")
+  })
+}
+
+fn rearrange(tab: BrowserTab, how: Str) {
+  tab.click("Rearrange")
+  tab.click(how)
+}
+
+test "an editor inserts a question, skips it, moves a service and removes it" {
+  play(() => {
+    tab = begin_guide()
+    rearrange(tab, "Ask a question before this…")
+    tab.type("Question", "Is it salary?")
+    tab.type("Answer 1", "Salary")
+    tab.type("Answer 2", "Other")
+    tab.click("Add question")
+    expect tree_lines(tab)[1..4] == ["Yes → Is it salary?", "Salary → Payroll", "Other → Open end"]
+    rearrange(tab, "Skip this question")
+    rearrange(tab, "Move to an open end")
+    tab.click("Is it about pay? → No")
+    expect tree_lines(tab) == ["Is it about pay?", "Yes → Open end", "No → Payroll"]
+    select(tab, "No → Payroll")
+    rearrange(tab, "Remove…")
+    tab.click("Remove")
+    expect tab.is_visible("Fill 2 open ends")
+  })
+}
+
+test "discarding the draft brings back the published guide" {
+  play(() => {
+    tab = publish_example().open_tab("/editor")
+    published = tree_lines(tab)
+    rearrange(tab, "Remove…")
+    expect tab.screen().contains("That takes out 7 questions and 11 services.")
+    tab.click("Remove")
+    tab.click("Discard")
+    tab.click("Discard changes")
+    expect tree_lines(tab) == published and tab.is_visible("Edition 1 is live")
+  })
+}
+
+test "Publish is stopped once if another editor changes the draft during the review" {
+  play(() => {
+    (admin, (ed, _)) = (publish_example(), invited("ed", :editor))
+    reword_draft(ed, "Is it personal?", "Is it sensitive?")
+    tab = ed.open_tab("/editor")
+    tab.click("Review and publish")
+    expect tab.screen().contains("A fresh count starts for 1 reworded question.")
+    reword_draft(admin, "Is something broken?", "Is anything broken?")
+    wait(15s)
+    tab.click("Publish")
+    expect tab.screen().contains("2 reworded questions") and tab.screen().contains("has changed")
+    tab.click("Publish")
+    expect tab.is_visible("Edition 2 is live")
   })
 }

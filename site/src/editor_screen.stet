@@ -6,6 +6,7 @@ import ../../share/tree { Node }
 import ../../src/drafting
 import ./layout { Shell }
 import ./place_panel { PlacePanel }
+import ./publishing { PublishBar }
 
 view EditorScreen(edit place: Text = "start") at "/editor" in Shell {
   live bench = await Server.drafting.workbench()
@@ -15,10 +16,13 @@ view EditorScreen(edit place: Text = "start") at "/editor" in Shell {
     else outline.Place { id: outline.start_id, route: [] }
 
   <title>"Edit the guide"</title>
-  <hgroup>
-    <h1>"Edit the guide"</h1>
-    <p>"Employees see your changes once you publish them."</p>
-  </hgroup>
+  <header>
+    <hgroup>
+      <h1>"Edit the guide"</h1>
+      <p>"Employees see your changes once you publish them."</p>
+    </hgroup>
+    <PublishBar bench={@bench} on.select={@place = value}/>
+  </header>
   if @bench.root is :open {
     <div class="alert row">
       <p>"Write the first question below, or adapt a guide for a typical office."</p>

@@ -2,18 +2,23 @@
 import widgets/tabs
 import ../../share/outline { Place }
 import ../../src/drafting { Workbench }
+import ./place_actions { PlaceActions }
 import ./question_forms { NewQuestionForm, QuestionEditor }
 import ./service_forms { NewServiceForm, ServiceEditor }
 
 pub view PlacePanel(bench: Workbench, place: Place) {
   <div class="card stack">
-    <p class="muted">
-      if outline.steps(bench.root, place.route).last() is some(step) {
-        "After “{step.answer}” to “{step.question}”"
-      } else {
-        "Everyone starts here."
+    <div class="row nowrap">
+      <p class="muted">
+        if outline.steps(bench.root, place.route).last() is some(step) {
+          "After “{step.answer}” to “{step.question}”"
+        } else {
+          "Everyone starts here."
+        }
+      </p> if bench.root.at(place.route) is some(node) and node is not :open {
+        <PlaceActions bench={bench} place={place} node={node}/>
       }
-    </p>
+    </div>
     match bench.root.at(place.route) {
       some(:question(question)) => <QuestionEditor key={question.id} question={question}/>
       some(:service(service)) => <ServiceEditor place_id={place.id} service={service}/>
@@ -42,7 +47,10 @@ view OpenEnd(place: Place) {
   <tabs.Panel id="filling">
     match @filling {
       :service => <NewServiceForm place_id={place.id}/>
-      :question => <NewQuestionForm on.add={await Server.drafting.add_question(place.id, value)}/>
+      :question => <NewQuestionForm
+        form_key={place.id}
+        on.add={await Server.drafting.add_question(place.id, value)}
+      />
     }
   </tabs.Panel>
 }

@@ -8,12 +8,12 @@ import ../../share/tree { Question, max_answers }
 import ../../src/drafting
 import ./layout { Field }
 
-pub view NewQuestionForm(on.add: QuestionForm) {
+pub view NewQuestionForm(form_key: Str, on.add: QuestionForm) {
   var draft = Draft<QuestionForm>.blank().preset((edit new) => {
     for id in 0..2 { new.answers.add().id.set(id) }
   })
 
-  <form edits={edit @draft} key={1} on.submit={await on.add(form)}>
+  <form edits={edit @draft} key={form_key} on.submit={await on.add(form)}>
     <QuestionFields question={edit @draft}/>
     <footer><button class="primary">"Add question"</button></footer>
   </form>
