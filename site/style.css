@@ -29,6 +29,26 @@ main { overflow-wrap: anywhere }
 .profile { display: flex; align-items: center; gap: .5rem; color: inherit; line-height: 1.2; text-decoration: none }
 .profile small { display: block; color: var(--muted-foreground); text-transform: capitalize }
 
+/* A path through the guide, drawn as stops on a line. */
+.trail { --line: var(--primary-text); margin: 0; padding: 0; list-style: none }
+.trail > li { position: relative; margin: 0; padding: 0 0 1.1rem 1.7rem; font-weight: 550 }
+.trail > li::before { content: ""; position: absolute; top: .5rem; left: 5px; width: 2px; height: 100%; background: var(--line) }
+.trail > li::after {
+  content: "";
+  position: absolute;
+  top: .25rem;
+  left: 0;
+  box-sizing: border-box;
+  width: 12px;
+  height: 12px;
+  border: 2px solid var(--line);
+  border-radius: 50%;
+  background: var(--background);
+}
+.trail > li:last-child { padding-bottom: 0 }
+.trail > li:last-child::before { content: none }
+.trail small { display: block; color: var(--muted-foreground); font-weight: 400 }
+
 .welcome {
   display: grid;
   grid-template-columns: repeat(auto-fit, minmax(min(20rem, 100%), 1fr));

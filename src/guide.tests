@@ -1,0 +1,54 @@
+import test_tabs { css }
+import server/scenarios { anonymous, wait }
+import ./account { joined }
+import ./drafting { publish_draft, publish_example, reword_draft }
+import ./main { play }
+
+with scenarios, test_tabs
+
+test "an employee answers their way to a service, and can change their mind" {
+  play(() => {
+    _ = publish_example()
+    tab = joined("ann").open_tab("/")
+    expect tab.texts(css(".sign"))
+      == ["Equipment or access", "Money", "My job or my team", "The building"]
+    expect tab.screen().contains("one of 11 office services")
+    for answer in ["Money", "No", "Yes"] { tab.click(answer) }
+    expect tab.is_visible("Expenses") and tab.is_visible("Room 310, extension 4320")
+    expect tab.texts(css(".trail a")) == ["Money", "No", "Yes"]
+
+    tab.back()
+    expect tab.is_visible("Question 3") and tab.texts(css("h1")) == ["Has the money been spent?"]
+    tab.click("Change “No”")
+    tab.click("Yes")
+    expect tab.is_visible("Payroll")
+  })
+}
+
+test "someone who is partway through keeps their edition, and is offered the new one" {
+  play(() => {
+    (editor, tab) = (publish_example(), joined("ann").open_tab("/"))
+    tab.click("Money")
+    reword_draft(editor, "Is it about getting paid?", "Is it about your salary?")
+    publish_draft(editor)
+    wait(15s)
+    expect tab.texts(css("h1")) == ["Is it about getting paid?"]
+    tab.click("start the new guide")
+    tab.click("Money")
+    expect tab.texts(css("h1")) == ["Is it about your salary?"]
+  })
+}
+
+test "a missing guide and a mangled link are explained, and a visitor sees neither" {
+  play(() => {
+    tab = joined("ann").open_tab("/")
+    expect tab.is_visible("The guide will be here once an editor has published it.")
+    _ = publish_example()
+    for answers in ["9", "30", "x"] {
+      tab.visit("/?edition=1&answers={answers}")
+      expect tab.is_visible("That link doesn't match the guide. Please start again.")
+    }
+
+    expect anonymous().send(Server.guide.published(none)) fails e and e.kind is :signed_out
+  })
+}
