@@ -44,6 +44,14 @@ pub fn Node.at(self, route: [Int]) -> read Node? {
 
 pub fn Node.has_service_at(self, route: [Int]) -> Bool { @at(route) is some(:service(_)) }
 
+// For a route that's known to be complete, as a saved one is.
+pub fn Node.service_at(self, route: [Int]) -> read Service {
+  from self
+
+  some(:service(service)) = @at(route) else panic("a complete route ends at a service")
+  service
+}
+
 // What a question's answers lead to, apart from open ends.
 pub fn Node.filled_branches(self) -> List<Node> {
   :question(question) = self else return []

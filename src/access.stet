@@ -1,8 +1,10 @@
 // Who may see and do what. Queries and mutations ask these functions, and don't test the user
 // themselves.
 import calls
-import ./roles { Duty }
-import ./state { SavedDraft, State }
+import server/backend { User }
+import server/private_rows { Private }
+import ./roles { Duty, Role }
+import ./state { SavedDraft, SavedPath, State }
 
 // A query passes `user.role`. A mutation passes `tx.role`, which is what the rules look at.
 pub fn permit(rank: Int, duty: Duty) {
@@ -19,4 +21,42 @@ table refusal(duty: Duty) -> Str {
 pub fn draft(db: State, rank: Int) -> SavedDraft {
   permit(rank, :edit_guide)
   db.draft()
+}
+
+// Looks inside a private row, or returns none if the user may not.
+pub fn open<T>(user: User, stored: Private<T>) -> read T? {
+  from stored
+
+  claim (result is not none) == (stored.owner == user.id or user.role == Role.adviser.rank())
+
+  reader_id = if roles.may(user.role, :advise) { stored.owner } else { user.id }
+  stored.read(private_rows.read_as(reader_id))
+}
+
+pub data PathRecord { id: Text, owner_id: Text, path: SavedPath }
+
+fn find_path(db: State, user: User, id: Str) -> PathRecord? {
+  stored = try db.paths.get(id)
+  PathRecord { id, owner_id: stored.owner, path: try open(user, stored) }
+}
+
+// Someone else's path gets the same refusal as one that doesn't exist.
+pub fn path(db: State, user: User, id: Str) -> PathRecord {
+  find_path(db, user, id) else fail no_such_path()
+}
+
+fn no_such_path() -> calls.CallError {
+  calls.not_found("That path has been withdrawn, or isn't one of yours.")
+}
+
+pub fn own_paths(db: State, user: User) -> List<PathRecord> {
+  db.paths.all_with_key(it => it.owner, user.id).keys().filter_map(id => find_path(db, user, id))
+}
+
+pub fn owns_path(db: State, user_id: Str, id: Str) -> Bool {
+  db.paths.get(id) is some(stored) and stored.owner == user_id
+}
+
+pub fn check_owns_path(db: State, user_id: Str, id: Str) {
+  if not owns_path(db, user_id, id) { fail no_such_path() }
 }

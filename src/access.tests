@@ -2,15 +2,24 @@ import server/access_test { Customer }
 import server/scenarios { anonymous }
 import server/two_worlds
 import ./account { joined, signed_in }
+import ./drafting { publish_example }
 import ./main { play }
+import ./paths { save_path }
 import ./people { invited }
+
+fn play_with_guide(scene: fn()) {
+  play(() => {
+    _ = publish_example()
+    scene()
+  })
+}
 
 // This fails if a user can see or change what's another's, or use what's only for staff. It finds
 // each export by itself. If the app is meant to share
 // something, list that here.
 test "each route keeps users apart" with scenarios {
   set_time_limit(5m)
-  access_test.run(play, set_up_users, [
+  access_test.run(play_with_guide, set_up_users, [
     :shared("/_calls/account/join"),
     :shared("/_calls/reset/*"),
     :shared("/_calls/guide/published"),
@@ -39,6 +48,7 @@ fn set_up_users(name: Str) -> Customer {
   (user, signed_out, admin) = (joined(name), joined("old-{name}"), signed_in("admin"))
   expect signed_out.post("/_calls/sign_out", "").status() == 204
   (leaver, leaver_id) = invited("left-{name}", :adviser)
+  _ = save_path(user, "Payroll", "A question from {name}")
   Customer {
     people: [user],
     staff: [copy admin],

@@ -1,9 +1,10 @@
 // What the server saves, and the rules that it follows. Rows are held in memory, and each change is
 // synced to a log on disk before the reply is sent.
 import server/members
+import server/private_rows { Private }
 import server/saved_state
 import server/store
-import ../share/tree { Node }
+import ../share/tree { Node, Route }
 import ./flaws
 import ./roles { Role }
 
@@ -17,11 +18,23 @@ pub data Edition { root: Node, published_at: Moment }
 // `revision` goes up with each edit.
 pub data SavedDraft { root: Node = :open, revision: Int = 0 }
 
+pub type Note = Text where it.char_count() <= 1_000, "Keep this to 1,000 characters."
+
+// A route only has a meaning in the edition that it was taken through.
+pub data SavedPath { edition: Int, route: Route, note: Note, saved_at: Moment }
+
+pub data PathIndexes { owner: store.Index<Text> }
+
+pub PathIndexes is store.Indexes<Text, Private<SavedPath>> {
+  fn add_keys(edit self, _id: Text, stored: Private<SavedPath>) { @owner.add(stored.owner) }
+}
+
 pub type State {
   // By user id. Show these to others, and not email addresses.
   pub names: store.Table<Text, UserName> = store.Table(),
   drafts: store.Table<Text, SavedDraft> = store.Table(),    // Its one row is under `draft_key`.
   pub editions: store.Table<Int, Edition> = store.Table(),  // by number
+  pub paths: store.Table<Text, Private<SavedPath>, store.InMemory, PathIndexes> = store.Table(),
 }
 
 pub State is store.Tables
@@ -30,6 +43,21 @@ pub State is store.Tables
 pub fn State.latest_edition(self) -> Int { @editions.size() }
 
 pub fn State.published_root(self) -> Node { @editions.get(@latest_edition())?.root else :open }
+
+// For an edition that's known to exist, as a saved path's does.
+pub fn State.root_of(self, edition: Int) -> Node {
+  @editions.get(edition)?.root else panic("editions are never removed")
+}
+
+// This doesn't copy the edition, so a list can call it for each of its rows.
+pub fn State.service_name(self, edition: Int, route: [Int]) -> Text {
+  @editions.read(edition, it => Text(it.root.service_at(route).name))
+    else panic("editions are never removed")
+}
+
+pub fn State.leads_to_service(self, edition: Int, route: [Int]) -> Bool {
+  @editions.get(edition) is some(published) and published.root.has_service_at(route)
+}
 
 const draft_key = "guide"
 
@@ -58,7 +86,7 @@ pub State is saved_state.Stored {
   // nothing is saved. state.tests breaks each one on purpose.
   fn rules(before: State, after: State, edit tx: saved_state.Tx) {
     // A new table won't compile until it's listed here. Give it a rule, or write `name: _`.
-    State { names, drafts, editions } = after
+    State { names, drafts, editions, paths } = after
 
     only_own_name = names.all_changes(before.names, (member_id, _, _) => member_id == tx.user_id)
     tx.guard_rule(
@@ -85,5 +113,27 @@ pub State is saved_state.Stored {
     )
     kept_sound = tx.keeps_rule("each published branch ends at a different service", is_sound)
     proved require kept_sound
+
+    only_own_paths = paths.all_changes(
+      before.paths,
+      (_, old_path, new_path) => match (old_path, new_path) {
+        (none, some(path)) | (some(path), none) => path.owner == tx.user_id
+        else => false
+      },
+    )
+    kept_owners = tx.keeps_rule(
+      "only its owner saves or withdraws a path, and nobody edits one",
+      only_own_paths,
+    )
+    proved require kept_owners
+
+    paths_are_real = paths.all_changes(before.paths, (_, _, stored) => {
+      row = stored else return true
+      row.read(private_rows.read_as(row.owner)) is some(path)
+        and after.leads_to_service(path.edition, path.route)
+    })
+
+    kept_paths = tx.keeps_rule("a saved path leads to a service", paths_are_real)
+    proved require kept_paths
   }
 }

@@ -6,10 +6,15 @@ fn an_edition() -> Edition {
   Edition { root: small_guide(), published_at: Moment.epoch() }
 }
 
-// Returns whether the rules let `user_id` make this edit, once one edition has been published.
+fn path_by(owner: Str, route: Route = [2], edition: Int = 1) -> Private<SavedPath> {
+  Private(owner, SavedPath { edition, route, note: "", saved_at: Moment.epoch() })
+}
+
+// Returns whether the rules let `user_id` make this edit. Ann has saved a path.
 fn is_allowed(user_id: Str, role: Int = 0, make_edit: fn(edit State)) -> Bool {
   var before = State {}
   before.editions.insert(1, an_edition())
+  before.paths.insert("waiting", path_by("ann"))
   var after = copy before, tx = saved_state.fake_tx(user_id, Moment.epoch(), role)
   make_edit(edit after)
   saved_state.run_rules(before, after, edit tx)
@@ -39,4 +44,18 @@ test "only editors and admins change the guide" {
   may_edit = role is :editor | :admin
   expect is_allowed("ed", role.rank(), db => db.save_draft(SavedDraft { revision: 1 })) == may_edit
   expect is_allowed("ed", role.rank(), db => db.editions.put(2, an_edition())) == may_edit
+}
+
+test "only its owner saves or withdraws a path, and nobody edits one" {
+  rank = Role.all[each(0..4)].rank()
+  expect is_allowed("ann", rank, db => db.paths.put("new", path_by("ann")))
+  expect is_allowed("ann", rank, db => db.paths.remove("waiting"))
+  expect not is_allowed("bo", rank, db => db.paths.put("new", path_by("ann")))
+  expect not is_allowed("bo", rank, db => db.paths.remove("waiting"))
+  expect not is_allowed("ann", rank, db => db.paths.put("waiting", path_by("ann", [0, 0])))
+}
+
+test "a saved path leads to a service" {
+  expect not is_allowed("ann", db => db.paths.put("new", path_by("ann", [0])))
+  expect not is_allowed("ann", db => db.paths.put("new", path_by("ann", edition: 2)))
 }

@@ -1,0 +1,50 @@
+// Searches, sorts and pages a table of saved paths.
+import fields
+import text_search
+import extra/data_table { Query, ServerPage }
+import ./access { PathRecord }
+import ./account
+import ./state { State }
+
+pub data PathRow { key id: Text, employee: Text, note: Text, sent_to: Text, saved_at: Moment }
+
+pub PathRow is fields.Fields
+
+pub fn page(
+  db: State,
+  records: [PathRecord],
+  query: Query,
+  usual_order: Str = "-saved_at",
+) -> ServerPage<PathRow> {
+  words = query.search_words()
+  var rows = records.map(record => row_for(db, record))
+  rows.retain(row => words.all(word => mentions(row, word)))
+
+  order = query.order(usual_order)
+  rows.sort_by(row => (sort_text(row, order.field), row.saved_at))
+  if order.is_descending { rows.reverse() }
+  query.page_of(rows)
+}
+
+fn row_for(db: State, record: PathRecord) -> PathRow {
+  path = record.path
+  PathRow {
+    id: record.id,
+    employee: account.name_of(db, record.owner_id),
+    note: path.note,
+    sent_to: db.service_name(path.edition, path.route),
+    saved_at: path.saved_at,
+  }
+}
+
+fn mentions(row: PathRow, word: Str) -> Bool {
+  text_search.contains("{row.employee} {row.note} {row.sent_to}", word)
+}
+
+fn sort_text(row: PathRow, field: Str) -> Text {
+  match field {
+    "employee" => text_search.fold(row.employee)
+    "sent_to" => text_search.fold(row.sent_to)
+    else => ""
+  }
+}

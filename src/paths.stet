@@ -1,0 +1,56 @@
+// The paths that employees have saved.
+import calls
+import extra/data_table { Query, ServerPage }
+import server/backend { Tx, User }
+import server/private_rows { Private }
+import ../share/tree { Node, Route }
+import ./access
+import ./account
+import ./path_list { PathRow }
+import ./state { Note, SavedPath, State }
+
+export query mine(user: User, db: State, query: Query) -> ServerPage<PathRow> {
+  path_list.page(db, access.own_paths(db, user), query)
+}
+
+// `root` is the guide as the employee saw it.
+pub data PathDetail {
+  id: Text,
+  employee: Text,
+  is_own: Bool,
+  edition: Int,
+  root: Node,
+  route: Route,
+  note: Text,
+  saved_at: Moment,
+}
+
+export query one(user: User, db: State, id: Text) -> PathDetail {
+  record = access.path(db, user, id)
+  SavedPath { edition, route, note, saved_at } = record.path
+  PathDetail {
+    id,
+    employee: account.name_of(db, record.owner_id),
+    is_own: access.owns_path(db, user.id, id),
+    edition,
+    root: db.root_of(edition),
+    route,
+    note,
+    saved_at,
+  }
+}
+
+export mutation save(edit db: State, edit tx: Tx, edition: Int, route: Route, note: Note) -> Text {
+  if not db.leads_to_service(edition, route) {
+    fail calls.invalid("Those answers don't lead to a service. Please start again.")
+  }
+
+  id = tx.new_id()
+  db.paths.insert(id, Private(tx.user_id, SavedPath { edition, route, note, saved_at: tx.now }))
+  id
+}
+
+export mutation withdraw(edit db: State, edit tx: Tx, id: Text) {
+  access.check_owns_path(db, tx.user_id, id)
+  db.paths.remove(id)
+}

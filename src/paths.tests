@@ -1,0 +1,78 @@
+import server/scenarios { TestClient }
+import ../share/outline
+import ./account { joined }
+import ./drafting { publish_example }
+import ./guide
+import ./main { play }
+import ./people { invited }
+import ./roles
+
+with scenarios
+
+pub fn route_to(root: Node, service: Str) -> Route {
+  outline.destinations(root).first_where(it => it.service.name == service)?.route
+    else panic("no such service")
+}
+
+// Saves the path to a service in the latest edition, and returns its id.
+pub fn save_path(employee: TestClient, service: Str, note: Str = "") -> Text {
+  latest = employee.send(Server.guide.published(none)) else panic("nothing is published")
+  employee.send(Server.paths.save(latest.edition, route_to(latest.root, service), note))
+}
+
+fn results(employee: TestClient, query: Query = Query {}) -> List<Text> {
+  employee.send(Server.paths.mine(query)).rows.map(row => row.sent_to)
+}
+
+test "an employee's list has just their own paths, searched, sorted and paged" {
+  play(() => {
+    (_, ann, bo) = (publish_example(), joined("ann"), joined("bo"))
+    _ = (
+      save_path(ann, "Facilities"),
+      save_path(ann, "Payroll", "My tax form"),
+      save_path(ann, "Expenses"),
+      save_path(bo, "Purchasing"),
+    )
+    expect results(ann) == ["Expenses", "Payroll", "Facilities"] and results(bo) == ["Purchasing"]
+    expect results(ann, Query { search: "TAX" }) == ["Payroll"]
+    expect results(ann, Query { sort: "sent_to" }) == ["Expenses", "Facilities", "Payroll"]
+    expect results(ann, Query { page: 2, page_size: 2 }) == ["Facilities"]
+  })
+}
+
+test "only an adviser can open someone else's path, and nobody else can withdraw it" {
+  play(() => {
+    (_, ann) = (publish_example(), joined("ann"))
+    id = save_path(ann, "Payroll")
+    for role in roles.Role.all {
+      (other, _) = invited("other-{role.name}", role)
+      expect other.post_call(Server.paths.one(id)).status()
+        == if role is :adviser { 200 } else { 404 }
+      expect other.send(Server.paths.withdraw(id)) fails e and e.kind is :not_found
+    }
+
+    ann.send(Server.paths.withdraw(id))
+    expect results(ann).is_empty()
+  })
+}
+
+test "a path that stops short, runs on or has no edition isn't saved" {
+  play(() => {
+    (_, ann) = (publish_example(), joined("ann"))
+    attempts: List<(Int, Route)> = [(1, []), (1, [1]), (1, [3, 0]), (1, [-1]), (0, [3]), (2, [3])]
+    for (edition, route) in attempts {
+      expect ann.send(Server.paths.save(edition, route, "")) fails e
+        and e.message.contains("don't lead to a service")
+    }
+  })
+}
+
+test "a path is saved once, even if the server crashes or its disk fails" {
+  play(() => {
+    (_, ann) = (publish_example(), joined("ann"))
+    same_call = ann.with_header("idempotency-key", "first-path")
+    _ = simulate(() => same_call.post_call(Server.paths.save(1, [3], "")))
+    _ = same_call.send(Server.paths.save(1, [3], ""))
+    expect results(ann) == ["Facilities"]
+  })
+}
