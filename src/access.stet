@@ -1,10 +1,10 @@
 // Who may see and do what. Queries and mutations ask these functions, and don't test the user
 // themselves.
 import calls
-import server/backend { User }
+import server/backend { Tx, User }
 import server/private_rows { Private }
 import ./roles { Duty, Role }
-import ./state { SavedDraft, SavedPath, State }
+import ./state { Outcome, SavedDraft, SavedPath, State }
 
 // A query passes `user.role`. A mutation passes `tx.role`, which is what the rules look at.
 pub fn permit(rank: Int, duty: Duty) {
@@ -23,26 +23,48 @@ pub fn draft(db: State, rank: Int) -> SavedDraft {
   db.draft()
 }
 
-// Looks inside a private row, or returns none if the user may not.
-pub fn open<T>(user: User, stored: Private<T>) -> read T? {
+// Looks inside a private row, or returns none if this user may not.
+pub fn open<T>(user_id: Str, rank: Int, stored: Private<T>) -> read T? {
   from stored
 
-  claim (result is not none) == (stored.owner == user.id or user.role == Role.adviser.rank())
+  claim (result is not none) == (stored.owner == user_id or rank == Role.adviser.rank())
 
-  reader_id = if roles.may(user.role, :advise) { stored.owner } else { user.id }
+  reader_id = if roles.may(rank, :advise) { stored.owner } else { user_id }
   stored.read(private_rows.read_as(reader_id))
 }
 
-pub data PathRecord { id: Text, owner_id: Text, path: SavedPath }
+pub data PathRecord { id: Text, owner_id: Text, path: SavedPath, outcome: Outcome? }
 
-fn find_path(db: State, user: User, id: Str) -> PathRecord? {
+fn find_path(db: State, user_id: Str, rank: Int, id: Str) -> PathRecord? {
   stored = try db.paths.get(id)
-  PathRecord { id, owner_id: stored.owner, path: try open(user, stored) }
+  var record = PathRecord {
+    id,
+    owner_id: stored.owner,
+    path: try open(user_id, rank, stored),
+    outcome: none,
+  }
+
+  if db.outcomes.get(id) is some(outcome) { record.outcome = open(user_id, rank, outcome) }
+  record
 }
 
 // Someone else's path gets the same refusal as one that doesn't exist.
 pub fn path(db: State, user: User, id: Str) -> PathRecord {
-  find_path(db, user, id) else fail no_such_path()
+  claim succeeds
+    == (db.paths.row(id) is some(row)
+      and (row.owner == user.id or user.role == Role.adviser.rank()))
+
+  find_path(db, user.id, user.role, id) else fail no_such_path()
+}
+
+pub fn path_to_advise_on(db: State, tx: Tx, id: Str) -> PathRecord {
+  permit(tx.role, :advise)
+  find_path(db, tx.user_id, tx.role, id) else fail calls.not_found("That path has been withdrawn.")
+}
+
+pub fn everyones_paths(db: State, user: User) -> List<PathRecord> {
+  permit(user.role, :advise)
+  db.paths.all().keys().filter_map(id => find_path(db, user.id, user.role, id))
 }
 
 fn no_such_path() -> calls.CallError {
@@ -50,7 +72,10 @@ fn no_such_path() -> calls.CallError {
 }
 
 pub fn own_paths(db: State, user: User) -> List<PathRecord> {
-  db.paths.all_with_key(it => it.owner, user.id).keys().filter_map(id => find_path(db, user, id))
+  db.paths
+    .all_with_key(it => it.owner, user.id)
+    .keys()
+    .filter_map(id => find_path(db, user.id, user.role, id))
 }
 
 pub fn owns_path(db: State, user_id: Str, id: Str) -> Bool {

@@ -4,6 +4,7 @@ import server/two_worlds
 import ./account { joined, signed_in }
 import ./drafting { publish_example }
 import ./main { play }
+import ./outcomes { advise }
 import ./paths { save_path }
 import ./people { invited }
 
@@ -49,11 +50,13 @@ fn set_up_users(name: Str) -> Customer {
   expect signed_out.post("/_calls/sign_out", "").status() == 204
   (leaver, leaver_id) = invited("left-{name}", :adviser)
   _ = save_path(user, "Payroll", "A question from {name}")
+  (adviser, _) = invited("adviser-{name}", :adviser)
+  advise(adviser, save_path(user, "Expenses", "A receipt from {name}"), "Payroll")
   Customer {
     people: [user],
-    staff: [copy admin],
-    staff_only: ["/_calls/people/*", "/_calls/drafting/*"],
-    refused: [(signed_out, "/_calls/account/me")],
+    staff: [copy admin, adviser],
+    staff_only: ["/_calls/people/*", "/_calls/drafting/*", "/_calls/outcomes/*"],
+    refused: [(signed_out, "/_calls/account/me"), (copy admin, "/_calls/outcomes/*")],
     leavers: [(leaver, admin.new_call(Server.people.set_disabled(leaver_id, true)))],
   }
 }

@@ -50,6 +50,10 @@ fn in_question(question: Question) -> Text? {
 // Two names are the same if they have the same key, which ignores case and spacing.
 pub fn name_key(name: Str) -> Text { unicode.name_key(name).words().list().join(" ") }
 
+pub fn offers(root: Node, service_name: Str) -> Bool {
+  outline.destinations(root).any(it => name_key(it.service.name) == name_key(service_name))
+}
+
 fn first_repeat(names: [Text]) -> Text? {
   var seen = Set<Text>()
   for name in names {

@@ -17,7 +17,7 @@ import ./people
 import ./routes
 import ./state { database }
 
-// Only these can look inside a saved path.
+// Only these can look inside a saved path or an outcome.
 claim never uses private_rows.read_as except [access.open, state.State.rules]
 
 fn main() {

@@ -2,11 +2,20 @@
 import fields
 import text_search
 import extra/data_table { Query, ServerPage }
+import ../share/verdict { Verdict, verdict_on }
 import ./access { PathRecord }
 import ./account
 import ./state { State }
 
-pub data PathRow { key id: Text, employee: Text, note: Text, sent_to: Text, saved_at: Moment }
+pub data PathRow {
+  key id: Text,
+  employee: Text,
+  note: Text,
+  sent_to: Text,
+  needed: Text,
+  verdict: Verdict,
+  saved_at: Moment,
+}
 
 pub PathRow is fields.Fields
 
@@ -33,18 +42,26 @@ fn row_for(db: State, record: PathRecord) -> PathRow {
     employee: account.name_of(db, record.owner_id),
     note: path.note,
     sent_to: db.service_name(path.edition, path.route),
+    needed: match record.outcome?.need {
+      none => ""
+      some(:offered(route)) => db.service_name(path.edition, route)
+      some(:missing(name)) => name
+    },
+    verdict: verdict_on(path.route, record.outcome?.need),
     saved_at: path.saved_at,
   }
 }
 
 fn mentions(row: PathRow, word: Str) -> Bool {
-  text_search.contains("{row.employee} {row.note} {row.sent_to}", word)
+  text_search.contains("{row.employee} {row.note} {row.sent_to} {row.needed}", word)
 }
 
 fn sort_text(row: PathRow, field: Str) -> Text {
   match field {
     "employee" => text_search.fold(row.employee)
     "sent_to" => text_search.fold(row.sent_to)
+    "needed" => text_search.fold(row.needed)
+    "verdict" => row.verdict.label
     else => ""
   }
 }

@@ -4,13 +4,22 @@ import extra/data_table { Query, ServerPage }
 import server/backend { Tx, User }
 import server/private_rows { Private }
 import ../share/tree { Node, Route }
+import ../share/verdict { Need }
 import ./access
 import ./account
 import ./path_list { PathRow }
-import ./state { Note, SavedPath, State }
+import ./roles
+import ./state { Note, Outcome, SavedPath, State }
 
 export query mine(user: User, db: State, query: Query) -> ServerPage<PathRow> {
   path_list.page(db, access.own_paths(db, user), query)
+}
+
+pub data Advice { need: Need, reply: Text, adviser: Text, recorded_at: Moment, revision: Int }
+
+fn advice_in(db: State, outcome: Outcome) -> Advice {
+  Outcome { need, reply, adviser_id, recorded_at, revision } = outcome
+  Advice { need, reply, adviser: account.name_of(db, adviser_id), recorded_at, revision }
 }
 
 // `root` is the guide as the employee saw it.
@@ -23,6 +32,8 @@ pub data PathDetail {
   route: Route,
   note: Text,
   saved_at: Moment,
+  advice: Advice?,
+  may_advise: Bool,
 }
 
 export query one(user: User, db: State, id: Text) -> PathDetail {
@@ -37,6 +48,8 @@ export query one(user: User, db: State, id: Text) -> PathDetail {
     route,
     note,
     saved_at,
+    advice: record.outcome.map(outcome => advice_in(db, outcome)),
+    may_advise: roles.may(user.role, :advise),
   }
 }
 
@@ -52,5 +65,9 @@ export mutation save(edit db: State, edit tx: Tx, edition: Int, route: Route, no
 
 export mutation withdraw(edit db: State, edit tx: Tx, id: Text) {
   access.check_owns_path(db, tx.user_id, id)
+  if db.outcomes.has(id) {
+    fail calls.invalid("An adviser has recorded the outcome, so this path can't be withdrawn.")
+  }
+
   db.paths.remove(id)
 }

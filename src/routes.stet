@@ -5,6 +5,7 @@ import ./account
 import ./account_mail
 import ./drafting
 import ./guide
+import ./outcomes
 import ./paths
 import ./people
 import ./reset
@@ -22,6 +23,7 @@ pub fn add(edit router: backend.Router) {
   account.add_routes(edit router)
   drafting.add_routes(edit router)
   guide.add_routes(edit router)
+  outcomes.add_routes(edit router)
   paths.add_routes(edit router)
   people.add_routes(edit router)
   reset.add_routes(edit router)

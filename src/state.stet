@@ -5,6 +5,7 @@ import server/private_rows { Private }
 import server/saved_state
 import server/store
 import ../share/tree { Node, Route }
+import ../share/verdict { Need }
 import ./flaws
 import ./roles { Role }
 
@@ -29,12 +30,18 @@ pub PathIndexes is store.Indexes<Text, Private<SavedPath>> {
   fn add_keys(edit self, _id: Text, stored: Private<SavedPath>) { @owner.add(stored.owner) }
 }
 
+// No blame or count is saved. They're worked out from the path, its edition and this.
+pub data Outcome { need: Need, reply: Note, adviser_id: Text, recorded_at: Moment, revision: Int }
+
 pub type State {
   // By user id. Show these to others, and not email addresses.
   pub names: store.Table<Text, UserName> = store.Table(),
   drafts: store.Table<Text, SavedDraft> = store.Table(),    // Its one row is under `draft_key`.
   pub editions: store.Table<Int, Edition> = store.Table(),  // by number
   pub paths: store.Table<Text, Private<SavedPath>, store.InMemory, PathIndexes> = store.Table(),
+
+  // An outcome has the same id and the same owner as its path.
+  pub outcomes: store.Table<Text, Private<Outcome>> = store.Table(),
 }
 
 pub State is store.Tables
@@ -57,6 +64,15 @@ pub fn State.service_name(self, edition: Int, route: [Int]) -> Text {
 
 pub fn State.leads_to_service(self, edition: Int, route: [Int]) -> Bool {
   @editions.get(edition) is some(published) and published.root.has_service_at(route)
+}
+
+// Calling a service missing when the guide offered it would let a question escape its blame.
+pub fn State.is_possible_need(self, edition: Int, need: Need) -> Bool {
+  match need {
+    :offered(route) => @leads_to_service(edition, route)
+    :missing(name) =>
+      @editions.get(edition) is some(published) and not flaws.offers(published.root, name)
+  }
 }
 
 const draft_key = "guide"
@@ -86,7 +102,7 @@ pub State is saved_state.Stored {
   // nothing is saved. state.tests breaks each one on purpose.
   fn rules(before: State, after: State, edit tx: saved_state.Tx) {
     // A new table won't compile until it's listed here. Give it a rule, or write `name: _`.
-    State { names, drafts, editions, paths } = after
+    State { names, drafts, editions, paths, outcomes } = after
 
     only_own_name = names.all_changes(before.names, (member_id, _, _) => member_id == tx.user_id)
     tx.guard_rule(
@@ -135,5 +151,28 @@ pub State is saved_state.Stored {
 
     kept_paths = tx.keeps_rule("a saved path leads to a service", paths_are_real)
     proved require kept_paths
+
+    only_advisers =
+      outcomes.all_changes(before.outcomes, (_, _, _) => tx.role == Role.adviser.rank())
+    kept_advisers = tx.keeps_rule("only advisers record outcomes", only_advisers)
+    proved require kept_advisers
+
+    outcomes_are_real = outcomes.all_changes(before.outcomes, (id, _, stored) => {
+      row = stored else return true
+      path_row = paths.get(id) else return false
+      reader = private_rows.read_as(row.owner)
+      path_row.read(reader) is some(path)
+        and row.read(reader) is some(outcome)
+        and after.is_possible_need(path.edition, outcome.need)
+    })
+
+    kept_outcomes =
+      tx.keeps_rule("an outcome fits the guide that its person saw", outcomes_are_real)
+    proved require kept_outcomes
+
+    counts_stay = outcomes.all_changes(before.outcomes, (_, _, outcome) => outcome is not none)
+      and paths.all_changes(before.paths, (id, _, path) => path is not none or not outcomes.has(id))
+    kept_counts = tx.keeps_rule("neither an outcome nor its path is removed", counts_stay)
+    proved require kept_counts
   }
 }

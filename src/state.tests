@@ -10,11 +10,24 @@ fn path_by(owner: Str, route: Route = [2], edition: Int = 1) -> Private<SavedPat
   Private(owner, SavedPath { edition, route, note: "", saved_at: Moment.epoch() })
 }
 
-// Returns whether the rules let `user_id` make this edit. Ann has saved a path.
+fn outcome_for(owner: Str, need: Need = :offered([0, 0])) -> Private<Outcome> {
+  Private(owner, Outcome {
+    need,
+    reply: "",
+    adviser_id: "ada",
+    recorded_at: Moment.epoch(),
+    revision: 1,
+  })
+}
+
+// Returns whether the rules let `user_id` make this edit. Ann has saved two paths, and one has an
+// outcome.
 fn is_allowed(user_id: Str, role: Int = 0, make_edit: fn(edit State)) -> Bool {
   var before = State {}
   before.editions.insert(1, an_edition())
   before.paths.insert("waiting", path_by("ann"))
+  before.paths.insert("done", path_by("ann"))
+  before.outcomes.insert("done", outcome_for("ann", :offered([2])))
   var after = copy before, tx = saved_state.fake_tx(user_id, Moment.epoch(), role)
   make_edit(edit after)
   saved_state.run_rules(before, after, edit tx)
@@ -58,4 +71,28 @@ test "only its owner saves or withdraws a path, and nobody edits one" {
 test "a saved path leads to a service" {
   expect not is_allowed("ann", db => db.paths.put("new", path_by("ann", [0])))
   expect not is_allowed("ann", db => db.paths.put("new", path_by("ann", edition: 2)))
+}
+
+test "only advisers record outcomes" {
+  role = Role.all[each(0..4)]
+  id = each("waiting", "done")
+  expect is_allowed("ann", role.rank(), db => db.outcomes.put(id, outcome_for("ann")))
+    == (role is :adviser)
+}
+
+fn may_record(id: Str, outcome: Private<Outcome>) -> Bool {
+  is_allowed("ada", Role.adviser.rank(), db => db.outcomes.put(id, outcome))
+}
+
+test "an outcome fits the guide that its person saw" {
+  expect may_record("waiting", outcome_for("ann", :missing("Legal")))
+  expect not may_record("waiting", outcome_for("ann", :missing("payroll")))
+  expect not may_record("waiting", outcome_for("ann", :offered([0])))
+  expect not may_record("waiting", outcome_for("bo"))
+  expect not may_record("unknown", outcome_for("ann"))
+}
+
+test "neither an outcome nor its path is removed" {
+  expect not is_allowed("ann", db => db.paths.remove("done"))
+  expect not is_allowed("ada", Role.adviser.rank(), db => db.outcomes.remove("done"))
 }

@@ -1,0 +1,56 @@
+// What advisers do: go through the saved paths, and record which service each person needed.
+import calls { Seen }
+import extra/data_table { Query, ServerPage }
+import server/backend { Tx, User }
+import server/private_rows { Private }
+import ../share/verdict { Need }
+import ./access
+import ./path_list { PathRow }
+import ./state { Note, Outcome, State }
+
+// Whoever has waited longest comes first.
+export query waiting(user: User, db: State, query: Query) -> ServerPage<PathRow> {
+  records = access.everyones_paths(db, user).filter(record => record.outcome is none)
+  path_list.page(db, records, query, usual_order: "saved_at")
+}
+
+export query recorded(user: User, db: State, query: Query) -> ServerPage<PathRow> {
+  records = access.everyones_paths(db, user).filter(record => record.outcome is not none)
+  path_list.page(db, records, query)
+}
+
+// `seen` is the outcome's revision as the adviser saw it, which is 0 if there was none.
+export mutation record(
+  edit db: State,
+  edit tx: Tx,
+  id: Text,
+  seen: Seen<Int>,
+  need: Need,
+  reply: Note,
+) {
+  saved = access.path_to_advise_on(db, tx, id)
+  revision = saved.outcome?.revision else 0
+  seen.check_unchanged(
+    revision,
+    "Another adviser has just recorded this outcome. Read theirs first.",
+  )
+  check_need(db, saved.path.edition, need)
+
+  outcome = Outcome {
+    need,
+    reply,
+    adviser_id: tx.user_id,
+    recorded_at: tx.now,
+    revision: revision + 1,
+  }
+
+  db.outcomes.put(id, Private(saved.owner_id, outcome))
+}
+
+fn check_need(db: State, edition: Int, need: Need) {
+  if db.is_possible_need(edition, need) { return }
+  fail calls.invalid(match need {
+    :offered(_) => "Choose one of the services that the guide offered them."
+    :missing(name) => "The guide did offer {name}, so choose it from the list."
+  })
+}
