@@ -17,6 +17,9 @@ main { overflow-wrap: anywhere }
 .nowrap > button { flex: none }
 .lead { font-size: 1.15rem }
 .short-form { max-width: 30rem }
+.typed { white-space: pre-wrap }
+.pair { display: grid; gap: 1.5rem 2rem; align-items: start }
+@media (min-width: 52rem) { .pair { grid-template-columns: minmax(0, 3fr) minmax(0, 2fr) } }
 .eyebrow {
   color: var(--muted-foreground);
   font-size: .75rem;

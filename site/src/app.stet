@@ -6,6 +6,8 @@ import ./layout { Layout }
 import ./account_screen
 import ./editor_screen
 import ./guide_screen
+import ./my_paths_screen
+import ./path_screen
 import ./people_screen
 import ./reset_screens
 import ./sign_in { Welcome }

@@ -2,9 +2,11 @@
 // The edition is there too, so that the questions can't change under someone who is partway
 // through.
 import icons { Icon }
+import router
 import ../../share/outline
 import ../../share/tree { Question, Route }
 import ../../src/guide { Guide }
+import ../../src/paths
 import ./layout { Shell }
 import ./service_card { ServiceCard }
 
@@ -49,6 +51,7 @@ view Walk(guide: Guide, route: Route) {
         some(:service(service)) => {
           <h1>"Here's who can help"</h1>
           <ServiceCard label="Your result" service={service}/>
+          <SaveForm edition={guide.edition} route={route}/>
         }
         else => <p class="empty">"That link doesn't match the guide. Please start again."</p>
       }
@@ -68,6 +71,21 @@ view Choices(edition: Int, route: Route, question: Question) {
       {answer.label} <Icon name={icons.arrow_right}/>
     </a>
   }
+}
+
+view SaveForm(edition: Int, route: Route) {
+  <form
+    on.submit={
+      id = await Server.paths.save(edition, route, form)
+      router.replace("/paths/{id}")
+    }
+  >
+    <div><label>"What do you need? (optional)" <textarea name="note"></textarea></label></div>
+    <p class="muted">
+      "An adviser will check that this was the right service. Only you and the advisers can see a saved path."
+    </p>
+    <button class="primary">"Save this result"</button>
+  </form>
 }
 
 view Trail(guide: Guide, route: Route) {

@@ -30,6 +30,7 @@ pub view Shell(children: view()) in Layout {
       <a class="brand" href="/"><Icon name={icons.signpost}/>"Where the Questions Misled"</a>
       <nav>
         <NavLink section="" label="Guide" icon={icons.compass}/>
+        <NavLink section="my-paths" label="My paths" icon={icons.route}/>
         if @me.duties.has(:edit_guide) {
           <NavLink section="editor" label="Editor" icon={icons.pencil_line}/>
         }

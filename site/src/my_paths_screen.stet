@@ -1,0 +1,38 @@
+// The paths that the person who is signed in has saved.
+import extra/data_table { Query, column }
+import ../../src/paths
+import ./layout { Shell }
+import ./path_table { PathTable }
+
+view MyPathsScreen(
+  edit search: Text = "",
+  edit sort: Text = "",
+  edit page: Int = 1,
+  edit page_size: Int = 25,
+) at "/my-paths" in Shell {
+  live found = await Server.paths.mine(Query {
+    search: @search,
+    sort: @sort,
+    page: @page,
+    page_size: @page_size,
+  })
+
+  <title>"My paths"</title>
+  <header>
+    <hgroup><h1>"My paths"</h1><p>"Only you and the advisers can see these."</p></hgroup>
+    <a class="button primary" href="/">"Find a service"</a>
+  </header>
+  <PathTable
+    found={@found}
+    columns={[
+      column("sent_to", "Sent to"),
+      column("note", "Your note", sortable: false),
+      column("verdict", "Outcome"),
+      column("needed", "Needed"),
+      column("saved_at", "Saved"),
+    ]}
+    query={Query { search: @search, sort: @sort, page: @page, page_size: @page_size }}
+    empty="When you save a result from the guide, it will be here."
+    on.query={(@search, _, @sort, @page, @page_size) = value.parts()}
+  />
+}

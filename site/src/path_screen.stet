@@ -1,0 +1,83 @@
+// One saved path and its outcome, for its owner or an adviser.
+import locale
+import router
+import widgets/dialog
+import ../../share/tree { Route }
+import ../../share/verdict { Need, verdict_on }
+import ../../src/paths { Advice, PathDetail }
+import ./layout { Shell }
+import ./path_drawing { PathDrawing }
+import ./path_table { VerdictBadge }
+import ./service_card { ServiceCard }
+
+view PathScreen(id: Text) at "/paths/{id}" in Shell {
+  live path = await Server.paths.one(id)
+  live whose = if @path.is_own { "Your" } else { "{@path.employee}'s" }
+
+  <title>"A saved path"</title>
+  <header>
+    <hgroup>
+      <h1>"{@whose} path to {@path.root.service_at(@path.route).name}"</h1>
+      <p>"Saved {locale.date_time(@path.saved_at)}, from edition {@path.edition} of the guide"</p>
+    </hgroup>
+    <VerdictBadge verdict={verdict_on(@path.route, @path.advice?.need)}/>
+  </header>
+  if not @path.note.is_blank() { <blockquote class="typed">{@path.note}</blockquote> }
+  <div class="pair">
+    <div class="card">
+      <PathDrawing
+        root={@path.root}
+        taken={@path.route}
+        correct={correct_route(@path.advice?.need)}
+      />
+    </div>
+    <div class="stack">
+      if @path.advice is some(advice) {
+        <RecordedOutcome path={@path} advice={advice}/>
+      } else {
+        <ServiceCard label="The guide's result" service={@path.root.service_at(@path.route)}/>
+        <p class="muted">"An adviser will record whether this was the service that you needed."</p>
+      }
+      if @path.is_own and @path.advice is none { <WithdrawButton id={id}/> }
+    </div>
+  </div>
+}
+
+fn correct_route(need: Need?) -> Route? {
+  if need is some(:offered(route)) { route } else { none }
+}
+
+view RecordedOutcome(path: PathDetail, advice: Advice) {
+  match advice.need {
+    :offered(route) => <ServiceCard
+      label="The service really needed"
+      service={path.root.service_at(route)}
+    />
+    :missing(name) => <p class="alert warning">
+      "The service really needed was {name}, which the guide didn't offer."
+    </p>
+  }
+  if not advice.reply.is_blank() { <blockquote class="typed">{advice.reply}</blockquote> }
+  <p class="muted">"Recorded by {advice.adviser}, {locale.date_time(advice.recorded_at)}"</p>
+}
+
+view WithdrawButton(id: Str) {
+  <div>
+    <button
+      on.click={
+        detail = "It will be deleted, and no adviser will review it."
+        if await dialog.confirm(
+          "Withdraw this path?",
+          detail,
+          accept: "Withdraw",
+          is_destructive: true,
+        ) {
+          await Server.paths.withdraw(id)
+          router.replace("/my-paths")
+        }
+      }
+    >
+      "Withdraw this path"
+    </button>
+  </div>
+}

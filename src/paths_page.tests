@@ -1,0 +1,65 @@
+// Scenes in which employees save their paths on the page, and read the outcomes.
+import test_tabs { css }
+import server/scenarios { becomes_true, wait }
+import ./account { joined }
+import ./drafting { publish_example }
+import ./main { play }
+import ./outcomes { advise, first_outcome }
+import ./paths { save_path }
+import ./people { invited }
+
+with scenarios, test_tabs
+
+test "a result is saved once whatever the network does, and can be withdrawn" {
+  play(() => {
+    (_, tab) = (publish_example(), joined("ann").open_tab("/"))
+    tab.click("The building")
+    tab.type("What do you need? (optional)", "It's cold")
+    tab.set_network(each(:ok, :lost_request(1), :lost_reply(1), :repeat(5s)))
+    tab.click("Save this result")
+    wait(45s)
+    expect tab.is_visible("Your path to Facilities") and tab.is_visible("It's cold")
+    tab.click("My paths")
+    expect tab.texts(css(".row-link")) == ["Facilities"]
+
+    for target in ["Facilities", "Withdraw this path", "Withdraw"] { tab.click(target) }
+    expect tab.is_visible("When you save a result from the guide, it will be here.")
+  })
+}
+
+test "an employee's list says how each path turned out" {
+  play(() => {
+    (_, ann, (ada, _)) = (publish_example(), joined("ann"), invited("ada", :adviser))
+    advise(ada, save_path(ann, "Payroll"), "Expenses")
+    advise(ada, save_path(ann, "Facilities"), "Facilities")
+    ada.send(first_outcome(save_path(ann, "HR Services"), :missing("Legal")))
+    _ = save_path(ann, "Purchasing")
+    tab = ann.open_tab("/my-paths")
+    expect tab.texts(css(".row-link")) == ["Purchasing", "HR Services", "Facilities", "Payroll"]
+    expect tab.texts(css("td .badge"))
+      == ["Waiting", "Not in the guide", "Right service", "Wrong service"]
+    expect tab.texts(css("td:nth-child(4)")) == ["", "Legal", "Facilities", "Expenses"]
+  })
+}
+
+test "when the outcome comes, the drawing shows where the paths parted" {
+  play(() => {
+    (_, ann, (ada, _)) = (publish_example(), joined("ann"), invited("ada", :adviser))
+    id = save_path(ann, "Payroll")
+    tab = ann.open_tab("/paths/{id}")
+    expect tab.texts(css(".trail li"))
+      == ["What do you need help with? Money", "Is it about getting paid? Yes", "Payroll"]
+
+    advise(ada, id, "Budget Office")
+    expect becomes_true(15s, () => tab.is_visible("Wrong service"))
+    expect tab.texts(css(".shared li")) == ["What do you need help with? Money"]
+    expect tab.texts(css(".fork h3")) == ["Is it about getting paid?"]
+    expect tab.texts(css(".wrong li")) == ["Answered Yes", "Payroll"]
+    expect tab.texts(css(".right li"))
+      == ["Needed No", "Has the money been spent? Not yet", "Budget Office"]
+    expect tab.is_visible("Room 312, extension 4340") and not tab.is_visible("Withdraw this path")
+    expect joined("bo")
+      .open_tab("/paths/{id}")
+      .is_visible("That path has been withdrawn, or isn't one of yours.")
+  })
+}
