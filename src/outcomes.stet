@@ -8,15 +8,19 @@ import ./access
 import ./path_list { PathRow }
 import ./state { Note, Outcome, State }
 
-// Whoever has waited longest comes first.
-export query waiting(user: User, db: State, query: Query) -> ServerPage<PathRow> {
-  records = access.everyones_paths(db, user).filter(record => record.outcome is none)
-  path_list.page(db, records, query, usual_order: "saved_at")
+pub type Pile = waiting | recorded
+
+// Whoever has waited longest comes first, but recorded paths go from the newest.
+export query list(user: User, db: State, pile: Pile, query: Query) -> ServerPage<PathRow> {
+  is_waiting = pile is :waiting
+  records =
+    access.everyones_paths(db, user).filter(record => (record.outcome is none) == is_waiting)
+  path_list.page(db, records, query, usual_order: if is_waiting { "saved_at" } else { "-saved_at" })
 }
 
-export query recorded(user: User, db: State, query: Query) -> ServerPage<PathRow> {
-  records = access.everyones_paths(db, user).filter(record => record.outcome is not none)
-  path_list.page(db, records, query)
+export query waiting_count(user: User, db: State) -> Int {
+  access.permit(user.role, :advise)
+  db.paths.size() - db.outcomes.size()
 }
 
 // `seen` is the outcome's revision as the adviser saw it, which is 0 if there was none.

@@ -24,12 +24,12 @@ test "only an adviser can list everyone's paths or record an outcome, and only w
     (admin, ann, (ed, _), (ada, ada_id)) =
       (publish_example(), joined("ann"), invited("ed", :editor), invited("ada", :adviser))
     recording = first_outcome(save_path(ann, "Payroll"), :offered([3]))
-    expect ada.send(Server.outcomes.waiting(Query {})).total == 1
+    expect ada.send(Server.outcomes.list(:waiting, Query {})).total == 1
     admin.send(Server.people.set_role(ada_id, :employee))
     for other in [ann, ed, admin, ada] {
       expect other.send(recording) fails e and e.message.contains("Only advisers")
-      expect other.send(Server.outcomes.waiting(Query {})) fails e and e.kind is :forbidden
-      expect other.send(Server.outcomes.recorded(Query {})) fails e and e.kind is :forbidden
+      expect other.send(Server.outcomes.list(:waiting, Query {})) fails e and e.kind is :forbidden
+      expect other.send(Server.outcomes.waiting_count()) fails e and e.kind is :forbidden
     }
 
     expect anonymous().send(recording) fails e and e.kind is :signed_out

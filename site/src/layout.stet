@@ -5,6 +5,7 @@ import router
 import widgets/dialog
 import widgets/toasts
 import ../../src/account
+import ../../src/outcomes
 import ./sign_in { SignInAgain }
 
 // Goes around every screen.
@@ -31,6 +32,7 @@ pub view Shell(children: view()) in Layout {
       <nav>
         <NavLink section="" label="Guide" icon={icons.compass}/>
         <NavLink section="my-paths" label="My paths" icon={icons.route}/>
+        if @me.duties.has(:advise) { <ReviewLink/> }
         if @me.duties.has(:edit_guide) {
           <NavLink section="editor" label="Editor" icon={icons.pencil_line}/>
         }
@@ -61,6 +63,17 @@ pub view Shell(children: view()) in Layout {
 
 // Goes around the screens that a visitor may open.
 pub view Porch(children: view()) in Layout { <main class="flow narrow">children()</main> }
+
+view ReviewLink() {
+  live waiting = Server.outcomes.waiting_count()
+  live label: Text = if @waiting is some(count) and count > 0 {
+    "Review ({count})"
+  } else {
+    "Review"
+  }
+
+  <NavLink section="review" label={@label} icon={icons.clipboard_check}/>
+}
 
 view NavLink(section: Str, label: Str, icon: icons.Drawing) {
   live is_current = (router.segments().first() else "") == section

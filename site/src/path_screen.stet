@@ -2,10 +2,12 @@
 import locale
 import router
 import widgets/dialog
+import widgets/toasts
 import ../../share/tree { Route }
 import ../../share/verdict { Need, verdict_on }
 import ../../src/paths { Advice, PathDetail }
 import ./layout { Shell }
+import ./outcome_form { Entry, OutcomeForm }
 import ./path_drawing { PathDrawing }
 import ./path_table { VerdictBadge }
 import ./service_card { ServiceCard }
@@ -23,22 +25,43 @@ view PathScreen(id: Text) at "/paths/{id}" in Shell {
     <VerdictBadge verdict={verdict_on(@path.route, @path.advice?.need)}/>
   </header>
   if not @path.note.is_blank() { <blockquote class="typed">{@path.note}</blockquote> }
+  <PathAndOutcome path={@path}/>
+}
+
+view PathAndOutcome(path: PathDetail) {
+  var is_advising = path.may_advise and path.advice is none and not path.is_own
+  var entry = Entry {}
+  live need = if @is_advising { @entry.need(path) } else { path.advice?.need }
+
   <div class="pair">
     <div class="card">
-      <PathDrawing
-        root={@path.root}
-        taken={@path.route}
-        correct={correct_route(@path.advice?.need)}
-      />
+      <PathDrawing root={path.root} taken={path.route} correct={correct_route(@need)}/>
     </div>
     <div class="stack">
-      if @path.advice is some(advice) {
-        <RecordedOutcome path={@path} advice={advice}/>
-      } else {
-        <ServiceCard label="The guide's result" service={@path.root.service_at(@path.route)}/>
-        <p class="muted">"An adviser will record whether this was the service that you needed."</p>
+      if path.advice is some(advice) {
+        <RecordedOutcome path={path} advice={advice}/>
+      } else if not @is_advising {
+        <ServiceCard label="The guide's result" service={path.root.service_at(path.route)}/>
+        <p class="muted">"An adviser will record whether this was the right service."</p>
+        if path.is_own { <WithdrawButton id={path.id}/> }
       }
-      if @path.is_own and @path.advice is none { <WithdrawButton id={id}/> }
+      if @is_advising {
+        <OutcomeForm
+          path={path}
+          entry={edit @entry}
+          on.cancel={@is_advising = false}
+          on.save={
+            toasts.show("Recorded the outcome for {path.employee}.", kind: :success)
+            router.push("/review")
+          }
+        />
+      } else if path.may_advise {
+        <div>
+          <button on.click={(@entry, @is_advising) = (Entry(path), true)}>
+            if path.advice is none { "Record the outcome" } else { "Correct the outcome" }
+          </button>
+        </div>
+      }
     </div>
   </div>
 }

@@ -1,0 +1,77 @@
+// Scenes in which advisers use the page.
+import test_tabs { BrowserTab, css }
+import server/scenarios { wait }
+import ./account { joined }
+import ./drafting { publish_example }
+import ./main { play }
+import ./outcomes { advise }
+import ./paths { save_path }
+import ./people { invited }
+
+with scenarios, test_tabs
+
+fn choose_service(tab: BrowserTab, search: Str) {
+  tab.click("Another service in the guide")
+  tab.type("Service needed", search)
+  tab.press_in("Service needed", "enter")
+}
+
+test "an adviser takes the oldest path, sees where it parted, and records the outcome" {
+  play(() => {
+    (_, ann) = (publish_example(), joined("ann"))
+    id = save_path(ann, "Payroll")
+    _ = (save_path(joined("cy"), "Facilities"), save_path(joined("bo"), "Facilities"))
+    tab = invited("ada", :adviser).0.open_tab("/")
+    tab.click("Review (3)")
+    expect tab.texts(css(".row-link")) == ["ann", "cy", "bo"]
+    tab.click("ann")
+    tab.click("Record outcome")
+    expect tab.is_visible("Choose the service that they needed.")
+
+    choose_service(tab, "paying you back")
+    expect tab.texts(css(".fork h3")) == ["Is it about getting paid?"]
+    tab.type("Reply (optional)", "Bring the receipt")
+    tab.click("Record outcome")
+    expect tab.texts(css(".row-link")) == ["cy", "bo"] and tab.is_visible("Review (2)")
+    tab.click("Recorded")
+    expect tab.texts(css("td"))[..4] == ["ann", "Payroll", "Expenses", "Wrong service"]
+
+    anns_tab = ann.open_tab("/paths/{id}")
+    expect anns_tab.is_visible("Bring the receipt")
+      and not anns_tab.is_visible("Correct the outcome")
+  })
+}
+
+test "an adviser records a missing service, and then corrects that" {
+  play(() => {
+    _ = publish_example()
+    id = save_path(joined("ann"), "Payroll")
+    tab = invited("ada", :adviser).0.open_tab("/paths/{id}")
+    tab.click("One that the guide didn't offer")
+    tab.type("Missing service", "Pensions")
+    tab.click("Record outcome")
+    tab.visit("/paths/{id}")
+    expect tab.is_visible("Not in the guide")
+    tab.click("Correct the outcome")
+    expect tab.value("Missing service") == "Pensions"
+    tab.click("Payroll, as the guide said")
+    tab.click("Record outcome")
+    tab.visit("/paths/{id}")
+    expect tab.is_visible("Right service") and tab.count(css(".fork")) == 0
+  })
+}
+
+test "an adviser is shown a colleague's outcome before they can replace it" {
+  play(() => {
+    (_, (al, _)) = (publish_example(), invited("al", :adviser))
+    id = save_path(joined("ann"), "Payroll")
+    tab = invited("ada", :adviser).0.open_tab("/paths/{id}")
+    choose_service(tab, "Expenses")
+    advise(al, id, "Facilities")
+    wait(15s)
+    tab.click("Record outcome")
+    expect tab.screen().contains("has changed") and tab.screen().contains("Recorded by al")
+    tab.click("Record outcome")
+    expect al.send(Server.paths.one(id)).advice?.adviser == "ada"
+  })
+}
