@@ -55,6 +55,10 @@ pub fn junctions(root: Node) -> List<Junction> {
   })
 }
 
+pub fn find_question(root: Node, question_id: Str) -> Place? {
+  junctions(root).first_where(junction => junction.question_id == question_id)?.place
+}
+
 // A question on a route, and the answer that the route gives to it.
 pub data Step { question: Text, answer: Text }
 

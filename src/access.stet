@@ -5,6 +5,7 @@ import server/backend { Tx, User }
 import server/private_rows { Private }
 import ./roles { Duty, Role }
 import ./state { Outcome, SavedDraft, SavedPath, State }
+import ./tally { Finding }
 
 // A query passes `user.role`. A mutation passes `tx.role`, which is what the rules look at.
 pub fn permit(rank: Int, duty: Duty) {
@@ -84,4 +85,25 @@ pub fn owns_path(db: State, user_id: Str, id: Str) -> Bool {
 
 pub fn check_owns_path(db: State, user_id: Str, id: Str) {
   if not owns_path(db, user_id, id) { fail no_such_path() }
+}
+
+// All that the ranking may know of the paths that have outcomes. It leaves out whose they are, when
+// they were saved, and the notes and replies.
+pub fn findings(db: State, user: User) -> List<Finding> {
+  claim if succeeds { user.role != Role.employee.rank() }
+
+  permit(user.role, :see_ranking)
+  var numbers = Map<Text, Int>(), found = List<Finding>()
+  for row in db.outcomes.all() {
+    stored_outcome = row.value()
+    stored_path = db.paths.get(row.key()) else panic("an outcome's path is never removed")
+    reader = private_rows.read_as(stored_path.owner)
+    (some(saved), some(outcome)) = (stored_path.read(reader), stored_outcome.read(reader))
+      else panic("an outcome has its path's owner")
+    next_number = numbers.size
+    person = numbers.get_or_insert(stored_path.owner, next_number)
+    found.push(Finding { person, edition: saved.edition, taken: saved.route, need: outcome.need })
+  }
+
+  found
 }

@@ -1,5 +1,5 @@
 import server/access_test { Customer }
-import server/scenarios { anonymous }
+import server/scenarios { Reply, TestClient, anonymous }
 import server/two_worlds
 import ./account { joined, signed_in }
 import ./drafting { publish_example }
@@ -27,9 +27,39 @@ test "each route keeps users apart" with scenarios {
   ])
 }
 
-// The test above lets a `:shared` route send anything. This one plays a scene twice, changing only
-// a secret, and fails if any route then sends an outsider something different. Copy it for each
-// thing that your app hides, such as a private title or a bid.
+fn advise_and_read(adviser: TestClient, id: Str, service: Str) -> Reply {
+  advise(adviser, id, service)
+  adviser.post_call(Server.paths.one(id))
+}
+
+// The next tests each play a scene twice, changing only a secret, and fail if any route then sends
+// an outsider something different.
+test "no other employee can tell where Ann was sent, or what she needed" with scenarios {
+  set_time_limit(5m)
+  two_worlds.run(play_with_guide, worlds => {
+    (ann, bo, (ada, _)) = (joined("ann"), joined("bo"), invited("ada", :adviser))
+    _ = worlds.secretly_either(
+      owner: ann,
+      outsiders: [bo, anonymous()],
+      () => advise_and_read(ada, save_path(ann, "Payroll"), "Expenses"),
+      () => advise_and_read(ada, save_path(ann, "HR Services"), "HR Services"),
+    )
+  })
+}
+
+test "editors and admins can't tell who was misled, or what they wrote" with scenarios {
+  set_time_limit(5m)
+  two_worlds.run(play_with_guide, worlds => {
+    (ann, bo, (ada, _)) = (joined("ann"), joined("bo"), invited("ada", :adviser))
+    _ = worlds.secretly_either(
+      owner: ada,
+      outsiders: [invited("ed", :editor).0, signed_in("admin")],
+      () => advise_and_read(ada, save_path(ann, "Payroll", "I'm in debt"), "Expenses"),
+      () => advise_and_read(ada, save_path(bo, "Payroll", "I'm leaving"), "Expenses"),
+    )
+  })
+}
+
 test "only an admin can tell what someone's email address is" with scenarios {
   set_time_limit(5m)
   two_worlds.run(play, worlds => {
@@ -55,7 +85,9 @@ fn set_up_users(name: Str) -> Customer {
   Customer {
     people: [user],
     staff: [copy admin, adviser],
-    staff_only: ["/_calls/people/*", "/_calls/drafting/*", "/_calls/outcomes/*"],
+    staff_only: [
+      "/_calls/people/*", "/_calls/drafting/*", "/_calls/ranking/*", "/_calls/outcomes/*",
+    ],
     refused: [(signed_out, "/_calls/account/me"), (copy admin, "/_calls/outcomes/*")],
     leavers: [(leaver, admin.new_call(Server.people.set_disabled(leaver_id, true)))],
   }

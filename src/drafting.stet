@@ -40,13 +40,11 @@ export mutation reword(
   change: Edit<QuestionForm>,
 ) -> QuestionForm {
   current = access.draft(db, tx.role).root
-  junction = outline.junctions(current).first_where(it => it.question_id == question_id)
-    else fail reshaping.is_gone()
-  :question(question) =
-    reshaping.node_at(current, junction.place.id) else panic("a junction is a question")
+  place = outline.find_question(current, question_id) else fail reshaping.is_gone()
+  :question(question) = reshaping.node_at(current, place.id) else panic("it was just found")
   typed = change.over(QuestionForm(question))
   reworded = reshaping.reworded(question, typed)
-  revise(edit db, tx, root => reshaping.put(edit root, junction.place.id, :question(reworded)))
+  revise(edit db, tx, root => reshaping.put(edit root, place.id, :question(reworded)))
   typed
 }
 

@@ -8,6 +8,7 @@ import ./guide
 import ./outcomes
 import ./paths
 import ./people
+import ./ranking
 import ./reset
 import ./state { database }
 
@@ -26,6 +27,7 @@ pub fn add(edit router: backend.Router) {
   outcomes.add_routes(edit router)
   paths.add_routes(edit router)
   people.add_routes(edit router)
+  ranking.add_routes(edit router)
   reset.add_routes(edit router)
   backend.add_sign_out(edit router, database)
   router.background(() => account_mail.send_codes(database))

@@ -1,0 +1,78 @@
+import server/scenarios { TestClient, kill, start }
+import ./account { joined }
+import ./drafting { junction_of, publish_draft, publish_example, reword_draft, seen_draft }
+import ./main { play }
+import ./outcomes { advise }
+import ./paths { save_path }
+import ./people { invited }
+
+with scenarios
+
+const pay_question = "Is it about getting paid?"
+
+// Lists the questions whose current words have misled anyone.
+fn culprits(editor: TestClient) -> List<Text> {
+  questions = editor.send(Server.ranking.overview()).questions
+  questions
+    .filter(it => it.current.score.misled > 0)
+    .map(it => "{it.current.wording.text} {it.current.score.misled}")
+}
+
+fn counts_by_wording(editor: TestClient, id: Str) -> List<Int> {
+  editor.send(Server.ranking.question(id)).versions.map(version => version.score.misled)
+}
+
+test "a late outcome counts against the words that the person read, even after a restart" {
+  play(() => {
+    (editor, (ada, _)) = (publish_example(), invited("ada", :adviser))
+    id = junction_of(editor, pay_question).question_id
+    advise(ada, save_path(joined("ann"), "Payroll"), "Expenses")
+    late = save_path(joined("bo"), "Payroll")
+    reword_draft(editor, pay_question, "Is it about salary?")
+    expect culprits(editor) == ["Is it about getting paid? 1"]
+
+    publish_draft(editor)
+    expect culprits(editor).is_empty() and counts_by_wording(editor, id) == [0, 1]
+    kill()
+    start([])
+    advise(ada, late, "Budget Office")
+    advise(ada, save_path(joined("cy"), "Expenses"), "Payroll")
+    expect culprits(editor) == ["Is it about salary? 1"] and counts_by_wording(editor, id) == [1, 2]
+  })
+}
+
+test "correcting an outcome moves its blame" {
+  play(() => {
+    (editor, (ada, _)) = (publish_example(), invited("ada", :adviser))
+    id = save_path(joined("ann"), "Expenses")
+    advise(ada, id, "Budget Office")
+    expect culprits(editor) == ["Has the money been spent? 1"]
+    advise(ada, id, "Purchasing")
+    expect culprits(editor) == ["What do you need help with? 1"]
+    advise(ada, id, "Expenses")
+    expect culprits(editor).is_empty()
+  })
+}
+
+test "a question that has been removed still takes the blame for those who answered it" {
+  play(() => {
+    (editor, (ada, _)) = (publish_example(), invited("ada", :adviser))
+    (path, pay) = (save_path(joined("ann"), "Payroll"), junction_of(editor, pay_question))
+    editor.send(Server.drafting.remove(seen_draft(editor), pay.place.id))
+    editor.send(Server.drafting.add_service(pay.place.id, tree.Service { name: "Finance" }))
+    publish_draft(editor)
+    advise(ada, path, "Expenses")
+    expect culprits(editor).is_empty() and counts_by_wording(editor, pay.question_id) == [1]
+    expect editor.send(Server.ranking.overview()).removed.map(it => it.current.wording.text)
+      == [pay_question, "Has the money been spent?"]
+  })
+}
+
+test "an employee can't see the ranking" {
+  play(() => {
+    (editor, ann) = (publish_example(), joined("ann"))
+    expect ann.send(Server.ranking.overview()) fails e and e.kind is :forbidden
+    id = junction_of(editor, pay_question).question_id
+    expect ann.send(Server.ranking.question(id)) fails e and e.kind is :forbidden
+  })
+}
