@@ -9,6 +9,8 @@ import ./guide_screen
 import ./my_paths_screen
 import ./path_screen
 import ./people_screen
+import ./question_screen
+import ./ranking_screen
 import ./reset_screens
 import ./review_screen
 import ./sign_in { Welcome }

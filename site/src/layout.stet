@@ -33,6 +33,9 @@ pub view Shell(children: view()) in Layout {
         <NavLink section="" label="Guide" icon={icons.compass}/>
         <NavLink section="my-paths" label="My paths" icon={icons.route}/>
         if @me.duties.has(:advise) { <ReviewLink/> }
+        if @me.duties.has(:see_ranking) {
+          <NavLink section="ranking" label="Ranking" icon={icons.list_ordered}/>
+        }
         if @me.duties.has(:edit_guide) {
           <NavLink section="editor" label="Editor" icon={icons.pencil_line}/>
         }

@@ -1,0 +1,90 @@
+// The questions, by how many people their current words have misled.
+import ../../src/ranking { MissingService, Overview, RankedQuestion }
+import ./layout { Shell }
+import ./scores { ScoreBar, WrongTurn, people, percent }
+
+view RankingScreen() at "/ranking" in Shell {
+  live overview = await Server.ranking.overview()
+
+  <title>"Ranking"</title>
+  <hgroup>
+    <h1>"Where the questions misled"</h1>
+    <p>"Each wrong result is blamed on the last question that it shares with the correct path."</p>
+  </hgroup>
+  if @overview.questions.is_empty() {
+    <p class="empty">"Questions will be ranked here once the guide has been published."</p>
+  } else {
+    <Totals overview={@overview}/>
+    <Questions overview={@overview}/>
+  }
+}
+
+view Totals(overview: Overview) {
+  live total = overview.right + overview.wrong + overview.missing
+
+  <dl class="stats">
+    <div><dt>"Outcomes recorded"</dt><dd>{@total.with_commas()}</dd></div>
+    <div>
+      <dt>"Right service"</dt>
+      <dd>
+        if @total == 0 { "–" } else { "{percent(overview.right, @total)}%" }
+      </dd>
+    </div>
+    <div><dt>"Wrong service"</dt><dd>{overview.wrong.with_commas()}</dd></div>
+    <div><dt>"Not in the guide"</dt><dd>{overview.missing.with_commas()}</dd></div>
+  </dl>
+}
+
+view Questions(overview: Overview) {
+  <RankedList questions={overview.questions}/>
+  if not overview.missing_services.is_empty() {
+    <section>
+      <hgroup>
+        <h2>"Missing services"</h2>
+        <p>"No answer could have led to these, so no question is blamed."</p>
+      </hgroup>
+      <ul class="list missing">
+        for service in overview.missing_services { <MissingRow service={service}/> }
+      </ul>
+    </section>
+  }
+  if not overview.removed.is_empty() {
+    <details>
+      <summary>"Removed questions ({overview.removed.size})"</summary>
+      <RankedList questions={overview.removed}/>
+    </details>
+  }
+}
+
+view RankedList(questions: [RankedQuestion]) {
+  live most = questions.first()?.current.score.misled else 0
+
+  <ol class="ranking">
+    for question in questions {
+      current = question.current
+      <li>
+        <span class="rank">
+          if current.score.misled > 0 { "{question.rank}" } else { "–" }
+        </span>
+        <div class="about">
+          <a href="/ranking/{question.id}">{current.wording.text}</a>
+          if current.turns.first() is some(turn) { <WrongTurn turn={turn}/> }
+          if question.previous is some(previous) {
+            <p class="previous muted">
+              <span class="badge primary">"Wording {current.number}"</span>
+              " The one before misled {previous.misled} of {people(previous.reached)}."
+            </p>
+          }
+        </div>
+        <div class="figures"><ScoreBar score={current.score} full={@most}/></div>
+      </li>
+    }
+  </ol>
+}
+
+view MissingRow(service: MissingService) {
+  <li>
+    <div>{service.name} <small>" Needed by {people(service.people)}"</small></div>
+    if service.is_offered_now { <span class="badge success">"Now in the guide"</span> }
+  </li>
+}

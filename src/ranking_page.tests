@@ -1,0 +1,94 @@
+// Scenes that read the ranking back from the page. Each figure was worked out by hand.
+import test_tabs { css }
+import server/scenarios { TestClient }
+import ./account { joined, signed_in }
+import ./drafting { publish_example }
+import ./main { play }
+import ./outcomes { advise, first_outcome }
+import ./paths { save_path }
+import ./people { invited }
+
+with scenarios, test_tabs
+
+// Records twelve outcomes for five people, and returns the admin.
+pub fn busy_office() -> TestClient {
+  (admin, (ada, _)) = (publish_example(), invited("ada", :adviser))
+  [ann, bo, cy, di, ed] = ["ann", "bo", "cy", "di", "ed"].map(name => joined(name)) else never
+
+  // The question about pay misleads three people, and one of them twice.
+  advise(ada, save_path(cy, "Expenses"), "Payroll")
+  advise(ada, save_path(ann, "Payroll", "I haven't been paid for a train ticket"), "Expenses")
+  advise(ada, save_path(ann, "Payroll", "Who pays for my course?"), "Budget Office")
+  advise(ada, save_path(bo, "Payroll"), "Expenses")
+  advise(ada, save_path(di, "Expenses"), "Expenses")
+
+  // Two more questions mislead one each.
+  advise(ada, save_path(ed, "Payroll"), "HR Services")
+  advise(ada, save_path(bo, "Employee Relations"), "HR Services")
+  advise(ada, save_path(cy, "HR Services"), "HR Services")
+  advise(ada, save_path(ann, "HR Services", "Parental leave"), "HR Services")
+
+  ada.send(first_outcome(save_path(di, "Facilities"), :missing("Catering")))
+  ada.send(first_outcome(save_path(ann, "Purchasing"), :missing("Legal")))
+  ada.send(first_outcome(save_path(bo, "Purchasing"), :missing("legal")))
+  _ = save_path(di, "Payroll", "My hotel bill from the conference")
+  admin
+}
+
+test "the ranking counts people, and questions that tie share a rank" {
+  play(() => {
+    tab = busy_office().open_tab("/ranking")
+    expect tab.texts(css(".stats dd")) == ["12", "25%", "6", "3"]
+    expect tab.texts(css(".ranking a"))[..4] == [
+      "Is it about getting paid?",
+      "Is it personal?",
+      "What do you need help with?",
+      "Is something broken?",
+    ]
+    expect tab.texts(css(".rank")) == ["1", "2", "2", "–", "–", "–", "–"]
+    expect tab.texts(css(".score strong")) == ["3", "1", "1", "0", "0", "0", "0"]
+    expect tab.texts(css(".score small"))[..4]
+      == ["75% of 4 people", "33% of 3 people", "20% of 5 people", "No outcomes yet"]
+    expect tab.attribute(css("li:nth-child(3) .bar"), "style")?.contains("33%") == true
+    expect tab.texts(css(".turn")) == [
+      "2 people answered “Yes” but needed “No”",
+      "1 person answered “Yes” but needed “No”",
+      "1 person answered “Money” but needed “My job or my team”",
+    ]
+    expect tab.texts(css(".missing li"))
+      == ["Legal Needed by 2 people", "Catering Needed by 1 person"]
+  })
+}
+
+test "an editor rewords the worst question, which starts a fresh count and keeps the old one" {
+  play(() => {
+    tab = busy_office().open_tab("/ranking")
+    tab.click("Is it about getting paid?")
+    tab.click("Reword")
+    tab.type("Question", "Is it about your salary?")
+    tab.type("Answer 1", "Yes, my salary")
+    for target in ["Save question", "Review and publish", "Publish", "Ranking"] {
+      tab.click(target)
+    }
+
+    expect tab.texts(css(".score strong")) == ["1", "1", "0", "0", "0", "0", "0"]
+    expect tab.texts(css(".previous")) == ["Wording 2 The one before misled 3 of 4 people."]
+
+    tab.click("Is it about your salary?")
+    expect tab.texts(css("article h2")) == ["Is it about your salary?", "Is it about getting paid?"]
+    expect tab.texts(css(".score strong")) == ["0", "3"]
+    expect tab.texts(css(".turn"))
+      == ["2 people answered “Yes” but needed “No”", "1 person answered “No” but needed “Yes”"]
+    expect not signed_in("ada").open_tab(tab.address()).is_visible("Reword")
+  })
+}
+
+test "the ranking makes sense with no guide, and with no outcomes" {
+  play(() => {
+    tab = signed_in("admin").open_tab("/ranking")
+    expect tab.is_visible("Questions will be ranked here once the guide has been published.")
+    _ = publish_example()
+    tab.reload()
+    expect tab.texts(css(".stats dd")) == ["0", "–", "0", "0"] and tab.count(css(".rank")) == 7
+  })
+}
