@@ -29,6 +29,7 @@ pub data RankedQuestion { key id: Text, rank: Int = 0, current: Version, previou
 pub data MissingService { key name: Text, people: Int, is_offered_now: Bool }
 
 pub data Overview {
+  root: Node,
   right: Int,
   wrong: Int,
   missing: Int,
@@ -45,6 +46,7 @@ export query overview(user: User, db: State) -> Overview {
   live_ids = outline.junctions(root).map(junction => junction.question_id)
   removed_ids = histories.keys().filter(id => not live_ids.has(id))
   Overview {
+    root,
     right: verdicts.count(it => it is :right),
     wrong: verdicts.count(it => it is :wrong),
     missing: verdicts.count(it => it is :missing),

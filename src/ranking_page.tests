@@ -92,3 +92,21 @@ test "the ranking makes sense with no guide, and with no outcomes" {
     expect tab.texts(css(".stats dd")) == ["0", "–", "0", "0"] and tab.count(css(".rank")) == 7
   })
 }
+
+test "the map puts each count on its own question" {
+  play(() => {
+    tab = busy_office().open_tab("/ranking")
+    tab.click("Map")
+    expect tab.texts(css(".question")) == [
+      "What do you need help with? 1 misled",
+      "Equipment or access Is something broken?",
+      "Yes What has stopped working?",
+      "No, I can't get in What are you locked out of?",
+      "Money Is it about getting paid? 3 misled",
+      "No Has the money been spent?",
+      "My job or my team Is it personal? 1 misled",
+    ]
+    expect tab.texts(css(".map > ul > li:nth-child(2) .destination"))
+      == ["Yes Payroll", "Yes Expenses", "Not yet Budget Office"]
+  })
+}

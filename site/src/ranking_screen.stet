@@ -1,9 +1,16 @@
 // The questions, by how many people their current words have misled.
+import widgets/tabs
 import ../../src/ranking { MissingService, Overview, RankedQuestion }
+import ./guide_map { GuideMap }
 import ./layout { Shell }
 import ./scores { ScoreBar, WrongTurn, people, percent }
 
-view RankingScreen() at "/ranking" in Shell {
+table Look | label: Str {
+  list     | "Ranked list"
+  map      | "Map"
+}
+
+view RankingScreen(edit look: Look = :list) at "/ranking" in Shell {
   live overview = await Server.ranking.overview()
 
   <title>"Ranking"</title>
@@ -15,7 +22,21 @@ view RankingScreen() at "/ranking" in Shell {
     <p class="empty">"Questions will be ranked here once the guide has been published."</p>
   } else {
     <Totals overview={@overview}/>
-    <Questions overview={@overview}/>
+    <tabs.Tabs
+      id="looks"
+      aria-label="Views"
+      items={Look.all}
+      selected={@look}
+      on.select={@look = value}
+    >
+      view label(tab) { {tab.label} }
+    </tabs.Tabs>
+    <tabs.Panel id="looks" class="stack">
+      match @look {
+        :list => <Questions overview={@overview}/>
+        :map => <GuideMap root={@overview.root} questions={@overview.questions}/>
+      }
+    </tabs.Panel>
   }
 }
 
@@ -38,7 +59,7 @@ view Totals(overview: Overview) {
 view Questions(overview: Overview) {
   <RankedList questions={overview.questions}/>
   if not overview.missing_services.is_empty() {
-    <section>
+    <section class="card stack">
       <hgroup>
         <h2>"Missing services"</h2>
         <p>"No answer could have led to these, so no question is blamed."</p>
