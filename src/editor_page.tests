@@ -19,7 +19,8 @@ fn add_service(tab: BrowserTab, answer: Str, name: Str) {
 
 // Returns the tab of an editor who has written one question, and led its first answer to Payroll.
 fn begin_guide() -> BrowserTab {
-  tab = invited("ed", :editor).0.open_tab("/editor")
+  tab = invited("ed", :editor).0.open_tab("/")
+  tab.click("Write the guide")
   tab.type("Question", "Is it about pay?")
   tab.type("Answer 1", "Yes")
   tab.type("Answer 2", "No")
@@ -141,5 +142,17 @@ test "Publish is stopped once if another editor changes the draft during the rev
     expect tab.screen().contains("2 reworded questions") and tab.screen().contains("has changed")
     tab.click("Publish")
     expect tab.is_visible("Edition 2 is live")
+  })
+}
+
+test "what's typed for one question stays with it while the editor looks at another" {
+  play(() => {
+    tab = invited("ed", :editor).0.open_tab("/editor")
+    tab.click("Start from an example")
+    tab.type("Question", "What's wrong?")
+    select(tab, "My job or my team → Is it personal?")
+    expect tab.value("Question") == "Is it personal?"
+    select(tab, "What do you need help with?")
+    expect tab.value("Question") == "What's wrong?"
   })
 }

@@ -10,7 +10,7 @@ import ./people { invited }
 
 with scenarios, test_tabs
 
-// Records twelve outcomes for five people, and returns the admin.
+// Records thirteen outcomes for five people, and returns the admin.
 pub fn busy_office() -> TestClient {
   (admin, (ada, _)) = (publish_example(), invited("ada", :adviser))
   [ann, bo, cy, di, ed] = ["ann", "bo", "cy", "di", "ed"].map(name => joined(name)) else never
@@ -21,6 +21,7 @@ pub fn busy_office() -> TestClient {
   advise(ada, save_path(ann, "Payroll", "Who pays for my course?"), "Budget Office")
   advise(ada, save_path(bo, "Payroll"), "Expenses")
   advise(ada, save_path(di, "Expenses"), "Expenses")
+  advise(ada, save_path(di, "Payroll"), "Payroll")
 
   // Two more questions mislead one each.
   advise(ada, save_path(ed, "Payroll"), "HR Services")
@@ -38,7 +39,8 @@ pub fn busy_office() -> TestClient {
 test "the ranking counts people, and questions that tie share a rank" {
   play(() => {
     tab = busy_office().open_tab("/ranking")
-    expect tab.texts(css(".stats dd")) == ["12", "25%", "6", "3"]
+    expect tab.texts(css(".stats dd"))
+      == ["13", "in all editions", "4", "31%", "6", "46%", "3", "23%"]
     expect tab.texts(css(".ranking a"))[..4] == [
       "Is it about getting paid?",
       "Is it personal?",
@@ -46,7 +48,8 @@ test "the ranking counts people, and questions that tie share a rank" {
       "Is something broken?",
     ]
     expect tab.texts(css(".rank")) == ["1", "2", "2", "–", "–", "–", "–"]
-    expect tab.texts(css(".score strong")) == ["3", "1", "1", "0", "0", "0", "0"]
+    expect tab.texts(css(".score strong")) == ["3", "1", "1"]
+      and tab.is_visible("Misled 0 of 1 person")
     expect tab.texts(css(".score small"))[..4]
       == ["75% of 4 people", "33% of 3 people", "20% of 5 people", "No outcomes yet"]
     expect tab.attribute(css("li:nth-child(3) .bar"), "style")?.contains("33%") == true
@@ -65,18 +68,20 @@ test "an editor rewords the worst question, which starts a fresh count and keeps
     tab = busy_office().open_tab("/ranking")
     tab.click("Is it about getting paid?")
     tab.click("Reword")
+    expect tab.is_visible("The published wording has misled 3 people")
     tab.type("Question", "Is it about your salary?")
     tab.type("Answer 1", "Yes, my salary")
     for target in ["Save question", "Review and publish", "Publish", "Ranking"] {
       tab.click(target)
     }
 
-    expect tab.texts(css(".score strong")) == ["1", "1", "0", "0", "0", "0", "0"]
+    expect tab.texts(css(".score strong")) == ["1", "1"]
     expect tab.texts(css(".previous")) == ["Wording 2 The one before misled 3 of 4 people."]
 
     tab.click("Is it about your salary?")
     expect tab.texts(css("article h2")) == ["Is it about your salary?", "Is it about getting paid?"]
-    expect tab.texts(css(".score strong")) == ["0", "3"]
+    expect tab.texts(css(".score strong, .score small"))
+      == ["No outcomes yet", "3", "75% of 4 people"]
     expect tab.texts(css(".turn"))
       == ["2 people answered “Yes” but needed “No”", "1 person answered “No” but needed “Yes”"]
     expect not signed_in("ada").open_tab(tab.address()).is_visible("Reword")
@@ -89,7 +94,8 @@ test "the ranking makes sense with no guide, and with no outcomes" {
     expect tab.is_visible("Questions will be ranked here once the guide has been published.")
     _ = publish_example()
     tab.reload()
-    expect tab.texts(css(".stats dd")) == ["0", "–", "0", "0"] and tab.count(css(".rank")) == 7
+    expect tab.texts(css(".stats dd")) == ["0", "in all editions", "0", "0", "0"]
+      and tab.count(css(".rank")) == 7
   })
 }
 

@@ -5,6 +5,7 @@ import icons { Icon }
 import router
 import ../../share/outline
 import ../../share/tree { Question, Route }
+import ../../src/account
 import ../../src/guide { Guide }
 import ../../src/paths
 import ./layout { Shell }
@@ -12,13 +13,19 @@ import ./service_card { ServiceCard }
 
 view GuideScreen(edition: Int? = none, answers: Text = "") at "/" in Shell {
   live published = await Server.guide.published(edition)
+  live me = await Server.account.me()
 
   <title>"Find a service"</title>
   if @published is some(shown) {
     <Walk guide={shown} route={read_route(answers)}/>
   } else {
     <h1>"Find a service"</h1>
-    <p class="empty">"The guide will be here once an editor has published it."</p>
+    <div class="empty">
+      <p>"The guide will be here once an editor has published it."</p>
+      if @me.duties.has(:edit_guide) {
+        <a class="button primary" href="/editor">"Write the guide"</a>
+      }
+    </div>
   }
 }
 

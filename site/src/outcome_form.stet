@@ -100,7 +100,9 @@ view ServicePicker(path: PathDetail, edit name: Text) {
     on.pick={@name = value.name}
   >
     view row(service) {
-      <div><div>{service.name}</div> <small class="muted">{service.description}</small></div>
+      <div style.padding-block=".3rem">
+        <div>{service.name}</div> <small class="muted">{service.description}</small>
+      </div>
     }
   </Combobox>
 }

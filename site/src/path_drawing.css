@@ -16,7 +16,7 @@
   background: color-mix(in oklab, var(--wrong) 8%, var(--card));
 }
 .fork .eyebrow { display: flex; align-items: center; gap: .4rem; margin-bottom: .2rem; color: var(--wrong) }
-.fork h3 { font-family: var(--font-heading); font-size: 1.35rem }
+.fork h3 { margin: 0; font-family: var(--font-heading); font-size: 1.35rem }
 
 .branches { display: grid; grid-template-columns: 1fr 1fr; gap: 1rem; padding: 1.25rem 0 0 1rem }
 .branches > .trail { position: relative }

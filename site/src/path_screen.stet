@@ -24,7 +24,7 @@ view PathScreen(id: Text) at "/paths/{id}" in Shell {
     </hgroup>
     <VerdictBadge verdict={verdict_on(@path.route, @path.advice?.need)}/>
   </header>
-  if not @path.note.is_blank() { <blockquote class="typed">{@path.note}</blockquote> }
+  if not @path.note.is_blank() { <Remark label="{@whose} note" text={@path.note}/> }
   <PathAndOutcome path={@path}/>
 }
 
@@ -80,8 +80,12 @@ view RecordedOutcome(path: PathDetail, advice: Advice) {
       "The service really needed was {name}, which the guide didn't offer."
     </p>
   }
-  if not advice.reply.is_blank() { <blockquote class="typed">{advice.reply}</blockquote> }
+  if not advice.reply.is_blank() { <Remark label="The adviser's reply" text={advice.reply}/> }
   <p class="muted">"Recorded by {advice.adviser}, {locale.date_time(advice.recorded_at)}"</p>
+}
+
+view Remark(label: Str, text: Str) {
+  <p class="remark"><span class="eyebrow">{label}</span> <span>{text}</span></p>
 }
 
 view WithdrawButton(id: Str) {

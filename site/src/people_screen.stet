@@ -16,26 +16,32 @@ view PeopleScreen() at "/people" in Shell {
   live table = data_table.table(@everyone, person => person.id, @columns, default_sort: "name")
 
   <title>"People"</title>
-  <hgroup>
-    <h1>"People"</h1>
-    <p>
-      "Advisers see everyone's saved paths and record outcomes. Editors and admins write the guide."
-    </p>
-  </hgroup>
-  <DataTable table={@table} label="Accounts">
-    view cell(person, field) {
-      match field {
-        "name" => {
-          "{person.name} "
-          if person.is_invited { <span class="badge">"Invited"</span> }
-          if person.is_disabled { <span class="badge danger">"Disabled"</span> }
+  <header>
+    <hgroup>
+      <h1>"People"</h1>
+      <p>
+        "Advisers see everyone's saved paths and record outcomes. Editors and admins write the guide."
+      </p>
+    </hgroup>
+  </header>
+  <div class="pair">
+    <div class="stack">
+      <DataTable table={@table} label="Accounts">
+        view cell(person, field) {
+          match field {
+            "name" => {
+              "{person.name} "
+              if person.is_invited { <span class="badge">"Invited"</span> }
+              if person.is_disabled { <span class="badge danger">"Disabled"</span> }
+            }
+            "actions" => if person.may_change { <PersonMenu person={person}/> }
+            else => "{@table.cell_text(person, field)}"
+          }
         }
-        "actions" => if person.may_change { <PersonMenu person={person}/> }
-        else => "{@table.cell_text(person, field)}"
-      }
-    }
-  </DataTable>
-  <InviteForm/>
+      </DataTable>
+    </div>
+    <InviteForm/>
+  </div>
 }
 
 view PersonMenu(person: Person) {
@@ -57,7 +63,7 @@ view PersonMenu(person: Person) {
 
 view InviteForm() {
   <form
-    class="card short-form"
+    class="card"
     on.submit={
       await Server.people.invite(form)
       form.reset()

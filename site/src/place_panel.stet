@@ -2,8 +2,10 @@
 import widgets/tabs
 import ../../share/outline { Place }
 import ../../src/drafting { Workbench }
+import ../../src/ranking
 import ./place_actions { PlaceActions }
 import ./question_forms { NewQuestionForm, QuestionEditor }
+import ./scores { WrongTurn, people }
 import ./service_forms { NewServiceForm, ServiceEditor }
 
 pub view PlacePanel(bench: Workbench, place: Place) {
@@ -20,11 +22,31 @@ pub view PlacePanel(bench: Workbench, place: Place) {
       }
     </div>
     match bench.root.at(place.route) {
-      some(:question(question)) => <QuestionEditor key={question.id} question={question}/>
+      some(:question(question)) => {
+        <Evidence question_id={question.id}/>
+        <QuestionEditor key={question.id} question={question}/>
+      }
       some(:service(service)) => <ServiceEditor place_id={place.id} service={service}/>
       else => <OpenEnd place={place}/>
     }
   </div>
+}
+
+// Shows how the published words have misled people, right where they're reworded.
+view Evidence(question_id: Str) {
+  live overview = Server.ranking.overview()
+
+  known = @overview else return
+  published = known.questions.first_where(it => it.id == question_id)?.current else return
+
+  if published.score.misled > 0 {
+    <div class="remark">
+      <a href="/ranking/{question_id}">
+        "The published wording has misled {people(published.score.misled)}"
+      </a>
+      for i, turn in published.turns key i { <WrongTurn turn={turn}/> }
+    </div>
+  }
 }
 
 table Filling | label: Str {

@@ -1,4 +1,5 @@
 // The forms that add a question to the draft, and reword one.
+import drafts
 import editing { Draft }
 import icons { Icon }
 import extra/sortable { Sortable }
@@ -13,8 +14,16 @@ pub view NewQuestionForm(form_key: Str, on.add: QuestionForm) {
     for id in 0..2 { new.answers.add().id.set(id) }
   })
 
-  <form edits={edit @draft} key={form_key} on.submit={await on.add(form)}>
+  <form
+    edits={edit @draft}
+    key={form_key}
+    on.submit={
+      await on.add(form)
+      form.reset()
+    }
+  >
     <QuestionFields question={edit @draft}/>
+    <drafts.Autosave name="new question {form_key}"/>
     <footer><button class="primary">"Add question"</button></footer>
   </form>
 }
@@ -32,6 +41,7 @@ pub view QuestionEditor(question: Question) {
   >
     <QuestionFields question={edit @draft}/>
     <small class="muted">"Publishing new words starts a fresh count. The old count is kept."</small>
+    <drafts.Autosave name="question {question.id}"/>
     <footer><button class="primary">"Save question"</button></footer>
   </form>
 }

@@ -14,10 +14,14 @@ view RankingScreen(edit look: Look = :list) at "/ranking" in Shell {
   live overview = await Server.ranking.overview()
 
   <title>"Ranking"</title>
-  <hgroup>
-    <h1>"Where the questions misled"</h1>
-    <p>"Each wrong result is blamed on the last question that it shares with the correct path."</p>
-  </hgroup>
+  <header>
+    <hgroup>
+      <h1>"Which questions mislead?"</h1>
+      <p>
+        "Each wrong result is blamed on the last question that it shares with the correct path."
+      </p>
+    </hgroup>
+  </header>
   if @overview.questions.is_empty() {
     <p class="empty">"Questions will be ranked here once the guide has been published."</p>
   } else {
@@ -44,16 +48,19 @@ view Totals(overview: Overview) {
   live total = overview.right + overview.wrong + overview.missing
 
   <dl class="stats">
-    <div><dt>"Outcomes recorded"</dt><dd>{@total.with_commas()}</dd></div>
-    <div>
-      <dt>"Right service"</dt>
-      <dd>
-        if @total == 0 { "–" } else { "{percent(overview.right, @total)}%" }
-      </dd>
-    </div>
-    <div><dt>"Wrong service"</dt><dd>{overview.wrong.with_commas()}</dd></div>
-    <div><dt>"Not in the guide"</dt><dd>{overview.missing.with_commas()}</dd></div>
+    <div><dt>"Outcomes recorded"</dt><dd>{@total.with_commas()}</dd><dd>"in all editions"</dd></div>
+    <Share label="Right service" count={overview.right} total={@total}/>
+    <Share label="Wrong service" count={overview.wrong} total={@total}/>
+    <Share label="Not in the guide" count={overview.missing} total={@total}/>
   </dl>
+}
+
+view Share(label: Str, count: Int, total: Int) {
+  <div>
+    <dt>{label}</dt>
+    <dd>{count.with_commas()}</dd>
+    if total > 0 { <dd>"{percent(count, total)}%"</dd> }
+  </div>
 }
 
 view Questions(overview: Overview) {

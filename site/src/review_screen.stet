@@ -20,9 +20,12 @@ view ReviewScreen(
   })
 
   <title>"Review"</title>
-  <hgroup>
-    <h1>"Review saved paths"</h1><p>"Open one to record which service the person really needed."</p>
-  </hgroup>
+  <header>
+    <hgroup>
+      <h1>"Review saved paths"</h1>
+      <p>"Open one to record which service the person really needed."</p>
+    </hgroup>
+  </header>
   <tabs.Tabs
     id="piles"
     aria-label="Paths"

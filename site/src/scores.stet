@@ -10,16 +10,18 @@ pub fn percent(part: Int, whole: Int) -> Int {
 
 // The bar is full at `full` people.
 pub view ScoreBar(score: Score, full: Int) {
-  <div class="score" class.harmless={score.misled == 0}>
-    <p><strong>"{score.misled}"</strong> " misled"</p>
-    <div class="track"><div class="bar" style.width="{percent(score.misled, full)}%"></div></div>
-    <small class="muted">
-      if score.reached == 0 {
-        "No outcomes yet"
-      } else {
+  <div class="score">
+    if score.reached == 0 {
+      <small class="muted">"No outcomes yet"</small>
+    } else if score.misled == 0 {
+      <small class="success">"Misled 0 of {people(score.reached)}"</small>
+    } else {
+      <p><strong>"{score.misled}"</strong> " misled"</p>
+      <div class="bar" style.width="{percent(score.misled, full)}%"></div>
+      <small class="muted">
         "{percent(score.misled, score.reached)}% of {people(score.reached)}"
-      }
-    </small>
+      </small>
+    }
   </div>
 }
 

@@ -8,4 +8,5 @@
 }
 .service .eyebrow { color: inherit }
 .service h2 { font-size: 1.7rem }
-.contact { display: flex; align-items: center; gap: .4rem; margin-top: .5rem; font-weight: 550 }
+.contact { display: flex; align-items: center; gap: .4rem; margin: .5rem 0 0; font-weight: 550 }
+.service > :not(.contact) { margin: 0 }

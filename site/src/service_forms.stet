@@ -1,4 +1,5 @@
 // The forms that add a service to the draft, and change one.
+import drafts
 import editing { Draft }
 import widgets/toasts
 import ../../share/tree { Service }
@@ -14,6 +15,7 @@ pub view NewServiceForm(place_id: Str) {
     on.submit={await Server.drafting.add_service(place_id, form)}
   >
     <ServiceFields service={edit @draft}/>
+    <drafts.Autosave name="new service {place_id}"/>
     <footer><button class="primary">"Add service"</button></footer>
   </form>
 }
@@ -30,6 +32,7 @@ pub view ServiceEditor(place_id: Str, service: Service) {
     }
   >
     <ServiceFields service={edit @draft}/>
+    <drafts.Autosave name="service {place_id}"/>
     <footer><button class="primary">"Save service"</button></footer>
   </form>
 }
