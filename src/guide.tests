@@ -52,3 +52,11 @@ test "a missing guide and a mangled link are explained, and a visitor sees neith
     expect anonymous().send(Server.guide.published(none)) fails e and e.kind is :signed_out
   })
 }
+
+test "a double click answers only one question" {
+  play(() => {
+    (_, tab) = (publish_example(), joined("ann").open_tab("/"))
+    tab.double_click("Equipment or access")
+    expect tab.texts(css("h1")) == ["Is something broken?"]
+  })
+}

@@ -74,7 +74,12 @@ view Choices(edition: Int, route: Route, question: Question) {
     if not question.hint.is_blank() { <p class="lead">{question.hint}</p> }
   </hgroup>
   for position, answer in question.answers {
-    <a class="sign" href={address(edition, route + [position])}>
+    // The second half of a double click would otherwise answer the next question unread.
+    <a
+      class="sign"
+      href={address(edition, route + [position])}
+      on.click={if event.click_count > 1 { event.prevent_default() }}
+    >
       {answer.label} <Icon name={icons.arrow_right}/>
     </a>
   }

@@ -27,6 +27,7 @@ pub view PlacePanel(bench: Workbench, place: Place) {
         <QuestionEditor key={question.id} question={question}/>
       }
       some(:service(service)) => <ServiceEditor place_id={place.id} service={service}/>
+      _ if place.route.is_empty() => <AddQuestion place_id={place.id}/>
       else => <OpenEnd place={place}/>
     }
   </div>
@@ -55,7 +56,7 @@ table Filling | label: Str {
 }
 
 view OpenEnd(place: Place) {
-  var filling = if place.route.is_empty() { Filling.question } else { Filling.service }
+  var filling = Filling.service
 
   <tabs.Tabs
     id="filling"
@@ -69,10 +70,14 @@ view OpenEnd(place: Place) {
   <tabs.Panel id="filling">
     match @filling {
       :service => <NewServiceForm place_id={place.id}/>
-      :question => <NewQuestionForm
-        form_key={place.id}
-        on.add={await Server.drafting.add_question(place.id, value)}
-      />
+      :question => <AddQuestion place_id={place.id}/>
     }
   </tabs.Panel>
+}
+
+view AddQuestion(place_id: Str) {
+  <NewQuestionForm
+    form_key={place_id}
+    on.add={await Server.drafting.add_question(place_id, value)}
+  />
 }
