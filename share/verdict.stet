@@ -11,7 +11,7 @@ pub table Verdict | label: Str {
   missing         | "Not in the guide"
 }
 
-pub fn verdict_on(taken: [Int], need: Need?) -> Verdict {
+pub fn verdict_on(taken: [Int], need: read Need?) -> Verdict {
   match need {
     none => :waiting
     some(:offered(correct)) => if taken == correct { :right } else { :wrong }

@@ -55,6 +55,10 @@ pub fn offers(root: Node, service_name: Str) -> Bool {
 }
 
 fn first_repeat(names: [Text]) -> Text? {
+  claim (result is none) == every j in 0..names.size {
+    every i in 0..j { name_key(names[i]) != name_key(names[j]) }
+  }
+
   var seen = Set<Text>()
   for name in names {
     if not seen.add(name_key(name)) { return name }

@@ -85,6 +85,11 @@ fn ledger_for(db: State, findings: [Finding]) -> Ledger {
 }
 
 fn ranked(take questions: List<RankedQuestion>) -> List<RankedQuestion> {
+  claim result.size == (old questions).size
+  claim every i in 1..result.size {
+    result[i - 1].current.score.misled >= result[i].current.score.misled
+  }
+
   // Of two that misled equally many, the one that fewer people reached has the higher rate.
   questions.sort_by(it => {
     score = it.current.score

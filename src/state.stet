@@ -102,7 +102,7 @@ pub State is saved_state.Stored {
   // nothing is saved. state.tests breaks each one on purpose.
   fn rules(before: State, after: State, edit tx: saved_state.Tx) {
     // A new table won't compile until it's listed here. Give it a rule, or write `name: _`.
-    State { names, drafts, editions, paths, outcomes } = after
+    State { names, drafts: _, editions: _, paths, outcomes } = after
 
     only_own_name = names.all_changes(before.names, (member_id, _, _) => member_id == tx.user_id)
     tx.guard_rule(
@@ -110,39 +110,10 @@ pub State is saved_state.Stored {
       only_own_name or tx.role >= Role.admin.rank(),
     )
 
-    is_guide_untouched = drafts.all_changes(before.drafts, (_, _, _) => false)
-      and editions.all_changes(before.editions, (_, _, _) => false)
-    kept_editors = tx.keeps_rule(
-      "only editors and admins change the guide",
-      is_guide_untouched or roles.may(tx.role, :edit_guide),
-    )
-    proved require kept_editors
+    guide_rules(before, after, edit tx)
+    ownership_rules(before, after, edit tx)
 
-    editions_are_fixed = editions.all_old_rows(before.editions, _ => false)
-    kept_editions = tx.keeps_rule("a published guide is never changed", editions_are_fixed)
-    proved require kept_editions
-
-    is_sound = editions.all_new_values(
-      before.editions,
-      edition => edition.root,
-      root => flaws.in_edition(root) is none,
-    )
-    kept_sound = tx.keeps_rule("each published branch ends at a different service", is_sound)
-    proved require kept_sound
-
-    only_own_paths = paths.all_changes(
-      before.paths,
-      (_, old_path, new_path) => match (old_path, new_path) {
-        (none, some(path)) | (some(path), none) => path.owner == tx.user_id
-        else => false
-      },
-    )
-    kept_owners = tx.keeps_rule(
-      "only its owner saves or withdraws a path, and nobody edits one",
-      only_own_paths,
-    )
-    proved require kept_owners
-
+    // These two look inside private rows. They stay here, where no query can call them.
     paths_are_real = paths.all_changes(before.paths, (_, _, stored) => {
       row = stored else return true
       row.read(private_rows.read_as(row.owner)) is some(path)
@@ -151,11 +122,6 @@ pub State is saved_state.Stored {
 
     kept_paths = tx.keeps_rule("a saved path leads to a service", paths_are_real)
     proved require kept_paths
-
-    only_advisers =
-      outcomes.all_changes(before.outcomes, (_, _, _) => tx.role == Role.adviser.rank())
-    kept_advisers = tx.keeps_rule("only advisers record outcomes", only_advisers)
-    proved require kept_advisers
 
     outcomes_are_real = outcomes.all_changes(before.outcomes, (id, _, stored) => {
       row = stored else return true
@@ -169,10 +135,54 @@ pub State is saved_state.Stored {
     kept_outcomes =
       tx.keeps_rule("an outcome fits the guide that its person saw", outcomes_are_real)
     proved require kept_outcomes
-
-    counts_stay = outcomes.all_changes(before.outcomes, (_, _, outcome) => outcome is not none)
-      and paths.all_changes(before.paths, (id, _, path) => path is not none or not outcomes.has(id))
-    kept_counts = tx.keeps_rule("neither an outcome nor its path is removed", counts_stay)
-    proved require kept_counts
   }
+}
+
+fn guide_rules(before: State, after: State, edit tx: saved_state.Tx) {
+  State { drafts, editions, .. } = after
+
+  is_guide_untouched = drafts.all_changes(before.drafts, (_, _, _) => false)
+    and editions.all_changes(before.editions, (_, _, _) => false)
+  kept_editors = tx.keeps_rule(
+    "only editors and admins change the guide",
+    is_guide_untouched or roles.may(tx.role, :edit_guide),
+  )
+  proved require kept_editors
+
+  editions_are_fixed = editions.all_old_rows(before.editions, _ => false)
+  kept_editions = tx.keeps_rule("a published guide is never changed", editions_are_fixed)
+  proved require kept_editions
+
+  is_sound = editions.all_new_values(
+    before.editions,
+    edition => edition.root,
+    root => flaws.in_edition(root) is none,
+  )
+  kept_sound = tx.keeps_rule("each published branch ends at a different service", is_sound)
+  proved require kept_sound
+}
+
+// Who may add, change and remove paths and outcomes.
+fn ownership_rules(before: State, after: State, edit tx: saved_state.Tx) {
+  State { paths, outcomes, .. } = after
+
+  only_own_paths = paths.all_changes(
+    before.paths,
+    (_, old_path, new_path) => match (old_path, new_path) {
+      (none, some(path)) | (some(path), none) => path.owner == tx.user_id
+      else => false
+    },
+  )
+  kept_owners =
+    tx.keeps_rule("only its owner saves or withdraws a path, and nobody edits one", only_own_paths)
+  proved require kept_owners
+
+  only_advisers = outcomes.all_changes(before.outcomes, (_, _, _) => tx.role == Role.adviser.rank())
+  kept_advisers = tx.keeps_rule("only advisers record outcomes", only_advisers)
+  proved require kept_advisers
+
+  counts_stay = outcomes.all_changes(before.outcomes, (_, _, outcome) => outcome is not none)
+    and paths.all_changes(before.paths, (id, _, path) => path is not none or not outcomes.has(id))
+  kept_counts = tx.keeps_rule("neither an outcome nor its path is removed", counts_stay)
+  proved require kept_counts
 }
