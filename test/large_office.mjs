@@ -1,0 +1,105 @@
+#!/usr/bin/env node
+// Runs the built server with the largest guide that's allowed, 50 editions and 5,000 outcomes, since
+// the ranking is worked out afresh from all of those each time that it's read.
+import assert from "node:assert/strict"
+import { spawn } from "node:child_process"
+import { randomUUID } from "node:crypto"
+import { setTimeout as sleep } from "node:timers/promises"
+
+const [questions, answersEach, editions, outcomes] = [200, 8, 50, 5000]
+const { PROGRAM, URL: url } = process.env
+const password = "a-long-test-password"
+
+let log = ""
+const server = spawn(PROGRAM, {
+  env: { ...process.env, SMTP: "log", ADMIN_EMAIL: "admin@example.com", ADMIN_PASSWORD: password },
+  timeout: 300_000,
+})
+for (const stream of [server.stdout, server.stderr]) stream.on("data", text => { log += text })
+process.on("exit", () => server.kill())
+
+async function eventually(attempt) {
+  for (let tries = 0; tries < 300; tries++) {
+    const result = await attempt()
+    if (result) return result
+    await sleep(100)
+  }
+  assert.fail(`Gave up waiting. The server logged:\n${log}`)
+}
+
+function client() {
+  let cookie = ""
+  return async (name, args = {}) => {
+    const reply = await fetch(`${url}/_calls/${name}`, {
+      method: "POST",
+      headers: { cookie, origin: url, "content-type": "application/json", "idempotency-key": randomUUID() },
+      body: JSON.stringify(args),
+    })
+    const body = await reply.text()
+    assert(reply.ok, `${name}: ${reply.status} ${body}`)
+    cookie = reply.headers.getSetCookie().map(line => line.split(";")[0]).join("; ") || cookie
+    return body && JSON.parse(body)
+  }
+}
+
+const [admin, adviser] = [client(), client()]
+const longest = (words, length) => words.padEnd(length, ".")
+
+async function signIn() {
+  await eventually(() => fetch(`${url}/healthz`).then(reply => reply.ok, () => false))
+  await admin("account/sign_in", { email: "admin@example.com", password })
+  await admin("people/invite", { name: "Ada", email: "ada@example.com", role: "adviser" })
+  const [, code] = await eventually(() => log.match(/reset#([\w-]+)/))
+  await adviser("reset/set_password", { code, password })
+  await adviser("account/sign_in", { email: "ada@example.com", password })
+}
+
+async function buildGuide() {
+  const answers = Array.from({ length: answersEach }, (_, id) => ({ id, label: longest(`${id}`, 100) }))
+  const openEnds = [{ id: "start", route: [] }]
+  for (let n = 0; n < questions; n++) {
+    const { id, route } = openEnds.shift()
+    const typed = { text: longest(`${n}`, 160), hint: longest("", 300), answers }
+    await admin("drafting/add_question", { place_id: id, typed })
+    const { root } = await admin("drafting/workbench")
+    const { question } = route.reduce((node, i) => node.question.answers[i].next, root)
+    openEnds.push(...answers.map(it => ({ id: `${question.id}.${it.id}`, route: [...route, it.id] })))
+  }
+  for (const end of openEnds) {
+    end.service = { name: longest(end.id, 60), description: longest("", 300), contact: longest("", 300) }
+    await admin("drafting/add_service", { place_id: end.id, service: end.service })
+  }
+  return openEnds
+}
+
+async function publishEditions(end) {
+  for (let n = 0; n < editions; n++) {
+    const change = { was: end.service, now: { ...end.service, contact: `Room ${n}` } }
+    end.service = await admin("drafting/change_service", { place_id: end.id, change })
+    await admin("drafting/publish", { seen: (await admin("drafting/workbench")).revision })
+  }
+}
+
+// Every second result is wrong.
+async function recordOutcome(ends, n) {
+  const [taken, needed] = [n, n + n % 2].map(i => ends[i % ends.length].route)
+  const id = await admin("paths/save", { edition: 1 + n % editions, route: taken, note: longest("", 1000) })
+  await adviser("outcomes/record", { id, seen: 0, need: { offered: needed }, reply: "" })
+}
+
+await signIn()
+const ends = await buildGuide()
+await publishEditions(ends[0])
+for (let n = 0; n < outcomes; n += 10) {
+  await Promise.all(Array.from({ length: 10 }, (_, i) => recordOutcome(ends, n + i)))
+}
+
+console.time("ranking")
+const overview = await admin("ranking/overview")
+console.timeEnd("ranking")
+assert.deepEqual([overview.questions.length, overview.right, overview.wrong], [questions, outcomes / 2, outcomes / 2])
+
+console.time("review")
+assert.equal((await adviser("outcomes/list", { pile: "recorded", query: { search: "admin" } })).total, outcomes)
+console.timeEnd("review")
+server.kill()
