@@ -1,8 +1,9 @@
 // Scenes that read the ranking back from the page. Each figure was worked out by hand.
 import test_tabs { css }
-import server/scenarios { TestClient }
+import server/scenarios { TestClient, wait }
+import ../share/tree { Service }
 import ./account { joined, signed_in }
-import ./drafting { publish_example }
+import ./drafting { junction_of, publish_draft, publish_example, reword_draft, seen_draft }
 import ./main { play }
 import ./outcomes { advise, first_outcome }
 import ./paths { save_path }
@@ -114,5 +115,43 @@ test "the map puts each count on its own question" {
     ]
     expect tab.texts(css(".map > ul > li:nth-child(2) .destination"))
       == ["Yes Payroll", "Yes Expenses", "Not yet Budget Office"]
+  })
+}
+
+test "each of three wordings has its own date, and the newest is compared with the second" {
+  play(() => {
+    editor = busy_office()
+    reword_draft(editor, "Is it personal?", "Is it private?")
+    publish_draft(editor)
+    wait(24h)
+    advise(signed_in("ada"), save_path(signed_in("bo"), "HR Services"), "HR Services")
+    reword_draft(editor, "Is it private?", "Is it a complaint?")
+    publish_draft(editor)
+    tab = editor.open_tab("/ranking")
+    expect tab.texts(css(".previous")) == ["Wording 3 The one before misled 0 of 1 person."]
+    tab.click("Is it a complaint?")
+    expect tab.texts(css("article .eyebrow")) == [
+      "Wording 3 · from Mar 2, 2027",
+      "Wording 2 · from Mar 1, 2027",
+      "Wording 1 · from Mar 1, 2027",
+    ]
+    expect tab.texts(css("article:first-child .badge")) == ["Live"]
+      and tab.count(css(".badge")) == 1
+  })
+}
+
+test "when a missing service replaces a question, the ranking says so and keeps the count" {
+  play(() => {
+    editor = busy_office()
+    place = junction_of(editor, "Is it personal?").place
+    editor.send(Server.drafting.remove(seen_draft(editor), place.id))
+    editor.send(Server.drafting.add_service(place.id, Service { name: "Legal" }))
+    publish_draft(editor)
+    tab = editor.open_tab("/ranking")
+    expect tab.texts(css(".missing li")).map(it => it.contains("Now in the guide")) == [true, false]
+    tab.click("Removed questions (1)")
+    tab.click("Is it personal?")
+    expect tab.screen().contains("no longer in the guide") and not tab.is_visible("Reword")
+    expect tab.texts(css(".score strong")) == ["1"]
   })
 }

@@ -24,6 +24,8 @@ test "an adviser takes the oldest path, sees where it parted, and records the ou
     tab = invited("ada", :adviser).0.open_tab("/")
     tab.click("Review (3)")
     expect tab.texts(css(".row-link")) == ["ann", "cy", "bo"]
+    tab.click("Employee")
+    expect tab.texts(css(".row-link")) == ["ann", "bo", "cy"]
     tab.click("ann")
     tab.click("Record outcome")
     expect tab.is_visible("Choose the service that they needed.")
