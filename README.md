@@ -11,7 +11,7 @@ NOTES.md has the rules. To check them, run `stet prove` and `stet test --scripts
 ## What's proved, and what's only tested
 | Rule | Proved | Only tested |
 |-|-|-|
-| Each wrong result is blamed on exactly one question | In any tree, two different paths to services give one question, which both reach by the same answers and leave by different ones. A right result gives none. Counting it touches no other question | That each outcome is counted, and the figures that result |
+| Each wrong result is blamed on exactly one question | In any tree, two different paths to services give one question, which both reach by the same answers and leave by different ones. A right result gives none. Counting the person as misled there changes no other question's count | That each outcome is counted, and the figures that result |
 | Rewording starts a fresh count and keeps the old one | Given new words, a question's history keeps every count and adds an empty one. Given the same words, it's unchanged. No mutation changes an edition, or removes an outcome or its path | Finding a question's words in each edition, and matching each outcome to the words that were read |
 | Only advisers record outcomes | For every mutation. An outcome's correct path leads to a service in the edition that the person saw | That an adviser's is saved, and that an offered service can't be called missing |
 | Employees see only their own paths | A path opens for just its owner and the advisers. The compiler checks that only the ranking and the store's rules have another way in, and it's proved that the ranking refuses employees | That the ranking doesn't show editors whose a path is, or its note |
