@@ -1,7 +1,8 @@
 // Who may see and do what. Queries and mutations ask these functions, and don't test the user
 // themselves.
 import calls
-import server/backend { Tx, User }
+import server/backend { Staff, Tx, User }
+import server/members
 import server/private_rows { Private }
 import ./roles { Duty, Role }
 import ./state { Outcome, SavedDraft, SavedPath, State }
@@ -17,6 +18,14 @@ table refusal(duty: Duty) -> Str {
   :see_ranking   => "Only editors and advisers can see the ranking."
   :edit_guide    => "Only editors can work on the guide."
   :manage_people => "Only admins can manage accounts."
+}
+
+// Every change to someone else's account needs this.
+pub fn as_admin(staff: Staff, tx: Tx) -> members.Permission {
+  claim succeeds == (tx.role == Role.admin.rank())
+
+  permit(tx.role, :manage_people)
+  members.as_staff(staff)
 }
 
 pub fn draft(db: State, rank: Int) -> SavedDraft {

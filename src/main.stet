@@ -10,6 +10,7 @@ import server/compression
 import server/config
 import server/earlier_pages
 import server/http
+import server/members
 import server/private_rows
 import server/saved_state
 import ./access
@@ -19,6 +20,9 @@ import ./state { database }
 
 // Only these can look inside a saved path or an outcome.
 claim never uses private_rows.read_as except [access.open, access.findings, state.State.rules]
+
+// Only this gives leave to invite someone, or to change or disable their account.
+claim never uses members.as_staff except [access.as_admin]
 
 fn main() {
   system.private_file_modes()  // so that this machine's other users can't read what it saves

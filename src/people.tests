@@ -54,6 +54,25 @@ test "only an admin can invite someone, give a role or disable an account" with 
   })
 }
 
+test "only an admin can withdraw an invitation or enable an account" with scenarios {
+  play(() => {
+    (admin, (ann, _), (_, bo_id)) =
+      (signed_in("admin"), invited("ann", each(:employee, :adviser, :editor)), invited("bo"))
+    admin.send(Server.people.set_disabled(bo_id, true))
+    admin.send(Server.people.invite("cy", "cy@example.com", :adviser))
+    for call in [
+      Server.people.withdraw(id_of(admin, "cy")),
+      Server.people.set_disabled(bo_id, false),
+    ] {
+      expect ann.send(call) fails e and e.kind is :forbidden
+      admin.send(call)
+    }
+
+    expect admin.send(Server.people.list()).map(it => "{it.name} {it.is_disabled}").sorted()
+      == ["Admin false", "ann false", "bo false"]
+  })
+}
+
 test "an admin can disable another, even the first, but not themselves" with scenarios {
   play(() => {
     ((ann, ann_id), first) = (invited("ann", :admin), signed_in("admin"))

@@ -37,5 +37,11 @@ pub fn may(rank: Int, duty: Duty) -> Bool {
     result == (rank == Role.editor.rank() or rank == Role.admin.rank())
   }
 
+  claim if duty is :manage_people { result == (rank == Role.admin.rank()) }
+  claim if duty is :see_ranking {
+    result
+      == (rank == Role.adviser.rank() or rank == Role.editor.rank() or rank == Role.admin.rank())
+  }
+
   has_duty(with_rank(rank), duty)
 }

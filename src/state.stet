@@ -110,6 +110,12 @@ pub State is saved_state.Stored {
       only_own_name or tx.role >= Role.admin.rank(),
     )
 
+    // Whoever can give a role can make an adviser, who reads everyone's paths.
+    tx.guard_rule(
+      "only admins give roles",
+      tx.members.new_roles().is_empty() or roles.may(tx.role, :manage_people),
+    )
+
     guide_rules(before, after, edit tx)
     ownership_rules(before, after, edit tx)
 

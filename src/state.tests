@@ -40,6 +40,15 @@ test "only an admin can set someone else's name" {
   expect is_allowed("bo", Role.admin.rank(), current => current.names.put("ann", "Ann"))
 }
 
+test "only admins give roles" {
+  role = Role.all[each(0..4)]
+  var tx = saved_state.fake_tx("ann", Moment.epoch(), role.rank())
+  bo = members.add_account(edit tx, "bo-the-new", members.no_password(), database)
+  members.set_role(edit tx, bo.id, Role.adviser.rank(), members.allowed_by_app(), database)
+  saved_state.run_rules(State {}, State {}, edit tx)
+  expect (tx.broken_rule is none) == (role is :admin)
+}
+
 test "a published guide is never changed" {
   later = Edition { ..an_edition(), published_at: Moment.epoch() + 1h }
   expect is_allowed("ed", Role.admin.rank(), db => db.editions.put(2, later))
