@@ -1,5 +1,5 @@
 // Lists the parts of a tree, in the order that they're read.
-import ./tree { Node, Route, Service }
+import ./tree { Node, Question, Route, Service }
 
 // The start of the guide, or the end of one answer. Unlike its route, a place's id stays the same
 // while the rest of the guide is edited.
@@ -10,18 +10,71 @@ pub const start_id = "start"
 pub fn place_id(question_id: Str, answer_id: Int) -> Text { "{question_id}.{answer_id}" }
 
 pub fn places(root: Node) -> List<Place> {
+  // No branch is skipped, and none is listed twice.
+  claim every route: Route {
+    if root.at(route) is not none {
+      any place in result { place.route == route }
+    }
+  }
+
+  claim every j in 0..result.size {
+    every i in 0..j { result[i].route != result[j].route }
+  }
+
+  claim every place in result { root.at(place.route) is not none }
+
   var found = List<Place>()
   add_places(edit found, root, Place { id: start_id, route: [] })
   found
 }
 
 fn add_places(edit found: List<Place>, node: Node, place: Place) {
+  spec start = (old found).size
+  claim start < found.size and every i in 0..start { identical(found[i], (old found)[i]) }
+  claim every route: Route {
+    if is_within(node, place.route, route) {
+      any it in found { it.route == route }
+    }
+  }
+
+  claim every i in start..found.size { is_within(node, place.route, found[i].route) }
+  claim every j in start..found.size {
+    every i in start..j { found[i].route != found[j].route }
+  }
+
   found.push(place)
   :question(question) = node else return
+  spec depth = place.route.size
   for position, answer in question.answers {
+    invariant start < found.size and every i in 0..start { identical(found[i], (old found)[i]) }
+    invariant every route: Route {
+      if is_within(node, place.route, route) and (route.size == depth or route[depth] < position) {
+        any it in found { it.route == route }
+      }
+    }
+
+    invariant every i in start..found.size {
+      route = found[i].route
+      is_within(node, place.route, route) and (route.size == depth or route[depth] < position)
+    }
+
+    invariant every j in start..found.size {
+      every i in start..j { found[i].route != found[j].route }
+    }
+
     next = Place { id: place_id(question.id, answer.id), route: copy place.route + [position] }
+    prove every route: Route {
+      is_within(answer.next, next.route, route)
+        == (is_within(node, place.route, route) and route.size > depth and route[depth] == position)
+    }
+
     add_places(edit found, answer.next, next)
   }
+}
+
+// Whether a route leads to `node`, which is at `start`, or to something under it.
+spec fn is_within(node: Node, start: Route, route: Route) -> Bool {
+  start.is_prefix_of(route) and node.at(route[start.size..]) is not none
 }
 
 pub fn find_place(root: Node, id: Str) -> Place? {
@@ -29,12 +82,31 @@ pub fn find_place(root: Node, id: Str) -> Place? {
 }
 
 pub fn open_ends(root: Node) -> List<Place> {
+  claim every route: Route {
+    (root.at(route) is some(:open)) == any it in result { it.route == route }
+  }
+
   places(root).filter(place => root.at(place.route) is some(:open))
 }
 
 pub data Destination { route: Route, service: Service }
 
 pub fn destinations(root: Node) -> List<Destination> {
+  // This has each branch that ends at a service, once, and nothing else.
+  claim every route: Route {
+    if root.has_service_at(route) {
+      any it in result { it.route == route }
+    }
+  }
+
+  claim every it in result {
+    root.at(it.route) is some(:service(service)) and it.service == service
+  }
+
+  claim every j in 0..result.size {
+    every i in 0..j { result[i].route != result[j].route }
+  }
+
   places(root).filter_map(place => {
     some(:service(service)) = root.at(place.route) else return none
     Destination { route: place.route, service }
@@ -44,9 +116,33 @@ pub fn destinations(root: Node) -> List<Destination> {
 // All that a person reads at a question.
 pub data Wording { text: Text, hint: Text, answers: List<Text> }
 
+pub spec fn Wording.is_of(self, question: Question) -> Bool {
+  @text == question.text
+    and @hint == question.hint
+    and @answers.size == question.answers.size
+    and every i, label in @answers { label == question.answers[i].label }
+}
+
 pub data Junction { question_id: Text, place: Place, wording: Wording }
 
 pub fn junctions(root: Node) -> List<Junction> {
+  // This has each question once, with its own words, and nothing else.
+  claim every route: Route {
+    if root.at(route) is some(:question(_)) {
+      any it in result { it.place.route == route }
+    }
+  }
+
+  claim every it in result {
+    root.at(it.place.route) is some(:question(question))
+      and it.question_id == question.id
+      and it.wording.is_of(question)
+  }
+
+  claim every j in 0..result.size {
+    every i in 0..j { result[i].place.route != result[j].place.route }
+  }
+
   places(root).filter_map(place => {
     some(:question(question)) = root.at(place.route) else return none
     answers = question.answers.map(answer => Text(answer.label))

@@ -1,10 +1,40 @@
 // What a tree has to be like before it's saved as a draft, or published.
 import unicode
 import ../share/outline
-import ../share/tree { Node, Question, max_answers, max_path_length, max_questions }
+import ../share/tree { Node, Question, Route, max_answers, max_path_length, max_questions }
+
+// These rules are about every route that anyone could take, so they rely on no listing of the tree.
+
+// Wherever someone's answers lead, there's a service, or a question with more answers to give.
+pub spec fn has_no_dead_ends(root: Node) -> Bool {
+  every route: Route {
+    match root.at(route) {
+      some(:open) => false
+      some(:question(question)) => question.answers.size > 0
+      else => true
+    }
+  }
+}
+
+pub spec fn has_distinct_services(root: Node) -> Bool {
+  every a: Route {
+    every b: Route {
+      if a != b and root.at(a) is some(:service(one)) and root.at(b) is some(:service(other)) {
+        one.name != other.name and name_key(one.name) != name_key(other.name)
+      }
+    }
+  }
+}
 
 // Returns why this can't be saved as a draft, in words for its editor.
 pub fn in_draft(root: Node) -> Text? {
+  claim if result is none { has_distinct_services(root) }
+  claim every route: Route {
+    if result is none and root.at(route) is some(node) {
+      route.size <= 12 and if node is :question(question) { 2 <= question.answers.size <= 8 }
+    }
+  }
+
   for place in outline.places(root) {
     if place.route.size > max_path_length {
       return "A path can have at most {max_path_length} questions."
@@ -25,6 +55,8 @@ pub fn in_draft(root: Node) -> Text? {
 
 // Returns why this can't be published.
 pub fn in_edition(root: Node) -> Text? {
+  claim if result is none { has_no_dead_ends(root) and has_distinct_services(root) }
+
   if root is not :question(_) { return "The guide has to begin with a question." }
   if not outline.open_ends(root).is_empty() {
     return "Every answer has to lead to a question or a service first."

@@ -1,4 +1,5 @@
 import ../share/tree { Answer, ask, end, small_guide }
+import ./reshaping
 
 fn mentions(flaw: Text?, words: Str) -> Bool { flaw is some(text) and text.contains(words) }
 
@@ -45,4 +46,15 @@ fn bush(questions: Int, name: Str) -> Node {
 
 test "a guide has at most 200 questions" {
   expect in_draft(bush(200, "x")) is none and mentions(in_draft(bush(201, "x")), "at most 200")
+}
+
+test "a repeated service or an open end is found on whichever branch it's on" {
+  ends = ["Device?.0", "Lost?.0", "Lost?.1", "Money?.0", "Money?.1", "Topic?.2"]
+  (first, second) = (ends[each(0..6)], ends[each(0..6)])
+  var guide = small_guide()
+  reshaping.put(edit guide, first, end("Legal"))
+  reshaping.put(edit guide, second, end("LEGAL"))
+  expect (in_edition(guide) is none) == (first == second)
+  reshaping.put(edit guide, second, :open)
+  expect in_draft(guide) is none and mentions(in_edition(guide), "Every answer has to lead")
 }
