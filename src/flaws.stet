@@ -26,9 +26,24 @@ pub spec fn has_distinct_services(root: Node) -> Bool {
   }
 }
 
+// A count is kept under its question's id, so two questions with one id would share their blame.
+pub spec fn has_distinct_questions(root: Node) -> Bool {
+  every a: Route {
+    every b: Route {
+      if a != b and root.at(a) is some(:question(one)) and root.at(b) is some(:question(other)) {
+        one.id != other.id
+      }
+    }
+  }
+}
+
+pub spec fn is_sound(root: Node) -> Bool {
+  has_no_dead_ends(root) and has_distinct_services(root) and has_distinct_questions(root)
+}
+
 // Returns why this can't be saved as a draft, in words for its editor.
 pub fn in_draft(root: Node) -> Text? {
-  claim if result is none { has_distinct_services(root) }
+  claim if result is none { has_distinct_services(root) and has_distinct_questions(root) }
   claim every route: Route {
     if result is none and root.at(route) is some(node) {
       route.size <= 12 and if node is :question(question) { 2 <= question.answers.size <= 8 }
@@ -45,8 +60,13 @@ pub fn in_draft(root: Node) -> Text? {
     }
   }
 
-  if outline.junctions(root).size > max_questions {
+  question_ids = outline.junctions(root).map(junction => junction.question_id)
+  if question_ids.size > max_questions {
     return "A guide can have at most {max_questions} questions."
+  }
+
+  if Set.of(question_ids).size < question_ids.size {
+    return "A question can only be in the guide once."
   }
 
   name = try first_repeat(outline.destinations(root).map(it => Text(it.service.name)))
@@ -55,7 +75,7 @@ pub fn in_draft(root: Node) -> Text? {
 
 // Returns why this can't be published.
 pub fn in_edition(root: Node) -> Text? {
-  claim if result is none { has_no_dead_ends(root) and has_distinct_services(root) }
+  claim if result is none { is_sound(root) }
 
   if root is not :question(_) { return "The guide has to begin with a question." }
   if not outline.open_ends(root).is_empty() {

@@ -18,6 +18,13 @@ test "no two branches end at the same service, however it's spelled" {
     and mentions(in_edition(guide), "Another branch")
 }
 
+test "no two questions have the same id" {
+  twin = ask(each("Q", "R"), [end("Legal"), end("Payroll")])
+  guide = ask("Q", [ask("R", [end("IT"), end("HR")]), twin])
+  expect mentions(in_draft(guide), "in the guide once")
+    and mentions(in_edition(guide), "in the guide once")
+}
+
 test "only a draft may be unfinished" {
   unfinished = each(Node.open, end("IT"), ask("Q", [end("IT"), ask("R", [end("HR"), :open])]))
   expect in_draft(unfinished) is none and in_edition(unfinished) is not none

@@ -75,6 +75,27 @@ pub fn State.is_possible_need(self, edition: Int, need: Need) -> Bool {
   }
 }
 
+pub spec fn State.has_numbered_editions(self) -> Bool {
+  every number: Int {
+    (@editions.row(number) is not none) == (1 <= number <= @latest_edition())
+  }
+}
+
+pub proof fn new_state_is_numbered() { claim State {}.has_numbered_editions() }
+
+// If N editions have numbers from 1 to N, none of those numbers can be left over.
+proof fn fills_every_number(db: State) {
+  claim if every number: Int {
+    db.editions.row(number) is none or 1 <= number <= db.latest_edition()
+  } {
+    db.has_numbered_editions()
+  }
+
+  if every entry in db.editions.entries() { 1 <= entry.0 <= db.latest_edition() } {
+    pigeonhole_in_range(db.editions.entries(), entry => entry.0, 1, db.latest_edition() + 1)
+  }
+}
+
 const draft_key = "guide"
 
 pub fn State.draft(self) -> SavedDraft { @drafts.get(draft_key) else SavedDraft {} }
@@ -142,6 +163,30 @@ pub State is saved_state.Stored {
       tx.keeps_rule("an outcome fits the guide that its person saw", outcomes_are_real)
     proved require kept_outcomes
   }
+
+  // These run after every change too, and on all the rows when a new build starts.
+  fn invariants(before: State, after: State, edit checks: saved_state.Checks) {
+    // This also keeps each question's id distinct.
+    is_sound = after.editions.all_new_values(
+      before.editions,
+      edition => edition.root,
+      root => flaws.in_edition(root) is none,
+    )
+    kept_sound = checks.keeps_rule("each published branch ends at a different service", is_sound)
+    proved require kept_sound
+
+    is_numbered = after.editions.all_changes(
+      before.editions,
+      (number, _, edition) => edition is not none and 1 <= number <= after.latest_edition(),
+    )
+    kept_numbers = checks.keeps_rule("editions are numbered from 1, with no hole", is_numbered)
+    proved require kept_numbers
+
+    proof fills_every_number(after)
+    proved require if before.has_numbered_editions() and checks.have_passed() {
+      after.has_numbered_editions()
+    }
+  }
 }
 
 fn guide_rules(before: State, after: State, edit tx: saved_state.Tx) {
@@ -158,14 +203,6 @@ fn guide_rules(before: State, after: State, edit tx: saved_state.Tx) {
   editions_are_fixed = editions.all_old_rows(before.editions, _ => false)
   kept_editions = tx.keeps_rule("a published guide is never changed", editions_are_fixed)
   proved require kept_editions
-
-  is_sound = editions.all_new_values(
-    before.editions,
-    edition => edition.root,
-    root => flaws.in_edition(root) is none,
-  )
-  kept_sound = tx.keeps_rule("each published branch ends at a different service", is_sound)
-  proved require kept_sound
 }
 
 // Who may add, change and remove paths and outcomes.

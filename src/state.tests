@@ -61,6 +61,21 @@ test "each published branch ends at a different service" {
   expect not is_allowed("ed", Role.editor.rank(), db => db.editions.put(2, flawed))
 }
 
+test "no two questions in an edition have the same id" {
+  flawed = Edition {
+    ..an_edition(),
+    root: ask("Q", [end("IT"), ask("Q", [end("HR"), end("Legal")])]),
+  }
+
+  expect not is_allowed("ed", Role.editor.rank(), db => db.editions.put(2, flawed))
+}
+
+test "editions are numbered from 1, with no hole" {
+  number = each(-1, 0, 2, 3)
+  expect is_allowed("ed", Role.editor.rank(), db => db.editions.put(number, an_edition()))
+    == (number == 2)
+}
+
 test "only editors and admins change the guide" {
   role = each(Role.employee, Role.adviser, Role.editor, Role.admin)
   may_edit = role is :editor | :admin
