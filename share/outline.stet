@@ -123,6 +123,19 @@ pub spec fn Wording.is_of(self, question: Question) -> Bool {
     and every i, label in @answers { label == question.answers[i].label }
 }
 
+// A count goes on for as long as both of these stay the same.
+pub data Identity { id: Text, wording: Wording }
+
+// Whether a tree has this question anywhere in it.
+pub spec fn asks(node: Node, it: Identity) -> Bool {
+  :question(question) = node else return false
+  is_question(node, it) or any answer in question.answers { asks(answer.next, it) }
+}
+
+pub spec fn is_question(node: Node, it: Identity) -> Bool {
+  node is :question(question) and question.id == it.id and it.wording.is_of(question)
+}
+
 pub data Junction { question_id: Text, place: Place, wording: Wording }
 
 pub fn junctions(root: Node) -> List<Junction> {

@@ -85,11 +85,11 @@ pub fn in_edition(root: Node) -> Text? {
   in_draft(root)
 }
 
+pub const answer_count_message = "A question needs 2 to {max_answers} answers."
+
 fn in_question(question: Question) -> Text? {
   answers = question.answers
-  if not (2 <= answers.size <= max_answers) {
-    return "A question needs 2 to {max_answers} answers."
-  }
+  if not (2 <= answers.size <= max_answers) { return answer_count_message }
 
   if Set.of(answers.map(answer => answer.id)).size < answers.size {
     return "Two answers have the same id. Reload the page and try again."

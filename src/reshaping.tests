@@ -45,3 +45,11 @@ test "answers keep their branches when they're renamed and reordered" {
   expect reworded(question, QuestionForm { text: "Q", answers: answers[..2] }) fails e
     and e.message.contains("“a” still leads somewhere")
 }
+
+test "a question with no answers isn't inserted, since what was there would be lost" {
+  var root = unfinished()
+  :question(empty) = ask("First", []) else never
+  expect insert_before(edit root, "Q.0", empty) fails e
+    and e.message == "A question needs 2 to 8 answers."
+  expect root == unfinished()
+}
