@@ -39,7 +39,7 @@ pub fn find_fork(root: Node, taken: [Int], correct: [Int]) -> Fork? {
   }
 }
 
-fn shared_length(a: [Int], b: [Int]) -> Size {
+pub fn shared_length(a: [Int], b: [Int]) -> Size {
   claim result <= a.size and result <= b.size and a[..result] == b[..result]
   claim result == a.size or result == b.size or a[result] != b[result]
 

@@ -22,6 +22,11 @@ pub fn places(root: Node) -> List<Place> {
   }
 
   claim every place in result { root.at(place.route) is not none }
+  claim every it: Identity {
+    if asks(root, it) {
+      any place in result { root.at(place.route) is some(node) and is_question(node, it) }
+    }
+  }
 
   var found = List<Place>()
   add_places(edit found, root, Place { id: start_id, route: [] })
@@ -40,6 +45,12 @@ fn add_places(edit found: List<Place>, node: Node, place: Place) {
   claim every i in start..found.size { is_within(node, place.route, found[i].route) }
   claim every j in start..found.size {
     every i in start..j { found[i].route != found[j].route }
+  }
+
+  claim every asked: Identity {
+    if asks(node, asked) {
+      any it in found { leads_to(node, place.route, it.route, asked) }
+    }
   }
 
   found.push(place)
@@ -62,6 +73,13 @@ fn add_places(edit found: List<Place>, node: Node, place: Place) {
       every i in start..j { found[i].route != found[j].route }
     }
 
+    invariant every asked: Identity {
+      if is_question(node, asked)
+          or any i in 0..position { asks(question.answers[i].next, asked) } {
+        any it in found { leads_to(node, place.route, it.route, asked) }
+      }
+    }
+
     next = Place { id: place_id(question.id, answer.id), route: copy place.route + [position] }
     prove every route: Route {
       is_within(answer.next, next.route, route)
@@ -75,6 +93,12 @@ fn add_places(edit found: List<Place>, node: Node, place: Place) {
 // Whether a route leads to `node`, which is at `start`, or to something under it.
 spec fn is_within(node: Node, start: Route, route: Route) -> Bool {
   start.is_prefix_of(route) and node.at(route[start.size..]) is not none
+}
+
+spec fn leads_to(node: Node, start: Route, route: Route, asked: Identity) -> Bool {
+  start.is_prefix_of(route)
+    and node.at(route[start.size..]) is some(end)
+    and is_question(end, asked)
 }
 
 pub fn find_place(root: Node, id: Str) -> Place? {
@@ -136,10 +160,31 @@ pub spec fn is_question(node: Node, it: Identity) -> Bool {
   node is :question(question) and question.id == it.id and it.wording.is_of(question)
 }
 
+proof fn asks_by_route(root: Node, route: [Int], it: Identity) {
+  claim if root.at(route) is some(node) and is_question(node, it) { asks(root, it) }
+
+  if route.size > 0
+      and root is :question(question)
+      and question.answers.get(route[0]) is some(answer) {
+    asks_by_route(answer.next, route[1..], it)
+  }
+}
+
 pub data Junction { question_id: Text, place: Place, wording: Wording }
 
 pub fn junctions(root: Node) -> List<Junction> {
   // This has each question once, with its own words, and nothing else.
+  claim every it: Identity {
+    asks(root, it)
+      == any found in result { found.question_id == it.id and found.wording == it.wording }
+  } by {
+    prove every found in result {
+      if found.question_id == it.id and found.wording == it.wording { asks(root, it) }
+    } by {
+      asks_by_route(root, found.place.route, it)
+    }
+  }
+
   claim every route: Route {
     if root.at(route) is some(:question(_)) {
       any it in result { it.place.route == route }
