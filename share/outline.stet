@@ -160,7 +160,7 @@ pub spec fn is_question(node: Node, it: Identity) -> Bool {
   node is :question(question) and question.id == it.id and it.wording.is_of(question)
 }
 
-proof fn asks_by_route(root: Node, route: [Int], it: Identity) {
+pub proof fn asks_by_route(root: Node, route: [Int], it: Identity) {
   claim if root.at(route) is some(node) and is_question(node, it) { asks(root, it) }
 
   if route.size > 0

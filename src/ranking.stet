@@ -5,10 +5,11 @@ import ../share/outline { Wording }
 import ../share/tree { Node }
 import ../share/verdict { verdict_on }
 import ./access
+import ./counting { ledger_for }
 import ./flaws
 import ./roles
 import ./state { State }
-import ./tally { Count, Finding, History, Ledger }
+import ./tally { Count, Finding, History }
 
 pub data Score { misled: Int, reached: Int }
 
@@ -72,16 +73,6 @@ export query question(user: User, db: State, id: Text) -> QuestionReport {
       none
     },
   }
-}
-
-fn ledger_for(db: State, findings: [Finding]) -> Ledger {
-  var by_edition = Map<Int, List<Finding>>(), ledger = Ledger()
-  for finding in findings { by_edition.get_or_insert(finding.edition, []).push(finding) }
-  for edition in 1..=db.latest_edition() {
-    ledger.add_edition(edition, db.root_of(edition), by_edition.swap_remove(edition) else [])
-  }
-
-  ledger
 }
 
 fn ranked(take questions: List<RankedQuestion>) -> List<RankedQuestion> {

@@ -75,13 +75,36 @@ pub fn State.is_possible_need(self, edition: Int, need: Need) -> Bool {
   }
 }
 
-pub spec fn State.has_numbered_editions(self) -> Bool {
+// The counts rely on this.
+pub spec fn State.has_valid_editions(self) -> Bool {
+  @has_numbered_editions() and @has_distinct_questions()
+}
+
+spec fn State.has_distinct_questions(self) -> Bool {
+  every number: Int {
+    if @editions.row(number) is some(edition) { flaws.has_distinct_questions(edition.root) }
+  }
+}
+
+spec fn State.has_numbered_editions(self) -> Bool {
   every number: Int {
     (@editions.row(number) is not none) == (1 <= number <= @latest_edition())
   }
 }
 
-pub proof fn new_state_is_numbered() { claim State {}.has_numbered_editions() }
+fn State.has_no_flaws(self) -> Bool {
+  claim if result and @has_numbered_editions() { @has_distinct_questions() }
+
+  for number in 1..@latest_edition() + 1 {
+    if @editions.get(number) is some(edition) and flaws.in_edition(edition.root) is not none {
+      return false
+    }
+  }
+
+  true
+}
+
+pub proof fn new_state_is_valid() { claim State {}.has_valid_editions() }
 
 // If N editions have numbers from 1 to N, none of those numbers can be left over.
 proof fn fills_every_number(db: State) {
@@ -182,9 +205,19 @@ pub State is saved_state.Stored {
     kept_numbers = checks.keeps_rule("editions are numbered from 1, with no hole", is_numbered)
     proved require kept_numbers
 
+    // The first rule covers this, but a proof can't follow it at a start, when `before` is empty.
+    checks.guard_rule(
+      "no stored edition has a flaw",
+      before.latest_edition() > 0 or after.has_no_flaws(),
+    )
+
     proof fills_every_number(after)
     proved require if before.has_numbered_editions() and checks.have_passed() {
       after.has_numbered_editions()
+    }
+
+    proved require if before.has_valid_editions() and checks.have_passed() {
+      after.has_distinct_questions()
     }
   }
 }

@@ -32,6 +32,16 @@ pub spec fn earns(root: Node, finding: Finding, mark: Mark) -> Bool {
   }
 }
 
+// One result never counts against two questions, and a right one counts against none. Nobody is
+// misled by a question that they didn't reach, so no rate is over 100%.
+pub proof fn blame_is_fair(root: Node, finding: Finding, mark: Mark, other: Mark) {
+  require mark.fate is :misled and earns(root, finding, mark)
+
+  claim if other.fate is :misled and earns(root, finding, other) { other == mark }
+  claim verdict.verdict_on(finding.taken, finding.need) is :wrong
+  claim earns(root, finding, Mark { ..mark, fate: :reached })
+}
+
 // These are sets, so that someone who saves many paths still counts once.
 pub data Count {
   wording: Wording,
@@ -50,6 +60,19 @@ pub spec fn Count.has(self, mark: Mark) -> Bool {
 }
 
 pub data History { earlier: List<Count> = [], current: Count }
+
+pub spec fn History.size(self) -> Int { @earlier.size + 1 }
+
+// The oldest is number 0, and the current one is last.
+pub spec fn History.count(self, nth: Int) -> Count {
+  if 0 <= nth < @earlier.size { @earlier[nth] } else { @current }
+}
+
+// A count is for the editions from its first until the next count's.
+pub spec fn History.covers(self, nth: Int, edition: Int) -> Bool {
+  @count(nth).first_edition <= edition
+    and (nth == @earlier.size or edition < @count(nth + 1).first_edition)
+}
 
 fn History.publish(edit self, wording: Wording, edition: Int) {
   // Rewording starts a fresh count and keeps the old ones. Nothing else restarts a count.
