@@ -1,7 +1,7 @@
 // The questions, by how many people they misled. Nothing here says who those people are.
 import calls
 import server/backend { User }
-import ../share/outline { Wording }
+import ../share/outline { Identity, Wording, asks }
 import ../share/tree { Node }
 import ../share/verdict { verdict_on }
 import ./access
@@ -81,6 +81,23 @@ fn ranked(take questions: List<RankedQuestion>) -> List<RankedQuestion> {
     result[i - 1].current.score.misled >= result[i].current.score.misled
   }
 
+  // Each question is listed once, with its own figures.
+  claim is_permutation(
+    result.map(it => without_rank(it)),
+    (old questions).map(it => without_rank(it)),
+  )
+
+  // Its rank is one more than the number that misled more people, so equals share a rank.
+  claim every it in result {
+    it.rank == 1 + result.count(other => other.current.score.misled > it.current.score.misled)
+  }
+
+  // Among equals, a higher rate comes first.
+  claim every i in 1..result.size {
+    (above, below) = (result[i - 1].current.score, result[i].current.score)
+    if above.misled == below.misled and above.misled > 0 { above.reached <= below.reached }
+  }
+
   // Of two that misled equally many, the one that fewer people reached has the higher rate.
   questions.sort_by(it => {
     score = it.current.score
@@ -93,6 +110,10 @@ fn ranked(take questions: List<RankedQuestion>) -> List<RankedQuestion> {
   }
 
   questions
+}
+
+spec fn without_rank(question: RankedQuestion) -> RankedQuestion {
+  RankedQuestion { ..question, rank: 0 }
 }
 
 fn summarize(db: State, id: Str, history: History) -> RankedQuestion {

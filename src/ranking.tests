@@ -76,3 +76,25 @@ test "an employee can't see the ranking" {
     expect ann.send(Server.ranking.question(id)) fails e and e.kind is :forbidden
   })
 }
+
+fn scored(id: Str, misled: Int, reached: Int) -> RankedQuestion {
+  wording = Wording { text: id, hint: "", answers: [] }
+  current = Version {
+    number: 1,
+    wording,
+    since: Moment.epoch(),
+    score: Score { misled, reached },
+    turns: [],
+  }
+
+  RankedQuestion { id, current, previous: none }
+}
+
+test "equals share a rank, and go by their rate and then in the guide's order" {
+  questions = ranked([
+    scored("a", 0, 9), scored("z", 2, 8), scored("c", 0, 0), scored("d", 2, 4), scored("e", 3, 90),
+    scored("b", 2, 8), scored("g", 1, 1),
+  ])
+  expect questions.map(it => "{it.rank}{it.id}") == ["1e", "2d", "2z", "2b", "5g", "6a", "6c"]
+  expect ranked([]).is_empty()
+}
