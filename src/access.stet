@@ -100,12 +100,35 @@ pub fn check_owns_path(db: State, user_id: Str, id: Str) {
 // they were saved, and the notes and replies.
 pub fn findings(db: State, user: User) -> List<Finding> {
   claim if succeeds { user.role != Role.employee.rank() }
+  claim succeeds == roles.may(user.role, :see_ranking)
+
+  // There's one for each outcome, and two have the same number only if they're the same person's.
+  spec rows = db.outcomes.entries()
+  claim if succeeds {
+    result.size == rows.size and every i, it in result { is_finding_for(it, db, rows[i].0) }
+  }
+
+  claim if succeeds {
+    every j in 0..result.size {
+      every i in 0..j {
+        (result[i].person == result[j].person) == (rows[i].1.owner == rows[j].1.owner)
+      }
+    }
+  }
 
   permit(user.role, :see_ranking)
   var numbers = Map<Text, Int>(), found = List<Finding>()
-  for row in db.outcomes.all() {
-    stored_outcome = row.value()
-    stored_path = db.paths.get(row.key()) else panic("an outcome's path is never removed")
+  for done, (id, stored_outcome) in db.outcomes.all().to_list() {
+    invariant found.size == done
+    invariant every i, it in found {
+      is_finding_for(it, db, rows[i].0) and numbers.get(rows[i].1.owner) == it.person
+    }
+
+    invariant every a, number in numbers {
+      number < numbers.size and every b, other in numbers { a == b or number != other }
+    }
+
+    stored_path = db.paths.get(id) else panic("an outcome's path is never removed")
     reader = private_rows.read_as(stored_path.owner)
     (some(saved), some(outcome)) = (stored_path.read(reader), stored_outcome.read(reader))
       else panic("an outcome has its path's owner")
@@ -115,4 +138,14 @@ pub fn findings(db: State, user: User) -> List<Finding> {
   }
 
   found
+}
+
+spec fn is_finding_for(finding: Finding, db: State, id: Text) -> Bool {
+  (some(stored_path), some(stored_outcome)) =
+    (db.paths.row(id), db.outcomes.row(id)) else return false
+  open(stored_path.owner, 0, stored_path) is some(saved)
+    and open(stored_path.owner, 0, stored_outcome) is some(outcome)
+    and finding.edition == saved.edition
+    and finding.taken == saved.route
+    and finding.need == outcome.need
 }

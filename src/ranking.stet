@@ -40,27 +40,124 @@ pub data Overview {
 }
 
 export query overview(user: User, db: State) -> Overview {
+  claim succeeds == roles.may(user.role, :see_ranking)
+
+  // Each question that was ever published is in just one of the lists, with the ledger's figures.
+  claim if succeeds and db.has_valid_editions() {
+    ledger = ledger_for(db, access.findings(db, user))
+    listed = result.questions + result.removed
+    (every id, _ in ledger.histories { listed.count(it => it.id == id) == 1 })
+      and every it in listed {
+        ledger.histories.get(it.id) is some(history) and summarizes(it, history)
+      }
+  }
+
+  claim every id: Text {
+    if succeeds {
+      (any it in result.questions { it.id == id }) == has_question(db.published_root(), id)
+    }
+  }
+
+  claim if succeeds { is_ranked(result.questions) and is_ranked(result.removed) }
+
+  claim if succeeds {
+    all = access.findings(db, user)
+    result.right == all.count(it => it.need is :offered(correct) and correct == it.taken)
+      and result.wrong == all.count(it => it.need is :offered(correct) and correct != it.taken)
+      and result.missing == all.count(it => it.need is :missing(_))
+  }
+
   findings = access.findings(db, user)
   verdicts = findings.map(finding => verdict_on(finding.taken, finding.need))
   histories = ledger_for(db, findings).histories
   root = db.published_root()
-  live_ids = outline.junctions(root).map(junction => junction.question_id)
+  live_ids = question_ids(root)
   removed_ids = histories.keys().filter(id => not live_ids.has(id))
+  prove every id, _ in histories {
+    removed_ids.count_of(id) == if live_ids.has(id) { 0 } else { 1 }
+  }
+
   Overview {
     root,
     right: verdicts.count(it => it is :right),
     wrong: verdicts.count(it => it is :wrong),
     missing: verdicts.count(it => it is :missing),
-    questions: ranked(live_ids.map(id => summarize(db, id, histories[id]))),
-    removed: ranked(removed_ids.map(id => summarize(db, id, histories[id]))),
+    questions: ranking_of(db, live_ids, histories),
+    removed: ranking_of(db, removed_ids, histories),
     missing_services: missing_services(findings, root),
   }
+}
+
+spec fn has_question(root: Node, id: Text) -> Bool {
+  any it: Identity { it.id == id and asks(root, it) }
+}
+
+fn question_ids(root: Node) -> List<Text> {
+  claim every id: Text { result.has(id) == has_question(root, id) }
+  claim if flaws.has_distinct_questions(root) {
+    every id in result { result.count_of(id) == 1 }
+  }
+
+  junctions = outline.junctions(root)
+  prove every it in junctions {
+    asks(root, Identity { id: it.question_id, wording: it.wording })
+  }
+
+  junctions.map(junction => junction.question_id)
+}
+
+fn ranking_of(db: State, ids: [Text], histories: Map<Text, History>) -> List<RankedQuestion> {
+  claim is_ranked(result)
+  claim every id: Text { result.count(it => it.id == id) == ids.count_of(id) }
+  claim every it in result {
+    histories.get(it.id) is some(history) and summarizes(it, history)
+  }
+
+  summaries = ids.map(id => summarize(db, id, histories[id]))
+  spec unranked = summaries
+  questions = ranked(summaries)
+  proof has_same_questions(unranked, questions)
+  prove every id: Text { unranked.count(it => it.id == id) == ids.count_of(id) }
+  questions
+}
+
+proof fn has_same_questions(before: [RankedQuestion], after: [RankedQuestion]) {
+  require is_permutation(after.map(it => without_rank(it)), before.map(it => without_rank(it)))
+  claim every id: Text {
+    after.count(it => it.id == id) == before.count(it => it.id == id)
+  }
+
+  claim every it in after {
+    any was in before { identical(without_rank(it), without_rank(was)) }
+  }
+
+  (olds, news) = (before.map(it => without_rank(it)), after.map(it => without_rank(it)))
+  prove every id: Text {
+    after.count(it => it.id == id) == news.count(it => it.id == id)
+  }
+
+  prove every id: Text {
+    before.count(it => it.id == id) == olds.count(it => it.id == id)
+  }
+
+  prove every id: Text {
+    news.count(it => it.id == id) == olds.count(it => it.id == id)
+  }
+
+  prove every i in 0..news.size { olds.has(news[i]) }
 }
 
 // The newest version comes first. `draft_place` is where to reword it, if this user may.
 pub data QuestionReport { versions: List<Version>, is_live: Bool, draft_place: Text? }
 
 export query question(user: User, db: State, id: Text) -> QuestionReport {
+  // Every count that the question has had is shown, with its own words.
+  claim if succeeds {
+    ledger_for(db, access.findings(db, user)).histories.get(id) is some(counted)
+      and result.versions.size == counted.size()
+      and every i, version in result.versions { shows(version, counted, counted.size() - 1 - i) }
+  }
+
   histories = ledger_for(db, access.findings(db, user)).histories
   history = histories.get(id) else fail calls.not_found("That question has never been published.")
   counts = history.earlier + [history.current]
@@ -75,28 +172,29 @@ export query question(user: User, db: State, id: Text) -> QuestionReport {
   }
 }
 
+// Those that misled more people come first, and among equals, those with a higher rate. A rank is
+// one more than the number of questions that misled more people.
+spec fn is_ranked(questions: [RankedQuestion]) -> Bool {
+  is_in_order = every i in 1..questions.size {
+    (above, below) = (questions[i - 1].current.score, questions[i].current.score)
+    above.misled >= below.misled
+      and if above.misled == below.misled and above.misled > 0 { above.reached <= below.reached }
+  }
+
+  is_in_order and every it in questions {
+    it.rank == 1 + questions.count(other => other.current.score.misled > it.current.score.misled)
+  }
+}
+
 fn ranked(take questions: List<RankedQuestion>) -> List<RankedQuestion> {
   claim result.size == (old questions).size
-  claim every i in 1..result.size {
-    result[i - 1].current.score.misled >= result[i].current.score.misled
-  }
+  claim is_ranked(result)
 
   // Each question is listed once, with its own figures.
   claim is_permutation(
     result.map(it => without_rank(it)),
     (old questions).map(it => without_rank(it)),
   )
-
-  // Its rank is one more than the number that misled more people, so equals share a rank.
-  claim every it in result {
-    it.rank == 1 + result.count(other => other.current.score.misled > it.current.score.misled)
-  }
-
-  // Among equals, a higher rate comes first.
-  claim every i in 1..result.size {
-    (above, below) = (result[i - 1].current.score, result[i].current.score)
-    if above.misled == below.misled and above.misled > 0 { above.reached <= below.reached }
-  }
 
   // Of two that misled equally many, the one that fewer people reached has the higher rate.
   questions.sort_by(it => {
@@ -116,7 +214,40 @@ spec fn without_rank(question: RankedQuestion) -> RankedQuestion {
   RankedQuestion { ..question, rank: 0 }
 }
 
+spec fn summarizes(it: RankedQuestion, history: History) -> Bool {
+  shows(it.current, history, history.size() - 1) and match (it.previous, history.earlier.last()) {
+    (none, none) => true
+    (some(score), some(count)) => is_score_of(score, count)
+    else => false
+  }
+}
+
+spec fn shows(version: Version, history: History, nth: Int) -> Bool {
+  version.number == nth + 1 and has_figures_of(version, history.count(nth))
+}
+
+spec fn has_figures_of(version: Version, count: Count) -> Bool {
+  version.wording == count.wording
+    and is_score_of(version.score, count)
+    and version.turns.size == count.turns.size
+    and every positions, people in count.turns {
+      any turn in version.turns { is_turn(turn, count.wording, positions, people) }
+    }
+}
+
+spec fn is_turn(turn: Turn, wording: Wording, positions: (Int, Int), people: Set<Int>) -> Bool {
+  wording.answers.get(positions.0) == turn.took
+    and wording.answers.get(positions.1) == turn.needed
+    and turn.people == people.size
+}
+
+spec fn is_score_of(score: Score, count: Count) -> Bool {
+  score.misled == count.misled.size and score.reached == count.reached.size
+}
+
 fn summarize(db: State, id: Str, history: History) -> RankedQuestion {
+  claim result.id == id and summarizes(result, history)
+
   RankedQuestion {
     id,
     current: version_of(db, history.earlier.size + 1, history.current),
@@ -129,6 +260,8 @@ fn score_of(count: Count) -> Score {
 }
 
 fn version_of(db: State, number: Int, count: Count) -> Version {
+  claim result.number == number and has_figures_of(result, count)
+
   answers = count.wording.answers
   var turns = List<Turn>()
   for (took, needed), people in count.turns {
