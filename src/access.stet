@@ -82,6 +82,8 @@ fn no_such_path() -> calls.CallError {
 }
 
 pub fn own_paths(db: State, user: User) -> List<PathRecord> {
+  claim every it in result { db.paths.row(it.id) is some(row) and row.owner == user.id }
+
   db.paths
     .all_with_key(it => it.owner, user.id)
     .keys()
@@ -143,8 +145,8 @@ pub fn findings(db: State, user: User) -> List<Finding> {
 spec fn is_finding_for(finding: Finding, db: State, id: Text) -> Bool {
   (some(stored_path), some(stored_outcome)) =
     (db.paths.row(id), db.outcomes.row(id)) else return false
-  open(stored_path.owner, 0, stored_path) is some(saved)
-    and open(stored_path.owner, 0, stored_outcome) is some(outcome)
+  open(stored_path.owner, Role.employee.rank(), stored_path) is some(saved)
+    and open(stored_path.owner, Role.employee.rank(), stored_outcome) is some(outcome)
     and finding.edition == saved.edition
     and finding.taken == saved.route
     and finding.need == outcome.need

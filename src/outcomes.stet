@@ -32,6 +32,14 @@ export mutation record(
   need: Need,
   reply: Note,
 ) {
+  // What's saved is the need that the adviser gave, and no other outcome changes.
+  claim if succeeds {
+    db.outcomes.row(id) is some(stored)
+      and access.open(tx.user_id, tx.role, stored) is some(recorded)
+      and recorded.need == need
+      and db.outcomes.differs_only_at((old db).outcomes, id)
+  }
+
   saved = access.path_to_advise_on(db, tx, id)
   revision = saved.outcome?.revision else 0
   seen.check_unchanged(

@@ -54,6 +54,15 @@ export query one(user: User, db: State, id: Text) -> PathDetail {
 }
 
 export mutation save(edit db: State, edit tx: Tx, edition: Int, route: Route, note: Note) -> Text {
+  // A complete path is accepted, and saved against the edition that the person went through.
+  claim succeeds == (old db).leads_to_service(edition, route)
+  claim if succeeds {
+    db.paths.row(result) is some(stored)
+      and access.open(tx.user_id, roles.Role.employee.rank(), stored) is some(saved)
+      and saved.edition == edition
+      and saved.route == route
+  }
+
   if not db.leads_to_service(edition, route) {
     fail calls.invalid("Those answers don't lead to a service. Please start again.")
   }
