@@ -1,0 +1,322 @@
+// Plays a busy office against the real server, and compares every figure with a plain model's. The
+// model knows nothing of ids or forks. It knows a question by the first word of its text.
+import calls { Edit, Seen }
+import random
+import server/scenarios { TestClient, kill, start }
+import ../share/question_form { Choice, QuestionForm }
+import ../share/tree { Node, Question, Route, Service }
+import ./account { joined, signed_in }
+import ./drafting { publish_draft, seen_draft }
+import ./main { play }
+import ./outcomes
+import ./paths
+import ./people { invited }
+import ./ranking { Version }
+
+// ## The model
+
+// A question as someone read it, and the answer that they gave.
+data Reading { question: Text, words: Text, answer: Text }
+
+// A place in a guide, with all that's read on the way to it.
+data Spot { place_id: Text = "start", node: Node, route: Route = [], trail: List<Reading> = [] }
+
+type Advice = waiting | needed(List<Reading>) | missing(Text)
+data Visit { id: Text, person: Int, edition: Int, trail: List<Reading>, advice: Advice = :waiting }
+
+// The editions in which a question kept the same words.
+data Spell { words: Text, editions: List<Int> = [] }
+
+data Figures { words: Text, misled: Int, reached: Int, turns: List<Text> }
+
+fn name_in(text: Str) -> Text { text.cut(' ').0 }
+
+fn words_of(question: Question) -> Text {
+  "{question.text}/{question.hint}/{question.answers.map(it => Text(it.label)).join(",")}"
+}
+
+fn spots(root: Node) -> List<Spot> { spots_from(Spot { node: root }) }
+
+fn spots_from(spot: Spot) -> List<Spot> {
+  var found: List<Spot> = [spot]
+  :question(question) = spot.node else return found
+  for position, answer in question.answers {
+    reading = Reading {
+      question: name_in(question.text),
+      words: words_of(question),
+      answer: answer.label,
+    }
+
+    found += spots_from(Spot {
+      place_id: "{question.id}.{answer.id}",
+      node: answer.next,
+      route: copy spot.route + [position],
+      trail: copy spot.trail + [reading],
+    })
+  }
+
+  found
+}
+
+fn questions_in(root: Node) -> List<Question> {
+  spots(root)
+    .filter_map(spot => if spot.node is :question(question) { some(copy question) } else { none })
+}
+
+fn spells_by_question(editions: [Node]) -> Map<Text, List<Spell>> {
+  var found = Map<Text, List<Spell>>()
+  for index, root in editions {
+    for question in questions_in(root) {
+      edit spells = found.get_or_insert(name_in(question.text), [])
+      if spells.last()?.words != words_of(question) {
+        spells.push(Spell { words: words_of(question) })
+      }
+
+      spells[spells.size - 1].editions.push(index + 1)
+    }
+  }
+
+  found
+}
+
+fn expected(question: Str, spell: Spell, visits: [Visit]) -> Figures {
+  var misled = Set<Int>(), reached = Set<Int>(), turns = Map<Text, Set<Int>>()
+  for visit in visits.filter(it => spell.editions.has(it.edition)) {
+    :needed(correct) = visit.advice else continue
+    took = visit.trail.first_where(it => it.question == question) else continue
+    needed = correct.first_where(it => it.question == question) else continue
+    reached.add(visit.person)
+    last_shared = visit.trail.last_where(it => correct.any(other => other.question == it.question))
+    if visit.trail != correct and last_shared?.question == question {
+      misled.add(visit.person)
+      turns.get_or_insert("{took.answer}>{needed.answer}", Set()).add(visit.person)
+    }
+  }
+
+  Figures {
+    words: spell.words,
+    misled: misled.size,
+    reached: reached.size,
+    turns: turns.map((turn, people) => "{turn} {people.size}").sorted(),
+  }
+}
+
+fn shown(version: Version) -> Figures {
+  Wording { text, hint, answers } = version.wording
+  expect version.turns == version.turns.sorted_by(turn => -turn.people)
+  Figures {
+    words: "{text}/{hint}/{answers.join(",")}",
+    misled: version.score.misled,
+    reached: version.score.reached,
+    turns: version.turns.map(it => "{it.took}>{it.needed} {it.people}").sorted(),
+  }
+}
+
+// ## The office
+
+type Office {
+  dice: random.Rng,
+  editor: TestClient,
+  adviser: TestClient,
+  employees: List<TestClient>,
+  names_used: Int = 0,
+  editions: List<Node> = [],
+  visits: List<Visit> = [],
+}
+
+fn Office.draft(self) -> Node { @editor.send(Server.drafting.workbench()).root }
+
+fn Office.pick<T: Copy>(edit self, choices: [T]) -> T? {
+  if choices.is_empty() { return none }
+  choices[@dice.below(choices.size)]
+}
+
+fn Office.pick_service(edit self, root: Node) -> Spot {
+  @pick(spots(root).filter(it => it.node is :service(_))) else panic("it has no open ends")
+}
+
+fn Office.new_name(edit self, letter: Str) -> Text {
+  @names_used += 1
+  "{letter}{@names_used}"
+}
+
+fn Office.insert(edit self) {
+  spot = @pick(
+    spots(@draft()).filter(it => spots(it.node).all(end => it.route.size + end.route.size < 12))
+  ) else return
+  answers = List.filled_by(2 + @dice.below(2), id => Choice { id, label: "a{id}" })
+  typed = QuestionForm { text: @new_name("Q"), answers }
+  @editor.send(Server.drafting.insert_question(seen_draft(@editor), spot.place_id, typed))
+}
+
+// Each of these undoes itself, so a question sometimes goes back to its old words.
+fn Office.reword(edit self) {
+  question = @pick(questions_in(@draft())) else return
+  var typed = QuestionForm(question)
+  match @dice.below(4) {
+    0 => typed.text = toggled(typed.text)
+    1 => typed.hint = toggled(typed.hint)
+    2 => typed.answers[1].label = toggled(typed.answers[1].label)
+    else => typed.answers.reverse()
+  }
+
+  _ = @editor.send(Server.drafting.reword(question.id, Edit.of(QuestionForm(question), typed)))
+}
+
+fn toggled(text: Str) -> Text {
+  if text.strip_suffix(" too") is some(shorter) { shorter } else { "{text} too" }
+}
+
+fn Office.clear(self, place_id: Str) {
+  @editor.send(Server.drafting.remove(seen_draft(@editor), place_id))
+}
+
+// These three leave the first question where it is, so that the draft can always be published.
+fn Office.move(edit self) {
+  target = @pick_service(@draft())
+  moved = @pick(spots(@draft()).filter(it => not target.route.starts_with(it.route))) else return
+  @clear(target.place_id)
+  @editor.send(Server.drafting.move(seen_draft(@editor), moved.place_id, target.place_id))
+}
+
+fn Office.skip(edit self) {
+  spot = @pick(spots(@draft())[1..].filter(it => it.node is :question(_))) else return
+  for next in spots(spot.node).filter(it => it.route.size == 1)[1..] { @clear(next.place_id) }
+  @editor.send(Server.drafting.skip_question(seen_draft(@editor), spot.place_id))
+}
+
+fn Office.remove(edit self) {
+  if @pick(spots(@draft())[1..]) is some(spot) { @clear(spot.place_id) }
+}
+
+fn Office.fill_open_ends(edit self) {
+  for spot in spots(@draft()).filter(it => it.node is :open) {
+    service = Service { name: @new_name("S") }
+    @editor.send(Server.drafting.add_service(spot.place_id, service))
+  }
+}
+
+fn Office.revise(edit self) {
+  match @dice.below(12) {
+    0..=2 => @insert()
+    3..=6 => @reword()
+    7 | 8 => @move()
+    9 => @skip()
+    10 => @remove()
+    else => @editor.send(Server.drafting.discard(seen_draft(@editor)))
+  }
+
+  @fill_open_ends()
+}
+
+fn Office.publish(edit self) {
+  root = @draft()
+  if @editions.last() == root { return }
+  publish_draft(@editor)
+  @editions.push(root)
+}
+
+// Half of them began on the latest edition, and the rest on any.
+fn Office.save(edit self) {
+  person = @dice.below(@employees.size)
+  edition = if @dice.below(2) == 0 { Int(@editions.size) } else { 1 + @dice.below(@editions.size) }
+  spot = @pick_service(copy @editions[edition - 1])
+  id = @employees[person].send(Server.paths.save(edition, spot.route, ""))
+  @visits.push(Visit { id, person, edition, trail: spot.trail })
+}
+
+// Any path may get an outcome, however old it is and whether or not it has one.
+fn Office.advise(edit self) {
+  index = @dice.below(@visits.size)
+  visit = copy @visits[index]
+  seen = Seen.of(@adviser.send(Server.paths.one(visit.id)).advice?.revision else 0)
+  if @dice.below(5) == 0 {
+    name = ["Legal", "LEGAL", "Travel"][@dice.below(3)]
+    @adviser.send(Server.outcomes.record(visit.id, seen, :missing(name), ""))
+    @visits[index].advice = :missing(name.lower_ascii())
+  } else {
+    spot = @pick_service(copy @editions[visit.edition - 1])
+    @adviser.send(Server.outcomes.record(visit.id, seen, :offered(spot.route), ""))
+    @visits[index].advice = :needed(spot.trail)
+  }
+}
+
+fn Office.withdraw(edit self) {
+  index = @visits.find_last_where(it => it.advice is :waiting) else return
+  visit = @visits.remove(index)
+  @employees[visit.person].send(Server.paths.withdraw(visit.id))
+}
+
+// ## The comparison
+
+fn Office.compare_questions(self) {
+  overview = @editor.send(Server.ranking.overview())
+  spells_of = spells_by_question(@editions)
+  live_names = questions_in(@editions[@editions.size - 1]).map(it => name_in(it.text))
+  listed = copy overview.questions + overview.removed
+  expect overview.questions.map(it => name_in(it.current.wording.text)).sorted()
+    == live_names.sorted()
+  expect listed.map(it => name_in(it.current.wording.text)).sorted() == spells_of.keys().sorted()
+
+  for question in listed {
+    name = name_in(question.current.wording.text)
+    newest_first = spells_of[name].map(spell => expected(name, spell, @visits)).reversed()
+    report = @editor.send(Server.ranking.question(question.id))
+    expect report.versions.map(version => shown(version)) == newest_first
+    expect report.is_live == live_names.has(name)
+    expect question.current == report.versions[0]
+      and question.previous == report.versions.get(1)?.score
+
+    rivals = if report.is_live { overview.questions } else { overview.removed }
+    expect rivals.find_where(it => it.current.score.misled <= newest_first[0].misled)
+      == question.rank - 1
+  }
+}
+
+fn Office.compare_totals(self) {
+  overview = @editor.send(Server.ranking.overview())
+  expect overview.right == @visits.count(it => it.advice is :needed(trail) and trail == it.trail)
+  expect overview.wrong == @visits.count(it => it.advice is :needed(trail) and trail != it.trail)
+  expect overview.missing == @visits.count(it => it.advice is :missing(_))
+  expect overview.missing_services == overview.missing_services.sorted_by(it => -it.people)
+  for name in ["legal", "travel"] {
+    people = Set.of(@visits.filter(it => it.advice == Advice.missing(name)).map(it => it.person))
+    counts: List<Int> = if people.is_empty() { [] } else { [people.size] }
+    expect overview.missing_services
+        .filter(it => it.name.lower_ascii() == name)
+        .map(it => it.people)
+      == counts
+  }
+}
+
+test "every figure that an editor is sent matches a plain model" (seed: u64) with scenarios {
+  set_time_limit(5m)
+  play(() => {
+    var office = Office {
+      dice: random.new(seed),
+      editor: signed_in("admin"),
+      adviser: invited("ada", :adviser).0,
+      employees: ["ann", "bo", "cy", "di", "eve"].map(name => joined(name)),
+    }
+
+    for _ in 0..4 {
+      office.insert()
+      office.fill_open_ends()
+    }
+
+    for week in 0..8 {
+      office.publish()
+      for _ in 0..5 { office.save() }
+      for _ in 0..3 { office.revise() }  // Until next week, these mustn't show in any figure.
+      for _ in 0..6 { office.advise() }
+      office.withdraw()
+      if week == 4 {
+        kill()
+        start([])
+      }
+
+      office.compare_questions()
+      office.compare_totals()
+    }
+  })
+}
