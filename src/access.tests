@@ -1,12 +1,19 @@
+import calls { Seen }
 import server/access_test { Customer }
 import server/scenarios { Reply, TestClient, anonymous }
 import server/two_worlds
+import ../share/outline
+import ../share/tree { Service }
 import ./account { joined, signed_in }
-import ./drafting { publish_example }
+import ./drafting {
+  junction_of, publish_draft, publish_example, reword_draft, seen_draft, yes_or_no,
+}
 import ./main { play }
 import ./outcomes { advise }
-import ./paths { save_path }
+import ./paths { route_to, save_path }
 import ./people { invited }
+import ../share/verdict
+import ./ranking
 
 fn play_with_guide(scene: fn()) {
   play(() => {
@@ -57,6 +64,97 @@ test "editors and admins can't tell who was misled, or what they wrote" with sce
       () => advise_and_read(ada, save_path(ann, "Payroll", "I'm in debt"), "Expenses"),
       () => advise_and_read(ada, save_path(bo, "Payroll", "I'm leaving"), "Expenses"),
     )
+  })
+}
+
+// Saves a path, and records each of `needs` in turn. The example guide has no Legal or Travel.
+fn handle(
+  employee: TestClient,
+  sent_to: Str,
+  adviser: TestClient,
+  needs: [Str],
+  words: Str,
+) -> Text {
+  id = save_path(employee, sent_to, words)
+  root = adviser.send(Server.paths.one(id)).root
+  for revision, name in needs {
+    need: verdict.Need = if name is "Legal" | "Travel" {
+      :missing(name)
+    } else {
+      :offered(route_to(root, name))
+    }
+
+    adviser.send(Server.outcomes.record(id, Seen.of(Int(revision)), need, "Re: {words}"))
+  }
+
+  id
+}
+
+// two_worlds can't make up arguments for these edits. They change the questions that were blamed.
+fn reshape_guide(editor: TestClient) {
+  reword_draft(editor, "Is it about getting paid?", "Is it about salary?")
+  pay = junction_of(editor, "Is it about salary?").place.id
+  editor.send(Server.drafting.insert_question(seen_draft(editor), pay, yes_or_no("Urgent?")))
+  urgent = junction_of(editor, "Urgent?").question_id
+  (yes, no) = (outline.place_id(urgent, 0), outline.place_id(urgent, 1))
+  editor.send(Server.drafting.move(seen_draft(editor), yes, no))
+  editor.send(Server.drafting.skip_question(seen_draft(editor), pay))
+  editor.send(Server.drafting.remove(seen_draft(editor), pay))
+  editor.send(Server.drafting.add_question(pay, yes_or_no("Lawful?")))
+  for answer, name in ["Legal", "Finance"] {
+    place = outline.place_id(junction_of(editor, "Lawful?").question_id, answer)
+    editor.send(Server.drafting.add_service(place, Service { name }))
+  }
+
+  publish_draft(editor)
+}
+
+// The two offices end up with the same figures. They differ in who got each result and in what
+// order, who recorded it, what was written and corrected, and what's waiting or was withdrawn.
+test "editors and admins can tell nothing about a busy office but its figures" with scenarios {
+  set_time_limit(10m)
+  two_worlds.run(play_with_guide, worlds => {
+    (ann, bo, cy) = (joined("ann"), joined("bo"), joined("cy"))
+    (ada, al, ed) =
+      (invited("ada", :adviser).0, invited("al", :adviser).0, invited("ed", :editor).0)
+    _ = worlds.secretly_either(
+      owner: ada,
+      outsiders: [ed, signed_in("admin")],
+      () => {
+        _ = handle(ann, "Payroll", ada, ["Expenses"], "I'm in debt")
+        _ = handle(bo, "Expenses", ada, ["Legal", "Facilities", "Payroll"], "My bonus")
+        _ = handle(cy, "Facilities", ada, ["Facilities"], "It's cold")
+        _ = handle(bo, "HR Services", ada, ["Legal"], "I'm suing")
+        id = handle(cy, "Purchasing", al, ["Travel"], "A trip")
+        _ = handle(ann, "Employee Relations", ada, [], "My boss")
+        _ = handle(ann, "Payroll", ada, [], "Still in debt")
+        ada.post_call(Server.paths.one(id))
+      },
+      () => {
+        bo.send(Server.paths.withdraw(handle(bo, "Budget Office", ada, [], "Never mind")))
+        _ = handle(ann, "Budget Office", ada, ["Expenses", "Travel"], "A flight")
+        _ = handle(ann, "Employee Relations", al, ["Legal"], "")
+        _ = handle(cy, "Expenses", al, ["Payroll"], "My tax")
+        id = handle(bo, "Payroll", al, ["Payroll", "Expenses"], "I'm leaving")
+        _ = handle(ann, "Facilities", al, ["Purchasing", "Facilities"], "A chair")
+        ada.post_call(Server.paths.one(id))
+      },
+    )
+    _ = ed.send(Server.ranking.overview())
+    reshape_guide(ed)
+  })
+}
+
+test "no other employee can tell that Ann has saved anything" with scenarios {
+  set_time_limit(5m)
+  two_worlds.run(play_with_guide, worlds => {
+    (ann, bo, (ada, _)) = (joined("ann"), joined("bo"), invited("ada", :adviser))
+    _ = handle(bo, "Payroll", ada, ["Expenses"], "My tax")
+    _ = worlds.secretly(owner: ann, outsiders: [bo, anonymous()], () => {
+      ann.send(Server.paths.withdraw(handle(ann, "Facilities", ada, [], "Never mind")))
+      _ = handle(ann, "Payroll", ada, ["Legal", "Expenses"], "I'm in debt")
+      ann.post_call(Server.paths.one(handle(ann, "Employee Relations", ada, [], "My boss")))
+    })
   })
 }
 

@@ -268,13 +268,14 @@ fn version_of(db: State, number: Int, count: Count) -> Version {
     turns.push(Turn { took: answers[took], needed: answers[needed], people: people.size })
   }
 
-  turns.sort_by(turn => -turn.people)
+  // Ties can't be left as they came, since that would show whose path was saved first.
+  turns.sort_by(turn => (-turn.people, turn.took[..], turn.needed[..]))
   since = db.editions.read(count.first_edition, it => it.published_at)
     else panic("editions are never removed")
   Version { number, wording: count.wording, since, score: score_of(count), turns }
 }
 
-// Each is shown as it was first spelled.
+// Each is shown as it was first spelled. Ties go by name, and not by whose path was saved first.
 fn missing_services(findings: [Finding], root: Node) -> List<MissingService> {
   var by_key = Map<Text, (Text, Set<Int>)>()
   for finding in findings {
@@ -288,5 +289,5 @@ fn missing_services(findings: [Finding], root: Node) -> List<MissingService> {
       people: people.size,
       is_offered_now: flaws.offers(root, name),
     })
-    .sorted_by(service => -service.people)
+    .sorted_by(service => (-service.people, flaws.name_key(service.name)))
 }
