@@ -1,0 +1,66 @@
+// Proves that asking for someone else's path gives nothing away, even by how it's refused. Nothing
+// calls this. The lists and the ranking are left to the tests in access.tests.
+import server/backend { Tx, User }
+import server/private_rows { Private }
+import ./paths
+import ./roles { Role }
+import ./state { Outcome, SavedPath, State }
+
+// All that's saved about one path. It may be waiting, or not be there at all.
+pub data Secret { id: Text, path: Private<SavedPath>?, outcome: Private<Outcome>? }
+
+// Saving, changing or removing someone else's path or outcome makes no difference to what anyone
+// but an adviser gets by opening a path, whichever one they ask for.
+pub fn opening_tells_nothing(
+  edit db: State,
+  user: User,
+  asked_id: Text,
+  secret: Secret,
+) -> ProofOnly<Bool> fails nothing {
+  claim result
+
+  if user.role == Role.adviser.rank() or is_theirs(db, user.id, secret) { return proof_only(true) }
+  before = reply_to(() => paths.one(user, db, asked_id))
+  plant(edit db, secret)
+  after = reply_to(() => paths.one(user, db, asked_id))
+  proof_only(identical(before, after))
+}
+
+// The same goes for trying to withdraw one.
+pub fn withdrawing_tells_nothing(
+  edit db: State,
+  edit tx: Tx,
+  asked_id: Text,
+  secret: Secret,
+) -> ProofOnly<Bool> fails nothing {
+  claim result
+
+  if is_theirs(db, tx.user_id, secret) { return proof_only(true) }
+  var other = copy db
+
+  // allow(lost-edit): Only the reply from this copy matters.
+  plant(edit other, secret)
+  before = reply_to(() => paths.withdraw(edit db, edit tx, asked_id))
+  after = reply_to(() => paths.withdraw(edit other, edit tx, asked_id))
+  proof_only(identical(before, after))
+}
+
+// This doesn't ask access.stet, or a mistake there would change the rule along with the code.
+fn is_theirs(db: State, user_id: Str, secret: Secret) -> Bool {
+  db.paths.get(secret.id)?.owner == user_id or secret.path?.owner == user_id
+}
+
+fn plant(edit db: State, secret: Secret) {
+  if secret.path is some(row) { db.paths.put(secret.id, row) } else { db.paths.remove(secret.id) }
+  if secret.outcome is some(row) {
+    db.outcomes.put(secret.id, row)
+  } else {
+    db.outcomes.remove(secret.id)
+  }
+}
+
+type Reply<T, E> = sent(T) | refused(E)
+
+fn reply_to<T, E>(call: fn() -> T fails E) -> Reply<T, E> {
+  :sent(call() catch refusal { return :refused(refusal) })
+}
