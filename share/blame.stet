@@ -27,6 +27,8 @@ pub fn find_fork(root: Node, taken: [Int], correct: [Int]) -> Fork? {
   claim if result is some(fork) { fork.took != fork.needed }
 
   depth = shared_length(taken, correct)
+
+  // Neither path can have ended where the other goes on.
   proof passes_through_questions(root, taken, depth)
   proof passes_through_questions(root, correct, depth)
 

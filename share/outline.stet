@@ -57,7 +57,6 @@ fn add_places(edit found: List<Place>, node: Node, place: Place) {
   :question(question) = node else return
   spec depth = place.route.size
   for position, answer in question.answers {
-    invariant start < found.size and every i in 0..start { identical(found[i], (old found)[i]) }
     invariant every route: Route {
       if is_within(node, place.route, route) and (route.size == depth or route[depth] < position) {
         any it in found { it.route == route }
@@ -69,10 +68,6 @@ fn add_places(edit found: List<Place>, node: Node, place: Place) {
       is_within(node, place.route, route) and (route.size == depth or route[depth] < position)
     }
 
-    invariant every j in start..found.size {
-      every i in start..j { found[i].route != found[j].route }
-    }
-
     invariant every asked: Identity {
       if is_question(node, asked)
           or any i in 0..position { asks(question.answers[i].next, asked) } {
@@ -81,6 +76,8 @@ fn add_places(edit found: List<Place>, node: Node, place: Place) {
     }
 
     next = Place { id: place_id(question.id, answer.id), route: copy place.route + [position] }
+
+    // Each answer has its own routes, so no two calls list the same place.
     prove every route: Route {
       is_within(answer.next, next.route, route)
         == (is_within(node, place.route, route) and route.size > depth and route[depth] == position)

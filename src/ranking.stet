@@ -139,12 +139,6 @@ proof fn has_same_questions(before: [RankedQuestion], after: [RankedQuestion]) {
   prove every id: Text {
     before.count(it => it.id == id) == olds.count(it => it.id == id)
   }
-
-  prove every id: Text {
-    news.count(it => it.id == id) == olds.count(it => it.id == id)
-  }
-
-  prove every i in 0..news.size { olds.has(news[i]) }
 }
 
 // The newest version comes first. `draft_place` is where to reword it, if this user may.

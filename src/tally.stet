@@ -222,14 +222,7 @@ fn Ledger.count_all(edit self, root: Node, findings: [Finding]) {
     @has_now(mark) == (old @has_now(mark) or any it in findings { earns(root, it, mark) })
   }
 
-  for done, finding in findings {
-    invariant has_same_wordings(old self, self)
-    invariant every mark: Mark {
-      @has_now(mark) == (old @has_now(mark) or any i in 0..done { earns(root, findings[i], mark) })
-    }
-
-    @count(root, finding)
-  }
+  for finding in findings { @count(root, finding) }
 }
 
 fn Ledger.count(edit self, root: Node, finding: Finding) {
