@@ -60,14 +60,10 @@ pub fn in_draft(root: Node) -> Text? {
     }
   }
 
-  question_ids = outline.junctions(root).map(junction => junction.question_id)
-  if question_ids.size > max_questions {
-    return "A guide can have at most {max_questions} questions."
-  }
+  junctions = outline.junctions(root)
+  if junctions.size > max_questions { return "A guide can have at most {max_questions} questions." }
 
-  if Set.of(question_ids).size < question_ids.size {
-    return "A question can only be in the guide once."
-  }
+  if repeats_an_id(junctions) { return "A question can only be in the guide once." }
 
   name = try first_repeat(outline.destinations(root).map(it => Text(it.service.name)))
   "Another branch already ends at {name}. Each needs a different service."
@@ -83,6 +79,16 @@ pub fn in_edition(root: Node) -> Text? {
   }
 
   in_draft(root)
+}
+
+pub fn repeats_a_question(root: Node) -> Bool {
+  claim result == not has_distinct_questions(root)
+
+  repeats_an_id(outline.junctions(root))
+}
+
+fn repeats_an_id(junctions: [outline.Junction]) -> Bool {
+  Set.of(junctions.map(junction => junction.question_id)).size < junctions.size
 }
 
 pub const answer_count_message = "A question needs 2 to {max_answers} answers."

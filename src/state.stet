@@ -92,11 +92,11 @@ spec fn State.has_numbered_editions(self) -> Bool {
   }
 }
 
-fn State.has_no_flaws(self) -> Bool {
+fn State.repeats_no_question(self) -> Bool {
   claim if result and @has_numbered_editions() { @has_distinct_questions() }
 
   for number in 1..@latest_edition() + 1 {
-    if @editions.get(number) is some(edition) and flaws.in_edition(edition.root) is not none {
+    if @editions.get(number) is some(edition) and flaws.repeats_a_question(edition.root) {
       return false
     }
   }
@@ -189,14 +189,13 @@ pub State is saved_state.Stored {
 
   // These run after every change too, and on all the rows when a new build starts.
   fn invariants(before: State, after: State, edit checks: saved_state.Checks) {
-    // This also keeps each question's id distinct.
-    is_sound = after.editions.all_new_values(
+    are_distinct = after.editions.all_new_values(
       before.editions,
       edition => edition.root,
-      root => flaws.in_edition(root) is none,
+      root => not flaws.repeats_a_question(root),
     )
-    kept_sound = checks.keeps_rule("each published branch ends at a different service", is_sound)
-    proved require kept_sound
+    kept_ids = checks.keeps_rule("no two questions in an edition have the same id", are_distinct)
+    proved require kept_ids
 
     is_numbered = after.editions.all_changes(
       before.editions,
@@ -207,8 +206,8 @@ pub State is saved_state.Stored {
 
     // The first rule covers this, but a proof can't follow it at a start, when `before` is empty.
     checks.guard_rule(
-      "no stored edition has a flaw",
-      before.latest_edition() > 0 or after.has_no_flaws(),
+      "no stored edition repeats a question",
+      before.latest_edition() > 0 or after.repeats_no_question(),
     )
 
     proof fills_every_number(after)
@@ -236,6 +235,15 @@ fn guide_rules(before: State, after: State, edit tx: saved_state.Tx) {
   editions_are_fixed = editions.all_old_rows(before.editions, _ => false)
   kept_editions = tx.keeps_rule("a published guide is never changed", editions_are_fixed)
   proved require kept_editions
+
+  // This isn't an invariant, since lowering one of its limits would then refuse the old editions.
+  is_sound = editions.all_new_values(
+    before.editions,
+    edition => edition.root,
+    root => flaws.in_edition(root) is none,
+  )
+  kept_sound = tx.keeps_rule("each published branch ends at a different service", is_sound)
+  proved require kept_sound
 }
 
 // Who may add, change and remove paths and outcomes.
