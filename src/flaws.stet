@@ -109,6 +109,10 @@ fn in_question(question: Question) -> Text? {
 pub fn name_key(name: Str) -> Text { unicode.name_key(name).words().list().join(" ") }
 
 pub fn offers(root: Node, service_name: Str) -> Bool {
+  claim result == any route: Route {
+    root.at(route) is some(:service(service)) and name_key(service.name) == name_key(service_name)
+  }
+
   outline.destinations(root).any(it => name_key(it.service.name) == name_key(service_name))
 }
 

@@ -52,6 +52,7 @@ export query overview(user: User, db: State) -> Overview {
       }
   }
 
+  // The first list has the latest edition's questions.
   claim every id: Text {
     if succeeds {
       (any it in result.questions { it.id == id }) == has_question(db.published_root(), id)
@@ -60,6 +61,7 @@ export query overview(user: User, db: State) -> Overview {
 
   claim if succeeds { is_ranked(result.questions) and is_ranked(result.removed) }
 
+  // The totals count results, and not people.
   claim if succeeds {
     all = access.findings(db, user)
     result.right == all.count(it => it.need is :offered(correct) and correct == it.taken)
@@ -145,6 +147,10 @@ proof fn has_same_questions(before: [RankedQuestion], after: [RankedQuestion]) {
 pub data QuestionReport { versions: List<Version>, is_live: Bool, draft_place: Text? }
 
 export query question(user: User, db: State, id: Text) -> QuestionReport {
+  claim succeeds
+    == (roles.may(user.role, :see_ranking)
+      and ledger_for(db, access.findings(db, user)).histories.has(id))
+
   // Every count that the question has had is shown, with its own words.
   claim if succeeds {
     ledger_for(db, access.findings(db, user)).histories.get(id) is some(counted)
