@@ -21,6 +21,8 @@
 6. Each wrong result is blamed on exactly one question: the last one that the path taken shares with the correct path. A right result is blamed on none.
 7. Rewording a question starts a fresh count, and the old count is kept. A wrong result counts against the words that the person read, however late its outcome is recorded.
 8. A published guide is never changed or removed, and neither an outcome nor its path is ever removed.
+9. A question keeps its id through every edit, and no two in an edition share one. Editions are numbered from 1, with no hole.
+10. Only admins invite people, give roles or disable accounts.
 
 ## Other rules
 - Editors share one draft. Employees see none of it, and no count restarts, until it's published as a new *edition*.
