@@ -18,6 +18,12 @@ test "no two branches end at the same service, however it's spelled" {
     and mentions(in_edition(guide), "Another branch")
 }
 
+test "a pasted no-break space doesn't make a different service" {
+  pasted = "Help\u{a0}Desk"
+  expect mentions(in_edition(ask("Q", [end("Help Desk"), end(pasted)])), "Another branch")
+  expect offers(ask("Q", [end("Help Desk"), end("HR")]), pasted)
+}
+
 test "no two questions have the same id" {
   twin = ask(each("Q", "R"), [end("Legal"), end("Payroll")])
   guide = ask("Q", [ask("R", [end("IT"), end("HR")]), twin])
