@@ -24,6 +24,45 @@ test "a pasted no-break space doesn't make a different service" {
   expect offers(ask("Q", [end("Help Desk"), end("HR")]), pasted)
 }
 
+type Slip { at: u8, kind: u8 }
+
+// Ways to type or paste the same words, none of which shows on a page.
+pub type Slips { first: Slip, others: List<Slip> }
+
+const spaces: List<Text> = [" ", "  ", "\t", "\r\n", "\u{a0}", "\u{2009}", "\u{202f}", "\u{3000}"]
+const invisibles: List<Text> = ["\u{ad}", "\u{200b}", "\u{2060}", "\u{feff}"]
+
+pub fn Slips.retype(self, text: Str) -> Text {
+  var letters: List<Text> = [""]
+  for letter in text.chars { letters.push("{letter}") }
+  letters.push("")
+
+  var typed = copy letters
+  for slip in [@first] + @others {
+    at = Int(slip.at) % letters.size
+    typed[at] = match letters[at] {
+      "" | " " => spaces[Int(slip.kind) % spaces.size]
+      "é" => "e\u{301}"
+      else => letters[at] + invisibles[Int(slip.kind) % invisibles.size]
+    }
+  }
+
+  typed.join("")
+}
+
+test "names are the same just when they read the same, whatever their case" (slips: Slips) {
+  same: List<Text> = ["Café Help Desk", "CAFÉ help desk", "\u{202a}Café Help Desk\u{202c}"]
+  different: List<Text> = ["Cafe Help Desk", "Café HelpDesk", "Café Help Desk 2"]
+  for name in copy same + different {
+    (typed, is_same) = (slips.retype(name), same.has(name))
+    expect offers(ask("Q", [end(same[0]), end("HR")]), typed) == is_same
+    expect (in_edition(ask("Q", [end(same[0]), end(typed)])) is not none) == is_same
+
+    answers: List<Answer> = [Answer { id: 0, label: same[0] }, Answer { id: 1, label: typed }]
+    expect (in_draft(:question(Question { id: "q", text: "Q", answers })) is not none) == is_same
+  }
+}
+
 test "no two questions have the same id" {
   twin = ask(each("Q", "R"), [end("Legal"), end("Payroll")])
   guide = ask("Q", [ask("R", [end("IT"), end("HR")]), twin])
