@@ -134,8 +134,9 @@ export mutation discard(edit db: State, edit tx: Tx, seen: Seen<Int>) {
   claim if succeeds { db.draft().root == db.published_root() }
 
   check_seen(db, tx, seen)
-  published = db.published_root()
-  revise(edit db, tx, root => { root = published })
+
+  // This isn't checked for flaws, since an earlier build may have published it.
+  save(edit db, access.draft(db, tx.role), db.published_root())
 }
 
 export mutation publish(edit db: State, edit tx: Tx, seen: Seen<Int>) {
@@ -161,7 +162,11 @@ fn revise(edit db: State, tx: Tx, change: fn(edit Node) fails calls.CallError) {
   draft = access.draft(db, tx.role)
   var root = copy draft.root
   change(edit root)
-  if flaws.in_draft(root) is some(flaw) { fail calls.invalid(flaw) }
+  if flaws.in_edit(draft.root, root) is some(flaw) { fail calls.invalid(flaw) }
+  save(edit db, draft, root)
+}
+
+fn save(edit db: State, draft: SavedDraft, take root: Node) {
   if root != draft.root {
     db.save_draft(SavedDraft { root, revision: draft.revision + 1 })
   }

@@ -50,6 +50,18 @@ pub fn in_draft(root: Node) -> Text? {
     }
   }
 
+  in_shape(root) else in_names(root)
+}
+
+// Returns why an edit can't be saved. An earlier build may have let a draft repeat several names,
+// and its editor has to be able to mend those one at a time.
+pub fn in_edit(before: Node, after: Node) -> Text? {
+  if in_names(before) is none { in_draft(after) } else { in_shape(after) }
+}
+
+fn in_shape(root: Node) -> Text? {
+  claim if result is none { has_distinct_questions(root) }
+
   for place in outline.places(root) {
     if place.route.size > max_path_length {
       return "A path can have at most {max_path_length} questions."
@@ -64,6 +76,17 @@ pub fn in_draft(root: Node) -> Text? {
   if junctions.size > max_questions { return "A guide can have at most {max_questions} questions." }
 
   if repeats_an_id(junctions) { return "A question can only be in the guide once." }
+  none
+}
+
+fn in_names(root: Node) -> Text? {
+  claim if result is none { has_distinct_services(root) }
+
+  for junction in outline.junctions(root) {
+    if first_repeat(junction.wording.answers) is some(label) {
+      return "Two answers say “{label}”, so nobody could tell them apart."
+    }
+  }
 
   name = try first_repeat(outline.destinations(root).map(it => Text(it.service.name)))
   "Another branch already ends at {name}. Each needs a different service."
@@ -101,12 +124,15 @@ fn in_question(question: Question) -> Text? {
     return "Two answers have the same id. Reload the page and try again."
   }
 
-  label = try first_repeat(answers.map(answer => Text(answer.label)))
-  "Two answers say “{label}”, so nobody could tell them apart."
+  none
 }
 
-// Two names are the same if they have the same key, which ignores case and spacing.
-pub fn name_key(name: Str) -> Text { unicode.name_key(name).words().list().join(" ") }
+// Two names are the same if they have the same key, which ignores case, spacing and invisible
+// characters.
+pub fn name_key(name: Str) -> Text {
+  visible = unicode.split_where(name, unicode.is_default_ignorable).join("")
+  unicode.name_key(unicode.words(visible).join(" "))
+}
 
 pub fn offers(root: Node, service_name: Str) -> Bool {
   claim result == any route: Route {

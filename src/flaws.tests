@@ -63,6 +63,14 @@ test "names are the same just when they read the same, whatever their case" (sli
   }
 }
 
+test "a draft that already repeats names can be mended a step at a time, but not published" {
+  twice = ask("Q", [end("IT"), end("it"), end("HR"), end("hr")])
+  once = ask("Q", [end("IT"), end("it"), end("HR"), end("Legal")])
+  expect in_edit(twice, once) is none and mentions(in_edition(once), "Another branch")
+  expect mentions(in_edit(small_guide(), once), "Another branch")
+  expect mentions(in_edit(twice, chain(13)), "at most 12")
+}
+
 test "no two questions have the same id" {
   twin = ask(each("Q", "R"), [end("Legal"), end("Payroll")])
   guide = ask("Q", [ask("R", [end("IT"), end("HR")]), twin])
