@@ -41,6 +41,17 @@ test "a late outcome counts against the words that the person read, even after a
   })
 }
 
+test "a stray space doesn't take the worst question off the ranking" {
+  play(() => {
+    (editor, (ada, _)) = (publish_example(), invited("ada", :adviser))
+    advise(ada, save_path(joined("ann"), "Payroll"), "Expenses")
+    reword_draft(editor, pay_question, "{pay_question} ")
+    reword_draft(editor, "Is it personal?", "Is it private?")
+    publish_draft(editor)
+    expect culprits(editor) == ["Is it about getting paid? 1"]
+  })
+}
+
 test "correcting an outcome moves its blame" {
   play(() => {
     (editor, (ada, _)) = (publish_example(), invited("ada", :adviser))
