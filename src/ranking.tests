@@ -1,6 +1,9 @@
+import calls { Edit }
 import server/scenarios { TestClient, kill, start }
-import ./account { joined }
+import ../share/question_form { Choice, QuestionForm }
+import ./account { joined, signed_in }
 import ./drafting { junction_of, publish_draft, publish_example, reword_draft, seen_draft }
+import ./flaws { Slips }
 import ./main { play }
 import ./outcomes { advise }
 import ./paths { save_path }
@@ -49,6 +52,58 @@ test "a stray space doesn't take the worst question off the ranking" {
     reword_draft(editor, "Is it personal?", "Is it private?")
     publish_draft(editor)
     expect culprits(editor) == ["Is it about getting paid? 1"]
+  })
+}
+
+type FormPart = text | hint | first_answer | last_answer
+
+fn with_change(take form: QuestionForm, part: FormPart, change: fn(Str) -> Text) -> QuestionForm {
+  match part {
+    :text => form.text = change(form.text)
+    :hint => form.hint = change(form.hint)
+    :first_answer => form.answers[0].label = change(form.answers[0].label)
+    :last_answer => form.answers[1].label = change(form.answers[1].label)
+  }
+
+  form
+}
+
+// The slips are in the published words or in the new ones, and the editor may save others between.
+test "a count restarts just when its question reads differently" (
+  slips: Slips,
+  slipped: FormPart,
+  reworded: FormPart?,
+  is_slip_published: Bool,
+  has_detour: Bool,
+) {
+  set_time_limit(5m)
+  plain = QuestionForm {
+    text: "Is it the café?",
+    hint: "By the door",
+    answers: [Choice { id: 0, label: "It is" }, Choice { id: 1, label: "It isn't" }],
+  }
+
+  untidy = with_change(plain, slipped, words => slips.retype(words))
+  (first, retyped) = if is_slip_published { (untidy, plain) } else { (plain, untidy) }
+  second = if reworded is some(part) { with_change(retyped, part, it => "{it}!") } else { retyped }
+  play(() => {
+    editor = signed_in("admin")
+    editor.send(Server.drafting.add_question("start", first))
+    id = junction_of(editor, first.text).question_id
+    for answer, name in ["Catering", "Facilities"] {
+      editor.send(Server.drafting.add_service(outline.place_id(id, answer), tree.Service { name }))
+    }
+
+    publish_draft(editor)
+    between = if has_detour { QuestionForm { ..first, text: "Hungry?" } } else { copy first }
+    _ = editor.send(Server.drafting.reword(id, Edit.of(first, between)))
+    _ = editor.send(Server.drafting.reword(id, Edit.of(between, second)))
+
+    // With this there's always something to publish.
+    renaming = Edit.of(tree.Service { name: "Catering" }, tree.Service { name: "Canteen" })
+    _ = editor.send(Server.drafting.change_service(outline.place_id(id, 0), renaming))
+    publish_draft(editor)
+    expect counts_by_wording(editor, id).size == if reworded is none { 1 } else { 2 }
   })
 }
 
