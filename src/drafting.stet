@@ -9,6 +9,7 @@ import ./access
 import ./example
 import ./flaws
 import ./reshaping { is_typed }
+import ./retyping
 import ./state { Edition, SavedDraft, State }
 
 // `published` is an open end until the first edition, and `edition` is then 0.
@@ -65,7 +66,7 @@ export mutation reword(
   current = access.draft(db, tx.role).root
   place = outline.find_question(current, question_id) else fail reshaping.is_gone()
   some(:question(question)) = current.at(place.route) else panic("it was just found")
-  typed = change.over(QuestionForm(question))
+  typed = retyping.settle(change.over(QuestionForm(question)), db.published_root(), question_id)
   reworded = reshaping.reworded(question, typed)
   revise(edit db, tx, root => reshaping.put_at(edit root, place.route, :question(reworded)))
   typed
