@@ -164,3 +164,12 @@ test "equals share a rank, and go by their rate and then in the guide's order" {
   expect questions.map(it => "{it.rank}{it.id}") == ["1e", "2d", "2z", "2b", "5g", "6a", "6c"]
   expect ranked([]).is_empty()
 }
+
+fn lacking(person: Int, name: tree.ServiceName) -> Finding {
+  Finding { person, edition: 1, taken: [0], need: :missing(name) }
+}
+
+test "a missing service's spelling doesn't show whose path was saved first" {
+  (anns, bos) = (lacking(0, "Legal"), lacking(1, "legal"))
+  expect missing_services([anns, bos], :open) == missing_services([bos, anns], :open)
+}
