@@ -173,3 +173,29 @@ test "a missing service's spelling doesn't show whose path was saved first" {
   (anns, bos) = (lacking(0, "Legal"), lacking(1, "legal"))
   expect missing_services([anns, bos], :open) == missing_services([bos, anns], :open)
 }
+
+// Each service's spellings, in alphabetical order with capitals first.
+const spellings: List<List<tree.ServiceName>> = [
+  ["Catering", "catering"],
+  ["LEGAL AID", "Legal  Aid", "Legal Aid"],
+  ["Travel", "travel"],
+]
+
+test "the missing services depend on what was needed, and not on its order" (
+  needs: List<(u8, u8)>,
+) {
+  all = spellings.flat_map(names => names)
+  findings = needs.map(((person, name)) => lacking(person % 4, all[Int(name) % all.size]))
+  root = tree.ask("Q", [tree.end("legal aid"), tree.end("HR")])
+
+  expected = spellings.filter_map(names => {
+    theirs = findings.filter(it => it.need is :missing(name) and names.has(name))
+    MissingService {
+      name: try names.first_where(name => theirs.any(it => it.need == verdict.Need.missing(name))),
+      people: Set.of(theirs.map(it => it.person)).size,
+      is_offered_now: names.has("Legal Aid"),
+    }
+  })
+
+  expect missing_services(findings, root) == expected.sorted_by(it => -it.people)
+}
