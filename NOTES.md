@@ -35,5 +35,5 @@
 - Two services, or two answers to one question, are the same if their names differ only in case, spacing or invisible characters.
 - A question has 2 to 8 answers, a path has at most 12 questions, and a guide has at most 200.
 - An answer can only be removed once it leads nowhere.
-- A service is known by its name. The names of missing services are grouped in the same way, whatever their case or spacing, and shown as they were spelled for the earliest path.
+- A service is known by its name. The names of missing services are grouped in the same way, and shown in whichever of their spellings sorts first, with capitals before small letters.
 - Editors read a missing service's name as the adviser typed it. They never see an employee's note or an adviser's reply.

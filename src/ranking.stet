@@ -275,12 +275,14 @@ fn version_of(db: State, number: Int, count: Count) -> Version {
   Version { number, wording: count.wording, since, score: score_of(count), turns }
 }
 
-// Each is shown as it was first spelled. Ties go by name, and not by whose path was saved first.
+// The alphabet settles spellings and ties, so that neither shows whose path was saved first.
 fn missing_services(findings: [Finding], root: Node) -> List<MissingService> {
   var by_key = Map<Text, (Text, Set<Int>)>()
   for finding in findings {
     :missing(name) = finding.need else continue
-    _ = by_key.get_or_insert(flaws.name_key(name), (name, Set())).1.add(finding.person)
+    edit group = by_key.get_or_insert(flaws.name_key(name), (name, Set()))
+    if name < group.0 { group.0 = name }
+    _ = group.1.add(finding.person)
   }
 
   by_key.values()
