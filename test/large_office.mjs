@@ -1,12 +1,12 @@
 #!/usr/bin/env node
-// Runs the built server with the largest guide that's allowed, 50 editions and 5,000 outcomes, since
+// Runs the built server with the largest guide that's allowed, 50 editions and 8,000 outcomes, since
 // the ranking is worked out afresh from all of those each time that it's read.
 import assert from "node:assert/strict"
 import { spawn } from "node:child_process"
 import { randomUUID } from "node:crypto"
 import { setTimeout as sleep } from "node:timers/promises"
 
-const [questions, answersEach, editions, outcomes] = [200, 8, 50, 5000]
+const [questions, answersEach, editions, outcomes, missing] = [200, 8, 50, 5000, 3000]
 const { PROGRAM, URL: url } = process.env
 const password = "a-long-test-password"
 
@@ -87,12 +87,31 @@ async function recordOutcome(ends, n) {
   await adviser("outcomes/record", { id, seen: 0, need: { offered: needed }, reply: "" })
 }
 
+async function recordMissing(ends, n) {
+  const id = await admin("paths/save", { edition: editions, route: ends[0].route, note: "" })
+  await adviser("outcomes/record", { id, seen: 0, need: { missing: longest(`Lacking ${n}`, 60) }, reply: "" })
+}
+
+// Runs ten steps at a time.
+async function repeat(times, step) {
+  for (let n = 0; n < times; n += 10) await Promise.all(Array.from({ length: 10 }, (_, i) => step(n + i)))
+}
+
+// Gives the best of five, in milliseconds, since the machine may be busy.
+async function timeOf(user, name, args) {
+  let best = Infinity
+  for (let tries = 0; tries < 5; tries++) {
+    const start = Date.now()
+    await user(name, args)
+    best = Math.min(best, Date.now() - start)
+  }
+  return best
+}
+
 await signIn()
 const ends = await buildGuide()
 await publishEditions(ends[0])
-for (let n = 0; n < outcomes; n += 10) {
-  await Promise.all(Array.from({ length: 10 }, (_, i) => recordOutcome(ends, n + i)))
-}
+await repeat(outcomes, n => recordOutcome(ends, n))
 
 console.time("ranking")
 const overview = await admin("ranking/overview")
@@ -102,4 +121,10 @@ assert.deepEqual([overview.questions.length, overview.right, overview.wrong], [q
 console.time("review")
 assert.equal((await adviser("outcomes/list", { pile: "recorded", query: { search: "admin" } })).total, outcomes)
 console.timeEnd("review")
+
+const before = await timeOf(admin, "ranking/overview")
+await repeat(missing, n => recordMissing(ends, n))
+assert.equal((await admin("ranking/overview")).missing_services.length, missing)
+const after = await timeOf(admin, "ranking/overview")
+assert(after < 10 * before + 200, `the ranking went from ${before} ms to ${after} ms`)
 server.kill()
