@@ -113,18 +113,26 @@ const ends = await buildGuide()
 await publishEditions(ends[0])
 await repeat(outcomes, n => recordOutcome(ends, n))
 
-console.time("ranking")
 const overview = await admin("ranking/overview")
-console.timeEnd("ranking")
 assert.deepEqual([overview.questions.length, overview.right, overview.wrong], [questions, outcomes / 2, outcomes / 2])
-
-console.time("review")
 assert.equal((await adviser("outcomes/list", { pile: "recorded", query: { search: "admin" } })).total, outcomes)
-console.timeEnd("review")
 
-const before = await timeOf(admin, "ranking/overview")
+// These reads go through the outcomes. With under twice as many, none may take ten times as long.
+const reads = [
+  [admin, "ranking/overview"],
+  [admin, "ranking/question", { id: overview.questions[0].id }],
+  [admin, "paths/mine", { query: { sort: "needed" } }],
+  [adviser, "outcomes/list", { pile: "recorded", query: { search: "admin" } }],
+  [adviser, "outcomes/list", { pile: "waiting", query: {} }],
+]
+const before = []
+for (const read of reads) before.push(await timeOf(...read))
 await repeat(missing, n => recordMissing(ends, n))
+for (const [i, read] of reads.entries()) {
+  const after = await timeOf(...read)
+  const report = `${read[1]} went from ${before[i]} ms to ${after} ms`
+  console.log(report)
+  assert(after < 10 * before[i] + 200, report)
+}
 assert.equal((await admin("ranking/overview")).missing_services.length, missing)
-const after = await timeOf(admin, "ranking/overview")
-assert(after < 10 * before + 200, `the ranking went from ${before} ms to ${after} ms`)
 server.kill()
