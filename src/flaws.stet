@@ -56,7 +56,8 @@ pub fn in_draft(root: Node) -> Text? {
 // Returns why an edit can't be saved. An earlier build may have let a draft repeat several names,
 // and its editor has to be able to mend those one at a time.
 pub fn in_edit(before: Node, after: Node) -> Text? {
-  if in_names(before) is none { in_draft(after) } else { in_shape(after) }
+  flaw = try in_draft(after)
+  if in_names(before) is none { flaw } else { in_shape(after) }
 }
 
 fn in_shape(root: Node) -> Text? {
@@ -139,7 +140,11 @@ pub fn offers(root: Node, service_name: Str) -> Bool {
     root.at(route) is some(:service(service)) and name_key(service.name) == name_key(service_name)
   }
 
-  outline.destinations(root).any(it => name_key(it.service.name) == name_key(service_name))
+  service_keys(root).has(name_key(service_name))
+}
+
+pub fn service_keys(root: Node) -> Set<Text> {
+  Set.of(outline.destinations(root).map(it => name_key(it.service.name)))
 }
 
 fn first_repeat(names: [Text]) -> Text? {

@@ -285,11 +285,12 @@ fn missing_services(findings: [Finding], root: Node) -> List<MissingService> {
     _ = group.1.add(finding.person)
   }
 
-  by_key.values()
-    .map(((name, people)) => MissingService {
+  offered = flaws.service_keys(root)
+  by_key
+    .map((key, (name, people)) => MissingService {
       name,
       people: people.size,
-      is_offered_now: flaws.offers(root, name),
+      is_offered_now: offered.has(key),
     })
     .sorted_by(service => (-service.people, flaws.name_key(service.name)))
 }
