@@ -131,8 +131,12 @@ fn in_question(question: Question) -> Text? {
 // Two names are the same if they have the same key, which ignores case, spacing and invisible
 // characters.
 pub fn name_key(name: Str) -> Text {
-  visible = unicode.split_where(name, unicode.is_default_ignorable).join("")
-  unicode.name_key(unicode.words(visible).join(" "))
+  unicode.name_key(unicode.words(visible_part(name)).join(" "))
+}
+
+fn visible_part(name: Str) -> Text {
+  if name.bytes.is_ascii() { return name }  // Each edit keys every name, so this has to be quick.
+  unicode.split_where(name, unicode.is_default_ignorable).join("")
 }
 
 pub fn offers(root: Node, service_name: Str) -> Bool {
