@@ -40,6 +40,25 @@ test "an employee's list has just their own paths, searched, sorted and paged" {
   })
 }
 
+// This writes the body by hand, since a caller needn't keep to the query's type.
+fn status_of(reader: TestClient, list: Str, part: Str, text: Str) -> Int {
+  pile = if list == "outcomes/list" { `"pile": "waiting",` } else { "" }
+  reader.post("/_calls/{list}", "\{{pile} \"query\": \{\"{part}\": \"{text}\"}}").status()
+}
+
+test "a list refuses a search or an order that's long enough to tie up the server" {
+  play(() => {
+    (ada, _) = invited("ada", :adviser)
+    for list in ["paths/mine", "outcomes/list"] {
+      for (part, separator) in [("search", " "), ("sort", ",")] {
+        flood = List.filled_by(2_000, i => "a{i}").join(separator)
+        expect status_of(ada, list, part, flood[..200]) == 200
+        expect status_of(ada, list, part, flood) == 400
+      }
+    }
+  })
+}
+
 test "only an adviser can open someone else's path, and nobody else can withdraw it" {
   play(() => {
     (_, ann) = (publish_example(), joined("ann"))
