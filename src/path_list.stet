@@ -1,7 +1,8 @@
 // Searches, sorts and pages a table of saved paths.
 import fields
 import text_search
-import extra/data_table { Query, ServerPage }
+import extra/data_table { ServerPage }
+import ../share/list_query { ListQuery }
 import ../share/verdict { Verdict, verdict_on }
 import ./access { PathRecord }
 import ./account
@@ -22,7 +23,7 @@ pub PathRow is fields.Fields
 pub fn page(
   db: State,
   records: [PathRecord],
-  query: Query,
+  query: ListQuery,
   usual_order: Str = "-saved_at",
 ) -> ServerPage<PathRow> {
   words = query.search_words()
