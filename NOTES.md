@@ -37,3 +37,4 @@
 - An answer can only be removed once it leads nowhere.
 - A service is known by its name. The names of missing services are grouped in the same way, and shown in whichever of their spellings sorts first, with capitals before small letters.
 - Editors read a missing service's name as the adviser typed it. They never see an employee's note or an adviser's reply.
+- A search of saved paths uses the first 200 bytes of what's typed.

@@ -2,12 +2,17 @@
 import extra/data_table { Query }
 
 // Reading a search or an order takes time that grows with the square of its length.
-pub const max_length = 200
+const max_bytes = 200
 
-pub type ListQuery = Query where is_short(it), "Search for up to 200 characters."
+pub type ListQuery = Query
+  where it.search.size <= max_bytes and it.sort.size <= max_bytes and it.filter.size <= max_bytes
 
-pub fn is_short(query: Query) -> Bool {
-  query.search.char_count() <= max_length
-    and query.sort.char_count() <= max_length
-    and query.filter.char_count() <= max_length
+// Someone who pastes a whole note into the search still finds it by how it begins.
+pub fn shortened(query: Query) -> ListQuery {
+  Query {
+    ..query,
+    search: query.search.first_bytes(max_bytes),
+    sort: query.sort.first_bytes(max_bytes),
+    filter: query.filter.first_bytes(max_bytes),
+  }
 }

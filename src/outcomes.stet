@@ -1,8 +1,9 @@
 // What advisers do: go through the saved paths, and record which service each person needed.
 import calls { Seen }
-import extra/data_table { Query, ServerPage }
+import extra/data_table { ServerPage }
 import server/backend { Tx, User }
 import server/private_rows { Private }
+import ../share/list_query { ListQuery }
 import ../share/verdict { Need }
 import ./access
 import ./path_list { PathRow }
@@ -11,7 +12,7 @@ import ./state { Note, Outcome, State }
 pub type Pile = waiting | recorded
 
 // Whoever has waited longest comes first, but recorded paths go from the newest.
-export query list(user: User, db: State, pile: Pile, query: Query) -> ServerPage<PathRow> {
+export query list(user: User, db: State, pile: Pile, query: ListQuery) -> ServerPage<PathRow> {
   is_waiting = pile is :waiting
   records =
     access.everyones_paths(db, user).filter(record => (record.outcome is none) == is_waiting)

@@ -1,4 +1,5 @@
 import tasks
+import extra/data_table { Query }
 import server/scenarios { TestClient, anonymous }
 import ./account { joined }
 import ./drafting { publish_example }

@@ -1,8 +1,9 @@
 // The paths that employees have saved.
 import calls
-import extra/data_table { Query, ServerPage }
+import extra/data_table { ServerPage }
 import server/backend { Tx, User }
 import server/private_rows { Private }
+import ../share/list_query { ListQuery }
 import ../share/tree { Node, Route }
 import ../share/verdict { Need }
 import ./access
@@ -11,7 +12,7 @@ import ./path_list { PathRow }
 import ./roles
 import ./state { Note, Outcome, SavedPath, State }
 
-export query mine(user: User, db: State, query: Query) -> ServerPage<PathRow> {
+export query mine(user: User, db: State, query: ListQuery) -> ServerPage<PathRow> {
   path_list.page(db, access.own_paths(db, user), query)
 }
 

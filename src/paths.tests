@@ -1,3 +1,4 @@
+import extra/data_table { Query }
 import server/scenarios { TestClient }
 import ../share/outline
 import ./account { joined }

@@ -63,3 +63,14 @@ test "when the outcome comes, the drawing shows where the paths parted" {
       .is_visible("That path has been withdrawn, or isn't one of yours.")
   })
 }
+
+test "a path is found by the whole of a long note" {
+  play(() => {
+    (_, (ada, _), note) = (publish_example(), invited("ada", :adviser), "Café ".repeat(200))
+    _ = (save_path(ada, "Purchasing", note), save_path(ada, "Payroll"))
+    tab = ada.open_tab(each("/my-paths", "/review"))
+    tab.type("Search", note)
+    wait(5s)
+    expect tab.count(css(".row-link")) == 1 and tab.is_visible("Purchasing")
+  })
+}

@@ -1,5 +1,6 @@
 // The paths that the person who is signed in has saved.
 import extra/data_table { Query, column }
+import ../../share/list_query { shortened }
 import ../../src/paths
 import ./layout { Shell }
 import ./path_table { PathTable }
@@ -10,12 +11,12 @@ view MyPathsScreen(
   edit page: Int = 1,
   edit page_size: Int = 25,
 ) at "/my-paths" in Shell {
-  live found = await Server.paths.mine(Query {
+  live found = await Server.paths.mine(shortened(Query {
     search: @search,
     sort: @sort,
     page: @page,
     page_size: @page_size,
-  })
+  }))
 
   <title>"My paths"</title>
   <header>

@@ -1,6 +1,7 @@
 // A table of saved paths, which the server searches, sorts and pages.
 import extra/data_table { Column, Query, ServerPage }
 import widgets/relative_time { RelativeTime }
+import ../../share/list_query
 import ../../share/verdict { Verdict }
 import ../../src/path_list { PathRow }
 
@@ -20,7 +21,7 @@ pub view PathTable(
     query,
     default_sort: usual_order,
     server_total: found.total,
-    is_loading: found.query != query,
+    is_loading: found.query != list_query.shortened(query),
     on.query: on.query(value),
   )
 

@@ -1,6 +1,7 @@
 // The advisers' queue of everyone's saved paths.
 import extra/data_table { Column, Query, column }
 import widgets/tabs
+import ../../share/list_query { shortened }
 import ../../src/outcomes { Pile }
 import ./layout { Shell }
 import ./path_table { PathTable }
@@ -12,12 +13,12 @@ view ReviewScreen(
   edit page: Int = 1,
   edit page_size: Int = 25,
 ) at "/review" in Shell {
-  live found = await Server.outcomes.list(@pile, Query {
+  live found = await Server.outcomes.list(@pile, shortened(Query {
     search: @search,
     sort: @sort,
     page: @page,
     page_size: @page_size,
-  })
+  }))
 
   <title>"Review"</title>
   <header>
