@@ -5,6 +5,7 @@ import ./account { joined }
 import ./drafting { publish_example }
 import ./guide
 import ./main { play }
+import ./outcomes
 import ./people { invited }
 import ./roles
 
@@ -84,6 +85,16 @@ test "a path that stops short, runs on or has no edition isn't saved" {
       expect ann.send(Server.paths.save(edition, route, "")) fails e
         and e.message.contains("don't lead to a service")
     }
+  })
+}
+
+test "one account can't fill the advisers' queue" {
+  set_time_limit(2m)
+  play(() => {
+    (_, ann, (ada, _)) = (publish_example(), joined("ann"), invited("ada", :adviser))
+    for _ in 0..210 { _ = ann.post_call(Server.paths.save(1, [3], "")) }
+    _ = save_path(joined("bo"), "Payroll")
+    expect ada.send(Server.outcomes.waiting_count()) == 201
   })
 }
 
