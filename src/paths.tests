@@ -1,3 +1,4 @@
+import tasks
 import extra/data_table { Query }
 import server/scenarios { TestClient }
 import ../share/outline
@@ -95,6 +96,19 @@ test "one account can't fill the advisers' queue" {
     for _ in 0..210 { _ = ann.post_call(Server.paths.save(1, [3], "")) }
     _ = save_path(joined("bo"), "Payroll")
     expect ada.send(Server.outcomes.waiting_count()) == 201
+  })
+}
+
+test "saves that race can't pass the limit, and an outcome or a withdrawal makes room" {
+  set_time_limit(2m)
+  play(() => {
+    (_, ann, (ada, _)) = (publish_example(), joined("ann"), invited("ada", :adviser))
+    ids = List.filled_by(200, _ => ann.send(Server.paths.save(1, [3], "")))
+    outcomes.advise(ada, ids[0], "Payroll")
+    ann.send(Server.paths.withdraw(ids[1]))
+    replies = tasks.map_index(4, _ => ann.post_call(Server.paths.save(1, [3], "")))
+    expect replies.map(reply => reply.status()).sorted() == [200, 200, 400, 400]
+    expect replies.count(reply => reply.contains("200 paths waiting")) == 2
   })
 }
 

@@ -75,6 +75,13 @@ pub fn State.is_possible_need(self, edition: Int, need: Need) -> Bool {
   }
 }
 
+// Only its owner can remove a path, so with no limit one account could fill the server for good.
+pub const max_waiting_paths = 200
+
+pub fn State.waiting_paths(self, owner: Str) -> Int {
+  @paths.all_with_key(it => it.owner, owner).keys().count(id => not @outcomes.has(id))
+}
+
 // The counts rely on this.
 pub spec fn State.has_valid_editions(self) -> Bool {
   @has_numbered_editions() and @has_distinct_questions()
@@ -260,6 +267,13 @@ fn ownership_rules(before: State, after: State, edit tx: saved_state.Tx) {
   kept_owners =
     tx.keeps_rule("only its owner saves or withdraws a path, and nobody edits one", only_own_paths)
   proved require kept_owners
+
+  is_within_limit = paths.all_new_values(
+    before.paths,
+    path => path.owner,
+    owner => after.waiting_paths(owner) <= max_waiting_paths,
+  )
+  tx.guard_rule("nobody saves more waiting paths than the limit", is_within_limit)
 
   only_advisers = outcomes.all_changes(before.outcomes, (_, _, _) => tx.role == Role.adviser.rank())
   kept_advisers = tx.keeps_rule("only advisers record outcomes", only_advisers)

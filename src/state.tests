@@ -92,6 +92,14 @@ test "only its owner saves or withdraws a path, and nobody edits one" {
   expect not is_allowed("ann", rank, db => db.paths.put("waiting", path_by("ann", [0, 0])))
 }
 
+test "nobody saves more waiting paths than the limit" {
+  (owner, room) = each(("ann", 199), ("bo", 200))
+  added = room + each(0, 1)
+  expect is_allowed(owner, db => {
+    for i in 0..added { db.paths.put("new {i}", path_by(owner)) }
+  }) == (added == room)
+}
+
 test "a saved path leads to a service" {
   expect not is_allowed("ann", db => db.paths.put("new", path_by("ann", [0])))
   expect not is_allowed("ann", db => db.paths.put("new", path_by("ann", edition: 2)))
