@@ -4,6 +4,7 @@
 - **What if the person needed a service that the guide didn't offer them?** Then there's no correct path to compare with, and no answer would have been right. The adviser records it as a *missing service*. It blames no question, and editors get a list of these. That also goes for a service that was added after the person answered.
 - **What counts as rewording?** We took it to be any change to what a person reads at that question: its text, its hint, or its answers' words, number or order. Changing where an answer leads isn't rewording. Nor is a change that doesn't show, such as a stray space, which is dropped when the question is saved.
 - **Is the ranking by people or by results?** The brief says people, so someone whom one wording misleads three times counts once.
+- **Is 200 the right limit on one person's waiting paths?** The brief has none, but without one a single account can break the Review screen for good. Paths that have outcomes don't count. Some hundreds of accounts could still do it, unless joining needs an invitation.
 
 ## Rules that always hold
 | Who | May see | May do |

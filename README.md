@@ -17,11 +17,11 @@ NOTES.md has the rules. To check them, run `stet prove` and `stet test --scripts
 | Questions are ranked by people misled | Each question that was ever published is listed once, as current or as removed. Higher counts come first, and then higher rates. A rank is one more than the number of questions in that list that misled more people | That the remaining ties go in the guide's order |
 | Each branch ends at a different service | For every mutation. In an edition, no answer leads nowhere, and no two routes end at the same name or reach questions with the same id. Editions are numbered from 1 with no hole, and only editors and admins change the guide | Which spellings count as the same name, the limit of 200 questions, and that a good draft is accepted |
 | Only advisers record outcomes | For every mutation. The need that's saved is the one that they gave. It's a service in the edition that the person saw, or else a name that no branch of that edition ends at | That an adviser's outcome is accepted |
-| Nobody forges or edits a path | For every mutation. A path is accepted just when it leads to a service, and its route and edition are saved as given | |
+| Nobody forges or edits a path | For every mutation. A path is accepted just when it leads to a service and its owner has under 200 waiting, and its route and edition are saved as given | Counting those that are waiting |
 | Employees see only their own paths | A path opens for just its owner and the advisers, and my list has only mine. For anyone else, the reply to opening or withdrawing a path doesn't depend on that path or its outcome, or on whether it exists. The ranking refuses employees. The compiler checks that only the ranking and the store's rules have another way inside a path | That my list misses none of mine, and that no other reply tells an employee anything. That editors can't tell who was misled, who advised, what was written or corrected, or what's waiting or was withdrawn |
 | Only admins manage people | Only an admin is given leave to invite someone, withdraw an invitation, give a role, or disable or enable an account. The compiler checks that staff get that leave nowhere else | That admins can't disable themselves |
 
-Two rules of the store are checked at each change, and not proved: that only admins give roles, and that only an admin sets someone else's name.
+Three rules of the store are checked at each change, and not proved: that only admins give roles, that only an admin sets someone else's name, and that nobody saves more waiting paths than the limit.
 
 The proofs stop at these points:
 - They trust Stet's store and its accounts, and that sign-in found the right person.

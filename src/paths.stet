@@ -10,7 +10,7 @@ import ./access
 import ./account
 import ./path_list { PathRow }
 import ./roles
-import ./state { Note, Outcome, SavedPath, State }
+import ./state { Note, Outcome, SavedPath, State, max_waiting_paths }
 
 export query mine(user: User, db: State, query: ListQuery) -> ServerPage<PathRow> {
   path_list.page(db, access.own_paths(db, user), query)
@@ -55,8 +55,10 @@ export query one(user: User, db: State, id: Text) -> PathDetail {
 }
 
 export mutation save(edit db: State, edit tx: Tx, edition: Int, route: Route, note: Note) -> Text {
-  // A complete path is accepted, and saved against the edition that the person went through.
-  claim succeeds == (old db).leads_to_service(edition, route)
+  // A complete path is accepted unless 200 are waiting, and it's saved against the edition that the
+  // person went through.
+  claim succeeds
+    == ((old db).leads_to_service(edition, route) and (old db).waiting_paths(tx.user_id) < 200)
   claim if succeeds {
     db.paths.row(result) is some(stored)
       and access.open(tx.user_id, roles.Role.employee.rank(), stored) is some(saved)
@@ -66,6 +68,12 @@ export mutation save(edit db: State, edit tx: Tx, edition: Int, route: Route, no
 
   if not db.leads_to_service(edition, route) {
     fail calls.invalid("Those answers don't lead to a service. Please start again.")
+  }
+
+  if db.waiting_paths(tx.user_id) >= max_waiting_paths {
+    fail calls.invalid(
+      "You can have up to {max_waiting_paths} paths waiting for an adviser. Withdraw some first."
+    )
   }
 
   id = tx.new_id()
