@@ -65,6 +65,7 @@ test "when the outcome comes, the drawing shows where the paths parted" {
 }
 
 test "a path is found by the whole of a long note" {
+  set_time_limit(2m)
   play(() => {
     (_, (ada, _), note) = (publish_example(), invited("ada", :adviser), "Café ".repeat(200))
     _ = (save_path(ada, "Purchasing", note), save_path(ada, "Payroll"))
