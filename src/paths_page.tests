@@ -75,3 +75,15 @@ test "a path is found by the whole of a long note" {
     expect tab.count(css(".row-link")) == 1 and tab.is_visible("Purchasing")
   })
 }
+
+const note_field = "What do you need? (optional)"
+
+test "an employee who changes an answer keeps their note" {
+  play(() => {
+    (_, tab) = (publish_example(), joined("ann").open_tab("/"))
+    for answer in ["Money", "Yes"] { tab.click(answer) }
+    tab.type(note_field, "My train ticket")
+    for answer in ["Change “Yes”", "No", "Yes"] { tab.click(answer) }
+    expect tab.value(note_field) == "My train ticket"
+  })
+}
