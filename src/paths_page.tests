@@ -2,7 +2,7 @@
 import test_tabs { css }
 import server/scenarios { becomes_true, wait }
 import ./account { joined }
-import ./drafting { publish_example }
+import ./drafting { publish_draft, publish_example, reword_draft }
 import ./main { play }
 import ./outcomes { advise, first_outcome }
 import ./paths { save_path }
@@ -85,5 +85,41 @@ test "an employee who changes an answer keeps their note" {
     tab.type(note_field, "My train ticket")
     for answer in ["Change “Yes”", "No", "Yes"] { tab.click(answer) }
     expect tab.value(note_field) == "My train ticket"
+  })
+}
+
+type Detour = change_answer | back | start_again | new_edition | reload
+
+test "a note follows its writer through the guide, until it's saved" {
+  play(() => {
+    (editor, ann) = (publish_example(), joined("ann"))
+    tab = ann.open_tab("/")
+    for answer in ["Money", "Yes"] { tab.click(answer) }
+    tab.type(note_field, "My train ticket")
+    clicks: List<Text> = match Detour.all[each(0..5)] {
+      :change_answer => ["Change “Money”", "The building"]
+      :start_again => ["Start again", "Money", "Yes"]
+      :back => {
+        tab.back()
+        ["No", "Yes"]
+      }
+      :new_edition => {
+        reword_draft(editor, "Is it personal?", "Is it private?")
+        publish_draft(editor)
+        wait(15s)
+        ["start the new guide", "The building"]
+      }
+      :reload => {
+        tab.reload()
+        []
+      }
+    }
+
+    for target in clicks { tab.click(target) }
+    for target in ["Save this result", "Guide", "The building", "Save this result", "My paths"] {
+      tab.click(target)
+    }
+
+    expect tab.texts(css("td:nth-child(2)")) == ["", "My train ticket"]
   })
 }
