@@ -15,9 +15,12 @@ view GuideScreen(edition: Int? = none, answers: Text = "") at "/" in Shell {
   live published = await Server.guide.published(edition)
   live me = await Server.account.me()
 
+  // This is kept here, since its form goes whenever an answer is changed.
+  var note = ""
+
   <title>"Find a service"</title>
   if @published is some(shown) {
-    <Walk guide={shown} route={read_route(answers)}/>
+    <Walk guide={shown} route={read_route(answers)} note={edit @note}/>
   } else {
     <h1>"Find a service"</h1>
     <div class="empty">
@@ -37,7 +40,7 @@ fn address(edition: Int, route: [Int]) -> Href {
   "/?edition={edition}&answers={digits}"
 }
 
-view Walk(guide: Guide, route: Route) {
+view Walk(guide: Guide, route: Route, edit note: Text) {
   if not guide.is_latest {
     <p class="alert warning">
       <span>
@@ -58,7 +61,7 @@ view Walk(guide: Guide, route: Route) {
         some(:service(service)) => {
           <h1>"Here's who can help"</h1>
           <ServiceCard label="Your result" service={service}/>
-          <SaveForm edition={guide.edition} route={route}/>
+          <SaveForm edition={guide.edition} route={route} note={edit @note}/>
         }
         else => <p class="empty">"That link doesn't match the guide. Please start again."</p>
       }
@@ -85,14 +88,14 @@ view Choices(edition: Int, route: Route, question: Question) {
   }
 }
 
-view SaveForm(edition: Int, route: Route) {
+view SaveForm(edition: Int, route: Route, edit note: Text) {
   <form
     on.submit={
       id = await Server.paths.save(edition, route, form)
       router.replace("/paths/{id}")
     }
   >
-    <div><label>"What do you need? (optional)" <textarea name="note"></textarea></label></div>
+    <div><label>"What do you need? (optional)" <textarea name="note" value={edit @note}></textarea></label></div>
     <p class="muted">
       "An adviser will check that this was the right service. Only you and the advisers can see a saved path."
     </p>
