@@ -1,8 +1,9 @@
 // Scenes in which advisers use the page.
 import test_tabs { BrowserTab, css }
 import server/scenarios { wait }
+import ../share/tree { Service }
 import ./account { joined }
-import ./drafting { publish_example }
+import ./drafting { junction_of, publish_draft, publish_example, seen_draft }
 import ./main { play }
 import ./outcomes { advise }
 import ./paths { save_path }
@@ -75,5 +76,19 @@ test "an adviser is shown a colleague's outcome before they can replace it" {
     expect tab.screen().contains("has changed") and tab.screen().contains("Recorded by al")
     tab.click("Record outcome")
     expect al.send(Server.paths.one(id)).advice?.adviser == "ada"
+  })
+}
+
+// Payroll comes first in the guide, and its description has "tax forms".
+test "an adviser who types Tax doesn't get Payroll" {
+  play(() => {
+    editor = publish_example()
+    place = junction_of(editor, "Is it personal?").place.id
+    editor.send(Server.drafting.remove(seen_draft(editor), place))
+    editor.send(Server.drafting.add_service(place, Service { name: "Tax" }))
+    publish_draft(editor)
+    tab = invited("ada", :adviser).0.open_tab("/paths/{save_path(joined("ann"), "Facilities")}")
+    choose_service(tab, "Tax")
+    expect tab.value("Service needed") == "Tax"
   })
 }
