@@ -95,7 +95,11 @@ view SaveForm(edition: Int, route: Route, edit note: Text) {
       router.replace("/paths/{id}")
     }
   >
-    <div><label>"What do you need? (optional)" <textarea name="note" value={edit @note}></textarea></label></div>
+    <div>
+      <label>
+        "What do you need? (optional)" <textarea name="note" value={edit @note}></textarea>
+      </label>
+    </div>
     <p class="muted">
       "An adviser will check that this was the right service. Only you and the advisers can see a saved path."
     </p>
