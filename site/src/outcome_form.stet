@@ -1,8 +1,8 @@
 // The form in which an adviser records an outcome, or corrects one.
 import calls
-import text_search
 import widgets/combobox { Combobox }
 import ../../share/outline
+import ../../share/service_search
 import ../../share/tree { ServiceName }
 import ../../share/verdict { Need, Verdict, verdict_on }
 import ../../src/outcomes
@@ -87,7 +87,7 @@ view Choice(verdict: Verdict, edit chosen: Verdict, children: view()) {
 view ServicePicker(path: PathDetail, edit name: Text) {
   live others =
     outline.destinations(path.root).filter(it => it.route != path.route).map(it => it.service)
-  live matches = @others.filter(it => text_search.contains("{it.name} {it.description}", @name))
+  live matches = service_search.matching(@others, @name)
 
   <Combobox
     aria-label="Service needed"
