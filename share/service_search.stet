@@ -8,7 +8,8 @@ pub fn matching(services: [Service], typed: Str) -> List<Service> {
     result.first() is some(first) and is_named(first, typed)
   }
 
-  services.filter(it => text_search.contains("{it.name} {it.description}", typed))
+  mentioning = services.filter(it => text_search.contains("{it.name} {it.description}", typed))
+  services.filter(it => is_named(it, typed)) + mentioning.filter(it => not is_named(it, typed))
 }
 
 fn is_named(service: Service, typed: Str) -> Bool {
