@@ -156,3 +156,14 @@ test "what's typed for one question stays with it while the editor looks at anot
     expect tab.value("Question") == "What's wrong?"
   })
 }
+
+test "what's typed for a service that's removed isn't given to the next one there" {
+  play(() => {
+    tab = begin_guide()
+    tab.type("How to reach it", "Room 301")
+    rearrange(tab, "Remove…")
+    tab.click("Remove")
+    add_service(tab, "Yes", "Legal")
+    expect tab.value("How to reach it") == ""
+  })
+}
