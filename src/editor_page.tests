@@ -1,6 +1,10 @@
 // Scenes in which editors use the page.
+import calls { Edit }
 import test_tabs { BrowserTab, css }
 import server/scenarios { wait }
+import ../share/outline
+import ../share/tree { Service }
+import ./account { signed_in }
 import ./drafting { junction_of, publish_example, reword_draft }
 import ./main { play }
 import ./people { invited }
@@ -165,5 +169,42 @@ test "what's typed for a service that's removed isn't given to the next one ther
     tab.click("Remove")
     add_service(tab, "Yes", "Legal")
     expect tab.value("How to reach it") == ""
+  })
+}
+
+test "what's typed for a service stays with it when it's moved, by either means" {
+  play(() => {
+    tab = begin_guide()
+    tab.type("Service", "Wages")
+    tab.click("Save service")
+    tab.type("How to reach it", "Room 301")
+    if each(true, false) {
+      rearrange(tab, "Move to an open end")
+      tab.click("Is it about pay? → No")
+      select(tab, "No → Wages")
+    } else {
+      rearrange(tab, "Ask a question before this…")
+      tab.type("Question", "Is it salary?")
+      tab.type("Answer 1", "Salary")
+      tab.type("Answer 2", "Other")
+      tab.click("Add question")
+      select(tab, "Salary → Wages")
+    }
+
+    expect tab.value("How to reach it") == "Room 301"
+    tab.click("Save service")
+    expect not tab.screen().contains("hasn't been saved")
+  })
+}
+
+test "what's typed for a service can still be read when another editor renames it" {
+  play(() => {
+    (tab, admin) = (begin_guide(), signed_in("admin"))
+    tab.type("How to reach it", "Room 301")
+    place = outline.place_id(junction_of(admin, "Is it about pay?").question_id, 0)
+    renaming = Edit.of(Service { name: "Payroll" }, Service { name: "Wages" })
+    _ = admin.send(Server.drafting.change_service(place, renaming))
+    wait(15s)
+    expect tree_lines(tab)[1] == "Yes → Wages" and tab.screen().contains("Room 301")
   })
 }
