@@ -20,19 +20,21 @@ pub view NewServiceForm(place_id: Str) {
   </form>
 }
 
+// Unsaved typing is kept under the service's name, since another service may take its place. The
+// form has a fixed key so that its typing follows a move, and each place has its own panel.
 pub view ServiceEditor(place_id: Str, service: Service) {
   var draft = Draft.of(service)
 
   <form
     edits={edit @draft}
-    key={place_id}
+    key={1}
     on.submit={
       await Server.drafting.change_service(place_id, form)
       toasts.show("Saved to the draft.", kind: :success)
     }
   >
     <ServiceFields service={edit @draft}/>
-    <drafts.Autosave name="service {place_id}"/>
+    <drafts.Autosave name="service {service.name}"/>
     <footer><button class="primary">"Save service"</button></footer>
   </form>
 }
