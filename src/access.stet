@@ -68,11 +68,15 @@ pub fn path(db: State, user: User, id: Str) -> PathRecord {
 }
 
 pub fn path_to_advise_on(db: State, tx: Tx, id: Str) -> PathRecord {
+  claim succeeds == (tx.role == Role.adviser.rank() and db.paths.row(id) is not none)
+
   permit(tx.role, :advise)
   find_path(db, tx.user_id, tx.role, id) else fail calls.not_found("That path has been withdrawn.")
 }
 
 pub fn everyones_paths(db: State, user: User) -> List<PathRecord> {
+  claim succeeds == (user.role == Role.adviser.rank())
+
   permit(user.role, :advise)
   db.paths.all().keys().filter_map(id => find_path(db, user.id, user.role, id))
 }

@@ -16,11 +16,23 @@ import server/saved_state
 import ./access
 import ./people
 import ./privacy  // so that its claims are proved
+import ./ranking
 import ./routes
 import ./state { database }
 
 // Only these can look inside a saved path or an outcome.
 claim never uses private_rows.read_as except [access.open, access.findings, state.State.rules]
+
+// `access.open` believes whatever id and rank it's given. Each of these claims whom it reads for.
+claim never uses access.open except [
+  access.path,
+  access.own_paths,
+  access.everyones_paths,
+  access.path_to_advise_on,
+]
+
+// The findings have each person's route, so only the ranking may read them.
+claim never uses access.findings except [ranking.overview, ranking.question]
 
 // Only this gives leave to invite someone, or to change or disable their account.
 claim never uses members.as_staff except [access.as_admin]

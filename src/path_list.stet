@@ -26,6 +26,29 @@ pub fn page(
   query: ListQuery,
   usual_order: Str = "-saved_at",
 ) -> ServerPage<PathRow> {
+  claim every row in result.rows {
+    any record in records { record.id == row.id }
+  }
+
+  rows = matching_rows(db, records, query, usual_order)
+  found = query.page_of(rows)
+  prove every row in found.rows {
+    any it in rows { it.id == row.id }
+  }
+
+  found
+}
+
+fn matching_rows(
+  db: State,
+  records: [PathRecord],
+  query: ListQuery,
+  usual_order: Str,
+) -> List<PathRow> {
+  claim every row in result {
+    any record in records { record.id == row.id }
+  }
+
   words = query.search_words()
   var rows = records.map(record => row_for(db, record))
   rows.retain(row => words.all(word => mentions(row, word)))
@@ -33,10 +56,12 @@ pub fn page(
   order = query.order(usual_order)
   rows.sort_by(row => (sort_text(row, order.field), row.saved_at))
   if order.is_descending { rows.reverse() }
-  query.page_of(rows)
+  rows
 }
 
 fn row_for(db: State, record: PathRecord) -> PathRow {
+  claim result.id == record.id
+
   path = record.path
   PathRow {
     id: record.id,

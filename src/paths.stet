@@ -13,6 +13,10 @@ import ./roles
 import ./state { Note, Outcome, SavedPath, State, max_waiting_paths }
 
 export query mine(user: User, db: State, query: ListQuery) -> ServerPage<PathRow> {
+  claim if succeeds {
+    every it in result.rows { db.paths.row(it.id) is some(row) and row.owner == user.id }
+  }
+
   path_list.page(db, access.own_paths(db, user), query)
 }
 
