@@ -42,6 +42,16 @@ pub data PathDetail {
 }
 
 export query one(user: User, db: State, id: Text) -> PathDetail {
+  // An adviser judges the path that was saved, in the guide that its person saw.
+  claim if succeeds {
+    db.paths.row(id) is some(stored)
+      and access.open(user.id, user.role, stored) is some(saved)
+      and result.route == saved.route
+      and result.note == saved.note
+      and db.editions.row(saved.edition) is some(seen)
+      and identical(result.root, seen.root)
+  }
+
   record = access.path(db, user, id)
   SavedPath { edition, route, note, saved_at } = record.path
   PathDetail {
@@ -68,6 +78,9 @@ export mutation save(edit db: State, edit tx: Tx, edition: Int, route: Route, no
       and access.open(tx.user_id, roles.Role.employee.rank(), stored) is some(saved)
       and saved.edition == edition
       and saved.route == route
+      and saved.note == note
+      and (old db).paths.row(result) is none
+      and db.paths.differs_only_at((old db).paths, result)
   }
 
   if not db.leads_to_service(edition, route) {
@@ -86,6 +99,15 @@ export mutation save(edit db: State, edit tx: Tx, edition: Int, route: Route, no
 }
 
 export mutation withdraw(edit db: State, edit tx: Tx, id: Text) {
+  // Its owner can withdraw a path until it has an outcome, and no other path goes with it.
+  claim succeeds
+    == ((old db).paths.row(id) is some(row)
+      and row.owner == tx.user_id
+      and (old db).outcomes.row(id) is none)
+  claim if succeeds {
+    db.paths.row(id) is none and db.paths.differs_only_at((old db).paths, id)
+  }
+
   access.check_owns_path(db, tx.user_id, id)
   if db.outcomes.has(id) {
     fail calls.invalid("An adviser has recorded the outcome, so this path can't be withdrawn.")
