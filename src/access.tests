@@ -58,12 +58,14 @@ test "editors and admins can't tell who was misled, or what they wrote" with sce
   set_time_limit(5m)
   two_worlds.run(play_with_guide, worlds => {
     (ann, bo, (ada, _)) = (joined("ann"), joined("bo"), invited("ada", :adviser))
+    (ed, _) = invited("ed", :editor)
     _ = worlds.secretly_either(
       owner: ada,
-      outsiders: [invited("ed", :editor).0, signed_in("admin")],
+      outsiders: [ed, signed_in("admin")],
       () => advise_and_read(ada, save_path(ann, "Payroll", "I'm in debt"), "Expenses"),
       () => advise_and_read(ada, save_path(bo, "Payroll", "I'm leaving"), "Expenses"),
     )
+    reshape_guide(ed)
   })
 }
 
@@ -160,14 +162,17 @@ test "no other employee can tell that Ann has saved anything" with scenarios {
 
 test "only an admin can tell what someone's email address is" with scenarios {
   set_time_limit(5m)
-  two_worlds.run(play, worlds => {
+  two_worlds.run(play_with_guide, worlds => {
     (admin, (bo, _)) = (signed_in("admin"), invited("bo"))
+    (ada, ed) = (invited("ada", :adviser).0, invited("ed", :editor).0)
     _ = worlds.secretly_either(
       owner: admin,
-      outsiders: [bo, anonymous()],
+      outsiders: [bo, ada, ed, anonymous()],
       () => admin.post_call(Server.people.invite("Ann", "ann@example.com", :employee)),
       () => admin.post_call(Server.people.invite("Ann", "amy@example.com", :employee)),
     )
+    advise(ada, save_path(bo, "Payroll"), "Expenses")
+    reshape_guide(ed)
   })
 }
 
