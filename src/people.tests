@@ -1,3 +1,4 @@
+import tasks
 import test_tabs { open_tab }
 import server/scenarios { TestClient, anonymous, checkpoint }
 import ./account { mailed_code, signed_in }
@@ -79,5 +80,24 @@ test "an admin can disable another, even the first, but not themselves" with sce
     ann.send(Server.people.set_disabled(id_of(ann, "admin"), true))
     expect first.send(Server.people.list()) fails e and e.kind is :signed_out
     expect ann.send(Server.people.set_disabled(ann_id, true)) fails e and e.kind is :forbidden
+  })
+}
+
+test "when two admins demote or disable each other at once, one is left" with scenarios {
+  play(() => {
+    admins = [invited("ann", :admin), invited("bo", :admin)]
+    disablers = each(0, 1, 2)
+    replies = simulate(only: [], () => tasks.map_index(2, i => {
+      other = admins[1 - i].1
+      admins[i].0.post_call(
+        if i < disablers {
+          Server.people.set_disabled(other, true)
+        } else {
+          Server.people.set_role(other, :employee)
+        }
+      )
+    }))
+
+    expect replies.count(reply => reply.status() == 200) == 1
   })
 }
