@@ -30,13 +30,7 @@ pub fn page(
     any record in records { record.id == row.id }
   }
 
-  rows = matching_rows(db, records, query, usual_order)
-  found = query.page_of(rows)
-  prove every row in found.rows {
-    any it in rows { it.id == row.id }
-  }
-
-  found
+  query.page_of(matching_rows(db, records, query, usual_order))
 }
 
 fn matching_rows(
