@@ -12,13 +12,13 @@ NOTES.md has the rules. To check them, run `stet prove` and `stet test --scripts
 | Rule | Proved | Only tested |
 |-|-|-|
 | Each wrong result is blamed on exactly one question | In any tree, two different paths to services give one question, which both reach by the same answers and leave by different ones. No result counts against two questions, and a right one or a missing service counts against none | |
-| The figures are right | Every outcome is read. A wording's count has just the people who read those words and were misled there, each once, and likewise for those who reached it and for each wrong turn. The server sends those counts, and the totals of right, wrong and missing results | The list of missing services, and the order of wrong turns |
-| Rewording starts a fresh count and keeps the old one | A count starts just when an edition has a question that's new or has new words, and a question's report has all of its counts. Each edit keeps the id and words of every question that it isn't meant to reword or remove, and new words go under the old id. No mutation changes an edition, or removes an outcome or its path | That an edit lands on the place that the editor chose, and that a new question doesn't get a removed one's id |
+| The figures are right | Every outcome is read. A wording's count has just the people who read those words and were misled there, each once, and likewise for those who reached it and for each wrong turn. The server sends those counts, and the totals of right, wrong and missing results | The list of missing services, the order of wrong turns, and each wording's date |
+| Rewording starts a fresh count and keeps the old one | A count starts just when an edition has a question that's new or has new words, and a question's report has all of its counts. Each edit keeps the id and words of every question that it isn't meant to reword or remove, and new words go under the old id. No mutation changes an edition, or removes an outcome or its path | That an edit lands on the place that the editor chose and loses no service, that a change which doesn't show is dropped, and that a new question doesn't get a removed one's id |
 | Questions are ranked by people misled | Each question that was ever published is listed once, as current or as removed. Higher counts come first, and then higher rates. A rank is one more than the number of questions in that list that misled more people | That the remaining ties go in the guide's order |
 | Each branch ends at a different service | For every mutation. In an edition, no answer leads nowhere, and no two routes end at the same name or reach questions with the same id. Editions are numbered from 1 with no hole, and only editors and admins change the guide | Which spellings count as the same name, the limit of 200 questions, and that a good draft is accepted |
 | Only advisers record outcomes | For every mutation. The need that's saved is the one that they gave. It's a service in the edition that the person saw, or else a name that no branch of that edition ends at | That an adviser's outcome is accepted |
-| Nobody forges or edits a path | For every mutation. A path is accepted just when it leads to a service and its owner has under 200 waiting, and its route and edition are saved as given | Counting those that are waiting |
-| Employees see only their own paths | A path opens for just its owner and the advisers, and my list has only mine. For anyone else, the reply to opening or withdrawing a path doesn't depend on that path or its outcome, or on whether it exists. The ranking refuses employees. The compiler checks that only the ranking and the store's rules have another way inside a path | That my list misses none of mine, and that no other reply tells an employee anything. That editors can't tell who was misled, who advised, what was written or corrected, or what's waiting or was withdrawn |
+| Nobody forges or edits a path | For every mutation. A path is accepted just when it leads to a service and its owner has under 200 waiting, and its route, edition and note are saved as given. It's sent back with the guide of that edition. Its owner can withdraw it until it has an outcome, and neither saving nor withdrawing touches another path | Counting those that are waiting |
+| Employees see only their own paths | A path opens for just its owner and the advisers, and my list has only mine. For anyone else, the reply to opening or withdrawing a path doesn't depend on that path or its outcome, or on whether it exists. The ranking refuses employees. Only advisers can list everyone's paths. The compiler checks that there's no other way inside a path, but for recording an outcome, the ranking and the store's rules | That my list misses none of mine, and that no other reply tells an employee anything. That editors can't tell who was misled, who advised, what was written or corrected, or what's waiting or was withdrawn |
 | Only admins manage people | Only an admin is given leave to invite someone, withdraw an invitation, give a role, or disable or enable an account. The compiler checks that staff get that leave nowhere else | That admins can't disable themselves |
 
 Three rules of the store are checked at each change, and not proved: that only admins give roles, that only an admin sets someone else's name, and that nobody saves more waiting paths than the limit.
@@ -27,14 +27,14 @@ The proofs stop at these points:
 - They trust Stet's store and its accounts, and that sign-in found the right person.
 - They're about calls that return, so they don't rule out a panic, and say nothing of how long a reply takes.
 - "For every mutation" covers this build's changes. Of the rows that another build saved, a start only tests the editions' numbers and their questions' ids.
-- Nothing about the page is proved, including its percentages, but tests read its figures, lists and drawings back.
+- Of the page, it's only proved that an adviser's search puts a service that's named in full first. Tests read its figures, percentages, lists and drawings back.
 
 src/counting.tests plays random offices against the real server, and compares the ranking with a plain model. src/access.tests plays scenes twice, with different secrets, and compares what outsiders are sent. Other tests cover races, stale screens, lost replies, crashes and the largest guide.
 
 ## Whom you have to trust
-- An admin can make any other account an adviser, including a second one of their own, and can demote or disable other admins.
-- In a very small office, an editor may guess who is behind a count, above all by watching when it changes.
-- Anyone who can reach the server can join as an employee, with a code that's mailed to them. To allow only invited people, change share/joining.stet.
+- An admin can make any other account an adviser, including a second one of their own, and can demote or disable other admins. Their invitations still work after they've been disabled, so withdraw those under People.
+- An editor may guess who is behind a small count, above all by watching when it changes. In an office of any size, they can make sure by sending one person a link to an edition that nobody else has used.
+- Anyone who can reach the server can join as an employee, with a code that's mailed to them, and under any name, even a colleague's. To allow only invited people, change share/joining.stet.
 
 ## Reading the code
 Start with share/tree.stet and share/blame.stet. On the server, src/state.stet has the data and its rules, src/access.stet says who may see what, src/tally.stet counts one edition, and src/counting.stet says what makes the counts right. No count is saved: each is worked out from the editions and the outcomes. The page starts in site/src/app.stet. After changing a saved type, run `stet accept`.
