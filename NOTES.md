@@ -45,3 +45,4 @@ Please answer the first four before a release, since each permits a harm that we
 - A service is known by its name. The names of missing services are grouped in the same way, and shown in whichever of their spellings sorts first, with capitals before small letters.
 - Editors read a missing service's name as the adviser typed it. They never see an employee's note or an adviser's reply.
 - A search of saved paths uses the first 200 bytes of what's typed.
+- An unsaved note follows its writer to whichever result they reach next, for as long as they stay in the guide.
