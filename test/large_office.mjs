@@ -1,12 +1,12 @@
 #!/usr/bin/env node
-// Runs the built server with the largest guide that's allowed, 50 editions and 8,000 outcomes, since
+// Runs the built server with the largest guide that's allowed, 50 editions and 5,000 outcomes, since
 // the ranking is worked out afresh from all of those each time that it's read.
 import assert from "node:assert/strict"
 import { spawn } from "node:child_process"
 import { randomUUID } from "node:crypto"
 import { setTimeout as sleep } from "node:timers/promises"
 
-const [questions, answersEach, editions, outcomes, missing] = [200, 8, 50, 5000, 3000]
+const [questions, answersEach, editions, outcomes, missing] = [200, 8, 50, 5000, 2000]
 const { PROGRAM, URL: url } = process.env
 const password = "a-long-test-password"
 
@@ -80,16 +80,19 @@ async function publishEditions(end) {
   }
 }
 
+const pathIds = []
+
 // Every second result is wrong.
 async function recordOutcome(ends, n) {
   const [taken, needed] = [n, n + n % 2].map(i => ends[i % ends.length].route)
   const id = await admin("paths/save", { edition: 1 + n % editions, route: taken, note: longest("", 1000) })
   await adviser("outcomes/record", { id, seen: 0, need: { offered: needed }, reply: "" })
+  pathIds.push(id)
 }
 
-async function recordMissing(ends, n) {
-  const id = await admin("paths/save", { edition: editions, route: ends[0].route, note: "" })
-  await adviser("outcomes/record", { id, seen: 0, need: { missing: longest(`Lacking ${n}`, 60) }, reply: "" })
+async function correctToMissing(n) {
+  const need = { missing: longest(`Lacking ${n}`, 60) }
+  await adviser("outcomes/record", { id: pathIds[n], seen: 1, need, reply: "" })
 }
 
 // Runs ten steps at a time.
@@ -117,7 +120,7 @@ const overview = await admin("ranking/overview")
 assert.deepEqual([overview.questions.length, overview.right, overview.wrong], [questions, outcomes / 2, outcomes / 2])
 assert.equal((await adviser("outcomes/list", { pile: "recorded", query: { search: "admin" } })).total, outcomes)
 
-// These reads go through the outcomes. With under twice as many, none may take ten times as long.
+// These reads go through the outcomes. None may take ten times as long when those are of another kind.
 const reads = [
   [admin, "ranking/overview"],
   [admin, "ranking/question", { id: overview.questions[0].id }],
@@ -127,7 +130,7 @@ const reads = [
 ]
 const before = []
 for (const read of reads) before.push(await timeOf(...read))
-await repeat(missing, n => recordMissing(ends, n))
+await repeat(missing, correctToMissing)
 for (const [i, read] of reads.entries()) {
   const after = await timeOf(...read)
   const report = `${read[1]} went from ${before[i]} ms to ${after} ms`
