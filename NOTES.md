@@ -1,16 +1,8 @@
 # Notes
 
 ## Open questions
-Please answer the first four before a release, since each permits a harm that we've reproduced.
-- **May an editor be able to work out one person's path?** Every count is shown, even a count of 1, and any old edition can still be answered. So an editor can publish a wording, replace it at once, and send its link to one person, whose answers are then that wording's whole count. Hiding small counts would make this harder, but leave a small office with no ranking. Closing old editions after a day would narrow it, and stop bookmarks adding to old counts.
 - **May anyone join, under any name?** A stranger can join under a colleague's name, and advisers see only names, so they can't tell whose path it is. The alternatives are to need an invitation (share/joining.stet), or to show advisers email addresses.
-- **Is an admin trusted with everyone's paths?** They can invite a second account of their own as an adviser. Stopping that would need a second admin to approve each adviser.
 - **Should an admin's invitations end when they're disabled?** They work for the rest of their week, so a removed admin can come back by one. Ending them would also turn away the colleagues whom they invited.
-- **What if the person needed a service that the guide didn't offer them?** Then there's no correct path to compare with, and no answer would have been right. The adviser records it as a *missing service*. It blames no question, and editors get a list of these. That also goes for a service that was added after the person answered.
-- **What counts as rewording?** We took it to be any change to what a person reads at that question: its text, its hint, or its answers' words, number or order. Changing where an answer leads isn't rewording. Nor is a change that doesn't show, such as a stray space, which is dropped when the question is saved.
-- **Is the ranking by people or by results?** The brief says people, so someone whom one wording misleads three times counts once.
-- **May an adviser record the outcome of their own path?** We allow it, since an office may have only one. It adds at most one person to any count.
-- **Is 200 the right limit on one person's waiting paths?** The brief has none, but without one a single account can break the Review screen for good. Paths that have outcomes don't count. Some hundreds of accounts could still do it, unless joining needs an invitation.
 
 ## Rules that always hold
 | Who | May see | May do |
@@ -32,6 +24,12 @@ Please answer the first four before a release, since each permits a harm that we
 10. Only admins invite people, give roles or disable accounts.
 
 ## Other rules
+- Every count is shown, however small, and any old edition can still be answered.
+- If the person needed a service that the guide didn't offer them, even one that was added later, the adviser records it as a *missing service*. It blames no question, and editors get a list of these.
+- Rewording is any change to what a person reads at that question: its text, its hint, or its answers' words, number or order. Changing where an answer leads isn't rewording. Nor is a change that doesn't show, such as a stray space, which is dropped when the question is saved.
+- The ranking counts people, so someone whom one wording misleads three times counts once.
+- An adviser may record the outcome of their own path.
+- Each person may have up to 200 paths waiting. Paths that have outcomes don't count.
 - Editors share one draft. Employees see none of it, and no count restarts, until it's published as a new *edition*.
 - Someone who is partway through when an edition is published is told so, and may finish and save on the one that they began.
 - Going back to an earlier wording starts a fresh count too. Moving a question keeps its count, and a removed question's counts can still be read.
