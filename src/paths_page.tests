@@ -27,6 +27,17 @@ test "a result is saved once whatever the network does, and can be withdrawn" {
   })
 }
 
+test "an employee is told what editors see before they save" {
+  play(() => {
+    (_, tab) = (publish_example(), joined("ann").open_tab("/"))
+    tab.click("The building")
+    expect tab.texts(css("form p, form button"))[1..] == [
+      "Editors see counts without names, though a small count could point to you.",
+      "Save this result",
+    ]
+  })
+}
+
 test "an employee's list says how each path turned out" {
   play(() => {
     (_, ann, (ada, _)) = (publish_example(), joined("ann"), invited("ada", :adviser))
