@@ -11,6 +11,7 @@ import server/config
 import server/earlier_pages
 import server/http
 import server/members
+import server/password_reset
 import server/private_rows
 import server/saved_state
 import ./access
@@ -36,6 +37,9 @@ claim never uses access.findings except [ranking.overview, ranking.question]
 
 // Only this gives leave to invite someone, or to change or disable their account.
 claim never uses members.as_staff except [access.as_admin]
+
+// Only this sends an invitation, and it claims to save whose that is.
+claim never uses password_reset.invite except [people.Invitation.save]
 
 fn main() {
   system.private_file_modes()  // so that this machine's other users can't read what it saves

@@ -7,13 +7,14 @@ import fields
 import server/backend { After, Staff, Tx }
 import server/members
 import server/password_reset
+import server/saved_state
 import ./access
 import ./account
 import ./account { UserName }
 import ./account_mail
 import ./roles
 import ./roles { Role }
-import ./state { database, State }
+import ./state { database, SentInvitation, State }
 
 // If the role went to whoever joined first, a stranger could take over a new server. If no admin
 // can sign in, a new ADMIN_EMAIL adds another, who can then disable the old ones.
@@ -63,9 +64,16 @@ data Invitation { name: UserName, email: Text, role: Role }
 
 Invitation is backend.Change {
   fn save(self, staff: Staff, edit db: State, edit tx: Tx) {
+    claim if succeeds {
+      any password_reset.invite<saved_state.Database<State>>(_, _, _, _) returned invitee {
+        db.invitations.row(invitee.id)?.sender_id == tx.user_id
+      }
+    }
+
     member = password_reset.invite(edit tx, @email, access.as_admin(staff, tx), database)
     members.set_role(edit tx, member.id, @role.rank(), access.as_admin(staff, tx), database)
     db.names.put(member.id, @name)
+    db.invitations.put(member.id, SentInvitation { sender_id: tx.user_id })
   }
 }
 
@@ -73,6 +81,7 @@ Invitation is backend.Change {
 export mutation withdraw(staff: Staff, edit db: State, edit tx: Tx, id: Text) {
   members.withdraw_invitation(edit tx, id, access.as_admin(staff, tx), database)
   db.names.remove(id)
+  db.invitations.remove(id)
 }
 
 export mutation set_role(staff: Staff, edit _db: State, edit tx: Tx, id: Text, role: Role) {

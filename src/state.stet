@@ -33,6 +33,15 @@ pub PathIndexes is store.Indexes<Text, Private<SavedPath>> {
 // No blame or count is saved. They're worked out from the path, its edition and this.
 pub data Outcome { need: Need, reply: Note, adviser_id: Text, recorded_at: Moment, revision: Int }
 
+// An invitation that hasn't been accepted. It belongs to the admin who last sent it.
+pub data SentInvitation { sender_id: Text }
+
+pub data InvitationIndexes { sender: store.Index<Text> }
+
+pub InvitationIndexes is store.Indexes<Text, SentInvitation> {
+  fn add_keys(edit self, _id: Text, sent: SentInvitation) { @sender.add(sent.sender_id) }
+}
+
 pub type State {
   // By user id. Show these to others, and not email addresses.
   pub names: store.Table<Text, UserName> = store.Table(),
@@ -42,6 +51,10 @@ pub type State {
 
   // An outcome has the same id and the same owner as its path.
   pub outcomes: store.Table<Text, Private<Outcome>> = store.Table(),
+
+  // By the invitee's user id. An invitation from before this table has no row, and is nobody's.
+  pub invitations: store.Table<Text, SentInvitation, store.InMemory, InvitationIndexes> =
+    store.Table(),
 }
 
 pub State is store.Tables
@@ -80,6 +93,16 @@ pub const max_waiting_paths = 200
 
 pub fn State.waiting_paths(self, owner: Str) -> Int {
   @paths.all_with_key(it => it.owner, owner).keys().count(id => not @outcomes.has(id))
+}
+
+// Every change calls this, so it reads just one invitation for each sender.
+fn State.invitation_senders(self) -> List<Text> {
+  var senders = List<Text>()
+  loop {
+    [next] = @invitations.all_by(it => it.sender).after(senders.last()).limit(1).values()
+      else return senders
+    senders.push(next.sender_id)
+  }
 }
 
 // The counts rely on this.
@@ -153,7 +176,7 @@ pub State is saved_state.Stored {
   // nothing is saved. state.tests breaks each one on purpose.
   fn rules(before: State, after: State, edit tx: saved_state.Tx) {
     // A new table won't compile until it's listed here. Give it a rule, or write `name: _`.
-    State { names, drafts: _, editions: _, paths, outcomes } = after
+    State { names, drafts: _, editions: _, paths, outcomes, invitations: _ } = after
 
     only_own_name = names.all_changes(before.names, (member_id, _, _) => member_id == tx.user_id)
     tx.guard_rule(
@@ -167,6 +190,7 @@ pub State is saved_state.Stored {
       tx.members.new_roles().is_empty() or roles.may(tx.role, :manage_people),
     )
 
+    invitation_rules(before, after, edit tx)
     guide_rules(before, after, edit tx)
     ownership_rules(before, after, edit tx)
 
@@ -226,6 +250,22 @@ pub State is saved_state.Stored {
       after.has_distinct_questions()
     }
   }
+}
+
+fn invitation_rules(before: State, after: State, edit tx: saved_state.Tx) {
+  is_tracked = after.invitations.all_changes(before.invitations, (id, _, sent) => {
+    is_open = tx.members.get(id)?.invited == true
+    if sent is some(it) { is_open and it.sender_id == tx.user_id } else { not is_open }
+  })
+
+  tx.guard_rule("an invitation is its last sender's until it's accepted or withdrawn", is_tracked)
+
+  // Disabling or demoting someone changes no table of ours, so this looks at every sender.
+  are_admins = after.invitation_senders().all(id => {
+    tx.members.get(id) is some(sender) and not sender.disabled and sender.role == Role.admin.rank()
+  })
+
+  tx.guard_rule("only a serving admin has invitations open", are_admins)
 }
 
 fn guide_rules(before: State, after: State, edit tx: saved_state.Tx) {

@@ -49,6 +49,55 @@ test "only admins give roles" {
   expect (tx.broken_rule is none) == (role is :admin)
 }
 
+fn add_member(edit tx: saved_state.Tx, name: Str, role: Role = :employee) -> Text {
+  member = members.add_account(edit tx, name, members.no_password(), database)
+  members.set_role(edit tx, member.id, role.rank(), members.allowed_by_app(), database)
+  member.id
+}
+
+test "only a serving admin has invitations open" {
+  (role, is_disabled, changed) = (Role.all[each(0..4)], each(false, true), each(0..3))
+  var tx = saved_state.fake_tx("ann", Moment.epoch(), Role.admin.rank()), db = State {}
+  senders = List.filled_by(3, i => add_member(edit tx, "sender-{i}", :admin))
+  for i in 0..6 {
+    db.invitations.put(add_member(edit tx, "invitee-{i}"), SentInvitation {
+      sender_id: senders[i % 3],
+    })
+  }
+
+  members.set_role(edit tx, senders[changed], role.rank(), members.allowed_by_app(), database)
+  if is_disabled {
+    members.disable(edit tx, senders[changed], members.allowed_by_app(), database)
+  }
+
+  saved_state.run_rules(db, db, edit tx)
+  expect (tx.broken_rule is none) == (role is :admin and not is_disabled)
+}
+
+test "an invitation is its last sender's until it's accepted or withdrawn" {
+  var tx = saved_state.fake_tx("ann", Moment.epoch(), Role.admin.rank()), before = State {}
+  (sender_id, other_id, id) = (
+    add_member(edit tx, "sender", :admin),
+    add_member(edit tx, "other", :admin),
+    add_member(edit tx, "invitee"),
+  )
+  before.invitations.put(id, SentInvitation { sender_id })
+
+  (is_withdrawn, is_passed_on) = (each(false, true), each(false, true))
+  var after = copy before
+  after.invitations.remove(id)
+  if is_withdrawn {
+    members.withdraw_invitation(edit tx, id, members.allowed_by_app(), database)
+  }
+
+  if is_passed_on {
+    after.invitations.put(id, SentInvitation { sender_id: other_id })
+  }
+
+  saved_state.run_rules(before, after, edit tx)
+  expect (tx.broken_rule is none) == (is_withdrawn and not is_passed_on)
+}
+
 test "a published guide is never changed" {
   later = Edition { ..an_edition(), published_at: Moment.epoch() + 1h }
   expect is_allowed("ed", Role.admin.rank(), db => db.editions.put(2, later))
