@@ -103,7 +103,9 @@ view SaveForm(edition: Int, route: Route, edit note: Text) {
     <p class="muted">
       "An adviser will check that this was the right service. Only you and the advisers can see a saved path."
     </p>
-    <p class="muted">"Editors see counts without names, though a small count could point to you."</p>
+    <p class="muted">
+      "Editors see counts without names, though a small count could point to you."
+    </p>
     <button class="primary">"Save this result"</button>
   </form>
 }
