@@ -2,7 +2,6 @@
 
 ## Open questions
 - **May anyone join, under any name?** A stranger can join under a colleague's name, and advisers see only names, so they can't tell whose path it is. The alternatives are to need an invitation (share/joining.stet), or to show advisers email addresses.
-- **Should an admin's invitations end when they're disabled?** They work for the rest of their week, so a removed admin can come back by one. Ending them would also turn away the colleagues whom they invited.
 
 ## Rules that always hold
 | Who | May see | May do |
@@ -22,8 +21,11 @@
 8. A published guide is never changed or removed, and neither an outcome nor its path is ever removed.
 9. A question keeps its id through every edit, and no two in an edition share one. Editions are numbered from 1, with no hole.
 10. Only admins invite people, give roles or disable accounts.
+11. No invitation can be accepted once the admin it belongs to has been disabled or has stopped being an admin.
 
 ## Other rules
+- An invitation belongs to the admin who last sent it. Changing the invitee's role doesn't pass it on, and nor does their asking for a new link.
+- The change that disables or demotes an admin withdraws all their unaccepted invitations, including expired ones, and restoring the admin doesn't restore those. Whoever made it is shown the addresses, until they dismiss the notice or reload.
 - Every count is shown, however small, and any old edition can still be answered.
 - If the person needed a service that the guide didn't offer them, even one that was added later, the adviser records it as a *missing service*. It blames no question, and editors get a list of these.
 - Rewording is any change to what a person reads at that question: its text, its hint, or its answers' words, number or order. Changing where an answer leads isn't rewording. Nor is a change that doesn't show, such as a stray space, which is dropped when the question is saved.

@@ -32,7 +32,7 @@ The proofs stop at these points:
 src/counting.tests plays random offices against the real server, and compares the ranking with a plain model. src/access.tests plays scenes twice, with different secrets, and compares what outsiders are sent. Other tests cover races, stale screens, lost replies, crashes and the largest guide.
 
 ## Whom you have to trust
-- An admin can make any other account an adviser, including a second one of their own, and can demote or disable other admins. Their invitations still work after they've been disabled, so withdraw those under People.
+- An admin can make any other account an adviser, including a second one of their own, and can demote or disable other admins. Their open invitations are withdrawn when they're disabled or demoted. But invitations from before the app saved who sent them belong to nobody, and stay, so withdraw those under People.
 - An editor may guess who is behind a small count, above all by watching when it changes. In an office of any size, they can make sure by sending one person a link to an edition that nobody else has used. The form that saves a result warns of small counts.
 - Anyone who can reach the server can join as an employee, with a code that's mailed to them, and under any name, even a colleague's. To allow only invited people, change share/joining.stet.
 

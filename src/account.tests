@@ -7,7 +7,9 @@ import ./main { play }
 import ./people { invited }
 
 // A scene names someone at the office as "ann", and anyone else by their whole address.
-pub fn address_of(name: Str) -> Text { if name.has('@') { name } else { "{name}@example.com" } }
+pub fn address_of(name: Str) -> Text {
+  if name.has('@') { name } else { "{name}@example.com" }
+}
 
 // `Server.FILE.NAME(…)` makes the call that the page would. A client's `send` sends it and returns
 // the result, or fails as it would on the page. `post_call` returns the whole reply.
@@ -35,6 +37,10 @@ pub fn mailed_code(name: Str, since: Checkpoint) -> Text {
 pub fn signed_in(name: Str) -> TestClient {
   signing_in = Server.account.sign_in(address_of(name), "a-password")
   as_user(name).with_login(anonymous().post_call(signing_in))
+}
+
+pub fn can_sign_in(name: Str) -> Bool {
+  anonymous().post_call(Server.account.sign_in(address_of(name), "a-password")).status() == 200
 }
 
 pub fn join_by_form(tab: BrowserTab, name: Str) {

@@ -28,6 +28,8 @@ pub spec fn has_distinct_services(root: Node) -> Bool {
 
 // A count is kept under its question's id, so two questions with one id would share their blame.
 pub spec fn has_distinct_questions(root: Node) -> Bool {
+  opaque  // The store's proofs only pass this along, and get lost if they look inside.
+
   every a: Route {
     every b: Route {
       if a != b and root.at(a) is some(:question(one)) and root.at(b) is some(:question(other)) {

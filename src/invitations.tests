@@ -1,18 +1,125 @@
 // What becomes of an admin's invitations when that admin is removed.
-import server/scenarios
-import ./account { signed_in }
+import tasks
+import test_tabs
+import server/scenarios { TestClient, anonymous, checkpoint, kill, start, wait }
+import ./account { can_sign_in, mailed_code, signed_in }
 import ./main { play }
 import ./people { accepts, id_of, invited, send_invitation }
 import ./roles { Role }
+import ./reset
 
-with scenarios
+with scenarios, test_tabs
 
 test "a removed admin can't come back by inviting their home address" {
   play(() => {
     (first, (second, id)) = (signed_in("admin"), invited("second", :admin))
     code = send_invitation(second, "a@home.example", :admin)
-    first.send(each(Server.people.set_disabled(id, true), Server.people.set_role(id, :employee)))
+    _ = first.send(
+      each(Server.people.set_disabled(id, true), Server.people.set_role(id, :employee))
+    )
     expect not accepts(code)
+  })
+}
+
+fn addresses(admin: TestClient) -> List<Text> {
+  admin.send(Server.people.list()).map(it => it.email).sorted()
+}
+
+fn notice_about(address: Str) -> Text {
+  "Withdrew 1 invitation that they had sent: {address}. Invite any real colleagues again."
+}
+
+test "disabling an admin withdraws their open invitations for good, and says whose" {
+  play(() => {
+    (second, _) = invited("second", :admin)
+    code = send_invitation(second, "a@home.example", :admin)
+    expect accepts(send_invitation(second, "b"))
+    kill()
+    start([])
+
+    tab = signed_in("admin").open_tab("/people")
+    tab.click("Change second@example.com")
+    tab.set_network(each(:ok, :lost_reply(1)))
+    tab.click("Disable")
+    wait(1m)
+    expect tab.is_visible(notice_about("a@home.example"))
+    expect tab.is_visible("Change b@example.com") and not tab.is_visible("Change a@home.example")
+    expect not accepts(code) and can_sign_in("b")
+
+    since = checkpoint()
+    for address in ["a@home.example", "b@example.com"] {
+      anonymous().send(Server.reset.send_link(address))
+    }
+
+    _ = mailed_code("b", since)
+    wait(20s)
+    expect since.outgoing_calls("MAIL").size == 1
+
+    for target in ["Change second@example.com", "Enable"] { tab.click(target) }
+    expect can_sign_in("second") and not accepts(code)
+  })
+}
+
+test "an invitation belongs to whoever sent it last, and a withdrawn one can be sent afresh" {
+  play(() => {
+    (first, (second, _)) = (signed_in("admin"), invited("second", :admin))
+    older_codes = ["c", "d"].map(name => send_invitation(second, name))
+    newer_code = send_invitation(first, "d")
+    tab = first.open_tab("/people")
+    for target in ["Change second@example.com", "Make editor"] { tab.click(target) }
+    expect tab.is_visible(notice_about("c@example.com"))
+    expect not older_codes.any(code => accepts(code))
+    expect accepts(newer_code) and accepts(send_invitation(first, "c"))
+    expect can_sign_in("c") and can_sign_in("d")
+  })
+}
+
+test "an invitation that's accepted as its sender is disabled either stands or is reported" {
+  play(() => {
+    (first, (second, id)) = (signed_in("admin"), invited("second", :admin))
+    code = send_invitation(second, "a@home.example", :admin)
+    (accept_after, disable_after) = each((0ms, 0ms), (0ms, 1ms), (0ms, 20ms), (1ms, 0ms))
+    (is_accepted, told) = simulate(
+      only: [],
+      () => tasks.all(
+        () => {
+          wait(accept_after)
+          accepts(code)
+        },
+        () => {
+          wait(disable_after)
+          first.send(Server.people.set_disabled(id, true))
+        },
+      ),
+    )
+    expect told.has("a@home.example") != is_accepted
+    expect can_sign_in("a@home.example") == is_accepted
+    expect addresses(first).has("a@home.example") == is_accepted
+  })
+}
+
+test "an invitation that's sent as its sender is removed is refused or reported" {
+  play(() => {
+    (first, (second, id)) = (signed_in("admin"), invited("second", :admin))
+    removal = each(Server.people.set_disabled(id, true), Server.people.set_role(id, :editor))
+    (reply, told) = simulate(
+      only: [],
+      () => tasks.all(
+        () => second.post_call(Server.people.invite("Me", "a@home.example", :admin)),
+        () => first.send(removal),
+      ),
+    )
+    expect told.has("a@home.example") == (reply.status() == 200)
+    expect addresses(first) == ["admin@example.com", "second@example.com"]
+  })
+}
+
+test "a crash can't remove an admin and leave their invitation" {
+  play(() => {
+    (first, (second, id)) = (signed_in("admin"), invited("second", :admin))
+    code = send_invitation(second, "a@home.example", :admin)
+    _ = simulate(() => first.post_call(Server.people.set_disabled(id, true)))
+    expect accepts(code) == can_sign_in("second")
   })
 }
 
@@ -31,6 +138,16 @@ data Account { role: Role, sender: Text? = none, is_disabled: Bool = false, has_
 
 type Office { accounts: Map<Text, Account> = Map(), codes: Map<Text, Text> = Map() }
 
+fn Office.is_serving(self, address: Str) -> Bool {
+  @accounts.get(address) == Account { role: :admin }
+}
+
+fn Office.drop_invitations_of_removed(edit self) -> List<Text> {
+  dropped = cast.filter(it => @accounts.get(it)?.sender is some(sender) and not @is_serving(sender))
+  @accounts.retain((address, _) => not dropped.has(address))
+  dropped.sorted()
+}
+
 fn Office.try_link(edit self, address: Str) {
   code = @codes.get(address) else return
   is_valid = @accounts.get(address)?.has_link == true
@@ -42,7 +159,7 @@ fn Office.try_link(edit self, address: Str) {
 
 fn Office.take_step(edit self, step: Step) {
   whom = cast[step.whom]
-  serving = cast.filter(it => it != whom and @accounts.get(it) == Account { role: :admin })
+  serving = cast.filter(it => it != whom and @is_serving(it))
   if serving.is_empty() { return }
   actor = serving[step.admin % serving.size]
   admin = signed_in(actor)
@@ -57,19 +174,19 @@ fn Office.take_step(edit self, step: Step) {
       _ = @accounts.swap_remove(whom)
     }
     (:set_role(role), some(it)) => {
-      admin.send(Server.people.set_role(id_of(admin, whom), role))
+      told = admin.send(Server.people.set_role(id_of(admin, whom), role))
       @accounts[whom] = Account { ..it, role }
-      if role != :admin { @accounts.retain((_, other) => other.sender != whom) }
+      expect told == @drop_invitations_of_removed()
     }
     (:set_disabled(is_disabled), some(it)) => {
-      admin.send(Server.people.set_disabled(id_of(admin, whom), is_disabled))
+      told = admin.send(Server.people.set_disabled(id_of(admin, whom), is_disabled))
       @accounts[whom] = Account { ..it, is_disabled, has_link: it.has_link and not is_disabled }
-      if is_disabled { @accounts.retain((_, other) => other.sender != whom) }
+      expect told == @drop_invitations_of_removed()
     }
     else => {}
   }
 
-  expect admin.send(Server.people.list()).map(it => it.email).sorted() == @accounts.keys().sorted()
+  expect addresses(admin) == @accounts.keys().sorted()
 }
 
 test "whatever admins do, a link works only while its last sender serves" (steps: [Step; 40]) {

@@ -26,7 +26,7 @@ test "only an adviser can list everyone's paths or record an outcome, and only w
       (publish_example(), joined("ann"), invited("ed", :editor), invited("ada", :adviser))
     recording = first_outcome(save_path(ann, "Payroll"), :offered([3]))
     expect ada.send(Server.outcomes.list(:waiting, Query {})).total == 1
-    admin.send(Server.people.set_role(ada_id, :employee))
+    _ = admin.send(Server.people.set_role(ada_id, :employee))
     for other in [ann, ed, admin, ada] {
       expect other.send(recording) fails e and e.message.contains("Only advisers")
       expect other.send(Server.outcomes.list(:waiting, Query {})) fails e and e.kind is :forbidden

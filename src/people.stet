@@ -84,21 +84,74 @@ export mutation withdraw(staff: Staff, edit db: State, edit tx: Tx, id: Text) {
   db.invitations.remove(id)
 }
 
-export mutation set_role(staff: Staff, edit _db: State, edit tx: Tx, id: Text, role: Role) {
+// Returns the addresses whose invitations this withdrew.
+export mutation set_role(
+  staff: Staff,
+  edit db: State,
+  edit tx: Tx,
+  id: Text,
+  role: Role,
+) -> List<Text> {
+  claim if succeeds {
+    are_invitations_right(old db, db, id, is_removed: role != :admin)
+  }
+
   members.set_role(edit tx, id, role.rank(), access.as_admin(staff, tx), database)
+  if role is :admin { [] } else { withdraw_sent_by(staff, edit db, edit tx, id) }
 }
 
-// For someone who has left. They're signed out and can't sign in, and their rows stay.
+// For someone who has left. They're signed out and can't sign in, and their rows stay. Returns the
+// addresses whose invitations this withdrew.
 export mutation set_disabled(
   staff: Staff,
-  edit _db: State,
+  edit db: State,
   edit tx: Tx,
   id: Text,
   is_disabled: Bool,
-) {
+) -> List<Text> {
+  claim if succeeds {
+    are_invitations_right(old db, db, id, is_removed: is_disabled)
+  }
+
   if is_disabled {
     members.disable(edit tx, id, access.as_admin(staff, tx), database)
+    withdraw_sent_by(staff, edit db, edit tx, id)
   } else {
     members.enable(edit tx, id, access.as_admin(staff, tx), database)
+    []
+  }
+}
+
+fn withdraw_sent_by(staff: Staff, edit db: State, edit tx: Tx, sender_id: Str) -> List<Text> {
+  claim if succeeds {
+    are_invitations_right(old db, db, sender_id, is_removed: true)
+  }
+
+  var addresses = List<Text>()
+  ids = db.invitations.all_with_key(it => it.sender, sender_id).keys()
+  for done, id in ids {
+    invariant every other: Text {
+      db.invitations.row(other)?.sender_id
+        == if ids[..done].has(other) { none } else { (old db).invitations.row(other)?.sender_id }
+    }
+
+    addresses.push(tx.members.get(id)?.name else panic("an open invitation has an account"))
+    withdraw(staff, edit db, edit tx, id)
+  }
+
+  addresses.sorted()
+}
+
+// Someone who is removed as an admin has no invitations left, and no other invitation changes.
+spec fn are_invitations_right(
+  before: State,
+  after: State,
+  admin_id: Text,
+  is_removed: Bool,
+) -> Bool {
+  every id: Text {
+    sender_id = before.invitations.row(id)?.sender_id
+    after.invitations.row(id)?.sender_id
+      == if is_removed and sender_id == admin_id { none } else { sender_id }
   }
 }

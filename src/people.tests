@@ -72,15 +72,14 @@ test "only an admin can withdraw an invitation or enable an account" with scenar
   play(() => {
     (admin, (ann, _), (_, bo_id)) =
       (signed_in("admin"), invited("ann", each(:employee, :adviser, :editor)), invited("bo"))
-    admin.send(Server.people.set_disabled(bo_id, true))
+    _ = admin.send(Server.people.set_disabled(bo_id, true))
     admin.send(Server.people.invite("cy", "cy@example.com", :adviser))
-    for call in [
-      Server.people.withdraw(id_of(admin, "cy")),
-      Server.people.set_disabled(bo_id, false),
-    ] {
-      expect ann.send(call) fails e and e.kind is :forbidden
-      admin.send(call)
-    }
+    withdrawing = Server.people.withdraw(id_of(admin, "cy"))
+    enabling = Server.people.set_disabled(bo_id, false)
+    expect ann.send(withdrawing) fails e and e.kind is :forbidden
+    expect ann.send(enabling) fails e and e.kind is :forbidden
+    admin.send(withdrawing)
+    _ = admin.send(enabling)
 
     expect admin.send(Server.people.list()).map(it => "{it.name} {it.is_disabled}").sorted()
       == ["Admin false", "ann false", "bo false"]
@@ -90,7 +89,7 @@ test "only an admin can withdraw an invitation or enable an account" with scenar
 test "an admin can disable another, even the first, but not themselves" with scenarios {
   play(() => {
     ((ann, ann_id), first) = (invited("ann", :admin), signed_in("admin"))
-    ann.send(Server.people.set_disabled(id_of(ann, "admin"), true))
+    _ = ann.send(Server.people.set_disabled(id_of(ann, "admin"), true))
     expect first.send(Server.people.list()) fails e and e.kind is :signed_out
     expect ann.send(Server.people.set_disabled(ann_id, true)) fails e and e.kind is :forbidden
   })

@@ -1,6 +1,7 @@
 // The admins' list of accounts. For anyone else the query is refused, and they get the error page.
 import extra/data_table { DataTable }
 import widgets/menus { Menu, MenuItem }
+import widgets/toasts
 import ../../src/people { Person }
 import ../../src/roles { Role }
 import ./layout { Field, Shell }
@@ -48,17 +49,32 @@ view PersonMenu(person: Person) {
   <Menu class="small" aria-label="Change {person.email}">
     view label() { "Change" }
     for role in Role.all.filter(it => it != person.role) key role {
-      <MenuItem on.click={await Server.people.set_role(person.id, role)}>
+      <MenuItem on.click={report_withdrawn(await Server.people.set_role(person.id, role))}>
         "Make {role.name}"
       </MenuItem>
     }
-    <MenuItem on.click={await Server.people.set_disabled(person.id, not person.is_disabled)}>
+    <MenuItem
+      on.click={report_withdrawn(
+        await Server.people.set_disabled(person.id, not person.is_disabled)
+      )}
+    >
       if person.is_disabled { "Enable" } else { "Disable" }
     </MenuItem>
     if person.is_invited {
       <MenuItem on.click={await Server.people.withdraw(person.id)}>"Withdraw invitation"</MenuItem>
     }
   </Menu>
+}
+
+// The notice stays until it's dismissed, since these addresses are no longer listed anywhere.
+fn report_withdrawn(addresses: [Text]) {
+  if addresses.is_empty() { return }
+  count = addresses.size.with_noun("invitation", "invitations")
+  toasts.show(
+    "Withdrew {count} that they had sent: {addresses.join(", ")}. Invite any real colleagues again.",
+    kind: :warning,
+    duration: 0s,
+  )
 }
 
 view InviteForm() {
