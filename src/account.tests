@@ -1,7 +1,8 @@
 // Scenes get their users from `joined`, `signed_in` and `join_by_form`, and from people.tests.
 import test_tabs { BrowserTab, open_tab }
 import server/scenarios {
-  Checkpoint, Reply, TestClient, anonymous, as_user, becomes_true, checkpoint, last_as_reply,
+  Checkpoint, Reply, TestClient, anonymous, as_user, becomes_true, checkpoint, consistently,
+  last_as_reply,
 }
 import ./main { play }
 import ./people { invited }
@@ -87,5 +88,15 @@ test "nobody joins without the code that was mailed to their address" with scena
     refusal = if anyone_may_join { "That code is wrong" } else { "You need an invitation" }
     expect post_join("bo", code).contains(refusal)
     expect anonymous().send(Server.account.sign_in("bo@example.com", "a-password")) fails _
+  })
+}
+
+test "a stranger can't join under a colleague's name" with scenarios {
+  play(() => {
+    (_, since) = (joined("ann"), checkpoint())
+    joining_as_ann = Server.account.join("ann", "stranger@elsewhere.example", "a-password", none)
+    expect anonymous().send(joining_as_ann) fails e
+      and e.message == "You need an invitation to join."
+    expect consistently(20s, () => since.outgoing_calls("MAIL").is_empty())
   })
 }
