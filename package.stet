@@ -9,6 +9,10 @@ limits src/main.stet
   may edit ($DATA or data) including $MORE_DATA
   // Either would let a mutation get round what's proved.
   nobody may use saved_state.Tx.skip_proof, members.allowed_by_app
+  // These would add an account or renew an invitation without meeting the claims in src/main.stet.
+  nobody may use backend.sign_up, members.add_account, members.sign_up, members.sign_up_and_log_in
+  nobody may use members.sign_up_as_guest, members.sign_up_by_name, members.sign_up_with_identity
+  nobody may use password_reset.invite_by_hand, password_reset.queue_code
 
 // The sites that the page may load from or send to. It checks each address against this as it runs (stet doc NEEDS, Pages).
 limits site

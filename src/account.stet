@@ -3,6 +3,7 @@ import calls
 import server/backend { Password, Session, User }
 import ../share/joining { anyone_may_join }
 import ./account_mail
+import ./join_domains
 import ./roles { Duty, Role }
 import ./state { database, State }
 
@@ -32,6 +33,11 @@ export mutation join(
   code: Text?,
 ) by anyone {
   safe to repeat
+
+  // Nobody is mailed a code, or joins by one, unless their address is at a listed domain.
+  claim before backend.sign_up_with_code(_, address, _, _, _, _) {
+    last join_domains.admits(address) returned true
+  }
 
   if not anyone_may_join { fail calls.forbidden("You need an invitation to join.") }
   account_mail.check_can_send()

@@ -15,6 +15,7 @@ import server/password_reset
 import server/private_rows
 import server/saved_state
 import ./access
+import ./account
 import ./people
 import ./privacy  // so that its claims are proved
 import ./ranking
@@ -40,6 +41,9 @@ claim never uses members.as_staff except [access.as_admin]
 
 // Only this sends an invitation, and it claims to save whose that is.
 claim never uses password_reset.invite except [people.Invitation.save]
+
+// Only this lets someone join with no invitation, and it claims to check their address.
+claim never uses backend.sign_up_with_code except [account.join]
 
 fn main() {
   system.private_file_modes()  // so that this machine's other users can't read what it saves
