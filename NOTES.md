@@ -22,10 +22,13 @@
 9. A question keeps its id through every edit, and no two in an edition share one. Editions are numbered from 1, with no hole.
 10. Only admins invite people, give roles or disable accounts.
 11. No invitation can be accepted once the admin it belongs to has been disabled or has stopped being an admin.
+12. Apart from an admin added by the server's settings, nobody gets an account without an invitation or a confirmed address at a listed domain.
 
 ## Other rules
 - An invitation belongs to the admin who last sent it. Changing the invitee's role doesn't pass it on, and nor does their asking for a new link.
 - The change that disables or demotes an admin withdraws all their unaccepted invitations, including expired ones, and restoring the admin doesn't restore those. Whoever made it is shown the addresses, until they dismiss the notice or reload.
+- Someone whose domain isn't in JOIN_DOMAINS is told that they need an invitation, and is mailed nothing. A code that they were mailed while it was listed is refused. With no domain listed, the sign-in page doesn't offer joining.
+- An empty entry in JOIN_DOMAINS, as after a last comma, is ignored. A name with no dot, an IP address and a wildcard aren't domains. müller.de and xn--mller-kva.de are the same one.
 - Every count is shown, however small, and any old edition can still be answered.
 - If the person needed a service that the guide didn't offer them, even one that was added later, the adviser records it as a *missing service*. It blames no question, and editors get a list of these.
 - Rewording is any change to what a person reads at that question: its text, its hint, or its answers' words, number or order. Changing where an answer leads isn't rewording. Nor is a change that doesn't show, such as a stray space, which is dropped when the question is saved.

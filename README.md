@@ -34,7 +34,7 @@ src/counting.tests plays random offices against the real server, and compares th
 ## Whom you have to trust
 - An admin can make any other account an adviser, including a second one of their own, and can demote or disable other admins. Their open invitations are withdrawn when they're disabled or demoted. But invitations from before the app saved who sent them belong to nobody, and stay, so withdraw those under People.
 - An editor may guess who is behind a small count, above all by watching when it changes. In an office of any size, they can make sure by sending one person a link to an edition that nobody else has used. The form that saves a result warns of small counts.
-- Anyone who can reach the server can join as an employee, with a code that's mailed to them, and under any name, even a colleague's. To allow only invited people, change share/joining.stet.
+- Anyone with a mailbox at a domain in JOIN_DOMAINS can join as an employee, with a code that's mailed to them, and under any name, even a colleague's. Accounts keep working whatever that setting says, so look under People for any strangers who joined before it.
 
 ## Reading the code
 Start with share/tree.stet and share/blame.stet. On the server, src/state.stet has the data and its rules, src/access.stet says who may see what, src/tally.stet counts one edition, and src/counting.stet says what makes the counts right. No count is saved: each is worked out from the editions and the outcomes. The page starts in site/src/app.stet. After changing a saved type, run `stet accept`.
@@ -52,4 +52,5 @@ For a hosting service, run `stet release --verify --target x86_64-linux-gnu` and
 - STET_BEHIND_PROXY=https says that a proxy in front of it handles TLS. With no proxy, as on a local network, set it to `none`. Passwords and cookies then travel unencrypted.
 - DATA is the folder that it saves in, which has to be on a disk that lasts. After the first start, set DATA_THERE=1, so that it won't start empty if that disk is missing. Back it up with `out/backup --from FOLDER --to NEW_FOLDER`, and never with cp.
 - ADMIN_EMAIL and ADMIN_PASSWORD add an admin. Use an address that's yours, since its mail can reset the password. If no admin can sign in, a new address adds another.
+- JOIN_DOMAINS lists the office's mail domains, separated by commas, such as `example.com, branch.example`. People whose whole domain is listed, in any case, can join with no invitation. A subdomain needs its own entry. If it's absent or blank, everyone needs an invitation, which an admin can send to any address. An entry that isn't a domain stops the server from starting.
 - SMTP is the mail relay's HOST:PORT, and SMTP_LOGIN is user:password@HOST if it needs a login. MAIL_FROM is the sender's address, and SITE_URL is where a mail's links lead.

@@ -1,7 +1,6 @@
 // Joining, signing in, and a user's own account.
 import calls
 import server/backend { Password, Session, User }
-import ../share/joining { anyone_may_join }
 import ./account_mail
 import ./join_domains
 import ./roles { Duty, Role }
@@ -21,6 +20,8 @@ export query me(user: User, db: State) -> Profile {
   }
 }
 
+export query is_joining_offered() -> Bool by anyone { join_domains.are_any_listed() }
+
 // The page calls this twice: the first call mails a code, and the second brings it. Without that, a
 // stranger could take someone's address, and be given their records by an admin who goes by it. The
 // function that's passed last runs in the transaction that adds the user. It can refuse them or
@@ -39,7 +40,7 @@ export mutation join(
     last join_domains.admits(address) returned true
   }
 
-  if not anyone_may_join { fail calls.forbidden("You need an invitation to join.") }
+  if not join_domains.admits(email) { fail calls.forbidden("You need an invitation to join.") }
   account_mail.check_can_send()
   backend.sign_up_with_code(edit session, email, password, code, database, (draft, user) => {
     draft.state.names.insert(user.id, name)

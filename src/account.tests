@@ -2,7 +2,7 @@
 import test_tabs { BrowserTab, open_tab }
 import server/scenarios {
   Checkpoint, Reply, TestClient, anonymous, as_user, becomes_true, checkpoint, consistently,
-  last_as_reply,
+  last_as_reply, start,
 }
 import ./main { play }
 import ./people { invited }
@@ -15,7 +15,6 @@ pub fn address_of(name: Str) -> Text {
 // `Server.FILE.NAME(…)` makes the call that the page would. A client's `send` sends it and returns
 // the result, or fails as it would on the page. `post_call` returns the whole reply.
 pub fn joined(name: Str) -> TestClient {
-  if not anyone_may_join { return invited(name).0 }
   since = checkpoint()
   _ = post_join(name, none)
   as_user(name).with_login(post_join(name, mailed_code(name, since)))
@@ -44,18 +43,17 @@ pub fn can_sign_in(name: Str) -> Bool {
   anonymous().post_call(Server.account.sign_in(address_of(name), "a-password")).status() == 200
 }
 
-pub fn join_by_form(tab: BrowserTab, name: Str) {
-  if not anyone_may_join {
-    _ = invited(name)
-    return sign_in_by_form(tab, name, "a-password")
-  }
-
+fn ask_to_join(tab: BrowserTab, name: Str) {
   tab.click("Create an account")
-  tab.type("Email", "{name}@example.com")
+  tab.type("Email", address_of(name))
   tab.type("Name", name)
   tab.type("Password", "a-password")
-  since = checkpoint()
   tab.click("Join")
+}
+
+pub fn join_by_form(tab: BrowserTab, name: Str) {
+  since = checkpoint()
+  ask_to_join(tab, name)
   tab.type("Code", mailed_code(name, since))
   tab.click("Join")
 }
@@ -84,9 +82,7 @@ test "nobody joins without the code that was mailed to their address" with scena
   play(() => {
     since = checkpoint()
     _ = post_join("ann", none)
-    code = if anyone_may_join { mailed_code("ann", since) } else { "" }
-    refusal = if anyone_may_join { "That code is wrong" } else { "You need an invitation" }
-    expect post_join("bo", code).contains(refusal)
+    expect post_join("bo", mailed_code("ann", since)).contains("That code is wrong")
     expect anonymous().send(Server.account.sign_in("bo@example.com", "a-password")) fails _
   })
 }
@@ -98,5 +94,57 @@ test "a stranger can't join under a colleague's name" with scenarios {
     expect anonymous().send(joining_as_ann) fails e
       and e.message == "You need an invitation to join."
     expect consistently(20s, () => since.outgoing_calls("MAIL").is_empty())
+  })
+}
+
+test "just the listed domains can join, whatever their case, and as employees" with scenarios {
+  play(() => {
+    start(["JOIN_DOMAINS=example.com, Branch.example"])
+    for address in ["e@EXAMPLE.com", "f@branch.example"] {
+      expect joined(address).send(Server.account.me()).role is :employee
+    }
+
+    since = checkpoint()
+    for address in [
+      "stranger@elsewhere.example", "g@notexample.com", "g@mail.example.com",
+      "g@example.com.elsewhere.example",
+    ] {
+      expect post_join(address, none).contains("You need an invitation to join.")
+    }
+
+    // Some relays would pass these on to the other domain.
+    for address in ["g%elsewhere.example@example.com", "elsewhere.example!g@example.com"] {
+      expect post_join(address, none).contains("That isn't a valid email address.")
+    }
+
+    expect consistently(20s, () => since.outgoing_calls("MAIL").is_empty())
+  })
+}
+
+test "the form turns a stranger away, and lets a colleague join" with scenarios, test_tabs {
+  play(() => {
+    tab = open_tab("/")
+    ask_to_join(tab, "stranger@elsewhere.example")
+    expect tab.is_visible("You need an invitation to join.") and not tab.is_visible("Code")
+    tab.click("Back")
+    join_by_form(tab, "ann")
+    expect tab.is_visible("Sign out")
+  })
+}
+
+test "with no domains, an earlier code is refused, and accounts and invitations work"
+    with scenarios, test_tabs {
+  play(() => {
+    (_, since) = (joined("ann"), checkpoint())
+    _ = post_join("h", none)
+    code = mailed_code("h", since)
+    start([each("JOIN_DOMAINS=", "JOIN_DOMAINS=  ")])
+
+    expect post_join("h", code).contains("You need an invitation to join.") and not can_sign_in("h")
+    tab = open_tab("/")
+    expect consistently(5s, () => not tab.is_visible("Create an account"))
+    sign_in_by_form(tab, "ann", "a-password")
+    expect tab.is_visible("Sign out")
+    expect invited("i@elsewhere.example").0.send(Server.account.me()).role is :employee
   })
 }

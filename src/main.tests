@@ -1,5 +1,5 @@
 // Scenes run the real main on a simulated network, disk and clock.
-import server/scenarios
+import server/scenarios { anonymous }
 import ./account { joined }  // so that stet eval has it
 
 // Starts the server and runs a scene. Put any settings that the server needs here, as in "LIMIT=5".
@@ -14,4 +14,31 @@ pub fn play(scene: fn()) {
   ]
 
   scenarios.run(main, settings: settings, scene)
+}
+
+test "with JOIN_DOMAINS absent, everyone needs an invitation" with scenarios {
+  scenarios.run(main, () => {
+    expect not anonymous().send(Server.account.is_joining_offered())
+    expect anonymous().send(Server.account.join("h", "h@example.com", "a-password", none)) fails e
+      and e.message == "You need an invitation to join."
+  })
+}
+
+test "an entry of JOIN_DOMAINS that isn't a domain stops the server, and is named" with scenarios {
+  entry = each(
+    "@example.com",
+    "ann@example.com",
+    "*.example.com",
+    ".example.com",
+    "example",
+    "10.0.0.5",
+    "a.example b.example",
+    "https://example.com",
+  )
+  scenarios.run(main, autostart: false, settings: ["JOIN_DOMAINS=branch.example, {entry}"], () => {
+    ended = scenarios.run_command("")
+    expect ended.exit_code == 2
+    expect ended.stderr.contains("JOIN_DOMAINS") and ended.stderr.contains(entry)
+    expect not ended.stderr.contains("branch.example")
+  })
 }

@@ -1,7 +1,6 @@
 // Signing in and joining. Either one loads the page afresh, at the same address.
 import calls
 import icons { Icon }
-import ../../share/joining { anyone_may_join }
 import ../../src/account
 import ./layout { Field }
 
@@ -21,6 +20,7 @@ pub view Welcome() {
 
 view SignInForm() {
   var is_joining = false
+  live is_joining_offered = Server.account.is_joining_offered()
 
   <div class="card stack sign-in">
     <h2>"Welcome"</h2>
@@ -41,7 +41,7 @@ view SignInForm() {
         <a href="/forgot-password" rel="external">"Forgot your password?"</a>
       </form>
     }
-    if anyone_may_join {
+    if @is_joining or @is_joining_offered == true {
       <button on.click={@is_joining = not @is_joining}>
         if @is_joining { "Back" } else { "Create an account" }
       </button>
