@@ -92,3 +92,22 @@ test "an adviser who types Tax doesn't get Payroll" {
     expect tab.value("Service needed") == "Tax"
   })
 }
+
+test "an adviser can tell two colleagues of the same name apart" {
+  play(() => {
+    _ = publish_example()
+    ids = ["one", "two"].map(it => save_path(joined(it, shown_as: "Sam Lee"), "Payroll"))
+    tab = invited("ada", :adviser).0.open_tab("/review")
+    expect tab.texts(css("td:first-child"))
+      == ["Sam Lee one@example.com", "Sam Lee two@example.com"]
+    tab.type("Search", "two@")
+    wait(5s)
+    expect tab.texts(css("td:first-child")) == ["Sam Lee two@example.com"]
+    expect tab.attribute(css(".row-link"), "href") == "/paths/{ids[1]}"
+    for i, id in ids {
+      tab.visit("/paths/{id}")
+      expect tab.is_visible("one@example.com") == (i == 0)
+      expect tab.is_visible("two@example.com") == (i == 1)
+    }
+  })
+}
