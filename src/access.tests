@@ -1,19 +1,21 @@
 import calls { Seen }
+import extra/data_table { Query }
 import server/access_test { Customer }
 import server/scenarios { Reply, TestClient, anonymous }
 import server/two_worlds
 import ../share/outline
 import ../share/tree { Service }
-import ./account { joined, signed_in }
+import ./account { address_of, joined, signed_in }
 import ./drafting {
   junction_of, publish_draft, publish_example, reword_draft, seen_draft, yes_or_no,
 }
 import ./main { play }
-import ./outcomes { advise }
+import ./outcomes { Pile, advise }
 import ./paths { route_to, save_path }
 import ./people { invited }
 import ../share/verdict
 import ./ranking
+import ./roles { Role }
 
 fn play_with_guide(scene: fn()) {
   play(() => {
@@ -173,6 +175,58 @@ test "only an admin can tell what someone's email address is" with scenarios {
     )
     advise(ada, save_path(bo, "Payroll"), "Expenses")
     reshape_guide(ed)
+  })
+}
+
+test "advisers can tell the address of a path's owner, and employees and editors can't"
+    with scenarios {
+  set_time_limit(5m)
+  two_worlds.run(play_with_guide, worlds => {
+    (bo, ada, ed) = (joined("bo"), invited("ada", :adviser).0, invited("ed", :editor).0)
+    _ = worlds.secretly_either(
+      owner: ada,
+      outsiders: [bo, ed, anonymous()],
+      () => advise_and_read(ada, save_path(joined("one", shown_as: "Sam"), "Payroll"), "Expenses"),
+      () => advise_and_read(ada, save_path(joined("two", shown_as: "Sam"), "Payroll"), "Expenses"),
+    )
+    advise(ada, save_path(bo, "Payroll"), "Expenses")
+    reshape_guide(ed)
+  })
+}
+
+test "each reply about a path has its owner's address for an adviser, and no other" with scenarios {
+  role = Role.all[each(0..4)]
+  play_with_guide(() => {
+    (reader, ada) = (invited("reader", role).0, invited("ada", :adviser).0)
+    for (name, owner) in [("reader", copy reader), ("one", joined("one")), ("two", joined("two"))] {
+      for pile in Pile.all {
+        note = "{name}{pile.name}"
+        id = save_path(owner, "Payroll", note)
+        if pile is :recorded { advise(ada, id, "Expenses") }
+        for reply in [
+          reader.post_call(Server.paths.one(id)),
+          reader.post_call(Server.outcomes.list(pile, Query { search: note })),
+        ] {
+          expect reply.contains(address_of(name)) == (role is :adviser)
+          expect not reply.body.replace(address_of(name), "").has('@')
+        }
+      }
+    }
+
+    expect not reader.post_call(Server.paths.mine(Query {})).body.has('@')
+    expect not reader.post_call(Server.ranking.overview()).body.has('@')
+  })
+}
+
+// The server keeps a mutation's reply, in case the call is sent again.
+test "a demoted admin can't fetch the withdrawn addresses again" with scenarios {
+  play(() => {
+    ((ann, ann_id), (bo, bo_id)) = (invited("ann", :admin), invited("bo", :admin))
+    bo.send(Server.people.invite("Cy", "cy@example.com", :employee))
+    same_call = ann.with_header("idempotency-key", "disable-bo")
+    expect same_call.send(Server.people.set_disabled(bo_id, true)) == ["cy@example.com"]
+    _ = signed_in("admin").send(Server.people.set_role(ann_id, :editor))
+    expect same_call.send(Server.people.set_disabled(bo_id, true)) fails e and e.kind is :forbidden
   })
 }
 
