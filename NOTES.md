@@ -1,13 +1,13 @@
 # Notes
 
 ## Open questions
-- **May anyone join, under any name?** A stranger can join under a colleague's name, and advisers see only names, so they can't tell whose path it is. The alternatives are to need an invitation (share/joining.stet), or to show advisers email addresses.
+There are none.
 
 ## Rules that always hold
 | Who | May see | May do |
 |-|-|-|
 | Employee | The published guide, and their own saved paths with their outcomes | Answer the guide, save the result, and withdraw it until it has an outcome |
-| Adviser | Also everyone's saved paths, and the ranking | Also record and correct outcomes |
+| Adviser | Also everyone's saved paths with their owners' addresses, and the ranking | Also record and correct outcomes |
 | Editor | What an employee sees, the draft, and the ranking, which names nobody | What an employee does, and edit and publish the guide |
 | Admin | What an editor sees, and the list of accounts | What an editor does, and invite people, give roles and disable accounts |
 
@@ -23,6 +23,7 @@
 10. Only admins invite people, give roles or disable accounts.
 11. No invitation can be accepted once the admin it belongs to has been disabled or has stopped being an admin.
 12. Apart from an admin added by the server's settings, nobody gets an account without an invitation or a confirmed address at a listed domain.
+13. Employees and editors are never sent anyone else's address.
 
 ## Other rules
 - An invitation belongs to the admin who last sent it. Changing the invitee's role doesn't pass it on, and nor does their asking for a new link.
@@ -47,5 +48,6 @@
 - An answer can only be removed once it leads nowhere.
 - A service is known by its name. The names of missing services are grouped in the same way, and shown in whichever of their spellings sorts first, with capitals before small letters.
 - Editors read a missing service's name as the adviser typed it. They never see an employee's note or an adviser's reply.
+- Advisers see the owner's address with their name, in Review and on the path, and Review's search finds it.
 - A search of saved paths uses the first 200 bytes of what's typed.
 - An unsaved note follows its writer to whichever result they reach next, for as long as they stay in the guide.

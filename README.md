@@ -34,7 +34,7 @@ src/counting.tests plays random offices against the real server, and compares th
 ## Whom you have to trust
 - An admin can make any other account an adviser, including a second one of their own, and can demote or disable other admins. Their open invitations are withdrawn when they're disabled or demoted. But invitations from before the app saved who sent them belong to nobody, and stay, so withdraw those under People.
 - An editor may guess who is behind a small count, above all by watching when it changes. In an office of any size, they can make sure by sending one person a link to an edition that nobody else has used. The form that saves a result warns of small counts.
-- Anyone with a mailbox at a domain in JOIN_DOMAINS can join as an employee, with a code that's mailed to them, and under any name, even a colleague's. Accounts keep working whatever that setting says, so look under People for any strangers who joined before it.
+- Anyone with a mailbox at a domain in JOIN_DOMAINS can join as an employee, with a code that's mailed to them, and under any name, even a colleague's. Advisers tell them apart by their addresses. Accounts keep working whatever that setting says, so look under People for any strangers who joined before it.
 
 ## Reading the code
 Start with share/tree.stet and share/blame.stet. On the server, src/state.stet has the data and its rules, src/access.stet says who may see what, src/tally.stet counts one edition, and src/counting.stet says what makes the counts right. No count is saved: each is worked out from the editions and the outcomes. The page starts in site/src/app.stet. After changing a saved type, run `stet accept`.

@@ -2,7 +2,7 @@
 // themselves.
 import calls
 import server/backend { Staff, Tx, User }
-import server/members
+import server/members { Members }
 import server/private_rows { Private }
 import ./roles { Duty, Role }
 import ./state { Outcome, SavedDraft, SavedPath, State }
@@ -43,7 +43,13 @@ pub fn open<T>(user_id: Str, rank: Int, stored: Private<T>) -> read T? {
   stored.read(private_rows.read_as(reader_id))
 }
 
-pub data PathRecord { id: Text, owner_id: Text, path: SavedPath, outcome: Outcome? }
+pub data PathRecord {
+  id: Text,
+  owner_id: Text,
+  owner_email: Text? = none,
+  path: SavedPath,
+  outcome: Outcome?,
+}
 
 fn find_path(db: State, user_id: Str, rank: Int, id: Str) -> PathRecord? {
   stored = try db.paths.get(id)
@@ -58,13 +64,20 @@ fn find_path(db: State, user_id: Str, rank: Int, id: Str) -> PathRecord? {
   record
 }
 
+// Colleagues can share a name, so an adviser is also told the owner's address.
+fn with_owner_email(take record: PathRecord, accounts: Members, user: User) -> PathRecord {
+  if roles.may(user.role, :advise) { record.owner_email = accounts.get(record.owner_id)?.name }
+  record
+}
+
 // Someone else's path gets the same refusal as one that doesn't exist.
-pub fn path(db: State, user: User, id: Str) -> PathRecord {
+pub fn path(db: State, accounts: Members, user: User, id: Str) -> PathRecord {
   claim succeeds
     == (db.paths.row(id) is some(row)
       and (row.owner == user.id or user.role == Role.adviser.rank()))
 
-  find_path(db, user.id, user.role, id) else fail no_such_path()
+  record = find_path(db, user.id, user.role, id) else fail no_such_path()
+  with_owner_email(record, accounts, user)
 }
 
 pub fn path_to_advise_on(db: State, tx: Tx, id: Str) -> PathRecord {
@@ -74,11 +87,15 @@ pub fn path_to_advise_on(db: State, tx: Tx, id: Str) -> PathRecord {
   find_path(db, tx.user_id, tx.role, id) else fail calls.not_found("That path has been withdrawn.")
 }
 
-pub fn everyones_paths(db: State, user: User) -> List<PathRecord> {
+pub fn everyones_paths(db: State, accounts: Members, user: User) -> List<PathRecord> {
   claim succeeds == (user.role == Role.adviser.rank())
 
   permit(user.role, :advise)
-  db.paths.all().keys().filter_map(id => find_path(db, user.id, user.role, id))
+  db.paths.all()
+    .keys()
+    .filter_map(
+      id => some(with_owner_email(try find_path(db, user.id, user.role, id), accounts, user))
+    )
 }
 
 fn no_such_path() -> calls.CallError {

@@ -162,7 +162,7 @@ test "no other employee can tell that Ann has saved anything" with scenarios {
   })
 }
 
-test "only an admin can tell what someone's email address is" with scenarios {
+test "only an admin can tell the address of someone who has saved no path" with scenarios {
   set_time_limit(5m)
   two_worlds.run(play_with_guide, worlds => {
     (admin, (bo, _)) = (signed_in("admin"), invited("bo"))
@@ -182,12 +182,13 @@ test "advisers can tell the address of a path's owner, and employees and editors
     with scenarios {
   set_time_limit(5m)
   two_worlds.run(play_with_guide, worlds => {
+    (one, two) = (joined("one", shown_as: "Sam"), joined("two", shown_as: "Sam"))
     (bo, ada, ed) = (joined("bo"), invited("ada", :adviser).0, invited("ed", :editor).0)
     _ = worlds.secretly_either(
       owner: ada,
       outsiders: [bo, ed, anonymous()],
-      () => advise_and_read(ada, save_path(joined("one", shown_as: "Sam"), "Payroll"), "Expenses"),
-      () => advise_and_read(ada, save_path(joined("two", shown_as: "Sam"), "Payroll"), "Expenses"),
+      () => advise_and_read(ada, save_path(one, "Payroll"), "Expenses"),
+      () => advise_and_read(ada, save_path(two, "Payroll"), "Expenses"),
     )
     advise(ada, save_path(bo, "Payroll"), "Expenses")
     reshape_guide(ed)

@@ -1,22 +1,31 @@
 // What advisers do: go through the saved paths, and record which service each person needed.
 import calls { Seen }
 import extra/data_table { ServerPage }
-import server/backend { Tx, User }
+import server/backend { Request, Tx, User }
 import server/private_rows { Private }
 import ../share/list_query { ListQuery }
 import ../share/verdict { Need }
 import ./access
 import ./path_list { PathRow }
-import ./state { Note, Outcome, State }
+import ./state { Note, Outcome, State, database }
 
 pub type Pile = waiting | recorded
 
 // Whoever has waited longest comes first, but recorded paths go from the newest.
-export query list(user: User, db: State, pile: Pile, query: ListQuery) -> ServerPage<PathRow> {
+export query list(
+  user: User,
+  request: Request,
+  pile: Pile,
+  query: ListQuery,
+) -> ServerPage<PathRow> {
   is_waiting = pile is :waiting
-  records =
-    access.everyones_paths(db, user).filter(record => (record.outcome is none) == is_waiting)
-  path_list.page(db, records, query, usual_order: if is_waiting { "saved_at" } else { "-saved_at" })
+  usual_order = if is_waiting { "saved_at" } else { "-saved_at" }
+  accounts = database.members()
+  database.read(request, db => {
+    records = access.everyones_paths(db, accounts, user)
+      .filter(record => (record.outcome is none) == is_waiting)
+    path_list.page(db, records, query, usual_order)
+  })
 }
 
 export query waiting_count(user: User, db: State) -> Int {

@@ -11,6 +11,7 @@ import ./state { State }
 pub data PathRow {
   key id: Text,
   employee: Text,
+  email: Text?,  // only in Review
   note: Text,
   sent_to: Text,
   needed: Text,
@@ -27,7 +28,7 @@ pub fn page(
   usual_order: Str = "-saved_at",
 ) -> ServerPage<PathRow> {
   claim every row in result.rows {
-    any record in records { record.id == row.id }
+    any record in records { record.id == row.id and record.owner_email == row.email }
   }
 
   query.page_of(matching_rows(db, records, query, usual_order))
@@ -40,7 +41,7 @@ fn matching_rows(
   usual_order: Str,
 ) -> List<PathRow> {
   claim every row in result {
-    any record in records { record.id == row.id }
+    any record in records { record.id == row.id and record.owner_email == row.email }
   }
 
   words = query.search_words()
@@ -54,12 +55,13 @@ fn matching_rows(
 }
 
 fn row_for(db: State, record: PathRecord) -> PathRow {
-  claim result.id == record.id
+  claim result.id == record.id and result.email == record.owner_email
 
   path = record.path
   PathRow {
     id: record.id,
     employee: account.name_of(db, record.owner_id),
+    email: record.owner_email,
     note: path.note,
     sent_to: db.service_name(path.edition, path.route),
     needed: match record.outcome?.need {
@@ -73,7 +75,10 @@ fn row_for(db: State, record: PathRecord) -> PathRow {
 }
 
 fn mentions(row: PathRow, word: Str) -> Bool {
-  text_search.contains("{row.employee} {row.note} {row.sent_to} {row.needed}", word)
+  text_search.contains(
+    "{row.employee} {row.email else ""} {row.note} {row.sent_to} {row.needed}",
+    word,
+  )
 }
 
 fn sort_text(row: PathRow, field: Str) -> Text {

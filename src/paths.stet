@@ -2,6 +2,7 @@
 import calls
 import extra/data_table { ServerPage }
 import server/backend { Tx, User }
+import server/members { Members }
 import server/private_rows { Private }
 import ../share/list_query { ListQuery }
 import ../share/tree { Node, Route }
@@ -10,11 +11,15 @@ import ./access
 import ./account
 import ./path_list { PathRow }
 import ./roles
-import ./state { Note, Outcome, SavedPath, State, max_waiting_paths }
+import ./state { Note, Outcome, SavedPath, State, database, max_waiting_paths }
 
 export query mine(user: User, db: State, query: ListQuery) -> ServerPage<PathRow> {
   claim if succeeds {
     every it in result.rows { db.paths.row(it.id) is some(row) and row.owner == user.id }
+  }
+
+  claim if succeeds {
+    every it in result.rows { it.email is none }
   }
 
   path_list.page(db, access.own_paths(db, user), query)
@@ -31,6 +36,7 @@ fn advice_in(db: State, outcome: Outcome) -> Advice {
 pub data PathDetail {
   id: Text,
   employee: Text,
+  email: Text?,  // only for advisers
   is_own: Bool,
   edition: Int,
   root: Node,
@@ -41,7 +47,14 @@ pub data PathDetail {
   may_advise: Bool,
 }
 
-export query one(user: User, db: State, id: Text) -> PathDetail {
+// The addresses are kept with the accounts, which a query that takes `db` can't read.
+export query one(user: User, id: Text) -> PathDetail {
+  claim if succeeds and user.role != roles.Role.adviser.rank() { result.email is none }
+
+  detail(user, database.state(), database.members(), id)
+}
+
+pub fn detail(user: User, db: State, accounts: Members, id: Text) -> PathDetail {
   // An adviser judges the path that was saved, in the guide that its person saw.
   claim if succeeds {
     db.paths.row(id) is some(stored)
@@ -52,11 +65,17 @@ export query one(user: User, db: State, id: Text) -> PathDetail {
       and identical(result.root, seen.root)
   }
 
-  record = access.path(db, user, id)
+  // An adviser gets the address of the account that saved it.
+  claim if succeeds and user.role == roles.Role.adviser.rank() {
+    db.paths.row(id) is some(stored) and result.email == accounts.get(stored.owner)?.name
+  }
+
+  record = access.path(db, accounts, user, id)
   SavedPath { edition, route, note, saved_at } = record.path
   PathDetail {
     id,
     employee: account.name_of(db, record.owner_id),
+    email: record.owner_email,
     is_own: access.owns_path(db, user.id, id),
     edition,
     root: db.root_of(edition),

@@ -1,6 +1,7 @@
 // Proves that asking for someone else's path gives nothing away, even by how it's refused. Nothing
 // calls this. The lists and the ranking are left to the tests in access.tests.
 import server/backend { Tx, User }
+import server/members { Members }
 import server/private_rows { Private }
 import ./paths
 import ./roles { Role }
@@ -13,6 +14,7 @@ pub data Secret { id: Text, path: Private<SavedPath>?, outcome: Private<Outcome>
 // but an adviser gets by opening a path, whichever one they ask for.
 pub fn opening_tells_nothing(
   edit db: State,
+  accounts: Members,
   user: User,
   asked_id: Text,
   secret: Secret,
@@ -20,9 +22,9 @@ pub fn opening_tells_nothing(
   claim result
 
   if user.role == Role.adviser.rank() or is_theirs(db, user.id, secret) { return proof_only(true) }
-  before = reply_to(() => paths.one(user, db, asked_id))
+  before = reply_to(() => paths.detail(user, db, accounts, asked_id))
   plant(edit db, secret)
-  after = reply_to(() => paths.one(user, db, asked_id))
+  after = reply_to(() => paths.detail(user, db, accounts, asked_id))
   proof_only(identical(before, after))
 }
 

@@ -37,7 +37,8 @@ test "an adviser takes the oldest path, sees where it parted, and records the ou
     tab.click("Record outcome")
     expect tab.texts(css(".row-link")) == ["cy", "bo"] and tab.is_visible("Review (2)")
     tab.click("Recorded")
-    expect tab.texts(css("td"))[..4] == ["ann", "Payroll", "Expenses", "Wrong service"]
+    expect tab.texts(css("td"))[..4]
+      == ["ann ann@example.com", "Payroll", "Expenses", "Wrong service"]
 
     anns_tab = ann.open_tab("/paths/{id}")
     expect anns_tab.is_visible("Bring the receipt")
@@ -109,5 +110,30 @@ test "an adviser can tell two colleagues of the same name apart" {
       expect tab.is_visible("one@example.com") == (i == 0)
       expect tab.is_visible("two@example.com") == (i == 1)
     }
+  })
+}
+
+test "Review and a path's page fit a phone, even with a long address" {
+  name = each("two", "w".repeat(64))
+  play(() => {
+    (_, (ada, _)) = (publish_example(), invited("ada", :adviser))
+    owner = joined(name, shown_as: "Sam Lee")
+    id = save_path(owner, "Payroll", "My train ticket")
+    advise(ada, save_path(owner, "Payroll"), "Expenses")
+    tab = ada.open_tab("/")
+    tab.resize(390, 800)
+    for address in ["/review", "/review?pile=recorded", "/paths/{id}"] {
+      tab.visit(address)
+      expect tab.is_visible("{name}@example.com") and not tab.overflows_horizontally(css("html"))
+    }
+  })
+}
+
+test "a path that's saved while Review is open appears there" {
+  play(() => {
+    (_, tab) = (publish_example(), invited("ada", :adviser).0.open_tab("/review"))
+    _ = save_path(joined("ann"), "Payroll")
+    wait(15s)
+    expect tab.texts(css("td:first-child")) == ["ann ann@example.com"]
   })
 }

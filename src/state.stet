@@ -43,7 +43,7 @@ pub InvitationIndexes is store.Indexes<Text, SentInvitation> {
 }
 
 pub type State {
-  // By user id. Show these to others, and not email addresses.
+  // By user id. Show these to others. Only admins and advisers see email addresses.
   pub names: store.Table<Text, UserName> = store.Table(),
   drafts: store.Table<Text, SavedDraft> = store.Table(),    // Its one row is under `draft_key`.
   pub editions: store.Table<Int, Edition> = store.Table(),  // by number

@@ -20,6 +20,7 @@ view PathScreen(id: Text) at "/paths/{id}" in Shell {
   <header>
     <hgroup>
       <h1>"{@whose} path to {@path.root.service_at(@path.route).name}"</h1>
+      if @path.email is some(email) { <p>{email}</p> }
       <p>"Saved {locale.date_time(@path.saved_at)}, from edition {@path.edition} of the guide"</p>
     </hgroup>
     <VerdictBadge verdict={verdict_on(@path.route, @path.advice?.need)}/>

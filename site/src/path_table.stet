@@ -33,9 +33,10 @@ pub view PathTable(
           "saved_at" => <RelativeTime at={row.saved_at} is_past={true}/>
           "verdict" => <VerdictBadge verdict={row.verdict}/>
           "note" => <span class="muted excerpt">{row.note}</span>
-          _ if field == columns.first()?.field => <a class="row-link" href="/paths/{row.id}">
-            {@table.cell_text(row, field)}
-          </a>
+          _ if field == columns.first()?.field => {
+            <a class="row-link" href="/paths/{row.id}">{@table.cell_text(row, field)}</a>
+            if row.email is some(email) { <small class="muted owner-email">{email}</small> }
+          }
           else => "{@table.cell_text(row, field)}"
         }
       }
