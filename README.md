@@ -39,10 +39,11 @@ src/counting.tests plays random offices against the real server, and compares th
 ## Reading the code
 Start with share/tree.stet and share/blame.stet. On the server, src/state.stet has the data and its rules, src/access.stet says who may see what, src/tally.stet counts one edition, and src/counting.stet says what makes the counts right. No count is saved: each is worked out from the editions and the outcomes. The page starts in site/src/app.stet. After changing a saved type, run `stet accept`.
 
-The page uses Stet's look, data_table, tree_view, sortable, diff_view, icons, dialog, toasts, tabs, menus and combobox. It leaves out three parts that might have fitted:
+The page uses Stet's look, data_table, tree_view, sortable, diff_view, icons, dialog, toasts, tabs, menus and combobox. It leaves out four parts that might have fitted:
 - **zoomable,** for the map, which scrolls so that its words stay readable.
 - **panes,** for the editor, whose two halves have to stack on a phone.
 - **data_table,** for the ranking, which is a list with one meaningful order.
+- **toasts,** for the withdrawn invitations, since a long one covers the form that invites people again.
 
 ## Putting it online
 Stet's pages are experimental, and `stet doc KNOWN.pages` lists their known bugs.

@@ -1,7 +1,7 @@
 // What becomes of an admin's invitations when that admin is removed.
 import tasks
-import test_tabs
-import server/scenarios { TestClient, anonymous, checkpoint, kill, start, wait }
+import test_tabs { BrowserTab, css }
+import server/scenarios { TestClient, anonymous, checkpoint, day, kill, move_clock, start, wait }
 import ./account { can_sign_in, mailed_code, signed_in }
 import ./main { play }
 import ./people { accepts, id_of, invited, send_invitation }
@@ -25,9 +25,7 @@ fn addresses(admin: TestClient) -> List<Text> {
   admin.send(Server.people.list()).map(it => it.email).sorted()
 }
 
-fn notice_about(address: Str) -> Text {
-  "Withdrew 1 invitation that they had sent: {address}. Invite any real colleagues again."
-}
+fn reported(tab: BrowserTab) -> List<Text> { tab.texts(css(".withdrawn li")) }
 
 test "disabling an admin withdraws their open invitations for good, and says whose" {
   play(() => {
@@ -42,7 +40,7 @@ test "disabling an admin withdraws their open invitations for good, and says who
     tab.set_network(each(:ok, :lost_reply(1)))
     tab.click("Disable")
     wait(1m)
-    expect tab.is_visible(notice_about("a@home.example"))
+    expect reported(tab) == ["a@home.example"]
     expect tab.is_visible("Change b@example.com") and not tab.is_visible("Change a@home.example")
     expect not accepts(code) and can_sign_in("b")
 
@@ -67,10 +65,36 @@ test "an invitation belongs to whoever sent it last, and a withdrawn one can be 
     newer_code = send_invitation(first, "d")
     tab = first.open_tab("/people")
     for target in ["Change second@example.com", "Make editor"] { tab.click(target) }
-    expect tab.is_visible(notice_about("c@example.com"))
+    expect reported(tab) == ["c@example.com"]
     expect not older_codes.any(code => accepts(code))
     expect accepts(newer_code) and accepts(send_invitation(first, "c"))
     expect can_sign_in("c") and can_sign_in("d")
+  })
+}
+
+test "the notice gathers the withdrawn addresses until it's dismissed" {
+  play(() => {
+    for (sender, invitees) in [("second", ["d", "c"]), ("third", ["e", "f"])] {
+      (admin, _) = invited(sender, :admin)
+      for name in invitees { _ = send_invitation(admin, name) }
+    }
+
+    move_clock(day * 8)  // Expired invitations go too.
+    tab = signed_in("admin").open_tab("/people")
+    for target in [
+      "Change second@example.com",
+      "Disable",
+      "Change third@example.com",
+      "Make adviser",
+      "Guide",
+      "People",
+    ] {
+      tab.click(target)
+    }
+
+    expect reported(tab) == ["c@example.com", "d@example.com", "e@example.com", "f@example.com"]
+    tab.click("Dismiss")
+    expect not tab.is_visible("Invitations withdrawn")
   })
 }
 

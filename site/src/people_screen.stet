@@ -1,10 +1,13 @@
 // The admins' list of accounts. For anyone else the query is refused, and they get the error page.
 import extra/data_table { DataTable }
 import widgets/menus { Menu, MenuItem }
-import widgets/toasts
 import ../../src/people { Person }
 import ../../src/roles { Role }
 import ./layout { Field, Shell }
+
+// The addresses whose invitations went with their sender. They're listed nowhere else, so this
+// outlasts a visit to another screen.
+var withdrawn: List<Text> = []
 
 view PeopleScreen() at "/people" in Shell {
   live everyone = await Server.people.list()
@@ -41,7 +44,11 @@ view PeopleScreen() at "/people" in Shell {
         }
       </DataTable>
     </div>
-    <InviteForm/>
+    <div class="stack">
+      // Each new notice takes the focus, which brings it into view.
+      if not @withdrawn.is_empty() { <WithdrawnNotice key={@withdrawn.size}/> }
+      <InviteForm/>
+    </div>
   </div>
 }
 
@@ -66,15 +73,20 @@ view PersonMenu(person: Person) {
   </Menu>
 }
 
-// The notice stays until it's dismissed, since these addresses are no longer listed anywhere.
 fn report_withdrawn(addresses: [Text]) {
-  if addresses.is_empty() { return }
-  count = addresses.size.with_noun("invitation", "invitations")
-  toasts.show(
-    "Withdrew {count} that they had sent: {addresses.join(", ")}. Invite any real colleagues again.",
-    kind: :warning,
-    duration: 0s,
-  )
+  @withdrawn += addresses.filter(it => not @withdrawn.has(it))
+}
+
+// This isn't a toast, since a long one would cover the form that invites these people again.
+view WithdrawnNotice() {
+  <div class="card stack" role="alert" tabindex="-1" autofocus>
+    <h2>"Invitations withdrawn"</h2>
+    <p>"The admin who sent these has been removed. Invite any real colleagues again."</p>
+    <ul class="withdrawn">
+      for address in @withdrawn { <li>{address}</li> }
+    </ul>
+    <div><button on.click={@withdrawn = []}>"Dismiss"</button></div>
+  </div>
 }
 
 view InviteForm() {
