@@ -1,7 +1,7 @@
 # Notes
 
 ## Open questions
-There are none.
+- **Should there be a limit on one admin's open invitations?** We set none, since the ticket gives none and admins are trusted. But one change has to withdraw them all, so an admin with enough of them can't be disabled or demoted until some are withdrawn one by one. With the longest addresses, 60,000 took 2 seconds, and 99,000, which a script sent in a minute, went over a request's memory limit. A limit of 10,000 would rule that out.
 
 ## Rules that always hold
 | Who | May see | May do |

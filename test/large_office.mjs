@@ -2,57 +2,11 @@
 // Runs the built server with the largest guide that's allowed, 50 editions and 5,000 outcomes, since
 // the ranking is worked out afresh from all of those each time that it's read.
 import assert from "node:assert/strict"
-import { spawn } from "node:child_process"
-import { randomUUID } from "node:crypto"
-import { setTimeout as sleep } from "node:timers/promises"
+import { client, repeat, server, signIn } from "./support/server.mjs"
 
 const [questions, answersEach, editions, outcomes, missing] = [200, 8, 50, 5000, 2000]
-const { PROGRAM, URL: url } = process.env
-const password = "a-long-test-password"
-
-let log = ""
-const server = spawn(PROGRAM, {
-  env: { ...process.env, SMTP: "log", ADMIN_EMAIL: "admin@example.com", ADMIN_PASSWORD: password },
-  timeout: 300_000,
-})
-for (const stream of [server.stdout, server.stderr]) stream.on("data", text => { log += text })
-process.on("exit", () => server.kill())
-
-async function eventually(attempt) {
-  for (let tries = 0; tries < 300; tries++) {
-    const result = await attempt()
-    if (result) return result
-    await sleep(100)
-  }
-  assert.fail(`Gave up waiting. The server logged:\n${log}`)
-}
-
-function client() {
-  let cookie = ""
-  return async (name, args = {}) => {
-    const reply = await fetch(`${url}/_calls/${name}`, {
-      method: "POST",
-      headers: { cookie, origin: url, "content-type": "application/json", "idempotency-key": randomUUID() },
-      body: JSON.stringify(args),
-    })
-    const body = await reply.text()
-    assert(reply.ok, `${name}: ${reply.status} ${body}`)
-    cookie = reply.headers.getSetCookie().map(line => line.split(";")[0]).join("; ") || cookie
-    return body && JSON.parse(body)
-  }
-}
-
 const [admin, adviser] = [client(), client()]
 const longest = (words, length) => words.padEnd(length, ".")
-
-async function signIn() {
-  await eventually(() => fetch(`${url}/healthz`).then(reply => reply.ok, () => false))
-  await admin("account/sign_in", { email: "admin@example.com", password })
-  await admin("people/invite", { name: "Ada", email: "ada@example.com", role: "adviser" })
-  const [, code] = await eventually(() => log.match(/reset#([\w-]+)/))
-  await adviser("reset/set_password", { code, password })
-  await adviser("account/sign_in", { email: "ada@example.com", password })
-}
 
 async function buildGuide() {
   const answers = Array.from({ length: answersEach }, (_, id) => ({ id, label: longest(`${id}`, 100) }))
@@ -95,11 +49,6 @@ async function correctToMissing(n) {
   await adviser("outcomes/record", { id: pathIds[n], seen: 1, need, reply: "" })
 }
 
-// Runs ten steps at a time.
-async function repeat(times, step) {
-  for (let n = 0; n < times; n += 10) await Promise.all(Array.from({ length: 10 }, (_, i) => step(n + i)))
-}
-
 // Gives the best of five, in milliseconds, since the machine may be busy.
 async function timeOf(user, name, args) {
   let best = Infinity
@@ -111,7 +60,7 @@ async function timeOf(user, name, args) {
   return best
 }
 
-await signIn()
+await signIn(admin, adviser, "adviser")
 const ends = await buildGuide()
 await publishEditions(ends[0])
 await repeat(outcomes, n => recordOutcome(ends, n))
