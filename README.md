@@ -20,8 +20,11 @@ NOTES.md has the rules. To check them, run `stet prove` and `stet test --scripts
 | Nobody forges or edits a path | For every mutation. A path is accepted just when it leads to a service and its owner has under 200 waiting, and its route, edition and note are saved as given. It's sent back with the guide of that edition. Its owner can withdraw it until it has an outcome, and neither saving nor withdrawing touches another path | Counting those that are waiting |
 | Employees see only their own paths | A path opens for just its owner and the advisers, and my list has only mine. For anyone else, the reply to opening or withdrawing a path doesn't depend on that path or its outcome, or on whether it exists. The ranking refuses employees. Only advisers can list everyone's paths. The compiler checks that there's no other way inside a path, but for recording an outcome, the ranking and the store's rules | That my list misses none of mine, and that no other reply tells an employee anything. That editors can't tell who was misled, who advised, what was written or corrected, or what's waiting or was withdrawn |
 | Only admins manage people | Only an admin is given leave to invite someone, withdraw an invitation, give a role, or disable or enable an account. The compiler checks that staff get that leave nowhere else | That admins can't disable themselves |
+| A removed admin's invitations are withdrawn | Sending an invitation records it as its sender's. Disabling or demoting an admin leaves none on record as theirs, and changes nobody else's | That the links then stop working, and that the admin is told the right addresses. That older invitations stay was tried by hand |
+| Strangers can't join | A code to join is only mailed or accepted for an address that has passed the test of its domain. The compiler checks that the app has no other way to sign up or invite someone | That test itself, and reading JOIN_DOMAINS |
+| Employees and editors get nobody else's address | A path comes with its owner's address for an adviser, and with none for anyone else. My list has none | That Review shows and finds the right address, and that no other reply has one |
 
-Three rules of the store are checked at each change, and not proved: that only admins give roles, that only an admin sets someone else's name, and that nobody saves more waiting paths than the limit.
+Five rules of the store are checked at each change, and not proved: that only admins give roles, that only an admin sets someone else's name, that nobody saves more waiting paths than the limit, that an invitation stays on record until it's accepted or withdrawn, and that its sender is an admin who isn't disabled.
 
 The proofs stop at these points:
 - They trust Stet's store and its accounts, and that sign-in found the right person.
@@ -35,6 +38,7 @@ src/counting.tests plays random offices against the real server, and compares th
 - An admin can make any other account an adviser, including a second one of their own, and can demote or disable other admins. Their open invitations are withdrawn when they're disabled or demoted. But invitations from before the app saved who sent them belong to nobody, and stay, so withdraw those under People.
 - An editor may guess who is behind a small count, above all by watching when it changes. In an office of any size, they can make sure by sending one person a link to an edition that nobody else has used. The form that saves a result warns of small counts.
 - Anyone with a mailbox at a domain in JOIN_DOMAINS can join as an employee, with a code that's mailed to them, and under any name, even a colleague's. Advisers tell them apart by their addresses. Accounts keep working whatever that setting says, so look under People for any strangers who joined before it.
+- Names, replies and missing services are shown as they were typed, even if someone puts an address in one.
 
 ## Reading the code
 Start with share/tree.stet and share/blame.stet. On the server, src/state.stet has the data and its rules, src/access.stet says who may see what, src/tally.stet counts one edition, and src/counting.stet says what makes the counts right. No count is saved: each is worked out from the editions and the outcomes. The page starts in site/src/app.stet. After changing a saved type, run `stet accept`.

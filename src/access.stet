@@ -91,11 +91,10 @@ pub fn everyones_paths(db: State, accounts: Members, user: User) -> List<PathRec
   claim succeeds == (user.role == Role.adviser.rank())
 
   permit(user.role, :advise)
-  db.paths.all()
-    .keys()
-    .filter_map(
-      id => some(with_owner_email(try find_path(db, user.id, user.role, id), accounts, user))
-    )
+  db.paths.all().keys().filter_map(id => {
+    record = try find_path(db, user.id, user.role, id)
+    some(with_owner_email(record, accounts, user))
+  })
 }
 
 fn no_such_path() -> calls.CallError {

@@ -50,6 +50,14 @@ pub data PathDetail {
 // The addresses are kept with the accounts, which a query that takes `db` can't read.
 export query one(user: User, id: Text) -> PathDetail {
   claim if succeeds and user.role != roles.Role.adviser.rank() { result.email is none }
+  claim if succeeds {
+    any detail(reader, _, _, asked_id) returned shown {
+      reader.id == user.id
+        and reader.role == user.role
+        and asked_id == id
+        and identical(result, shown)
+    }
+  }
 
   detail(user, database.state(), database.members(), id)
 }
