@@ -1,14 +1,16 @@
 # Notes
 
 ## Open questions
-- **Should there be a limit on one admin's open invitations?** We set none, since the ticket gives none and admins are trusted. But one change has to withdraw them all, so an admin with enough of them can't be disabled or demoted until some are withdrawn one by one. With the longest addresses, 60,000 took 2 seconds, and 99,000, which a script sent in a minute, went over a request's memory limit. A limit of 10,000 would rule that out.
+- **Should disabling an account end its sharing?** We left it shared, since the ticket ends sharing only by the owner's choice or a correction, and ending it would take tries out of closed trials for good. But someone who has left can't sign in to change their mind, and has to ask an adviser to remove the situation.
+- **Should someone who has read the answers be kept out of a trial after becoming an employee?** We go by the role at the time of the try. So a demoted editor may take part, and an employee's tries stay when they're promoted.
 
 ## Rules that always hold
 | Who | May see | May do |
 |-|-|-|
-| Employee | The published guide, and their own saved paths with their outcomes | Answer the guide, save the result, and withdraw it until it has an outcome |
-| Adviser | Also everyone's saved paths with their owners' addresses, and the ranking | Also record and correct outcomes |
-| Editor | What an employee sees, the draft, and the ranking, which names nobody | What an employee does, and edit and publish the guide |
+| Everyone | The published guide, and their own saved paths with their outcomes and situations | Answer the guide, save the result, withdraw it until it has an outcome, and share or decline its situation |
+| Employee | Also the open trial's copy, and the words of the situations that they have left to try | Also try those situations |
+| Adviser | Also everyone's saved paths with their situations and their owners' addresses, the ranking and the trials | Also record and correct outcomes, and write situations |
+| Editor | Also the draft, and the ranking and the trials, which have the shared situations and name nobody | Also edit and publish the guide, and start and close trials |
 | Admin | What an editor sees, and the list of accounts | What an editor does, and invite people, give roles and disable accounts |
 
 1. Every branch of a published guide ends at a service, and no two end at the same one.
@@ -24,9 +26,15 @@
 11. No invitation can be accepted once the admin it belongs to has been disabled or has stopped being an admin.
 12. Apart from an admin added by the server's settings, nobody gets an account without an invitation or a confirmed address at a listed domain.
 13. Employees and editors are never sent anyone else's address.
+14. Nobody but its owner and the advisers is sent a situation, unless the owner is sharing those exact words. Nobody else is ever told whose it is, and nobody is told who made another's try.
+15. Trials and sharing never change a real count, rank, total or edition.
+16. Each wrong try is blamed on exactly one question: the last that it shares with the correct path in that trial's copy.
+17. An open trial's copy is all that employees ever see of a draft, and they're never sent a try's needed service or verdict.
+18. When a situation stops being shared, it and its tries leave every trial, open or closed, for good.
 
 ## Other rules
 - An invitation belongs to the admin who last sent it. Changing the invitee's role doesn't pass it on, and nor does their asking for a new link.
+- An admin may have 10,000 open invitations, counting expired ones. At that limit they can resend their own, but can't take over anyone else's.
 - The change that disables or demotes an admin withdraws all their unaccepted invitations, including expired ones, and restoring the admin doesn't restore those. Whoever made it is shown the addresses, until they dismiss the notice or reload.
 - Someone whose domain isn't in JOIN_DOMAINS is told that they need an invitation, and is mailed nothing. A code that they were mailed while it was listed is refused. With no domain listed, the sign-in page doesn't offer joining.
 - An empty entry in JOIN_DOMAINS, as after a last comma, is ignored. A name with no dot, an IP address and a wildcard aren't domains. müller.de and xn--mller-kva.de are the same one.
@@ -36,11 +44,12 @@
 - The ranking counts people, so someone whom one wording misleads three times counts once.
 - An adviser may record the outcome of their own path.
 - Each person may have up to 200 paths waiting. Paths that have outcomes don't count.
-- Editors share one draft. Employees see none of it, and no count restarts, until it's published as a new *edition*.
+- Editors share one draft. Outside a trial, employees see none of it until it's published as a new *edition*, and no count restarts until then.
 - Someone who is partway through when an edition is published is told so, and may finish and save on the one that they began.
 - Going back to an earlier wording starts a fresh count too. Moving a question keeps its count, and a removed question's counts can still be read.
 - An adviser may correct any outcome, which moves its blame, even under an old wording.
 - A question's rate is out of the people with an outcome who were still on the correct path when they reached it.
+- A bar's length is the rate under it.
 - Questions that misled equally many people share a rank. The one with the higher rate is listed first, and after that they go in the guide's order.
 - Wrong turns, and missing services, go by how many people they affected. Ties are in alphabetical order, so that they don't show whose path was saved first.
 - Two services, or two answers to one question, are the same if their names differ only in case, spacing or invisible characters.
@@ -51,3 +60,19 @@
 - Advisers see the owner's address with their name, in Review and on the path, and Review's search finds it.
 - A search of saved paths uses the first 200 bytes of what's typed.
 - An unsaved note follows its writer to whichever result they reach next, for as long as they stay in the guide.
+
+## Situations
+- With a wrong or missing-service outcome, an adviser may write a *situation* of up to 300 characters. Spaces at its ends are dropped, and one with nothing visible in it is none. A right result can't have one, so correcting to that removes it.
+- Only the path's owner shares or declines it, whatever their role, and they may change their mind. Their answer is refused if the situation has changed since they saw it. Advisers see the answer.
+- The My paths link counts the situations that await an answer, and that screen lists them.
+- A correction to the words or the needed service ends the sharing and asks again, even after a decline. Another spelling of the same missing service doesn't.
+- The ranking's readers see each shared situation, with the service needed, under the blamed wording or the missing service. The editor's form for a question has its live wording's.
+- Situations are always listed in alphabetical order, ignoring case and accents.
+
+## Trials
+- A *trial* has 1 to 10 shared situations, and a fixed copy of the draft. That must be fit to publish, may equal the live guide, and must have each needed service by name. Starting is refused if the draft has changed since the editor saw it.
+- One trial is open at a time, until an editor or admin closes it for good. It stays open even if all its situations have left.
+- The guide's first page invites the employees who have a situation left to try. They choose which, and are never offered their own.
+- A *try* is one per person and situation in each trial, has to reach a service, and can't be changed.
+- Trials are listed newest first. Each shows how many of a situation's tries were right, and ranks its copy's questions by the ranking's rules, while it's open too.
+- Sharing a situation again doesn't bring it back into a trial, but a new trial may pick it.
