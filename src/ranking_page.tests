@@ -1,5 +1,5 @@
 // Scenes that read the ranking back from the page. Each figure was worked out by hand.
-import test_tabs { css }
+import test_tabs { BrowserTab, css }
 import server/scenarios { TestClient, wait }
 import ../share/tree { Service }
 import ./account { joined, signed_in }
@@ -53,7 +53,6 @@ test "the ranking counts people, and questions that tie share a rank" {
       and tab.is_visible("Misled 0 of 1 person")
     expect tab.texts(css(".score small"))[..4]
       == ["75% of 4 people", "33% of 3 people", "20% of 5 people", "No outcomes yet"]
-    expect tab.attribute(css("li:nth-child(3) .bar"), "style")?.contains("33%") == true
     expect tab.texts(css(".turn")) == [
       "2 people answered “Yes” but needed “No”",
       "1 person answered “Yes” but needed “No”",
@@ -61,6 +60,24 @@ test "the ranking counts people, and questions that tie share a rank" {
     ]
     expect tab.texts(css(".missing li"))
       == ["Legal Needed by 2 people", "Catering Needed by 1 person"]
+  })
+}
+
+// Measures each bar, as a percentage of its track.
+pub fn bar_lengths(tab: BrowserTab) -> List<Int> {
+  (bars, tracks) = (tab.bounding_boxes(css(".bar")), tab.bounding_boxes(css(".track")))
+  List.filled_by(
+    bars.size,
+    i => (100.0 * bars[i].width / tracks[i].width).round().to_int() else panic("it has no track"),
+  )
+}
+
+test "a bar's length is the rate under it" {
+  play(() => {
+    tab = busy_office().open_tab("/ranking")
+    expect bar_lengths(tab) == [75, 33, 20]
+    tab.click("What do you need help with?")
+    expect bar_lengths(tab) == [20]
   })
 }
 

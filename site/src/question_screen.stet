@@ -8,7 +8,6 @@ import ./scores { ScoreBar, WrongTurn }
 view QuestionScreen(id: Text) at "/ranking/{id}" in Shell {
   live report = await Server.ranking.question(id)
   live text = @report.versions[0].wording.text
-  live most = @report.versions.map(version => version.score.misled).max() else 0
 
   <title>{@text}</title>
   <header>
@@ -27,12 +26,12 @@ view QuestionScreen(id: Text) at "/ranking/{id}" in Shell {
   </header>
   <div class="stack">
     for i, version in @report.versions {
-      <VersionCard most={@most} version={version} is_live={i == 0 and @report.is_live}/>
+      <VersionCard version={version} is_live={i == 0 and @report.is_live}/>
     }
   </div>
 }
 
-view VersionCard(version: Version, is_live: Bool, most: Int) {
+view VersionCard(version: Version, is_live: Bool) {
   <article class="card columns">
     <div class="stack" style.gap=".6rem">
       <div class="row">
@@ -46,7 +45,7 @@ view VersionCard(version: Version, is_live: Bool, most: Int) {
       </ul>
     </div>
     <div class="stack" style.gap=".6rem">
-      <ScoreBar score={version.score} full={most}/>
+      <ScoreBar score={version.score}/>
       for i, turn in version.turns key i { <WrongTurn turn={turn}/> }
     </div>
   </article>

@@ -85,8 +85,6 @@ view Questions(overview: Overview) {
 }
 
 view RankedList(questions: [RankedQuestion]) {
-  live most = questions.first()?.current.score.misled else 0
-
   <ol class="ranking">
     for question in questions {
       current = question.current
@@ -104,7 +102,7 @@ view RankedList(questions: [RankedQuestion]) {
             </p>
           }
         </div>
-        <div class="figures"><ScoreBar score={current.score} full={@most}/></div>
+        <div class="figures"><ScoreBar score={current.score}/></div>
       </li>
     }
   </ol>

@@ -8,8 +8,9 @@ pub fn percent(part: Int, whole: Int) -> Int {
   if whole == 0 { 0 } else { (200 * part + whole) / (2 * whole) }
 }
 
-// The bar is full at `full` people.
-pub view ScoreBar(score: Score, full: Int) {
+pub view ScoreBar(score: Score) {
+  live rate = percent(score.misled, score.reached)
+
   <div class="score">
     if score.reached == 0 {
       <small class="muted">"No outcomes yet"</small>
@@ -17,10 +18,8 @@ pub view ScoreBar(score: Score, full: Int) {
       <small class="success">"Misled 0 of {people(score.reached)}"</small>
     } else {
       <p><strong>"{score.misled}"</strong> " misled"</p>
-      <div class="bar" style.width="{percent(score.misled, full)}%"></div>
-      <small class="muted">
-        "{percent(score.misled, score.reached)}% of {people(score.reached)}"
-      </small>
+      <div class="track"><div class="bar" style.width="{@rate}%"></div></div>
+      <small class="muted">"{@rate}% of {people(score.reached)}"</small>
     }
   </div>
 }
