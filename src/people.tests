@@ -1,5 +1,5 @@
 import tasks
-import test_tabs { open_tab }
+import test_tabs { css, open_tab }
 import server/scenarios { TestClient, anonymous, checkpoint }
 import ./account { address_of, mailed_code, signed_in }
 import ./main { play }
@@ -52,6 +52,28 @@ test "an admin invites someone as an admin, demotes them, and disables them"
     office.click("Change ann@example.com")
     office.click("Disable")
     expect ann.send(Server.people.list()) fails e and e.kind is :signed_out
+  })
+}
+
+test "the badges on People are clear of the names, and of each other" with scenarios, test_tabs {
+  set_time_limit(2m)
+  play(() => {
+    admin = signed_in("admin")
+    for i, name in ["Bo", "Alexandra Featherstonehaugh", "W".repeat(100)] {
+      admin.send(Server.people.invite(name, address_of("p{i}"), :employee))
+    }
+
+    _ = admin.send(Server.people.set_disabled(id_of(admin, "p1"), true))
+    tab = admin.open_tab("/people")
+    for width in [1280, 390] {
+      tab.resize(width, 800)
+      boxes = tab.bounding_boxes(css(".person > span"))
+      expect boxes.size == 8 and not tab.overflows_horizontally(css("html"))
+      for i, box in boxes {
+        with_margin = test_tabs.BoundingBox { ..box, x: box.x - 4.0, width: box.width + 8.0 }
+        expect not boxes[..i].any(other => other.overlaps(with_margin))
+      }
+    }
   })
 }
 

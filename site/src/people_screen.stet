@@ -33,11 +33,11 @@ view PeopleScreen() at "/people" in Shell {
       <DataTable table={@table} label="Accounts">
         view cell(person, field) {
           match field {
-            "name" => {
-              "{person.name} "
+            "name" => <div class="row person" style.--gap=".25rem .5rem">
+              <span>"{person.name} "</span>
               if person.is_invited { <span class="badge">"Invited"</span> }
               if person.is_disabled { <span class="badge danger">"Disabled"</span> }
-            }
+            </div>
             "actions" => if person.may_change { <PersonMenu person={person}/> }
             else => "{@table.cell_text(person, field)}"
           }
