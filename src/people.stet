@@ -3,6 +3,7 @@
 //
 // Nothing here sets a password or an address, since whoever can do that can sign in as anyone, and
 // read what's private to them. People choose their own passwords, by a link that's mailed to them.
+import calls
 import fields
 import server/backend { After, Staff, Tx }
 import server/members
@@ -14,7 +15,7 @@ import ./account { UserName }
 import ./account_mail
 import ./roles
 import ./roles { Role }
-import ./state { database, SentInvitation, State }
+import ./state { database, SentInvitation, State, max_open_invitations }
 
 // If the role went to whoever joined first, a stranger could take over a new server. If no admin
 // can sign in, a new ADMIN_EMAIL adds another, who can then disable the old ones.
@@ -70,7 +71,21 @@ Invitation is backend.Change {
       }
     }
 
+    // An admin who has 10,000 open gains no more.
+    claim if succeeds {
+      db.open_invitations(tx.user_id) <= max(10_000, (old db).open_invitations(tx.user_id))
+    }
+
     member = password_reset.invite(edit tx, @email, access.as_admin(staff, tx), database)
+
+    // Only now is it known whose address this is. Failing takes back the queued mail too.
+    is_resent = db.invitations.get(member.id)?.sender_id == tx.user_id
+    if not is_resent and db.open_invitations(tx.user_id) >= max_open_invitations {
+      fail calls.invalid(
+        "You can have up to {max_open_invitations.with_commas()} invitations open. Withdraw some first."
+      )
+    }
+
     members.set_role(edit tx, member.id, @role.rank(), access.as_admin(staff, tx), database)
     db.names.put(member.id, @name)
     db.invitations.put(member.id, SentInvitation { sender_id: tx.user_id })

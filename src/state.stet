@@ -95,6 +95,13 @@ pub fn State.waiting_paths(self, owner: Str) -> Int {
   @paths.all_with_key(it => it.owner, owner).keys().count(id => not @outcomes.has(id))
 }
 
+// One change has to withdraw them all, so with no limit an admin could avoid being removed.
+pub const max_open_invitations = 10_000
+
+pub fn State.open_invitations(self, sender_id: Str) -> Int {
+  @invitations.count_by(it => it.sender, sender_id)
+}
+
 // Every change calls this, so it reads just one invitation for each sender.
 fn State.invitation_senders(self) -> List<Text> {
   var senders = List<Text>()
@@ -259,6 +266,13 @@ fn invitation_rules(before: State, after: State, edit tx: saved_state.Tx) {
   })
 
   tx.guard_rule("an invitation is its last sender's until it's accepted or withdrawn", is_tracked)
+
+  is_within_limit = after.invitations.all_new_values(
+    before.invitations,
+    sent => sent.sender_id,
+    id => after.open_invitations(id) <= max_open_invitations,
+  )
+  tx.guard_rule("no admin sends more open invitations than the limit", is_within_limit)
 
   // Disabling or demoting someone changes no table of ours, so this looks at every sender.
   are_admins = after.invitation_senders().all(id => {

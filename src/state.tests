@@ -1,5 +1,6 @@
 // These tests break each rule in `State.rules` on purpose. The mutations never do, so nothing else
 // would notice if a rule were weakened or removed.
+import server/password_reset
 import ../share/tree { ask, end, small_guide }
 
 fn an_edition() -> Edition {
@@ -96,6 +97,24 @@ test "an invitation is its last sender's until it's accepted or withdrawn" {
 
   saved_state.run_rules(before, after, edit tx)
   expect (tx.broken_rule is none) == (is_withdrawn and not is_passed_on)
+}
+
+// An earlier build may have let an admin go over the limit, and that mustn't stop other changes.
+test "no admin sends more open invitations than the limit" {
+  set_time_limit(2m)
+  var setting_up = saved_state.fake_tx("ann", Moment.epoch(), Role.admin.rank()), before = State {}
+  sender_id = add_member(edit setting_up, "sender", :admin)
+  invitee =
+    password_reset.invite(edit setting_up, "bo@example.com", members.allowed_by_app(), database)
+  var tx = saved_state.fake_tx(sender_id, Moment.epoch(), Role.admin.rank())
+  tx.members = setting_up.members
+
+  (others, is_resent) = (each(9_999, 10_000), each(false, true))
+  for i in 0..others { before.invitations.put("{i}", SentInvitation { sender_id }) }
+  var after = copy before
+  after.invitations.put(invitee.id, SentInvitation { sender_id })
+  saved_state.run_rules(if is_resent { after } else { before }, after, edit tx)
+  expect (tx.broken_rule is none) == (is_resent or others == 9_999)
 }
 
 test "a published guide is never changed" {

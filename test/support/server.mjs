@@ -39,13 +39,20 @@ export function client() {
   }
 }
 
+// Returns the codes in the links that have been mailed to an address.
+export function mailedCodes(address) {
+  return log.split(address).slice(1).flatMap(mail => mail.match(/reset#([\w-]+)/)?.[1] ?? [])
+}
+
+// Waits for the nth link to an address, and returns its code.
+export const mailedCode = (address, nth = 1) => eventually(() => mailedCodes(address)[nth - 1])
+
 // Signs in the first admin, and a colleague whom they invite to this role.
 export async function signIn(admin, colleague, role) {
   await eventually(() => fetch(`${url}/healthz`).then(reply => reply.ok, () => false))
   await admin("account/sign_in", { email: "admin@example.com", password })
   await admin("people/invite", { name: "Ada", email: "ada@example.com", role })
-  const [, code] = await eventually(() => log.match(/reset#([\w-]+)/))
-  await colleague("reset/set_password", { code, password })
+  await colleague("reset/set_password", { code: await mailedCode("ada@example.com"), password })
   await colleague("account/sign_in", { email: "ada@example.com", password })
 }
 
