@@ -5,7 +5,7 @@ import server/backend { Staff, Tx, User }
 import server/members { Members }
 import server/private_rows { Private }
 import ./roles { Duty, Role }
-import ./state { Outcome, SavedDraft, SavedPath, State }
+import ./state { Outcome, SavedDraft, SavedPath, Situation, State }
 import ./tally { Finding }
 
 // A query passes `user.role`. A mutation passes `tx.role`, which is what the rules look at.
@@ -49,6 +49,7 @@ pub data PathRecord {
   owner_email: Text? = none,
   path: SavedPath,
   outcome: Outcome?,
+  situation: Situation? = none,
 }
 
 fn find_path(db: State, user_id: Str, rank: Int, id: Str) -> PathRecord? {
@@ -61,6 +62,7 @@ fn find_path(db: State, user_id: Str, rank: Int, id: Str) -> PathRecord? {
   }
 
   if db.outcomes.get(id) is some(outcome) { record.outcome = open(user_id, rank, outcome) }
+  if db.situations.get(id) is some(situation) { record.situation = open(user_id, rank, situation) }
   record
 }
 

@@ -88,7 +88,7 @@ fn handle(
       :offered(route_to(root, name))
     }
 
-    adviser.send(Server.outcomes.record(id, Seen.of(Int(revision)), need, "Re: {words}"))
+    adviser.send(Server.outcomes.record(id, Seen.of(Int(revision)), need, "", "Re: {words}"))
   }
 
   id

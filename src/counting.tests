@@ -232,11 +232,11 @@ fn Office.advise(edit self) {
   seen = Seen.of(@adviser.send(Server.paths.one(visit.id)).advice?.revision else 0)
   if @dice.below(5) == 0 {
     name = ["Legal", "LEGAL", "Travel"][@dice.below(3)]
-    @adviser.send(Server.outcomes.record(visit.id, seen, :missing(name), ""))
+    @adviser.send(Server.outcomes.record(visit.id, seen, :missing(name), "", ""))
     @visits[index].advice = :missing(name.lower_ascii())
   } else {
     spot = @pick_service(copy @editions[visit.edition - 1])
-    @adviser.send(Server.outcomes.record(visit.id, seen, :offered(spot.route), ""))
+    @adviser.send(Server.outcomes.record(visit.id, seen, :offered(spot.route), "", ""))
     @visits[index].advice = :needed(spot.trail)
   }
 }

@@ -23,7 +23,7 @@ import ./ranking
 import ./routes
 import ./state { database }
 
-// Only these can look inside a saved path or an outcome.
+// Only these can look inside a saved path, an outcome or a situation.
 claim never uses private_rows.read_as except [access.open, access.findings, state.State.rules]
 
 // `access.open` believes whatever id and rank it's given. Each of these claims whom it reads for.

@@ -4,9 +4,11 @@ import extra/data_table { ServerPage }
 import server/backend { Request, Tx, User }
 import server/private_rows { Private }
 import ../share/list_query { ListQuery }
+import ../share/situation { SituationText }
 import ../share/verdict { Need }
 import ./access
 import ./path_list { PathRow }
+import ./situations
 import ./state { Note, Outcome, State, database }
 
 pub type Pile = waiting | recorded
@@ -40,6 +42,7 @@ export mutation record(
   id: Text,
   seen: Seen<Int>,
   need: Need,
+  situation: SituationText,
   reply: Note,
 ) {
   // What's saved is the need that the adviser gave, and no other outcome changes.
@@ -57,6 +60,7 @@ export mutation record(
     "Another adviser has just recorded this outcome. Read theirs first.",
   )
   check_need(db, saved.path.edition, need)
+  situations.write(edit db, saved, need, situation)
 
   outcome = Outcome {
     need,

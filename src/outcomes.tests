@@ -10,14 +10,18 @@ import ./people { invited }
 with scenarios
 
 // Records, or corrects, which of the guide's services someone needed.
-pub fn advise(adviser: TestClient, id: Str, service: Str) {
-  path = adviser.send(Server.paths.one(id))
-  seen = Seen.of(path.advice?.revision else 0)
-  adviser.send(Server.outcomes.record(id, seen, :offered(route_to(path.root, service)), ""))
+pub fn advise(adviser: TestClient, id: Str, service: Str, situation: Str = "", reply: Str = "") {
+  root = adviser.send(Server.paths.one(id)).root
+  advise_need(adviser, id, :offered(route_to(root, service)), situation, reply)
+}
+
+pub fn advise_need(adviser: TestClient, id: Str, need: Need, situation: Str, reply: Str = "") {
+  seen = Seen.of(adviser.send(Server.paths.one(id)).advice?.revision else 0)
+  adviser.send(Server.outcomes.record(id, seen, need, situation, reply))
 }
 
 pub fn first_outcome(id: Str, need: Need) -> calls.ExportCall<()> {
-  Server.outcomes.record(id, Seen.of(0), need, "")
+  Server.outcomes.record(id, Seen.of(0), need, "", "")
 }
 
 test "only an adviser can list everyone's paths or record an outcome, and only while they are one" {

@@ -44,6 +44,7 @@ pub data PathDetail {
   note: Text,
   saved_at: Moment,
   advice: Advice?,
+  situation: Text?,
   may_advise: Bool,
 }
 
@@ -91,6 +92,7 @@ pub fn detail(user: User, db: State, accounts: Members, id: Text) -> PathDetail 
     note,
     saved_at,
     advice: record.outcome.map(outcome => advice_in(db, outcome)),
+    situation: record.situation?.words,
     may_advise: roles.may(user.role, :advise),
   }
 }

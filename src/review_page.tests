@@ -8,6 +8,7 @@ import ./main { play }
 import ./outcomes { advise }
 import ./paths { save_path }
 import ./people { invited }
+import ./situations { hotel, words_on }
 
 with scenarios, test_tabs
 
@@ -62,6 +63,32 @@ test "an adviser records a missing service, and then corrects that" {
     tab.click("Record outcome")
     tab.visit("/paths/{id}")
     expect tab.is_visible("Right service") and tab.count(css(".fork")) == 0
+  })
+}
+
+const situation_field = "Situation (optional)"
+
+test "an adviser writes a situation from scratch, and a right result removes it" {
+  play(() => {
+    (_, ann) = (publish_example(), joined("ann"))
+    id = save_path(ann, "Payroll", "Room 12, 3 May")
+    tab = invited("ada", :adviser).0.open_tab("/paths/{id}")
+    choose_service(tab, "Expenses")
+    expect tab.value(situation_field) == "" and tab.screen().contains("Name nobody")
+    tab.type(situation_field, "a".repeat(301))
+    tab.click("Record outcome")
+    expect tab.is_visible("Keep the situation to 300 characters.")
+    tab.type(situation_field, hotel)
+    tab.click("Record outcome")
+    expect ann.open_tab("/paths/{id}").is_visible(hotel)
+
+    tab.visit("/paths/{id}")
+    tab.click("Correct the outcome")
+    expect tab.value(situation_field) == hotel
+    tab.click("Payroll, as the guide said")
+    expect tab.is_visible("Recording a right result removes the situation.")
+    tab.click("Record outcome")
+    expect words_on(ann, id) is none
   })
 }
 

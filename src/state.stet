@@ -4,8 +4,9 @@ import server/members
 import server/private_rows { Private }
 import server/saved_state
 import server/store
+import ../share/situation { SituationText }
 import ../share/tree { Node, Route }
-import ../share/verdict { Need }
+import ../share/verdict { Need, verdict_on }
 import ./flaws
 import ./roles { Role }
 
@@ -33,6 +34,8 @@ pub PathIndexes is store.Indexes<Text, Private<SavedPath>> {
 // No blame or count is saved. They're worked out from the path, its edition and this.
 pub data Outcome { need: Need, reply: Note, adviser_id: Text, recorded_at: Moment, revision: Int }
 
+pub data Situation { words: SituationText }
+
 // An invitation that hasn't been accepted. It belongs to the admin who last sent it.
 pub data SentInvitation { sender_id: Text }
 
@@ -51,6 +54,9 @@ pub type State {
 
   // An outcome has the same id and the same owner as its path.
   pub outcomes: store.Table<Text, Private<Outcome>> = store.Table(),
+
+  // So does a situation.
+  pub situations: store.Table<Text, Private<Situation>> = store.Table(),
 
   // By the invitee's user id. An invitation from before this table has no row, and is nobody's.
   pub invitations: store.Table<Text, SentInvitation, store.InMemory, InvitationIndexes> =
@@ -183,7 +189,7 @@ pub State is saved_state.Stored {
   // nothing is saved. state.tests breaks each one on purpose.
   fn rules(before: State, after: State, edit tx: saved_state.Tx) {
     // A new table won't compile until it's listed here. Give it a rule, or write `name: _`.
-    State { names, drafts: _, editions: _, paths, outcomes, invitations: _ } = after
+    State { names, drafts: _, editions: _, paths, outcomes, situations: _, invitations: _ } = after
 
     only_own_name = names.all_changes(before.names, (member_id, _, _) => member_id == tx.user_id)
     tx.guard_rule(
@@ -201,7 +207,9 @@ pub State is saved_state.Stored {
     guide_rules(before, after, edit tx)
     ownership_rules(before, after, edit tx)
 
-    // These two look inside private rows. They stay here, where no query can call them.
+    // The rest look inside private rows, so main.stet sees to it that no query can call them.
+    situation_rules(before, after, edit tx)
+
     paths_are_real = paths.all_changes(before.paths, (_, _, stored) => {
       row = stored else return true
       row.read(private_rows.read_as(row.owner)) is some(path)
@@ -305,6 +313,31 @@ fn guide_rules(before: State, after: State, edit tx: saved_state.Tx) {
   )
   kept_sound = tx.keeps_rule("each published branch ends at a different service", is_sound)
   proved require kept_sound
+}
+
+fn inside<T: Copy>(stored: Private<T>?) -> T? {
+  row = try stored
+  copy row.read(private_rows.read_as(row.owner))
+}
+
+fn situation_rules(before: State, after: State, edit tx: saved_state.Tx) {
+  State { outcomes, situations, .. } = after
+
+  only_advisers =
+    situations.all_changes(before.situations, (_, _, _) => tx.role == Role.adviser.rank())
+  kept_writers = tx.keeps_rule("only advisers write or remove a situation", only_advisers)
+  proved require kept_writers
+
+  have_causes = situations.all_changes(before.situations, (id, _, _) => situation_fits(after, id))
+    and outcomes.all_changes(before.outcomes, (id, _, _) => situation_fits(after, id))
+  tx.guard_rule("a situation goes with its owner's wrong or missing result", have_causes)
+}
+
+fn situation_fits(db: State, path_id: Str) -> Bool {
+  situation = db.situations.get(path_id) else return true
+  db.paths.get(path_id)?.owner == situation.owner
+    and inside(db.paths.get(path_id)) is some(path)
+    and verdict_on(path.route, inside(db.outcomes.get(path_id))?.need) is :wrong | :missing
 }
 
 // Who may add, change and remove paths and outcomes.

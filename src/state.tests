@@ -21,14 +21,17 @@ fn outcome_for(owner: Str, need: Need = :offered([0, 0])) -> Private<Outcome> {
   })
 }
 
-// Returns whether the rules let `user_id` make this edit. Ann has saved two paths, and one has an
-// outcome.
+// Returns whether the rules let `user_id` make this edit. Ann has saved three paths. One was right,
+// and one was wrong and has a situation.
 fn is_allowed(user_id: Str, role: Int = 0, make_edit: fn(edit State)) -> Bool {
   var before = State {}
   before.editions.insert(1, an_edition())
   before.paths.insert("waiting", path_by("ann"))
   before.paths.insert("done", path_by("ann"))
   before.outcomes.insert("done", outcome_for("ann", :offered([2])))
+  before.paths.insert("wrong", path_by("ann"))
+  before.outcomes.insert("wrong", outcome_for("ann"))
+  before.situations.insert("wrong", situation_for("ann"))
   var after = copy before, tx = saved_state.fake_tx(user_id, Moment.epoch(), role)
   make_edit(edit after)
   saved_state.run_rules(before, after, edit tx)
@@ -195,4 +198,28 @@ test "an outcome fits the guide that its person saw" {
 test "neither an outcome nor its path is removed" {
   expect not is_allowed("ann", db => db.paths.remove("done"))
   expect not is_allowed("ada", Role.adviser.rank(), db => db.outcomes.remove("done"))
+}
+
+fn situation_for(owner: Str, words: Str = "A hotel") -> Private<Situation> {
+  Private(owner, Situation { words })
+}
+
+test "only advisers write or remove a situation" {
+  role = Role.all[each(0..4)]
+  expect is_allowed(
+    "ann",
+    role.rank(),
+    db => db.situations.put("wrong", situation_for("ann", "A taxi")),
+  ) == (role is :adviser)
+  expect is_allowed("ann", role.rank(), db => db.situations.remove("wrong")) == (role is :adviser)
+}
+
+test "a situation goes with its owner's wrong or missing result" {
+  (id, owner) = each(("waiting", "ann"), ("done", "ann"), ("unknown", "ann"), ("wrong", "bo"))
+  expect not is_allowed(
+    "ada",
+    Role.adviser.rank(),
+    db => db.situations.put(id, situation_for(owner)),
+  )
+  expect not may_record("wrong", outcome_for("ann", :offered([2])))
 }

@@ -40,13 +40,13 @@ const pathIds = []
 async function recordOutcome(ends, n) {
   const [taken, needed] = [n, n + n % 2].map(i => ends[i % ends.length].route)
   const id = await admin("paths/save", { edition: 1 + n % editions, route: taken, note: longest("", 1000) })
-  await adviser("outcomes/record", { id, seen: 0, need: { offered: needed }, reply: "" })
+  await adviser("outcomes/record", { id, seen: 0, need: { offered: needed }, situation: "", reply: "" })
   pathIds.push(id)
 }
 
 async function correctToMissing(n) {
   const need = { missing: longest(`Lacking ${n}`, 60) }
-  await adviser("outcomes/record", { id: pathIds[n], seen: 1, need, reply: "" })
+  await adviser("outcomes/record", { id: pathIds[n], seen: 1, need, situation: "", reply: "" })
 }
 
 // Gives the best of five, in milliseconds, since the machine may be busy.

@@ -9,16 +9,23 @@ import ../../src/outcomes
 import ../../src/paths { PathDetail }
 
 // What the adviser has chosen so far. The screen keeps it, so that it can draw the correct path.
-pub data Entry { verdict: Verdict = :waiting, service: Text = "", missing: Text = "" }
+pub data Entry {
+  verdict: Verdict = :waiting,
+  service: Text = "",
+  missing: Text = "",
+  situation: Text = "",
+}
 
 pub fn Entry.new(path: PathDetail) -> Entry {
   verdict = verdict_on(path.route, path.advice?.need)
+  situation = path.situation else ""
   match path.advice?.need {
     some(:offered(route)) if verdict is :wrong => Entry {
       verdict,
       service: path.root.service_at(route).name,
+      situation,
     }
-    some(:missing(name)) => Entry { verdict, missing: name }
+    some(:missing(name)) => Entry { verdict, missing: name, situation }
     else => Entry { verdict }
   }
 }
@@ -64,6 +71,22 @@ pub view OutcomeForm(path: PathDetail, edit entry: Entry, on.save, on.cancel) {
         </label>
         <small class="muted">"Editors will read this, so leave out anything personal."</small>
       </div>
+    }
+    if @entry.verdict is :wrong | :missing {
+      <div>
+        <label>
+          "Situation (optional)"
+          <textarea name="situation" value={edit @entry.situation}></textarea>
+        </label>
+        <small class="muted">
+          "Say what they came about, such as “I paid for a hotel on a work trip.” Name nobody, since editors and colleagues may read it if they agree to share it."
+        </small>
+      </div>
+    } else {
+      <input type="hidden" name="situation" value=""/>
+      if path.situation is not none {
+        <p class="muted">"Recording a right result removes the situation."</p>
+      }
     }
     <div>
       <label>

@@ -41,6 +41,7 @@ view PathAndOutcome(path: PathDetail) {
     <div class="stack">
       if path.advice is some(advice) {
         <RecordedOutcome path={path} advice={advice}/>
+        if path.situation is some(words) { <Remark label="The situation" text={words}/> }
       } else if not @is_advising {
         <ServiceCard label="The guide's result" service={path.root.service_at(path.route)}/>
         <p class="muted">"An adviser will record whether this was the right service."</p>

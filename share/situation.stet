@@ -1,0 +1,3 @@
+// What someone came about, in an adviser's words.
+
+pub type SituationText = Text where it.char_count() <= 300, "Keep the situation to 300 characters."
