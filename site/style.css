@@ -17,7 +17,7 @@ main { overflow-wrap: anywhere }
 .nowrap > button { flex: none }
 .lead { font-size: 1.15rem }
 .short-form { max-width: 30rem }
-.withdrawn { max-height: 14rem; margin: 0; overflow-y: auto }
+.withdrawn, .awaited { max-height: 14rem; margin: 0; overflow-y: auto }
 .remark { display: grid; gap: .2rem; max-width: none; margin-bottom: 1rem; padding: .8rem 1.25rem; border-radius: var(--radius); background: var(--muted); white-space: pre-wrap }
 .remark > *, .stack > .remark { margin: 0 }
 .pair { display: grid; gap: 1.5rem 2rem; align-items: start }

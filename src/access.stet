@@ -120,6 +120,24 @@ pub fn check_owns_path(db: State, user_id: Str, id: Str) {
   if not owns_path(db, user_id, id) { fail no_such_path() }
 }
 
+// Advisers can read anyone's situation, but can't answer for them.
+pub fn situation_to_answer(db: State, tx: Tx, path_id: Str) -> Situation {
+  claim if succeeds { db.situations.row(path_id)?.owner == tx.user_id }
+
+  check_owns_path(db, tx.user_id, path_id)
+  find_path(db, tx.user_id, Role.employee.rank(), path_id)?.situation
+    else fail calls.invalid("An adviser has removed this situation.")
+}
+
+pub fn paths_awaiting_answer(db: State, user: User) -> List<PathRecord> {
+  claim every it in result { db.paths.row(it.id) is some(row) and row.owner == user.id }
+
+  db.situations
+    .all_with_key(it => it.awaited, user.id)
+    .keys()
+    .filter_map(id => find_path(db, user.id, Role.employee.rank(), id))
+}
+
 // All that the ranking may know of the paths that have outcomes. It leaves out whose they are, when
 // they were saved, and the notes and replies.
 pub fn findings(db: State, user: User) -> List<Finding> {

@@ -32,6 +32,8 @@ claim never uses access.open except [
   access.own_paths,
   access.everyones_paths,
   access.path_to_advise_on,
+  access.situation_to_answer,
+  access.paths_awaiting_answer,
 ]
 
 // The findings have each person's route, so only the ranking may read them.

@@ -60,7 +60,7 @@ export mutation record(
     "Another adviser has just recorded this outcome. Read theirs first.",
   )
   check_need(db, saved.path.edition, need)
-  situations.write(edit db, saved, need, situation)
+  situations.write(edit db, edit tx, saved, need, situation)
 
   outcome = Outcome {
     need,

@@ -11,6 +11,7 @@ import ./access
 import ./account
 import ./path_list { PathRow }
 import ./roles
+import ./situations { SituationDetail }
 import ./state { Note, Outcome, SavedPath, State, database, max_waiting_paths }
 
 export query mine(user: User, db: State, query: ListQuery) -> ServerPage<PathRow> {
@@ -44,7 +45,7 @@ pub data PathDetail {
   note: Text,
   saved_at: Moment,
   advice: Advice?,
-  situation: Text?,
+  situation: SituationDetail?,
   may_advise: Bool,
 }
 
@@ -92,7 +93,7 @@ pub fn detail(user: User, db: State, accounts: Members, id: Text) -> PathDetail 
     note,
     saved_at,
     advice: record.outcome.map(outcome => advice_in(db, outcome)),
-    situation: record.situation?.words,
+    situation: record.situation.map(it => situations.detail_of(it)),
     may_advise: roles.may(user.role, :advise),
   }
 }

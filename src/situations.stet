@@ -1,15 +1,53 @@
-// What people came about. An adviser writes a situation along with an outcome.
-import calls
+// What people came about. An adviser writes a situation along with an outcome, and the path's owner
+// decides whether to share it.
+import calls { Seen }
 import unicode
+import server/backend { Tx, User }
 import server/private_rows { Private }
-import ../share/situation { SituationText }
+import ../share/situation { Consent, SituationText }
 import ../share/verdict { Need, verdict_on }
 import ./access { PathRecord }
 import ./flaws
-import ./state { Situation, State }
+import ./state { Situation, State, is_same_service }
+
+pub data SituationDetail { id: Text, words: Text, consent: Consent }
+
+pub fn detail_of(situation: Situation) -> SituationDetail {
+  SituationDetail { id: situation.id, words: situation.words, consent: situation.consent }
+}
+
+export query awaited_count(user: User, db: State) -> Int {
+  db.situations.count_by(it => it.awaited, user.id)
+}
+
+pub data AwaitedSituation { key path_id: Text, words: Text }
+
+export query awaited(user: User, db: State) -> List<AwaitedSituation> {
+  access.paths_awaiting_answer(db, user)
+    .filter_map(it => AwaitedSituation { path_id: it.id, words: try it.situation?.words })
+}
+
+export mutation answer(
+  edit db: State,
+  edit tx: Tx,
+  path_id: Text,
+  seen: Seen<SituationDetail>,
+  is_shared: Bool,
+) {
+  situation = access.situation_to_answer(db, tx, path_id)
+  seen.check_unchanged(
+    detail_of(situation),
+    "This situation has changed since you saw it. Read it again, and then answer.",
+  )
+
+  consent: Consent = if is_shared { :given } else { :declined }
+  if consent == situation.consent { return }
+  answered = Situation { ..situation, id: new_id(edit tx), consent }
+  db.situations.put(path_id, Private(tx.user_id, answered))
+}
 
 // Saves what an adviser typed. `saved` is the path as it was before they recorded `need`.
-pub fn write(edit db: State, saved: PathRecord, need: Need, typed: SituationText) {
+pub fn write(edit db: State, edit tx: Tx, saved: PathRecord, need: Need, typed: SituationText) {
   words = words_in(typed) else {
     db.situations.remove(saved.id)
     return
@@ -19,8 +57,15 @@ pub fn write(edit db: State, saved: PathRecord, need: Need, typed: SituationText
     fail calls.invalid("A right result can't have a situation.")
   }
 
-  db.situations.put(saved.id, Private(saved.owner_id, Situation { words }))
+  is_same_need = saved.outcome is some(outcome) and is_same_service(outcome.need, need)
+  if is_same_need and saved.situation?.words == words { return }
+  asked = Situation { id: new_id(edit tx), words, consent: :awaited }
+  db.situations.put(saved.id, Private(saved.owner_id, asked))
 }
+
+// The store's ids begin with 14 digits that say when they were made, which could point to the
+// owner.
+fn new_id(edit tx: Tx) -> Text { tx.new_id()[14..] }
 
 // Returns none if there's nothing to see in it.
 fn words_in(typed: SituationText) -> SituationText? {

@@ -1,3 +1,4 @@
+import tasks
 import server/scenarios { TestClient }
 import ./account { joined }
 import ./drafting { publish_example }
@@ -5,13 +6,22 @@ import ./main { play }
 import ./outcomes { advise, advise_need }
 import ./paths { save_path }
 import ./people { invited }
+import ./roles { Role }
 
 with scenarios
 
 pub const hotel = "I paid for a hotel on a work trip."
 
 pub fn words_on(reader: TestClient, path_id: Str) -> Text? {
-  reader.send(Server.paths.one(path_id)).situation
+  reader.send(Server.paths.one(path_id)).situation?.words
+}
+
+pub fn situation_on(reader: TestClient, path_id: Str) -> SituationDetail {
+  reader.send(Server.paths.one(path_id)).situation else panic("it has no situation")
+}
+
+pub fn share(owner: TestClient, path_id: Str, is_shared: Bool = true) {
+  owner.send(Server.situations.answer(path_id, Seen.of(situation_on(owner, path_id)), is_shared))
 }
 
 test "a situation has up to 300 characters, and only goes with a wrong or missing result" {
@@ -46,5 +56,88 @@ test "a blank situation is none" {
         expect words_on(ann, id) is none
       }
     }
+  })
+}
+
+test "only its owner shares or declines a situation, whatever their role" {
+  role = Role.all[each(0..4)]
+  play(() => {
+    (admin, (ann, _), (ada, _)) =
+      (publish_example(), invited("ann", role), invited("ada", :adviser))
+    id = save_path(ann, "Payroll")
+    advise(ada, id, "Expenses", hotel)
+    seen = Seen.of(situation_on(ann, id))
+    for other in [joined("bo"), ada, admin] {
+      for is_shared in [true, false] {
+        expect other.send(Server.situations.answer(id, seen, is_shared)) fails e
+          and e.kind is :not_found
+      }
+
+      expect other.send(Server.situations.awaited_count()) == 0
+      expect other.send(Server.situations.awaited()).is_empty()
+    }
+
+    expect ann.send(Server.situations.awaited_count()) == 1
+    share(ann, id)
+    expect situation_on(ann, id).consent is :given
+  })
+}
+
+test "a correction asks again just when it changes the words or the needed service" {
+  is_shared = each(true, false)
+  play(() => {
+    (_, ann, (ada, _)) = (publish_example(), joined("ann"), invited("ada", :adviser))
+    id = save_path(ann, "Payroll")
+    advise_need(ada, id, :offered([1, 1, 0]), hotel)
+    corrections: List<(Need, Text, Bool)> = [
+      (:offered([1, 1, 0]), "{hotel} ", false),
+      (:offered([1, 1, 0]), hotel.lower_ascii(), true),
+      (:offered([1, 1, 0]), hotel, true),
+      (:offered([1, 1, 1]), hotel, true),
+      (:missing("Legal"), hotel, true),
+      (:missing("LEGAL"), hotel, false),
+      (:missing("Travel"), hotel, true),
+    ]
+    for i, (need, words, asks_again) in corrections {
+      share(ann, id, is_shared)
+      answered = situation_on(ann, id)
+      advise_need(ada, id, need, words, "Reply {i}")
+      expect (situation_on(ann, id) == answered) == not asks_again
+      expect ann.send(Server.situations.awaited_count()) == if asks_again { 1 } else { 0 }
+    }
+  })
+}
+
+test "an answer that arrives late doesn't undo a newer one, or share what was written afresh" {
+  play(() => {
+    (_, ann, (ada, _)) = (publish_example(), joined("ann"), invited("ada", :adviser))
+    id = save_path(ann, "Payroll")
+    advise(ada, id, "Expenses", hotel)
+    share(ann, id, false)
+    late = Server.situations.answer(id, Seen.of(situation_on(ann, id)), true)
+    for is_shared in [true, false] { share(ann, id, is_shared) }
+    expect ann.send(late) fails e and e.message.contains("has changed since you saw it")
+    advise(ada, id, "Payroll")
+    expect ann.send(late) fails e and e.message == "An adviser has removed this situation."
+    advise(ada, id, "Expenses", hotel)
+    expect ann.send(late) fails e and e.message.contains("has changed since you saw it")
+  })
+}
+
+test "words that are corrected as their owner shares them aren't shared" {
+  play(() => {
+    (_, ann, (ada, _)) = (publish_example(), joined("ann"), invited("ada", :adviser))
+    id = save_path(ann, "Payroll")
+    advise(ada, id, "Expenses", hotel)
+    attempts = [
+      (copy ann, Server.situations.answer(id, Seen.of(situation_on(ann, id)), true)),
+      (ada, Server.outcomes.record(id, Seen.of(1), :offered([1, 1, 0]), "A taxi", "")),
+    ]
+    first = each(0, 1)
+    _ = simulate(
+      only: [],
+      () => tasks.map_index(2, i => attempts[i ^ first].0.post_call(attempts[i ^ first].1)),
+    )
+    expect situation_on(ann, id) is SituationDetail { words: "A taxi", consent: :awaited, .. }
   })
 }

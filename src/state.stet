@@ -4,7 +4,7 @@ import server/members
 import server/private_rows { Private }
 import server/saved_state
 import server/store
-import ../share/situation { SituationText }
+import ../share/situation { Consent, SituationText }
 import ../share/tree { Node, Route }
 import ../share/verdict { Need, verdict_on }
 import ./flaws
@@ -34,7 +34,18 @@ pub PathIndexes is store.Indexes<Text, Private<SavedPath>> {
 // No blame or count is saved. They're worked out from the path, its edition and this.
 pub data Outcome { need: Need, reply: Note, adviser_id: Text, recorded_at: Moment, revision: Int }
 
-pub data Situation { words: SituationText }
+// Every change gives a situation a new id. So an id stands for one spell of sharing one set of
+// words, and once that's over, it's never heard of again.
+pub data Situation { id: Text, words: SituationText, consent: Consent }
+
+// `awaited` is by owner.
+pub data SituationIndexes { awaited: store.Index<Text> }
+
+pub SituationIndexes is store.Indexes<Text, Private<Situation>> {
+  fn add_keys(edit self, _path_id: Text, stored: Private<Situation>) {
+    if stored.read_for_index(@awaited).consent is :awaited { @awaited.add(stored.owner) }
+  }
+}
 
 // An invitation that hasn't been accepted. It belongs to the admin who last sent it.
 pub data SentInvitation { sender_id: Text }
@@ -55,8 +66,9 @@ pub type State {
   // An outcome has the same id and the same owner as its path.
   pub outcomes: store.Table<Text, Private<Outcome>> = store.Table(),
 
-  // So does a situation.
-  pub situations: store.Table<Text, Private<Situation>> = store.Table(),
+  // A situation is under its path's id too, and has the same owner.
+  pub situations: store.Table<Text, Private<Situation>, store.InMemory, SituationIndexes> =
+    store.Table(),
 
   // By the invitee's user id. An invitation from before this table has no row, and is nobody's.
   pub invitations: store.Table<Text, SentInvitation, store.InMemory, InvitationIndexes> =
@@ -91,6 +103,14 @@ pub fn State.is_possible_need(self, edition: Int, need: Need) -> Bool {
     :offered(route) => @leads_to_service(edition, route)
     :missing(name) =>
       @editions.get(edition) is some(published) and not flaws.offers(published.root, name)
+  }
+}
+
+// Of two needs for the same path.
+pub fn is_same_service(a: Need, b: Need) -> Bool {
+  match (a, b) {
+    (:missing(one), :missing(other)) => flaws.name_key(one) == flaws.name_key(other)
+    else => a == b
   }
 }
 
@@ -323,10 +343,26 @@ fn inside<T: Copy>(stored: Private<T>?) -> T? {
 fn situation_rules(before: State, after: State, edit tx: saved_state.Tx) {
   State { outcomes, situations, .. } = after
 
-  only_advisers =
-    situations.all_changes(before.situations, (_, _, _) => tx.role == Role.adviser.rank())
-  kept_writers = tx.keeps_rule("only advisers write or remove a situation", only_advisers)
-  proved require kept_writers
+  is_by_right_hand = situations.all_changes(before.situations, (_, was, now) => {
+    if inside(now) is some(answered) and answered.consent is not :awaited {
+      was?.owner == tx.user_id and now?.owner == tx.user_id and inside(was)?.words == answered.words
+    } else {
+      tx.role == Role.adviser.rank()
+    }
+  })
+
+  kept_hands =
+    tx.keeps_rule("only advisers write a situation, and only its owner answers", is_by_right_hand)
+  proved require kept_hands
+
+  asks_again = outcomes.all_changes(before.outcomes, (id, was, now) => {
+    situation = inside(situations.get(id)) else return true
+    situation.consent is :awaited
+      or (inside(was) is some(a) and inside(now) is some(b) and is_same_service(a.need, b.need))
+  })
+
+  kept_asking = tx.keeps_rule("a correction to the needed service asks again", asks_again)
+  proved require kept_asking
 
   have_causes = situations.all_changes(before.situations, (id, _, _) => situation_fits(after, id))
     and outcomes.all_changes(before.outcomes, (id, _, _) => situation_fits(after, id))

@@ -22,7 +22,7 @@ fn outcome_for(owner: Str, need: Need = :offered([0, 0])) -> Private<Outcome> {
 }
 
 // Returns whether the rules let `user_id` make this edit. Ann has saved three paths. One was right,
-// and one was wrong and has a situation.
+// and one was wrong and has a situation that she shares.
 fn is_allowed(user_id: Str, role: Int = 0, make_edit: fn(edit State)) -> Bool {
   var before = State {}
   before.editions.insert(1, an_edition())
@@ -31,7 +31,7 @@ fn is_allowed(user_id: Str, role: Int = 0, make_edit: fn(edit State)) -> Bool {
   before.outcomes.insert("done", outcome_for("ann", :offered([2])))
   before.paths.insert("wrong", path_by("ann"))
   before.outcomes.insert("wrong", outcome_for("ann"))
-  before.situations.insert("wrong", situation_for("ann"))
+  before.situations.insert("wrong", situation_for("ann", consent: :given))
   var after = copy before, tx = saved_state.fake_tx(user_id, Moment.epoch(), role)
   make_edit(edit after)
   saved_state.run_rules(before, after, edit tx)
@@ -200,18 +200,29 @@ test "neither an outcome nor its path is removed" {
   expect not is_allowed("ada", Role.adviser.rank(), db => db.outcomes.remove("done"))
 }
 
-fn situation_for(owner: Str, words: Str = "A hotel") -> Private<Situation> {
-  Private(owner, Situation { words })
+fn situation_for(
+  owner: Str,
+  words: Str = "A hotel",
+  consent: Consent = :awaited,
+) -> Private<Situation> {
+  Private(owner, Situation { id: "{words} {consent.name}", words, consent })
 }
 
-test "only advisers write or remove a situation" {
-  role = Role.all[each(0..4)]
-  expect is_allowed(
-    "ann",
-    role.rank(),
-    db => db.situations.put("wrong", situation_for("ann", "A taxi")),
-  ) == (role is :adviser)
-  expect is_allowed("ann", role.rank(), db => db.situations.remove("wrong")) == (role is :adviser)
+test "only advisers write a situation, and only its owner answers" {
+  (user_id, role) = (each("ann", "bo"), Role.all[each(0..4)])
+  (words, consent) = (each("A hotel", "A taxi"), Consent.all[each(0..3)])
+  changed = Private("ann", Situation { id: "new", words, consent })
+  expect is_allowed(user_id, role.rank(), db => db.situations.put("wrong", changed))
+    == if consent is :awaited { role is :adviser } else { user_id == "ann" and words == "A hotel" }
+  expect is_allowed(user_id, role.rank(), db => db.situations.remove("wrong")) == (role is :adviser)
+}
+
+test "a correction to the needed service asks again" {
+  (is_same_need, asks_again) = (each(false, true), each(false, true))
+  expect is_allowed("ada", Role.adviser.rank(), db => {
+    db.outcomes.put("wrong", outcome_for("ann", :offered([if is_same_need { 0 } else { 1 }, 0])))
+    if asks_again { db.situations.put("wrong", situation_for("ann")) }
+  }) == (is_same_need or asks_again)
 }
 
 test "a situation goes with its owner's wrong or missing result" {
@@ -221,5 +232,8 @@ test "a situation goes with its owner's wrong or missing result" {
     Role.adviser.rank(),
     db => db.situations.put(id, situation_for(owner)),
   )
-  expect not may_record("wrong", outcome_for("ann", :offered([2])))
+  expect not is_allowed("ada", Role.adviser.rank(), db => {
+    db.outcomes.put("wrong", outcome_for("ann", :offered([2])))
+    db.situations.put("wrong", situation_for("ann"))
+  })
 }

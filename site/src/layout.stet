@@ -7,6 +7,7 @@ import widgets/dialog
 import widgets/toasts
 import ../../src/account
 import ../../src/outcomes
+import ../../src/situations
 import ./sign_in { SignInAgain }
 
 // Goes around every screen.
@@ -32,7 +33,7 @@ pub view Shell(children: view()) in Layout {
       <a class="brand" href="/"><Icon name={icons.signpost}/>"Where the Questions Misled"</a>
       <nav>
         <NavLink section="" label="Guide" icon={icons.compass}/>
-        <NavLink section="my-paths" label="My paths" icon={icons.route}/>
+        <MyPathsLink/>
         if @me.duties.has(:advise) { <ReviewLink/> }
         if @me.duties.has(:see_ranking) {
           <NavLink section="ranking" label="Ranking" icon={icons.list_ordered}/>
@@ -71,15 +72,20 @@ pub view Shell(children: view()) in Layout {
 // Goes around the screens that a visitor may open.
 pub view Porch(children: view()) in Layout { <main class="flow narrow">children()</main> }
 
+view MyPathsLink() {
+  live awaited = Server.situations.awaited_count()
+
+  <NavLink section="my-paths" label={with_count("My paths", @awaited)} icon={icons.route}/>
+}
+
 view ReviewLink() {
   live waiting = Server.outcomes.waiting_count()
-  live label: Text = if @waiting is some(count) and count > 0 {
-    "Review ({count})"
-  } else {
-    "Review"
-  }
 
-  <NavLink section="review" label={@label} icon={icons.clipboard_check}/>
+  <NavLink section="review" label={with_count("Review", @waiting)} icon={icons.clipboard_check}/>
+}
+
+fn with_count(label: Str, waiting: Int?) -> Text {
+  if waiting is some(count) and count > 0 { "{label} ({count})" } else { label }
 }
 
 view NavLink(section: Str, label: Str, icon: icons.Drawing) {

@@ -2,6 +2,7 @@
 import extra/data_table { Query, column }
 import ../../share/list_query { shortened }
 import ../../src/paths
+import ../../src/situations
 import ./layout { Shell }
 import ./path_table { PathTable }
 
@@ -17,12 +18,24 @@ view MyPathsScreen(
     page: @page,
     page_size: @page_size,
   }))
+  live awaited = await Server.situations.awaited()
 
   <title>"My paths"</title>
   <header>
     <hgroup><h1>"My paths"</h1><p>"Only you and the advisers can see these."</p></hgroup>
     <a class="button primary" href="/">"Find a service"</a>
   </header>
+  if not @awaited.is_empty() {
+    <section class="card stack">
+      <hgroup>
+        <h2>"Awaiting your answer"</h2>
+        <p>"An adviser has written what you came about. Open each one to share it or decline."</p>
+      </hgroup>
+      <ul class="awaited">
+        for situation in @awaited { <li><a href="/paths/{situation.path_id}">{situation.words}</a></li> }
+      </ul>
+    </section>
+  }
   <PathTable
     found={@found}
     columns={[

@@ -3,6 +3,7 @@ import calls
 import widgets/combobox { Combobox }
 import ../../share/outline
 import ../../share/service_search
+import ../../share/situation { Consent }
 import ../../share/tree { ServiceName }
 import ../../share/verdict { Need, Verdict, verdict_on }
 import ../../src/outcomes
@@ -18,7 +19,7 @@ pub data Entry {
 
 pub fn Entry.new(path: PathDetail) -> Entry {
   verdict = verdict_on(path.route, path.advice?.need)
-  situation = path.situation else ""
+  situation = path.situation?.words else ""
   match path.advice?.need {
     some(:offered(route)) if verdict is :wrong => Entry {
       verdict,
@@ -82,6 +83,11 @@ pub view OutcomeForm(path: PathDetail, edit entry: Entry, on.save, on.cancel) {
           "Say what they came about, such as “I paid for a hotel on a work trip.” Name nobody, since editors and colleagues may read it if they agree to share it."
         </small>
       </div>
+      if path.situation?.consent == Consent.given {
+        <p class="muted">
+          "Changing its words or the needed service ends the sharing, and takes it out of every trial."
+        </p>
+      }
     } else {
       <input type="hidden" name="situation" value=""/>
       if path.situation is not none {

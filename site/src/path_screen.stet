@@ -11,6 +11,7 @@ import ./outcome_form { Entry, OutcomeForm }
 import ./path_drawing { PathDrawing }
 import ./path_table { VerdictBadge }
 import ./service_card { ServiceCard }
+import ./situation_card { SituationCard }
 
 view PathScreen(id: Text) at "/paths/{id}" in Shell {
   live path = await Server.paths.one(id)
@@ -26,6 +27,9 @@ view PathScreen(id: Text) at "/paths/{id}" in Shell {
     <VerdictBadge verdict={verdict_on(@path.route, @path.advice?.need)}/>
   </header>
   if not @path.note.is_blank() { <Remark label="{@whose} note" text={@path.note}/> }
+  if @path.situation is some(situation) {
+    <SituationCard path_id={id} situation={situation} is_own={@path.is_own}/>
+  }
   <PathAndOutcome path={@path}/>
 }
 
@@ -41,7 +45,6 @@ view PathAndOutcome(path: PathDetail) {
     <div class="stack">
       if path.advice is some(advice) {
         <RecordedOutcome path={path} advice={advice}/>
-        if path.situation is some(words) { <Remark label="The situation" text={words}/> }
       } else if not @is_advising {
         <ServiceCard label="The guide's result" service={path.root.service_at(path.route)}/>
         <p class="muted">"An adviser will record whether this was the right service."</p>
