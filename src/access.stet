@@ -4,6 +4,8 @@ import calls
 import server/backend { Staff, Tx, User }
 import server/members { Members }
 import server/private_rows { Private }
+import ../share/tree { Route }
+import ../share/verdict { Need }
 import ./roles { Duty, Role }
 import ./state { Outcome, SavedDraft, SavedPath, Situation, State }
 import ./tally { Finding }
@@ -136,6 +138,20 @@ pub fn paths_awaiting_answer(db: State, user: User) -> List<PathRecord> {
     .all_with_key(it => it.awaited, user.id)
     .keys()
     .filter_map(id => find_path(db, user.id, Role.employee.rank(), id))
+}
+
+// A situation that its owner is sharing, with enough of its path to say where it belongs.
+pub data SharedCase { id: Text, words: Text, edition: Int, taken: Route, need: Need }
+
+pub fn shared_cases(db: State, rank: Int) -> List<SharedCase> {
+  permit(rank, :see_ranking)
+  db.situations.all_by(it => it.shared).keys().filter_map(path_id => shared_case(db, path_id))
+}
+
+fn shared_case(db: State, path_id: Str) -> SharedCase? {
+  record = try find_path(db, try db.situations.get(path_id)?.owner, Role.employee.rank(), path_id)
+  some(Situation { id, words, consent: :given }) = record.situation else return none
+  SharedCase { id, words, edition: record.path.edition, taken: record.path.route, need: try record.outcome?.need }
 }
 
 // All that the ranking may know of the paths that have outcomes. It leaves out whose they are, when

@@ -21,6 +21,7 @@ import ./people
 import ./privacy  // so that its claims are proved
 import ./ranking
 import ./routes
+import ./shared_situations
 import ./state { database }
 
 // Only these can look inside a saved path, an outcome or a situation.
@@ -34,10 +35,14 @@ claim never uses access.open except [
   access.path_to_advise_on,
   access.situation_to_answer,
   access.paths_awaiting_answer,
+  access.shared_cases,
 ]
 
 // The findings have each person's route, so only the ranking may read them.
 claim never uses access.findings except [ranking.overview, ranking.question]
+
+// So has each shared case, and these send on just its words and the service needed.
+claim never uses access.shared_cases except [shared_situations.by_heading]
 
 // Only this gives leave to invite someone, or to change or disable their account.
 claim never uses members.as_staff except [access.as_admin]

@@ -64,11 +64,7 @@ fn row_for(db: State, record: PathRecord) -> PathRow {
     email: record.owner_email,
     note: path.note,
     sent_to: db.service_name(path.edition, path.route),
-    needed: match record.outcome?.need {
-      none => ""
-      some(:offered(route)) => db.service_name(path.edition, route)
-      some(:missing(name)) => name
-    },
+    needed: record.outcome.map(it => db.name_of_need(path.edition, it.need)) else "",
     verdict: verdict_on(path.route, record.outcome?.need),
     saved_at: path.saved_at,
   }

@@ -8,6 +8,7 @@ import ./access
 import ./counting { ledger_for }
 import ./flaws
 import ./roles
+import ./shared_situations { Listing, SharedSituation }
 import ./state { State }
 import ./tally { Count, Finding, History }
 
@@ -22,12 +23,18 @@ pub data Version {
   since: Moment,
   score: Score,
   turns: List<Turn>,
+  situations: List<SharedSituation> = [],
 }
 
 // `previous` is the score of the wording before this one.
 pub data RankedQuestion { key id: Text, rank: Int = 0, current: Version, previous: Score? }
 
-pub data MissingService { key name: Text, people: Int, is_offered_now: Bool }
+pub data MissingService {
+  key name: Text,
+  people: Int,
+  is_offered_now: Bool,
+  situations: List<SharedSituation> = [],
+}
 
 pub data Overview {
   root: Node,
@@ -72,6 +79,7 @@ export query overview(user: User, db: State) -> Overview {
   findings = access.findings(db, user)
   verdicts = findings.map(finding => verdict_on(finding.taken, finding.need))
   histories = ledger_for(db, findings).histories
+  captions = captions_for(db, user, histories)
   root = db.published_root()
   live_ids = question_ids(root)
   removed_ids = histories.keys().filter(id => not live_ids.has(id))
@@ -84,10 +92,19 @@ export query overview(user: User, db: State) -> Overview {
     right: verdicts.count(it => it is :right),
     wrong: verdicts.count(it => it is :wrong),
     missing: verdicts.count(it => it is :missing),
-    questions: ranking_of(db, live_ids, histories),
-    removed: ranking_of(db, removed_ids, histories),
-    missing_services: missing_services(findings, root),
+    questions: ranking_of(live_ids, histories, captions),
+    removed: ranking_of(removed_ids, histories, captions),
+    missing_services: missing_services(findings, root, captions.situations),
   }
+}
+
+// What's shown beside the figures, and plays no part in them. `dates` is by edition.
+data Captions { dates: Map<Int, Moment>, situations: Listing = Map() }
+
+fn captions_for(db: State, user: User, histories: Map<Text, History>) -> Captions {
+  var dates = Map<Int, Moment>()
+  for row in db.editions.all() { dates[row.key()] = row.read(it => it.published_at) }
+  Captions { dates, situations: shared_situations.by_heading(db, user.role, histories) }
 }
 
 spec fn has_question(root: Node, id: Text) -> Bool {
@@ -108,14 +125,18 @@ fn question_ids(root: Node) -> List<Text> {
   junctions.map(junction => junction.question_id)
 }
 
-fn ranking_of(db: State, ids: [Text], histories: Map<Text, History>) -> List<RankedQuestion> {
+fn ranking_of(
+  ids: [Text],
+  histories: Map<Text, History>,
+  captions: Captions,
+) -> List<RankedQuestion> {
   claim is_ranked(result)
   claim every id: Text { result.count(it => it.id == id) == ids.count_of(id) }
   claim every it in result {
     histories.get(it.id) is some(history) and summarizes(it, history)
   }
 
-  summaries = ids.map(id => summarize(db, id, histories[id]))
+  summaries = ids.map(id => summarize(id, histories[id], captions))
   spec unranked = summaries
   questions = ranked(summaries)
   proof has_same_questions(unranked, questions)
@@ -161,8 +182,11 @@ export query question(user: User, db: State, id: Text) -> QuestionReport {
   histories = ledger_for(db, access.findings(db, user)).histories
   history = histories.get(id) else fail calls.not_found("That question has never been published.")
   counts = history.earlier + [history.current]
+  captions = captions_for(db, user, histories)
   QuestionReport {
-    versions: List.filled_by(counts.size, i => version_of(db, i + 1, counts[i])).reversed(),
+    versions: List
+      .filled_by(counts.size, i => version_of(id, i + 1, counts[i], captions))
+      .reversed(),
     is_live: outline.find_question(db.published_root(), id) is not none,
     draft_place: if roles.may(user.role, :edit_guide) {
       outline.find_question(access.draft(db, user.role).root, id)?.id
@@ -245,12 +269,12 @@ spec fn is_score_of(score: Score, count: Count) -> Bool {
   score.misled == count.misled.size and score.reached == count.reached.size
 }
 
-fn summarize(db: State, id: Str, history: History) -> RankedQuestion {
+fn summarize(id: Str, history: History, captions: Captions) -> RankedQuestion {
   claim result.id == id and summarizes(result, history)
 
   RankedQuestion {
     id,
-    current: version_of(db, history.earlier.size + 1, history.current),
+    current: version_of(id, history.earlier.size + 1, history.current, captions),
     previous: history.earlier.last().map(count => score_of(count)),
   }
 }
@@ -259,7 +283,7 @@ fn score_of(count: Count) -> Score {
   Score { misled: count.misled.size, reached: count.reached.size }
 }
 
-fn version_of(db: State, number: Int, count: Count) -> Version {
+fn version_of(id: Str, number: Int, count: Count, captions: Captions) -> Version {
   claim result.number == number and has_figures_of(result, count)
 
   answers = count.wording.answers
@@ -270,13 +294,22 @@ fn version_of(db: State, number: Int, count: Count) -> Version {
 
   // Ties can't be left as they came, since that would show whose path was saved first.
   turns.sort_by(turn => (-turn.people, turn.took[..], turn.needed[..]))
-  since = db.editions.read(count.first_edition, it => it.published_at)
-    else panic("editions are never removed")
-  Version { number, wording: count.wording, since, score: score_of(count), turns }
+  Version {
+    number,
+    wording: count.wording,
+    since: captions.dates[count.first_edition],
+    score: score_of(count),
+    turns,
+    situations: captions.situations.get(:wording(id, count.first_edition)) else [],
+  }
 }
 
 // The alphabet settles spellings and ties, so that neither shows whose path was saved first.
-fn missing_services(findings: [Finding], root: Node) -> List<MissingService> {
+fn missing_services(
+  findings: [Finding],
+  root: Node,
+  situations: Listing = Map(),
+) -> List<MissingService> {
   var by_key = Map<Text, (Text, Set<Int>)>()
   for finding in findings {
     :missing(name) = finding.need else continue
@@ -291,6 +324,7 @@ fn missing_services(findings: [Finding], root: Node) -> List<MissingService> {
       name,
       people: people.size,
       is_offered_now: offered.has(key),
+      situations: situations.get(:missing(key)) else [],
     })
     .sorted_by(service => (-service.people, flaws.name_key(service.name)))
 }

@@ -1,6 +1,6 @@
 import tasks
 import server/scenarios { TestClient }
-import ./account { joined }
+import ./account { joined, signed_in }
 import ./drafting { publish_example }
 import ./main { play }
 import ./outcomes { advise, advise_need }
@@ -22,6 +22,19 @@ pub fn situation_on(reader: TestClient, path_id: Str) -> SituationDetail {
 
 pub fn share(owner: TestClient, path_id: Str, is_shared: Bool = true) {
   owner.send(Server.situations.answer(path_id, Seen.of(situation_on(owner, path_id)), is_shared))
+}
+
+// Saves a path that went wrong, and shares its situation. Returns the path's id.
+pub fn share_new(owner: TestClient, sent_to: Str, needed: Str, words: Str) -> Text {
+  id = save_path(owner, sent_to)
+  if needed.lower_ascii() is "legal" | "travel" {
+    advise_need(signed_in("ada"), id, :missing(needed), words)
+  } else {
+    advise(signed_in("ada"), id, needed, words)
+  }
+
+  share(owner, id)
+  id
 }
 
 test "a situation has up to 300 characters, and only goes with a wrong or missing result" {

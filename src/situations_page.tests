@@ -1,15 +1,17 @@
 // Scenes in which people share their situations, and editors read them.
-import test_tabs { css }
+import test_tabs { BrowserTab, css }
 import server/scenarios { wait }
 import ./account { joined }
-import ./drafting { publish_example }
+import ./drafting { publish_draft, publish_example, reword_draft }
 import ./main { play }
 import ./outcomes { advise }
 import ./paths { save_path }
 import ./people { invited }
-import ./situations { hotel, situation_on }
+import ./situations { hotel, share, share_new, situation_on }
 
 with scenarios, test_tabs
+
+const pay_question = "Is it about getting paid?"
 
 test "the link counts what awaits an answer, and the owner can change their mind" {
   play(() => {
@@ -53,5 +55,89 @@ test "sharing is refused if the words change on screen, and the new ones are sho
     tab.click("Share it")
     wait(15s)
     expect situation_on(ann, id).consent is :given
+  })
+}
+
+// Lists the ranking's situations, each after the question that it's under.
+fn listed(tab: BrowserTab) -> List<Text> {
+  tab.visit("/ranking")
+  var found = List<Text>()
+  for i, question in tab.texts(css(".ranking a")) {
+    found += tab.texts(css(".ranking > li:nth-child({i + 1}) li")).map(it => "{question} {it}")
+  }
+
+  found
+}
+
+test "an editor reads a situation once it's shared, and nothing else of its path" {
+  play(() => {
+    (_, (ann, ann_id), (ada, _)) = (publish_example(), invited("annabel"), invited("ada", :adviser))
+    id = save_path(ann, "Payroll", "Room 12, 3 May")
+    advise(ada, id, "Expenses", hotel, "Bring the receipt")
+    tab = invited("ed", :editor).0.open_tab("/ranking")
+    expect tab.texts(css(".score small"))[0] == "100% of 1 person"
+    for target in [pay_question, "Reword"] { tab.click(target) }
+    expect not tab.received_text().contains("hotel")
+
+    share(ann, id)
+    wait(15s)
+    expect tab.texts(css(".situations li")) == ["{hotel} Needed Expenses"]
+    expect listed(tab) == ["{pay_question} {hotel} Needed Expenses"]
+    tab.click(pay_question)
+    expect tab.texts(css(".situations li")) == ["{hotel} Needed Expenses"]
+    expect tab.received_text().contains("hotel")
+    for secret in ["Room 12", "receipt", "annabel", ann_id, id] {
+      expect not tab.received_text().contains(secret)
+    }
+  })
+}
+
+test "a correction hides a situation until it's shared again, unless it's only to the reply" {
+  play(() => {
+    (editor, ann, (ada, _)) = (publish_example(), joined("ann"), invited("ada", :adviser))
+    (id, tab) = (share_new(ann, "Payroll", "Expenses", hotel), editor.open_tab("/"))
+    advisers_tab = ada.open_tab("/paths/{id}")
+    advisers_tab.click("Correct the outcome")
+    advisers_tab.type("Reply (optional)", "Bring the receipt")
+    advisers_tab.click("Record outcome")
+    expect ann.send(Server.paths.one(id)).advice?.reply == "Bring the receipt"
+    expect listed(tab) == ["{pay_question} {hotel} Needed Expenses"]
+
+    advise(ada, id, "Facilities", hotel)
+    expect listed(tab).is_empty()
+    share(ann, id)
+    expect listed(tab) == ["What do you need help with? {hotel} Needed Facilities"]
+    advise(ada, id, "Payroll")
+    expect listed(tab).is_empty()
+  })
+}
+
+test "situations go in alphabetical order, under the words that were read or the missing service" {
+  play(() => {
+    (editor, ann, _) = (publish_example(), joined("ann"), invited("ada", :adviser))
+    for words in ["Zoo tickets", "a hotel", "École fees", "Bus fare"] {
+      _ = share_new(ann, "Payroll", "Expenses", words)
+    }
+
+    for (old_text, text) in [(pay_question, "Is it salary?"), ("Is it salary?", "Is it wages?")] {
+      reword_draft(editor, old_text, text)
+      publish_draft(editor)
+      _ = share_new(ann, "Expenses", "Payroll", "After {text}")
+    }
+
+    for (needed, words) in [("legal", "My will"), ("Travel", "A visa"), ("Legal", "a lease")] {
+      _ = share_new(ann, "Payroll", needed, words)
+    }
+
+    tab = editor.open_tab("/")
+    expect listed(tab) == ["Is it wages? After Is it wages? Needed Payroll"]
+    expect tab.texts(css(".missing > li:first-child li"))
+      == ["a lease Needed Legal", "My will Needed legal"]
+    expect tab.texts(css(".missing > li:last-child q")) == ["A visa"]
+    tab.click("Is it wages?")
+    expect [1, 2, 3].map(nth => tab.texts(css("article:nth-child({nth}) q")).join(", "))
+      == ["After Is it wages?", "After Is it salary?", "a hotel, Bus fare, École fees, Zoo tickets"]
+    tab.click("Reword")
+    expect tab.texts(css("q")) == ["After Is it wages?"]
   })
 }

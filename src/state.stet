@@ -38,12 +38,14 @@ pub data Outcome { need: Need, reply: Note, adviser_id: Text, recorded_at: Momen
 // words, and once that's over, it's never heard of again.
 pub data Situation { id: Text, words: SituationText, consent: Consent }
 
-// `awaited` is by owner.
-pub data SituationIndexes { awaited: store.Index<Text> }
+// `awaited` is by owner, and `shared` is by the situation's id.
+pub data SituationIndexes { awaited: store.Index<Text>, shared: store.Index<Text> }
 
 pub SituationIndexes is store.Indexes<Text, Private<Situation>> {
   fn add_keys(edit self, _path_id: Text, stored: Private<Situation>) {
-    if stored.read_for_index(@awaited).consent is :awaited { @awaited.add(stored.owner) }
+    situation = stored.read_for_index(@shared)
+    if situation.consent is :awaited { @awaited.add(stored.owner) }
+    if situation.consent is :given { @shared.add_unique(situation.id) }
   }
 }
 
@@ -91,6 +93,13 @@ pub fn State.root_of(self, edition: Int) -> Node {
 pub fn State.service_name(self, edition: Int, route: [Int]) -> Text {
   @editions.read(edition, it => Text(it.root.service_at(route).name))
     else panic("editions are never removed")
+}
+
+pub fn State.name_of_need(self, edition: Int, need: Need) -> Text {
+  match need {
+    :offered(route) => @service_name(edition, route)
+    :missing(name) => name
+  }
 }
 
 pub fn State.leads_to_service(self, edition: Int, route: [Int]) -> Bool {

@@ -74,6 +74,13 @@ pub spec fn History.covers(self, nth: Int, edition: Int) -> Bool {
     and (nth == @earlier.size or edition < @count(nth + 1).first_edition)
 }
 
+// Where the count began that covers an edition which has this question.
+pub fn History.first_edition_for(self, edition: Int) -> Int {
+  if @current.first_edition <= edition { return @current.first_edition }
+  @earlier.last_where(count => count.first_edition <= edition)?.first_edition
+    else panic("a question has a count for each edition that it's in")
+}
+
 fn History.publish(edit self, wording: Wording, edition: Int) {
   // Rewording starts a fresh count and keeps the old ones. Nothing else restarts a count.
   claim if wording == (old self).current.wording {

@@ -7,6 +7,7 @@ import ./place_actions { PlaceActions }
 import ./question_forms { NewQuestionForm, QuestionEditor }
 import ./scores { WrongTurn, people }
 import ./service_forms { NewServiceForm, ServiceEditor }
+import ./situation_list { SituationList }
 
 pub view PlacePanel(bench: Workbench, place: Place) {
   <div class="card stack">
@@ -46,6 +47,7 @@ view Evidence(question_id: Str) {
         "The published wording has misled {people(published.score.misled)}"
       </a>
       for i, turn in published.turns key i { <WrongTurn turn={turn}/> }
+      <SituationList situations={published.situations}/>
     </div>
   }
 }

@@ -4,6 +4,7 @@ import locale
 import ../../src/ranking { Version }
 import ./layout { Shell }
 import ./scores { ScoreBar, WrongTurn }
+import ./situation_list { SituationList }
 
 view QuestionScreen(id: Text) at "/ranking/{id}" in Shell {
   live report = await Server.ranking.question(id)
@@ -47,6 +48,7 @@ view VersionCard(version: Version, is_live: Bool) {
     <div class="stack" style.gap=".6rem">
       <ScoreBar score={version.score}/>
       for i, turn in version.turns key i { <WrongTurn turn={turn}/> }
+      <SituationList situations={version.situations}/>
     </div>
   </article>
 }

@@ -4,6 +4,7 @@ import ../../src/ranking { MissingService, Overview, RankedQuestion }
 import ./guide_map { GuideMap }
 import ./layout { Shell }
 import ./scores { ScoreBar, WrongTurn, people, percent }
+import ./situation_list { SituationList }
 
 table Look | label: Str {
   list     | "Ranked list"
@@ -95,6 +96,7 @@ view RankedList(questions: [RankedQuestion]) {
         <div class="about">
           <a href="/ranking/{question.id}">{current.wording.text}</a>
           if current.turns.first() is some(turn) { <WrongTurn turn={turn}/> }
+          <SituationList situations={current.situations}/>
           if question.previous is some(previous) {
             <p class="previous muted">
               <span class="badge primary">"Wording {current.number}"</span>
@@ -110,7 +112,10 @@ view RankedList(questions: [RankedQuestion]) {
 
 view MissingRow(service: MissingService) {
   <li>
-    <div>{service.name} <small>" Needed by {people(service.people)}"</small></div>
+    <div>
+      {service.name} <small>" Needed by {people(service.people)}"</small>
+      <SituationList situations={service.situations}/>
+    </div>
     if service.is_offered_now { <span class="badge success">"Now in the guide"</span> }
   </li>
 }

@@ -1,0 +1,45 @@
+// The situations that their owners share, as the ranking's readers get them.
+import text_search
+import ../share/blame { find_fork }
+import ./access { SharedCase }
+import ./flaws
+import ./state { State }
+import ./tally { History }
+
+pub data SharedSituation { key id: Text, words: Text, needed: Text }
+
+// What a situation is listed under. A wording goes by the edition in which its count began.
+pub type Heading = wording(question_id: Text, first_edition: Int) | missing(name_key: Text)
+
+pub type Listing = Map<Heading, List<SharedSituation>>
+
+pub fn by_heading(db: State, rank: Int, histories: Map<Text, History>) -> Listing {
+  var found = Listing()
+  for shared in in_order(access.shared_cases(db, rank)) {
+    found.get_or_insert(heading_for(db, shared, histories), []).push(shown(db, shared))
+  }
+
+  found
+}
+
+// No order may show whose path was saved or shared first, and an id's digits are random.
+pub fn sort_key(words: Str, id: Str) -> (Text, Text, Text) { (text_search.fold(words), words, id) }
+
+fn in_order(cases: [SharedCase]) -> List<SharedCase> {
+  cases.sorted_by(it => sort_key(it.words, it.id))
+}
+
+fn shown(db: State, shared: SharedCase) -> SharedSituation {
+  SharedSituation { id: shared.id, words: shared.words, needed: db.name_of_need(shared.edition, shared.need) }
+}
+
+fn heading_for(db: State, shared: SharedCase, histories: Map<Text, History>) -> Heading {
+  match shared.need {
+    :missing(name) => :missing(flaws.name_key(name))
+    :offered(correct) => {
+      some(some(fork)) = db.editions.read(shared.edition, it => find_fork(it.root, shared.taken, correct))
+        else panic("a right result has no situation")
+      :wording(fork.question_id, histories[fork.question_id].first_edition_for(shared.edition))
+    }
+  }
+}
