@@ -145,10 +145,17 @@ pub data SharedCase { id: Text, words: Text, edition: Int, taken: Route, need: N
 
 pub fn shared_cases(db: State, rank: Int) -> List<SharedCase> {
   permit(rank, :see_ranking)
-  db.situations.all_by(it => it.shared).keys().filter_map(path_id => shared_case(db, path_id))
+  db.situations.all_by(it => it.shared).keys().filter_map(path_id => case_on(db, path_id))
 }
 
-fn shared_case(db: State, path_id: Str) -> SharedCase? {
+// Returns none if no situation is being shared under this id.
+pub fn shared_case(db: State, rank: Int, id: Str) -> SharedCase? {
+  permit(rank, :see_ranking)
+  (path_id, _) = try db.situations.find(it => it.shared, id)
+  case_on(db, path_id)
+}
+
+fn case_on(db: State, path_id: Str) -> SharedCase? {
   record = try find_path(db, try db.situations.get(path_id)?.owner, Role.employee.rank(), path_id)
   some(Situation { id, words, consent: :given }) = record.situation else return none
   SharedCase { id, words, edition: record.path.edition, taken: record.path.route, need: try record.outcome?.need }

@@ -152,7 +152,7 @@ export mutation publish(edit db: State, edit tx: Tx, seen: Seen<Int>) {
   db.editions.insert(db.latest_edition() + 1, Edition { root, published_at: tx.now })
 }
 
-fn check_seen(db: State, tx: Tx, seen: Seen<Int>) {
+pub fn check_seen(db: State, tx: Tx, seen: Seen<Int>) {
   seen.check_unchanged(
     access.draft(db, tx.role).revision,
     "The draft has changed since you saw it. Check it, and try again.",

@@ -149,6 +149,11 @@ pub fn offers(root: Node, service_name: Str) -> Bool {
   service_keys(root).has(name_key(service_name))
 }
 
+pub fn route_to(root: Node, service_name: Str) -> Route? {
+  key = name_key(service_name)
+  outline.destinations(root).first_where(it => name_key(it.service.name) == key)?.route
+}
+
 pub fn service_keys(root: Node) -> Set<Text> {
   Set.of(outline.destinations(root).map(it => name_key(it.service.name)))
 }

@@ -36,13 +36,15 @@ claim never uses access.open except [
   access.situation_to_answer,
   access.paths_awaiting_answer,
   access.shared_cases,
+  access.shared_case,
 ]
 
 // The findings have each person's route, so only the ranking may read them.
 claim never uses access.findings except [ranking.overview, ranking.question]
 
 // So has each shared case, and these send on just its words and the service needed.
-claim never uses access.shared_cases except [shared_situations.by_heading]
+claim never uses access.shared_cases except [shared_situations.all, shared_situations.by_heading]
+claim never uses access.shared_case except [shared_situations.find]
 
 // Only this gives leave to invite someone, or to change or disable their account.
 claim never uses members.as_staff except [access.as_admin]

@@ -12,6 +12,7 @@ import ./ranking
 import ./reset
 import ./situations
 import ./state { database }
+import ./trials
 
 // To keep one user from filling the server, add `calls_per_tenant` (`stet doc OVERLOAD`).
 pub fn config() -> http.Config {
@@ -31,6 +32,7 @@ pub fn add(edit router: backend.Router) {
   ranking.add_routes(edit router)
   reset.add_routes(edit router)
   situations.add_routes(edit router)
+  trials.add_routes(edit router)
   backend.add_sign_out(edit router, database)
   router.background(() => account_mail.send_codes(database))
   router.background(() => account_mail.send_links(database))

@@ -1,4 +1,5 @@
 // The situations that their owners share, as the ranking's readers get them.
+import fields
 import text_search
 import ../share/blame { find_fork }
 import ./access { SharedCase }
@@ -7,6 +8,16 @@ import ./state { State }
 import ./tally { History }
 
 pub data SharedSituation { key id: Text, words: Text, needed: Text }
+
+pub SharedSituation is fields.Fields
+
+pub fn all(db: State, rank: Int) -> List<SharedSituation> {
+  in_order(access.shared_cases(db, rank)).map(it => shown(db, it))
+}
+
+pub fn find(db: State, rank: Int, id: Str) -> SharedSituation? {
+  access.shared_case(db, rank, id).map(it => shown(db, it))
+}
 
 // What a situation is listed under. A wording goes by the edition in which its count began.
 pub type Heading = wording(question_id: Text, first_edition: Int) | missing(name_key: Text)

@@ -43,12 +43,14 @@ export mutation answer(
   consent: Consent = if is_shared { :given } else { :declined }
   if consent == situation.consent { return }
   answered = Situation { ..situation, id: new_id(edit tx), consent }
+  leave_trials(edit db, situation)
   db.situations.put(path_id, Private(tx.user_id, answered))
 }
 
 // Saves what an adviser typed. `saved` is the path as it was before they recorded `need`.
 pub fn write(edit db: State, edit tx: Tx, saved: PathRecord, need: Need, typed: SituationText) {
   words = words_in(typed) else {
+    leave_trials(edit db, saved.situation)
     db.situations.remove(saved.id)
     return
   }
@@ -60,7 +62,13 @@ pub fn write(edit db: State, edit tx: Tx, saved: PathRecord, need: Need, typed: 
   is_same_need = saved.outcome is some(outcome) and is_same_service(outcome.need, need)
   if is_same_need and saved.situation?.words == words { return }
   asked = Situation { id: new_id(edit tx), words, consent: :awaited }
+  leave_trials(edit db, saved.situation)
   db.situations.put(saved.id, Private(saved.owner_id, asked))
+}
+
+fn leave_trials(edit db: State, situation: Situation?) {
+  id = situation?.id else return
+  _ = db.picks.remove_range(:under(id))
 }
 
 // The store's ids begin with 14 digits that say when they were made, which could point to the

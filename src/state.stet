@@ -49,6 +49,18 @@ pub SituationIndexes is store.Indexes<Text, Private<Situation>> {
   }
 }
 
+// `root` is a copy of the draft. Trials are numbered from 1.
+pub data Trial { root: Node, started_at: Moment }
+
+// One of a trial's situations. `correct` leads to the needed service in that trial's copy.
+pub data Pick { correct: Route }
+
+pub data PickIndexes { trial: store.Index<Int> }
+
+pub PickIndexes is store.Indexes<(Text, Int), Pick> {
+  fn add_keys(edit self, key: (Text, Int), _pick: Pick) { @trial.add(key.1) }
+}
+
 // An invitation that hasn't been accepted. It belongs to the admin who last sent it.
 pub data SentInvitation { sender_id: Text }
 
@@ -71,6 +83,12 @@ pub type State {
   // A situation is under its path's id too, and has the same owner.
   pub situations: store.Table<Text, Private<Situation>, store.InMemory, SituationIndexes> =
     store.Table(),
+
+  pub trials: store.Table<Int, Trial> = store.Table(),  // by number
+  pub open_trial: Int? = none,
+
+  // By the situation's id and the trial's number.
+  pub picks: store.Table<(Text, Int), Pick, store.InMemory, PickIndexes> = store.Table(),
 
   // By the invitee's user id. An invitation from before this table has no row, and is nobody's.
   pub invitations: store.Table<Text, SentInvitation, store.InMemory, InvitationIndexes> =
@@ -121,6 +139,19 @@ pub fn is_same_service(a: Need, b: Need) -> Bool {
     (:missing(one), :missing(other)) => flaws.name_key(one) == flaws.name_key(other)
     else => a == b
   }
+}
+
+pub fn State.is_shared(self, situation_id: Str) -> Bool {
+  @situations.count_by(it => it.shared, situation_id) > 0
+}
+
+// The ids of the situations that are still in a trial.
+pub fn State.picked_for(self, trial: Int) -> List<Text> {
+  @picks.all_with_key(it => it.trial, trial).keys().map(key => key.0)
+}
+
+pub fn State.copy_has_service_at(self, trial: Int, route: [Int]) -> Bool {
+  @trials.get(trial) is some(started) and started.root.has_service_at(route)
 }
 
 // Only its owner can remove a path, so with no limit one account could fill the server for good.
@@ -218,7 +249,18 @@ pub State is saved_state.Stored {
   // nothing is saved. state.tests breaks each one on purpose.
   fn rules(before: State, after: State, edit tx: saved_state.Tx) {
     // A new table won't compile until it's listed here. Give it a rule, or write `name: _`.
-    State { names, drafts: _, editions: _, paths, outcomes, situations: _, invitations: _ } = after
+    State {
+      names,
+      drafts: _,
+      editions: _,
+      paths,
+      outcomes,
+      situations: _,
+      trials: _,
+      open_trial: _,
+      picks: _,
+      invitations: _,
+    } = after
 
     only_own_name = names.all_changes(before.names, (member_id, _, _) => member_id == tx.user_id)
     tx.guard_rule(
@@ -235,6 +277,7 @@ pub State is saved_state.Stored {
     invitation_rules(before, after, edit tx)
     guide_rules(before, after, edit tx)
     ownership_rules(before, after, edit tx)
+    trial_rules(before, after, edit tx)
 
     // The rest look inside private rows, so main.stet sees to it that no query can call them.
     situation_rules(before, after, edit tx)
@@ -344,6 +387,43 @@ fn guide_rules(before: State, after: State, edit tx: saved_state.Tx) {
   proved require kept_sound
 }
 
+fn trial_rules(before: State, after: State, edit tx: saved_state.Tx) {
+  State { trials, open_trial, picks, .. } = after
+
+  are_untouched =
+    trials.all_changes(before.trials, (_, _, _) => false) and open_trial == before.open_trial
+  kept_editors = tx.keeps_rule(
+    "only editors and admins start or close a trial",
+    are_untouched or roles.may(tx.role, :edit_guide),
+  )
+  proved require kept_editors
+
+  copies_are_fixed = trials.all_changes(before.trials, (_, was, now) => {
+    was is none and now is some(trial) and flaws.in_edition(trial.root) is none
+  })
+
+  kept_copies =
+    tx.keeps_rule("a trial's copy is fit to publish, and is never changed", copies_are_fixed)
+  proved require kept_copies
+
+  only_new_opens = open_trial is none
+    or open_trial == before.open_trial
+    or (before.open_trial is none and open_trial is some(number) and not before.trials.has(number))
+  kept_closed =
+    tx.keeps_rule("a trial only opens as it starts, when no other is open", only_new_opens)
+  proved require kept_closed
+
+  picks_are_fixed = picks.all_changes(before.picks, ((situation_id, trial), was, now) => {
+    pick = now else return not after.is_shared(situation_id)
+    was is none
+      and not before.trials.has(trial)
+      and after.is_shared(situation_id)
+      and after.copy_has_service_at(trial, pick.correct)
+  })
+
+  tx.guard_rule("a situation is in a trial from its start, until it isn't shared", picks_are_fixed)
+}
+
 fn inside<T: Copy>(stored: Private<T>?) -> T? {
   row = try stored
   copy row.read(private_rows.read_as(row.owner))
@@ -372,6 +452,13 @@ fn situation_rules(before: State, after: State, edit tx: saved_state.Tx) {
 
   kept_asking = tx.keeps_rule("a correction to the needed service asks again", asks_again)
   proved require kept_asking
+
+  leave_trials = situations.all_changes(before.situations, (_, was, _) => {
+    ended = inside(was) else return true
+    after.picks.count_under(ended.id) == 0
+  })
+
+  tx.guard_rule("a situation that changes leaves every trial", leave_trials)
 
   have_causes = situations.all_changes(before.situations, (id, _, _) => situation_fits(after, id))
     and outcomes.all_changes(before.outcomes, (id, _, _) => situation_fits(after, id))

@@ -24,6 +24,10 @@ fn outcome_for(owner: Str, need: Need = :offered([0, 0])) -> Private<Outcome> {
 // Returns whether the rules let `user_id` make this edit. Ann has saved three paths. One was right,
 // and one was wrong and has a situation that she shares.
 fn is_allowed(user_id: Str, role: Int = 0, make_edit: fn(edit State)) -> Bool {
+  may_change(an_office(), user_id, role, make_edit)
+}
+
+fn an_office() -> State {
   var before = State {}
   before.editions.insert(1, an_edition())
   before.paths.insert("waiting", path_by("ann"))
@@ -32,6 +36,10 @@ fn is_allowed(user_id: Str, role: Int = 0, make_edit: fn(edit State)) -> Bool {
   before.paths.insert("wrong", path_by("ann"))
   before.outcomes.insert("wrong", outcome_for("ann"))
   before.situations.insert("wrong", situation_for("ann", consent: :given))
+  before
+}
+
+fn may_change(before: State, user_id: Str, role: Int, make_edit: fn(edit State)) -> Bool {
   var after = copy before, tx = saved_state.fake_tx(user_id, Moment.epoch(), role)
   make_edit(edit after)
   saved_state.run_rules(before, after, edit tx)
@@ -236,4 +244,72 @@ test "a situation goes with its owner's wrong or missing result" {
     db.outcomes.put("wrong", outcome_for("ann", :offered([2])))
     db.situations.put("wrong", situation_for("ann"))
   })
+}
+
+const shared_id = "A hotel given"
+
+fn start_trial(edit db: State, number: Int, root: Node = small_guide()) {
+  db.trials.put(number, Trial { root, started_at: Moment.epoch() })
+  db.picks.put((shared_id, number), Pick { correct: [0, 0] })
+  db.open_trial = number
+}
+
+// Ann's situation is in a closed trial and in an open one.
+fn an_office_with_trials() -> State {
+  var db = an_office()
+  for number in [1, 2] { start_trial(edit db, number) }
+  db
+}
+
+fn may_change_trials(user_id: Str, role: Role, make_edit: fn(edit State)) -> Bool {
+  may_change(an_office_with_trials(), user_id, role.rank(), make_edit)
+}
+
+test "only editors and admins start or close a trial" {
+  role = Role.all[each(0..4)]
+  expect is_allowed("ed", role.rank(), db => start_trial(edit db, 1)) == (role is :editor | :admin)
+  expect may_change_trials("ed", role, db => { db.open_trial = none }) == (role is :editor | :admin)
+}
+
+test "a trial's copy is fit to publish, and is never changed" {
+  unfinished = ask("Q", [ask("R", [end("IT"), end("HR")]), :open])
+  expect not is_allowed("ed", Role.editor.rank(), db => start_trial(edit db, 1, unfinished))
+  other = Trial { root: ask("Q", [end("IT"), end("HR")]), started_at: Moment.epoch() }
+  expect not may_change_trials("ed", :editor, db => db.trials.put(2, other))
+  expect not may_change_trials("ed", :editor, db => db.trials.remove(1))
+}
+
+test "a trial only opens as it starts, when no other is open" {
+  expect not may_change_trials("ed", :editor, db => start_trial(edit db, 3))
+  var before = an_office_with_trials()
+  before.open_trial = none
+  expect may_change(before, "ed", Role.editor.rank(), db => start_trial(edit db, 3))
+  expect not may_change(before, "ed", Role.editor.rank(), db => { db.open_trial = 2 })
+}
+
+test "a situation is in a trial from its start, until it isn't shared" {
+  expect not may_change_trials("ed", :editor, db => db.picks.remove((shared_id, 1)))
+  expect not may_change_trials("ed", :editor, db => db.picks.put((shared_id, 1), Pick {
+    correct: [2],
+  }))
+
+  var before = an_office_with_trials()
+  before.picks.remove((shared_id, 2))
+  expect not may_change(before, "ed", Role.editor.rank(), db => db.picks.put((shared_id, 2), Pick {
+    correct: [2],
+  }))
+
+  (id, correct) = each(("unshared", [0, 0]), (shared_id, [0, 1]))
+  expect not is_allowed("ed", Role.editor.rank(), db => {
+    start_trial(edit db, 1)
+    db.picks.put((id, 1), Pick { correct })
+  })
+}
+
+test "a situation that changes leaves every trial" {
+  left = each(0..3)
+  expect may_change_trials("ann", :employee, db => {
+    db.situations.put("wrong", situation_for("ann", consent: :declined))
+    for number in 1..left + 1 { db.picks.remove((shared_id, number)) }
+  }) == (left == 2)
 }

@@ -1,0 +1,77 @@
+// Trials of the draft, as the editors run them and the ranking's readers see them.
+import calls { Seen }
+import fields
+import server/backend { Tx, User }
+import ./access
+import ./drafting
+import ./flaws
+import ./shared_situations { SharedSituation }
+import ./state { Pick, State, Trial }
+
+const max_situations = 10
+
+pub data TrialRow { key number: Int, started_at: Moment, is_open: Bool, situations: Int }
+
+pub TrialRow is fields.Fields
+
+// The newest comes first.
+export query list(user: User, db: State) -> List<TrialRow> {
+  access.permit(user.role, :see_ranking)
+  db.trials.all().reversed().map(row => TrialRow {
+    number: row.key(),
+    started_at: row.read(it => it.started_at),
+    is_open: db.open_trial == row.key(),
+    situations: db.picks.count_by(it => it.trial, row.key()),
+  })
+}
+
+export query choices(user: User, db: State) -> List<SharedSituation> {
+  access.permit(user.role, :edit_guide)
+  shared_situations.all(db, user.role)
+}
+
+// `seen` is the draft's revision, since employees will be shown all of it. Returns the trial's
+// number.
+export mutation start(
+  edit db: State,
+  edit tx: Tx,
+  seen: Seen<Int>,
+  situation_ids: List<Text>,
+) -> Int {
+  drafting.check_seen(db, tx, seen)
+  if db.open_trial is not none {
+    fail calls.invalid("A trial is already open. Close that one first.")
+  }
+
+  if not (1 <= situation_ids.size <= max_situations)
+      or Set.of(situation_ids).size < situation_ids.size {
+    fail calls.invalid("Pick 1 to {max_situations} different situations.")
+  }
+
+  root = access.draft(db, tx.role).root
+  if flaws.in_edition(root) is some(flaw) { fail calls.invalid("The draft isn't ready. {flaw}") }
+
+  number = db.trials.size() + 1
+  for id in situation_ids {
+    situation = shared_situations.find(db, tx.role, id) else fail calls.invalid(
+      "One of those situations isn't being shared. Check them, and try again."
+    )
+    correct = flaws.route_to(root, situation.needed) else fail calls.invalid(
+      "No answer in the draft leads to {situation.needed}, which one of these situations needs."
+    )
+    db.picks.insert((id, number), Pick { correct })
+  }
+
+  db.trials.insert(number, Trial { root, started_at: tx.now })
+  db.open_trial = number
+  number
+}
+
+// This takes the number so that a screen that's behind can't close a newer trial.
+export mutation close(edit db: State, edit tx: Tx, number: Int) {
+  access.permit(tx.role, :edit_guide)
+  if not db.trials.has(number) { fail no_such_trial() }
+  if db.open_trial == number { db.open_trial = none }
+}
+
+fn no_such_trial() -> calls.CallError { calls.not_found("There's no such trial.") }
