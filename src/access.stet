@@ -20,6 +20,7 @@ table refusal(duty: Duty) -> Str {
   :see_ranking   => "Only editors and advisers can see the ranking."
   :edit_guide    => "Only editors can work on the guide."
   :manage_people => "Only admins can manage accounts."
+  :try_situations => "Only employees take part in trials, since other roles can read the answers."
 }
 
 // Every change to someone else's account needs this.
@@ -159,6 +160,20 @@ fn case_on(db: State, path_id: Str) -> SharedCase? {
   record = try find_path(db, try db.situations.get(path_id)?.owner, Role.employee.rank(), path_id)
   some(Situation { id, words, consent: :given }) = record.situation else return none
   SharedCase { id, words, edition: record.path.edition, taken: record.path.route, need: try record.outcome?.need }
+}
+
+// All that an employee is told of someone else's situation.
+pub data Prompt { key id: Text, words: Text }
+
+// Those in the open trial that aren't this person's own, and that they haven't tried.
+pub fn left_to_try(db: State, user_id: Str, rank: Int) -> List<Prompt> {
+  permit(rank, :try_situations)
+  trial = db.open_trial else return []
+  db.picked_for(trial).filter_map(id => {
+    (_, stored) = try db.situations.find(it => it.shared, id)
+    if stored.owner == user_id or db.tries.has((id, trial, user_id)) { return none }
+    Prompt { id, words: try open(stored.owner, Role.employee.rank(), stored)?.words }
+  })
 }
 
 // All that the ranking may know of the paths that have outcomes. It leaves out whose they are, when

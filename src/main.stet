@@ -37,6 +37,7 @@ claim never uses access.open except [
   access.paths_awaiting_answer,
   access.shared_cases,
   access.shared_case,
+  access.left_to_try,
 ]
 
 // The findings have each person's route, so only the ranking may read them.

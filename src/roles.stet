@@ -21,9 +21,10 @@ pub table with_rank(rank: Int) -> Role {
 claim every role: Role { with_rank(role.rank()) == role }
 
 // Anyone may answer the guide and save their own paths. These are the duties beyond that.
-pub type Duty = advise | see_ranking | edit_guide | manage_people
+pub type Duty = advise | see_ranking | edit_guide | manage_people | try_situations
 
 table has_duty(role: Role, duty: Duty) -> Bool {
+  :employee | :try_situations => true
   :adviser | :advise or :see_ranking     => true
   :editor  | :edit_guide or :see_ranking => true
   :admin   | :edit_guide or :see_ranking or :manage_people => true
@@ -41,6 +42,12 @@ pub fn may(rank: Int, duty: Duty) -> Bool {
   claim if duty is :see_ranking {
     result
       == (rank == Role.adviser.rank() or rank == Role.editor.rank() or rank == Role.admin.rank())
+  }
+
+  // Whoever can read a trial's answers can't take part.
+  claim if duty is :try_situations {
+    result
+      == (rank != Role.adviser.rank() and rank != Role.editor.rank() and rank != Role.admin.rank())
   }
 
   has_duty(with_rank(rank), duty)

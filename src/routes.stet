@@ -8,6 +8,7 @@ import ./guide
 import ./outcomes
 import ./paths
 import ./people
+import ./practice
 import ./ranking
 import ./reset
 import ./situations
@@ -29,6 +30,7 @@ pub fn add(edit router: backend.Router) {
   outcomes.add_routes(edit router)
   paths.add_routes(edit router)
   people.add_routes(edit router)
+  practice.add_routes(edit router)
   ranking.add_routes(edit router)
   reset.add_routes(edit router)
   situations.add_routes(edit router)

@@ -69,6 +69,7 @@ pub fn write(edit db: State, edit tx: Tx, saved: PathRecord, need: Need, typed: 
 fn leave_trials(edit db: State, situation: Situation?) {
   id = situation?.id else return
   _ = db.picks.remove_range(:under(id))
+  _ = db.tries.remove_range(:under(id))
 }
 
 // The store's ids begin with 14 digits that say when they were made, which could point to the

@@ -61,6 +61,18 @@ pub PickIndexes is store.Indexes<(Text, Int), Pick> {
   fn add_keys(edit self, key: (Text, Int), _pick: Pick) { @trial.add(key.1) }
 }
 
+// As with an outcome, no verdict or blame is saved.
+pub data Try { route: Route }
+
+// The situation's id, the trial's number and the id of the person who tried it.
+pub type TryKey = (Text, Int, Text)
+
+pub data TryIndexes { trial: store.Index<Int> }
+
+pub TryIndexes is store.Indexes<TryKey, Try> {
+  fn add_keys(edit self, key: TryKey, _try: Try) { @trial.add(key.1) }
+}
+
 // An invitation that hasn't been accepted. It belongs to the admin who last sent it.
 pub data SentInvitation { sender_id: Text }
 
@@ -89,6 +101,7 @@ pub type State {
 
   // By the situation's id and the trial's number.
   pub picks: store.Table<(Text, Int), Pick, store.InMemory, PickIndexes> = store.Table(),
+  pub tries: store.Table<TryKey, Try, store.InMemory, TryIndexes> = store.Table(),
 
   // By the invitee's user id. An invitation from before this table has no row, and is nobody's.
   pub invitations: store.Table<Text, SentInvitation, store.InMemory, InvitationIndexes> =
@@ -141,9 +154,12 @@ pub fn is_same_service(a: Need, b: Need) -> Bool {
   }
 }
 
-pub fn State.is_shared(self, situation_id: Str) -> Bool {
-  @situations.count_by(it => it.shared, situation_id) > 0
+fn State.sharer_of(self, situation_id: Str) -> Text? {
+  (_, stored) = try @situations.find(it => it.shared, situation_id)
+  stored.owner
 }
+
+fn State.is_shared(self, situation_id: Str) -> Bool { @sharer_of(situation_id) is not none }
 
 // The ids of the situations that are still in a trial.
 pub fn State.picked_for(self, trial: Int) -> List<Text> {
@@ -259,6 +275,7 @@ pub State is saved_state.Stored {
       trials: _,
       open_trial: _,
       picks: _,
+      tries: _,
       invitations: _,
     } = after
 
@@ -278,6 +295,7 @@ pub State is saved_state.Stored {
     guide_rules(before, after, edit tx)
     ownership_rules(before, after, edit tx)
     trial_rules(before, after, edit tx)
+    try_rules(before, after, edit tx)
 
     // The rest look inside private rows, so main.stet sees to it that no query can call them.
     situation_rules(before, after, edit tx)
@@ -424,6 +442,33 @@ fn trial_rules(before: State, after: State, edit tx: saved_state.Tx) {
   tx.guard_rule("a situation is in a trial from its start, until it isn't shared", picks_are_fixed)
 }
 
+fn try_rules(before: State, after: State, edit tx: saved_state.Tx) {
+  are_own = after.tries.all_changes(before.tries, ((_, trial, person), was, now) => {
+    made = now else return true
+    was is none
+      and person == tx.user_id
+      and roles.may(tx.role, :try_situations)
+      and before.open_trial == trial
+      and after.copy_has_service_at(trial, made.route)
+  })
+
+  kept_tries = tx.keeps_rule(
+    "a try is an employee's own way to a service in the open trial, and isn't changed",
+    are_own,
+  )
+  proved require kept_tries
+
+  follow_picks = after.tries.all_changes(before.tries, ((situation_id, trial, person), _, now) => {
+    is_picked = after.picks.has((situation_id, trial))
+    if now is none { not is_picked } else { is_picked and after.sharer_of(situation_id) != person }
+  })
+
+  tx.guard_rule(
+    "a try is at someone else's situation, and stays for as long as that does",
+    follow_picks,
+  )
+}
+
 fn inside<T: Copy>(stored: Private<T>?) -> T? {
   row = try stored
   copy row.read(private_rows.read_as(row.owner))
@@ -455,10 +500,10 @@ fn situation_rules(before: State, after: State, edit tx: saved_state.Tx) {
 
   leave_trials = situations.all_changes(before.situations, (_, was, _) => {
     ended = inside(was) else return true
-    after.picks.count_under(ended.id) == 0
+    after.picks.count_under(ended.id) == 0 and after.tries.count_under(ended.id) == 0
   })
 
-  tx.guard_rule("a situation that changes leaves every trial", leave_trials)
+  tx.guard_rule("a situation that changes leaves every trial, with its tries", leave_trials)
 
   have_causes = situations.all_changes(before.situations, (id, _, _) => situation_fits(after, id))
     and outcomes.all_changes(before.outcomes, (id, _, _) => situation_fits(after, id))

@@ -254,10 +254,11 @@ fn start_trial(edit db: State, number: Int, root: Node = small_guide()) {
   db.open_trial = number
 }
 
-// Ann's situation is in a closed trial and in an open one.
+// Ann's situation is in a closed trial, in which Bo tried it, and in an open one.
 fn an_office_with_trials() -> State {
   var db = an_office()
   for number in [1, 2] { start_trial(edit db, number) }
+  db.tries.put((shared_id, 1, "bo"), Try { route: [2] })
   db
 }
 
@@ -306,10 +307,35 @@ test "a situation is in a trial from its start, until it isn't shared" {
   })
 }
 
-test "a situation that changes leaves every trial" {
-  left = each(0..3)
+test "a situation that changes leaves every trial, with its tries" {
+  (left, takes_tries) = (each(0..3), each(false, true))
   expect may_change_trials("ann", :employee, db => {
     db.situations.put("wrong", situation_for("ann", consent: :declined))
     for number in 1..left + 1 { db.picks.remove((shared_id, number)) }
-  }) == (left == 2)
+    if takes_tries { db.tries.remove((shared_id, 1, "bo")) }
+  }) == (left == 2 and takes_tries)
+}
+
+fn may_try(user_id: Str, role: Role, key: TryKey, route: Route = [2]) -> Bool {
+  may_change_trials(user_id, role, db => db.tries.put(key, Try { route }))
+}
+
+test "a try is an employee's own way to a service in the open trial, and isn't changed" {
+  role = Role.all[each(0..4)]
+  expect may_try("bo", role, (shared_id, 2, "bo")) == (role is :employee)
+  expect not may_try("cy", role, (shared_id, 2, "bo"))
+  expect not may_try("cy", role, (shared_id, 1, "cy"))
+  expect not may_try("bo", role, (shared_id, 2, "bo"), [0])
+
+  var before = an_office_with_trials()
+  before.open_trial = 1
+  expect not may_change(before, "bo", role.rank(), db => db.tries.put((shared_id, 1, "bo"), Try {
+    route: [0, 0],
+  }))
+}
+
+test "a try is at someone else's situation, and stays for as long as that does" {
+  expect not may_try("ann", :employee, (shared_id, 2, "ann"))
+  expect not may_try("bo", :employee, ("unshared", 2, "bo"))
+  expect not may_change_trials("bo", :employee, db => db.tries.remove((shared_id, 1, "bo")))
 }
