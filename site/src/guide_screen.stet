@@ -1,15 +1,14 @@
-// The guide, one question at a time. The answers so far are in the address, so Back takes one away.
-// The edition is there too, so that the questions can't change under someone who is partway
-// through.
-import icons { Icon }
+// The published guide. Its edition is in the address, so that the questions can't change under
+// someone who is partway through.
 import router
 import ../../share/outline
-import ../../share/tree { Question, Route }
+import ../../share/tree { Route }
 import ../../src/account
 import ../../src/guide { Guide }
 import ../../src/paths
 import ./layout { Shell }
 import ./service_card { ServiceCard }
+import ./walk { Walk, read_route, write_route }
 
 view GuideScreen(edition: Int? = none, answers: Text = "") at "/" in Shell {
   live published = await Server.guide.published(edition)
@@ -20,7 +19,7 @@ view GuideScreen(edition: Int? = none, answers: Text = "") at "/" in Shell {
 
   <title>"Find a service"</title>
   if @published is some(shown) {
-    <Walk guide={shown} route={read_route(answers)} note={edit @note}/>
+    <PublishedGuide guide={shown} route={read_route(answers)} note={edit @note}/>
   } else {
     <h1>"Find a service"</h1>
     <div class="empty">
@@ -32,15 +31,9 @@ view GuideScreen(edition: Int? = none, answers: Text = "") at "/" in Shell {
   }
 }
 
-// Each answer is one digit. Anything else becomes a position that no question has.
-fn read_route(digits: Str) -> Route { digits.bytes.map(digit => Int(digit) - '0') }
+fn address(edition: Int, route: [Int]) -> Href { "/?edition={edition}&answers={write_route(route)}" }
 
-fn address(edition: Int, route: [Int]) -> Href {
-  digits = route.map(position => "{position}").join("")
-  "/?edition={edition}&answers={digits}"
-}
-
-view Walk(guide: Guide, route: Route, edit note: Text) {
+view PublishedGuide(guide: Guide, route: Route, edit note: Text) {
   if not guide.is_latest {
     <p class="alert warning">
       <span>
@@ -49,43 +42,19 @@ view Walk(guide: Guide, route: Route, edit note: Text) {
       </span>
     </p>
   }
-  <div class="walk">
-    // Each question takes the focus, so that a screen reader announces it.
-    <div class="stage stack" key={route} tabindex="-1" autofocus={not route.is_empty()}>
-      match guide.root.at(route) {
-        some(:question(question)) => <Choices
-          edition={guide.edition}
-          route={route}
-          question={question}
-        />
-        some(:service(service)) => {
-          <h1>"Here's who can help"</h1>
-          <ServiceCard label="Your result" service={service}/>
-          <SaveForm edition={guide.edition} route={route} note={edit @note}/>
-        }
-        else => <p class="empty">"That link doesn't match the guide. Please start again."</p>
-      }
-    </div>
-    <Trail guide={guide} route={route}/>
-  </div>
-}
-
-view Choices(edition: Int, route: Route, question: Question) {
-  <hgroup>
-    <p class="eyebrow">"Question {route.size + 1}"</p>
-    <h1>{question.text}</h1>
-    if not question.hint.is_blank() { <p class="lead">{question.hint}</p> }
-  </hgroup>
-  for position, answer in question.answers {
-    // The second half of a double click would otherwise answer the next question unread.
-    <a
-      class="sign"
-      href={address(edition, route + [position])}
-      on.click={if event.click_count > 1 { event.prevent_default() }}
-    >
-      {answer.label} <Icon name={icons.arrow_right}/>
-    </a>
-  }
+  <Walk
+    root={guide.root}
+    route={route}
+    address={to => address(guide.edition, to)}
+    start_again="/"
+    intro="A few answers will take you to one of {outline.destinations(guide.root).size} office services. Your path is only saved if you choose to save it."
+  >
+    view ending(service) {
+      <h1>"Here's who can help"</h1>
+      <ServiceCard label="Your result" service={service}/>
+      <SaveForm edition={guide.edition} route={route} note={edit @note}/>
+    }
+  </Walk>
 }
 
 view SaveForm(edition: Int, route: Route, edit note: Text) {
@@ -108,31 +77,4 @@ view SaveForm(edition: Int, route: Route, edit note: Text) {
     </p>
     <button class="primary">"Save this result"</button>
   </form>
-}
-
-view Trail(guide: Guide, route: Route) {
-  <aside class="stack" aria-label="Your answers">
-    <p class="eyebrow">"Your way so far"</p>
-    if route.is_empty() {
-      <p class="muted">
-        "A few answers will take you to one of {outline.destinations(guide.root).size} office services. Your path is only saved if you choose to save it."
-      </p>
-    } else {
-      <ol class="trail">
-        for depth, step in outline.steps(guide.root, route) key depth {
-          <li>
-            <small>{step.question}</small>
-            <a
-              href={address(guide.edition, route[..depth])}
-              aria-label="Change “{step.answer}”"
-              title="Change this answer"
-            >
-              {step.answer}
-            </a>
-          </li>
-        }
-      </ol>
-      <div><a class="button small" href="/"><Icon name={icons.rotate_ccw}/>"Start again"</a></div>
-    }
-  </aside>
 }

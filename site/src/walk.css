@@ -1,6 +1,6 @@
 .walk { display: grid; gap: 2.5rem 4rem; align-items: start }
 .stage { outline: none }
-.stage h1 { font-size: clamp(1.7rem, 4vw, 2.4rem); line-height: 1.15 }
+.stage :global(h1) { font-size: clamp(1.7rem, 4vw, 2.4rem); line-height: 1.15 }
 .stage hgroup { margin-bottom: .75rem }
 
 /* Each answer is cut like the arm of a signpost. The shape is behind it, so its focus ring isn't cut too. */
