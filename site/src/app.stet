@@ -9,6 +9,7 @@ import ./guide_screen
 import ./my_paths_screen
 import ./path_screen
 import ./people_screen
+import ./practice_screen
 import ./question_screen
 import ./ranking_screen
 import ./reset_screens

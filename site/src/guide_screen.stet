@@ -6,6 +6,7 @@ import ../../share/tree { Route }
 import ../../src/account
 import ../../src/guide { Guide }
 import ../../src/paths
+import ../../src/practice { Invitation }
 import ./layout { Shell }
 import ./service_card { ServiceCard }
 import ./walk { Walk, read_route, write_route }
@@ -13,11 +14,13 @@ import ./walk { Walk, read_route, write_route }
 view GuideScreen(edition: Int? = none, answers: Text = "") at "/" in Shell {
   live published = await Server.guide.published(edition)
   live me = await Server.account.me()
+  live invitation = await Server.practice.invitation()
 
   // This is kept here, since its form goes whenever an answer is changed.
   var note = ""
 
   <title>"Find a service"</title>
+  if answers.is_empty() and @invitation is some(invited) { <TrialInvitation invitation={invited}/> }
   if @published is some(shown) {
     <PublishedGuide guide={shown} route={read_route(answers)} note={edit @note}/>
   } else {
@@ -32,6 +35,15 @@ view GuideScreen(edition: Int? = none, answers: Text = "") at "/" in Shell {
 }
 
 fn address(edition: Int, route: [Int]) -> Href { "/?edition={edition}&answers={write_route(route)}" }
+
+view TrialInvitation(invitation: Invitation) {
+  <div class="alert row">
+    <p>
+      "Help test a draft of this guide. You have {invitation.situations_left.with_noun("practice situation", "practice situations")} to try."
+    </p>
+    <a class="button end" href="/practice/{invitation.trial}">"Take part"</a>
+  </div>
+}
 
 view PublishedGuide(guide: Guide, route: Route, edit note: Text) {
   if not guide.is_latest {
