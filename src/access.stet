@@ -220,6 +220,23 @@ pub fn findings(db: State, user: User) -> List<Finding> {
   found
 }
 
+// A try, with a number in place of the person. The trial's number stands for an edition.
+pub data Attempt { situation_id: Text, finding: Finding }
+
+pub fn attempts(db: State, user: User, trial: Int) -> List<Attempt> {
+  permit(user.role, :see_ranking)
+  var numbers = Map<Text, Int>(), found = List<Attempt>()
+  for ((situation_id, _, user_id), made) in db.tries.all_with_key(it => it.trial, trial).to_list() {
+    pick = db.picks.get((situation_id, trial)) else panic("a situation's tries leave with it")
+    next_number = numbers.size
+    person = numbers.get_or_insert(user_id, next_number)
+    finding = Finding { person, edition: trial, taken: made.route, need: :offered(pick.correct) }
+    found.push(Attempt { situation_id, finding })
+  }
+
+  found
+}
+
 spec fn is_finding_for(finding: Finding, db: State, id: Text) -> Bool {
   (some(stored_path), some(stored_outcome)) =
     (db.paths.row(id), db.outcomes.row(id)) else return false

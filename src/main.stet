@@ -23,6 +23,7 @@ import ./ranking
 import ./routes
 import ./shared_situations
 import ./state { database }
+import ./trials
 
 // Only these can look inside a saved path, an outcome or a situation.
 claim never uses private_rows.read_as except [access.open, access.findings, state.State.rules]
@@ -42,6 +43,7 @@ claim never uses access.open except [
 
 // The findings have each person's route, so only the ranking may read them.
 claim never uses access.findings except [ranking.overview, ranking.question]
+claim never uses access.attempts except [trials.report]
 
 // So has each shared case, and these send on just its words and the service needed.
 claim never uses access.shared_cases except [shared_situations.all, shared_situations.by_heading]

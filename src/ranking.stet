@@ -9,8 +9,8 @@ import ./counting { ledger_for }
 import ./flaws
 import ./roles
 import ./shared_situations { Listing, SharedSituation }
-import ./state { State }
-import ./tally { Count, Finding, History }
+import ./state { State, Trial }
+import ./tally { Count, Finding, History, Ledger }
 
 pub data Score { misled: Int, reached: Int }
 
@@ -96,6 +96,14 @@ export query overview(user: User, db: State) -> Overview {
     removed: ranking_of(removed_ids, histories, captions),
     missing_services: missing_services(findings, root, captions.situations),
   }
+}
+
+// Ranks the questions in a trial's copy, as if that were the only edition.
+pub fn of_trial(trial: Trial, findings: [Finding]) -> List<RankedQuestion> {
+  var ledger = Ledger(), dates = Map<Int, Moment>()
+  ledger.add_edition(1, trial.root, findings)
+  dates[1] = trial.started_at
+  ranking_of(question_ids(trial.root), ledger.histories, Captions { dates })
 }
 
 // What's shown beside the figures, and plays no part in them. `dates` is by edition.

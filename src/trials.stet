@@ -2,15 +2,23 @@
 import calls { Seen }
 import fields
 import server/backend { Tx, User }
-import ./access
+import ../share/verdict { verdict_on }
+import ./access { Attempt }
 import ./drafting
 import ./flaws
-import ./shared_situations { SharedSituation }
+import ./ranking { RankedQuestion }
+import ./shared_situations { SharedSituation, sort_key }
 import ./state { Pick, State, Trial }
 
 const max_situations = 10
 
-pub data TrialRow { key number: Int, started_at: Moment, is_open: Bool, situations: Int }
+pub data TrialRow {
+  key number: Int,
+  started_at: Moment,
+  is_open: Bool,
+  situations: Int,
+  tries: Int,
+}
 
 pub TrialRow is fields.Fields
 
@@ -22,7 +30,47 @@ export query list(user: User, db: State) -> List<TrialRow> {
     started_at: row.read(it => it.started_at),
     is_open: db.open_trial == row.key(),
     situations: db.picks.count_by(it => it.trial, row.key()),
+    tries: db.tries.count_by(it => it.trial, row.key()),
   })
+}
+
+pub data SituationScore { key id: Text, words: Text, needed: Text, right: Int, tries: Int }
+
+pub SituationScore is fields.Fields
+
+pub data TrialReport {
+  started_at: Moment,
+  is_open: Bool,
+  situations: List<SituationScore>,
+  questions: List<RankedQuestion>,
+}
+
+export query report(user: User, db: State, number: Int) -> TrialReport {
+  attempts = access.attempts(db, user, number)
+  trial = db.trials.get(number) else fail no_such_trial()
+  situations = db.picked_for(number).filter_map(id => shared_situations.find(db, user.role, id))
+  TrialReport {
+    started_at: trial.started_at,
+    is_open: db.open_trial == number,
+    situations: situations
+      .sorted_by(it => sort_key(it.words, it.id))
+      .map(it => score_of(it, attempts)),
+    questions: ranking.of_trial(trial, attempts.map(it => it.finding)),
+  }
+}
+
+fn score_of(situation: SharedSituation, attempts: [Attempt]) -> SituationScore {
+  SharedSituation { id, words, needed } = situation
+  verdicts = attempts
+    .filter(it => it.situation_id == id)
+    .map(it => verdict_on(it.finding.taken, it.finding.need))
+  SituationScore {
+    id,
+    words,
+    needed,
+    right: verdicts.count(it => it is :right),
+    tries: verdicts.size,
+  }
 }
 
 export query choices(user: User, db: State) -> List<SharedSituation> {

@@ -1,15 +1,17 @@
 import calls { Edit }
 import tasks
-import server/scenarios { TestClient }
+import server/scenarios { TestClient, kill, start, wait }
 import ../share/question_form { Choice, QuestionForm }
 import ../share/outline
 import ../share/tree { Service }
 import ./account { joined }
-import ./drafting { publish_example, seen_draft }
+import ./drafting { publish_draft, publish_example, reword_draft, seen_draft }
 import ./main { play }
 import ./outcomes { advise }
 import ./paths { save_path }
 import ./people { invited }
+import ./practice { begin_trial, course, make_try, salary_question, trying }
+import ./ranking { Version }
 import ./situations { hotel, share, share_new, situation_on }
 
 with scenarios
@@ -148,5 +150,117 @@ test "however its sharing ends, a situation leaves every trial for good" {
     advise(ada, id, "Expenses", hotel)
     share(ann, id)
     expect listed(editor) == ["2 open 0", "1 closed 1"]
+  })
+}
+
+// Lists a trial's situations, and then the questions that anyone reached.
+pub fn figures(reader: TestClient, number: Int = 1) -> List<Text> {
+  report = reader.send(Server.trials.report(number))
+  questions = report.questions.filter(it => it.current.score.reached > 0).map(it => {
+    Version { wording, score, turns, .. } = it.current
+    wrong_turns = turns.map(turn => ", {turn.people} {turn.took}>{turn.needed}").join("")
+    "{it.rank} {wording.text} {score.misled}/{score.reached}{wrong_turns}"
+  })
+
+  report.situations.map(it => "{it.words} {it.needed} {it.right}/{it.tries}") + questions
+}
+
+test "a trial's figures last through publishing, closing and a restart, but not a situation's end" {
+  play(() => {
+    cast = begin_trial()
+    expect figures(cast.editor) == ["{hotel} Expenses 0/0", "{course} Budget Office 0/0"]
+    cast.make_seven_tries()
+    of_both: List<Text> = [
+      "{hotel} Expenses 1/4",
+      "{course} Budget Office 1/3",
+      "1 {salary_question} 2/5, 2 Yes>No",
+      "2 Has the money been spent? 1/3, 1 Not yet>Yes",
+      "2 What do you need help with? 1/5, 1 My job or my team>Money",
+    ]
+    expect figures(cast.editor) == of_both and figures(cast.adviser) == of_both
+    expect cast.c.send(Server.trials.report(1)) fails e and e.kind is :forbidden
+    expect cast.editor.send(Server.trials.report(2)) fails e and e.kind is :not_found
+
+    reword_draft(cast.editor, salary_question, "Is it about wages?")
+    publish_draft(cast.editor)
+    cast.editor.send(Server.trials.close(1))
+    _ = start_trial(cast.editor, [hotel])
+    make_try(cast.c, hotel, "Expenses")
+    kill()
+    start([])
+    expect figures(cast.editor) == of_both
+
+    of_hotel: List<Text> = [
+      "{hotel} Expenses 1/4",
+      "1 {salary_question} 2/4, 2 Yes>No",
+      "2 Has the money been spent? 1/2, 1 Not yet>Yes",
+      "3 What do you need help with? 0/4",
+    ]
+    for is_shared in [false, true] {
+      share(cast.b, cast.course_path, is_shared)
+      expect figures(cast.editor) == of_hotel
+      expect cast.editor.post_call(Server.ranking.overview()).contains(course) == is_shared
+      expect cast.editor.post_call(Server.trials.choices()).contains(course) == is_shared
+      expect cast.editor.send(Server.trials.list()).map(it => it.tries) == [1, 4]
+    }
+  })
+}
+
+test "a try is judged by where the copy has the service, and not by where the edition had it" {
+  play(() => {
+    cast = begin_trial()
+    cast.editor.send(Server.trials.close(1))
+    some(:question(pay)) = cast.editor.send(Server.drafting.workbench()).root.at([1]) else never
+    var typed = QuestionForm(pay)
+    typed.answers.reverse()
+    _ = cast.editor.send(Server.drafting.reword(pay.id, Edit.of(QuestionForm(pay), typed)))
+    _ = start_trial(cast.editor, [hotel])
+    make_try(cast.b, hotel, "Expenses")
+    make_try(cast.c, hotel, "Payroll")
+    expect figures(cast.editor, 2)[..2]
+      == ["{hotel} Expenses 1/2", "1 {salary_question} 1/2, 1 Yes>No"]
+  })
+}
+
+test "a try that's sent as its trial closes, or its situation leaves, counts just if it may" {
+  play(() => {
+    cast = begin_trial()
+    is_closing = each(false, true)
+    (try_after, end_after) = each((0ms, 0ms), (0ms, 20ms), (20ms, 0ms))
+    call = trying(cast.c, hotel, "Payroll")
+    (reply, _) = simulate(
+      only: [],
+      () => tasks.all(
+        () => {
+          wait(try_after)
+          cast.c.post_call(call)
+        },
+        () => {
+          wait(end_after)
+          if is_closing {
+            cast.editor.send(Server.trials.close(1))
+          } else {
+            share(cast.a, cast.hotel_path, false)
+          }
+        },
+      ),
+    )
+    expect reply.status() == 200
+      or reply.contains(if is_closing { "been closed" } else { "no longer in" })
+    expect cast.editor.send(Server.trials.list())[0].tries
+      == if is_closing and reply.status() == 200 { 1 } else { 0 }
+  })
+}
+
+test "a crash can't end a situation's sharing and leave it in a trial" {
+  set_time_limit(2m)
+  play(() => {
+    cast = begin_trial()
+    make_try(cast.c, hotel, "Payroll")
+    seen = calls.Seen.of(situation_on(cast.a, cast.hotel_path))
+    _ = simulate(() => cast.a.post_call(Server.situations.answer(cast.hotel_path, seen, false)))
+    is_shared = situation_on(cast.a, cast.hotel_path).consent is :given
+    row = cast.editor.send(Server.trials.list())[0]
+    expect (row.situations, row.tries) == if is_shared { (2, 1) } else { (1, 0) }
   })
 }
