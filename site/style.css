@@ -15,6 +15,7 @@ h1 { font-size: 1.9rem }
 main { overflow-wrap: anywhere }
 .nowrap { flex-wrap: nowrap }
 .nowrap > button { flex: none }
+.wrapped { display: block; min-width: 7rem; overflow-wrap: anywhere; white-space: normal }
 .lead { font-size: 1.15rem }
 .short-form { max-width: 30rem }
 .withdrawn, .awaited { max-height: 14rem; margin: 0; overflow-y: auto }

@@ -15,6 +15,8 @@ import ./ranking_screen
 import ./reset_screens
 import ./review_screen
 import ./sign_in { Welcome }
+import ./trial_screen
+import ./trials_screen
 
 // The page's settings, which an ordinary app leaves as they are.
 const config = site.Config {}

@@ -37,6 +37,7 @@ pub view Shell(children: view()) in Layout {
         if @me.duties.has(:advise) { <ReviewLink/> }
         if @me.duties.has(:see_ranking) {
           <NavLink section="ranking" label="Ranking" icon={icons.list_ordered}/>
+          <NavLink section="trials" label="Trials" icon={icons.flask_conical}/>
         }
         if @me.duties.has(:edit_guide) {
           <NavLink section="editor" label="Editor" icon={icons.pencil_line}/>

@@ -1,9 +1,10 @@
 // The questions, by how many people their current words have misled.
 import widgets/tabs
-import ../../src/ranking { MissingService, Overview, RankedQuestion }
+import ../../src/ranking { MissingService, Overview }
 import ./guide_map { GuideMap }
 import ./layout { Shell }
-import ./scores { ScoreBar, WrongTurn, people, percent }
+import ./ranked_list { RankedList }
+import ./scores { people, percent }
 import ./situation_list { SituationList }
 
 table Look | label: Str {
@@ -83,31 +84,6 @@ view Questions(overview: Overview) {
       <RankedList questions={overview.removed}/>
     </details>
   }
-}
-
-view RankedList(questions: [RankedQuestion]) {
-  <ol class="ranking">
-    for question in questions {
-      current = question.current
-      <li>
-        <span class="rank">
-          if current.score.misled > 0 { "{question.rank}" } else { "–" }
-        </span>
-        <div class="about">
-          <a href="/ranking/{question.id}">{current.wording.text}</a>
-          if current.turns.first() is some(turn) { <WrongTurn turn={turn}/> }
-          <SituationList situations={current.situations}/>
-          if question.previous is some(previous) {
-            <p class="previous muted">
-              <span class="badge primary">"Wording {current.number}"</span>
-              " The one before misled {previous.misled} of {people(previous.reached)}."
-            </p>
-          }
-        </div>
-        <div class="figures"><ScoreBar score={current.score}/></div>
-      </li>
-    }
-  </ol>
 }
 
 view MissingRow(service: MissingService) {

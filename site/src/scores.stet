@@ -8,12 +8,12 @@ pub fn percent(part: Int, whole: Int) -> Int {
   if whole == 0 { 0 } else { (200 * part + whole) / (2 * whole) }
 }
 
-pub view ScoreBar(score: Score) {
+pub view ScoreBar(score: Score, is_trial: Bool = false) {
   live rate = percent(score.misled, score.reached)
 
   <div class="score">
     if score.reached == 0 {
-      <small class="muted">"No outcomes yet"</small>
+      <small class="muted">if is_trial { "No tries yet" } else { "No outcomes yet" }</small>
     } else if score.misled == 0 {
       <small class="success">"Misled 0 of {people(score.reached)}"</small>
     } else {

@@ -9,10 +9,10 @@
   padding: .9rem 1.25rem;
 }
 .ranking > li + li { border-top: 1px solid var(--border) }
-.ranking > li:hover { background: var(--muted) }
+.ranking > li:has(a):hover { background: var(--muted) }
 .rank { color: var(--muted-foreground); font-family: var(--font-heading); font-size: 1.6rem; text-align: center; white-space: nowrap }
 .about { display: grid; gap: .25rem }
-.about a { color: inherit; font-size: 1.1rem; font-weight: 600; text-decoration: none }
+.wording { color: inherit; font-size: 1.1rem; font-weight: 600; text-decoration: none }
 .about a::after { content: ""; position: absolute; inset: 0 }
 .figures { grid-column: 2 }
 
