@@ -1,10 +1,15 @@
 // Scenes in which editors run trials on the page. Each figure was worked out by hand.
-import test_tabs { css }
-import server/scenarios
+import test_tabs { BrowserTab, css, in_row }
+import server/scenarios { TestClient, wait }
+import ./account { joined }
+import ./drafting { junction_of, publish_example, reword_draft }
 import ./main { play }
+import ./outcomes { advise }
+import ./paths { save_path }
+import ./people { invited }
 import ./practice { begin_trial, course, make_try, pay_question, salary_question }
 import ./ranking_page { bar_lengths }
-import ./situations { hotel, share }
+import ./situations { hotel, share, share_new, situation_on }
 import ./trials { start_trial }
 
 with scenarios, test_tabs
@@ -74,5 +79,87 @@ test "an editor closes a trial, which stays in the list, where the newest is fir
     expect tab.texts(css("td"))
       == ["Trial 2", "Open", "Mar 1, 2027", "1", "0", "Trial 1", "Closed", "Mar 1, 2027", "2", "7"]
     expect not cast.c.open_tab("/").is_visible("Trials")
+  })
+}
+
+fn pick(tab: BrowserTab, words: Str) { tab.click(in_row(words, css("input"))) }
+
+test "an editor picks situations and starts a trial, and is told why if it's refused" {
+  play(() => {
+    (editor, ann, (ada, _)) = (publish_example(), joined("ann"), invited("ada", :adviser))
+    tab = editor.open_tab("/trials")
+    expect tab.is_visible("No trial has been started yet.")
+    expect not ada.open_tab("/trials").is_visible("Start a trial")
+    tab.click("Start a trial")
+    expect tab.is_visible("Nobody is sharing a situation yet.")
+    tab.click("Start the trial")
+    expect tab.is_visible("Pick 1 to 10 different situations.")
+
+    _ = (
+      share_new(ann, "Payroll", "Legal", "My will"),
+      share_new(ann, "Payroll", "Expenses", hotel),
+    )
+    taxi = share_new(ann, "Payroll", "Expenses", "a taxi")
+    wait(15s)
+    expect tab.texts(css(".wrapped"))
+      == ["a taxi", "Expenses", hotel, "Expenses", "My will", "Legal"]
+    for words in ["a taxi", hotel, "My will"] { pick(tab, words) }
+    tab.click("Start the trial")
+    expect tab.screen().contains("No answer in the draft leads to Legal")
+
+    pick(tab, "My will")
+    share(ann, taxi, false)
+    reword_draft(editor, pay_question, salary_question)
+    wait(15s)
+    tab.click("Start the trial")
+    expect tab.screen().contains("has changed") and tab.screen().contains("unpublished changes")
+    tab.click("Start the trial")
+    expect tab.texts(css("h1, td")) == ["Trial 1", hotel, "Expenses", "0 of 0"]
+    tab.click("Trials")
+    expect not tab.is_visible("Start a trial")
+  })
+}
+
+test "every screen with situations or trials fits a phone, even with the longest words" {
+  set_time_limit(3m)
+  play(() => {
+    (admin, ann, bo, (ada, _)) =
+      (publish_example(), joined("ann"), joined("bo"), invited("ada", :adviser))
+    longest = ["W".repeat(300), "A word ".repeat(42) + "more"]
+    ids = longest.map(words => share_new(ann, "Payroll", "Expenses", words))
+    _ = share_new(ann, "Payroll", "Legal", "M".repeat(300))
+    advise(ada, save_path(ann, "Payroll"), "Expenses", longest[0])
+    _ = start_trial(admin, longest)
+    pay = junction_of(admin, pay_question)
+    trying: Text = "/practice/1?situation={situation_on(ann, ids[0]).id}"
+    visits: List<(TestClient, List<Text>)> = [
+      (ann, ["/my-paths", "/paths/{ids[0]}"]),
+      (bo, ["/", "/practice/1", trying, "{trying}&answers=3"]),
+      (
+        admin,
+        [
+          "/ranking",
+          "/ranking/{pay.question_id}",
+          "/editor?place={pay.place.id}",
+          "/trials",
+          "/trials/new",
+          "/trials/1",
+        ],
+      ),
+      (ada, ["/paths/{ids[0]}"]),
+    ]
+    for (person, addresses) in visits {
+      tab = person.open_tab("/")
+      tab.resize(360, 740)
+      for address in addresses {
+        tab.visit(address)
+        if tab.is_visible("Correct the outcome") { tab.click("Correct the outcome") }
+        for part in ["html", ".shell > header > nav", "main"] {
+          expect not tab.overflows_horizontally(css(part))
+        }
+
+        expect not tab.is_visible("Go to the guide")  // That's the error page.
+      }
+    }
   })
 }

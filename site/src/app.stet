@@ -7,6 +7,7 @@ import ./account_screen
 import ./editor_screen
 import ./guide_screen
 import ./my_paths_screen
+import ./new_trial_screen
 import ./path_screen
 import ./people_screen
 import ./practice_screen

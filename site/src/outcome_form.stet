@@ -80,7 +80,7 @@ pub view OutcomeForm(path: PathDetail, edit entry: Entry, on.save, on.cancel) {
           <textarea name="situation" value={edit @entry.situation}></textarea>
         </label>
         <small class="muted">
-          "Say what they came about, such as “I paid for a hotel on a work trip.” Name nobody, since editors and colleagues may read it if they agree to share it."
+          "Say what they came about, such as “I paid for a hotel on a work trip.” Name nobody, since editors and colleagues may read it if {path.employee} shares it."
         </small>
       </div>
       if path.situation?.consent == Consent.given {

@@ -1,11 +1,13 @@
 // The list of trials.
 import locale
 import extra/data_table { column }
+import ../../src/account
 import ../../src/trials
 import ./layout { Shell }
 
 view TrialsScreen() at "/trials" in Shell {
   live all = await Server.trials.list()
+  live me = await Server.account.me()
   live columns = [
     column("number", "Trial"),
     column("is_open", "State", sortable: false),
@@ -21,6 +23,13 @@ view TrialsScreen() at "/trials" in Shell {
       <h1>"Trials"</h1>
       <p>"Employees try a copy of the draft on shared situations. No real count changes."</p>
     </hgroup>
+    if @me.duties.has(:edit_guide) {
+      if @all.any(row => row.is_open) {
+        <p class="muted">"Close the open trial to start another."</p>
+      } else {
+        <a class="button primary" href="/trials/new">"Start a trial"</a>
+      }
+    }
   </header>
   <div class="stack">
     <data_table.Table table={@table} label="Trials" empty="No trial has been started yet.">
