@@ -16,10 +16,10 @@ pub fn permit(rank: Int, duty: Duty) {
 }
 
 table refusal(duty: Duty) -> Str {
-  :advise        => "Only advisers can review saved paths and record outcomes."
-  :see_ranking   => "Only editors and advisers can see the ranking."
-  :edit_guide    => "Only editors can work on the guide."
-  :manage_people => "Only admins can manage accounts."
+  :advise         => "Only advisers can review saved paths and record outcomes."
+  :see_ranking    => "Only editors and advisers can see the ranking."
+  :edit_guide     => "Only editors can work on the guide."
+  :manage_people  => "Only admins can manage accounts."
   :try_situations => "Only employees take part in trials, since other roles can read the answers."
 }
 
@@ -159,7 +159,13 @@ pub fn shared_case(db: State, rank: Int, id: Str) -> SharedCase? {
 fn case_on(db: State, path_id: Str) -> SharedCase? {
   record = try find_path(db, try db.situations.get(path_id)?.owner, Role.employee.rank(), path_id)
   some(Situation { id, words, consent: :given }) = record.situation else return none
-  SharedCase { id, words, edition: record.path.edition, taken: record.path.route, need: try record.outcome?.need }
+  SharedCase {
+    id,
+    words,
+    edition: record.path.edition,
+    taken: record.path.route,
+    need: try record.outcome?.need,
+  }
 }
 
 // All that an employee is told of someone else's situation.

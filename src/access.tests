@@ -13,13 +13,23 @@ import ./main { play }
 import ./outcomes { Pile, advise }
 import ./paths { route_to, save_path }
 import ./people { invited }
+import ./practice { begin_trial, course, make_try, pay_question, salary_question, trying }
 import ../share/verdict
 import ./ranking
 import ./roles { Role }
+import ./situations { hotel, share, share_new }
+import ./trials { start_trial }
 
 fn play_with_guide(scene: fn()) {
   play(() => {
     _ = publish_example()
+    scene()
+  })
+}
+
+fn play_with_trial(scene: fn()) {
+  play(() => {
+    _ = begin_trial()
     scene()
   })
 }
@@ -29,16 +39,27 @@ fn play_with_guide(scene: fn()) {
 // something, list that here.
 test "each route keeps users apart" with scenarios {
   set_time_limit(5m)
-  access_test.run(play_with_guide, set_up_users, [
+  access_test.run(play_with_trial, set_up_users, [
     :shared("/_calls/account/join"),
     :shared("/_calls/reset/*"),
     :shared("/_calls/guide/published"),
+    :shared_reply("/_calls/practice/*"),
+    :shared_input("/_calls/practice/confirm", "situation_id"),
   ])
 }
 
 fn advise_and_read(adviser: TestClient, id: Str, service: Str) -> Reply {
   advise(adviser, id, service)
   adviser.post_call(Server.paths.one(id))
+}
+
+// two_worlds can't make up arguments for these calls. The employee shares one situation and
+// tries another.
+fn hold_trial(editor: TestClient, employee: TestClient) {
+  _ = share_new(joined("zoe"), "Facilities", "Purchasing", "A desk")
+  _ = share_new(employee, "Facilities", "Purchasing", "A lamp")
+  _ = start_trial(editor, ["A desk", "A lamp"])
+  make_try(employee, "A desk", "Facilities")
 }
 
 // The next tests each play a scene twice, changing only a secret, and fail if any route then sends
@@ -53,6 +74,7 @@ test "no other employee can tell where Ann was sent, or what she needed" with sc
       () => advise_and_read(ada, save_path(ann, "Payroll"), "Expenses"),
       () => advise_and_read(ada, save_path(ann, "HR Services"), "HR Services"),
     )
+    hold_trial(signed_in("admin"), bo)
   })
 }
 
@@ -67,6 +89,7 @@ test "editors and admins can't tell who was misled, or what they wrote" with sce
       () => advise_and_read(ada, save_path(ann, "Payroll", "I'm in debt"), "Expenses"),
       () => advise_and_read(ada, save_path(bo, "Payroll", "I'm leaving"), "Expenses"),
     )
+    hold_trial(ed, joined("cy"))
     reshape_guide(ed)
   })
 }
@@ -96,6 +119,11 @@ fn handle(
 
 // two_worlds can't make up arguments for these edits. They change the questions that were blamed.
 fn reshape_guide(editor: TestClient) {
+  reshape_draft(editor)
+  publish_draft(editor)
+}
+
+fn reshape_draft(editor: TestClient) {
   reword_draft(editor, "Is it about getting paid?", "Is it about salary?")
   pay = junction_of(editor, "Is it about salary?").place.id
   editor.send(Server.drafting.insert_question(seen_draft(editor), pay, yes_or_no("Urgent?")))
@@ -109,8 +137,6 @@ fn reshape_guide(editor: TestClient) {
     place = outline.place_id(junction_of(editor, "Lawful?").question_id, answer)
     editor.send(Server.drafting.add_service(place, Service { name }))
   }
-
-  publish_draft(editor)
 }
 
 // The two offices end up with the same figures. They differ in who got each result and in what
@@ -145,6 +171,7 @@ test "editors and admins can tell nothing about a busy office but its figures" w
       },
     )
     _ = ed.send(Server.ranking.overview())
+    hold_trial(ed, joined("di"))
     reshape_guide(ed)
   })
 }
@@ -159,6 +186,8 @@ test "no other employee can tell that Ann has saved anything" with scenarios {
       _ = handle(ann, "Payroll", ada, ["Legal", "Expenses"], "I'm in debt")
       ann.post_call(Server.paths.one(handle(ann, "Employee Relations", ada, [], "My boss")))
     })
+
+    hold_trial(signed_in("admin"), bo)
   })
 }
 
@@ -174,6 +203,7 @@ test "only an admin can tell the address of someone who has saved no path" with 
       () => admin.post_call(Server.people.invite("Ann", "amy@example.com", :employee)),
     )
     advise(ada, save_path(bo, "Payroll"), "Expenses")
+    hold_trial(ed, bo)
     reshape_guide(ed)
   })
 }
@@ -191,6 +221,7 @@ test "advisers can tell the address of a path's owner, and employees and editors
       () => advise_and_read(ada, save_path(two, "Payroll"), "Expenses"),
     )
     advise(ada, save_path(bo, "Payroll"), "Expenses")
+    hold_trial(ed, bo)
     reshape_guide(ed)
   })
 }
@@ -219,6 +250,121 @@ test "each reply about a path has its owner's address for an adviser, and no oth
   })
 }
 
+test "only its owner and the advisers can tell anything of a situation that isn't shared"
+    with scenarios {
+  set_time_limit(10m)
+  two_worlds.run(play_with_guide, worlds => {
+    (ann, bo, ada, ed) =
+      (joined("ann"), joined("bo"), invited("ada", :adviser).0, invited("ed", :editor).0)
+    ids = List.filled_by(4, _ => save_path(ann, "Payroll"))
+    for id in ids { advise(ada, id, "Expenses") }
+    _ = worlds.secretly(owner: ann, outsiders: [bo, ed, signed_in("admin"), anonymous()], () => {
+      for id in ids { advise(ada, id, "Expenses", hotel) }
+      share(ann, ids[1], false)
+      for is_shared in [true, false] { share(ann, ids[2], is_shared) }
+      share(ann, ids[3])
+      advise(ada, ids[3], "Expenses", "I'm in debt")
+      ann.post_call(Server.paths.one(ids[3]))
+    })
+
+    hold_trial(ed, bo)
+    reshape_guide(ed)
+  })
+}
+
+fn share_and_read(owner: TestClient) -> Reply {
+  owner.post_call(Server.paths.one(share_new(owner, "Payroll", "Expenses", hotel)))
+}
+
+test "nobody but the advisers can tell whose a shared situation is" with scenarios {
+  set_time_limit(10m)
+  two_worlds.run(play_with_guide, worlds => {
+    (ann, bo, cy) = (joined("ann"), joined("bo"), joined("cy"))
+    (ada, ed) = (invited("ada", :adviser).0, invited("ed", :editor).0)
+    _ = worlds.secretly_either(
+      owner: ada,
+      outsiders: [cy, ed, signed_in("admin"), anonymous()],
+      () => share_and_read(ann),
+      () => share_and_read(bo),
+    )
+    _ = share_new(cy, "Facilities", "Purchasing", "A lamp")
+    _ = start_trial(ed, [hotel])
+    make_try(cy, hotel, "Payroll")
+    reshape_guide(ed)
+  })
+}
+
+test "nobody can tell who made another's try" with scenarios {
+  set_time_limit(10m)
+  two_worlds.run(play, worlds => {
+    cast = begin_trial()
+    _ = worlds.secretly_either(
+      owner: cast.c,
+      outsiders: [cast.a, cast.adviser, cast.editor, anonymous()],
+      () => {
+        make_try(cast.d, hotel, "Facilities")
+        cast.c.post_call(trying(cast.c, hotel, "Purchasing"))
+      },
+      () => {
+        make_try(cast.e, hotel, "Purchasing")
+        cast.b.post_call(trying(cast.b, hotel, "Facilities"))
+      },
+    )
+    make_try(cast.a, course, "Payroll")
+    reword_draft(cast.editor, salary_question, pay_question)
+    reshape_guide(cast.editor)
+  })
+}
+
+test "an employee can't tell which service a situation needed, or whether their try was right"
+    with scenarios {
+  set_time_limit(10m)
+  two_worlds.run(play_with_guide, worlds => {
+    (ann, bo, _) = (joined("ann"), joined("bo"), invited("ada", :adviser))
+    _ = worlds.secretly_either(
+      owner: ann,
+      outsiders: [bo, anonymous()],
+      () => ann.post_call(Server.paths.one(share_new(ann, "Payroll", "Expenses", hotel))),
+      () => ann.post_call(Server.paths.one(share_new(ann, "Payroll", "Facilities", hotel))),
+    )
+    _ = (
+      share_new(ann, "Payroll", "Budget Office", course),
+      share_new(bo, "Payroll", "Expenses", "A taxi"),
+    )
+    _ = start_trial(signed_in("admin"), [hotel, course])
+    make_try(bo, hotel, "Expenses")
+  })
+}
+
+// Tries these words in a trial that's then closed, and leaves them in the draft.
+fn try_in_private(editor: TestClient, text: Str) -> Reply {
+  reword_draft(editor, "Is it personal?", text)
+  editor.send(Server.trials.close(start_trial(editor, [hotel])))
+  reword_draft(editor, text, "Is it personal?")
+  _ = start_trial(editor, [hotel, course])
+  reword_draft(editor, "Is it personal?", text)
+  editor.post_call(Server.drafting.workbench())
+}
+
+test "an employee can tell nothing of a draft but the open trial's copy" with scenarios {
+  set_time_limit(10m)
+  two_worlds.run(play, worlds => {
+    cast = begin_trial()
+    cast.editor.send(Server.trials.close(1))
+    cast.editor.send(Server.drafting.discard(seen_draft(cast.editor)))
+    _ = worlds.secretly_either(
+      owner: cast.editor,
+      outsiders: [cast.c, anonymous()],
+      () => try_in_private(cast.editor, "Were you laid off?"),
+      () => try_in_private(cast.editor, "Are you relocating?"),
+    )
+    for trial in 1..=3 { _ = cast.c.send(Server.practice.state_of(trial)) }
+    make_try(cast.c, hotel, "Payroll")
+    _ = share_new(cast.c, "Payroll", "Expenses", "A taxi")
+    reshape_draft(cast.editor)
+  })
+}
+
 // The server keeps a mutation's reply, in case the call is sent again.
 test "a demoted admin can't fetch the withdrawn addresses again" with scenarios {
   play(() => {
@@ -240,13 +386,23 @@ fn set_up_users(name: Str) -> Customer {
   _ = save_path(user, "Payroll", "A question from {name}")
   (adviser, _) = invited("adviser-{name}", :adviser)
   advise(adviser, save_path(user, "Expenses", "A receipt from {name}"), "Payroll")
+  advise(adviser, save_path(user, "Expenses"), "Payroll", "A payslip for {name}")
+  declined = save_path(user, "Expenses")
+  advise(adviser, declined, "Payroll", "A bonus for {name}")
+  share(user, declined, false)
+  make_try(user, hotel, "Payroll")
   Customer {
     people: [user],
-    staff: [copy admin, adviser],
+    staff: [copy admin, copy adviser],
     staff_only: [
       "/_calls/people/*", "/_calls/drafting/*", "/_calls/ranking/*", "/_calls/outcomes/*",
+      "/_calls/trials/*",
     ],
-    refused: [(signed_out, "/_calls/account/me"), (copy admin, "/_calls/outcomes/*")],
+    refused: [
+      (signed_out, "/_calls/account/me"),
+      (copy admin, "/_calls/outcomes/* /_calls/practice/* except /_calls/practice/invitation"),
+      (copy adviser, "/_calls/trials/* except /_calls/trials/list /_calls/trials/report"),
+    ],
     leavers: [(leaver, admin.new_call(Server.people.set_disabled(leaver_id, true)))],
   }
 }
