@@ -1,6 +1,6 @@
 // Plays a busy office against the real server, and compares every figure with a plain model's. The
 // model knows nothing of ids or forks. It knows a question by the first word of its text.
-import calls { Edit, Seen }
+import calls { Edit }
 import random
 import server/scenarios { TestClient, kill, start }
 import ../share/question_form { Choice, QuestionForm }
@@ -8,10 +8,14 @@ import ../share/tree { Node, Question, Route, Service }
 import ./account { joined, signed_in }
 import ./drafting { publish_draft, seen_draft }
 import ./main { play }
-import ./outcomes
+import ./outcomes { advise_need }
 import ./paths
 import ./people { invited }
 import ./ranking { Version }
+import ./shared_situations { SharedSituation }
+import ./situations { share }
+import ./trials { ids_of, start_trial }
+import ./practice
 
 // ## The model
 
@@ -22,12 +26,26 @@ data Reading { question: Text, words: Text, answer: Text }
 data Spot { place_id: Text = "start", node: Node, route: Route = [], trail: List<Reading> = [] }
 
 type Advice = waiting | needed(List<Reading>) | missing(Text)
-data Visit { id: Text, person: Int, edition: Int, trail: List<Reading>, advice: Advice = :waiting }
+
+// No two visits have the same situation.
+data Visit {
+  id: Text,
+  person: Int,
+  edition: Int,
+  trail: List<Reading>,
+  advice: Advice = :waiting,
+  needed: Text = "",
+  situation: Text = "",
+  is_shared: Bool? = none,
+}
+
+// A try is a visit to the copy, which stands as edition 0.
+data Trial { root: Node, situations: List<Text>, tries: List<Visit> = [] }
 
 // The editions in which a question kept the same words.
 data Spell { words: Text, editions: List<Int> = [] }
 
-data Figures { words: Text, misled: Int, reached: Int, turns: List<Text> }
+data Figures { words: Text, misled: Int, reached: Int, turns: List<Text>, situations: List<Text> }
 
 fn name_in(text: Str) -> Text { text.cut(' ').0 }
 
@@ -81,6 +99,7 @@ fn spells_by_question(editions: [Node]) -> Map<Text, List<Spell>> {
 
 fn expected(question: Str, spell: Spell, visits: [Visit]) -> Figures {
   var misled = Set<Int>(), reached = Set<Int>(), turns = Map<Text, Set<Int>>()
+  var blamed = List<Visit>()
   for visit in visits.filter(it => spell.editions.has(it.edition)) {
     :needed(correct) = visit.advice else continue
     took = visit.trail.first_where(it => it.question == question) else continue
@@ -89,6 +108,7 @@ fn expected(question: Str, spell: Spell, visits: [Visit]) -> Figures {
     last_shared = visit.trail.last_where(it => correct.any(other => other.question == it.question))
     if visit.trail != correct and last_shared?.question == question {
       misled.add(visit.person)
+      blamed.push(visit)
       turns.get_or_insert("{took.answer}>{needed.answer}", Set()).add(visit.person)
     }
   }
@@ -98,7 +118,23 @@ fn expected(question: Str, spell: Spell, visits: [Visit]) -> Figures {
     misled: misled.size,
     reached: reached.size,
     turns: turns.map((turn, people) => "{turn} {people.size}").sorted(),
+    situations: shared_in(blamed),
   }
+}
+
+fn shared_in(visits: [Visit]) -> List<Text> {
+  visits
+    .filter(it => it.is_shared == true)
+    .sorted_by(it => it.situation.lower_ascii())
+    .map(it => "{it.situation} {it.needed}")
+}
+
+fn described(situations: [SharedSituation]) -> List<Text> {
+  situations.map(it => "{it.words} {it.needed}")
+}
+
+fn spot_of(root: Node, service: Str) -> Spot? {
+  spots(root).first_where(it => it.node is :service(found) and found.name == service)
 }
 
 fn shown(version: Version) -> Figures {
@@ -109,6 +145,7 @@ fn shown(version: Version) -> Figures {
     misled: version.score.misled,
     reached: version.score.reached,
     turns: version.turns.map(it => "{it.took}>{it.needed} {it.people}").sorted(),
+    situations: described(version.situations),
   }
 }
 
@@ -122,6 +159,7 @@ type Office {
   names_used: Int = 0,
   editions: List<Node> = [],
   visits: List<Visit> = [],
+  trials: List<Trial> = [],  // The last is open.
 }
 
 fn Office.draft(self) -> Node { @editor.send(Server.drafting.workbench()).root }
@@ -229,16 +267,82 @@ fn Office.save(edit self) {
 fn Office.advise(edit self) {
   index = @dice.below(@visits.size)
   visit = copy @visits[index]
-  seen = Seen.of(@adviser.send(Server.paths.one(visit.id)).advice?.revision else 0)
+  var now = copy visit
+  now.situation =
+    @pick(["", "a{visit.id}", "B{visit.id}", "c{visit.id}", visit.situation]) else never
   if @dice.below(5) == 0 {
-    name = ["Legal", "LEGAL", "Travel"][@dice.below(3)]
-    @adviser.send(Server.outcomes.record(visit.id, seen, :missing(name), "", ""))
-    @visits[index].advice = :missing(name.lower_ascii())
+    now.needed = ["Legal", "LEGAL", "Travel"][@dice.below(3)]
+    now.advice = :missing(now.needed.lower_ascii())
+    advise_need(@adviser, visit.id, :missing(now.needed), now.situation)
   } else {
-    spot = @pick_service(copy @editions[visit.edition - 1])
-    @adviser.send(Server.outcomes.record(visit.id, seen, :offered(spot.route), "", ""))
-    @visits[index].advice = :needed(spot.trail)
+    root = copy @editions[visit.edition - 1]
+    other = @pick_service(root)
+    spot = if @dice.below(3) == 0 { spot_of(root, visit.needed) else other } else { other }
+    if spot.trail == visit.trail { now.situation = "" }
+    (now.needed, now.advice) = (root.service_at(spot.route).name, :needed(spot.trail))
+    advise_need(@adviser, visit.id, :offered(spot.route), now.situation)
   }
+
+  if now.situation != visit.situation or now.advice != visit.advice {
+    now.is_shared = none
+    @leave_trials(visit.situation)
+  }
+
+  @visits[index] = now
+}
+
+fn Office.leave_trials(edit self, situation: Str) {
+  for edit trial in @trials {
+    trial.situations.retain(it => it != situation)
+    trial.tries.retain(it => it.situation != situation)
+  }
+}
+
+fn Office.answer(edit self) {
+  visit = @pick(@visits.filter(it => it.situation != "")) else return
+  is_shared = @dice.below(5) > 0
+  share(@employees[visit.person], visit.id, is_shared)
+  for edit it in @visits {
+    if it.id == visit.id { it.is_shared = is_shared }
+  }
+
+  if not is_shared { @leave_trials(visit.situation) }
+}
+
+fn Office.start_next_trial(edit self) {
+  root = @draft()
+  var situations = @visits
+    .filter(it => it.is_shared == true and spot_of(root, it.needed) is not none)
+    .map(it => it.situation)
+  situations.truncate(10)
+  if situations.is_empty() { return }
+  if not @trials.is_empty() { @editor.send(Server.trials.close(@trials.size)) }
+  _ = start_trial(@editor, situations.map(it => it[..]))
+  @trials.push(Trial { root, situations })
+}
+
+// Anyone may attempt any shared situation, and the model says whether that's a try.
+fn Office.make_try(edit self) {
+  trial = copy (@trials.last() else return)
+  source = @pick(@visits.filter(it => it.is_shared == true)) else return
+  (person, spot) = (@dice.below(@employees.size), @pick_service(trial.root))
+  is_allowed = trial.situations.has(source.situation)
+    and person != source.person
+    and not trial.tries.any(it => it.person == person and it.situation == source.situation)
+  confirming =
+    Server.practice.confirm(@trials.size, ids_of(@editor, [source.situation])[0], spot.route)
+  expect @employees[person].post_call(confirming).status() == if is_allowed { 200 } else { 400 }
+  if not is_allowed { return }
+
+  correct = spot_of(trial.root, source.needed) else never
+  @trials[@trials.size - 1].tries.push(Visit {
+    id: "",
+    person,
+    edition: 0,
+    trail: spot.trail,
+    advice: :needed(correct.trail),
+    situation: source.situation,
+  })
 }
 
 fn Office.withdraw(edit self) {
@@ -286,6 +390,35 @@ fn Office.compare_totals(self) {
         .filter(it => it.name.lower_ascii() == name)
         .map(it => it.people)
       == counts
+    expect overview.missing_services
+        .filter(it => it.name.lower_ascii() == name)
+        .flat_map(it => described(it.situations))
+      == shared_in(@visits.filter(it => it.advice == Advice.missing(name)))
+  }
+
+  for person, employee in @employees {
+    expect employee.send(Server.situations.awaited_count())
+      == @visits.count(it => it.person == person and it.situation != "" and it.is_shared is none)
+  }
+}
+
+fn Office.compare_trials(self) {
+  for index, trial in @trials {
+    report = @editor.send(Server.trials.report(index + 1))
+    expect report.situations.map(it => "{it.words} {it.right}/{it.tries}")
+      == trial.situations.sorted_by(it => it.lower_ascii()).map(situation => {
+        tries = trial.tries.filter(it => it.situation == situation)
+        "{situation} {tries.count(it => it.advice == Advice.needed(it.trail))}/{tries.size}"
+      })
+
+    in_order = questions_in(trial.root)
+      .map(
+        it => expected(name_in(it.text), Spell { words: words_of(it), editions: [0] }, trial.tries)
+      )
+      .sorted_by(it => (-it.misled, -1_000 * it.misled / max(it.reached, 1)))
+    expect report.questions.map(it => shown(it.current)) == in_order
+    expect report.questions.map(it => it.rank)
+      == in_order.map(it => 1 + Int(in_order.count(other => other.misled > it.misled)))
   }
 }
 
@@ -309,6 +442,9 @@ test "every figure that an editor is sent matches a plain model" (seed: u64) wit
       for _ in 0..5 { office.save() }
       for _ in 0..3 { office.revise() }  // Until next week, these mustn't show in any figure.
       for _ in 0..6 { office.advise() }
+      for _ in 0..4 { office.answer() }
+      if week % 2 == 0 { office.start_next_trial() }
+      for _ in 0..8 { office.make_try() }
       office.withdraw()
       if week == 4 {
         kill()
@@ -317,6 +453,7 @@ test "every figure that an editor is sent matches a plain model" (seed: u64) wit
 
       office.compare_questions()
       office.compare_totals()
+      office.compare_trials()
     }
   })
 }
