@@ -2,29 +2,11 @@
 // Runs the built server with the largest guide that's allowed, 50 editions and 5,000 outcomes, since
 // the ranking is worked out afresh from all of those each time that it's read.
 import assert from "node:assert/strict"
+import { buildGuide, longest, questions, timeOf } from "./support/largest.mjs"
 import { client, repeat, server, signIn } from "./support/server.mjs"
 
-const [questions, answersEach, editions, outcomes, missing] = [200, 8, 50, 5000, 2000]
+const [editions, outcomes, missing] = [50, 5000, 2000]
 const [admin, adviser] = [client(), client()]
-const longest = (words, length) => words.padEnd(length, ".")
-
-async function buildGuide() {
-  const answers = Array.from({ length: answersEach }, (_, id) => ({ id, label: longest(`${id}`, 100) }))
-  const openEnds = [{ id: "start", route: [] }]
-  for (let n = 0; n < questions; n++) {
-    const { id, route } = openEnds.shift()
-    const typed = { text: longest(`${n}`, 160), hint: longest("", 300), answers }
-    await admin("drafting/add_question", { place_id: id, typed })
-    const { root } = await admin("drafting/workbench")
-    const { question } = route.reduce((node, i) => node.question.answers[i].next, root)
-    openEnds.push(...answers.map(it => ({ id: `${question.id}.${it.id}`, route: [...route, it.id] })))
-  }
-  for (const end of openEnds) {
-    end.service = { name: longest(end.id, 60), description: longest("", 300), contact: longest("", 300) }
-    await admin("drafting/add_service", { place_id: end.id, service: end.service })
-  }
-  return openEnds
-}
 
 async function publishEditions(end) {
   for (let n = 0; n < editions; n++) {
@@ -49,19 +31,8 @@ async function correctToMissing(n) {
   await adviser("outcomes/record", { id: pathIds[n], seen: 1, need, situation: "", reply: "" })
 }
 
-// Gives the best of five, in milliseconds, since the machine may be busy.
-async function timeOf(user, name, args) {
-  let best = Infinity
-  for (let tries = 0; tries < 5; tries++) {
-    const start = Date.now()
-    await user(name, args)
-    best = Math.min(best, Date.now() - start)
-  }
-  return best
-}
-
 await signIn(admin, adviser, "adviser")
-const ends = await buildGuide()
+const ends = await buildGuide(admin)
 await publishEditions(ends[0])
 await repeat(outcomes, n => recordOutcome(ends, n))
 
