@@ -19,7 +19,10 @@ view EditorScreen(edit place: Text = "start") at "/editor" in Shell {
   <header>
     <hgroup>
       <h1>"Edit the guide"</h1>
-      <p>"Employees see your changes once you publish them, or put them to a " <a href="/trials">"trial"</a> "."</p>
+      <p>
+        "Employees see your changes once you publish them, or put them to a "
+        <a href="/trials">"trial"</a> "."
+      </p>
     </hgroup>
     <PublishBar bench={@bench} on.select={@place = value}/>
   </header>

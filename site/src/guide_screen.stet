@@ -34,7 +34,9 @@ view GuideScreen(edition: Int? = none, answers: Text = "") at "/" in Shell {
   }
 }
 
-fn address(edition: Int, route: [Int]) -> Href { "/?edition={edition}&answers={write_route(route)}" }
+fn address(edition: Int, route: [Int]) -> Href {
+  "/?edition={edition}&answers={write_route(route)}"
+}
 
 view TrialInvitation(invitation: Invitation) {
   <div class="alert row">

@@ -18,6 +18,7 @@ view MyPathsScreen(
     page: @page,
     page_size: @page_size,
   }))
+
   live awaited = await Server.situations.awaited()
 
   <title>"My paths"</title>
@@ -32,7 +33,9 @@ view MyPathsScreen(
         <p>"An adviser has written what you came about. Open each one to share it or decline."</p>
       </hgroup>
       <ul class="awaited">
-        for situation in @awaited { <li><a href="/paths/{situation.path_id}">{situation.words}</a></li> }
+        for situation in @awaited {
+          <li><a href="/paths/{situation.path_id}">{situation.words}</a></li>
+        }
       </ul>
     </section>
   }

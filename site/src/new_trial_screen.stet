@@ -10,7 +10,10 @@ view NewTrialScreen() at "/trials/new" in Shell {
   live choices = await Server.trials.choices()
   live bench = await Server.drafting.workbench()
   live decision = calls.deciding_on(@bench.revision)
-  live columns = [column("words", "Situation", sortable: false), column("needed", "Needed", filter: true)]
+  live columns = [
+    column("words", "Situation", sortable: false),
+    column("needed", "Needed", filter: true),
+  ]
   live table = data_table.table(@choices, it => it.id, @columns, selectable: true)
 
   <title>"Start a trial"</title>
@@ -30,7 +33,9 @@ view NewTrialScreen() at "/trials/new" in Shell {
   </header>
   <div class="stack">
     <DataTable table={@table} label="Shared situations" empty="Nobody is sharing a situation yet.">
-      view cell(situation, field) { <span class="wrapped">{@table.cell_text(situation, field)}</span> }
+      view cell(situation, field) {
+        <span class="wrapped">{@table.cell_text(situation, field)}</span>
+      }
     </DataTable>
   </div>
   <form

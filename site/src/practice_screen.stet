@@ -9,7 +9,11 @@ import ./layout { Shell }
 import ./service_card { ServiceCard }
 import ./walk { Walk, read_route, write_route }
 
-view PracticeScreen(trial: Int, situation: Text = "", answers: Text = "") at "/practice/{trial}" in Shell {
+view PracticeScreen(
+  trial: Int,
+  situation: Text = "",
+  answers: Text = "",
+) at "/practice/{trial}" in Shell {
   live state = await Server.practice.state_of(trial)
 
   <title>"Practice"</title>
@@ -29,7 +33,9 @@ fn address(trial: Int, situation_id: Str, route: [Int]) -> Href {
 }
 
 view Ending(heading: Str) {
-  <hgroup><p class="eyebrow">"Practice"</p><h1>{heading}</h1><p>"Thank you for helping."</p></hgroup>
+  <hgroup>
+    <p class="eyebrow">"Practice"</p><h1>{heading}</h1><p>"Thank you for helping."</p>
+  </hgroup>
   <div><a class="button" href="/">"Go to the real guide"</a></div>
 }
 
@@ -49,7 +55,9 @@ view Prompts(trial: Int, prompts: [Prompt], is_gone: Bool) {
     for prompt in prompts {
       <li>
         <div><q>{prompt.words}</q></div>
-        <a class="button" href={address(trial, prompt.id, [])} aria-label="Try “{prompt.words}”">"Try it"</a>
+        <a class="button" href={address(trial, prompt.id, [])} aria-label="Try “{prompt.words}”">
+          "Try it"
+        </a>
       </li>
     }
   </ul>

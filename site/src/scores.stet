@@ -13,7 +13,9 @@ pub view ScoreBar(score: Score, is_trial: Bool = false) {
 
   <div class="score">
     if score.reached == 0 {
-      <small class="muted">if is_trial { "No tries yet" } else { "No outcomes yet" }</small>
+      <small class="muted">
+        if is_trial { "No tries yet" } else { "No outcomes yet" }
+      </small>
     } else if score.misled == 0 {
       <small class="success">"Misled 0 of {people(score.reached)}"</small>
     } else {

@@ -32,7 +32,12 @@ view SharingChoice(path_id: Str, situation: SituationDetail) {
   </p>
   <div class="row">
     if situation.consent is not :given {
-      <button class="primary" on.click={await Server.situations.answer(path_id, @decision.seen, true)}>"Share it"</button>
+      <button
+        class="primary"
+        on.click={await Server.situations.answer(path_id, @decision.seen, true)}
+      >
+        "Share it"
+      </button>
     }
     if situation.consent is not :declined {
       <button on.click={await Server.situations.answer(path_id, @decision.seen, false)}>

@@ -44,7 +44,11 @@ view Scores(situations: List<SituationScore>) {
   ]
   live table = data_table.table(situations, it => it.id, @columns)
 
-  <data_table.Table table={@table} label="Situations" empty="None of its situations is shared any more.">
+  <data_table.Table
+    table={@table}
+    label="Situations"
+    empty="None of its situations is shared any more."
+  >
     view cell(score, field) {
       match field {
         "right" => "{score.right} of {score.tries}"
@@ -58,7 +62,12 @@ view CloseButton(number: Int) {
   <button
     on.click={
       detail = "It can't be opened again. Its results will stay here."
-      if await dialog.confirm("Close trial {number}?", detail, accept: "Close for good", is_destructive: true) {
+      if await dialog.confirm(
+        "Close trial {number}?",
+        detail,
+        accept: "Close for good",
+        is_destructive: true,
+      ) {
         await Server.trials.close(number)
       }
     }

@@ -47,5 +47,7 @@ view TrialsScreen() at "/trials" in Shell {
 }
 
 pub view TrialBadge(is_open: Bool) {
-  <span class="badge" class.success={is_open}>if is_open { "Open" } else { "Closed" }</span>
+  <span class="badge" class.success={is_open}>
+    if is_open { "Open" } else { "Closed" }
+  </span>
 }

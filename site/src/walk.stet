@@ -32,7 +32,11 @@ pub view Walk(
         <p class="muted">{intro}</p>
       } else {
         <Trail root={root} route={route} address={address}/>
-        <div><a class="button small" href={start_again}><Icon name={icons.rotate_ccw}/>"Start again"</a></div>
+        <div>
+          <a class="button small" href={start_again}>
+            <Icon name={icons.rotate_ccw}/>"Start again"
+          </a>
+        </div>
       }
     </aside>
   </div>
@@ -61,7 +65,11 @@ view Trail(root: Node, route: Route, address: fn(Route) -> Href) {
     for depth, step in outline.steps(root, route) key depth {
       <li>
         <small>{step.question}</small>
-        <a href={address(route[..depth])} aria-label="Change “{step.answer}”" title="Change this answer">
+        <a
+          href={address(route[..depth])}
+          aria-label="Change “{step.answer}”"
+          title="Change this answer"
+        >
           {step.answer}
         </a>
       </li>
