@@ -7,7 +7,7 @@ import server/private_rows { Private }
 import ../share/tree { Route }
 import ../share/verdict { Need }
 import ./roles { Duty, Role }
-import ./state { Outcome, SavedDraft, SavedPath, Situation, State }
+import ./state { Outcome, SavedDraft, SavedPath, Situation, State, Try, TryKey }
 import ./tally { Finding }
 
 // A query passes `user.role`. A mutation passes `tx.role`, which is what the rules look at.
@@ -141,22 +141,49 @@ pub fn paths_awaiting_answer(db: State, user: User) -> List<PathRecord> {
     .filter_map(id => find_path(db, user.id, Role.employee.rank(), id))
 }
 
+pub spec fn situation_on(db: State, path_id: Text) -> Situation? {
+  stored = try db.situations.row(path_id)
+  open(stored.owner, Role.employee.rank(), stored)
+}
+
+// Whether someone is sharing these exact words, under this id.
+pub spec fn is_being_shared(db: State, id: Text, words: Text) -> Bool {
+  any path_id: Text { is_shared_on(db, path_id, id, words) }
+}
+
+spec fn is_shared_on(db: State, path_id: Text, id: Text, words: Text) -> Bool {
+  situation_on(db, path_id) is some(it)
+    and it.consent is :given
+    and it.id == id
+    and it.words == words
+}
+
 // A situation that its owner is sharing, with enough of its path to say where it belongs.
 pub data SharedCase { id: Text, words: Text, edition: Int, taken: Route, need: Need }
 
 pub fn shared_cases(db: State, rank: Int) -> List<SharedCase> {
+  claim succeeds == roles.may(rank, :see_ranking)
+  claim if succeeds {
+    every it in result { is_being_shared(db, it.id, it.words) }
+  }
+
   permit(rank, :see_ranking)
   db.situations.all_by(it => it.shared).keys().filter_map(path_id => case_on(db, path_id))
 }
 
 // Returns none if no situation is being shared under this id.
 pub fn shared_case(db: State, rank: Int, id: Str) -> SharedCase? {
+  claim succeeds == roles.may(rank, :see_ranking)
+  claim if succeeds and result is some(it) { it.id == id and is_being_shared(db, id, it.words) }
+
   permit(rank, :see_ranking)
   (path_id, _) = try db.situations.find(it => it.shared, id)
   case_on(db, path_id)
 }
 
 fn case_on(db: State, path_id: Str) -> SharedCase? {
+  claim if result is some(it) { is_shared_on(db, path_id, it.id, it.words) }
+
   record = try find_path(db, try db.situations.get(path_id)?.owner, Role.employee.rank(), path_id)
   some(Situation { id, words, consent: :given }) = record.situation else return none
   SharedCase {
@@ -173,13 +200,40 @@ pub data Prompt { key id: Text, words: Text }
 
 // Those in the open trial that aren't this person's own, and that they haven't tried.
 pub fn left_to_try(db: State, user_id: Str, rank: Int) -> List<Prompt> {
+  claim succeeds == roles.may(rank, :try_situations)
+  claim if succeeds {
+    every it in result { may_be_offered(db, user_id, it) }
+  }
+
   permit(rank, :try_situations)
   trial = db.open_trial else return []
-  db.picked_for(trial).filter_map(id => {
-    (_, stored) = try db.situations.find(it => it.shared, id)
-    if stored.owner == user_id or db.tries.has((id, trial, user_id)) { return none }
-    Prompt { id, words: try open(stored.owner, Role.employee.rank(), stored)?.words }
-  })
+  db.picked_for(trial)
+    .filter(id => not db.tries.has((id, trial, user_id)))
+    .filter_map(id => prompt_for(db, user_id, id))
+}
+
+fn prompt_for(db: State, user_id: Str, id: Str) -> Prompt? {
+  claim if result is some(it) { it.id == id and is_shared_by_another(db, user_id, it) }
+
+  (path_id, stored) = try db.situations.find(it => it.shared, id)
+  if stored.owner == user_id { return none }
+  words = try open(stored.owner, Role.employee.rank(), stored)?.words
+  prove is_shared_on(db, path_id, id, words)
+  Prompt { id, words }
+}
+
+pub spec fn may_be_offered(db: State, user_id: Text, prompt: Prompt) -> Bool {
+  db.open_trial is some(trial)
+    and db.picks.row((prompt.id, trial)) is not none
+    and db.tries.row((prompt.id, trial, user_id)) is none
+    and is_shared_by_another(db, user_id, prompt)
+}
+
+spec fn is_shared_by_another(db: State, user_id: Text, prompt: Prompt) -> Bool {
+  any path_id: Text {
+    is_shared_on(db, path_id, prompt.id, prompt.words)
+      and db.situations.row(path_id)?.owner != user_id
+  }
 }
 
 // All that the ranking may know of the paths that have outcomes. It leaves out whose they are, when
@@ -230,9 +284,35 @@ pub fn findings(db: State, user: User) -> List<Finding> {
 pub data Attempt { situation_id: Text, finding: Finding }
 
 pub fn attempts(db: State, user: User, trial: Int) -> List<Attempt> {
+  claim succeeds == roles.may(user.role, :see_ranking)
+
+  // There's one for each try, and two have the same number only if they're the same person's.
+  spec rows = db.tries_in(trial)
+  claim if succeeds {
+    result.size == rows.size
+      and every i, it in result { is_attempt_for(it, db, rows[i].0, rows[i].1) }
+  }
+
+  claim if succeeds {
+    every j in 0..result.size {
+      every i in 0..j {
+        (result[i].finding.person == result[j].finding.person) == (rows[i].0.2 == rows[j].0.2)
+      }
+    }
+  }
+
   permit(user.role, :see_ranking)
   var numbers = Map<Text, Int>(), found = List<Attempt>()
-  for ((situation_id, _, user_id), made) in db.tries.all_with_key(it => it.trial, trial).to_list() {
+  for done, ((situation_id, _, user_id), made) in db.tries_in(trial) {
+    invariant found.size == done
+    invariant every i, it in found {
+      is_attempt_for(it, db, rows[i].0, rows[i].1) and numbers.get(rows[i].0.2) == it.finding.person
+    }
+
+    invariant every a, number in numbers {
+      number < numbers.size and every b, other in numbers { a == b or number != other }
+    }
+
     pick = db.picks.get((situation_id, trial)) else panic("a situation's tries leave with it")
     next_number = numbers.size
     person = numbers.get_or_insert(user_id, next_number)
@@ -241,6 +321,14 @@ pub fn attempts(db: State, user: User, trial: Int) -> List<Attempt> {
   }
 
   found
+}
+
+spec fn is_attempt_for(attempt: Attempt, db: State, key: TryKey, made: Try) -> Bool {
+  attempt.situation_id == key.0
+    and attempt.finding.taken == made.route
+    and db.picks.row((key.0, key.1)) is some(pick)
+    and attempt.finding.need is :offered(correct)
+    and correct == pick.correct
 }
 
 spec fn is_finding_for(finding: Finding, db: State, id: Text) -> Bool {

@@ -1,6 +1,8 @@
 // Counts the outcomes of all the editions, and says what makes those counts right.
 import ../share/blame { find_fork }
 import ../share/outline { Identity, Wording, asks, is_question }
+import ../share/tree { Node }
+import ./flaws { has_distinct_questions }
 import ./state { State }
 import ./tally { Count, Finding, History, Ledger, Mark, earns }
 
@@ -18,6 +20,26 @@ pub fn ledger_for(db: State, findings: [Finding]) -> Ledger {
     ledger.add_edition(edition, db.root_of(edition), by_edition.swap_remove(edition) else [])
   }
 
+  ledger
+}
+
+// A trial's copy is counted as if it were the only edition.
+pub fn ledger_for_trial(root: Node, findings: [Finding]) -> Ledger {
+  // Each question is counted under the copy's words, and has just those whom their tries put there.
+  claim every it: Identity {
+    if has_distinct_questions(root) and asks(root, it) {
+      result.histories.get(it.id) is some(history) and history.current.wording == it.wording
+    }
+  }
+
+  claim every mark: Mark {
+    if has_distinct_questions(root) and result.histories.get(mark.question_id) is some(history) {
+      history.current.has(mark) == any it in findings { earns(root, it, mark) }
+    }
+  }
+
+  var ledger = Ledger()
+  ledger.add_edition(1, root, findings)
   ledger
 }
 

@@ -150,6 +150,11 @@ pub fn offers(root: Node, service_name: Str) -> Bool {
 }
 
 pub fn route_to(root: Node, service_name: Str) -> Route? {
+  claim (result is none) == not offers(root, service_name)
+  claim if result is some(route) {
+    root.at(route) is some(:service(service)) and name_key(service.name) == name_key(service_name)
+  }
+
   key = name_key(service_name)
   outline.destinations(root).first_where(it => name_key(it.service.name) == key)?.route
 }

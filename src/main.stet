@@ -28,6 +28,8 @@ import ./trials
 // Only these can look inside a saved path, an outcome or a situation.
 claim never uses private_rows.read_as except [access.open, access.findings, state.State.rules]
 
+claim never uses private_rows.Private.read_for_index except [state.SituationIndexes.add_keys]
+
 // `access.open` believes whatever id and rank it's given. Each of these claims whom it reads for.
 claim never uses access.open except [
   access.path,

@@ -53,6 +53,13 @@ export mutation record(
       and db.outcomes.differs_only_at((old db).outcomes, id)
   }
 
+  // No correction leaves words shared that weren't shared before, on this path or on any other.
+  claim every path_id: Text {
+    if succeeds and access.situation_on(db, path_id) is some(now) and now.consent is :given {
+      access.situation_on(old db, path_id) == now
+    }
+  }
+
   saved = access.path_to_advise_on(db, tx, id)
   revision = saved.outcome?.revision else 0
   seen.check_unchanged(

@@ -20,6 +20,14 @@ export query invitation(user: User, db: State) -> Invitation? {
 pub type Practice = closed | finished | under_way(root: Node, prompts: List<Prompt>)
 
 export query state_of(user: User, db: State, trial: Int) -> Practice {
+  // The only guide that's sent is the open trial's copy.
+  claim if succeeds and result is :under_way(root, prompts) {
+    db.open_trial == trial
+      and db.trials.row(trial) is some(started)
+      and identical(root, started.root)
+      and every it in prompts { access.may_be_offered(db, user.id, it) }
+  }
+
   prompts = access.left_to_try(db, user.id, user.role)
   if db.open_trial != trial { return :closed }
   if prompts.is_empty() { return :finished }
@@ -29,6 +37,12 @@ export query state_of(user: User, db: State, trial: Int) -> Practice {
 
 // This takes the trial's number, since a route has no meaning in another trial's copy.
 export mutation confirm(edit db: State, edit tx: Tx, trial: Int, situation_id: Text, route: Route) {
+  claim db.has_real_data_of(old db)
+  claim if succeeds {
+    key = (situation_id, trial, tx.user_id)
+    db.tries.row(key)?.route == route and db.tries.differs_only_at((old db).tries, key)
+  }
+
   prompts = access.left_to_try(db, tx.user_id, tx.role)
   if db.open_trial != trial { fail calls.invalid("This trial has been closed.") }
   if db.tries.has((situation_id, trial, tx.user_id)) {

@@ -5,13 +5,18 @@ import server/members { Members }
 import server/private_rows { Private }
 import ./paths
 import ./roles { Role }
-import ./state { Outcome, SavedPath, State }
+import ./state { Outcome, SavedPath, Situation, State }
 
 // All that's saved about one path. It may be waiting, or not be there at all.
-pub data Secret { id: Text, path: Private<SavedPath>?, outcome: Private<Outcome>? }
+pub data Secret {
+  id: Text,
+  path: Private<SavedPath>?,
+  outcome: Private<Outcome>?,
+  situation: Private<Situation>?,
+}
 
-// Saving, changing or removing someone else's path or outcome makes no difference to what anyone
-// but an adviser gets by opening a path, whichever one they ask for.
+// Saving, changing or removing someone else's path, outcome or situation makes no difference to
+// what anyone but an adviser gets by opening a path, whichever one they ask for.
 pub fn opening_tells_nothing(
   edit db: State,
   accounts: Members,
@@ -58,6 +63,12 @@ fn plant(edit db: State, secret: Secret) {
     db.outcomes.put(secret.id, row)
   } else {
     db.outcomes.remove(secret.id)
+  }
+
+  if secret.situation is some(row) {
+    db.situations.put(secret.id, row)
+  } else {
+    db.situations.remove(secret.id)
   }
 }
 

@@ -5,12 +5,12 @@ import ../share/outline { Identity, Wording, asks }
 import ../share/tree { Node }
 import ../share/verdict { verdict_on }
 import ./access
-import ./counting { ledger_for }
+import ./counting { ledger_for, ledger_for_trial }
 import ./flaws
 import ./roles
-import ./shared_situations { Listing, SharedSituation }
+import ./shared_situations { Listing, SharedSituation, are_shared, is_from }
 import ./state { State, Trial }
-import ./tally { Count, Finding, History, Ledger }
+import ./tally { Count, Finding, History }
 
 pub data Score { misled: Int, reached: Int }
 
@@ -68,6 +68,12 @@ export query overview(user: User, db: State) -> Overview {
 
   claim if succeeds { is_ranked(result.questions) and is_ranked(result.removed) }
 
+  // Every situation that's sent is being shared, in those exact words.
+  claim if succeeds {
+    (every it in result.questions + result.removed { are_shared(db, it.current.situations) })
+      and every it in result.missing_services { are_shared(db, it.situations) }
+  }
+
   // The totals count results, and not people.
   claim if succeeds {
     all = access.findings(db, user)
@@ -100,10 +106,27 @@ export query overview(user: User, db: State) -> Overview {
 
 // Ranks the questions in a trial's copy, as if that were the only edition.
 pub fn of_trial(trial: Trial, findings: [Finding]) -> List<RankedQuestion> {
-  var ledger = Ledger(), dates = Map<Int, Moment>()
-  ledger.add_edition(1, trial.root, findings)
+  claim is_ranked(result)
+
+  // Each of its questions is listed once, with the ledger's figures.
+  claim every id: Text {
+    if flaws.has_distinct_questions(trial.root) {
+      result.count(it => it.id == id) == if has_question(trial.root, id) { 1 } else { 0 }
+    }
+  }
+
+  claim every it in result {
+    ledger_for_trial(trial.root, findings).histories.get(it.id) is some(history)
+      and summarizes(it, history)
+  }
+
+  claim every it in result { it.current.situations.is_empty() }
+
+  var dates = Map<Int, Moment>()
   dates[1] = trial.started_at
-  ranking_of(question_ids(trial.root), ledger.histories, Captions { dates })
+  ranking_of(question_ids(trial.root), ledger_for_trial(trial.root, findings).histories, Captions {
+    dates,
+  })
 }
 
 // What's shown beside the figures, and plays no part in them. `dates` is by edition.
@@ -143,6 +166,8 @@ fn ranking_of(
   claim every it in result {
     histories.get(it.id) is some(history) and summarizes(it, history)
   }
+
+  claim every it in result { is_from(captions.situations, it.current.situations) }
 
   summaries = ids.map(id => summarize(id, histories[id], captions))
   spec unranked = summaries
@@ -185,6 +210,10 @@ export query question(user: User, db: State, id: Text) -> QuestionReport {
     ledger_for(db, access.findings(db, user)).histories.get(id) is some(counted)
       and result.versions.size == counted.size()
       and every i, version in result.versions { shows(version, counted, counted.size() - 1 - i) }
+  }
+
+  claim if succeeds {
+    every it in result.versions { are_shared(db, it.situations) }
   }
 
   histories = ledger_for(db, access.findings(db, user)).histories
@@ -279,6 +308,7 @@ spec fn is_score_of(score: Score, count: Count) -> Bool {
 
 fn summarize(id: Str, history: History, captions: Captions) -> RankedQuestion {
   claim result.id == id and summarizes(result, history)
+  claim is_from(captions.situations, result.current.situations)
 
   RankedQuestion {
     id,
@@ -293,6 +323,7 @@ fn score_of(count: Count) -> Score {
 
 fn version_of(id: Str, number: Int, count: Count, captions: Captions) -> Version {
   claim result.number == number and has_figures_of(result, count)
+  claim is_from(captions.situations, result.situations)
 
   answers = count.wording.answers
   var turns = List<Turn>()
@@ -318,6 +349,8 @@ fn missing_services(
   root: Node,
   situations: Listing = Map(),
 ) -> List<MissingService> {
+  claim every it in result { is_from(situations, it.situations) }
+
   var by_key = Map<Text, (Text, Set<Int>)>()
   for finding in findings {
     :missing(name) = finding.need else continue

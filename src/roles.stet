@@ -24,11 +24,11 @@ claim every role: Role { with_rank(role.rank()) == role }
 pub type Duty = advise | see_ranking | edit_guide | manage_people | try_situations
 
 table has_duty(role: Role, duty: Duty) -> Bool {
-  :employee | :try_situations => true
-  :adviser | :advise or :see_ranking     => true
-  :editor  | :edit_guide or :see_ranking => true
-  :admin   | :edit_guide or :see_ranking or :manage_people => true
-  _        | _                           => false
+  :employee | :try_situations             => true
+  :adviser  | :advise or :see_ranking     => true
+  :editor   | :edit_guide or :see_ranking => true
+  :admin    | :edit_guide or :see_ranking or :manage_people => true
+  _         | _                           => false
 }
 
 pub fn may(rank: Int, duty: Duty) -> Bool {

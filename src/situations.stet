@@ -23,6 +23,10 @@ export query awaited_count(user: User, db: State) -> Int {
 pub data AwaitedSituation { key path_id: Text, words: Text }
 
 export query awaited(user: User, db: State) -> List<AwaitedSituation> {
+  claim if succeeds {
+    every it in result { db.paths.row(it.path_id)?.owner == user.id }
+  }
+
   access.paths_awaiting_answer(db, user)
     .filter_map(it => AwaitedSituation { path_id: it.id, words: try it.situation?.words })
 }
@@ -34,6 +38,17 @@ export mutation answer(
   seen: Seen<SituationDetail>,
   is_shared: Bool,
 ) {
+  // What's saved is its owner's answer, about the very words that they saw.
+  claim if succeeds {
+    (old db).situations.row(path_id)?.owner == tx.user_id
+      and access.situation_on(db, path_id) is some(now)
+      and now.words == seen.value.words
+      and (now.consent is :given) == is_shared
+      and db.situations.differs_only_at((old db).situations, path_id)
+  }
+
+  claim db.has_real_data_of(old db)
+
   situation = access.situation_to_answer(db, tx, path_id)
   seen.check_unchanged(
     detail_of(situation),

@@ -163,7 +163,27 @@ fn State.is_shared(self, situation_id: Str) -> Bool { @sharer_of(situation_id) i
 
 // The ids of the situations that are still in a trial.
 pub fn State.picked_for(self, trial: Int) -> List<Text> {
+  claim every id: Text { result.has(id) == (@picks.row((id, trial)) is not none) }
+
   @picks.all_with_key(it => it.trial, trial).keys().map(key => key.0)
+}
+
+pub fn State.tries_in(self, trial: Int) -> List<(TryKey, Try)> {
+  claim every entry in result { entry.0.1 == trial and @tries.row(entry.0) == entry.1 }
+  claim every key: TryKey {
+    if key.1 == trial and @tries.row(key) is not none {
+      any entry in result { entry.0 == key }
+    }
+  }
+
+  @tries.all_with_key(it => it.trial, trial).to_list()
+}
+
+// The real counts, ranks and totals are worked out from these three alone.
+pub spec fn State.has_real_data_of(self, other: State) -> Bool {
+  identical(@editions, other.editions)
+    and identical(@paths, other.paths)
+    and identical(@outcomes, other.outcomes)
 }
 
 pub fn State.copy_has_service_at(self, trial: Int, route: [Int]) -> Bool {
@@ -209,6 +229,15 @@ spec fn State.has_numbered_editions(self) -> Bool {
   every number: Int {
     (@editions.row(number) is not none) == (1 <= number <= @latest_edition())
   }
+}
+
+fn State.check_every_edition(self, edit checks: saved_state.Checks) {
+  claim if checks.have_passed() { @has_valid_editions() }
+
+  proof fills_every_number(self)
+  is_numbered = @editions.all().keys().all(number => 1 <= number <= @latest_edition())
+  checks.guard_rule("the stored editions have no hole", is_numbered)
+  checks.guard_rule("no stored edition repeats a question", @repeats_no_question())
 }
 
 fn State.repeats_no_question(self) -> Bool {
@@ -340,11 +369,8 @@ pub State is saved_state.Stored {
     kept_numbers = checks.keeps_rule("editions are numbered from 1, with no hole", is_numbered)
     proved require kept_numbers
 
-    // The first rule covers this, but a proof can't follow it at a start, when `before` is empty.
-    checks.guard_rule(
-      "no stored edition repeats a question",
-      before.latest_edition() > 0 or after.repeats_no_question(),
-    )
+    // Those two rules cover this, but a proof can't follow them at a start, when `before` is empty.
+    if before.latest_edition() == 0 { after.check_every_edition(edit checks) }
 
     proof fills_every_number(after)
     proved require if before.has_numbered_editions() and checks.have_passed() {
@@ -503,7 +529,9 @@ fn situation_rules(before: State, after: State, edit tx: saved_state.Tx) {
     after.picks.count_under(ended.id) == 0 and after.tries.count_under(ended.id) == 0
   })
 
-  tx.guard_rule("a situation that changes leaves every trial, with its tries", leave_trials)
+  kept_leaving =
+    tx.keeps_rule("a situation that changes leaves every trial, with its tries", leave_trials)
+  proved require kept_leaving
 
   have_causes = situations.all_changes(before.situations, (id, _, _) => situation_fits(after, id))
     and outcomes.all_changes(before.outcomes, (id, _, _) => situation_fits(after, id))

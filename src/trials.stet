@@ -7,6 +7,7 @@ import ./access { Attempt }
 import ./drafting
 import ./flaws
 import ./ranking { RankedQuestion }
+import ./roles
 import ./shared_situations { SharedSituation, sort_key }
 import ./state { Pick, State, Trial }
 
@@ -46,6 +47,19 @@ pub data TrialReport {
 }
 
 export query report(user: User, db: State, number: Int) -> TrialReport {
+  claim succeeds == (roles.may(user.role, :see_ranking) and db.trials.row(number) is not none)
+  claim if succeeds {
+    every it in result.situations { access.is_being_shared(db, it.id, it.words) }
+  }
+
+  // The figures are those of this trial's tries, in this trial's copy.
+  claim if succeeds {
+    all = access.attempts(db, user, number)
+    db.trials.row(number) is some(started)
+      and identical(result.questions, ranking.of_trial(started, all.map(it => it.finding)))
+      and every score in result.situations { is_score_among(score, all) }
+  }
+
   attempts = access.attempts(db, user, number)
   trial = db.trials.get(number) else fail no_such_trial()
   situations = db.picked_for(number).filter_map(id => shared_situations.find(db, user.role, id))
@@ -59,7 +73,18 @@ export query report(user: User, db: State, number: Int) -> TrialReport {
   }
 }
 
+spec fn is_score_among(score: SituationScore, attempts: [Attempt]) -> Bool {
+  own = attempts.filter(it => it.situation_id == score.id)
+  score.tries == own.size
+    and score.right
+      == own.count(it => it.finding.need is :offered(correct) and correct == it.finding.taken)
+}
+
 fn score_of(situation: SharedSituation, attempts: [Attempt]) -> SituationScore {
+  claim result.id == situation.id
+    and result.words == situation.words
+    and is_score_among(result, attempts)
+
   SharedSituation { id, words, needed } = situation
   verdicts = attempts
     .filter(it => it.situation_id == id)
@@ -74,6 +99,8 @@ fn score_of(situation: SharedSituation, attempts: [Attempt]) -> SituationScore {
 }
 
 export query choices(user: User, db: State) -> List<SharedSituation> {
+  claim if succeeds { shared_situations.are_shared(db, result) }
+
   access.permit(user.role, :edit_guide)
   shared_situations.all(db, user.role)
 }
@@ -86,6 +113,11 @@ export mutation start(
   seen: Seen<Int>,
   situation_ids: List<Text>,
 ) -> Int {
+  claim db.has_real_data_of(old db)
+  claim if succeeds {
+    db.trials.row(result)?.root == (old db).draft().root and db.open_trial == result
+  }
+
   drafting.check_seen(db, tx, seen)
   if db.open_trial is not none {
     fail calls.invalid("A trial is already open. Close that one first.")
@@ -117,6 +149,9 @@ export mutation start(
 
 // This takes the number so that a screen that's behind can't close a newer trial.
 export mutation close(edit db: State, edit tx: Tx, number: Int) {
+  claim db.has_real_data_of(old db)
+  claim if succeeds { db.open_trial != number }
+
   access.permit(tx.role, :edit_guide)
   if not db.trials.has(number) { fail no_such_trial() }
   if db.open_trial == number { db.open_trial = none }
