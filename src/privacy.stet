@@ -1,10 +1,12 @@
 // Proves that asking for someone else's path gives nothing away, even by how it's refused. Nothing
 // calls this. The lists and the ranking are left to the tests in access.tests.
+import calls { Seen }
 import server/backend { Tx, User }
 import server/members { Members }
 import server/private_rows { Private }
 import ./paths
 import ./roles { Role }
+import ./situations { SituationDetail }
 import ./state { Outcome, SavedPath, Situation, State }
 
 // All that's saved about one path. It may be waiting, or not be there at all.
@@ -49,6 +51,26 @@ pub fn withdrawing_tells_nothing(
   plant(edit other, secret)
   before = reply_to(() => paths.withdraw(edit db, edit tx, asked_id))
   after = reply_to(() => paths.withdraw(edit other, edit tx, asked_id))
+  proof_only(identical(before, after))
+}
+
+// And for trying to share or decline its situation.
+pub fn answering_tells_nothing(
+  edit db: State,
+  edit tx: Tx,
+  secret: Secret,
+  seen: Seen<SituationDetail>,
+  is_shared: Bool,
+) -> ProofOnly<Bool> fails nothing {
+  claim result
+
+  if is_theirs(db, tx.user_id, secret) { return proof_only(true) }
+  var other = copy db
+
+  // allow(lost-edit): Only the reply from this copy matters.
+  plant(edit other, secret)
+  before = reply_to(() => situations.answer(edit db, edit tx, secret.id, seen, is_shared))
+  after = reply_to(() => situations.answer(edit other, edit tx, secret.id, seen, is_shared))
   proof_only(identical(before, after))
 }
 

@@ -2,6 +2,7 @@
 import calls { Seen }
 import fields
 import server/backend { Tx, User }
+import ../share/tree { Node }
 import ../share/verdict { verdict_on }
 import ./access { Attempt }
 import ./drafting
@@ -118,6 +119,14 @@ export mutation start(
     db.trials.row(result)?.root == (old db).draft().root and db.open_trial == result
   }
 
+  // Each situation's correct path leads to the service that it needs, in the copy.
+  claim every id in situation_ids {
+    if succeeds {
+      db.picks.row((id, result)) is some(pick)
+        and leads_to_need((old db).draft().root, pick, shared_situations.find(old db, tx.role, id))
+    }
+  }
+
   drafting.check_seen(db, tx, seen)
   if db.open_trial is not none {
     fail calls.invalid("A trial is already open. Close that one first.")
@@ -131,20 +140,37 @@ export mutation start(
   root = access.draft(db, tx.role).root
   if flaws.in_edition(root) is some(flaw) { fail calls.invalid("The draft isn't ready. {flaw}") }
 
+  picks = situation_ids.map(id => pick_for(db, tx.role, id, root))
   number = db.trials.size() + 1
-  for id in situation_ids {
-    situation = shared_situations.find(db, tx.role, id) else fail calls.invalid(
-      "One of those situations isn't being shared. Check them, and try again."
-    )
-    correct = flaws.route_to(root, situation.needed) else fail calls.invalid(
-      "No answer in the draft leads to {situation.needed}, which one of these situations needs."
-    )
-    db.picks.insert((id, number), Pick { correct })
+  for done, id in situation_ids {
+    invariant every i in 0..done { db.picks.row((situation_ids[i], number)) == picks[i] }
+
+    db.picks.insert((id, number), picks[done])
   }
 
   db.trials.insert(number, Trial { root, started_at: tx.now })
   db.open_trial = number
   number
+}
+
+fn pick_for(db: State, rank: Int, id: Text, root: Node) -> Pick {
+  claim if succeeds {
+    leads_to_need(root, result, shared_situations.find(db, rank, id))
+  }
+
+  situation = shared_situations.find(db, rank, id) else fail calls.invalid(
+    "One of those situations isn't being shared. Check them, and try again."
+  )
+  correct = flaws.route_to(root, situation.needed) else fail calls.invalid(
+    "No answer in the draft leads to {situation.needed}, which one of these situations needs."
+  )
+  Pick { correct }
+}
+
+spec fn leads_to_need(root: Node, pick: Pick, situation: SharedSituation?) -> Bool {
+  situation is some(it)
+    and root.at(pick.correct) is some(:service(service))
+    and flaws.name_key(service.name) == flaws.name_key(it.needed)
 }
 
 // This takes the number so that a screen that's behind can't close a newer trial.
