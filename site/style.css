@@ -32,6 +32,10 @@ main { overflow-wrap: anywhere }
 }
 
 .brand { font-family: var(--font-heading) }
+/* Between a phone and a wide screen, five or six links only fit on the bar if they're bare. */
+@media (48rem < width < 72rem) {
+  .shell > header:has(nav > :nth-child(5)) :is(.brand span, nav svg) { display: none }
+}
 .profile { display: flex; align-items: center; gap: .5rem; color: inherit; line-height: 1.2; text-decoration: none }
 .profile small { display: block; color: var(--muted-foreground); text-transform: capitalize }
 

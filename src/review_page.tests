@@ -92,6 +92,21 @@ test "an adviser writes a situation from scratch, and a right result removes it"
   })
 }
 
+test "a situation that's typed for one path doesn't turn up in another's form" {
+  play(() => {
+    _ = publish_example()
+    for name in ["ann", "bo"] { _ = save_path(joined(name), "Payroll") }
+    tab = invited("ada", :adviser).0.open_tab("/review")
+    for name in ["ann", "bo"] {
+      tab.click(name)
+      choose_service(tab, "Expenses")
+      expect tab.value(situation_field) == ""
+      tab.type(situation_field, hotel)
+      tab.click("Review (2)")
+    }
+  })
+}
+
 test "an adviser is shown a colleague's outcome before they can replace it" {
   play(() => {
     (_, (al, _)) = (publish_example(), invited("al", :adviser))

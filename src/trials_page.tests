@@ -163,3 +163,17 @@ test "every screen with situations or trials fits a phone, even with the longest
     }
   })
 }
+
+test "an admin's six links fit the bar at any width" {
+  set_time_limit(2m)
+  play(() => {
+    (admin, (ada, _)) = (publish_example(), invited("ada", :adviser))
+    advise(ada, save_path(admin, "Payroll"), "Expenses", hotel)
+    tab = admin.open_tab("/trials")
+    for width in [320, 740, 768, 769, 860, 1000, 1152, 1280] {
+      tab.resize(width, 700)
+      expect tab.is_visible("My paths (1)")
+        and not tab.overflows_horizontally(css(".shell > header > nav"))
+    }
+  })
+}

@@ -30,7 +30,9 @@ pub view Shell(children: view()) in Layout {
 
   <div class="shell">
     <header>
-      <a class="brand" href="/"><Icon name={icons.signpost}/>"Where the Questions Misled"</a>
+      <a class="brand" href="/" aria-label="Where the Questions Misled">
+        <Icon name={icons.signpost}/><span>"Where the Questions Misled"</span>
+      </a>
       <nav>
         <NavLink section="" label="Guide" icon={icons.compass}/>
         <MyPathsLink/>

@@ -39,6 +39,7 @@ view NewTrialScreen() at "/trials/new" in Shell {
     </DataTable>
   </div>
   <form
+    style.max-width="none"
     on.submit={
       number = await Server.trials.start(@decision.seen, @table.selected_rows().map(it => it.id))
       router.replace("/trials/{number}")
