@@ -176,6 +176,10 @@ pub fn State.tries_in(self, trial: Int) -> List<(TryKey, Try)> {
     }
   }
 
+  claim every j in 0..result.size {
+    every i in 0..j { result[i].0 != result[j].0 }
+  }
+
   @tries.all_with_key(it => it.trial, trial).to_list()
 }
 
