@@ -1,15 +1,15 @@
 # Notes
 
 ## Open questions
-- **Should disabling an account end its sharing?** We left it shared, since the ticket ends sharing only by the owner's choice or a correction, and ending it would take tries out of closed trials for good. But someone who has left can't sign in to change their mind, and has to ask an adviser to remove the situation.
-- **Should someone who has read the answers be kept out of a trial after becoming an employee?** We go by the role at the time of the try. So a demoted editor may take part, and an employee's tries stay when they're promoted.
+- **Should a path with a wrong result be set aside?** We refuse it. The ticket lets any saved path be set aside, and takes it out of every figure. But a wrong result would then be blamed on no question, and an old wording's count could be emptied, against SPEC.md and rules 6 and 7, which the ticket doesn't name. A right result or a missing service blames no question, so those can be set aside. The cost is that a wrong outcome which was invented to clear a path goes on counting until it's corrected.
+- **Should setting a path aside end the sharing of its situation?** We left it shared, since ending it would take tries out of closed trials for good, and bringing the path back couldn't undo that. This only arises with a missing service. But an editor who finds that situation under Trials, and not in the ranking, can guess what became of its path.
 
 ## Rules that always hold
 | Who | May see | May do |
 |-|-|-|
 | Everyone | The published guide, and their own saved paths with their outcomes and situations | Answer the guide, save the result, withdraw it until it has an outcome, and share or decline its situation |
 | Employee | Also the open trial's copy, and the words of the situations that they have left to try | Also try those situations |
-| Adviser | Also everyone's saved paths with their situations and their owners' addresses, the ranking and the trials | Also record and correct outcomes, and write situations |
+| Adviser | Also everyone's saved paths with their situations and their owners' addresses, the ranking and the trials | Also record and correct outcomes, write situations, and set paths aside or bring them back |
 | Editor | Also the draft, and the ranking and the trials, which have the shared situations and name nobody | Also edit and publish the guide, and start and close trials |
 | Admin | What an editor sees, and the list of accounts | What an editor does, and invite people, give roles and disable accounts |
 
@@ -31,6 +31,9 @@
 16. Each wrong try is blamed on exactly one question: the last that it shares with the correct path in that trial's copy.
 17. An open trial's copy is all that employees ever see of a draft, and they're never sent a try's needed service or verdict.
 18. When a situation stops being shared, it and its tries leave every trial, open or closed, for good.
+19. Only advisers set a path aside or bring it back.
+20. Nobody but its owner and the advisers is told that a path was set aside, or why.
+21. A path that's set aside or brought back keeps the answers, note and date that it was saved with.
 
 ## Other rules
 - An invitation belongs to the admin who last sent it. Changing the invitee's role doesn't pass it on, and nor does their asking for a new link.
@@ -43,12 +46,12 @@
 - Rewording is any change to what a person reads at that question: its text, its hint, or its answers' words, number or order. Changing where an answer leads isn't rewording. Nor is a change that doesn't show, such as a stray space, which is dropped when the question is saved.
 - The ranking counts people, so someone whom one wording misleads three times counts once.
 - An adviser may record the outcome of their own path.
-- Each person may have up to 200 paths waiting. Paths that have outcomes don't count.
+- Each person may have up to 200 paths waiting. Paths that have outcomes or are set aside don't count. Bringing one back may take them past 200, and they can't save another until they're under it.
 - Editors share one draft. Outside a trial, employees see none of it until it's published as a new *edition*, and no count restarts until then.
 - Someone who is partway through when an edition is published is told so, and may finish and save on the one that they began.
 - Going back to an earlier wording starts a fresh count too. Moving a question keeps its count, and a removed question's counts can still be read.
 - An adviser may correct any outcome, which moves its blame, even under an old wording.
-- A question's rate is out of the people with an outcome who were still on the correct path when they reached it.
+- A question's rate is out of the people with an outcome who were still on the correct path when they reached it, on a path that isn't set aside.
 - A bar's length is the rate under it.
 - Questions that misled equally many people share a rank. The one with the higher rate is listed first, and after that they go in the guide's order.
 - Wrong turns, and missing services, go by how many people they affected. Ties are in alphabetical order, so that they don't show whose path was saved first.
@@ -61,9 +64,19 @@
 - A search of saved paths uses the first 200 bytes of what's typed.
 - An unsaved note follows its writer to whichever result they reach next, for as long as they stay in the guide.
 
+## Setting a path aside
+- An adviser may *set aside* any path, even their own, unless it has a wrong result. The reason is Duplicate, Saved by mistake or Outcome unknown. To change the reason, they bring it back first.
+- It's then in Review's "Set aside" tab alone, newest saved first, and not in Review's count or any figure of the ranking. That tab's search looks at what the others' does, and so not at the reason.
+- Its owner has it marked "Set aside", reads the reason on its page, and may withdraw it if it has no outcome.
+- It keeps any outcome and situation. A shared situation stays in trials, and is in the ranking for as long as another path keeps its missing service listed.
+- Any adviser may bring it back to the tab that it came from. Recording or correcting its outcome ends the setting aside too, even from a screen that didn't show it as set aside.
+- Setting aside and bringing back are refused if the path has been set aside, brought back or given an outcome since the adviser saw it, even if it has ended up as it was.
+
 ## Situations
 - With a wrong or missing-service outcome, an adviser may write a *situation* of up to 300 characters. Spaces at its ends are dropped, and one with nothing visible in it is none. A right result can't have one, so correcting to that removes it.
 - Only the path's owner shares or declines it, whatever their role, and they may change their mind. Their answer is refused if the situation has changed since they saw it. Advisers see the answer.
+- Disabling an account leaves its situations shared.
+- On a path's page, the service that was needed comes first, before the note and the situation.
 - The My paths link counts the situations that await an answer, and that screen lists them.
 - A correction to the words or the needed service ends the sharing and asks again, even after a decline. Another spelling of the same missing service doesn't.
 - The ranking's readers see each shared situation, with the service needed, under the blamed wording or the missing service. The editor's form for a question has its live wording's.
@@ -73,6 +86,7 @@
 - A *trial* has 1 to 10 shared situations, and a fixed copy of the draft. That must be fit to publish, may equal the live guide, and must have each needed service by name. Starting is refused if the draft has changed since the editor saw it.
 - One trial is open at a time, until an editor or admin closes it for good. It stays open even if all its situations have left.
 - The guide's first page invites the employees who have a situation left to try. They choose which, and are never offered their own.
+- Taking part goes by the role at the time of the try. So a demoted editor may take part, and an employee's tries stay when they're promoted.
 - A *try* is one per person and situation in each trial, has to reach a service, and can't be changed.
 - Trials are listed newest first. Each shows how many of a situation's tries were right, and ranks its copy's questions by the ranking's rules, while it's open too.
 - Sharing a situation again doesn't bring it back into a trial, but a new trial may pick it.
