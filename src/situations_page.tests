@@ -58,6 +58,34 @@ test "sharing is refused if the words change on screen, and the new ones are sho
   })
 }
 
+test "the service needed is on the first screen, before the situation, at any width" {
+  set_time_limit(2m)
+  note = each("", "A long story. ".repeat(70))
+  play(() => {
+    (_, ann, (ada, _)) = (publish_example(), joined("ann"), invited("ada", :adviser))
+    id = save_path(ann, "Payroll", note)
+    advise(ada, id, "Expenses", hotel)
+    tab = ann.open_tab("/paths/{id}")
+    expect tab.texts(css(".service h2, .contact")) == ["Expenses", "Room 310, extension 4320"]
+    for width in [1280, 800, 390] {
+      tab.resize(width, 800)
+      service = tab.bounding_box(css(".service"))
+
+      // On a phone, the links cover the foot of the screen.
+      fold = if width == 390 { tab.bounding_box(css(".shell nav")).y } else { 800.0 }
+      expect service.y >= 0.0 and service.y + service.height <= fold
+      expect service.y + service.height <= tab.bounding_box(css(".situation-card")).y
+    }
+
+    tab.click("Share it")
+    expect situation_on(ann, id).consent is :given
+
+    tab.visit("/paths/{share_new(ann, "Payroll", "Legal", "My will")}")
+    expect tab.bounding_box(css(".alert", showing: "Legal")).y
+      < tab.bounding_box(css(".situation-card")).y
+  })
+}
+
 // Lists the ranking's situations, each after the question that it's under.
 fn listed(tab: BrowserTab) -> List<Text> {
   tab.visit("/ranking")

@@ -3,7 +3,7 @@ import locale
 import router
 import widgets/dialog
 import widgets/toasts
-import ../../share/tree { Route }
+import ../../share/tree { Node, Route }
 import ../../share/verdict { Need, verdict_on }
 import ../../src/paths { Advice, PathDetail }
 import ./layout { Shell }
@@ -26,6 +26,7 @@ view PathScreen(id: Text) at "/paths/{id}" in Shell {
     </hgroup>
     <VerdictBadge verdict={verdict_on(@path.route, @path.advice?.need)}/>
   </header>
+  if @path.advice is some(advice) { <NeededService root={@path.root} need={advice.need}/> }
   if not @path.note.is_blank() { <Remark label="{@whose} note" text={@path.note}/> }
   if @path.situation is some(situation) {
     <SituationCard path_id={id} situation={situation} is_own={@path.is_own}/>
@@ -44,7 +45,7 @@ view PathAndOutcome(path: PathDetail) {
     </div>
     <div class="stack">
       if path.advice is some(advice) {
-        <RecordedOutcome path={path} advice={advice}/>
+        <RecordedOutcome advice={advice}/>
       } else if not @is_advising {
         <ServiceCard label="The guide's result" service={path.root.service_at(path.route)}/>
         <p class="muted">"An adviser will record whether this was the right service."</p>
@@ -75,16 +76,19 @@ fn correct_route(need: Need?) -> Route? {
   if need is some(:offered(route)) { route } else { none }
 }
 
-view RecordedOutcome(path: PathDetail, advice: Advice) {
-  match advice.need {
+view NeededService(root: Node, need: Need) {
+  match need {
     :offered(route) => <ServiceCard
       label="The service really needed"
-      service={path.root.service_at(route)}
+      service={root.service_at(route)}
     />
     :missing(name) => <p class="alert warning">
       "The service really needed was {name}, which the guide didn't offer."
     </p>
   }
+}
+
+view RecordedOutcome(advice: Advice) {
   if not advice.reply.is_blank() { <Remark label="The adviser's reply" text={advice.reply}/> }
   <p class="muted">"Recorded by {advice.adviser}, {locale.date_time(advice.recorded_at)}"</p>
 }
