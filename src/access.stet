@@ -4,6 +4,7 @@ import calls
 import server/backend { Staff, Tx, User }
 import server/members { Members }
 import server/private_rows { Private }
+import ../share/aside { Reason }
 import ../share/tree { Route }
 import ../share/verdict { Need }
 import ./roles { Duty, Role }
@@ -16,7 +17,7 @@ pub fn permit(rank: Int, duty: Duty) {
 }
 
 table refusal(duty: Duty) -> Str {
-  :advise         => "Only advisers can review saved paths and record outcomes."
+  :advise         => "Only advisers can review saved paths, record outcomes and set paths aside."
   :see_ranking    => "Only editors and advisers can see the ranking."
   :edit_guide     => "Only editors can work on the guide."
   :manage_people  => "Only admins can manage accounts."
@@ -53,6 +54,12 @@ pub data PathRecord {
   path: SavedPath,
   outcome: Outcome?,
   situation: Situation? = none,
+  aside: Reason? = none,
+}
+
+// This goes up whenever the path is set aside, brought back or given an outcome.
+pub fn PathRecord.revision(self, db: State) -> Int {
+  (@outcome?.revision else 0) + (db.moves.get(@id) else 0)
 }
 
 fn find_path(db: State, user_id: Str, rank: Int, id: Str) -> PathRecord? {
@@ -66,6 +73,7 @@ fn find_path(db: State, user_id: Str, rank: Int, id: Str) -> PathRecord? {
 
   if db.outcomes.get(id) is some(outcome) { record.outcome = open(user_id, rank, outcome) }
   if db.situations.get(id) is some(situation) { record.situation = open(user_id, rank, situation) }
+  if db.asides.get(id) is some(reason) { record.aside = open(user_id, rank, reason) }
   record
 }
 

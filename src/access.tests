@@ -10,7 +10,7 @@ import ./drafting {
   junction_of, publish_draft, publish_example, reword_draft, seen_draft, yes_or_no,
 }
 import ./main { play }
-import ./outcomes { Pile, advise }
+import ./outcomes { Pile, advise, put_aside }
 import ./paths { route_to, save_path }
 import ./people { invited }
 import ./practice { begin_trial, course, make_try, pay_question, salary_question, trying }
@@ -235,6 +235,7 @@ test "each reply about a path has its owner's address for an adviser, and no oth
         note = "{name}{pile.name}"
         id = save_path(owner, "Payroll", note)
         if pile is :recorded { advise(ada, id, "Expenses") }
+        if pile is :set_aside { put_aside(ada, id) }
         for reply in [
           reader.post_call(Server.paths.one(id)),
           reader.post_call(Server.outcomes.list(pile, Query { search: note })),

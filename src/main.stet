@@ -25,7 +25,7 @@ import ./shared_situations
 import ./state { database }
 import ./trials
 
-// Only these can look inside a saved path, an outcome or a situation.
+// Only these can look inside a saved path, an outcome, a situation or a path's reason.
 claim never uses private_rows.read_as except [access.open, access.findings, state.State.rules]
 
 claim never uses private_rows.Private.read_for_index except [state.SituationIndexes.add_keys]

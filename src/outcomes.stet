@@ -1,38 +1,43 @@
-// What advisers do: go through the saved paths, and record which service each person needed.
+// What advisers do: go through the saved paths, and record which service each person needed, or
+// else set their path aside.
 import calls { Seen }
 import extra/data_table { ServerPage }
 import server/backend { Request, Tx, User }
 import server/private_rows { Private }
+import ../share/aside { Reason }
 import ../share/list_query { ListQuery }
 import ../share/situation { SituationText }
 import ../share/verdict { Need }
-import ./access
+import ./access { PathRecord }
 import ./path_list { PathRow }
 import ./situations
 import ./state { Note, Outcome, State, database }
 
-pub type Pile = waiting | recorded
+pub type Pile = waiting | recorded | set_aside
 
-// Whoever has waited longest comes first, but recorded paths go from the newest.
+fn pile_of(record: PathRecord) -> Pile {
+  if record.aside is not none { return :set_aside }
+  if record.outcome is none { :waiting } else { :recorded }
+}
+
+// Whoever has waited longest comes first, but the other piles go from the newest.
 export query list(
   user: User,
   request: Request,
   pile: Pile,
   query: ListQuery,
 ) -> ServerPage<PathRow> {
-  is_waiting = pile is :waiting
-  usual_order = if is_waiting { "saved_at" } else { "-saved_at" }
+  usual_order = if pile is :waiting { "saved_at" } else { "-saved_at" }
   accounts = database.members()
   database.read(request, db => {
-    records = access.everyones_paths(db, accounts, user)
-      .filter(record => (record.outcome is none) == is_waiting)
+    records = access.everyones_paths(db, accounts, user).filter(record => pile_of(record) == pile)
     path_list.page(db, records, query, usual_order)
   })
 }
 
 export query waiting_count(user: User, db: State) -> Int {
   access.permit(user.role, :advise)
-  db.paths.size() - db.outcomes.size()
+  db.paths.size() - db.outcomes.size() - db.asides.size()
 }
 
 // `seen` is the outcome's revision as the adviser saw it, which is 0 if there was none.
@@ -78,6 +83,7 @@ export mutation record(
   }
 
   db.outcomes.put(id, Private(saved.owner_id, outcome))
+  db.asides.remove(id)
 }
 
 fn check_need(db: State, edition: Int, need: Need) {
@@ -87,3 +93,32 @@ fn check_need(db: State, edition: Int, need: Need) {
     :missing(name) => "The guide did offer {name}, so choose it from the list."
   })
 }
+
+// `seen` is the path's revision as the adviser saw it.
+export mutation set_aside(edit db: State, edit tx: Tx, id: Text, seen: Seen<Int>, reason: Reason) {
+  saved = unchanged_path(db, tx, id, seen)
+  if saved.aside is not none { fail calls.invalid("This path is already set aside.") }
+  if saved.outcome is not none { fail calls.invalid("This path has an outcome.") }
+
+  db.asides.put(id, Private(saved.owner_id, reason))
+  count_move(edit db, id)
+}
+
+export mutation bring_back(edit db: State, edit tx: Tx, id: Text, seen: Seen<Int>) {
+  saved = unchanged_path(db, tx, id, seen)
+  if saved.aside is none { fail calls.invalid("This path isn't set aside.") }
+
+  db.asides.remove(id)
+  count_move(edit db, id)
+}
+
+fn unchanged_path(db: State, tx: Tx, id: Str, seen: Seen<Int>) -> PathRecord {
+  saved = access.path_to_advise_on(db, tx, id)
+  seen.check_unchanged(
+    saved.revision(db),
+    "This path has changed since you saw it. Read it again first.",
+  )
+  saved
+}
+
+fn count_move(edit db: State, id: Str) { db.moves.put(id, (db.moves.get(id) else 0) + 1) }

@@ -1,11 +1,12 @@
 import tasks
 import extra/data_table { Query }
-import server/scenarios { TestClient, anonymous }
+import server/scenarios { TestClient, anonymous, kill, start }
 import ./account { joined }
 import ./drafting { publish_example }
 import ./main { play }
 import ./paths { route_to, save_path }
 import ./people { invited }
+import ./ranking
 
 with scenarios
 
@@ -80,5 +81,169 @@ test "a path is either withdrawn or given an outcome, and never both" {
     )
     expect replies.count(reply => reply.status() == 200) == 1
     expect replies.count(reply => reply.contains("withdrawn")) == 1
+  })
+}
+
+fn seen_path(adviser: TestClient, id: Str) -> Seen<Int> {
+  Seen.of(adviser.send(Server.paths.one(id)).revision)
+}
+
+pub fn put_aside(adviser: TestClient, id: Str, reason: Reason = :duplicate) {
+  adviser.send(Server.outcomes.set_aside(id, seen_path(adviser, id), reason))
+}
+
+pub fn put_back(adviser: TestClient, id: Str) {
+  adviser.send(Server.outcomes.bring_back(id, seen_path(adviser, id)))
+}
+
+// The ids under Waiting, Recorded and Set aside.
+pub fn piles(adviser: TestClient, search: Str = "") -> List<List<Text>> {
+  Pile.all.map(
+    pile => adviser.send(Server.outcomes.list(pile, Query { search })).rows.map(it => it.id)
+  )
+}
+
+test "a path that's set aside is in the third pile alone, and comes back as it was saved" {
+  play(() => {
+    (editor, ann, ada, al) =
+      (publish_example(), joined("ann"), invited("ada", :adviser).0, invited("al", :adviser).0)
+    (first, second) = (save_path(ann, "Payroll"), save_path(ann, "Payroll", "Hotel bill"))
+    bos = save_path(joined("bo"), "Facilities")
+    saved = ann.send(Server.paths.one(second))
+    expect ada.send(Server.outcomes.waiting_count()) == 3
+
+    put_aside(ada, second)
+    if each(false, true) {
+      kill()
+      start([])
+    }
+
+    expect ada.send(Server.outcomes.waiting_count()) == 2
+    expect piles(ada) == [[first, bos], [], [second]] and piles(ada, "hotel") == [[], [], [second]]
+    expect ann.send(Server.paths.mine(Query {})).rows.map(it => it.aside)
+      == [some(:duplicate), none]
+    expect ann.send(Server.paths.one(second)).aside == Reason.duplicate
+
+    advise(ada, first, "Expenses")
+    figures = editor.send(Server.ranking.overview())
+    worst = figures.questions[0].current
+    expect (figures.right, figures.wrong, figures.missing) == (0, 1, 0)
+    expect worst.wording.text == "Is it about getting paid?"
+      and (worst.score.misled, worst.score.reached) == (1, 1)
+
+    put_back(al, second)
+    expect piles(ada) == [[second, bos], [first], []]
+    expect ada.send(Server.outcomes.waiting_count()) == 2
+    expect ann.send(Server.paths.one(second)) == paths.PathDetail { ..saved, revision: 2 }
+    expect editor.send(Server.ranking.overview()) == figures
+  })
+}
+
+test "only an adviser sets a path aside, brings it back or lists those that are" {
+  play(() => {
+    (admin, ann, bo) = (publish_example(), joined("ann"), joined("bo"))
+    (ed, ada) = (invited("ed", :editor).0, invited("ada", :adviser).0)
+    (first, second) = (save_path(ann, "Payroll"), save_path(ann, "Payroll"))
+    put_aside(ada, second)
+    for other in [ann, bo, ed, admin] {
+      for id in [first, second, "unknown"] {
+        for attempt in [
+          Server.outcomes.set_aside(id, Seen.of(0), :duplicate),
+          Server.outcomes.bring_back(id, Seen.of(1)),
+        ] {
+          expect other.send(attempt) fails e
+            and e.kind is :forbidden
+            and e.message
+              == "Only advisers can review saved paths, record outcomes and set paths aside."
+        }
+      }
+
+      expect other.send(Server.outcomes.list(:set_aside, Query {})) fails e and e.kind is :forbidden
+    }
+
+    // This writes the body by hand, since a caller needn't keep to the reason's type.
+    for reason in ["", `, "reason": null`, `, "reason": ""`, `, "reason": "rude"`] {
+      reply = ada.post("/_calls/outcomes/set_aside", "\{\"id\": \"{first}\", \"seen\": 0{reason}}")
+      expect reply.status() == 400 and reply.contains("reason")
+    }
+
+    expect put_aside(ada, second, :mistake) fails e and e.message.contains("already set aside")
+    expect put_back(ada, first) fails e and e.message.contains("isn't set aside")
+    expect piles(ada) == [[first], [], [second]]
+    expect ann.send(Server.paths.one(second)).aside == Reason.duplicate
+  })
+}
+
+test "a path that has changed isn't set aside or brought back, even if it has changed back" {
+  play(() => {
+    (_, ann, (ada, _)) = (publish_example(), joined("ann"), invited("ada", :adviser))
+    id = save_path(ann, "Payroll")
+    var stale = List<Seen<Int>>()
+    for step in 0..5 {
+      stale.push(seen_path(ada, id))
+      match step {
+        0 | 2 => put_aside(ada, id)
+        1 => put_back(ada, id)
+        else => advise(ada, id, "Payroll")
+      }
+
+      now = ada.send(Server.paths.one(id))
+      for seen in stale {
+        for attempt in [
+          Server.outcomes.set_aside(id, seen, :mistake),
+          Server.outcomes.bring_back(id, seen),
+        ] {
+          expect ada.send(attempt) fails e and e.message.contains("has changed since you saw it")
+        }
+      }
+
+      expect ada.send(Server.paths.one(id)) == now
+    }
+  })
+}
+
+test "when two advisers set a path aside at once, the second is told and the first's reason stands" {
+  play(() => {
+    (_, ann) = (publish_example(), joined("ann"))
+    advisers = [invited("ada", :adviser).0, invited("al", :adviser).0]
+    id = save_path(ann, "Payroll")
+    replies = simulate(
+      only: [],
+      () => tasks.map_index(
+        2,
+        i => advisers[i].post_call(Server.outcomes.set_aside(id, Seen.of(0), Reason.all[i])),
+      ),
+    )
+    winner = replies.find_where(reply => reply.status() == 200) else panic("neither was saved")
+    expect replies[1 - winner].contains("has changed since you saw it")
+    expect ann.send(Server.paths.one(id)).aside == Reason.all[winner]
+
+    ann.send(Server.paths.withdraw(id))
+    expect piles(advisers[0]).all(it => it.is_empty())
+    expect advisers[0].send(Server.outcomes.waiting_count()) == 0
+    expect advisers[0].send(Server.outcomes.bring_back(id, Seen.of(1))) fails e
+      and e.message == "That path has been withdrawn."
+  })
+}
+
+test "a path that's withdrawn or recorded just as it's set aside doesn't stay aside" {
+  (is_withdrawn, first) = (each(false, true), each(0, 1))
+  play(() => {
+    (_, ann, (ada, _)) = (publish_example(), joined("ann"), invited("ada", :adviser))
+    id = save_path(ann, "Payroll")
+    people = [copy ada, if is_withdrawn { ann } else { invited("al", :adviser).0 }]
+    attempts = [
+      Server.outcomes.set_aside(id, Seen.of(0), :unknown),
+      if is_withdrawn { Server.paths.withdraw(id) } else { first_outcome(id, :offered([3])) },
+    ]
+    replies = simulate(
+      only: [],
+      () => tasks.map_index(2, i => people[i ^ first].post_call(attempts[i ^ first])),
+    )
+    expect replies[1 ^ first].status() == 200
+    expect replies[first].status() == 200
+      or replies[first].contains(if is_withdrawn { "withdrawn" } else { "has changed" })
+    expect piles(ada).map(it => it.size) == [0, if is_withdrawn { 0 } else { 1 }, 0]
+    expect ada.send(Server.outcomes.waiting_count()) == 0
   })
 }

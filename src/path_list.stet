@@ -2,6 +2,7 @@
 import fields
 import text_search
 import extra/data_table { ServerPage }
+import ../share/aside { Reason, mark }
 import ../share/list_query { ListQuery }
 import ../share/verdict { Verdict, verdict_on }
 import ./access { PathRecord }
@@ -16,6 +17,7 @@ pub data PathRow {
   sent_to: Text,
   needed: Text,
   verdict: Verdict,
+  aside: Reason?,
   saved_at: Moment,
 }
 
@@ -66,6 +68,7 @@ fn row_for(db: State, record: PathRecord) -> PathRow {
     sent_to: db.service_name(path.edition, path.route),
     needed: record.outcome.map(it => db.name_of_need(path.edition, it.need)) else "",
     verdict: verdict_on(path.route, record.outcome?.need),
+    aside: record.aside,
     saved_at: path.saved_at,
   }
 }
@@ -82,7 +85,8 @@ fn sort_text(row: PathRow, field: Str) -> Text {
     "employee" => text_search.fold(row.employee)
     "sent_to" => text_search.fold(row.sent_to)
     "needed" => text_search.fold(row.needed)
-    "verdict" => row.verdict.label
+    "verdict" => mark(row.verdict, row.aside)
+    "aside" => row.aside?.label else ""
     else => ""
   }
 }

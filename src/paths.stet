@@ -4,6 +4,7 @@ import extra/data_table { ServerPage }
 import server/backend { Tx, User }
 import server/members { Members }
 import server/private_rows { Private }
+import ../share/aside { Reason }
 import ../share/list_query { ListQuery }
 import ../share/tree { Node, Route }
 import ../share/verdict { Need }
@@ -46,6 +47,8 @@ pub data PathDetail {
   saved_at: Moment,
   advice: Advice?,
   situation: SituationDetail?,
+  aside: Reason?,
+  revision: Int,
   may_advise: Bool,
 }
 
@@ -94,6 +97,8 @@ pub fn detail(user: User, db: State, accounts: Members, id: Text) -> PathDetail 
     saved_at,
     advice: record.outcome.map(outcome => advice_in(db, outcome)),
     situation: record.situation.map(it => situations.detail_of(it)),
+    aside: record.aside,
+    revision: record.revision(db),
     may_advise: roles.may(user.role, :advise),
   }
 }
@@ -144,4 +149,6 @@ export mutation withdraw(edit db: State, edit tx: Tx, id: Text) {
   }
 
   db.paths.remove(id)
+  db.asides.remove(id)
+  db.moves.remove(id)
 }

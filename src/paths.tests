@@ -112,6 +112,26 @@ test "saves that race can't pass the limit, and an outcome or a withdrawal makes
   })
 }
 
+test "a path that's set aside frees a place, and can be brought back past the limit" {
+  set_time_limit(2m)
+  play(() => {
+    (_, ann, (ada, _)) = (publish_example(), joined("ann"), invited("ada", :adviser))
+    saving = Server.paths.save(1, [3], "")
+    ids = List.filled_by(200, _ => ann.send(saving))
+    expect ann.send(saving) fails e and e.message.contains("200 paths waiting")
+    outcomes.put_aside(ada, ids[0])
+    _ = ann.send(saving)
+    expect ann.send(saving) fails e and e.message.contains("200 paths waiting")
+
+    outcomes.put_back(ada, ids[0])
+    expect ada.send(Server.outcomes.waiting_count()) == 201
+    ann.send(Server.paths.withdraw(ids[1]))
+    expect ann.send(saving) fails e and e.message.contains("200 paths waiting")
+    ann.send(Server.paths.withdraw(ids[2]))
+    _ = ann.send(saving)
+  })
+}
+
 test "a path is saved once, even if the server crashes or its disk fails" {
   play(() => {
     (_, ann) = (publish_example(), joined("ann"))

@@ -4,6 +4,7 @@ import server/members
 import server/private_rows { Private }
 import server/saved_state
 import server/store
+import ../share/aside { Reason }
 import ../share/situation { Consent, SituationText }
 import ../share/tree { Node, Route }
 import ../share/verdict { Need, verdict_on }
@@ -96,6 +97,12 @@ pub type State {
   pub situations: store.Table<Text, Private<Situation>, store.InMemory, SituationIndexes> =
     store.Table(),
 
+  // So is the reason that a path is set aside, for as long as it is.
+  pub asides: store.Table<Text, Private<Reason>> = store.Table(),
+
+  // How often a path has been set aside or brought back, by its id. With no row, it never has.
+  pub moves: store.Table<Text, Int> = store.Table(),
+
   pub trials: store.Table<Int, Trial> = store.Table(),  // by number
   pub open_trial: Int? = none,
 
@@ -183,11 +190,12 @@ pub fn State.tries_in(self, trial: Int) -> List<(TryKey, Try)> {
   @tries.all_with_key(it => it.trial, trial).to_list()
 }
 
-// The real counts, ranks and totals are worked out from these three alone.
+// The real counts, ranks and totals are worked out from these four alone.
 pub spec fn State.has_real_data_of(self, other: State) -> Bool {
   identical(@editions, other.editions)
     and identical(@paths, other.paths)
     and identical(@outcomes, other.outcomes)
+    and identical(@asides, other.asides)
 }
 
 pub fn State.copy_has_service_at(self, trial: Int, route: [Int]) -> Bool {
@@ -198,7 +206,10 @@ pub fn State.copy_has_service_at(self, trial: Int, route: [Int]) -> Bool {
 pub const max_waiting_paths = 200
 
 pub fn State.waiting_paths(self, owner: Str) -> Int {
-  @paths.all_with_key(it => it.owner, owner).keys().count(id => not @outcomes.has(id))
+  @paths
+    .all_with_key(it => it.owner, owner)
+    .keys()
+    .count(id => not @outcomes.has(id) and not @asides.has(id))
 }
 
 // One change has to withdraw them all, so with no limit an admin could avoid being removed.
@@ -305,6 +316,8 @@ pub State is saved_state.Stored {
       paths,
       outcomes,
       situations: _,
+      asides: _,
+      moves: _,
       trials: _,
       open_trial: _,
       picks: _,
@@ -332,6 +345,7 @@ pub State is saved_state.Stored {
 
     // The rest look inside private rows, so main.stet sees to it that no query can call them.
     situation_rules(before, after, edit tx)
+    aside_rules(before, after, edit tx)
 
     paths_are_real = paths.all_changes(before.paths, (_, _, stored) => {
       row = stored else return true
@@ -547,6 +561,32 @@ fn situation_fits(db: State, path_id: Str) -> Bool {
   db.paths.get(path_id)?.owner == situation.owner
     and inside(db.paths.get(path_id)) is some(path)
     and verdict_on(path.route, inside(db.outcomes.get(path_id))?.need) is :wrong | :missing
+}
+
+fn aside_rules(before: State, after: State, edit tx: saved_state.Tx) {
+  State { paths, outcomes, asides, moves, .. } = after
+
+  is_adviser = tx.role == Role.adviser.rank()
+  is_by_adviser = asides.all_changes(before.asides, (id, _, _) => is_adviser or not paths.has(id))
+    and moves.all_changes(before.moves, (id, _, _) => is_adviser or not paths.has(id))
+  kept_advisers = tx.keeps_rule("only advisers set a path aside or bring it back", is_by_adviser)
+  proved require kept_advisers
+
+  follow_paths = asides.all_changes(
+    before.asides,
+    (id, _, now) => now is none or now?.owner == paths.get(id)?.owner,
+  ) and paths.all_changes(before.paths, (id, _, now) => now is not none or not asides.has(id))
+  kept_paths = tx.keeps_rule("a reason has its path's owner, and goes when that does", follow_paths)
+  proved require kept_paths
+
+  outcomes_count =
+    asides.all_changes(before.asides, (id, _, now) => now is none or not outcomes.has(id))
+  kept_counting = tx.keeps_rule("a path with an outcome isn't set aside", outcomes_count)
+  proved require kept_counting
+
+  ends_on_record = outcomes.all_changes(before.outcomes, (id, _, _) => not asides.has(id))
+  kept_ending = tx.keeps_rule("recording an outcome ends the setting aside", ends_on_record)
+  proved require kept_ending
 }
 
 // Who may add, change and remove paths and outcomes.

@@ -208,6 +208,46 @@ test "neither an outcome nor its path is removed" {
   expect not is_allowed("ada", Role.adviser.rank(), db => db.outcomes.remove("done"))
 }
 
+fn aside_for(owner: Str) -> Private<Reason> { Private(owner, Reason.duplicate) }
+
+fn may_change_aside(user_id: Str, role: Role, make_edit: fn(edit State)) -> Bool {
+  var before = an_office()
+  before.asides.put("waiting", aside_for("ann"))
+  may_change(before, user_id, role.rank(), make_edit)
+}
+
+fn may_set_aside(id: Str, owner: Str = "ann", role: Role = :adviser) -> Bool {
+  is_allowed("ann", role.rank(), db => db.asides.put(id, aside_for(owner)))
+}
+
+test "only advisers set a path aside or bring it back" {
+  role = Role.all[each(0..4)]
+  expect may_set_aside("waiting", role: role) == (role is :adviser)
+  expect may_change_aside("ann", role, db => db.asides.remove("waiting")) == (role is :adviser)
+  expect may_change_aside("ann", role, db => db.moves.put("waiting", 1)) == (role is :adviser)
+}
+
+test "a reason has its path's owner, and goes when that does" {
+  expect not may_set_aside("waiting", "bo") and not may_set_aside("unknown")
+  takes_reason = each(false, true)
+  expect may_change_aside("ann", :employee, db => {
+    db.paths.remove("waiting")
+    if takes_reason { db.asides.remove("waiting") }
+  }) == takes_reason
+}
+
+test "a path with an outcome isn't set aside" {
+  expect not may_set_aside("done") and not may_set_aside("wrong")
+}
+
+test "recording an outcome ends the setting aside" {
+  is_ended = each(false, true)
+  expect may_change_aside("ada", :adviser, db => {
+    db.outcomes.put("waiting", outcome_for("ann"))
+    if is_ended { db.asides.remove("waiting") }
+  }) == is_ended
+}
+
 fn situation_for(
   owner: Str,
   words: Str = "A hotel",

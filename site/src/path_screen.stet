@@ -24,7 +24,7 @@ view PathScreen(id: Text) at "/paths/{id}" in Shell {
       if @path.email is some(email) { <p>{email}</p> }
       <p>"Saved {locale.date_time(@path.saved_at)}, from edition {@path.edition} of the guide"</p>
     </hgroup>
-    <VerdictBadge verdict={verdict_on(@path.route, @path.advice?.need)}/>
+    <VerdictBadge verdict={verdict_on(@path.route, @path.advice?.need)} aside={@path.aside}/>
   </header>
   if @path.advice is some(advice) { <NeededService root={@path.root} need={advice.need}/> }
   if not @path.note.is_blank() { <Remark label="{@whose} note" text={@path.note}/> }

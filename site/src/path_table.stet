@@ -1,6 +1,7 @@
 // A table of saved paths, which the server searches, sorts and pages.
 import extra/data_table { Column, Query, ServerPage }
 import widgets/relative_time { RelativeTime }
+import ../../share/aside { Reason, mark }
 import ../../share/list_query
 import ../../share/verdict { Verdict }
 import ../../src/path_list { PathRow }
@@ -31,7 +32,8 @@ pub view PathTable(
       view cell(row, field) {
         match field {
           "saved_at" => <RelativeTime at={row.saved_at} is_past={true}/>
-          "verdict" => <VerdictBadge verdict={row.verdict}/>
+          "verdict" => <VerdictBadge verdict={row.verdict} aside={row.aside}/>
+          "aside" => "{row.aside?.label else ""}"
           "note" => <span class="muted excerpt">{row.note}</span>
           _ if field == columns.first()?.field => {
             <a class="row-link" href="/paths/{row.id}">{@table.cell_text(row, field)}</a>
@@ -45,8 +47,10 @@ pub view PathTable(
   </div>
 }
 
-pub view VerdictBadge(verdict: Verdict) {
-  <span class="badge {tone(verdict)}">{verdict.label}</span>
+pub view VerdictBadge(verdict: Verdict, aside: Reason?) {
+  <span class="badge {if aside is none { tone(verdict) } else { "muted" }}">
+    {mark(verdict, aside)}
+  </span>
 }
 
 table tone(verdict: Verdict) -> Literal {

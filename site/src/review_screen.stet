@@ -34,9 +34,7 @@ view ReviewScreen(
     selected={@pile}
     on.select={(@pile, @sort, @page) = (value, "", 1)}
   >
-    view label(tab) {
-      if tab is :waiting { "Waiting" } else { "Recorded" }
-    }
+    view label(tab) { {title(tab)} }
   </tabs.Tabs>
   <tabs.Panel id="piles">
     <PathTable
@@ -45,12 +43,22 @@ view ReviewScreen(
       columns={columns_for(@pile)}
       query={Query { search: @search, sort: @sort, page: @page, page_size: @page_size }}
       usual_order={if @pile is :waiting { "saved_at" } else { "-saved_at" }}
-      empty={
-        if @pile is :waiting { "Nobody is waiting." } else { "No outcomes have been recorded yet." }
-      }
+      empty={when_empty(@pile)}
       on.query={(@search, _, @sort, @page, @page_size) = value.parts()}
     />
   </tabs.Panel>
+}
+
+table title(pile: Pile) -> Str {
+  :waiting   => "Waiting"
+  :recorded  => "Recorded"
+  :set_aside => "Set aside"
+}
+
+table when_empty(pile: Pile) -> Str {
+  :waiting   => "Nobody is waiting."
+  :recorded  => "No outcomes have been recorded yet."
+  :set_aside => "No path is set aside."
 }
 
 fn columns_for(pile: Pile) -> List<Column> {
@@ -58,6 +66,8 @@ fn columns_for(pile: Pile) -> List<Column> {
   match pile {
     :waiting => columns.push(column("note", "Their note", sortable: false))
     :recorded => columns.extend([column("needed", "Needed"), column("verdict", "Outcome")])
+    :set_aside =>
+      columns.extend([column("aside", "Reason"), column("note", "Their note", sortable: false)])
   }
 
   columns + [column("saved_at", "Saved")]
