@@ -11,3 +11,6 @@ pub table Reason | label: Str {
 pub fn mark(verdict: Verdict, reason: Reason?) -> Text {
   if reason is none { verdict.label } else { "Set aside" }
 }
+
+pub const why_wrong_stays =
+  "A wrong result can't be set aside, since it has to count against the question that misled them."

@@ -244,14 +244,14 @@ spec fn is_shared_by_another(db: State, user_id: Text, prompt: Prompt) -> Bool {
   }
 }
 
-// All that the ranking may know of the paths that have outcomes. It leaves out whose they are, when
-// they were saved, and the notes and replies.
+// All that the ranking may know of the paths that have outcomes and aren't set aside. It leaves out
+// whose they are, when they were saved, and the notes and replies.
 pub fn findings(db: State, user: User) -> List<Finding> {
   claim if succeeds { user.role != Role.employee.rank() }
   claim succeeds == roles.may(user.role, :see_ranking)
 
-  // There's one for each outcome, and two have the same number only if they're the same person's.
-  spec rows = db.outcomes.entries()
+  // There's one for each of those, and two have the same number only if they're the same person's.
+  spec rows = db.counted_outcomes()
   claim if succeeds {
     result.size == rows.size and every i, it in result { is_finding_for(it, db, rows[i].0) }
   }
@@ -266,7 +266,7 @@ pub fn findings(db: State, user: User) -> List<Finding> {
 
   permit(user.role, :see_ranking)
   var numbers = Map<Text, Int>(), found = List<Finding>()
-  for done, (id, stored_outcome) in db.outcomes.all().to_list() {
+  for done, (id, stored_outcome) in db.counted_outcomes() {
     invariant found.size == done
     invariant every i, it in found {
       is_finding_for(it, db, rows[i].0) and numbers.get(rows[i].1.owner) == it.person

@@ -4,10 +4,10 @@ import calls { Seen }
 import extra/data_table { ServerPage }
 import server/backend { Request, Tx, User }
 import server/private_rows { Private }
-import ../share/aside { Reason }
+import ../share/aside { Reason, why_wrong_stays }
 import ../share/list_query { ListQuery }
 import ../share/situation { SituationText }
-import ../share/verdict { Need }
+import ../share/verdict { Need, verdict_on }
 import ./access { PathRecord }
 import ./path_list { PathRow }
 import ./situations
@@ -37,7 +37,8 @@ export query list(
 
 export query waiting_count(user: User, db: State) -> Int {
   access.permit(user.role, :advise)
-  db.paths.size() - db.outcomes.size() - db.asides.size()
+  aside_from_waiting = db.asides.all().keys().count(id => not db.outcomes.has(id))
+  db.paths.size() - db.outcomes.size() - aside_from_waiting
 }
 
 // `seen` is the outcome's revision as the adviser saw it, which is 0 if there was none.
@@ -98,7 +99,9 @@ fn check_need(db: State, edition: Int, need: Need) {
 export mutation set_aside(edit db: State, edit tx: Tx, id: Text, seen: Seen<Int>, reason: Reason) {
   saved = unchanged_path(db, tx, id, seen)
   if saved.aside is not none { fail calls.invalid("This path is already set aside.") }
-  if saved.outcome is not none { fail calls.invalid("This path has an outcome.") }
+  if verdict_on(saved.path.route, saved.outcome?.need) is :wrong {
+    fail calls.invalid(why_wrong_stays)
+  }
 
   db.asides.put(id, Private(saved.owner_id, reason))
   count_move(edit db, id)

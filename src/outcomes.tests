@@ -1,12 +1,15 @@
 import tasks
 import extra/data_table { Query }
 import server/scenarios { TestClient, anonymous, kill, start }
-import ./account { joined }
-import ./drafting { publish_example }
+import ../share/tree
+import ./account { joined, signed_in }
+import ./drafting { junction_of, publish_example, seen_draft }
 import ./main { play }
 import ./paths { route_to, save_path }
 import ./people { invited }
 import ./ranking
+import ./situations { share_new, situation_on }
+import ./trials { start_trial }
 
 with scenarios
 
@@ -245,5 +248,63 @@ test "a path that's withdrawn or recorded just as it's set aside doesn't stay as
       or replies[first].contains(if is_withdrawn { "withdrawn" } else { "has changed" })
     expect piles(ada).map(it => it.size) == [0, if is_withdrawn { 0 } else { 1 }, 0]
     expect ada.send(Server.outcomes.waiting_count()) == 0
+  })
+}
+
+test "a right result or a missing service leaves every figure while it's set aside" {
+  need: Need = each(Need.offered([1, 0]), Need.missing("Legal"))
+  play(() => {
+    (editor, ann, (ada, _)) = (publish_example(), joined("ann"), invited("ada", :adviser))
+    (wrong, waiting) = (save_path(ann, "Payroll"), save_path(ann, "Facilities"))
+    advise(ada, wrong, "Expenses")
+    without = editor.send(Server.ranking.overview())
+    id = save_path(joined("bo"), "Payroll", "Sent twice")
+    ada.send(first_outcome(id, need))
+    (counted, saved) = (editor.send(Server.ranking.overview()), ada.send(Server.paths.one(id)))
+    expect counted != without
+
+    put_aside(ada, id)
+    expect editor.send(Server.ranking.overview()) == without
+    expect piles(ada) == [[waiting], [wrong], [id]]
+      and ada.send(Server.outcomes.waiting_count()) == 1
+    expect signed_in("bo").send(Server.paths.withdraw(id)) fails e
+      and e.message.contains("can't be withdrawn")
+
+    put_back(ada, id)
+    expect editor.send(Server.ranking.overview()) == counted
+    expect piles(ada) == [[waiting], [id, wrong], []]
+    expect ada.send(Server.paths.one(id)) == paths.PathDetail { ..saved, revision: 3 }
+  })
+}
+
+test "a wrong result isn't set aside, and one that's corrected to wrong counts again" {
+  play(() => {
+    (editor, ann, (ada, _)) = (publish_example(), joined("ann"), invited("ada", :adviser))
+    id = save_path(ann, "Payroll")
+    advise(ada, id, "Payroll")
+    put_aside(ada, id)
+    advise(ada, id, "Expenses")
+    expect put_aside(ada, id) fails e and e.message == why_wrong_stays
+    expect piles(ada) == [[], [id], []]
+    expect editor.send(Server.ranking.overview()).questions[0].current.score.misled == 1
+  })
+}
+
+test "setting a path aside leaves its situation shared, and in its trial" {
+  play(() => {
+    (editor, ann, (ada, _)) = (publish_example(), joined("ann"), invited("ada", :adviser))
+    id = share_new(ann, "Payroll", "Legal", "My will")
+    place = junction_of(editor, "Is it personal?").place.id
+    editor.send(Server.drafting.remove(seen_draft(editor), place))
+    editor.send(Server.drafting.add_service(place, tree.Service { name: "Legal" }))
+    report = Server.trials.report(start_trial(editor, ["My will"]))
+    (trial, situation) = (editor.send(report), situation_on(ann, id))
+
+    put_aside(ada, id)
+    expect editor.send(report) == trial and situation_on(ann, id) == situation
+    expect editor.send(Server.ranking.overview()).missing_services.is_empty()
+    put_back(ada, id)
+    expect editor.send(Server.ranking.overview()).missing_services[0].situations[0].words
+      == "My will"
   })
 }

@@ -7,7 +7,7 @@ import server/store
 import ../share/aside { Reason }
 import ../share/situation { Consent, SituationText }
 import ../share/tree { Node, Route }
-import ../share/verdict { Need, verdict_on }
+import ../share/verdict { Need, Verdict, verdict_on }
 import ./flaws
 import ./roles { Role }
 
@@ -188,6 +188,15 @@ pub fn State.tries_in(self, trial: Int) -> List<(TryKey, Try)> {
   }
 
   @tries.all_with_key(it => it.trial, trial).to_list()
+}
+
+// The outcomes that the ranking counts, by their paths' ids.
+pub fn State.counted_outcomes(self) -> List<(Text, Private<Outcome>)> {
+  claim identical(result[..], @outcomes.entries().filter(it => @asides.row(it.0) is none)[..])
+
+  var rows = @outcomes.all().to_list()
+  rows.retain(it => not @asides.has(it.0))
+  rows
 }
 
 // The real counts, ranks and totals are worked out from these four alone.
@@ -559,8 +568,12 @@ fn situation_rules(before: State, after: State, edit tx: saved_state.Tx) {
 fn situation_fits(db: State, path_id: Str) -> Bool {
   situation = db.situations.get(path_id) else return true
   db.paths.get(path_id)?.owner == situation.owner
-    and inside(db.paths.get(path_id)) is some(path)
-    and verdict_on(path.route, inside(db.outcomes.get(path_id))?.need) is :wrong | :missing
+    and verdict_of(db, path_id) is some(:wrong | :missing)
+}
+
+fn verdict_of(db: State, path_id: Str) -> Verdict? {
+  path = try inside(db.paths.get(path_id))
+  verdict_on(path.route, inside(db.outcomes.get(path_id))?.need)
 }
 
 fn aside_rules(before: State, after: State, edit tx: saved_state.Tx) {
@@ -579,10 +592,13 @@ fn aside_rules(before: State, after: State, edit tx: saved_state.Tx) {
   kept_paths = tx.keeps_rule("a reason has its path's owner, and goes when that does", follow_paths)
   proved require kept_paths
 
-  outcomes_count =
-    asides.all_changes(before.asides, (id, _, now) => now is none or not outcomes.has(id))
-  kept_counting = tx.keeps_rule("a path with an outcome isn't set aside", outcomes_count)
-  proved require kept_counting
+  // The ranking leaves out what's set aside, and every wrong result has to be blamed there.
+  blame_stays = asides.all_changes(
+    before.asides,
+    (id, _, now) => now is none or verdict_of(after, id) != Verdict.wrong,
+  )
+  kept_blame = tx.keeps_rule("a wrong result is never set aside", blame_stays)
+  proved require kept_blame
 
   ends_on_record = outcomes.all_changes(before.outcomes, (id, _, _) => not asides.has(id))
   kept_ending = tx.keeps_rule("recording an outcome ends the setting aside", ends_on_record)

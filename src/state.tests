@@ -236,8 +236,8 @@ test "a reason has its path's owner, and goes when that does" {
   }) == takes_reason
 }
 
-test "a path with an outcome isn't set aside" {
-  expect not may_set_aside("done") and not may_set_aside("wrong")
+test "a wrong result is never set aside" {
+  expect may_set_aside("done") and not may_set_aside("wrong")
 }
 
 test "recording an outcome ends the setting aside" {
