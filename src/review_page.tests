@@ -12,7 +12,7 @@ import ./situations { hotel, words_on }
 
 with scenarios, test_tabs
 
-fn choose_service(tab: BrowserTab, search: Str) {
+pub fn choose_service(tab: BrowserTab, search: Str) {
   tab.click("Another service in the guide")
   tab.type("Service needed", search)
   tab.press_in("Service needed", "enter")

@@ -6,6 +6,7 @@ import widgets/toasts
 import ../../share/tree { Node, Route }
 import ../../share/verdict { Need, verdict_on }
 import ../../src/paths { Advice, PathDetail }
+import ./aside_form { AsideForm }
 import ./layout { Shell }
 import ./outcome_form { Entry, OutcomeForm }
 import ./path_drawing { PathDrawing }
@@ -26,6 +27,9 @@ view PathScreen(id: Text) at "/paths/{id}" in Shell {
     </hgroup>
     <VerdictBadge verdict={verdict_on(@path.route, @path.advice?.need)} aside={@path.aside}/>
   </header>
+  if @path.aside is some(reason) {
+    <Remark label="Why an adviser set it aside" text={reason.label}/>
+  }
   if @path.advice is some(advice) { <NeededService root={@path.root} need={advice.need}/> }
   if not @path.note.is_blank() { <Remark label="{@whose} note" text={@path.note}/> }
   if @path.situation is some(situation) {
@@ -48,7 +52,9 @@ view PathAndOutcome(path: PathDetail) {
         <RecordedOutcome advice={advice}/>
       } else if not @is_advising {
         <ServiceCard label="The guide's result" service={path.root.service_at(path.route)}/>
-        <p class="muted">"An adviser will record whether this was the right service."</p>
+        if path.aside is none {
+          <p class="muted">"An adviser will record whether this was the right service."</p>
+        }
         if path.is_own { <WithdrawButton id={path.id}/> }
       }
       if @is_advising {
@@ -68,6 +74,7 @@ view PathAndOutcome(path: PathDetail) {
           </button>
         </div>
       }
+      if path.may_advise { <AsideForm path={path}/> }
     </div>
   </div>
 }

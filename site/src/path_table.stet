@@ -48,9 +48,7 @@ pub view PathTable(
 }
 
 pub view VerdictBadge(verdict: Verdict, aside: Reason?) {
-  <span class="badge {if aside is none { tone(verdict) } else { "muted" }}">
-    {mark(verdict, aside)}
-  </span>
+  <span class="badge {if aside is none { tone(verdict) } else { "" }}">{mark(verdict, aside)}</span>
 }
 
 table tone(verdict: Verdict) -> Literal {
