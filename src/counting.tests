@@ -2,13 +2,15 @@
 // model knows nothing of ids or forks. It knows a question by the first word of its text.
 import calls { Edit }
 import random
+import extra/data_table { Query }
 import server/scenarios { TestClient, kill, start }
+import ../share/aside { Reason }
 import ../share/question_form { Choice, QuestionForm }
 import ../share/tree { Node, Question, Route, Service }
 import ./account { joined, signed_in }
 import ./drafting { publish_draft, seen_draft }
 import ./main { play }
-import ./outcomes { advise_need }
+import ./outcomes { Pile, advise_need, put_aside, put_back }
 import ./paths
 import ./people { invited }
 import ./ranking { Version }
@@ -37,6 +39,11 @@ data Visit {
   needed: Text = "",
   situation: Text = "",
   is_shared: Bool? = none,
+  aside: Reason? = none,
+}
+
+fn Visit.pile(self) -> Pile {
+  if @aside is not none { :set_aside } else if @advice is :waiting { :waiting } else { :recorded }
 }
 
 // A try is a visit to the copy, which stands as edition 0.
@@ -267,7 +274,7 @@ fn Office.save(edit self) {
 fn Office.advise(edit self) {
   index = @dice.below(@visits.size)
   visit = copy @visits[index]
-  var now = copy visit
+  var now = Visit { ..visit, aside: none }
   now.situation =
     @pick(["", "a{visit.id}", "B{visit.id}", "c{visit.id}", visit.situation]) else never
   if @dice.below(5) == 0 {
@@ -351,7 +358,39 @@ fn Office.withdraw(edit self) {
   @employees[visit.person].send(Server.paths.withdraw(visit.id))
 }
 
+// An adviser may attempt it with any path, and the model says whether that's allowed.
+fn Office.set_aside(edit self) {
+  (index, reason) = (@dice.below(@visits.size), Reason.all[@dice.below(3)])
+  visit = copy @visits[index]
+  if visit.aside is not none or (visit.advice is :needed(trail) and trail != visit.trail) {
+    expect put_aside(@adviser, visit.id, reason) fails e and e.kind is :invalid
+    return
+  }
+
+  put_aside(@adviser, visit.id, reason)
+  @visits[index].aside = reason
+}
+
+fn Office.bring_back(edit self) {
+  index = @visits.find_where(it => it.aside is not none) else return
+  put_back(@adviser, @visits[index].id)
+  @visits[index].aside = none
+}
+
 // ## The comparison
+
+fn Office.counted(self) -> List<Visit> { @visits.filter(it => it.aside is none) }
+
+fn Office.compare_review(self) {
+  expect @adviser.send(Server.outcomes.waiting_count())
+    == @visits.count(it => it.pile() is :waiting)
+  for pile in Pile.all {
+    oldest_first = @visits.filter(it => it.pile() == pile).map(it => (it.id, it.aside))
+    rows = @adviser.send(Server.outcomes.list(pile, Query { page_size: 50 })).rows
+    expect rows.map(it => (it.id, it.aside))
+      == if pile is :waiting { oldest_first } else { oldest_first.reversed() }
+  }
+}
 
 fn Office.compare_questions(self) {
   overview = @editor.send(Server.ranking.overview())
@@ -364,7 +403,7 @@ fn Office.compare_questions(self) {
 
   for question in listed {
     name = name_in(question.current.wording.text)
-    newest_first = spells_of[name].map(spell => expected(name, spell, @visits)).reversed()
+    newest_first = spells_of[name].map(spell => expected(name, spell, @counted())).reversed()
     report = @editor.send(Server.ranking.question(question.id))
     expect report.versions.map(version => shown(version)) == newest_first
     expect report.is_live == live_names.has(name)
@@ -379,12 +418,13 @@ fn Office.compare_questions(self) {
 
 fn Office.compare_totals(self) {
   overview = @editor.send(Server.ranking.overview())
-  expect overview.right == @visits.count(it => it.advice is :needed(trail) and trail == it.trail)
-  expect overview.wrong == @visits.count(it => it.advice is :needed(trail) and trail != it.trail)
-  expect overview.missing == @visits.count(it => it.advice is :missing(_))
+  counted = @counted()
+  expect overview.right == counted.count(it => it.advice is :needed(trail) and trail == it.trail)
+  expect overview.wrong == counted.count(it => it.advice is :needed(trail) and trail != it.trail)
+  expect overview.missing == counted.count(it => it.advice is :missing(_))
   expect overview.missing_services == overview.missing_services.sorted_by(it => -it.people)
   for name in ["legal", "travel"] {
-    people = Set.of(@visits.filter(it => it.advice == Advice.missing(name)).map(it => it.person))
+    people = Set.of(counted.filter(it => it.advice == Advice.missing(name)).map(it => it.person))
     counts: List<Int> = if people.is_empty() { [] } else { [people.size] }
     expect overview.missing_services
         .filter(it => it.name.lower_ascii() == name)
@@ -393,7 +433,9 @@ fn Office.compare_totals(self) {
     expect overview.missing_services
         .filter(it => it.name.lower_ascii() == name)
         .flat_map(it => described(it.situations))
-      == shared_in(@visits.filter(it => it.advice == Advice.missing(name)))
+      == shared_in(
+        @visits.filter(it => it.advice == Advice.missing(name) and not people.is_empty())
+      )
   }
 
   for person, employee in @employees {
@@ -445,12 +487,15 @@ test "every figure that an editor is sent matches a plain model" (seed: u64) wit
       for _ in 0..4 { office.answer() }
       if week % 2 == 0 { office.start_next_trial() }
       for _ in 0..8 { office.make_try() }
+      for _ in 0..4 { office.set_aside() }
+      office.bring_back()
       office.withdraw()
       if week == 4 {
         kill()
         start([])
       }
 
+      office.compare_review()
       office.compare_questions()
       office.compare_totals()
       office.compare_trials()
