@@ -10,7 +10,7 @@ import ./drafting {
   junction_of, publish_draft, publish_example, reword_draft, seen_draft, yes_or_no,
 }
 import ./main { play }
-import ./outcomes { Pile, advise, put_aside }
+import ./outcomes { Pile, advise, put_aside, put_back }
 import ./paths { route_to, save_path }
 import ./people { invited }
 import ./practice { begin_trial, course, make_try, pay_question, salary_question, trying }
@@ -188,6 +188,28 @@ test "no other employee can tell that Ann has saved anything" with scenarios {
     })
 
     hold_trial(signed_in("admin"), bo)
+  })
+}
+
+// Whatever is set aside looks, to an outsider, like a path that was never saved.
+test "only its owner and the advisers can tell that a path was set aside, or why" with scenarios {
+  set_time_limit(10m)
+  two_worlds.run(play_with_guide, worlds => {
+    (ann, bo, ada, ed) =
+      (joined("ann"), joined("bo"), invited("ada", :adviser).0, invited("ed", :editor).0)
+    waiting = handle(ann, "Payroll", ada, [], "My tax")
+    right = handle(ann, "Expenses", ada, ["Expenses"], "A taxi")
+    _ = worlds.secretly(owner: ann, outsiders: [bo, ed, signed_in("admin"), anonymous()], () => {
+      put_aside(ada, right, :mistake)
+      put_back(ada, right)
+      put_aside(ada, handle(ann, "Payroll", ada, ["Payroll"], "My tax again"))
+      put_aside(ada, handle(ann, "Payroll", ada, ["Legal"], "My will"))
+      put_aside(ada, waiting, :unknown)
+      ann.post_call(Server.paths.one(waiting))
+    })
+
+    hold_trial(ed, bo)
+    reshape_guide(ed)
   })
 }
 
@@ -391,6 +413,7 @@ fn set_up_users(name: Str) -> Customer {
   declined = save_path(user, "Expenses")
   advise(adviser, declined, "Payroll", "A bonus for {name}")
   share(user, declined, false)
+  put_aside(adviser, save_path(user, "Payroll", "A duplicate from {name}"))
   make_try(user, hotel, "Payroll")
   Customer {
     people: [user],
