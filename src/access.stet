@@ -149,6 +149,15 @@ pub fn paths_awaiting_answer(db: State, user: User) -> List<PathRecord> {
     .filter_map(id => find_path(db, user.id, Role.employee.rank(), id))
 }
 
+pub spec fn as_owner<T: Copy>(row: Private<T>?) -> T? {
+  stored = try row
+  open(stored.owner, Role.employee.rank(), stored)
+}
+
+pub spec fn revision_of(db: State, path_id: Text) -> Int {
+  (as_owner(db.outcomes.row(path_id))?.revision else 0) + (db.moves.row(path_id) else 0)
+}
+
 pub spec fn situation_on(db: State, path_id: Text) -> Situation? {
   stored = try db.situations.row(path_id)
   open(stored.owner, Role.employee.rank(), stored)

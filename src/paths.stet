@@ -78,6 +78,11 @@ pub fn detail(user: User, db: State, accounts: Members, id: Text) -> PathDetail 
       and identical(result.root, seen.root)
   }
 
+  // It's shown as set aside only for the reason that was saved.
+  claim if succeeds and result.aside is not none {
+    result.aside == access.as_owner(db.asides.row(id))
+  }
+
   // An adviser gets the address of the account that saved it.
   claim if succeeds and user.role == roles.Role.adviser.rank() {
     db.paths.row(id) is some(stored) and result.email == accounts.get(stored.owner)?.name

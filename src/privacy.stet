@@ -4,6 +4,8 @@ import calls { Seen }
 import server/backend { Tx, User }
 import server/members { Members }
 import server/private_rows { Private }
+import ../share/aside { Reason }
+import ./outcomes
 import ./paths
 import ./roles { Role }
 import ./situations { SituationDetail }
@@ -15,10 +17,13 @@ pub data Secret {
   path: Private<SavedPath>?,
   outcome: Private<Outcome>?,
   situation: Private<Situation>?,
+  aside: Private<Reason>?,
+  moves: Int?,
 }
 
-// Saving, changing or removing someone else's path, outcome or situation makes no difference to
-// what anyone but an adviser gets by opening a path, whichever one they ask for.
+// Saving, changing or removing someone else's path, outcome or situation, or setting it aside,
+// makes no difference to what anyone but an adviser gets by opening a path, whichever one they ask
+// for.
 pub fn opening_tells_nothing(
   edit db: State,
   accounts: Members,
@@ -74,6 +79,33 @@ pub fn answering_tells_nothing(
   proof_only(identical(before, after))
 }
 
+// And for trying to set one aside, or with no reason, to bring it back. This covers their own too.
+pub fn moving_tells_nothing(
+  edit db: State,
+  edit tx: Tx,
+  secret: Secret,
+  seen: Seen<Int>,
+  reason: Reason?,
+) -> ProofOnly<Bool> fails nothing {
+  claim result
+
+  if tx.role == Role.adviser.rank() { return proof_only(true) }
+  var other = copy db
+
+  // allow(lost-edit): Only the reply from this copy matters.
+  plant(edit other, secret)
+  before = reply_to(() => move_path(edit db, edit tx, secret.id, seen, reason))
+  after = reply_to(() => move_path(edit other, edit tx, secret.id, seen, reason))
+  proof_only(identical(before, after))
+}
+
+fn move_path(edit db: State, edit tx: Tx, id: Text, seen: Seen<Int>, reason: Reason?) {
+  match reason {
+    some(it) => outcomes.set_aside(edit db, edit tx, id, seen, it)
+    none => outcomes.bring_back(edit db, edit tx, id, seen)
+  }
+}
+
 // This doesn't ask access.stet, or a mistake there would change the rule along with the code.
 fn is_theirs(db: State, user_id: Str, secret: Secret) -> Bool {
   db.paths.get(secret.id)?.owner == user_id or secret.path?.owner == user_id
@@ -92,6 +124,14 @@ fn plant(edit db: State, secret: Secret) {
   } else {
     db.situations.remove(secret.id)
   }
+
+  if secret.aside is some(row) {
+    db.asides.put(secret.id, row)
+  } else {
+    db.asides.remove(secret.id)
+  }
+
+  if secret.moves is some(row) { db.moves.put(secret.id, row) } else { db.moves.remove(secret.id) }
 }
 
 type Reply<T, E> = sent(T) | refused(E)

@@ -84,6 +84,11 @@ export query overview(user: User, db: State) -> Overview {
 
   findings = access.findings(db, user)
   verdicts = findings.map(finding => verdict_on(finding.taken, finding.need))
+  prove verdicts.count(it => it is :right)
+    == findings.count(it => it.need is :offered(correct) and correct == it.taken)
+  prove verdicts.count(it => it is :wrong)
+    == findings.count(it => it.need is :offered(correct) and correct != it.taken)
+  prove verdicts.count(it => it is :missing) == findings.count(it => it.need is :missing(_))
   histories = ledger_for(db, findings).histories
   captions = captions_for(db, user, histories)
   root = db.published_root()
