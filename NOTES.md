@@ -76,7 +76,7 @@
 - With a wrong or missing-service outcome, an adviser may write a *situation* of up to 300 characters. Spaces at its ends are dropped, and one with nothing visible in it is none. A right result can't have one, so correcting to that removes it.
 - Only the path's owner shares or declines it, whatever their role, and they may change their mind. Their answer is refused if the situation has changed since they saw it. Advisers see the answer.
 - Disabling an account leaves its situations shared.
-- On a path's page, the service that was needed comes before the note and the situation.
+- On a path's page, the service that was needed comes before the note and the situation, at every width.
 - The My paths link counts the situations that await an answer, and that screen lists them.
 - A correction to the words or the needed service ends the sharing and asks again, even after a decline. Another spelling of the same missing service doesn't.
 - The ranking's readers see each shared situation, with the service needed, under the blamed wording or the missing service. The editor's form for a question has its live wording's.

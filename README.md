@@ -2,6 +2,8 @@
 
 A branching guide to the right office service, which learns which of its questions sends people the wrong way. Editors build a tree of questions and publish it. Employees answer their way to a service and save the result. Advisers record which service each person really needed. The app blames each wrong result on the question where the two paths parted, and ranks the questions by how many people they misled.
 
+An adviser can *set aside* a path that shouldn't count, such as a duplicate, and bring it back later.
+
 An adviser can also write the *situation* that someone came about, which editors read if that person shares it. Under Trials, editors have employees try a copy of the draft on shared situations, to see which of its questions mislead before they publish it.
 
     ADMIN_EMAIL=you@example.com ADMIN_PASSWORD=… stet run --watch
@@ -14,15 +16,16 @@ NOTES.md has the rules. To check them, run `stet prove` and `stet test --scripts
 | Rule | Proved | Only tested |
 |-|-|-|
 | Each wrong result is blamed on exactly one question | In any tree, two different paths to services give one question, which both reach by the same answers and leave by different ones. No result counts against two questions, and a right one or a missing service counts against none | |
-| The figures are right | Every outcome is read. A wording's count has just the people who read those words and were misled there, each once, and likewise for those who reached it and for each wrong turn. The server sends those counts, and the totals of right, wrong and missing results | The list of missing services, the order of wrong turns, and each wording's date |
+| The figures are right | Every outcome is read, unless its path is set aside. A wording's count has just the people who read those words and were misled there, each once, and likewise for those who reached it and for each wrong turn. The server sends those counts, and the totals of right, wrong and missing results | The list of missing services, the order of wrong turns, and each wording's date |
 | Rewording starts a fresh count and keeps the old one | A count starts just when an edition has a question that's new or has new words, and a question's report has all of its counts. Each edit keeps the id and words of every question that it isn't meant to reword or remove, and new words go under the old id. No mutation changes an edition, or removes an outcome or its path | That an edit lands on the place that the editor chose and loses no service, that a change which doesn't show is dropped, and that a new question doesn't get a removed one's id |
 | Questions are ranked by people misled | Each question that was ever published is listed once, as current or as removed. Higher counts come first, and then higher rates. A rank is one more than the number of questions in that list that misled more people | That the remaining ties go in the guide's order |
 | Each branch ends at a different service | For every mutation. In an edition, no answer leads nowhere, and no two routes end at the same name or reach questions with the same id. Editions are numbered from 1 with no hole, and only editors and admins change the guide | Which spellings count as the same name, the limit of 200 questions, and that a good draft is accepted |
 | Only advisers record outcomes | For every mutation. The need that's saved is the one that they gave. It's a service in the edition that the person saw, or else a name that no branch of that edition ends at | That an adviser's outcome is accepted |
-| Nobody forges or edits a path | For every mutation. A path is accepted just when it leads to a service and its owner has under 200 waiting, and its route, edition and note are saved as given. It's sent back with the guide of that edition. Its owner can withdraw it until it has an outcome, and neither saving nor withdrawing touches another path | Counting those that are waiting |
-| Employees see only their own paths | A path opens for just its owner and the advisers, and my list has only mine. For anyone else, the reply to opening or withdrawing a path doesn't depend on that path or its outcome, or on whether it exists. The ranking refuses employees. Only advisers can list everyone's paths. The compiler checks that there's no other way inside a path, but for recording an outcome, an owner's own situations, the ranking, the shared situations and the store's rules | That my list misses none of mine, and that no other reply tells an employee anything. That editors can't tell who was misled, who advised, what was written or corrected and isn't shared, or what's waiting or was withdrawn |
+| Nobody forges or edits a path | For every mutation. A path is accepted just when it leads to a service and its owner has under 200 waiting, and its route, edition and note are saved as given. It's sent back with the guide of that edition. Its owner can withdraw it until it has an outcome, and neither saving nor withdrawing touches another path | Counting those that are waiting, which leaves out any that are set aside |
+| Only advisers set a path aside or bring it back | For every mutation, as is that no wrong result is set aside, and that recording an outcome or withdrawing the path ends the setting aside. An adviser who has the path's latest revision can set it aside unless it's already aside or has a wrong result, and can bring it back if it's aside. With any other revision, both are refused. The reason is saved as given. Both raise the revision, and change no path, outcome or situation. Anyone else's refusal doesn't depend on the path | That the page is sent that revision, which tab lists a path, in what order, and Review's count. That no other reply tells an outsider that a path was set aside, or why |
+| Employees see only their own paths | A path opens for just its owner and the advisers, and my list has only mine. For anyone else, the reply to opening or withdrawing a path doesn't depend on that path, its outcome or its being set aside, or on whether it exists. The ranking refuses employees. Only advisers can list everyone's paths. The compiler checks that there's no other way inside a path, but for recording an outcome, setting a path aside or bringing it back, an owner's own situations, the ranking, the shared situations and the store's rules | That my list misses none of mine, and that no other reply tells an employee anything. That editors can't tell who was misled, who advised, what was written or corrected and isn't shared, or what's waiting or was withdrawn |
 | A situation is only shown to others while its owner shares those words | For every mutation, only advisers write or remove one, only its owner shares or declines it, and a change to its words or its needed service asks again. An answer is about the words that its owner saw. Each situation in the ranking, in a trial or on offer for one is being shared, in those exact words. Trying to answer for someone else tells nothing of their path | That no reply says whose a situation is, or who made a try. That a shared one is shown, under the right heading and in order, and the count of those that await an answer |
-| Trials and sharing change no real figure | Sharing, declining, starting a trial, closing one and making a try each leave the editions, paths and outcomes as they were. The counts, ranks and totals come from those alone | |
+| Trials and sharing change no real figure | Sharing, declining, starting a trial, closing one and making a try each leave the editions, paths, outcomes and what's set aside as they were. The counts, ranks and totals come from those alone | |
 | Each wrong try is blamed on exactly one question | A trial counts each of its tries once, in its own copy and by the ranking's rules for blame, people and ranks. Each situation's correct path leads to the service of that name in the copy, and its score is its right tries out of all its tries | That every situation still in it is listed, the order of ties and wrong turns, and the totals in the list of trials |
 | Employees see just the open trial's copy | For every mutation, only editors and admins start or close a trial. It only opens as it starts, when no other is open, and its copy is fit to publish and never changes. That copy is the draft as it was, and is only sent for practice while the trial is open. Nobody is offered their own situation, or one that they've tried. A try is an employee's own, reaches a service and is never changed | That no other reply shows an employee the draft, a needed service or a verdict. The limit of 10 situations, and that a good trial or try is accepted |
 | A situation that stops being shared leaves every trial | For every mutation, changing or removing a situation leaves no trial and no try with its id | That sharing it again doesn't bring it back |
@@ -45,18 +48,19 @@ The proofs stop at these points:
 - "For every mutation" covers this build's changes. Of the rows that another build saved, a start only tests the editions' numbers and their questions' ids.
 - Of the page, it's only proved that an adviser's search puts a service that's named in full first. Tests read its figures, percentages, lists and drawings back.
 
-src/counting.tests plays random offices against the real server, and compares the ranking, its situations and the trials with a plain model. src/access.tests plays scenes twice, with different secrets, and compares what outsiders are sent. Other tests cover races, stale screens, lost replies, crashes and the largest guide.
+src/counting.tests plays random offices against the real server, and compares Review, the ranking, its situations and the trials with a plain model. src/access.tests plays scenes twice, with different secrets, and compares what outsiders are sent. Other tests cover races, stale screens, lost replies, crashes and the largest guide.
 
 ## Whom you have to trust
 - An admin can make any other account an adviser, including a second one of their own, and can demote or disable other admins. Their open invitations are withdrawn when they're disabled or demoted. But invitations from before the app saved who sent them belong to nobody, and stay, so withdraw those under People.
 - An editor may guess who is behind a small count, above all by watching when it changes. In an office of any size, they can make sure by sending one person a link to an edition that nobody else has used. The form that saves a result warns of small counts.
+- No reply to an editor says that a path was set aside. But if it had an outcome, one who watches the totals fall can guess that some path was, and so can one who finds its shared situation under Trials and not in the ranking.
 - A situation's words may point to its owner, who is told so before they share it. Nothing checks that an adviser named nobody. Colleagues who compare screens can see who wasn't offered a situation, and an editor who watches a trial's counts may guess who has just made a try.
 - Whoever runs the server can read all of its data, including who made each try.
 - Anyone with a mailbox at a domain in JOIN_DOMAINS can join as an employee, with a code that's mailed to them, and under any name, even a colleague's. Advisers tell them apart by their addresses. Accounts keep working whatever that setting says, so look under People for any strangers who joined before it.
 - Names, replies and missing services are shown as they were typed, even if someone puts an address in one.
 
 ## Reading the code
-Start with share/tree.stet and share/blame.stet. On the server, src/state.stet has the data and its rules, src/access.stet says who may see what, src/tally.stet counts one edition, and src/counting.stet says what makes the counts right. No count is saved: each is worked out from the editions and the outcomes, or from a trial's copy and its tries. src/situations.stet has writing and sharing, and src/shared_situations.stet lists what's shared. A trial is run in src/trials.stet, and taken in src/practice.stet. The page starts in site/src/app.stet. After changing a saved type, run `stet accept`.
+Start with share/tree.stet and share/blame.stet. On the server, src/state.stet has the data and its rules, src/access.stet says who may see what, src/tally.stet counts one edition, and src/counting.stet says what makes the counts right. No count is saved: each is worked out from the editions and the outcomes, or from a trial's copy and its tries. src/outcomes.stet has recording and setting aside. src/situations.stet has writing and sharing, and src/shared_situations.stet lists what's shared. A trial is run in src/trials.stet, and taken in src/practice.stet. The page starts in site/src/app.stet. After changing a saved type, run `stet accept`.
 
 The page uses Stet's look, data_table, tree_view, sortable, diff_view, icons, dialog, toasts, tabs, menus and combobox. It leaves out these parts that might have fitted:
 - **zoomable,** for the map, which scrolls so that its words stay readable.
