@@ -13,40 +13,52 @@ Open http://127.0.0.1:8081 and sign in. Under Editor, write a guide or start fro
 NOTES.md has the rules. To check them, run `stet prove` and `stet test --scripts`.
 
 ## What's proved, and what's only tested
+The proofs are about the server. Where a row says who may change something, or that it never changes, that's proved of every change that the app can make.
+
 | Rule | Proved | Only tested |
 |-|-|-|
-| Each wrong result is blamed on exactly one question | In any tree, two different paths to services give one question, which both reach by the same answers and leave by different ones. No result counts against two questions, and a right one or a missing service counts against none | |
-| The figures are right | Every outcome is read, unless its path is set aside. A wording's count has just the people who read those words and were misled there, each once, and likewise for those who reached it and for each wrong turn. The server sends those counts, and the totals of right, wrong and missing results | The list of missing services, the order of wrong turns, and each wording's date |
-| Rewording starts a fresh count and keeps the old one | A count starts just when an edition has a question that's new or has new words, and a question's report has all of its counts. Each edit keeps the id and words of every question that it isn't meant to reword or remove, and new words go under the old id. No mutation changes an edition, or removes an outcome or its path | That an edit lands on the place that the editor chose and loses no service, that a change which doesn't show is dropped, and that a new question doesn't get a removed one's id |
-| Questions are ranked by people misled | Each question that was ever published is listed once, as current or as removed. Higher counts come first, and then higher rates. A rank is one more than the number of questions in that list that misled more people | That the remaining ties go in the guide's order |
-| Each branch ends at a different service | For every mutation. In an edition, no answer leads nowhere, and no two routes end at the same name or reach questions with the same id. Editions are numbered from 1 with no hole, and only editors and admins change the guide | Which spellings count as the same name, the limit of 200 questions, and that a good draft is accepted |
-| Only advisers record outcomes | For every mutation. The need that's saved is the one that they gave. It's a service in the edition that the person saw, or else a name that no branch of that edition ends at | That an adviser's outcome is accepted |
-| Nobody forges or edits a path | For every mutation. A path is accepted just when it leads to a service and its owner has under 200 waiting, and its route, edition and note are saved as given. It's sent back with the guide of that edition. Its owner can withdraw it until it has an outcome, and neither saving nor withdrawing touches another path | Counting those that are waiting, which leaves out any that are set aside |
-| Only advisers set a path aside or bring it back | For every mutation, as is that no wrong result is set aside, and that recording an outcome or withdrawing the path ends the setting aside. An adviser who has the path's latest revision can set it aside unless it's already aside or has a wrong result, and can bring it back if it's aside. With any other revision, both are refused. The reason is saved as given. Both raise the revision, and change no path, outcome or situation. Anyone else's refusal doesn't depend on the path | That the page is sent that revision, which tab lists a path, in what order, and Review's count. That no other reply tells an outsider that a path was set aside, or why |
-| Employees see only their own paths | A path opens for just its owner and the advisers, and my list has only mine. For anyone else, the reply to opening or withdrawing a path doesn't depend on that path, its outcome or its being set aside, or on whether it exists. The ranking refuses employees. Only advisers can list everyone's paths. The compiler checks that there's no other way inside a path, but for recording an outcome, setting a path aside or bringing it back, an owner's own situations, the ranking, the shared situations and the store's rules | That my list misses none of mine, and that no other reply tells an employee anything. That editors can't tell who was misled, who advised, what was written or corrected and isn't shared, or what's waiting or was withdrawn |
-| A situation is only shown to others while its owner shares those words | For every mutation, only advisers write or remove one, only its owner shares or declines it, and a change to its words or its needed service asks again. An answer is about the words that its owner saw. Each situation in the ranking, in a trial or on offer for one is being shared, in those exact words. Trying to answer for someone else tells nothing of their path | That no reply says whose a situation is, or who made a try. That a shared one is shown, under the right heading and in order, and the count of those that await an answer |
-| Trials and sharing change no real figure | Sharing, declining, starting a trial, closing one and making a try each leave the editions, paths, outcomes and what's set aside as they were. The counts, ranks and totals come from those alone | |
-| Each wrong try is blamed on exactly one question | A trial counts each of its tries once, in its own copy and by the ranking's rules for blame, people and ranks. Each situation's correct path leads to the service of that name in the copy, and its score is its right tries out of all its tries | That every situation still in it is listed, the order of ties and wrong turns, and the totals in the list of trials |
-| Employees see just the open trial's copy | For every mutation, only editors and admins start or close a trial. It only opens as it starts, when no other is open, and its copy is fit to publish and never changes. That copy is the draft as it was, and is only sent for practice while the trial is open. Nobody is offered their own situation, or one that they've tried. A try is an employee's own, reaches a service and is never changed | That no other reply shows an employee the draft, a needed service or a verdict. The limit of 10 situations, and that a good trial or try is accepted |
-| A situation that stops being shared leaves every trial | For every mutation, changing or removing a situation leaves no trial and no try with its id | That sharing it again doesn't bring it back |
-| Only admins manage people | Only an admin is given leave to invite someone, withdraw an invitation, give a role, or disable or enable an account. The compiler checks that staff get that leave nowhere else | That admins can't disable themselves |
-| A removed admin's invitations are withdrawn | Sending an invitation records it as its sender's. Disabling or demoting an admin leaves none on record as theirs, and changes nobody else's | That the links then stop working, and that the admin is told the right addresses. That older invitations stay was tried by hand |
+| Each wrong result is blamed on exactly one question | It's the question that both paths reach by the same answers, and leave by different ones. A right result or a missing service is blamed on none | |
+| The figures are right | Every outcome is counted, unless its path is set aside. A wording's count has just the people who read those words and were misled there, each once. The counts of who reached it and who took each wrong turn are as exact, and so are the totals of right, wrong and missing results | The list of missing services with its counts, and each wording's date |
+| Rewording starts a fresh count and keeps the old one | A count starts just when a question is published new or with new words, and all of its earlier counts are still reported. An edit changes no question that it isn't meant to, and a reworded question is still the same question. No edition changes, and no outcome or its path is removed | That an edit saves what was typed, in the place that was chosen, and loses no service. That a change which doesn't show, such as a stray space, is dropped. That a new question doesn't inherit a removed one's counts |
+| Questions are ranked by people misled | Each question that was ever published is listed once, as current or as removed. Higher counts come first, and then higher rates. A rank is one more than the number of questions in that list that misled more people | |
+| Each branch ends at a different service | In a published guide, every answer leads somewhere, no two branches end at the same name, and no question is in two places. Editions are numbered from 1 with no gap. Only editors and admins change the guide | The limit of 200 questions, and that a good draft is accepted |
+| Only advisers record outcomes | Nobody else can, and the service that's saved is the one that the adviser gave. It's in the edition that the person saw, or else is recorded as missing and really wasn't there | That a good outcome is accepted, and one from a stale screen is refused. That the path's page and the lists show the outcome that was saved |
+| Nobody forges or edits a path | A path is accepted just when it leads to a service and its owner has under 200 waiting. Its answers and note are saved as given, never change, and are shown with the edition that the person saw. Its owner can withdraw it until it has an outcome. Saving or withdrawing touches no other path | Counting the paths that are waiting |
+| Only advisers set a path aside or bring it back | Nobody else can, and their refusal tells them nothing of the path. An adviser can set aside any path without a wrong result, and bring any back. Each raises the path's revision number, and is refused if the screen sends an old one. The reason is saved as given, and no path, outcome or situation changes. A wrong result is never set aside, and recording an outcome or withdrawing the path ends the setting aside | That the screen gets the right number, and that recording an outcome raises it too. That the owner is shown the reason. Which tab lists a path, and Review's count |
+| Employees see only their own paths | A path opens for just its owner and the advisers. Anyone else who tries to open or withdraw it learns nothing, not even whether it exists. My paths lists only mine, only advisers can list everyone's, and employees can't read the ranking | That My paths misses none of mine |
+| A situation is only shown to others while its owner shares those words | Only advisers write or remove one. Only its owner shares or declines it, and their answer is about the words that they saw. Changing the words or the needed service asks them again. Every situation in the ranking, in a trial or on offer for one is being shared, in those exact words. Trying to answer for someone else tells nothing of their path | That a shared one is shown, under the right heading and with the right needed service. The count of those that await an answer |
+| Trials and sharing change no real figure | Sharing, declining, starting or closing a trial, and making a try all leave the ranking's counts, ranks and totals as they were | |
+| Each wrong try is blamed on exactly one question | A trial counts each try once, in its own copy of the draft, by the ranking's rules. A situation's score is its right tries out of all its tries. A try is right if it reaches the service that the trial takes to be needed | That this service is the one that the adviser recorded. That every situation still in the trial is listed, and the totals in the list of trials |
+| Employees see just the open trial's copy | Only editors and admins start or close a trial. One is open at a time, and none reopens. Its copy is the draft as it was, is fit to publish, never changes, and is only sent for practice while the trial is open. Nobody is offered their own situation, or one that they've tried. A try is an employee's own, reaches a service and is never edited | The limit of 10 situations, and that a good trial or try is accepted |
+| A situation that stops being shared leaves every trial | Any change to a situation, or its removal, takes it and its tries out of every trial | That sharing it again doesn't bring it back |
+| Only admins manage people | Only an admin can invite someone, withdraw an invitation, give a role, or disable or enable an account | That admins can't disable themselves |
+| A removed admin's invitations are withdrawn | An invitation is recorded as its sender's. Disabling or demoting an admin leaves none on record as theirs, and changes nobody else's | That the links then stop working, and that whoever removed them is told the right addresses |
 | An admin has at most 10,000 invitations open | Sending one never takes them past that, or further past it | That they can still resend their own, and that a refusal mails nothing |
-| Strangers can't join | A code to join is only mailed or accepted for an address that has passed the test of its domain. The compiler checks that the app has no other way to sign up or invite someone | That test itself, and reading JOIN_DOMAINS |
-| Employees and editors get nobody else's address | A path comes with its owner's address for an adviser, and with none for anyone else. My list has none | That Review shows and finds the right address, and that no other reply has one |
+| Strangers can't join | A code to join is only mailed or accepted for an address that passes the check against JOIN_DOMAINS. The app has no other way to join, apart from an invitation or ADMIN_EMAIL | That the check lets in just the listed domains |
+| Employees and editors get nobody else's address | An opened path has its owner's address for an adviser, and for nobody else. My paths has none | That Review shows and finds the right address |
 
-These rules of the store are checked at each change, and not proved for every mutation:
+These are only tested, whichever rule they belong to:
+- **That no other reply gives a secret away.** The compiler limits which code can look inside a path, but not what that code passes on. So only tests show that:
+  - employees and editors learn nothing else of other people's paths or addresses, or of what's set aside and why;
+  - only advisers learn whose a shared situation is, and nobody learns who made another's try;
+  - employees see no more of the draft, and no try's needed service or verdict.
+- **Which spellings count as the same name.**
+- **The order of lists,** apart from the ranking's order by count and rate.
+- **The page,** with its figures, percentages, lists and drawings. All that's proved there is that an adviser's search puts a service that's named in full first.
+
+REVIEWS.md has the bugs that were found in these parts.
+
+These rules aren't proved, but are checked on every change, which is refused if it breaks one:
 - Only admins give roles, or set someone else's name.
-- Nobody goes over the limit on waiting paths or on open invitations.
+- No path is saved, and no invitation is sent, past its limit. Bringing a path back may take its owner past 200.
 - An invitation stays on record until it's accepted or withdrawn, and its sender is an admin who isn't disabled.
 - A situation goes with its owner's wrong or missing result.
 - A situation only joins a trial as that starts, and stays, with its tries, for as long as it's shared. Nobody tries their own.
 
 The proofs stop at these points:
 - They trust Stet's store and its accounts, and that sign-in found the right person.
-- They're about calls that return, so they don't rule out a panic, and say nothing of how long a reply takes.
-- "For every mutation" covers this build's changes. Of the rows that another build saved, a start only tests the editions' numbers and their questions' ids.
-- Of the page, it's only proved that an adviser's search puts a service that's named in full first. Tests read its figures, percentages, lists and drawings back.
+- They don't rule out a call that crashes, and say nothing of how long a reply takes.
+- They cover the changes that this build makes. In data that another build saved, the server only checks, as it starts, that the editions are numbered with no gap and that none repeats a question.
 
 src/counting.tests plays random offices against the real server, and compares Review, the ranking, its situations and the trials with a plain model. src/access.tests plays scenes twice, with different secrets, and compares what outsiders are sent. Other tests cover races, stale screens, lost replies, crashes and the largest guide.
 
