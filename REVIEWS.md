@@ -37,3 +37,32 @@ README.md or NOTES.md names each of these gaps. Each was tried, and could hurt s
 - **A wrong result can't be set aside,** though the ticket has no such exception. So an outcome that was invented to clear a path still skews the ranking. The refusal doesn't protect an old count either: correcting the result to right and then setting it aside took an old wording from 1 of 1 to 0 of 0.
 - **An editor can learn one person's answer.** When only that person uses an old edition, as by a link sent to them alone, its wording reports 1 person who answered "Yes" to "Is it personal?" but needed "No". The form warns only of small counts.
 - **An admin can read everyone's paths,** by inviting a second address of their own as an adviser. That account opened an employee's path at once.
+
+## 2027-01-08, a second look, at b352e3b
+
+### What was tried
+All of this was on the built server, and is what the review above left out.
+- **Running it:** data saved by the builds at 4ef378b and df7a437, going back to those builds, two servers on one folder, DATA_THERE, ADMIN_EMAIL set to a disabled, invited or existing account, and each store file cut short, altered or removed. A journal that's cut short loses its end, and the log says so. Backups and `stet deploy` weren't tried.
+- **Mail:** a relay that refuses, defers or hangs on some addresses among good ones, several forms of SITE_URL, addresses that aren't ASCII, and joining with an address that has been invited.
+- **Chromium, by mouse and keyboard:** double clicks, dragging answers, the service picker, picking a trial's situations across pages, and a withdrawal, a colleague's change or a lost role while a form is open.
+- **A long history:** with 30,000 outcomes and 6,000 shared situations, the ranking took 0.1 s, the slowest search 0.4 s, and a restart 0.5 s.
+
+None of that gave a wrong count, a panic or a look at someone else's path. The code hasn't changed since bugs 1 to 4 were found, so these are numbered after them.
+
+### Bugs, worst first
+**5. An adviser who agrees with a colleague's outcome deletes its situation, and its tries.**
+- *Input:* with the example guide published, Ann saves Payroll, and the adviser Ada leaves that path open. Al records Expenses, with a reply and the situation "I paid for a hotel." Ann shares it, Bo tries it in a trial, and the trial is closed. Ada chooses Expenses too, types nothing else, and presses Record outcome. She's told to check it and try again, and presses again.
+- *Right:* the situation stays, or she's told that it will be removed. The form says that changing its words or the needed service ends the sharing, and she has touched neither. It does warn before a right result removes one.
+- *Seen:* Al's situation is shown above her form, and his reply has been filled into it, but its Situation field stays empty. The second press keeps his reply and deletes the situation. The closed trial goes from 1 situation and 1 try to none, for good.
+
+**6. An account at a domain such as müller.de can't sign in from Chromium.**
+- *Input:* start with ADMIN_EMAIL=boss@müller.de, and type that address and its password into the sign-in form. Then try "Forgot your password?".
+- *Right:* they're signed in. NOTES.md says that müller.de and xn--mller-kva.de, which is what Chromium sends, are the same domain.
+- *Seen:* "Those details don't match an account", and no reset link is mailed, so the only admin is locked out. Restarting with ADMIN_EMAIL=boss@xn--mller-kva.de gets round it. The two spellings are separate accounts elsewhere too: with müller.de in JOIN_DOMAINS, and by direct calls, a disabled jo@müller.de joined again as jo@xn--mller-kva.de.
+
+### For the owner to decide
+README.md or NOTES.md allows each of the first three. Each was tried, and could hurt someone.
+- **Disabling doesn't keep out someone who still has their mailbox,** if it takes addresses with a plus. A disabled ann@example.com joined again as ann+2@example.com, and was offered her own situations in the open trial.
+- **Renaming a service shuts its situations out of new trials.** After Expenses became "Travel and Expenses", starting one was refused with "No answer in the draft leads to Expenses". The review before publishing doesn't warn of that.
+- **A removed admin can come back by an old invitation.** One who invited their home address as an admin, on the build at 4ef378b, was disabled after the upgrade. No invitation was reported as withdrawn, and the link still made an admin. This only affects invitations from before the app saved their senders.
+- **A long answer hides where it leads in the editor's tree.** With answers of about 60 characters, on a screen 1280 wide, rows from the sixth level down show no question or service. Selecting the row still shows it.
