@@ -1,8 +1,7 @@
 # Notes
 
 ## Open questions
-- **Should a path with a wrong result be set aside?** We refuse it. The ticket lets any saved path be set aside, and takes it out of every figure. But a wrong result would then be blamed on no question, and an old wording's count could be emptied, against SPEC.md and rules 6 and 7, which the ticket doesn't name. A right result or a missing service blames no question, so those can be set aside. The cost is that a wrong outcome which was invented to clear a path goes on counting until it's corrected.
-- **Should setting a path aside end the sharing of its situation?** We left it shared, since ending it would take tries out of closed trials for good, and bringing the path back couldn't undo that. This only arises with a missing service. But an editor who finds that situation under Trials, and not in the ranking, can guess what became of its path.
+There are none.
 
 ## Rules that always hold
 | Who | May see | May do |
@@ -43,7 +42,7 @@
 - An empty entry in JOIN_DOMAINS, as after a last comma, is ignored. A name with no dot, an IP address and a wildcard aren't domains. müller.de and xn--mller-kva.de are the same one.
 - Every count is shown, however small, and any old edition can still be answered.
 - If the person needed a service that the guide didn't offer them, even one that was added later, the adviser records it as a *missing service*. It blames no question, and editors get a list of these.
-- Rewording is any change to what a person reads at that question: its text, its hint, or its answers' words, number or order. Changing where an answer leads isn't rewording. Nor is a change that doesn't show, such as a stray space, which is dropped when the question is saved.
+- Rewording is any change to what a person reads at that question: its text, its hint, or its answers' words, number or order. Changing where an answer leads isn't rewording. Nor is a change that doesn't show, such as a stray space, which is dropped when the question is saved. But adding or removing a direction mark or a joiner is rewording, even where it doesn't show.
 - The ranking counts people, so someone whom one wording misleads three times counts once.
 - An adviser may record the outcome of their own path.
 - Each person may have up to 200 paths waiting. Paths that have outcomes or are set aside don't count. Bringing one back may take them past 200, and they can't save another until they're under it.

@@ -63,13 +63,18 @@ The proofs stop at these points:
 src/counting.tests plays random offices against the real server, and compares Review, the ranking, its situations and the trials with a plain model. src/access.tests plays scenes twice, with different secrets, and compares what outsiders are sent. Other tests cover races, stale screens, lost replies, crashes and the largest guide.
 
 ## Whom you have to trust
-- An admin can make any other account an adviser, including a second one of their own, and can demote or disable other admins. Their open invitations are withdrawn when they're disabled or demoted. But invitations from before the app saved who sent them belong to nobody, and stay, so withdraw those under People.
+- An admin can make any other account an adviser, including a second one of their own, and so read everyone's paths. They can also demote or disable other admins. Their open invitations are withdrawn when they're disabled or demoted. But invitations from before the app saved who sent them belong to nobody, and stay, so withdraw those under People.
 - An editor may guess who is behind a small count, above all by watching when it changes. In an office of any size, they can make sure by sending one person a link to an edition that nobody else has used. The form that saves a result warns of small counts.
-- No reply to an editor says that a path was set aside. But if it had an outcome, one who watches the totals fall can guess that some path was, and so can one who finds its shared situation under Trials and not in the ranking.
+- No reply to an editor says that a path was set aside. But if it had an outcome, one who watches the totals fall can guess that some path was, and so can one who finds its shared situation under Trials and not in the ranking, or finds more situations under a missing service than its count explains.
+- A wrong result can't be set aside, so one that an adviser invented to clear a path counts until it's corrected. An adviser who corrects it to a right result can then set it aside, which takes it out of an old wording's count too.
 - A situation's words may point to its owner, who is told so before they share it. Nothing checks that an adviser named nobody. Colleagues who compare screens can see who wasn't offered a situation, and an editor who watches a trial's counts may guess who has just made a try.
 - Whoever runs the server can read all of its data, including who made each try.
-- Anyone with a mailbox at a domain in JOIN_DOMAINS can join as an employee, with a code that's mailed to them, and under any name, even a colleague's. Advisers tell them apart by their addresses. Accounts keep working whatever that setting says, so look under People for any strangers who joined before it.
+- Anyone with a mailbox at a domain in JOIN_DOMAINS can join as an employee, with a code that's mailed to them, and under any name, even a colleague's. Advisers tell them apart by their addresses. Someone who is disabled but still has their mailbox can join again as name+2@, if it takes such addresses, and would be offered their own situations in a trial. Accounts keep working whatever that setting says, so look under People for any strangers who joined before it.
 - Names, replies and missing services are shown as they were typed, even if someone puts an address in one.
+
+## Known gaps
+- Renaming a service shuts the situations that need it out of new trials, and the review before publishing doesn't warn of that.
+- Deep in the editor's tree, a long answer can hide where it leads. Selecting its row shows that.
 
 ## Reading the code
 Start with share/tree.stet and share/blame.stet. On the server, src/state.stet has the data and its rules, src/access.stet says who may see what, src/tally.stet counts one edition, and src/counting.stet says what makes the counts right. No count is saved: each is worked out from the editions and the outcomes, or from a trial's copy and its tries. src/outcomes.stet has recording and setting aside. src/situations.stet has writing and sharing, and src/shared_situations.stet lists what's shared. A trial is run in src/trials.stet, and taken in src/practice.stet. The page starts in site/src/app.stet. After changing a saved type, run `stet accept`.
