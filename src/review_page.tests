@@ -66,7 +66,7 @@ test "an adviser records a missing service, and then corrects that" {
   })
 }
 
-const situation_field = "Situation (optional)"
+pub const situation_field = "Situation (optional)"
 
 test "an adviser writes a situation from scratch, and a right result removes it" {
   play(() => {
