@@ -1,10 +1,12 @@
 // Scenes in which Al records an outcome while Ada has the form for it open.
-import test_tabs { BrowserTab }
+import random
+import test_tabs { BrowserTab, css }
 import server/scenarios { TestClient, wait }
+import ../share/situation { Consent }
 import ./account { joined }
 import ./drafting { publish_example }
 import ./main { play }
-import ./outcomes { advise }
+import ./outcomes { advise, advise_need }
 import ./paths { save_path }
 import ./people { invited }
 import ./practice { make_try }
@@ -78,6 +80,97 @@ test "a correction keeps a colleague's new words, unless its adviser typed or cl
       some("") => { expect words_on(ann, id) is none }
       else => {
         expect path.situation?.words == taxi and situation_on(ann, id).consent is :awaited
+      }
+    }
+  })
+}
+
+table Pick | service: Str {
+  right    | "Payroll"
+  wrong    | "Expenses"
+  other    | "Facilities"
+  missing  | "Legal"
+}
+
+fn Desk.choose(self, pick: Pick) {
+  match pick {
+    :right => @tab.click("Payroll, as the guide said")
+    :wrong | :other => choose_service(@tab, pick.service)
+    :missing => {
+      @tab.click("One that the guide didn't offer")
+      @tab.type("Missing service", pick.service)
+    }
+  }
+}
+
+fn Desk.open_form(self, pick: Pick) {
+  @tab.click(css("button", showing: " the outcome"))
+  @choose(pick)
+}
+
+fn Desk.al_records(self, pick: Pick, words: Str) {
+  situation = if pick is :right { "" } else { words }
+  if pick is :missing {
+    advise_need(@al, @id, :missing(pick.service), situation)
+  } else {
+    advise(@al, @id, pick.service, situation)
+  }
+
+  if situation != "" { share(@ann, @id) }
+}
+
+// `typed` is what Ada last put in the field, if anything. Returns whether her outcome was recorded.
+fn Desk.check_press(self, pick: Pick, typed: Text?) -> Bool {
+  before = @ann.send(Server.paths.one(@id))
+  saved_words = before.situation?.words else ""
+  words = if pick is :right { "" } else { typed else saved_words }
+  if @is_stopped() {
+    expect @ann.send(Server.paths.one(@id)) == before
+    expect pick is :right or @tab.value(situation_field) == words
+    return false
+  }
+
+  after = @ann.send(Server.paths.one(@id))
+  expect (after.situation?.words else "") == words
+  if words == saved_words and after.advice?.need == before.advice?.need {
+    expect after.situation == before.situation
+  } else {
+    expect after.situation?.consent != Consent.given
+  }
+
+  true
+}
+
+test "a situation's words only change if its field was edited, or for a right result" (seed: u64) {
+  set_time_limit(5m)
+  play(() => {
+    desk = open_desk()
+    var dice = random.new(seed), chosen = Pick.wrong, typed: Text? = none
+    desk.choose(chosen)
+    for _ in 0..80 {
+      (pick, words) =
+        (Pick.all[dice.below(4)], ["", "A taxi", "A hotel,\nand a meal"][dice.below(3)])
+      match dice.below(10) {
+        0..=2 => desk.al_records(pick, words)
+        3 | 4 => {
+          chosen = pick
+          desk.choose(chosen)
+        }
+        5 if chosen is not :right => {
+          for text in ["x", words] { desk.tab.type(situation_field, text) }
+          typed = words
+        }
+        6 => {
+          desk.tab.click("Cancel")
+          desk.open_form(chosen)
+          typed = none
+        }
+        7 => wait(15s)
+        else => if desk.check_press(chosen, typed) {
+          desk.tab.visit("/paths/{desk.id}")
+          desk.open_form(chosen)
+          typed = none
+        }
       }
     }
   })
