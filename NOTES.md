@@ -33,6 +33,7 @@ There are none.
 19. Only advisers set a path aside or bring it back.
 20. Nobody but its owner and the advisers is told that a path was set aside, or why.
 21. A path that's set aside or brought back keeps the answers, note and date that it was saved with.
+22. Recording an outcome never removes or rewords a situation, unless the adviser edited its field or recorded a right result.
 
 ## Other rules
 - An invitation belongs to the admin who last sent it. Changing the invitee's role doesn't pass it on, and nor does their asking for a new link.
@@ -73,6 +74,7 @@ There are none.
 
 ## Situations
 - With a wrong or missing-service outcome, an adviser may write a *situation* of up to 300 characters. Spaces at its ends are dropped, and one with nothing visible in it is none. A right result can't have one, so correcting to that removes it.
+- Until an adviser edits the Situation field, it shows the situation as it now is, even if a colleague has changed that since the form opened. What they've typed or cleared stays so, until they cancel.
 - Only the path's owner shares or declines it, whatever their role, and they may change their mind. Their answer is refused if the situation has changed since they saw it. Advisers see the answer.
 - Disabling an account leaves its situations shared.
 - On a path's page, the service that was needed comes before the note and the situation, at every width.

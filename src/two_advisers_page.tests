@@ -175,3 +175,14 @@ test "a situation's words only change if its field was edited, or for a right re
     }
   })
 }
+
+// Only a direct call can save these.
+test "a situation's line endings survive a colleague's agreeing" {
+  play(() => {
+    (desk, words) = (open_desk(), "A hotel,\r\nand a meal")
+    desk.al_records(:wrong, words)
+    desk.choose(:wrong)
+    expect desk.is_stopped() and not desk.is_stopped()
+    expect words_on(desk.ann, desk.id) == words
+  })
+}

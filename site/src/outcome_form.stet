@@ -14,19 +14,17 @@ pub data Entry {
   verdict: Verdict = :waiting,
   service: Text = "",
   missing: Text = "",
-  situation: Text = "",
+  situation: Text? = none,  // Until they edit it, its field follows what's saved.
 }
 
 pub fn Entry.new(path: PathDetail) -> Entry {
   verdict = verdict_on(path.route, path.advice?.need)
-  situation = path.situation?.words else ""
   match path.advice?.need {
     some(:offered(route)) if verdict is :wrong => Entry {
       verdict,
       service: path.root.service_at(route).name,
-      situation,
     }
-    some(:missing(name)) => Entry { verdict, missing: name, situation }
+    some(:missing(name)) => Entry { verdict, missing: name }
     else => Entry { verdict }
   }
 }
@@ -45,6 +43,7 @@ pub fn Entry.need(self, path: PathDetail) -> Need? {
 
 pub view OutcomeForm(path: PathDetail, edit entry: Entry, on.save, on.cancel) {
   live decision = calls.deciding_on(path.advice?.revision else 0)
+  live words = @entry.situation else path.situation?.words else ""
 
   <form
     class="card"
@@ -77,7 +76,13 @@ pub view OutcomeForm(path: PathDetail, edit entry: Entry, on.save, on.cancel) {
       <div>
         <label>
           "Situation (optional)"
-          <textarea name="situation" value={edit @entry.situation}></textarea>
+          // A textarea's own text has its line endings changed, which would count as new words.
+          <textarea
+            name="situation"
+            value={@words}
+            form-value={@words}
+            on.input={@entry.situation = value}
+          ></textarea>
         </label>
         <small class="muted">
           "Say what they came about, such as “I paid for a hotel on a work trip.” Name nobody, since editors and colleagues may read it if {path.employee} shares it."
