@@ -1,4 +1,7 @@
 // Scenes at müller.de, which Chromium sends as xn--mller-kva.de.
+import calls
+import random
+import tasks
 import extra/data_table { Query }
 import server/members
 import server/saved_state
@@ -73,6 +76,86 @@ test "someone who is disabled can't come back under the other spelling" {
     expect not can_sign_in(own) and not can_sign_in(other)
     admin.send(Server.people.invite("Jo", "jo@muller.de", :employee))
     expect addresses_listed(admin) == [own, "jo@muller.de"]
+  })
+}
+
+// Each row has the spellings of one address.
+const mailboxes: List<List<Text>> = [
+  [
+    "jo@müller.de",
+    "jo@xn--mller-kva.de",
+    "JO@MÜLLER.DE",
+    "Jo@XN--mller-kva.de",
+    "jo@mu\u{308}ller.de",
+  ],
+  ["zoë@müller.de", "ZOË@xn--mller-kva.de"],
+  ["jo@bücher.müller.de", "jo@xn--bcher-kva.müller.de", "jo@xn--bcher-kva.xn--mller-kva.de"],
+  ["jo@muller.de", "JO@Muller.de"],
+]
+
+type Standing = unknown | invited | member
+
+test "every way in reaches an address's one account, however it's spelled" (seed: u64) {
+  set_time_limit(3m)
+  play(() => {
+    start(["JOIN_DOMAINS=müller.de, bücher.müller.de, muller.de"])
+    admin = signed_in("admin")
+    var dice = random.new(seed), standings = mailboxes.map(_ => Standing.unknown)
+    for _ in 0..30 {
+      row = dice.below(mailboxes.size)
+      (address, was) = (mailboxes[row][dice.below(mailboxes[row].size)], copy standings[row])
+      wait(15m)  // No mail is held back by a rate limit.
+      since = checkpoint()
+      match dice.below(4) {
+        0 => {
+          expect (try_to_join(address).status() == 200) == (was is :unknown)
+          if was is :unknown { standings[row] = :member }
+        }
+        1 => {
+          inviting = admin.post_call(Server.people.invite("Jo", address, :employee))
+          expect (inviting.status() == 200) == (was is not :member)
+          expect (any_code(since) is none) == (was is :member)
+          if was is :unknown { standings[row] = :invited }
+        }
+        2 => {
+          anonymous().send(Server.reset.send_link(address))
+          expect (any_code(since) is some(code) and accepts(code)) == (was is not :unknown)
+          if was is :invited { standings[row] = :member }
+        }
+        else => {
+          start(["ADMIN_EMAIL={address}"])
+          if was is :unknown { standings[row] = :member }
+        }
+      }
+
+      listed = addresses_listed(admin)
+      expect listed.size == standings.count(it => it is not :unknown)
+      for spelling in mailboxes[row] { expect can_sign_in(spelling) == (standings[row] is :member) }
+    }
+  })
+}
+
+test "when an address joins and is invited under both spellings at once, it gets one account" {
+  play(() => {
+    start(["JOIN_DOMAINS=müller.de"])
+    admin = signed_in("admin")
+    var attempts = List<(TestClient, calls.ExportCall<()>)>()
+    for domain in spellings {
+      since = checkpoint()
+      anonymous().send(Server.account.join("Jo", "jo@{domain}", "a-password", none))
+      attempts.push(
+        (anonymous(), Server.account.join("Jo", "jo@{domain}", "a-password", any_code(since)))
+      )
+    }
+
+    if each(false, true) {
+      attempts[0] = (copy admin, Server.people.invite("Jo", "jo@müller.de", :employee))
+    }
+
+    replies =
+      simulate(only: [], () => tasks.map_index(2, i => attempts[i].0.post_call(attempts[i].1)))
+    expect replies.count(it => it.status() == 200) == 1 and replies.all(it => it.status() < 500)
+    expect addresses_listed(admin).size == 1
   })
 }
 

@@ -1,8 +1,7 @@
 // Who may join with no invitation. JOIN_DOMAINS lists the office's mail domains, separated by
 // commas.
-import email { Email }
 import settings { Given }
-import smtp
+import ./addresses { read_domain }
 
 pub type JoinDomains { listed: List<Text> }
 
@@ -21,11 +20,4 @@ pub fn are_any_listed() -> Bool { not Given<JoinDomains>.get().listed.is_empty()
 pub fn admits(address: Str) -> Bool {
   (_, some(after_at)) = address.cut('@') else return false
   read_domain(after_at) is some(domain) and Given<JoinDomains>.get().listed.has(domain)
-}
-
-// Returns a domain in lower-case ASCII, since a browser may send müller.de as xn--mller-kva.de. The
-// libraries only read one as part of an address.
-fn read_domain(text: Str) -> Text? {
-  address = try smtp.Address.parse_international("someone@{text}")
-  Email.read(address.with_ascii_domain().as_str())?.domain
 }

@@ -8,6 +8,7 @@ import ../share/aside { Reason }
 import ../share/situation { Consent, SituationText }
 import ../share/tree { Node, Route }
 import ../share/verdict { Need, Verdict, verdict_on }
+import ./addresses
 import ./flaws
 import ./roles { Role }
 
@@ -338,6 +339,19 @@ pub State is saved_state.Stored {
     tx.guard_rule(
       "only an admin can set someone else's name",
       only_own_name or tx.role >= Role.admin.rank(),
+    )
+
+    // Every new account is given a name. An earlier build may have given an address two accounts.
+    is_first_account = names.all_changes(before.names, (member_id, was, _) => {
+      member = tx.members.get(member_id) else return true
+      was is not none or not addresses.has_two_accounts(tx.members, member.name)
+    })
+
+    // Two people's joining at once can break this, so it has a message.
+    tx.guard_rule(
+      "no spelling of a domain gives an address a second account",
+      is_first_account,
+      message: "That email address already has an account.",
     )
 
     // Whoever can give a role can make an adviser, who reads everyone's paths.

@@ -67,6 +67,32 @@ fn add_member(edit tx: saved_state.Tx, name: Str, role: Role = :employee) -> Tex
   member.id
 }
 
+fn add_invitee(edit tx: saved_state.Tx, address: Str) -> Text {
+  password_reset.invite(edit tx, address, members.allowed_by_app(), database).id
+}
+
+test "no spelling of a domain gives an address a second account" {
+  (address, is_same) = each(
+    ("josé@xn--mller-kva.de", true),
+    ("JOSE\u{301}@XN--mller-kva.de", true),
+    ("jose@xn--mller-kva.de", false),
+    ("josé@muller.de", false),
+    ("josé@möller.de", false),
+    ("josé@mail.müller.de", false),
+  )
+  var tx = saved_state.fake_tx("ann", Moment.epoch(), Role.admin.rank()), before = State {}
+  before.names.insert(add_invitee(edit tx, "josé@müller.de"), "José")
+  id = add_invitee(edit tx, address)
+
+  // One that an earlier build added can still be renamed, as when it's invited again.
+  is_new = each(true, false)
+  if not is_new { before.names.insert(id, "Joe") }
+  var after = copy before
+  after.names.put(id, "Jo")
+  saved_state.run_rules(before, after, edit tx)
+  expect (tx.broken_rule is not none) == (is_same and is_new)
+}
+
 test "only a serving admin has invitations open" {
   (role, is_disabled, changed) = (Role.all[each(0..4)], each(false, true), each(0..3))
   var tx = saved_state.fake_tx("ann", Moment.epoch(), Role.admin.rank()), db = State {}
