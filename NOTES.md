@@ -34,13 +34,16 @@ There are none.
 20. Nobody but its owner and the advisers is told that a path was set aside, or why.
 21. A path that's set aside or brought back keeps the answers, note and date that it was saved with.
 22. Recording an outcome never removes or rewords a situation, unless the adviser edited its field or recorded a right result.
+23. The spelling of a domain never gives an address a second account.
 
 ## Other rules
 - An invitation belongs to the admin who last sent it. Changing the invitee's role doesn't pass it on, and nor does their asking for a new link.
 - An admin may have 10,000 open invitations, counting expired ones. At that limit they can resend their own, but can't take over anyone else's.
 - The change that disables or demotes an admin withdraws all their unaccepted invitations, including expired ones, and restoring the admin doesn't restore those. Whoever made it is shown the addresses, until they dismiss the notice or reload.
 - Someone whose domain isn't in JOIN_DOMAINS is told that they need an invitation, and is mailed nothing. A code that they were mailed while it was listed is refused. With no domain listed, the sign-in page doesn't offer joining.
-- An empty entry in JOIN_DOMAINS, as after a last comma, is ignored. A name with no dot, an IP address and a wildcard aren't domains. müller.de and xn--mller-kva.de are the same one.
+- An empty entry in JOIN_DOMAINS, as after a last comma, is ignored. A name with no dot, an IP address and a wildcard aren't domains.
+- müller.de and xn--mller-kva.de are the same domain: in JOIN_DOMAINS and ADMIN_EMAIL, and for signing in, a forgotten password, joining and inviting. One that only looks alike, such as muller.de or one in full-width letters, is another.
+- An account keeps the spelling that it was made with, and is shown and mailed under that. Where an earlier build gave an address an account under each, both stay, and each spelling reaches its own.
 - Every count is shown, however small, and any old edition can still be answered.
 - If the person needed a service that the guide didn't offer them, even one that was added later, the adviser records it as a *missing service*. It blames no question, and editors get a list of these.
 - Rewording is any change to what a person reads at that question: its text, its hint, or its answers' words, number or order. Changing where an answer leads isn't rewording. Nor is a change that doesn't show, such as a stray space, which is dropped when the question is saved. But adding or removing a direction mark or a joiner is rewording, even where it doesn't show.

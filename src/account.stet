@@ -2,6 +2,7 @@
 import calls
 import server/backend { Password, Session, User }
 import ./account_mail
+import ./addresses
 import ./join_domains
 import ./roles { Duty, Role }
 import ./state { database, State }
@@ -40,9 +41,10 @@ export mutation join(
     last join_domains.admits(address) returned true
   }
 
-  if not join_domains.admits(email) { fail calls.forbidden("You need an invitation to join.") }
+  spelling = addresses.saved_as(database.members(), email) else email
+  if not join_domains.admits(spelling) { fail calls.forbidden("You need an invitation to join.") }
   account_mail.check_can_send()
-  backend.sign_up_with_code(edit session, email, password, code, database, (draft, user) => {
+  backend.sign_up_with_code(edit session, spelling, password, code, database, (draft, user) => {
     draft.state.names.insert(user.id, name)
   })
 }
@@ -50,7 +52,10 @@ export mutation join(
 export mutation sign_in(edit session: Session, email: Text, password: Password) by anyone {
   safe to repeat
 
-  backend.sign_in(edit session, email, password, database)
+  // Guesses are slowed down by spelling. If that only took both spellings together for an address
+  // with an account, a stranger could tell which have one.
+  spelling = addresses.saved_as(database.members(), email) else addresses.in_ascii(email)
+  backend.sign_in(edit session, spelling, password, database)
 }
 
 export mutation change_password(

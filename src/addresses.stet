@@ -33,6 +33,18 @@ fn saved_spellings(accounts: Members, address: Str) -> List<Text> {
   found
 }
 
+// Returns the spelling that reaches an address's account, or none if it has no account. If an
+// earlier build gave it two, each spelling reaches its own.
+pub fn saved_as(accounts: Members, typed: Str) -> Text? {
+  saved = saved_spellings(accounts, typed)
+  if accounts.by_name(typed) is none { saved.first() } else { Text(typed) }
+}
+
+pub fn in_ascii(address: Str) -> Text {
+  (local_part, domain) = international_parts(address) else return address
+  "{local_part}@{domain}"
+}
+
 pub fn has_two_accounts(accounts: Members, address: Str) -> Bool {
   saved_spellings(accounts, address).size > 1
 }

@@ -159,6 +159,21 @@ test "when an address joins and is invited under both spellings at once, it gets
   })
 }
 
+// After five wrong passwords for an address, the next has to wait.
+fn is_slowed_down(name: Str) -> Bool {
+  for _ in 0..6 { _ = signing_in("{name}@{spellings[0]}", "a-wrong-one") }
+  began = Clock.now()
+  _ = signing_in("{name}@{spellings[1]}", "a-wrong-one")
+  Clock.now() - began > 1s
+}
+
+test "guesses under both spellings are counted together, whether or not there's an account" {
+  play(() => {
+    start(["ADMIN_EMAIL=boss@müller.de"])
+    expect is_slowed_down("boss") and is_slowed_down("nobody")
+  })
+}
+
 // Adds OLD_ADDRESS, at role 1, whatever other spellings have accounts. Earlier builds allowed that.
 fn add_old_account() {
   with saved_state.Store = database.open(state.store_options) {

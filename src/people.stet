@@ -5,6 +5,7 @@
 // read what's private to them. People choose their own passwords, by a link that's mailed to them.
 import calls
 import fields
+import settings
 import server/backend { After, Staff, Tx }
 import server/members
 import server/password_reset
@@ -13,6 +14,7 @@ import ./access
 import ./account
 import ./account { UserName }
 import ./account_mail
+import ./addresses
 import ./roles
 import ./roles { Role }
 import ./state { database, SentInvitation, State, max_open_invitations }
@@ -20,6 +22,12 @@ import ./state { database, SentInvitation, State, max_open_invitations }
 // If the role went to whoever joined first, a stranger could take over a new server. If no admin
 // can sign in, a new ADMIN_EMAIL adds another, who can then disable the old ones.
 pub fn add_first_admin() {
+  address = settings.text("ADMIN_EMAIL") else ""
+  if addresses.saved_as(database.members(), address) is some(spelling) and spelling != address {
+    Log.line("ADMIN_EMAIL already has an account, under another spelling, so none is added")
+    return
+  }
+
   members.add_admin_from_env_with(
     "ADMIN_EMAIL",
     "ADMIN_PASSWORD",
@@ -76,7 +84,8 @@ Invitation is backend.Change {
       db.open_invitations(tx.user_id) <= max(10_000, (old db).open_invitations(tx.user_id))
     }
 
-    member = password_reset.invite(edit tx, @email, access.as_admin(staff, tx), database)
+    spelling = addresses.saved_as(tx.members, @email) else @email
+    member = password_reset.invite(edit tx, spelling, access.as_admin(staff, tx), database)
 
     // Only now is it known whose address this is. Failing takes back the queued mail too.
     is_resent = db.invitations.get(member.id)?.sender_id == tx.user_id
@@ -142,7 +151,7 @@ fn withdraw_sent_by(staff: Staff, edit db: State, edit tx: Tx, sender_id: Str) -
     are_invitations_right(old db, db, sender_id, is_removed: true)
   }
 
-  var addresses = List<Text>()
+  var withdrawn = List<Text>()
   ids = db.invitations.all_with_key(it => it.sender, sender_id).keys()
   for done, id in ids {
     invariant every other: Text {
@@ -150,11 +159,11 @@ fn withdraw_sent_by(staff: Staff, edit db: State, edit tx: Tx, sender_id: Str) -
         == if ids[..done].has(other) { none } else { (old db).invitations.row(other)?.sender_id }
     }
 
-    addresses.push(tx.members.get(id)?.name else panic("an open invitation has an account"))
+    withdrawn.push(tx.members.get(id)?.name else panic("an open invitation has an account"))
     withdraw(staff, edit db, edit tx, id)
   }
 
-  addresses.sorted()
+  withdrawn.sorted()
 }
 
 // Someone who is removed as an admin has no invitations left, and no other invitation changes.

@@ -2,12 +2,14 @@
 import server/backend { Password, Session }
 import server/backend_password_reset
 import ./account_mail
+import ./addresses
 import ./state { database }
 
 // This succeeds whether or not the address has an account, so it can't be used to look for members.
 export mutation send_link(edit session: Session, email: Text) by anyone {
   account_mail.check_can_send()
-  backend_password_reset.request(session, email, database)
+  spelling = addresses.saved_as(database.members(), email) else email
+  backend_password_reset.request(session, spelling, database)
 }
 
 // A link works once. This signs the member out everywhere, and doesn't sign them in.
