@@ -1,4 +1,5 @@
 // Scenes in which an editor looks through the shared situations, and picks some for a trial.
+import random
 import test_tabs { BrowserTab, css, in_row }
 import server/scenarios { TestClient, wait }
 import ./account { joined }
@@ -18,7 +19,7 @@ fn search(tab: BrowserTab, text: Str) {
 }
 
 fn toggle_filter(tab: BrowserTab, service: Str) {
-  tab.click(css(".data-table-toolbar button", showing: "Needed"))
+  tab.click(css("button:not(th button)", showing: "Needed"))
   tab.click(css("label", showing: service))
   tab.press("escape")
 }
@@ -62,4 +63,58 @@ test "ticks last through a search or a filter, unless their situation stops bein
     expect started_with(tab, editor) == picked
     expect is_counted
   })
+}
+
+const services: List<Text> = ["Expenses", "Facilities", "Purchasing"]
+
+// There are enough situations for two pages.
+test "a trial starts with just the ticked situations that are still shared, or is refused" (
+  seed: u64,
+) {
+  set_time_limit(5m)
+  play(() => {
+    (editor, ann, _) = (publish_example(), joined("ann"), invited("ada", :adviser))
+    all = List.filled_by(28, i => Text("Case {i.zero_pad(2)}"))
+    paths = List.filled_by(all.size, i => share_new(ann, "Payroll", services[i % 3], all[i]))
+    tab = editor.open_tab("/trials/new")
+    var dice = random.new(seed), ticked = Set<Text>()
+    for _ in 0..40 {
+      rows = listed(tab)
+      row = rows.get(dice.below(max(rows.size, 1)))
+      match dice.below(10) {
+        0..=3 => if row is some(words) {
+          tab.click(checkbox(words))
+          if not ticked.add(words) { _ = ticked.swap_remove(words) }
+        }
+        4 | 5 => search(tab, ["", "", "1", "Case 2", "none"][dice.below(5)])
+        6 => toggle_filter(tab, "Facilities")
+        7 => if not rows.is_empty() { tab.click(css("th button", showing: "Needed")) }
+        8 => if ["Next page", "Previous page"].first_where(it => can_press(tab, it))
+            is some(button) {
+          tab.click(button)
+        }
+        else => {
+          // Sharing it again doesn't bring its tick back.
+          i = all.find_where(it => ticked.has(it)) else 0
+          for is_shared in [false, true] { share(ann, paths[i], is_shared) }
+          _ = ticked.swap_remove(all[i])
+          wait(15s)
+        }
+      }
+
+      for words in listed(tab) { expect tab.is_checked(checkbox(words)) == ticked.has(words) }
+      expect says_picked(tab, ticked.size)
+    }
+
+    if 1 <= ticked.size <= 10 {
+      expect started_with(tab, editor) == all.filter(it => ticked.has(it))
+    } else {
+      tab.click("Start the trial")
+      expect editor.send(Server.trials.list()).is_empty()
+    }
+  })
+}
+
+fn can_press(tab: BrowserTab, button: Str) -> Bool {
+  tab.is_visible(button) and tab.is_enabled(button)
 }
