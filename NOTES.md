@@ -35,6 +35,7 @@ There are none.
 21. A path that's set aside or brought back keeps the answers, note and date that it was saved with.
 22. Recording an outcome never removes or rewords a situation, unless the adviser edited its field or recorded a right result.
 23. The spelling of a domain never gives an address a second account.
+24. A trial starts with exactly the situations that I ticked and that are still shared, or is refused.
 
 ## Other rules
 - An invitation belongs to the admin who last sent it. Changing the invitee's role doesn't pass it on, and nor does their asking for a new link.
@@ -88,6 +89,7 @@ There are none.
 
 ## Trials
 - A *trial* has 1 to 10 shared situations, and a fixed copy of the draft. That must be fit to publish, may equal the live guide, and must have each needed service by name. Starting is refused if the draft has changed since the editor saw it.
+- An editor's ticks last through any search, filter, sorting or change of page, and the screen counts them all, including those out of sight. One whose situation stops being shared drops out, and doesn't come back if it's shared again. The header's checkbox only affects the rows in sight.
 - One trial is open at a time, until an editor or admin closes it for good. It stays open even if all its situations have left.
 - The guide's first page invites the employees who have a situation left to try. They choose which, and are never offered their own.
 - Taking part goes by the role at the time of the try. So a demoted editor may take part, and an employee's tries stay when they're promoted.

@@ -15,7 +15,9 @@ pub fn scene_settings() -> List<Text> {
 }
 
 // Starts the server and runs a scene.
-pub fn play(scene: fn()) { scenarios.run(main, settings: scene_settings().map(it => it[..]), scene) }
+pub fn play(scene: fn()) {
+  scenarios.run(main, settings: scene_settings().map(it => it[..]), scene)
+}
 
 test "with JOIN_DOMAINS absent, everyone needs an invitation" with scenarios {
   scenarios.run(main, () => {

@@ -118,3 +118,26 @@ test "a trial starts with just the ticked situations that are still shared, or i
 fn can_press(tab: BrowserTab, button: Str) -> Bool {
   tab.is_visible(button) and tab.is_enabled(button)
 }
+
+test "the header's checkbox only affects the rows in sight, and an empty search says so" {
+  play(() => {
+    (editor, ann, _) = (publish_example(), joined("ann"), invited("ada", :adviser))
+    for i, words in ["A hotel", "B mouse", "C lamp", "D mouse"] {
+      _ = share_new(ann, "Payroll", services[i % 3], words)
+    }
+
+    tab = editor.open_tab("/trials/new")
+    tab.click(checkbox("A hotel"))
+    search(tab, "mouse")
+    tab.click(css("th button", showing: "Needed"))
+    expect listed(tab) == ["D mouse", "B mouse"]
+    for count in [3, 1, 3] {
+      tab.click(css("th input"))
+      expect says_picked(tab, count)
+    }
+
+    search(tab, "taxi")
+    expect tab.is_visible("No results") and says_picked(tab, 3)
+    expect started_with(tab, editor) == ["A hotel", "B mouse", "D mouse"]
+  })
+}
