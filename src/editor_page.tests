@@ -208,3 +208,32 @@ test "what's typed for a service can still be read when another editor renames i
     expect tree_lines(tab)[1] == "Yes → Wages" and tab.screen().contains("Room 301")
   })
 }
+
+type Change = swap | swap_and_hint | reorder | retype
+
+test "the review lists swapped branches, but not answers that are only reordered or reworded" {
+  change = Change.all[each(0..4)]
+  play(() => {
+    tab = publish_example().open_tab("/editor")
+    select(tab, "My job or my team → Is it personal?")
+    if change is :retype {
+      tab.type("Answer 1", "Yes, it is")
+    } else {
+      tab.press_in(css(".answer-rows li:first-child button:first-child"), "space")
+      for key in ["down", "space"] { tab.press(key) }
+    }
+
+    is_swapped = change is :swap | :swap_and_hint
+    if is_swapped {
+      tab.type("Answer 1", "Yes")
+      tab.type("Answer 2", "No")
+    }
+
+    if change is :swap_and_hint { tab.type("Hint (optional)", "Such as a complaint") }
+    for target in ["Save question", "Review and publish"] { tab.click(target) }
+    expect tab.texts(css(".changes li")).join(", ")
+      == if is_swapped { "Moves HR Services, Moves Employee Relations" } else { "" }
+    expect tab.screen().contains("A fresh count") == (change is not :swap)
+    expect tab.screen().contains("for 1 reworded question.") == (change is not :swap)
+  })
+}
