@@ -1,5 +1,5 @@
 // What a tree has to be like before it's saved as a draft, or published.
-import unicode
+import ../share/names { name_key }
 import ../share/outline
 import ../share/tree { Node, Question, Route, max_answers, max_path_length, max_questions }
 
@@ -128,17 +128,6 @@ fn in_question(question: Question) -> Text? {
   }
 
   none
-}
-
-// Two names are the same if they have the same key, which ignores case, spacing and invisible
-// characters.
-pub fn name_key(name: Str) -> Text {
-  unicode.name_key(unicode.words(visible_part(name)).join(" "))
-}
-
-fn visible_part(name: Str) -> Text {
-  if name.bytes.is_ascii() { return name }  // Each edit keys every name, so this has to be quick.
-  unicode.split_where(name, unicode.is_default_ignorable).join("")
 }
 
 pub fn offers(root: Node, service_name: Str) -> Bool {

@@ -1,6 +1,7 @@
 // The questions, by how many people they misled. Nothing here says who those people are.
 import calls
 import server/backend { User }
+import ../share/names { name_key }
 import ../share/outline { Identity, Wording, asks }
 import ../share/tree { Node }
 import ../share/verdict { verdict_on }
@@ -359,7 +360,7 @@ fn missing_services(
   var by_key = Map<Text, (Text, Set<Int>)>()
   for finding in findings {
     :missing(name) = finding.need else continue
-    edit group = by_key.get_or_insert(flaws.name_key(name), (name, Set()))
+    edit group = by_key.get_or_insert(name_key(name), (name, Set()))
     if name < group.0 { group.0 = name }
     _ = group.1.add(finding.person)
   }
@@ -372,5 +373,5 @@ fn missing_services(
       is_offered_now: offered.has(key),
       situations: situations.get(:missing(key)) else [],
     })
-    .sorted_by(service => (-service.people, flaws.name_key(service.name)))
+    .sorted_by(service => (-service.people, name_key(service.name)))
 }

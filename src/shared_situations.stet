@@ -2,8 +2,8 @@
 import fields
 import text_search
 import ../share/blame { find_fork }
+import ../share/names { name_key }
 import ./access { SharedCase, is_being_shared }
-import ./flaws
 import ./roles
 import ./state { State }
 import ./tally { History }
@@ -68,7 +68,7 @@ fn shown(db: State, shared: SharedCase) -> SharedSituation {
 
 fn heading_for(db: State, shared: SharedCase, histories: Map<Text, History>) -> Heading {
   match shared.need {
-    :missing(name) => :missing(flaws.name_key(name))
+    :missing(name) => :missing(name_key(name))
     :offered(correct) => {
       some(some(fork)) = db.editions.read(
         shared.edition,

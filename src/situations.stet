@@ -4,10 +4,10 @@ import calls { Seen }
 import unicode
 import server/backend { Tx, User }
 import server/private_rows { Private }
+import ../share/names { name_key }
 import ../share/situation { Consent, SituationText }
 import ../share/verdict { Need, verdict_on }
 import ./access { PathRecord }
-import ./flaws
 import ./state { Situation, State, is_same_service }
 
 pub data SituationDetail { id: Text, words: Text, consent: Consent }
@@ -93,6 +93,6 @@ fn new_id(edit tx: Tx) -> Text { tx.new_id()[14..] }
 
 // Returns none if there's nothing to see in it.
 fn words_in(typed: SituationText) -> SituationText? {
-  if flaws.name_key(typed).is_empty() { return none }
+  if name_key(typed).is_empty() { return none }
   SituationText.of(unicode.trim(typed)) else panic("trimming makes nothing longer")
 }

@@ -5,6 +5,7 @@ import server/private_rows { Private }
 import server/saved_state
 import server/store
 import ../share/aside { Reason }
+import ../share/names { name_key }
 import ../share/situation { Consent, SituationText }
 import ../share/tree { Node, Route }
 import ../share/verdict { Need, Verdict, verdict_on }
@@ -157,7 +158,7 @@ pub fn State.is_possible_need(self, edition: Int, need: Need) -> Bool {
 // Of two needs for the same path.
 pub fn is_same_service(a: Need, b: Need) -> Bool {
   match (a, b) {
-    (:missing(one), :missing(other)) => flaws.name_key(one) == flaws.name_key(other)
+    (:missing(one), :missing(other)) => name_key(one) == name_key(other)
     else => a == b
   }
 }

@@ -2,6 +2,7 @@
 import calls { Seen }
 import fields
 import server/backend { Tx, User }
+import ../share/names { name_key }
 import ../share/tree { Node }
 import ../share/verdict { verdict_on }
 import ./access { Attempt }
@@ -170,7 +171,7 @@ fn pick_for(db: State, rank: Int, id: Text, root: Node) -> Pick {
 spec fn leads_to_need(root: Node, pick: Pick, situation: SharedSituation?) -> Bool {
   situation is some(it)
     and root.at(pick.correct) is some(:service(service))
-    and flaws.name_key(service.name) == flaws.name_key(it.needed)
+    and name_key(service.name) == name_key(it.needed)
 }
 
 // This takes the number so that a screen that's behind can't close a newer trial.
