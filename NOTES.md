@@ -52,6 +52,7 @@ There are none.
 - An adviser may record the outcome of their own path.
 - Each person may have up to 200 paths waiting. Paths that have outcomes or are set aside don't count. Bringing one back may take them past 200, and they can't save another until they're under it.
 - Editors share one draft. Outside a trial, employees see none of it until it's published as a new *edition*, and no count restarts until then.
+- The review before publishing lists a move whenever an answer with the same words leads somewhere else than in the live guide, even if its question is reworded too. It names what those words now lead to, or, if that's new, what they used to lead to. Only reordering answers, or giving one words that the question didn't have, moves nothing.
 - Someone who is partway through when an edition is published is told so, and may finish and save on the one that they began.
 - Going back to an earlier wording starts a fresh count too. Moving a question keeps its count, and a removed question's counts can still be read.
 - An adviser may correct any outcome, which moves its blame, even under an old wording.
