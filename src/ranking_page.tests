@@ -1,6 +1,8 @@
 // Scenes that read the ranking back from the page. Each figure was worked out by hand.
+import calls { Edit }
 import test_tabs { BrowserTab, css }
 import server/scenarios { TestClient, wait }
+import ../share/question_form { QuestionForm }
 import ../share/tree { Service }
 import ./account { joined, signed_in }
 import ./drafting { junction_of, publish_draft, publish_example, reword_draft, seen_draft }
@@ -8,6 +10,9 @@ import ./main { play }
 import ./outcomes { advise, first_outcome }
 import ./paths { save_path }
 import ./people { invited }
+import ./practice { make_try }
+import ./situations { share_new }
+import ./trials { start_trial }
 
 with scenarios, test_tabs
 
@@ -170,5 +175,49 @@ test "when a missing service replaces a question, the ranking says so and keeps 
     tab.click("Is it personal?")
     expect tab.screen().contains("no longer in the guide") and not tab.is_visible("Reword")
     expect tab.texts(css(".score strong")) == ["1"]
+  })
+}
+
+test "missing services that tie are in alphabetical order, whatever their accents" {
+  play(() => {
+    (editor, ann, (ada, _)) = (publish_example(), joined("ann"), invited("ada", :adviser))
+    for name in ["Zoo", "École", "Archive", "Fleet"] {
+      ada.send(first_outcome(save_path(ann, "Payroll"), :missing(name)))
+    }
+
+    tab = editor.open_tab("/ranking")
+    expect tab.texts(css(".missing li")).map(it => it.cut(' ').0).join(" ")
+      == "Archive École Fleet Zoo"
+    ada.send(first_outcome(save_path(joined("bo"), "Payroll"), :missing("Zoo")))
+    tab.reload()
+    expect tab.texts(css(".missing li")).map(it => it.cut(' ').0).join(" ")
+      == "Zoo Archive École Fleet"
+  })
+}
+
+test "wrong turns that tie are in alphabetical order, whatever their case, in a trial too" {
+  play(() => {
+    (editor, ann, (ada, _)) = (publish_example(), joined("ann"), invited("ada", :adviser))
+    :question(first) = editor.send(Server.drafting.workbench()).root else never
+    var typed = QuestionForm(first)
+    typed.answers[0].label = "eLearning, equipment or access"
+    _ = editor.send(Server.drafting.reword(first.id, Edit.of(QuestionForm(first), typed)))
+    publish_draft(editor)
+    _ = share_new(ann, "Payroll", "Facilities", "My lamp")
+    advise(ada, save_path(ann, "Purchasing"), "Facilities")
+    turns: List<Text> = [
+      "1 person answered “eLearning, equipment or access” but needed “The building”",
+      "1 person answered “Money” but needed “The building”",
+    ]
+    tab = editor.open_tab("/ranking")
+    expect tab.texts(css(".turn")) == turns[..1]
+    tab.click(first.text)
+    expect tab.texts(css(".turn")) == turns
+
+    _ = start_trial(editor, ["My lamp"])
+    make_try(joined("bo"), "My lamp", "Payroll")
+    make_try(joined("cy"), "My lamp", "Purchasing")
+    tab.visit("/trials/1")
+    expect tab.texts(css(".turn")) == turns
   })
 }
