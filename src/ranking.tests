@@ -1,4 +1,5 @@
 import calls { Edit }
+import random
 import server/scenarios { TestClient, kill, start }
 import ../share/question_form { Choice, QuestionForm }
 import ./account { joined, signed_in }
@@ -198,4 +199,45 @@ test "the missing services depend on what was needed, and not on its order" (
   })
 
   expect missing_services(findings, root) == expected.sorted_by(it => -it.people)
+}
+
+// In alphabetical order. Those in one row differ only in their accents.
+const alphabet: List<List<tree.ServiceName>> = [
+  ["Ábaco"],
+  ["archive"],
+  ["École"],
+  ["eLearning"],
+  [" Fleet"],
+  ["Resume", "résumé"],
+  ["Zoo"],
+]
+
+fn letter_of(name: Str) -> Int {
+  alphabet.find_where(row => row.any(it => it == name)) else panic("not listed")
+}
+
+test "ties are alphabetical, ignoring case and accents, whichever result came first" (seed: u64) {
+  var dice = random.new(seed), names = alphabet.flat_map(row => row), findings = List<Finding>()
+  dice.shuffle(edit names)
+  for _ in 0..30 {
+    (person, took, needed) = (dice.below(2), dice.below(names.size), dice.below(names.size))
+    findings.push(Finding { person, edition: 1, taken: [took], need: :offered([needed]) })
+    if dice.below(3) == 0 { findings.push(lacking(person, names[needed])) }
+  }
+
+  answers =
+    List.filled_by(names.size, id => tree.Answer { id, label: names[id], next: tree.end("S{id}") })
+  trial = Trial {
+    root: :question(tree.Question { id: "Q", text: "Q", answers }),
+    started_at: Moment.epoch(),
+  }
+
+  turns = of_trial(trial, findings)[0].current.turns
+  services = missing_services(findings, :open)
+  expect turns == turns.sorted_by(it => (-it.people, letter_of(it.took), letter_of(it.needed)))
+  expect services == services.sorted_by(it => (-it.people, letter_of(it.name)))
+
+  dice.shuffle(edit findings)
+  expect of_trial(trial, findings)[0].current.turns == turns
+  expect missing_services(findings, :open) == services
 }
