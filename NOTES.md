@@ -59,7 +59,7 @@ There are none.
 - A question's rate is out of the people with an outcome who were still on the correct path when they reached it, on a path that isn't set aside.
 - A bar's length is the rate under it.
 - Questions that misled equally many people share a rank. The one with the higher rate is listed first, and after that they go in the guide's order.
-- Wrong turns, and missing services, go by how many people they affected. Ties are in alphabetical order, so that they don't show whose path was saved first.
+- Wrong turns, and missing services, go by how many people they affected. Ties are in alphabetical order, ignoring case and accents, in trials too, and never show whose path was saved first. Wrong turns go by the answer taken, and then by the one needed.
 - Two services, or two answers to one question, are the same if their names differ only in case, spacing or invisible characters.
 - A question has 2 to 8 answers, a path has at most 12 questions, and a guide has at most 200.
 - An answer can only be removed once it leads nowhere.

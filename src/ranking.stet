@@ -1,5 +1,6 @@
 // The questions, by how many people they misled. Nothing here says who those people are.
 import calls
+import text_search
 import server/backend { User }
 import ../share/names { name_key }
 import ../share/outline { Identity, Wording, asks }
@@ -338,7 +339,9 @@ fn version_of(id: Str, number: Int, count: Count, captions: Captions) -> Version
   }
 
   // Ties can't be left as they came, since that would show whose path was saved first.
-  turns.sort_by(turn => (-turn.people, turn.took[..], turn.needed[..]))
+  turns.sort_by(
+    it => (-it.people, alphabetical(it.took), alphabetical(it.needed), it.took[..], it.needed[..])
+  )
   Version {
     number,
     wording: count.wording,
@@ -373,5 +376,8 @@ fn missing_services(
       is_offered_now: offered.has(key),
       situations: situations.get(:missing(key)) else [],
     })
-    .sorted_by(service => (-service.people, name_key(service.name)))
+    .sorted_by(service => (-service.people, alphabetical(service.name), service.name[..]))
 }
+
+// This ignores accents too, so two different names can share it. Their spelling then decides.
+fn alphabetical(name: Str) -> Text { text_search.fold(name_key(name)) }
