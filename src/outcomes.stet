@@ -67,6 +67,20 @@ export mutation record(
     }
   }
 
+  // Sending back a situation's words never loses or rewords it. With the same service, it stays
+  // just as it was, in every trial and with every try.
+  claim if succeeds
+      and access.situation_on(old db, id) is some(was)
+      and situations.words_in(situation) == was.words {
+    access.situation_on(db, id)?.words == was.words
+      and if access.as_owner((old db).outcomes.row(id)) is some(earlier)
+          and state.is_same_service(earlier.need, need) {
+            identical(db.situations, (old db).situations)
+              and identical(db.picks, (old db).picks)
+              and identical(db.tries, (old db).tries)
+          }
+  }
+
   saved = access.path_to_advise_on(db, tx, id)
   revision = saved.outcome?.revision else 0
   seen.check_unchanged(

@@ -92,7 +92,7 @@ fn leave_trials(edit db: State, situation: Situation?) {
 fn new_id(edit tx: Tx) -> Text { tx.new_id()[14..] }
 
 // Returns none if there's nothing to see in it.
-fn words_in(typed: SituationText) -> SituationText? {
+pub fn words_in(typed: SituationText) -> SituationText? {
   if name_key(typed).is_empty() { return none }
   SituationText.of(unicode.trim(typed)) else panic("trimming makes nothing longer")
 }

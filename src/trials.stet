@@ -128,6 +128,13 @@ export mutation start(
     }
   }
 
+  // Nothing else joins it, or any other trial.
+  claim every key: (Text, Int) {
+    if succeeds and not (key.1 == result and situation_ids.has(key.0)) {
+      db.picks.row(key) == (old db).picks.row(key)
+    }
+  }
+
   drafting.check_seen(db, tx, seen)
   if db.open_trial is not none {
     fail calls.invalid("A trial is already open. Close that one first.")
