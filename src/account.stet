@@ -52,8 +52,8 @@ export mutation join(
 export mutation sign_in(edit session: Session, email: Text, password: Password) by anyone {
   safe to repeat
 
-  // Guesses are slowed down by spelling. If that only took both spellings together for an address
-  // with an account, a stranger could tell which have one.
+  // Wrong guesses are counted by spelling. So an address with no account gets just one spelling
+  // too, or the delay after them would tell a stranger which addresses have accounts.
   spelling = addresses.saved_as(database.members(), email) else addresses.in_ascii(email)
   backend.sign_in(edit session, spelling, password, database)
 }

@@ -21,10 +21,9 @@ fn international_parts(address: Str) -> (Text, Text)? {
 // müller.de, so this tries each way that any account spells the domain.
 fn saved_spellings(accounts: Members, address: Str) -> List<Text> {
   (local_part, domain) = international_parts(address) else return []
+  in_use = Set.of(accounts.list().items.map(member => Text(member.name.cut('@').1 else "")))
   var found = List<Text>()
-  for spelling in Set.of(
-    accounts.list().items.filter_map(it => it.name.cut('@').1.map(at => Text(at)))
-  ) {
+  for spelling in in_use {
     if read_domain(spelling) != domain { continue }
     member = accounts.by_name("{local_part}@{spelling}") else continue
     if not found.has(member.name) { found.push(member.name) }
@@ -33,6 +32,8 @@ fn saved_spellings(accounts: Members, address: Str) -> List<Text> {
   found
 }
 
+// Pass a typed address through this before giving it to Stet's accounts.
+//
 // Returns the spelling that reaches an address's account, or none if it has no account. If an
 // earlier build gave it two, each spelling reaches its own.
 pub fn saved_as(accounts: Members, typed: Str) -> Text? {

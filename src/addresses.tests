@@ -2,6 +2,7 @@
 import calls
 import random
 import tasks
+import test_tabs { open_tab }
 import extra/data_table { Query }
 import server/members
 import server/saved_state
@@ -57,6 +58,17 @@ test "the admin signs in and resets their password under either spelling, and is
       anonymous().send(Server.reset.set_password(code, "new-password-{i}"))
       expect spellings.all(it => signing_in("boss@{it}", "new-password-{i}").status() == 200)
     }
+  })
+}
+
+test "the admin signs in from Chromium" with test_tabs {
+  play(() => {
+    start(["ADMIN_EMAIL=boss@müller.de"])
+    tab = open_tab("/")
+    tab.type("Email", "boss@müller.de")
+    tab.type("Password", "a-password")
+    tab.click("Sign in")
+    expect tab.is_visible("Sign out")
   })
 }
 
