@@ -1,7 +1,7 @@
 # Notes
 
 ## Open questions
-There are none.
+- **Should the address fields send just what's typed?** We left them as email fields, which Chromium rewrites. That causes the two gaps about Chromium in README.md. Plain text fields would close both, but someone with an account under each spelling, who types müller.de in Chromium, would then reach the other one than today.
 
 ## Rules that always hold
 | Who | May see | May do |

@@ -27,6 +27,8 @@ The proofs are about the server. Where a row says who may change something, or t
 | Only advisers set a path aside or bring it back | Nobody else can, and their refusal tells them nothing of the path. An adviser can set aside any path without a wrong result, and bring any back. Each raises the path's revision number, and is refused if the screen sends an old one. The reason is saved as given, and no path, outcome or situation changes. A wrong result is never set aside, and recording an outcome or withdrawing the path ends the setting aside | That the screen gets the right number, and that recording an outcome raises it too. That the owner is shown the reason. Which tab lists a path, and Review's count |
 | Employees see only their own paths | A path opens for just its owner and the advisers. Anyone else who tries to open or withdraw it learns nothing, not even whether it exists. My paths lists only mine, only advisers can list everyone's, and employees can't read the ranking | That My paths misses none of mine |
 | A situation is only shown to others while its owner shares those words | Only advisers write or remove one. Only its owner shares or declines it, and their answer is about the words that they saw. Changing the words or the needed service asks them again. Every situation in the ranking, in a trial or on offer for one is being shared, in those exact words. Trying to answer for someone else tells nothing of their path | That a shared one is shown, under the right heading and with the right needed service. The count of those that await an answer |
+| Recording an outcome doesn't lose a colleague's situation | An outcome that's recorded with the situation's own words keeps those words. With the same service too, its sharing, its trials and its tries stay as they were | That the form sends those words, as they now are, unless the adviser edited the field or chose a right result |
+| A trial starts with just the situations that were ticked | It has every situation that the screen sent, each of which is being shared, and no other is added to it | That the screen sends, and counts, just the ticked ones that are still shared |
 | Trials and sharing change no real figure | Sharing, declining, starting or closing a trial, and making a try all leave the ranking's counts, ranks and totals as they were | |
 | Each wrong try is blamed on exactly one question | A trial counts each try once, in its own copy of the draft, by the ranking's rules. A situation's score is its right tries out of all its tries. A try is right if it reaches the service that the trial takes to be needed | That this service is the one that the adviser recorded. That every situation still in the trial is listed, and the totals in the list of trials |
 | Employees see just the open trial's copy | Only editors and admins start or close a trial. One is open at a time, and none reopens. Its copy is the draft as it was, is fit to publish, never changes, and is only sent for practice while the trial is open. Nobody is offered their own situation, or one that they've tried. A try is an employee's own, reaches a service and is never edited | The limit of 10 situations, and that a good trial or try is accepted |
@@ -42,14 +44,15 @@ These are only tested, whichever rule they belong to:
   - employees and editors learn nothing else of other people's paths or addresses, or of what's set aside and why;
   - only advisers learn whose a shared situation is, and nobody learns who made another's try;
   - employees see no more of the draft, and no try's needed service or verdict.
-- **Which spellings count as the same name.**
+- **Which spellings count as the same name or domain,** and that each spelling of an address reaches its account.
 - **The order of lists,** apart from the ranking's order by count and rate.
-- **The page,** with its figures, percentages, lists and drawings. All that's proved there is that an adviser's search puts a service that's named in full first.
+- **The page,** with its figures, percentages, lists and drawings, and the review before publishing. All that's proved there is that an adviser's search puts a service that's named in full first.
 
-REVIEWS.md has the bugs that were found in these parts.
+REVIEWS.md has the bugs that were found in these parts, which have since been fixed or settled.
 
 These rules aren't proved, but are checked on every change, which is refused if it breaks one:
 - Only admins give roles, or set someone else's name.
+- No new account has the same address as another, under any spelling of its domain.
 - No path is saved, and no invitation is sent, past its limit. Bringing a path back may take its owner past 200.
 - An invitation stays on record until it's accepted or withdrawn, and its sender is an admin who isn't disabled.
 - A situation goes with its owner's wrong or missing result.
@@ -74,10 +77,12 @@ src/counting.tests plays random offices against the real server, and compares Re
 
 ## Known gaps
 - Renaming a service shuts the situations that need it out of new trials, and the review before publishing doesn't warn of that.
+- Chromium sends müller.de as xn--mller-kva.de. So where an earlier build gave an address an account under each, the one saved as müller.de needs a browser that sends what's typed.
+- Chromium sends straße.de as strasse.de, which is another domain. People there have to type its ASCII spelling, xn--strae-oqa.de.
 - Deep in the editor's tree, a long answer can hide where it leads. Selecting its row shows that.
 
 ## Reading the code
-Start with share/tree.stet and share/blame.stet. On the server, src/state.stet has the data and its rules, src/access.stet says who may see what, src/tally.stet counts one edition, and src/counting.stet says what makes the counts right. No count is saved: each is worked out from the editions and the outcomes, or from a trial's copy and its tries. src/outcomes.stet has recording and setting aside. src/situations.stet has writing and sharing, and src/shared_situations.stet lists what's shared. A trial is run in src/trials.stet, and taken in src/practice.stet. The page starts in site/src/app.stet. After changing a saved type, run `stet accept`.
+Start with share/tree.stet and share/blame.stet. On the server, src/state.stet has the data and its rules, src/access.stet says who may see what, src/tally.stet counts one edition, and src/counting.stet says what makes the counts right. No count is saved: each is worked out from the editions and the outcomes, or from a trial's copy and its tries. src/outcomes.stet has recording and setting aside. src/situations.stet has writing and sharing, and src/shared_situations.stet lists what's shared. src/addresses.stet finds an address's account, however its domain is spelled. A trial is run in src/trials.stet, and taken in src/practice.stet. The page starts in site/src/app.stet. After changing a saved type, run `stet accept`.
 
 The page uses Stet's look, data_table, tree_view, sortable, diff_view, icons, dialog, toasts, tabs, menus and combobox. It leaves out these parts that might have fitted:
 - **zoomable,** for the map, which scrolls so that its words stay readable.
@@ -93,6 +98,6 @@ For a hosting service, run `stet release --verify --target x86_64-linux-gnu` and
 - HOST=0.0.0.0 serves other machines, and PORT is 8080 by default. HOSTS lists the names that people call it by, separated by commas, such as notes.example.com or a router's nas.lan or nas.fritz.box. The server refuses any other, apart from an address or a local name such as localhost.
 - STET_BEHIND_PROXY=https says that a proxy in front of it handles TLS. With no proxy, as on a local network, set it to `none`. Passwords and cookies then travel unencrypted.
 - DATA is the folder that it saves in, which has to be on a disk that lasts. After the first start, set DATA_THERE=1, so that it won't start empty if that disk is missing. Back it up with `out/backup --from FOLDER --to NEW_FOLDER`, and never with cp.
-- ADMIN_EMAIL and ADMIN_PASSWORD add an admin. Use an address that's yours, since its mail can reset the password. If no admin can sign in, a new address adds another.
+- ADMIN_EMAIL and ADMIN_PASSWORD add an admin. Use an address that's yours, since its mail can reset the password. If no admin can sign in, a new address adds another, though another spelling of the same one doesn't.
 - JOIN_DOMAINS lists the office's mail domains, separated by commas, such as `example.com, branch.example`. People whose whole domain is listed, in any case, can join with no invitation. A subdomain needs its own entry. If it's absent or blank, everyone needs an invitation, which an admin can send to any address. An entry that isn't a domain stops the server from starting.
 - SMTP is the mail relay's HOST:PORT, and SMTP_LOGIN is user:password@HOST if it needs a login. MAIL_FROM is the sender's address, and SITE_URL is where a mail's links lead.
