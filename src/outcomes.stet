@@ -81,6 +81,19 @@ export mutation record(
           }
   }
 
+  // No other path's situation changes, and if this one does, it leaves every trial.
+  claim if succeeds { db.situations.differs_only_at((old db).situations, id) }
+  claim if succeeds and access.situation_on(old db, id) is some(was) {
+    identical(db.situations, (old db).situations)
+      or (db.picks.count_under(was.id) == 0 and db.tries.count_under(was.id) == 0)
+  }
+
+  // An answer about sharing only stands if the service does.
+  claim if succeeds and access.situation_on(db, id) is some(now) and now.consent is not :awaited {
+    access.as_owner((old db).outcomes.row(id)) is some(earlier)
+      and state.is_same_service(earlier.need, need)
+  }
+
   saved = access.path_to_advise_on(db, tx, id)
   revision = saved.outcome?.revision else 0
   seen.check_unchanged(
