@@ -107,8 +107,9 @@ const mailboxes: List<List<Text>> = [
 
 type Standing = unknown | invited | member
 
-test "every way in reaches an address's one account, however it's spelled" (seed: u64) {
+test "every way in reaches an address's one account, however it's spelled" {
   set_time_limit(3m)
+  seed = u64(each(0..16))
   play(() => {
     start(["JOIN_DOMAINS=müller.de, bücher.müller.de, muller.de"])
     admin = signed_in("admin")

@@ -68,10 +68,9 @@ test "ticks last through a search or a filter, unless their situation stops bein
 const services: List<Text> = ["Expenses", "Facilities", "Purchasing"]
 
 // There are enough situations for two pages.
-test "a trial starts with just the ticked situations that are still shared, or is refused" (
-  seed: u64,
-) {
+test "a trial starts with just the ticked situations that are still shared, or is refused" {
   set_time_limit(5m)
+  seed = u64(each(0..12))
   play(() => {
     (editor, ann, _) = (publish_example(), joined("ann"), invited("ada", :adviser))
     all = List.filled_by(28, i => Text("Case {i.zero_pad(2)}"))

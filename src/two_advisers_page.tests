@@ -141,8 +141,9 @@ fn Desk.check_press(self, pick: Pick, typed: Text?) -> Bool {
   true
 }
 
-test "a situation's words only change if its field was edited, or for a right result" (seed: u64) {
+test "a situation's words only change if its field was edited, or for a right result" {
   set_time_limit(5m)
+  seed = u64(each(0..8))
   play(() => {
     desk = open_desk()
     var dice = random.new(seed), chosen = Pick.wrong, typed: Text? = none
