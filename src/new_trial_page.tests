@@ -92,6 +92,13 @@ test "a trial starts with just the ticked situations that are still shared, or i
             is some(button) {
           tab.click(button)
         }
+        9 if dice.below(3) == 0 and not rows.is_empty() => {
+          tab.click(css("th input"))
+          were_all_ticked = rows.all(it => ticked.has(it))
+          for words in rows {
+            if were_all_ticked { _ = ticked.swap_remove(words) } else { _ = ticked.add(words) }
+          }
+        }
         else => {
           // Sharing it again doesn't bring its tick back.
           i = all.find_where(it => ticked.has(it)) else 0
