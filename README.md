@@ -48,8 +48,6 @@ These are only tested, whichever rule they belong to:
 - **The order of lists,** apart from the ranking's order by count and rate.
 - **The page,** with its figures, percentages, lists and drawings, and the review before publishing. All that's proved there is that an adviser's search puts a service that's named in full first.
 
-REVIEWS.md has the bugs that were found in these parts, which have since been fixed or settled.
-
 These rules aren't proved, but are checked on every change, which is refused if it breaks one:
 - Only admins give roles, or set someone else's name.
 - No new account has the same address as another, under any spelling of its domain.
