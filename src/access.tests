@@ -5,18 +5,18 @@ import server/scenarios { Reply, TestClient, anonymous }
 import server/two_worlds
 import ../share/outline
 import ../share/tree { Service }
-import ./account { address_of, joined, signed_in }
+import ../share/verdict
 import ./drafting {
   junction_of, publish_draft, publish_example, reword_draft, seen_draft, yes_or_no,
 }
 import ./main { play }
 import ./outcomes { Pile, advise, put_aside, put_back }
 import ./paths { route_to, save_path }
-import ./people { invited }
+import ./people
 import ./practice { begin_trial, course, make_try, pay_question, salary_question, trying }
-import ../share/verdict
 import ./ranking
 import ./roles { Role }
+import ./scenes/accounts { address_of, invited, joined, signed_in }
 import ./situations { hotel, share, share_new }
 import ./trials { start_trial }
 

@@ -1,47 +1,8 @@
-// Scenes get their users from `joined`, `signed_in` and `join_by_form`, and from people.tests.
 import test_tabs { BrowserTab, open_tab }
-import server/scenarios {
-  Checkpoint, Reply, TestClient, anonymous, as_user, becomes_true, checkpoint, consistently,
-  last_as_reply, start,
-}
+import server/scenarios { anonymous, checkpoint, consistently, start }
 import ./main { play }
-import ./people { invited }
-
-// A scene names someone at the office as "ann", and anyone else by their whole address.
-pub fn address_of(name: Str) -> Text {
-  if name.has('@') { name } else { "{name}@example.com" }
-}
-
-// `Server.FILE.NAME(…)` makes the call that the page would. A client's `send` sends it and returns
-// the result, or fails as it would on the page. `post_call` returns the whole reply.
-pub fn joined(name: Str, shown_as: Str? = none) -> TestClient {
-  since = checkpoint()
-  _ = post_join(name, none)
-  as_user(name).with_login(post_join(name, mailed_code(name, since), shown_as))
-}
-
-fn post_join(name: Str, code: Text?, shown_as: Str? = none) -> Reply {
-  anonymous()
-    .post_call(Server.account.join(shown_as else name, address_of(name), "a-password", code))
-}
-
-// Returns the code in the newest mail to them, which starts with that or with a link that ends in
-// it.
-pub fn mailed_code(name: Str, since: Checkpoint) -> Text {
-  to_them: Text = "MAIL {address_of(name).lower_ascii()}"
-  expect becomes_true(20s, () => not since.outgoing_calls(to_them).is_empty())
-  line = copy last_as_reply(since.outgoing_calls(to_them)).body.lines()[0]
-  Text(line.cut('#').1 else line)
-}
-
-// The settings in `play` add an admin, who is `signed_in("admin")`.
-pub fn signed_in(name: Str) -> TestClient {
-  signing_in = Server.account.sign_in(address_of(name), "a-password")
-  as_user(name).with_login(anonymous().post_call(signing_in))
-}
-
-pub fn can_sign_in(name: Str) -> Bool {
-  anonymous().post_call(Server.account.sign_in(address_of(name), "a-password")).status() == 200
+import ./scenes/accounts {
+  address_of, can_sign_in, invited, joined, mailed_code, post_join, sign_in_by_form,
 }
 
 fn ask_to_join(tab: BrowserTab, name: Str) {
@@ -52,17 +13,11 @@ fn ask_to_join(tab: BrowserTab, name: Str) {
   tab.click("Join")
 }
 
-pub fn join_by_form(tab: BrowserTab, name: Str) {
+fn join_by_form(tab: BrowserTab, name: Str) {
   since = checkpoint()
   ask_to_join(tab, name)
   tab.type("Code", mailed_code(name, since))
   tab.click("Join")
-}
-
-pub fn sign_in_by_form(tab: BrowserTab, name: Str, password: Str) {
-  tab.type("Email", "{name}@example.com")
-  tab.type("Password", password)
-  tab.click("Sign in")
 }
 
 test "signing in takes the right password, which its owner can change" with scenarios, test_tabs {

@@ -6,40 +6,27 @@ import test_tabs { open_tab }
 import extra/data_table { Query }
 import server/members
 import server/saved_state
-import server/scenarios {
-  Checkpoint, Reply, TestClient, anonymous, as_user, checkpoint, start, wait,
-}
-import ./account { can_sign_in, joined, signed_in }
+import server/scenarios { Reply, TestClient, anonymous, checkpoint, start, wait }
+import ./account
 import ./drafting { publish_example }
 import ./main { play }
 import ./paths { save_path }
-import ./people { accepts, id_of }
-import ./state { database }
+import ./people
 import ./reset
+import ./scenes/accounts {
+  accepts, addresses_listed, can_sign_in, find_code, id_of, post_join, post_sign_in,
+  sign_in_by_form, signed_in,
+}
+import ./state { database }
 
 with scenarios
 
 const spellings: List<Text> = ["müller.de", "xn--mller-kva.de"]
 
-fn addresses_listed(admin: TestClient) -> List<Text> {
-  admin.send(Server.people.list()).map(it => it.email).filter(it => it != "admin@example.com")
-}
-
-// The code in the newest mail to anyone, if one has been sent.
-fn any_code(since: Checkpoint) -> Text? {
-  wait(20s)
-  line = copy (try since.outgoing_calls("MAIL").last()).body.lines()[0]
-  Text(line.cut('#').1 else line)
-}
-
 fn try_to_join(address: Str) -> Reply {
   since = checkpoint()
-  _ = anonymous().post_call(Server.account.join("Jo", address, "a-password", none))
-  anonymous().post_call(Server.account.join("Jo", address, "a-password", any_code(since)))
-}
-
-fn signing_in(address: Str, password: Str) -> Reply {
-  anonymous().post_call(Server.account.sign_in(address, password))
+  _ = post_join(address, none)
+  post_join(address, find_code(since))
 }
 
 test "the admin signs in and resets their password under either spelling, and is only added once" {
@@ -48,15 +35,15 @@ test "the admin signs in and resets their password under either spelling, and is
     start(["ADMIN_EMAIL=boss@{spellings[first]}"])
     for domain in spellings { expect can_sign_in("boss@{domain}") }
     start(["ADMIN_EMAIL=boss@{spellings[1 - first]}"])
-    expect addresses_listed(signed_in("admin")) == ["boss@{spellings[first]}"]
+    expect addresses_listed(signed_in("admin")) == ["admin@example.com", "boss@{spellings[first]}"]
 
     for i, domain in spellings {
       wait(10m)
       since = checkpoint()
       anonymous().send(Server.reset.send_link("boss@{domain}"))
-      code = any_code(since) else panic("no link was mailed")
+      code = find_code(since) else panic("no link was mailed")
       anonymous().send(Server.reset.set_password(code, "new-password-{i}"))
-      expect spellings.all(it => signing_in("boss@{it}", "new-password-{i}").status() == 200)
+      expect spellings.all(it => can_sign_in("boss@{it}", "new-password-{i}"))
     }
   })
 }
@@ -65,9 +52,7 @@ test "the admin signs in from Chromium" with test_tabs {
   play(() => {
     start(["ADMIN_EMAIL=boss@müller.de"])
     tab = open_tab("/")
-    tab.type("Email", "boss@müller.de")
-    tab.type("Password", "a-password")
-    tab.click("Sign in")
+    sign_in_by_form(tab, "boss@müller.de", "a-password")
     expect tab.is_visible("Sign out")
   })
 }
@@ -84,10 +69,10 @@ test "someone who is disabled can't come back under the other spelling" {
     expect try_to_join(other).json_at("message") == try_to_join(own).json_at("message")
     since = checkpoint()
     expect admin.send(Server.people.invite("Jo", other, :employee)) fails _
-    expect any_code(since) is none
+    expect find_code(since) is none
     expect not can_sign_in(own) and not can_sign_in(other)
     admin.send(Server.people.invite("Jo", "jo@muller.de", :employee))
-    expect addresses_listed(admin) == [own, "jo@muller.de"]
+    expect addresses_listed(admin) == ["admin@example.com", own, "jo@muller.de"]
   })
 }
 
@@ -127,12 +112,12 @@ test "every way in reaches an address's one account, however it's spelled" {
         1 => {
           inviting = admin.post_call(Server.people.invite("Jo", address, :employee))
           expect (inviting.status() == 200) == (was is not :member)
-          expect (any_code(since) is none) == (was is :member)
+          expect (find_code(since) is none) == (was is :member)
           if was is :unknown { standings[row] = :invited }
         }
         2 => {
           anonymous().send(Server.reset.send_link(address))
-          expect (any_code(since) is some(code) and accepts(code)) == (was is not :unknown)
+          expect (find_code(since) is some(code) and accepts(code)) == (was is not :unknown)
           if was is :invited { standings[row] = :member }
         }
         else => {
@@ -141,8 +126,7 @@ test "every way in reaches an address's one account, however it's spelled" {
         }
       }
 
-      listed = addresses_listed(admin)
-      expect listed.size == standings.count(it => it is not :unknown)
+      expect addresses_listed(admin).size == 1 + standings.count(it => it is not :unknown)
       for spelling in mailboxes[row] { expect can_sign_in(spelling) == (standings[row] is :member) }
     }
   })
@@ -157,7 +141,7 @@ test "when an address joins and is invited under both spellings at once, it gets
       since = checkpoint()
       anonymous().send(Server.account.join("Jo", "jo@{domain}", "a-password", none))
       attempts.push(
-        (anonymous(), Server.account.join("Jo", "jo@{domain}", "a-password", any_code(since)))
+        (anonymous(), Server.account.join("Jo", "jo@{domain}", "a-password", find_code(since)))
       )
     }
 
@@ -168,15 +152,15 @@ test "when an address joins and is invited under both spellings at once, it gets
     replies =
       simulate(only: [], () => tasks.map_index(2, i => attempts[i].0.post_call(attempts[i].1)))
     expect replies.count(it => it.status() == 200) == 1 and replies.all(it => it.status() < 500)
-    expect addresses_listed(admin).size == 1
+    expect addresses_listed(admin).size == 2  // The first is the admin's.
   })
 }
 
 // After five wrong passwords for an address, the next has to wait.
 fn is_slowed_down(name: Str) -> Bool {
-  for _ in 0..6 { _ = signing_in("{name}@{spellings[0]}", "a-wrong-one") }
+  for _ in 0..6 { _ = post_sign_in("{name}@{spellings[0]}", "a-wrong-one") }
   began = Clock.now()
-  _ = signing_in("{name}@{spellings[1]}", "a-wrong-one")
+  _ = post_sign_in("{name}@{spellings[1]}", "a-wrong-one")
   Clock.now() - began > 1s
 }
 
@@ -201,7 +185,7 @@ fn main_after_old_build() -> u8 {
 }
 
 fn old_account(address: Str, number: Int) -> TestClient {
-  as_user(address).with_login(signing_in(address, "password-of-{number}"))
+  signed_in(address, "password-of-{number}")
 }
 
 test "accounts that were saved under either spelling work, and two for one address stay apart" {
@@ -222,7 +206,7 @@ test "accounts that were saved under either spelling work, and two for one addre
       expect mine.rows.map(it => it.id) == [paths[number]]
     }
 
-    expect signing_in(saved[1], "password-of-2").contains("don't match")
-    expect signing_in(saved[2], "password-of-1").contains("don't match")
+    expect post_sign_in(saved[1], "password-of-2").contains("don't match")
+    expect post_sign_in(saved[2], "password-of-1").contains("don't match")
   })
 }

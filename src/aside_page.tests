@@ -2,14 +2,13 @@
 import test_tabs { BrowserTab, css, role }
 import server/scenarios { kill, start, wait }
 import ../share/aside { Reason, why_wrong_stays }
-import ./account { joined }
 import ./drafting { publish_example }
 import ./main { play }
 import ./outcomes { advise, piles, put_aside, put_back }
 import ./paths { save_path }
-import ./people { invited }
-import ./review_page { choose_service }
 import ./ranking
+import ./review_page { choose_service }
+import ./scenes/accounts { invited, joined }
 
 with scenarios, test_tabs
 

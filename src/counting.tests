@@ -7,17 +7,16 @@ import server/scenarios { TestClient, kill, start }
 import ../share/aside { Reason }
 import ../share/question_form { Choice, QuestionForm }
 import ../share/tree { Node, Question, Route, Service }
-import ./account { joined, signed_in }
 import ./drafting { publish_draft, seen_draft }
 import ./main { play }
 import ./outcomes { Pile, advise_need, put_aside, put_back }
 import ./paths
-import ./people { invited }
+import ./practice
 import ./ranking { Version }
+import ./scenes/accounts { invited, joined, signed_in }
 import ./shared_situations { SharedSituation }
 import ./situations { share }
 import ./trials { ids_of, start_trial }
-import ./practice
 
 // ## The model
 

@@ -1,10 +1,9 @@
 import tasks
 import server/scenarios { TestClient, kill, start }
 import ../share/question_form { Choice }
-import ./account { joined, signed_in }
 import ./guide
 import ./main { play }
-import ./people { invited }
+import ./scenes/accounts { invited, joined, signed_in }
 
 // ## Helpers for every scene
 

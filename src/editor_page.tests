@@ -4,10 +4,9 @@ import test_tabs { BrowserTab, css }
 import server/scenarios { wait }
 import ../share/outline
 import ../share/tree { Service }
-import ./account { signed_in }
 import ./drafting { junction_of, publish_example, reword_draft }
 import ./main { play }
-import ./people { invited }
+import ./scenes/accounts { invited, signed_in }
 
 with scenarios, test_tabs
 

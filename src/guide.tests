@@ -1,8 +1,8 @@
 import test_tabs { css }
 import server/scenarios { anonymous, wait }
-import ./account { joined }
 import ./drafting { publish_draft, publish_example, reword_draft }
 import ./main { play }
+import ./scenes/accounts { joined }
 
 with scenarios, test_tabs
 

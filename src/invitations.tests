@@ -1,12 +1,14 @@
 // What becomes of an admin's invitations when that admin is removed.
 import tasks
 import test_tabs { BrowserTab, css }
-import server/scenarios { TestClient, anonymous, checkpoint, day, kill, move_clock, start, wait }
-import ./account { can_sign_in, mailed_code, signed_in }
+import server/scenarios { anonymous, checkpoint, day, kill, move_clock, start, wait }
 import ./main { play }
-import ./people { accepts, id_of, invited, send_invitation }
-import ./roles { Role }
+import ./people
 import ./reset
+import ./roles { Role }
+import ./scenes/accounts {
+  accepts, addresses_listed, can_sign_in, id_of, invited, mailed_code, send_invitation, signed_in,
+}
 
 with scenarios, test_tabs
 
@@ -19,10 +21,6 @@ test "a removed admin can't come back by inviting their home address" {
     )
     expect not accepts(code)
   })
-}
-
-fn addresses(admin: TestClient) -> List<Text> {
-  admin.send(Server.people.list()).map(it => it.email).sorted()
 }
 
 fn reported(tab: BrowserTab) -> List<Text> { tab.texts(css(".withdrawn li")) }
@@ -118,7 +116,7 @@ test "an invitation that's accepted as its sender is disabled either stands or i
     )
     expect told.has("a@home.example") != is_accepted
     expect can_sign_in("a@home.example") == is_accepted
-    expect addresses(first).has("a@home.example") == is_accepted
+    expect addresses_listed(first).has("a@home.example") == is_accepted
   })
 }
 
@@ -134,7 +132,7 @@ test "an invitation that's sent as its sender is removed is refused or reported"
       ),
     )
     expect told.has("a@home.example") == (reply.status() == 200)
-    expect addresses(first) == ["admin@example.com", "second@example.com"]
+    expect addresses_listed(first) == ["admin@example.com", "second@example.com"]
   })
 }
 
@@ -210,7 +208,7 @@ fn Office.take_step(edit self, step: Step) {
     else => {}
   }
 
-  expect addresses(admin) == @accounts.keys().sorted()
+  expect addresses_listed(admin).sorted() == @accounts.keys().sorted()
 }
 
 test "whatever admins do, a link works only while its last sender serves" (steps: [Step; 40]) {

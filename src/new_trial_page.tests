@@ -2,10 +2,9 @@
 import random
 import test_tabs { BrowserTab, css, in_row }
 import server/scenarios { TestClient, wait }
-import ./account { joined }
 import ./drafting { publish_example }
 import ./main { play }
-import ./people { invited }
+import ./scenes/accounts { invited, joined }
 import ./situations { share, share_new }
 import ./trials
 

@@ -2,12 +2,12 @@ import tasks
 import extra/data_table { Query }
 import server/scenarios { TestClient, anonymous, kill, start }
 import ../share/tree
-import ./account { joined, signed_in }
 import ./drafting { junction_of, publish_example, seen_draft }
 import ./main { play }
 import ./paths { route_to, save_path }
-import ./people { invited }
+import ./people
 import ./ranking
+import ./scenes/accounts { invited, joined, signed_in }
 import ./situations { share_new, situation_on }
 import ./trials { start_trial }
 

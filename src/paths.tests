@@ -2,13 +2,12 @@ import tasks
 import extra/data_table { Query }
 import server/scenarios { TestClient }
 import ../share/outline
-import ./account { joined }
 import ./drafting { publish_example }
 import ./guide
 import ./main { play }
 import ./outcomes
-import ./people { invited }
 import ./roles
+import ./scenes/accounts { invited, joined }
 
 with scenarios
 

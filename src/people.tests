@@ -1,37 +1,10 @@
 import tasks
 import test_tabs { css, open_tab }
-import server/scenarios { TestClient, anonymous, checkpoint }
-import ./account { address_of, mailed_code, signed_in }
+import server/scenarios { anonymous, checkpoint }
 import ./main { play }
 import ./people
 import ./reset
-import ./roles { Role }
-
-// Returns someone whom the admin has invited, and their account's id.
-pub fn invited(name: Str, role: Role = :employee) -> (TestClient, Text) {
-  admin = signed_in("admin")
-  expect accepts(send_invitation(admin, name, role))
-  (signed_in(name), id_of(admin, name))
-}
-
-// Returns the code in the mailed link.
-pub fn send_invitation(admin: TestClient, name: Str, role: Role = :employee) -> Text {
-  since = checkpoint()
-  admin.send(Server.people.invite(name, address_of(name), role))
-  mailed_code(name, since)
-}
-
-// Chooses a password by a mailed link, and returns whether that worked.
-pub fn accepts(code: Str) -> Bool {
-  reply = anonymous().post_call(Server.reset.set_password(code, "a-password"))
-  expect reply.status() == 200 or reply.contains("bad-link")
-  reply.status() == 200
-}
-
-pub fn id_of(staff: TestClient, name: Str) -> Text {
-  everyone = staff.send(Server.people.list())
-  copy (everyone.first_where(it => it.email == address_of(name)) else panic("not listed")).id
-}
+import ./scenes/accounts { address_of, id_of, invited, mailed_code, signed_in }
 
 test "an admin invites someone as an admin, demotes them, and disables them"
     with scenarios, test_tabs {

@@ -1,16 +1,15 @@
 import tasks
 import extra/data_table { Query }
 import server/scenarios { TestClient }
-import ./account { joined, signed_in }
 import ./drafting { publish_draft, publish_example, reword_draft }
+import ./guide
 import ./main { play }
+import ./outcomes
 import ./paths { route_to }
-import ./people { invited }
+import ./ranking
+import ./scenes/accounts { invited, joined, signed_in }
 import ./situations { hotel, share, share_new }
 import ./trials { ids_of, start_trial }
-import ./ranking
-import ./outcomes
-import ./guide
 
 with scenarios
 

@@ -2,13 +2,12 @@ import calls { Edit }
 import random
 import server/scenarios { TestClient, kill, start }
 import ../share/question_form { Choice, QuestionForm }
-import ./account { joined, signed_in }
 import ./drafting { junction_of, publish_draft, publish_example, reword_draft, seen_draft }
 import ./flaws { Slips }
 import ./main { play }
 import ./outcomes { advise }
 import ./paths { save_path }
-import ./people { invited }
+import ./scenes/accounts { invited, joined, signed_in }
 
 with scenarios
 

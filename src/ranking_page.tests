@@ -4,13 +4,12 @@ import test_tabs { BrowserTab, css }
 import server/scenarios { TestClient, wait }
 import ../share/question_form { QuestionForm }
 import ../share/tree { Service }
-import ./account { joined, signed_in }
 import ./drafting { junction_of, publish_draft, publish_example, reword_draft, seen_draft }
 import ./main { play }
 import ./outcomes { advise, first_outcome }
 import ./paths { save_path }
-import ./people { invited }
 import ./practice { make_try }
+import ./scenes/accounts { invited, joined, signed_in }
 import ./situations { share_new }
 import ./trials { start_trial }
 

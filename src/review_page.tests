@@ -2,12 +2,11 @@
 import test_tabs { BrowserTab, css }
 import server/scenarios { wait }
 import ../share/tree { Service }
-import ./account { joined }
 import ./drafting { junction_of, publish_draft, publish_example, seen_draft }
 import ./main { play }
 import ./outcomes { advise }
 import ./paths { save_path }
-import ./people { invited }
+import ./scenes/accounts { invited, joined }
 import ./situations { hotel, words_on }
 
 with scenarios, test_tabs

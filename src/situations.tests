@@ -1,12 +1,11 @@
 import tasks
 import server/scenarios { TestClient }
-import ./account { joined, signed_in }
 import ./drafting { publish_example }
 import ./main { play }
 import ./outcomes { advise, advise_need }
 import ./paths { save_path }
-import ./people { invited }
 import ./roles { Role }
+import ./scenes/accounts { invited, joined, signed_in }
 
 with scenarios
 

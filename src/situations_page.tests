@@ -1,12 +1,11 @@
 // Scenes in which people share their situations, and editors read them.
 import test_tabs { BrowserTab, css }
 import server/scenarios { wait }
-import ./account { joined }
 import ./drafting { publish_draft, publish_example, reword_draft }
 import ./main { play }
 import ./outcomes { advise }
 import ./paths { save_path }
-import ./people { invited }
+import ./scenes/accounts { invited, joined }
 import ./situations { hotel, share, share_new, situation_on }
 
 with scenarios, test_tabs

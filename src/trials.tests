@@ -1,17 +1,16 @@
 import calls { Edit }
 import tasks
 import server/scenarios { TestClient, kill, start, wait }
-import ../share/question_form { Choice, QuestionForm }
 import ../share/outline
+import ../share/question_form { Choice, QuestionForm }
 import ../share/tree { Service }
-import ./account { joined }
 import ./drafting { publish_draft, publish_example, reword_draft, seen_draft }
 import ./main { play }
 import ./outcomes { advise }
 import ./paths { save_path }
-import ./people { invited }
 import ./practice { begin_trial, course, make_try, salary_question, trying }
 import ./ranking { Version }
+import ./scenes/accounts { invited, joined }
 import ./situations { hotel, share, share_new, situation_on }
 
 with scenarios
