@@ -6,17 +6,19 @@ import server/two_worlds
 import ../share/outline
 import ../share/tree { Service }
 import ../share/verdict
-import ./drafting {
-  junction_of, publish_draft, publish_example, reword_draft, seen_draft, yes_or_no,
-}
+import ./drafting
 import ./main { play }
 import ./outcomes { Pile, advise, put_aside, put_back }
 import ./paths { route_to, save_path }
 import ./people
-import ./practice { begin_trial, course, make_try, pay_question, salary_question, trying }
+import ./practice { begin_trial, course, make_try, trying }
 import ./ranking
 import ./roles { Role }
 import ./scenes/accounts { address_of, invited, joined, signed_in }
+import ./scenes/guides {
+  junction_of, pay_question, publish_draft, publish_example, reword_draft, salary_question,
+  seen_draft, yes_or_no,
+}
 import ./situations { hotel, share, share_new }
 import ./trials { start_trial }
 
@@ -124,7 +126,7 @@ fn reshape_guide(editor: TestClient) {
 }
 
 fn reshape_draft(editor: TestClient) {
-  reword_draft(editor, "Is it about getting paid?", "Is it about salary?")
+  reword_draft(editor, pay_question, "Is it about salary?")
   pay = junction_of(editor, "Is it about salary?").place.id
   editor.send(Server.drafting.insert_question(seen_draft(editor), pay, yes_or_no("Urgent?")))
   urgent = junction_of(editor, "Urgent?").question_id

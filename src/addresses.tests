@@ -8,7 +8,6 @@ import server/members
 import server/saved_state
 import server/scenarios { Reply, TestClient, anonymous, checkpoint, start, wait }
 import ./account
-import ./drafting { publish_example }
 import ./main { play }
 import ./paths { save_path }
 import ./people
@@ -17,6 +16,7 @@ import ./scenes/accounts {
   accepts, addresses_listed, can_sign_in, find_code, id_of, post_join, post_sign_in,
   sign_in_by_form, signed_in,
 }
+import ./scenes/guides { publish_example }
 import ./state { database }
 
 with scenarios

@@ -2,13 +2,13 @@
 import test_tabs { BrowserTab, css, role }
 import server/scenarios { kill, start, wait }
 import ../share/aside { Reason, why_wrong_stays }
-import ./drafting { publish_example }
 import ./main { play }
 import ./outcomes { advise, piles, put_aside, put_back }
 import ./paths { save_path }
 import ./ranking
 import ./review_page { choose_service }
 import ./scenes/accounts { invited, joined }
+import ./scenes/guides { publish_example }
 
 with scenarios, test_tabs
 

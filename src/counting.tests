@@ -7,13 +7,14 @@ import server/scenarios { TestClient, kill, start }
 import ../share/aside { Reason }
 import ../share/question_form { Choice, QuestionForm }
 import ../share/tree { Node, Question, Route, Service }
-import ./drafting { publish_draft, seen_draft }
+import ./drafting
 import ./main { play }
 import ./outcomes { Pile, advise_need, put_aside, put_back }
 import ./paths
 import ./practice
 import ./ranking { Version }
 import ./scenes/accounts { invited, joined, signed_in }
+import ./scenes/guides { publish_draft, seen_draft }
 import ./shared_situations { SharedSituation }
 import ./situations { share }
 import ./trials { ids_of, start_trial }

@@ -1,50 +1,16 @@
 import tasks
 import server/scenarios { TestClient, kill, start }
-import ../share/question_form { Choice }
 import ./guide
 import ./main { play }
 import ./scenes/accounts { invited, joined, signed_in }
-
-// ## Helpers for every scene
-
-pub fn seen_draft(editor: TestClient) -> Seen<Int> {
-  Seen.of(editor.send(Server.drafting.workbench()).revision)
-}
-
-pub fn publish_draft(editor: TestClient) {
-  editor.send(Server.drafting.publish(seen_draft(editor)))
-}
-
-// Has the admin publish the example guide, and returns them.
-pub fn publish_example() -> TestClient {
-  admin = signed_in("admin")
-  admin.send(Server.drafting.start_from_example())
-  publish_draft(admin)
-  admin
-}
-
-pub fn junction_of(editor: TestClient, text: Str) -> outline.Junction {
-  root = editor.send(Server.drafting.workbench()).root
-  outline.junctions(root).first_where(it => it.wording.text == text) else panic("no such question")
-}
-
-pub fn reword_draft(editor: TestClient, old_text: Str, text: Str) {
-  root = editor.send(Server.drafting.workbench()).root
-  :question(question) = reshaping.node_at(root, junction_of(editor, old_text).place.id) else never
-  was = QuestionForm(question)
-  _ = editor.send(Server.drafting.reword(question.id, Edit.of(was, QuestionForm { ..was, text })))
-}
-
-pub fn yes_or_no(text: Str) -> QuestionForm {
-  QuestionForm { text, answers: [Choice { id: 0, label: "Yes" }, Choice { id: 1, label: "No" }] }
+import ./scenes/guides {
+  junction_of, publish_draft, publish_example, reword_draft, seen_draft, yes_or_no,
 }
 
 fn published_questions(reader: TestClient, edition: Int? = none) -> List<Text> {
   root = reader.send(Server.guide.published(edition))?.root else Node.open
   outline.junctions(root).map(it => it.wording.text)
 }
-
-// ## Scenes
 
 test "employees see a change only once it's published, and earlier editions stay" with scenarios {
   play(() => {

@@ -4,9 +4,10 @@ import test_tabs { BrowserTab, css }
 import server/scenarios { wait }
 import ../share/outline
 import ../share/tree { Service }
-import ./drafting { junction_of, publish_example, reword_draft }
+import ./drafting
 import ./main { play }
 import ./scenes/accounts { invited, signed_in }
+import ./scenes/guides { junction_of, publish_example, reword_draft }
 
 with scenarios, test_tabs
 

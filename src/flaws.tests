@@ -1,5 +1,6 @@
 import ../share/tree { Answer, ask, end, small_guide }
 import ./reshaping
+import ./scenes/slips { Slips }
 
 fn mentions(flaw: Text?, words: Str) -> Bool { flaw is some(text) and text.contains(words) }
 
@@ -22,32 +23,6 @@ test "a pasted no-break space doesn't make a different service" {
   pasted = "Help\u{a0}Desk"
   expect mentions(in_edition(ask("Q", [end("Help Desk"), end(pasted)])), "Another branch")
   expect offers(ask("Q", [end("Help Desk"), end("HR")]), pasted)
-}
-
-type Slip { at: u8, kind: u8 }
-
-// Ways to type or paste the same words, none of which shows on a page.
-pub type Slips { first: Slip, others: List<Slip> }
-
-const spaces: List<Text> = [" ", "  ", "\t", "\r\n", "\u{a0}", "\u{2009}", "\u{202f}", "\u{3000}"]
-const invisibles: List<Text> = ["\u{ad}", "\u{200b}", "\u{2060}", "\u{feff}"]
-
-pub fn Slips.retype(self, text: Str) -> Text {
-  var letters: List<Text> = [""]
-  for letter in text.chars { letters.push("{letter}") }
-  letters.push("")
-
-  var typed = copy letters
-  for slip in [@first] + @others {
-    at = Int(slip.at) % letters.size
-    typed[at] = match letters[at] {
-      "" | " " => spaces[Int(slip.kind) % spaces.size]
-      "é" => "e\u{301}"
-      else => letters[at] + invisibles[Int(slip.kind) % invisibles.size]
-    }
-  }
-
-  typed.join("")
 }
 
 test "names are the same just when they read the same, whatever their case" (slips: Slips) {

@@ -1,8 +1,10 @@
 import test_tabs { css }
 import server/scenarios { anonymous, wait }
-import ./drafting { publish_draft, publish_example, reword_draft }
 import ./main { play }
 import ./scenes/accounts { joined }
+import ./scenes/guides {
+  pay_question, publish_draft, publish_example, reword_draft, salary_question,
+}
 
 with scenarios, test_tabs
 
@@ -29,13 +31,13 @@ test "someone who is partway through keeps their edition, and is offered the new
   play(() => {
     (editor, tab) = (publish_example(), joined("ann").open_tab("/"))
     tab.click("Money")
-    reword_draft(editor, "Is it about getting paid?", "Is it about your salary?")
+    reword_draft(editor, pay_question, salary_question)
     publish_draft(editor)
     wait(15s)
-    expect tab.texts(css("h1")) == ["Is it about getting paid?"]
+    expect tab.texts(css("h1")) == [pay_question]
     tab.click("start the new guide")
     tab.click("Money")
-    expect tab.texts(css("h1")) == ["Is it about your salary?"]
+    expect tab.texts(css("h1")) == [salary_question]
   })
 }
 

@@ -2,9 +2,9 @@
 import random
 import test_tabs { BrowserTab, css, in_row }
 import server/scenarios { TestClient, wait }
-import ./drafting { publish_example }
 import ./main { play }
 import ./scenes/accounts { invited, joined }
+import ./scenes/guides { publish_example }
 import ./situations { share, share_new }
 import ./trials
 

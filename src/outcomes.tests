@@ -1,13 +1,12 @@
 import tasks
 import extra/data_table { Query }
 import server/scenarios { TestClient, anonymous, kill, start }
-import ../share/tree
-import ./drafting { junction_of, publish_example, seen_draft }
 import ./main { play }
 import ./paths { route_to, save_path }
 import ./people
 import ./ranking
 import ./scenes/accounts { invited, joined, signed_in }
+import ./scenes/guides { publish_example, replace_with_service }
 import ./situations { share_new, situation_on }
 import ./trials { start_trial }
 
@@ -294,9 +293,7 @@ test "setting a path aside leaves its situation shared, and in its trial" {
   play(() => {
     (editor, ann, (ada, _)) = (publish_example(), joined("ann"), invited("ada", :adviser))
     id = share_new(ann, "Payroll", "Legal", "My will")
-    place = junction_of(editor, "Is it personal?").place.id
-    editor.send(Server.drafting.remove(seen_draft(editor), place))
-    editor.send(Server.drafting.add_service(place, tree.Service { name: "Legal" }))
+    replace_with_service(editor, "Is it personal?", "Legal")
     report = Server.trials.report(start_trial(editor, ["My will"]))
     (trial, situation) = (editor.send(report), situation_on(ann, id))
 

@@ -2,12 +2,12 @@ import tasks
 import extra/data_table { Query }
 import server/scenarios { TestClient }
 import ../share/outline
-import ./drafting { publish_example }
 import ./guide
 import ./main { play }
 import ./outcomes
 import ./roles
 import ./scenes/accounts { invited, joined }
+import ./scenes/guides { publish_example }
 
 with scenarios
 

@@ -1,11 +1,11 @@
 // Scenes in which employees save their paths on the page, and read the outcomes.
 import test_tabs { css }
 import server/scenarios { becomes_true, wait }
-import ./drafting { publish_draft, publish_example, reword_draft }
 import ./main { play }
 import ./outcomes { advise, first_outcome }
 import ./paths { save_path }
 import ./scenes/accounts { invited, joined }
+import ./scenes/guides { publish_draft, publish_example, reword_draft }
 
 with scenarios, test_tabs
 

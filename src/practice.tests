@@ -1,21 +1,21 @@
 import tasks
 import extra/data_table { Query }
 import server/scenarios { TestClient }
-import ./drafting { publish_draft, publish_example, reword_draft }
 import ./guide
 import ./main { play }
 import ./outcomes
 import ./paths { route_to }
 import ./ranking
 import ./scenes/accounts { invited, joined, signed_in }
+import ./scenes/guides {
+  pay_question, publish_draft, publish_example, reword_draft, salary_question,
+}
 import ./situations { hotel, share, share_new }
 import ./trials { ids_of, start_trial }
 
 with scenarios
 
 pub const course = "I want to go on a course."
-pub const pay_question = "Is it about getting paid?"
-pub const salary_question = "Is it about your salary?"
 
 // The employees are A to E. A shares the hotel, and B the course.
 pub data Cast {

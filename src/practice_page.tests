@@ -1,9 +1,9 @@
 // Scenes in which employees take part in a trial on the page.
 import test_tabs { css }
 import server/scenarios { wait }
-import ./drafting { publish_draft, reword_draft }
 import ./main { play }
-import ./practice { begin_trial, course, make_try, salary_question }
+import ./practice { begin_trial, course, make_try }
+import ./scenes/guides { publish_draft, reword_draft, salary_question }
 import ./situations { hotel, share }
 import ./trials
 

@@ -2,16 +2,17 @@ import calls { Edit }
 import random
 import server/scenarios { TestClient, kill, start }
 import ../share/question_form { Choice, QuestionForm }
-import ./drafting { junction_of, publish_draft, publish_example, reword_draft, seen_draft }
-import ./flaws { Slips }
+import ./drafting
 import ./main { play }
 import ./outcomes { advise }
 import ./paths { save_path }
 import ./scenes/accounts { invited, joined, signed_in }
+import ./scenes/guides {
+  junction_of, pay_question, publish_draft, publish_example, replace_with_service, reword_draft,
+}
+import ./scenes/slips { Slips }
 
 with scenarios
-
-const pay_question = "Is it about getting paid?"
 
 // Lists the questions whose current words have misled anyone.
 fn culprits(editor: TestClient) -> List<Text> {
@@ -124,8 +125,7 @@ test "a question that has been removed still takes the blame for those who answe
   play(() => {
     (editor, (ada, _)) = (publish_example(), invited("ada", :adviser))
     (path, pay) = (save_path(joined("ann"), "Payroll"), junction_of(editor, pay_question))
-    editor.send(Server.drafting.remove(seen_draft(editor), pay.place.id))
-    editor.send(Server.drafting.add_service(pay.place.id, tree.Service { name: "Finance" }))
+    replace_with_service(editor, pay_question, "Finance")
     publish_draft(editor)
     advise(ada, path, "Expenses")
     expect culprits(editor).is_empty() and counts_by_wording(editor, pay.question_id) == [1]

@@ -3,13 +3,13 @@ import calls { Edit }
 import test_tabs { BrowserTab, css }
 import server/scenarios { TestClient, wait }
 import ../share/question_form { QuestionForm }
-import ../share/tree { Service }
-import ./drafting { junction_of, publish_draft, publish_example, reword_draft, seen_draft }
+import ./drafting
 import ./main { play }
 import ./outcomes { advise, first_outcome }
 import ./paths { save_path }
 import ./practice { make_try }
 import ./scenes/accounts { invited, joined, signed_in }
+import ./scenes/guides { publish_draft, publish_example, replace_with_service, reword_draft }
 import ./situations { share_new }
 import ./trials { start_trial }
 
@@ -164,9 +164,7 @@ test "each of three wordings has its own date, and the newest is compared with t
 test "when a missing service replaces a question, the ranking says so and keeps the count" {
   play(() => {
     editor = busy_office()
-    place = junction_of(editor, "Is it personal?").place
-    editor.send(Server.drafting.remove(seen_draft(editor), place.id))
-    editor.send(Server.drafting.add_service(place.id, Service { name: "Legal" }))
+    replace_with_service(editor, "Is it personal?", "Legal")
     publish_draft(editor)
     tab = editor.open_tab("/ranking")
     expect tab.texts(css(".missing li")).map(it => it.contains("Now in the guide")) == [true, false]

@@ -1,12 +1,11 @@
 // Scenes in which advisers use the page.
 import test_tabs { BrowserTab, css }
 import server/scenarios { wait }
-import ../share/tree { Service }
-import ./drafting { junction_of, publish_draft, publish_example, seen_draft }
 import ./main { play }
 import ./outcomes { advise }
 import ./paths { save_path }
 import ./scenes/accounts { invited, joined }
+import ./scenes/guides { publish_draft, publish_example, replace_with_service }
 import ./situations { hotel, words_on }
 
 with scenarios, test_tabs
@@ -125,9 +124,7 @@ test "an adviser is shown a colleague's outcome before they can replace it" {
 test "an adviser who types Tax doesn't get Payroll" {
   play(() => {
     editor = publish_example()
-    place = junction_of(editor, "Is it personal?").place.id
-    editor.send(Server.drafting.remove(seen_draft(editor), place))
-    editor.send(Server.drafting.add_service(place, Service { name: "Tax" }))
+    replace_with_service(editor, "Is it personal?", "Tax")
     publish_draft(editor)
     tab = invited("ada", :adviser).0.open_tab("/paths/{save_path(joined("ann"), "Facilities")}")
     choose_service(tab, "Tax")

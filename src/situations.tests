@@ -1,11 +1,11 @@
 import tasks
 import server/scenarios { TestClient }
-import ./drafting { publish_example }
 import ./main { play }
 import ./outcomes { advise, advise_need }
 import ./paths { save_path }
 import ./roles { Role }
 import ./scenes/accounts { invited, joined, signed_in }
+import ./scenes/guides { publish_example }
 
 with scenarios
 

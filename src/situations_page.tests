@@ -1,16 +1,14 @@
 // Scenes in which people share their situations, and editors read them.
 import test_tabs { BrowserTab, css }
 import server/scenarios { wait }
-import ./drafting { publish_draft, publish_example, reword_draft }
 import ./main { play }
 import ./outcomes { advise }
 import ./paths { save_path }
 import ./scenes/accounts { invited, joined }
+import ./scenes/guides { pay_question, publish_draft, publish_example, reword_draft }
 import ./situations { hotel, share, share_new, situation_on }
 
 with scenarios, test_tabs
-
-const pay_question = "Is it about getting paid?"
 
 test "the link counts what awaits an answer, and the owner can change their mind" {
   play(() => {

@@ -4,13 +4,14 @@ import server/scenarios { TestClient, kill, start, wait }
 import ../share/outline
 import ../share/question_form { Choice, QuestionForm }
 import ../share/tree { Service }
-import ./drafting { publish_draft, publish_example, reword_draft, seen_draft }
+import ./drafting
 import ./main { play }
 import ./outcomes { advise }
 import ./paths { save_path }
-import ./practice { begin_trial, course, make_try, salary_question, trying }
+import ./practice { begin_trial, course, make_try, trying }
 import ./ranking { Version }
 import ./scenes/accounts { invited, joined }
+import ./scenes/guides { publish_draft, publish_example, reword_draft, salary_question, seen_draft }
 import ./situations { hotel, share, share_new, situation_on }
 
 with scenarios

@@ -1,13 +1,13 @@
 // Scenes in which editors run trials on the page. Each figure was worked out by hand.
 import test_tabs { BrowserTab, css, in_row }
 import server/scenarios { TestClient, wait }
-import ./drafting { junction_of, publish_example, reword_draft }
 import ./main { play }
 import ./outcomes { advise }
 import ./paths { save_path }
-import ./practice { begin_trial, course, make_try, pay_question, salary_question }
+import ./practice { begin_trial, course, make_try }
 import ./ranking_page { bar_lengths }
 import ./scenes/accounts { invited, joined }
+import ./scenes/guides { junction_of, pay_question, publish_example, reword_draft, salary_question }
 import ./situations { hotel, share, share_new, situation_on }
 import ./trials { start_trial }
 

@@ -3,13 +3,13 @@ import random
 import test_tabs { BrowserTab, css }
 import server/scenarios { TestClient, wait }
 import ../share/situation { Consent }
-import ./drafting { publish_example }
 import ./main { play }
 import ./outcomes { advise, advise_need }
 import ./paths { save_path }
 import ./practice { make_try }
 import ./review_page { choose_service, situation_field }
 import ./scenes/accounts { invited, joined }
+import ./scenes/guides { publish_example }
 import ./situations { hotel, share, situation_on, words_on }
 import ./trials { start_trial }
 
