@@ -8,19 +8,20 @@ import ../share/tree { Service }
 import ../share/verdict
 import ./drafting
 import ./main { play }
-import ./outcomes { Pile, advise, put_aside, put_back }
-import ./paths { route_to, save_path }
+import ./outcomes { Pile }
+import ./paths
 import ./people
-import ./practice { begin_trial, course, make_try, trying }
+import ./practice
 import ./ranking
 import ./roles { Role }
 import ./scenes/accounts { address_of, invited, joined, signed_in }
+import ./scenes/advice { advise, hotel, put_aside, put_back, route_to, save_path, share, share_new }
 import ./scenes/guides {
   junction_of, pay_question, publish_draft, publish_example, reword_draft, salary_question,
   seen_draft, yes_or_no,
 }
-import ./situations { hotel, share, share_new }
-import ./trials { start_trial }
+import ./scenes/trial_runs { begin_trial, course, make_try, start_trial, trying }
+import ./trials
 
 fn play_with_guide(scene: fn()) {
   play(() => {

@@ -9,13 +9,14 @@ import server/saved_state
 import server/scenarios { Reply, TestClient, anonymous, checkpoint, start, wait }
 import ./account
 import ./main { play }
-import ./paths { save_path }
+import ./paths
 import ./people
 import ./reset
 import ./scenes/accounts {
   accepts, addresses_listed, can_sign_in, find_code, id_of, post_join, post_sign_in,
   sign_in_by_form, signed_in,
 }
+import ./scenes/advice { save_path }
 import ./scenes/guides { publish_example }
 import ./state { database }
 

@@ -3,12 +3,12 @@ import test_tabs { BrowserTab, css, role }
 import server/scenarios { kill, start, wait }
 import ../share/aside { Reason, why_wrong_stays }
 import ./main { play }
-import ./outcomes { advise, piles, put_aside, put_back }
-import ./paths { save_path }
+import ./paths
 import ./ranking
-import ./review_page { choose_service }
 import ./scenes/accounts { invited, joined }
+import ./scenes/advice { advise, piles, put_aside, put_back, save_path }
 import ./scenes/guides { publish_example }
+import ./scenes/screens { choose_service }
 
 with scenarios, test_tabs
 

@@ -9,15 +9,17 @@ import ../share/question_form { Choice, QuestionForm }
 import ../share/tree { Node, Question, Route, Service }
 import ./drafting
 import ./main { play }
-import ./outcomes { Pile, advise_need, put_aside, put_back }
+import ./outcomes { Pile }
 import ./paths
 import ./practice
 import ./ranking { Version }
 import ./scenes/accounts { invited, joined, signed_in }
+import ./scenes/advice { advise_need, put_aside, put_back, share }
 import ./scenes/guides { publish_draft, seen_draft }
+import ./scenes/trial_runs { ids_of, start_trial }
 import ./shared_situations { SharedSituation }
-import ./situations { share }
-import ./trials { ids_of, start_trial }
+import ./situations
+import ./trials
 
 // ## The model
 

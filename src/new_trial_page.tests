@@ -1,16 +1,15 @@
 // Scenes in which an editor looks through the shared situations, and picks some for a trial.
 import random
-import test_tabs { BrowserTab, css, in_row }
+import test_tabs { BrowserTab, css }
 import server/scenarios { TestClient, wait }
 import ./main { play }
 import ./scenes/accounts { invited, joined }
+import ./scenes/advice { share, share_new }
 import ./scenes/guides { publish_example }
-import ./situations { share, share_new }
+import ./scenes/screens { checkbox }
 import ./trials
 
 with scenarios, test_tabs
-
-fn checkbox(words: Str) -> Text { in_row(words, css("input")) }
 
 fn search(tab: BrowserTab, text: Str) {
   tab.type("Search", text)

@@ -1,31 +1,19 @@
 import tasks
 import extra/data_table { Query }
-import server/scenarios { TestClient, anonymous, kill, start }
+import server/scenarios { anonymous, kill, start }
 import ./main { play }
-import ./paths { route_to, save_path }
+import ./paths
 import ./people
 import ./ranking
 import ./scenes/accounts { invited, joined, signed_in }
+import ./scenes/advice {
+  advise, first_outcome, piles, put_aside, put_back, save_path, seen_path, share_new, situation_on,
+}
 import ./scenes/guides { publish_example, replace_with_service }
-import ./situations { share_new, situation_on }
-import ./trials { start_trial }
+import ./scenes/trial_runs { start_trial }
+import ./trials
 
 with scenarios
-
-// Records, or corrects, which of the guide's services someone needed.
-pub fn advise(adviser: TestClient, id: Str, service: Str, situation: Str = "", reply: Str = "") {
-  root = adviser.send(Server.paths.one(id)).root
-  advise_need(adviser, id, :offered(route_to(root, service)), situation, reply)
-}
-
-pub fn advise_need(adviser: TestClient, id: Str, need: Need, situation: Str, reply: Str = "") {
-  seen = Seen.of(adviser.send(Server.paths.one(id)).advice?.revision else 0)
-  adviser.send(Server.outcomes.record(id, seen, need, situation, reply))
-}
-
-pub fn first_outcome(id: Str, need: Need) -> calls.ExportCall<()> {
-  Server.outcomes.record(id, Seen.of(0), need, "", "")
-}
 
 test "only an adviser can list everyone's paths or record an outcome, and only while they are one" {
   play(() => {
@@ -84,25 +72,6 @@ test "a path is either withdrawn or given an outcome, and never both" {
     expect replies.count(reply => reply.status() == 200) == 1
     expect replies.count(reply => reply.contains("withdrawn")) == 1
   })
-}
-
-fn seen_path(adviser: TestClient, id: Str) -> Seen<Int> {
-  Seen.of(adviser.send(Server.paths.one(id)).revision)
-}
-
-pub fn put_aside(adviser: TestClient, id: Str, reason: Reason = :duplicate) {
-  adviser.send(Server.outcomes.set_aside(id, seen_path(adviser, id), reason))
-}
-
-pub fn put_back(adviser: TestClient, id: Str) {
-  adviser.send(Server.outcomes.bring_back(id, seen_path(adviser, id)))
-}
-
-// The ids under Waiting, Recorded and Set aside.
-pub fn piles(adviser: TestClient, search: Str = "") -> List<List<Text>> {
-  Pile.all.map(
-    pile => adviser.send(Server.outcomes.list(pile, Query { search })).rows.map(it => it.id)
-  )
 }
 
 test "a path that's set aside is in the third pile alone, and comes back as it was saved" {

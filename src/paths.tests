@@ -1,26 +1,14 @@
 import tasks
 import extra/data_table { Query }
 import server/scenarios { TestClient }
-import ../share/outline
-import ./guide
 import ./main { play }
 import ./outcomes
 import ./roles
 import ./scenes/accounts { invited, joined }
+import ./scenes/advice { advise, put_aside, put_back, save_path }
 import ./scenes/guides { publish_example }
 
 with scenarios
-
-pub fn route_to(root: Node, service: Str) -> Route {
-  outline.destinations(root).first_where(it => it.service.name == service)?.route
-    else panic("no such service")
-}
-
-// Saves the path to a service in the latest edition, and returns its id.
-pub fn save_path(employee: TestClient, service: Str, note: Str = "") -> Text {
-  latest = employee.send(Server.guide.published(none)) else panic("nothing is published")
-  employee.send(Server.paths.save(latest.edition, route_to(latest.root, service), note))
-}
 
 fn results(employee: TestClient, query: Query = Query {}) -> List<Text> {
   employee.send(Server.paths.mine(query)).rows.map(row => row.sent_to)
@@ -103,7 +91,7 @@ test "saves that race can't pass the limit, and an outcome or a withdrawal makes
   play(() => {
     (_, ann, (ada, _)) = (publish_example(), joined("ann"), invited("ada", :adviser))
     ids = List.filled_by(200, _ => ann.send(Server.paths.save(1, [3], "")))
-    outcomes.advise(ada, ids[0], "Payroll")
+    advise(ada, ids[0], "Payroll")
     ann.send(Server.paths.withdraw(ids[1]))
     replies = tasks.map_index(4, _ => ann.post_call(Server.paths.save(1, [3], "")))
     expect replies.map(reply => reply.status()).sorted() == [200, 200, 400, 400]
@@ -118,11 +106,11 @@ test "a path that's set aside frees a place, and can be brought back past the li
     saving = Server.paths.save(1, [3], "")
     ids = List.filled_by(200, _ => ann.send(saving))
     expect ann.send(saving) fails e and e.message.contains("200 paths waiting")
-    outcomes.put_aside(ada, ids[0])
+    put_aside(ada, ids[0])
     _ = ann.send(saving)
     expect ann.send(saving) fails e and e.message.contains("200 paths waiting")
 
-    outcomes.put_back(ada, ids[0])
+    put_back(ada, ids[0])
     expect ada.send(Server.outcomes.waiting_count()) == 201
     ann.send(Server.paths.withdraw(ids[1]))
     expect ann.send(saving) fails e and e.message.contains("200 paths waiting")

@@ -2,9 +2,8 @@
 import test_tabs { css }
 import server/scenarios { becomes_true, wait }
 import ./main { play }
-import ./outcomes { advise, first_outcome }
-import ./paths { save_path }
 import ./scenes/accounts { invited, joined }
+import ./scenes/advice { advise, first_outcome, save_path }
 import ./scenes/guides { publish_draft, publish_example, reword_draft }
 
 with scenarios, test_tabs

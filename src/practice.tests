@@ -4,68 +4,15 @@ import server/scenarios { TestClient }
 import ./guide
 import ./main { play }
 import ./outcomes
-import ./paths { route_to }
+import ./paths
 import ./ranking
-import ./scenes/accounts { invited, joined, signed_in }
-import ./scenes/guides {
-  pay_question, publish_draft, publish_example, reword_draft, salary_question,
-}
-import ./situations { hotel, share, share_new }
-import ./trials { ids_of, start_trial }
+import ./scenes/accounts { signed_in }
+import ./scenes/advice { hotel, share, share_new }
+import ./scenes/guides { pay_question, publish_draft, reword_draft, salary_question }
+import ./scenes/trial_runs { begin_trial, course, ids_of, start_trial, trying }
+import ./trials
 
 with scenarios
-
-pub const course = "I want to go on a course."
-
-// The employees are A to E. A shares the hotel, and B the course.
-pub data Cast {
-  editor: TestClient,
-  adviser: TestClient,
-  a: TestClient,
-  b: TestClient,
-  c: TestClient,
-  d: TestClient,
-  e: TestClient,
-  hotel_path: Text,
-  course_path: Text,
-}
-
-// Rewords the question about pay in the draft alone, and starts trial 1 of both situations.
-pub fn begin_trial() -> Cast {
-  (_, (adviser, _), (editor, _)) =
-    (publish_example(), invited("ada", :adviser), invited("ed", :editor))
-  [a, b, c, d, e] = ["ann", "bo", "cy", "di", "eve"].map(name => joined(name)) else never
-  hotel_path = share_new(a, "Payroll", "Expenses", hotel)
-  course_path = share_new(b, "HR Services", "Budget Office", course)
-  reword_draft(editor, pay_question, salary_question)
-  _ = start_trial(editor, [course, hotel])
-  Cast { editor, adviser, a, b, c, d, e, hotel_path, course_path }
-}
-
-pub fn trying(employee: TestClient, words: Str, service: Str) -> calls.ExportCall<()> {
-  trial = employee.send(Server.practice.invitation())?.trial else panic("they aren't invited")
-  :under_way(root, prompts) = employee.send(Server.practice.state_of(trial)) else never
-  id = prompts.first_where(it => it.words == words)?.id else panic("they aren't offered that")
-  Server.practice.confirm(trial, id, route_to(root, service))
-}
-
-pub fn make_try(employee: TestClient, words: Str, service: Str) {
-  employee.send(trying(employee, words, service))
-}
-
-pub fn Cast.make_seven_tries(self) {
-  for (employee, words, service) in [
-    (@b, hotel, "Expenses"),
-    (@c, hotel, "Payroll"),
-    (@d, hotel, "Payroll"),
-    (@e, hotel, "Budget Office"),
-    (@a, course, "Budget Office"),
-    (@c, course, "Payroll"),
-    (@e, course, "HR Services"),
-  ] {
-    make_try(employee, words, service)
-  }
-}
 
 fn offered(employee: TestClient, trial: Int = 1) -> List<Text> {
   :under_way(_, prompts) = employee.send(Server.practice.state_of(trial)) else {

@@ -2,9 +2,9 @@
 import test_tabs { css }
 import server/scenarios { wait }
 import ./main { play }
-import ./practice { begin_trial, course, make_try }
+import ./scenes/advice { hotel, share }
 import ./scenes/guides { publish_draft, reword_draft, salary_question }
-import ./situations { hotel, share }
+import ./scenes/trial_runs { begin_trial, course, make_try }
 import ./trials
 
 with scenarios, test_tabs

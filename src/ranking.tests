@@ -4,9 +4,8 @@ import server/scenarios { TestClient, kill, start }
 import ../share/question_form { Choice, QuestionForm }
 import ./drafting
 import ./main { play }
-import ./outcomes { advise }
-import ./paths { save_path }
 import ./scenes/accounts { invited, joined, signed_in }
+import ./scenes/advice { advise, save_path }
 import ./scenes/guides {
   junction_of, pay_question, publish_draft, publish_example, replace_with_service, reword_draft,
 }

@@ -1,22 +1,20 @@
 // Scenes that read the ranking back from the page. Each figure was worked out by hand.
 import calls { Edit }
-import test_tabs { BrowserTab, css }
+import test_tabs { css }
 import server/scenarios { TestClient, wait }
 import ../share/question_form { QuestionForm }
 import ./drafting
 import ./main { play }
-import ./outcomes { advise, first_outcome }
-import ./paths { save_path }
-import ./practice { make_try }
 import ./scenes/accounts { invited, joined, signed_in }
+import ./scenes/advice { advise, first_outcome, save_path, share_new }
 import ./scenes/guides { publish_draft, publish_example, replace_with_service, reword_draft }
-import ./situations { share_new }
-import ./trials { start_trial }
+import ./scenes/screens { bar_lengths }
+import ./scenes/trial_runs { make_try, start_trial }
 
 with scenarios, test_tabs
 
 // Records thirteen outcomes for five people, and returns the admin.
-pub fn busy_office() -> TestClient {
+fn busy_office() -> TestClient {
   (admin, (ada, _)) = (publish_example(), invited("ada", :adviser))
   [ann, bo, cy, di, ed] = ["ann", "bo", "cy", "di", "ed"].map(name => joined(name)) else never
 
@@ -65,15 +63,6 @@ test "the ranking counts people, and questions that tie share a rank" {
     expect tab.texts(css(".missing li"))
       == ["Legal Needed by 2 people", "Catering Needed by 1 person"]
   })
-}
-
-// Measures each bar, as a percentage of its track.
-pub fn bar_lengths(tab: BrowserTab) -> List<Int> {
-  (bars, tracks) = (tab.bounding_boxes(css(".bar")), tab.bounding_boxes(css(".track")))
-  List.filled_by(
-    bars.size,
-    i => (100.0 * bars[i].width / tracks[i].width).round().to_int() else panic("it has no track"),
-  )
 }
 
 test "a bar's length is the rate under it" {

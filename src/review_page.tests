@@ -1,20 +1,14 @@
 // Scenes in which advisers use the page.
-import test_tabs { BrowserTab, css }
+import test_tabs { css }
 import server/scenarios { wait }
 import ./main { play }
-import ./outcomes { advise }
-import ./paths { save_path }
+import ./paths
 import ./scenes/accounts { invited, joined }
+import ./scenes/advice { advise, hotel, save_path, words_on }
 import ./scenes/guides { publish_draft, publish_example, replace_with_service }
-import ./situations { hotel, words_on }
+import ./scenes/screens { choose_service, situation_field }
 
 with scenarios, test_tabs
-
-pub fn choose_service(tab: BrowserTab, search: Str) {
-  tab.click("Another service in the guide")
-  tab.type("Service needed", search)
-  tab.press_in("Service needed", "enter")
-}
 
 test "an adviser takes the oldest path, sees where it parted, and records the outcome" {
   play(() => {
@@ -63,8 +57,6 @@ test "an adviser records a missing service, and then corrects that" {
     expect tab.is_visible("Right service") and tab.count(css(".fork")) == 0
   })
 }
-
-pub const situation_field = "Situation (optional)"
 
 test "an adviser writes a situation from scratch, and a right result removes it" {
   play(() => {

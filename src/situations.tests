@@ -1,40 +1,14 @@
 import tasks
-import server/scenarios { TestClient }
+import server/scenarios
 import ./main { play }
-import ./outcomes { advise, advise_need }
-import ./paths { save_path }
+import ./outcomes
+import ./paths
 import ./roles { Role }
-import ./scenes/accounts { invited, joined, signed_in }
+import ./scenes/accounts { invited, joined }
+import ./scenes/advice { advise, advise_need, hotel, save_path, share, situation_on, words_on }
 import ./scenes/guides { publish_example }
 
 with scenarios
-
-pub const hotel = "I paid for a hotel on a work trip."
-
-pub fn words_on(reader: TestClient, path_id: Str) -> Text? {
-  reader.send(Server.paths.one(path_id)).situation?.words
-}
-
-pub fn situation_on(reader: TestClient, path_id: Str) -> SituationDetail {
-  reader.send(Server.paths.one(path_id)).situation else panic("it has no situation")
-}
-
-pub fn share(owner: TestClient, path_id: Str, is_shared: Bool = true) {
-  owner.send(Server.situations.answer(path_id, Seen.of(situation_on(owner, path_id)), is_shared))
-}
-
-// Saves a path that went wrong, and shares its situation. Returns the path's id.
-pub fn share_new(owner: TestClient, sent_to: Str, needed: Str, words: Str) -> Text {
-  id = save_path(owner, sent_to)
-  if needed.lower_ascii() is "legal" | "travel" {
-    advise_need(signed_in("ada"), id, :missing(needed), words)
-  } else {
-    advise(signed_in("ada"), id, needed, words)
-  }
-
-  share(owner, id)
-  id
-}
 
 test "a situation has up to 300 characters, and only goes with a wrong or missing result" {
   play(() => {

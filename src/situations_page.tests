@@ -2,11 +2,10 @@
 import test_tabs { BrowserTab, css }
 import server/scenarios { wait }
 import ./main { play }
-import ./outcomes { advise }
-import ./paths { save_path }
+import ./paths
 import ./scenes/accounts { invited, joined }
+import ./scenes/advice { advise, hotel, save_path, share, share_new, situation_on }
 import ./scenes/guides { pay_question, publish_draft, publish_example, reword_draft }
-import ./situations { hotel, share, share_new, situation_on }
 
 with scenarios, test_tabs
 

@@ -6,27 +6,14 @@ import ../share/question_form { Choice, QuestionForm }
 import ../share/tree { Service }
 import ./drafting
 import ./main { play }
-import ./outcomes { advise }
-import ./paths { save_path }
-import ./practice { begin_trial, course, make_try, trying }
 import ./ranking { Version }
 import ./scenes/accounts { invited, joined }
+import ./scenes/advice { advise, hotel, save_path, share, share_new, situation_on }
 import ./scenes/guides { publish_draft, publish_example, reword_draft, salary_question, seen_draft }
-import ./situations { hotel, share, share_new, situation_on }
+import ./scenes/trial_runs { begin_trial, course, ids_of, make_try, start_trial, trying }
+import ./situations
 
 with scenarios
-
-pub fn ids_of(editor: TestClient, words: [Str]) -> List<Text> {
-  shared = editor.send(Server.trials.choices())
-  words.map(
-    wanted => shared.first_where(it => it.words == wanted)?.id else panic("it isn't shared")
-  )
-}
-
-// Returns the trial's number.
-pub fn start_trial(editor: TestClient, words: [Str]) -> Int {
-  editor.send(Server.trials.start(seen_draft(editor), ids_of(editor, words)))
-}
 
 // Lists the trials, each with its state and how many situations it has.
 fn listed(reader: TestClient) -> List<Text> {
@@ -154,7 +141,7 @@ test "however its sharing ends, a situation leaves every trial for good" {
 }
 
 // Lists a trial's situations, and then the questions that anyone reached.
-pub fn figures(reader: TestClient, number: Int = 1) -> List<Text> {
+fn figures(reader: TestClient, number: Int = 1) -> List<Text> {
   report = reader.send(Server.trials.report(number))
   questions = report.questions.filter(it => it.current.score.reached > 0).map(it => {
     Version { wording, score, turns, .. } = it.current

@@ -1,15 +1,12 @@
 // Scenes in which editors run trials on the page. Each figure was worked out by hand.
-import test_tabs { BrowserTab, css, in_row }
+import test_tabs { css }
 import server/scenarios { TestClient, wait }
 import ./main { play }
-import ./outcomes { advise }
-import ./paths { save_path }
-import ./practice { begin_trial, course, make_try }
-import ./ranking_page { bar_lengths }
 import ./scenes/accounts { invited, joined }
+import ./scenes/advice { advise, hotel, save_path, share, share_new, situation_on }
 import ./scenes/guides { junction_of, pay_question, publish_example, reword_draft, salary_question }
-import ./situations { hotel, share, share_new, situation_on }
-import ./trials { start_trial }
+import ./scenes/screens { bar_lengths, checkbox }
+import ./scenes/trial_runs { begin_trial, course, make_try, start_trial }
 
 with scenarios, test_tabs
 
@@ -81,8 +78,6 @@ test "an editor closes a trial, which stays in the list, where the newest is fir
   })
 }
 
-fn pick(tab: BrowserTab, words: Str) { tab.click(in_row(words, css("input"))) }
-
 test "an editor picks situations and starts a trial, and is told why if it's refused" {
   play(() => {
     (editor, ann, (ada, _)) = (publish_example(), joined("ann"), invited("ada", :adviser))
@@ -102,11 +97,11 @@ test "an editor picks situations and starts a trial, and is told why if it's ref
     wait(15s)
     expect tab.texts(css(".wrapped"))
       == ["a taxi", "Expenses", hotel, "Expenses", "My will", "Legal"]
-    for words in ["a taxi", hotel, "My will"] { pick(tab, words) }
+    for words in ["a taxi", hotel, "My will"] { tab.click(checkbox(words)) }
     tab.click("Start the trial")
     expect tab.screen().contains("No answer in the draft leads to Legal")
 
-    pick(tab, "My will")
+    tab.click(checkbox("My will"))
     share(ann, taxi, false)
     reword_draft(editor, pay_question, salary_question)
     wait(15s)

@@ -4,14 +4,13 @@ import test_tabs { BrowserTab, css }
 import server/scenarios { TestClient, wait }
 import ../share/situation { Consent }
 import ./main { play }
-import ./outcomes { advise, advise_need }
-import ./paths { save_path }
-import ./practice { make_try }
-import ./review_page { choose_service, situation_field }
+import ./paths
 import ./scenes/accounts { invited, joined }
+import ./scenes/advice { advise, advise_need, hotel, save_path, share, situation_on, words_on }
 import ./scenes/guides { publish_example }
-import ./situations { hotel, share, situation_on, words_on }
-import ./trials { start_trial }
+import ./scenes/screens { choose_service, situation_field }
+import ./scenes/trial_runs { make_try, start_trial }
+import ./trials
 
 with scenarios, test_tabs
 

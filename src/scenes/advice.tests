@@ -1,0 +1,85 @@
+// How scenes save paths, advise on them and share their situations.
+import calls { Seen }
+import extra/data_table { Query }
+import server/scenarios { TestClient }
+import ../../share/aside { Reason }
+import ../../share/outline
+import ../../share/tree { Node, Route }
+import ../../share/verdict { Need }
+import ../guide
+import ../outcomes { Pile }
+import ../paths
+import ../situations { SituationDetail }
+import ./accounts { signed_in }
+
+pub fn route_to(root: Node, service: Str) -> Route {
+  outline.destinations(root).first_where(it => it.service.name == service)?.route
+    else panic("no such service")
+}
+
+// Saves the path to a service in the latest edition, and returns its id.
+pub fn save_path(employee: TestClient, service: Str, note: Str = "") -> Text {
+  latest = employee.send(Server.guide.published(none)) else panic("nothing is published")
+  employee.send(Server.paths.save(latest.edition, route_to(latest.root, service), note))
+}
+
+// Records, or corrects, which of the guide's services someone needed.
+pub fn advise(adviser: TestClient, id: Str, service: Str, situation: Str = "", reply: Str = "") {
+  root = adviser.send(Server.paths.one(id)).root
+  advise_need(adviser, id, :offered(route_to(root, service)), situation, reply)
+}
+
+pub fn advise_need(adviser: TestClient, id: Str, need: Need, situation: Str, reply: Str = "") {
+  seen = Seen.of(adviser.send(Server.paths.one(id)).advice?.revision else 0)
+  adviser.send(Server.outcomes.record(id, seen, need, situation, reply))
+}
+
+pub fn first_outcome(id: Str, need: Need) -> calls.ExportCall<()> {
+  Server.outcomes.record(id, Seen.of(0), need, "", "")
+}
+
+pub fn seen_path(adviser: TestClient, id: Str) -> Seen<Int> {
+  Seen.of(adviser.send(Server.paths.one(id)).revision)
+}
+
+pub fn put_aside(adviser: TestClient, id: Str, reason: Reason = :duplicate) {
+  adviser.send(Server.outcomes.set_aside(id, seen_path(adviser, id), reason))
+}
+
+pub fn put_back(adviser: TestClient, id: Str) {
+  adviser.send(Server.outcomes.bring_back(id, seen_path(adviser, id)))
+}
+
+// The ids under Waiting, Recorded and Set aside.
+pub fn piles(adviser: TestClient, search: Str = "") -> List<List<Text>> {
+  Pile.all.map(
+    pile => adviser.send(Server.outcomes.list(pile, Query { search })).rows.map(it => it.id)
+  )
+}
+
+pub const hotel = "I paid for a hotel on a work trip."
+
+pub fn words_on(reader: TestClient, path_id: Str) -> Text? {
+  reader.send(Server.paths.one(path_id)).situation?.words
+}
+
+pub fn situation_on(reader: TestClient, path_id: Str) -> SituationDetail {
+  reader.send(Server.paths.one(path_id)).situation else panic("it has no situation")
+}
+
+pub fn share(owner: TestClient, path_id: Str, is_shared: Bool = true) {
+  owner.send(Server.situations.answer(path_id, Seen.of(situation_on(owner, path_id)), is_shared))
+}
+
+// Saves a path that went wrong, and shares its situation. Returns the path's id.
+pub fn share_new(owner: TestClient, sent_to: Str, needed: Str, words: Str) -> Text {
+  id = save_path(owner, sent_to)
+  if needed.lower_ascii() is "legal" | "travel" {
+    advise_need(signed_in("ada"), id, :missing(needed), words)
+  } else {
+    advise(signed_in("ada"), id, needed, words)
+  }
+
+  share(owner, id)
+  id
+}
