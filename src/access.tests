@@ -1,11 +1,10 @@
-import calls { Seen }
+import calls
 import extra/data_table { Query }
 import server/access_test { Customer }
 import server/scenarios { Reply, TestClient, anonymous }
 import server/two_worlds
 import ../share/outline
 import ../share/tree { Service }
-import ../share/verdict
 import ./drafting
 import ./main { play }
 import ./outcomes { Pile }
@@ -15,7 +14,7 @@ import ./practice
 import ./ranking
 import ./roles { Role }
 import ./scenes/accounts { address_of, invited, joined, signed_in }
-import ./scenes/advice { advise, hotel, put_aside, put_back, route_to, save_path, share, share_new }
+import ./scenes/advice { Needed, advise, hotel, put_aside, put_back, save_path, share, share_new }
 import ./scenes/guides {
   junction_of, pay_question, publish_draft, publish_example, reword_draft, salary_question,
   seen_draft, yes_or_no,
@@ -52,15 +51,15 @@ test "each route keeps users apart" with scenarios {
 }
 
 fn advise_and_read(adviser: TestClient, id: Str, service: Str) -> Reply {
-  advise(adviser, id, service)
+  advise(adviser, id, :offered(service))
   adviser.post_call(Server.paths.one(id))
 }
 
 // two_worlds can't make up arguments for these calls. The employee shares one situation and
 // tries another.
-fn hold_trial(editor: TestClient, employee: TestClient) {
-  _ = share_new(joined("zoe"), "Facilities", "Purchasing", "A desk")
-  _ = share_new(employee, "Facilities", "Purchasing", "A lamp")
+fn hold_trial(editor: TestClient, adviser: TestClient, employee: TestClient) {
+  _ = share_new(joined("zoe"), adviser, "Facilities", :offered("Purchasing"), "A desk")
+  _ = share_new(employee, adviser, "Facilities", :offered("Purchasing"), "A lamp")
   _ = start_trial(editor, ["A desk", "A lamp"])
   make_try(employee, "A desk", "Facilities")
 }
@@ -77,7 +76,7 @@ test "no other employee can tell where Ann was sent, or what she needed" with sc
       () => advise_and_read(ada, save_path(ann, "Payroll"), "Expenses"),
       () => advise_and_read(ada, save_path(ann, "HR Services"), "HR Services"),
     )
-    hold_trial(signed_in("admin"), bo)
+    hold_trial(signed_in("admin"), ada, bo)
   })
 }
 
@@ -92,31 +91,21 @@ test "editors and admins can't tell who was misled, or what they wrote" with sce
       () => advise_and_read(ada, save_path(ann, "Payroll", "I'm in debt"), "Expenses"),
       () => advise_and_read(ada, save_path(bo, "Payroll", "I'm leaving"), "Expenses"),
     )
-    hold_trial(ed, joined("cy"))
+    hold_trial(ed, ada, joined("cy"))
     reshape_guide(ed)
   })
 }
 
-// Saves a path, and records each of `needs` in turn. The example guide has no Legal or Travel.
+// Saves a path, and records each of `needs` in turn.
 fn handle(
   employee: TestClient,
   sent_to: Str,
   adviser: TestClient,
-  needs: [Str],
+  needs: [Needed],
   words: Str,
 ) -> Text {
   id = save_path(employee, sent_to, words)
-  root = adviser.send(Server.paths.one(id)).root
-  for revision, name in needs {
-    need: verdict.Need = if name is "Legal" | "Travel" {
-      :missing(name)
-    } else {
-      :offered(route_to(root, name))
-    }
-
-    adviser.send(Server.outcomes.record(id, Seen.of(Int(revision)), need, "", "Re: {words}"))
-  }
-
+  for needed in needs { advise(adviser, id, needed, reply: "Re: {words}") }
   id
 }
 
@@ -154,27 +143,30 @@ test "editors and admins can tell nothing about a busy office but its figures" w
       owner: ada,
       outsiders: [ed, signed_in("admin")],
       () => {
-        _ = handle(ann, "Payroll", ada, ["Expenses"], "I'm in debt")
-        _ = handle(bo, "Expenses", ada, ["Legal", "Facilities", "Payroll"], "My bonus")
-        _ = handle(cy, "Facilities", ada, ["Facilities"], "It's cold")
-        _ = handle(bo, "HR Services", ada, ["Legal"], "I'm suing")
-        id = handle(cy, "Purchasing", al, ["Travel"], "A trip")
+        _ = handle(ann, "Payroll", ada, [:offered("Expenses")], "I'm in debt")
+        bonus: List<Needed> = [:missing("Legal"), :offered("Facilities"), :offered("Payroll")]
+        _ = handle(bo, "Expenses", ada, bonus, "My bonus")
+        _ = handle(cy, "Facilities", ada, [:offered("Facilities")], "It's cold")
+        _ = handle(bo, "HR Services", ada, [:missing("Legal")], "I'm suing")
+        id = handle(cy, "Purchasing", al, [:missing("Travel")], "A trip")
         _ = handle(ann, "Employee Relations", ada, [], "My boss")
         _ = handle(ann, "Payroll", ada, [], "Still in debt")
         ada.post_call(Server.paths.one(id))
       },
       () => {
         bo.send(Server.paths.withdraw(handle(bo, "Budget Office", ada, [], "Never mind")))
-        _ = handle(ann, "Budget Office", ada, ["Expenses", "Travel"], "A flight")
-        _ = handle(ann, "Employee Relations", al, ["Legal"], "")
-        _ = handle(cy, "Expenses", al, ["Payroll"], "My tax")
-        id = handle(bo, "Payroll", al, ["Payroll", "Expenses"], "I'm leaving")
-        _ = handle(ann, "Facilities", al, ["Purchasing", "Facilities"], "A chair")
+        flight: List<Needed> = [:offered("Expenses"), :missing("Travel")]
+        _ = handle(ann, "Budget Office", ada, flight, "A flight")
+        _ = handle(ann, "Employee Relations", al, [:missing("Legal")], "")
+        _ = handle(cy, "Expenses", al, [:offered("Payroll")], "My tax")
+        id = handle(bo, "Payroll", al, [:offered("Payroll"), :offered("Expenses")], "I'm leaving")
+        chair: List<Needed> = [:offered("Purchasing"), :offered("Facilities")]
+        _ = handle(ann, "Facilities", al, chair, "A chair")
         ada.post_call(Server.paths.one(id))
       },
     )
     _ = ed.send(Server.ranking.overview())
-    hold_trial(ed, joined("di"))
+    hold_trial(ed, ada, joined("di"))
     reshape_guide(ed)
   })
 }
@@ -183,14 +175,14 @@ test "no other employee can tell that Ann has saved anything" with scenarios {
   set_time_limit(5m)
   two_worlds.run(play_with_guide, worlds => {
     (ann, bo, (ada, _)) = (joined("ann"), joined("bo"), invited("ada", :adviser))
-    _ = handle(bo, "Payroll", ada, ["Expenses"], "My tax")
+    _ = handle(bo, "Payroll", ada, [:offered("Expenses")], "My tax")
     _ = worlds.secretly(owner: ann, outsiders: [bo, anonymous()], () => {
       ann.send(Server.paths.withdraw(handle(ann, "Facilities", ada, [], "Never mind")))
-      _ = handle(ann, "Payroll", ada, ["Legal", "Expenses"], "I'm in debt")
+      _ = handle(ann, "Payroll", ada, [:missing("Legal"), :offered("Expenses")], "I'm in debt")
       ann.post_call(Server.paths.one(handle(ann, "Employee Relations", ada, [], "My boss")))
     })
 
-    hold_trial(signed_in("admin"), bo)
+    hold_trial(signed_in("admin"), ada, bo)
   })
 }
 
@@ -201,17 +193,17 @@ test "only its owner and the advisers can tell that a path was set aside, or why
     (ann, bo, ada, ed) =
       (joined("ann"), joined("bo"), invited("ada", :adviser).0, invited("ed", :editor).0)
     waiting = handle(ann, "Payroll", ada, [], "My tax")
-    right = handle(ann, "Expenses", ada, ["Expenses"], "A taxi")
+    right = handle(ann, "Expenses", ada, [:offered("Expenses")], "A taxi")
     _ = worlds.secretly(owner: ann, outsiders: [bo, ed, signed_in("admin"), anonymous()], () => {
       put_aside(ada, right, :mistake)
       put_back(ada, right)
-      put_aside(ada, handle(ann, "Payroll", ada, ["Payroll"], "My tax again"))
-      put_aside(ada, handle(ann, "Payroll", ada, ["Legal"], "My will"))
+      put_aside(ada, handle(ann, "Payroll", ada, [:offered("Payroll")], "My tax again"))
+      put_aside(ada, handle(ann, "Payroll", ada, [:missing("Legal")], "My will"))
       put_aside(ada, waiting, :unknown)
       ann.post_call(Server.paths.one(waiting))
     })
 
-    hold_trial(ed, bo)
+    hold_trial(ed, ada, bo)
     reshape_guide(ed)
   })
 }
@@ -227,8 +219,8 @@ test "only an admin can tell the address of someone who has saved no path" with 
       () => admin.post_call(Server.people.invite("Ann", "ann@example.com", :employee)),
       () => admin.post_call(Server.people.invite("Ann", "amy@example.com", :employee)),
     )
-    advise(ada, save_path(bo, "Payroll"), "Expenses")
-    hold_trial(ed, bo)
+    advise(ada, save_path(bo, "Payroll"), :offered("Expenses"))
+    hold_trial(ed, ada, bo)
     reshape_guide(ed)
   })
 }
@@ -245,8 +237,8 @@ test "advisers can tell the address of a path's owner, and employees and editors
       () => advise_and_read(ada, save_path(one, "Payroll"), "Expenses"),
       () => advise_and_read(ada, save_path(two, "Payroll"), "Expenses"),
     )
-    advise(ada, save_path(bo, "Payroll"), "Expenses")
-    hold_trial(ed, bo)
+    advise(ada, save_path(bo, "Payroll"), :offered("Expenses"))
+    hold_trial(ed, ada, bo)
     reshape_guide(ed)
   })
 }
@@ -259,7 +251,7 @@ test "each reply about a path has its owner's address for an adviser, and no oth
       for pile in Pile.all {
         note = "{name}{pile.name}"
         id = save_path(owner, "Payroll", note)
-        if pile is :recorded { advise(ada, id, "Expenses") }
+        if pile is :recorded { advise(ada, id, :offered("Expenses")) }
         if pile is :set_aside { put_aside(ada, id) }
         for reply in [
           reader.post_call(Server.paths.one(id)),
@@ -283,23 +275,24 @@ test "only its owner and the advisers can tell anything of a situation that isn'
     (ann, bo, ada, ed) =
       (joined("ann"), joined("bo"), invited("ada", :adviser).0, invited("ed", :editor).0)
     ids = List.filled_by(4, _ => save_path(ann, "Payroll"))
-    for id in ids { advise(ada, id, "Expenses") }
+    for id in ids { advise(ada, id, :offered("Expenses")) }
     _ = worlds.secretly(owner: ann, outsiders: [bo, ed, signed_in("admin"), anonymous()], () => {
-      for id in ids { advise(ada, id, "Expenses", hotel) }
+      for id in ids { advise(ada, id, :offered("Expenses"), hotel) }
       share(ann, ids[1], false)
       for is_shared in [true, false] { share(ann, ids[2], is_shared) }
       share(ann, ids[3])
-      advise(ada, ids[3], "Expenses", "I'm in debt")
+      advise(ada, ids[3], :offered("Expenses"), "I'm in debt")
       ann.post_call(Server.paths.one(ids[3]))
     })
 
-    hold_trial(ed, bo)
+    hold_trial(ed, ada, bo)
     reshape_guide(ed)
   })
 }
 
-fn share_and_read(owner: TestClient) -> Reply {
-  owner.post_call(Server.paths.one(share_new(owner, "Payroll", "Expenses", hotel)))
+fn share_and_read(owner: TestClient, adviser: TestClient, service: Str) -> Reply {
+  id = share_new(owner, adviser, "Payroll", :offered(service), hotel)
+  owner.post_call(Server.paths.one(id))
 }
 
 test "nobody but the advisers can tell whose a shared situation is" with scenarios {
@@ -310,10 +303,10 @@ test "nobody but the advisers can tell whose a shared situation is" with scenari
     _ = worlds.secretly_either(
       owner: ada,
       outsiders: [cy, ed, signed_in("admin"), anonymous()],
-      () => share_and_read(ann),
-      () => share_and_read(bo),
+      () => share_and_read(ann, ada, "Expenses"),
+      () => share_and_read(bo, ada, "Expenses"),
     )
-    _ = share_new(cy, "Facilities", "Purchasing", "A lamp")
+    _ = share_new(cy, ada, "Facilities", :offered("Purchasing"), "A lamp")
     _ = start_trial(ed, [hotel])
     make_try(cy, hotel, "Payroll")
     reshape_guide(ed)
@@ -346,16 +339,16 @@ test "an employee can't tell which service a situation needed, or whether their 
     with scenarios {
   set_time_limit(10m)
   two_worlds.run(play_with_guide, worlds => {
-    (ann, bo, _) = (joined("ann"), joined("bo"), invited("ada", :adviser))
+    (ann, bo, (ada, _)) = (joined("ann"), joined("bo"), invited("ada", :adviser))
     _ = worlds.secretly_either(
       owner: ann,
       outsiders: [bo, anonymous()],
-      () => ann.post_call(Server.paths.one(share_new(ann, "Payroll", "Expenses", hotel))),
-      () => ann.post_call(Server.paths.one(share_new(ann, "Payroll", "Facilities", hotel))),
+      () => share_and_read(ann, ada, "Expenses"),
+      () => share_and_read(ann, ada, "Facilities"),
     )
     _ = (
-      share_new(ann, "Payroll", "Budget Office", course),
-      share_new(bo, "Payroll", "Expenses", "A taxi"),
+      share_new(ann, ada, "Payroll", :offered("Budget Office"), course),
+      share_new(bo, ada, "Payroll", :offered("Expenses"), "A taxi"),
     )
     _ = start_trial(signed_in("admin"), [hotel, course])
     make_try(bo, hotel, "Expenses")
@@ -386,7 +379,7 @@ test "an employee can tell nothing of a draft but the open trial's copy" with sc
     )
     for trial in 1..=3 { _ = cast.c.send(Server.practice.state_of(trial)) }
     make_try(cast.c, hotel, "Payroll")
-    _ = share_new(cast.c, "Payroll", "Expenses", "A taxi")
+    _ = share_new(cast.c, cast.adviser, "Payroll", :offered("Expenses"), "A taxi")
     reshape_draft(cast.editor)
   })
 }
@@ -411,10 +404,10 @@ fn set_up_users(name: Str) -> Customer {
   (leaver, leaver_id) = invited("left-{name}", :adviser)
   _ = save_path(user, "Payroll", "A question from {name}")
   (adviser, _) = invited("adviser-{name}", :adviser)
-  advise(adviser, save_path(user, "Expenses", "A receipt from {name}"), "Payroll")
-  advise(adviser, save_path(user, "Expenses"), "Payroll", "A payslip for {name}")
+  advise(adviser, save_path(user, "Expenses", "A receipt from {name}"), :offered("Payroll"))
+  advise(adviser, save_path(user, "Expenses"), :offered("Payroll"), "A payslip for {name}")
   declined = save_path(user, "Expenses")
-  advise(adviser, declined, "Payroll", "A bonus for {name}")
+  advise(adviser, declined, :offered("Payroll"), "A bonus for {name}")
   share(user, declined, false)
   put_aside(adviser, save_path(user, "Payroll", "A duplicate from {name}"))
   make_try(user, hotel, "Payroll")

@@ -70,7 +70,7 @@ test "Set aside lists the newest saved first, and the lists sort by what they sh
   play(() => {
     (_, ann, (ada, _)) = (publish_example(), joined("ann"), invited("ada", :adviser))
     ids = ["Payroll", "Expenses", "Facilities", "Purchasing"].map(it => save_path(ann, it))
-    advise(ada, ids[0], "Payroll")
+    advise(ada, ids[0], :offered("Payroll"))
     for (i, reason) in [(1, Reason.duplicate), (2, Reason.mistake), (0, Reason.unknown)] {
       put_aside(ada, ids[i], reason)
     }
@@ -80,7 +80,7 @@ test "Set aside lists the newest saved first, and the lists sort by what they sh
     tab.click("Reason")
     expect tab.texts(css("td:nth-child(2)")) == ["Expenses", "Payroll", "Facilities"]
 
-    advise(ada, save_path(ann, "HR Services"), "HR Services")
+    advise(ada, save_path(ann, "HR Services"), :offered("HR Services"))
     expect ann.open_tab("/my-paths?sort=verdict").texts(css("td .badge"))
       == ["Right service", "Set aside", "Set aside", "Set aside", "Waiting"]
   })

@@ -14,7 +14,7 @@ import ./paths
 import ./practice
 import ./ranking { Version }
 import ./scenes/accounts { invited, joined, signed_in }
-import ./scenes/advice { advise_need, put_aside, put_back, share }
+import ./scenes/advice { put_aside, put_back, record_need, share }
 import ./scenes/guides { publish_draft, seen_draft }
 import ./scenes/trial_runs { ids_of, start_trial }
 import ./shared_situations { SharedSituation }
@@ -282,14 +282,14 @@ fn Office.advise(edit self) {
   if @dice.below(5) == 0 {
     now.needed = ["Legal", "LEGAL", "Travel"][@dice.below(3)]
     now.advice = :missing(now.needed.lower_ascii())
-    advise_need(@adviser, visit.id, :missing(now.needed), now.situation)
+    record_need(@adviser, visit.id, :missing(now.needed), now.situation)
   } else {
     root = copy @editions[visit.edition - 1]
     other = @pick_service(root)
     spot = if @dice.below(3) == 0 { spot_of(root, visit.needed) else other } else { other }
     if spot.trail == visit.trail { now.situation = "" }
     (now.needed, now.advice) = (root.service_at(spot.route).name, :needed(spot.trail))
-    advise_need(@adviser, visit.id, :offered(spot.route), now.situation)
+    record_need(@adviser, visit.id, :offered(spot.route), now.situation)
   }
 
   if now.situation != visit.situation or now.advice != visit.advice {

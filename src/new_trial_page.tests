@@ -35,10 +35,10 @@ test "ticks last through a search or a filter, unless their situation stops bein
   (is_filter, is_cleared, is_lamp_shared) =
     (each(false, true), each(false, true), each(true, false))
   play(() => {
-    (editor, ann, _) = (publish_example(), joined("ann"), invited("ada", :adviser))
-    _ = share_new(ann, "Payroll", "Expenses", "A hotel")
-    lamp = share_new(ann, "Payroll", "Facilities", "B lamp")
-    _ = share_new(ann, "Payroll", "Purchasing", "C mouse")
+    (editor, ann, (ada, _)) = (publish_example(), joined("ann"), invited("ada", :adviser))
+    _ = share_new(ann, ada, "Payroll", :offered("Expenses"), "A hotel")
+    lamp = share_new(ann, ada, "Payroll", :offered("Facilities"), "B lamp")
+    _ = share_new(ann, ada, "Payroll", :offered("Purchasing"), "C mouse")
     tab = editor.open_tab("/trials/new")
     for words in ["A hotel", "B lamp"] { tab.click(checkbox(words)) }
     if is_filter { toggle_filter(tab, "Purchasing") } else { search(tab, "mouse") }
@@ -70,9 +70,12 @@ test "a trial starts with just the ticked situations that are still shared, or i
   set_time_limit(5m)
   seed = u64(each(0..12))
   play(() => {
-    (editor, ann, _) = (publish_example(), joined("ann"), invited("ada", :adviser))
+    (editor, ann, (ada, _)) = (publish_example(), joined("ann"), invited("ada", :adviser))
     all = List.filled_by(28, i => Text("Case {i.zero_pad(2)}"))
-    paths = List.filled_by(all.size, i => share_new(ann, "Payroll", services[i % 3], all[i]))
+    paths = List.filled_by(
+      all.size,
+      i => share_new(ann, ada, "Payroll", :offered(services[i % 3]), all[i]),
+    )
     tab = editor.open_tab("/trials/new")
     var dice = random.new(seed), ticked = Set<Text>()
     for _ in 0..40 {
@@ -125,9 +128,9 @@ fn can_press(tab: BrowserTab, button: Str) -> Bool {
 
 test "the header's checkbox only affects the rows in sight, and an empty search says so" {
   play(() => {
-    (editor, ann, _) = (publish_example(), joined("ann"), invited("ada", :adviser))
+    (editor, ann, (ada, _)) = (publish_example(), joined("ann"), invited("ada", :adviser))
     for i, words in ["A hotel", "B mouse", "C lamp", "D mouse"] {
-      _ = share_new(ann, "Payroll", services[i % 3], words)
+      _ = share_new(ann, ada, "Payroll", :offered(services[i % 3]), words)
     }
 
     tab = editor.open_tab("/trials/new")

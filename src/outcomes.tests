@@ -95,7 +95,7 @@ test "a path that's set aside is in the third pile alone, and comes back as it w
       == [some(:duplicate), none]
     expect ann.send(Server.paths.one(second)).aside == Reason.duplicate
 
-    advise(ada, first, "Expenses")
+    advise(ada, first, :offered("Expenses"))
     figures = editor.send(Server.ranking.overview())
     worst = figures.questions[0].current
     expect (figures.right, figures.wrong, figures.missing) == (0, 1, 0)
@@ -155,7 +155,7 @@ test "a path that has changed isn't set aside or brought back, even if it has ch
       match step {
         0 | 2 => put_aside(ada, id)
         1 => put_back(ada, id)
-        else => advise(ada, id, "Payroll")
+        else => advise(ada, id, :offered("Payroll"))
       }
 
       now = ada.send(Server.paths.one(id))
@@ -224,7 +224,7 @@ test "a right result or a missing service leaves every figure while it's set asi
   play(() => {
     (editor, ann, (ada, _)) = (publish_example(), joined("ann"), invited("ada", :adviser))
     (wrong, waiting) = (save_path(ann, "Payroll"), save_path(ann, "Facilities"))
-    advise(ada, wrong, "Expenses")
+    advise(ada, wrong, :offered("Expenses"))
     without = editor.send(Server.ranking.overview())
     id = save_path(joined("bo"), "Payroll", "Sent twice")
     ada.send(first_outcome(id, need))
@@ -249,9 +249,9 @@ test "a wrong result isn't set aside, and one that's corrected to wrong counts a
   play(() => {
     (editor, ann, (ada, _)) = (publish_example(), joined("ann"), invited("ada", :adviser))
     id = save_path(ann, "Payroll")
-    advise(ada, id, "Payroll")
+    advise(ada, id, :offered("Payroll"))
     put_aside(ada, id)
-    advise(ada, id, "Expenses")
+    advise(ada, id, :offered("Expenses"))
     expect put_aside(ada, id) fails e and e.message == why_wrong_stays
     expect piles(ada) == [[], [id], []]
     expect editor.send(Server.ranking.overview()).questions[0].current.score.misled == 1
@@ -261,7 +261,7 @@ test "a wrong result isn't set aside, and one that's corrected to wrong counts a
 test "setting a path aside leaves its situation shared, and in its trial" {
   play(() => {
     (editor, ann, (ada, _)) = (publish_example(), joined("ann"), invited("ada", :adviser))
-    id = share_new(ann, "Payroll", "Legal", "My will")
+    id = share_new(ann, ada, "Payroll", :missing("Legal"), "My will")
     replace_with_service(editor, "Is it personal?", "Legal")
     report = Server.trials.report(start_trial(editor, ["My will"]))
     (trial, situation) = (editor.send(report), situation_on(ann, id))

@@ -91,7 +91,7 @@ test "saves that race can't pass the limit, and an outcome or a withdrawal makes
   play(() => {
     (_, ann, (ada, _)) = (publish_example(), joined("ann"), invited("ada", :adviser))
     ids = List.filled_by(200, _ => ann.send(Server.paths.save(1, [3], "")))
-    advise(ada, ids[0], "Payroll")
+    advise(ada, ids[0], :offered("Payroll"))
     ann.send(Server.paths.withdraw(ids[1]))
     replies = tasks.map_index(4, _ => ann.post_call(Server.paths.save(1, [3], "")))
     expect replies.map(reply => reply.status()).sorted() == [200, 200, 400, 400]

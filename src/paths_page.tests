@@ -3,7 +3,7 @@ import test_tabs { css }
 import server/scenarios { becomes_true, wait }
 import ./main { play }
 import ./scenes/accounts { invited, joined }
-import ./scenes/advice { advise, first_outcome, save_path }
+import ./scenes/advice { advise, save_path }
 import ./scenes/guides { publish_draft, publish_example, reword_draft }
 
 with scenarios, test_tabs
@@ -39,9 +39,9 @@ test "an employee is told what editors see before they save" {
 test "an employee's list says how each path turned out" {
   play(() => {
     (_, ann, (ada, _)) = (publish_example(), joined("ann"), invited("ada", :adviser))
-    advise(ada, save_path(ann, "Payroll"), "Expenses")
-    advise(ada, save_path(ann, "Facilities"), "Facilities")
-    ada.send(first_outcome(save_path(ann, "HR Services"), :missing("Legal")))
+    advise(ada, save_path(ann, "Payroll"), :offered("Expenses"))
+    advise(ada, save_path(ann, "Facilities"), :offered("Facilities"))
+    advise(ada, save_path(ann, "HR Services"), :missing("Legal"))
     _ = save_path(ann, "Purchasing")
     tab = ann.open_tab("/my-paths")
     expect tab.texts(css(".row-link")) == ["Purchasing", "HR Services", "Facilities", "Payroll"]
@@ -59,7 +59,7 @@ test "when the outcome comes, the drawing shows where the paths parted" {
     expect tab.texts(css(".trail li"))
       == ["What do you need help with? Money", "Is it about getting paid? Yes", "Payroll"]
 
-    advise(ada, id, "Budget Office")
+    advise(ada, id, :offered("Budget Office"))
     expect becomes_true(15s, () => tab.is_visible("Wrong service"))
     expect tab.texts(css(".shared li")) == ["What do you need help with? Money"]
     expect tab.texts(css(".fork h3")) == ["Is it about getting paid?"]

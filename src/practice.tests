@@ -57,7 +57,7 @@ test "a second try, a try at one's own, and one that stops short are refused" {
     }
 
     // It's shared, but it isn't in the trial.
-    _ = share_new(cast.a, "Payroll", "Expenses", "A taxi")
+    _ = share_new(cast.a, cast.adviser, "Payroll", :offered("Expenses"), "A taxi")
     expect cast.d.send(Server.practice.confirm(1, ids_of(cast.editor, ["A taxi"])[0], [3])) fails e
       and e.message.contains("no longer in the trial")
   })

@@ -29,7 +29,7 @@ test "a late outcome counts against the words that the person read, even after a
   play(() => {
     (editor, (ada, _)) = (publish_example(), invited("ada", :adviser))
     id = junction_of(editor, pay_question).question_id
-    advise(ada, save_path(joined("ann"), "Payroll"), "Expenses")
+    advise(ada, save_path(joined("ann"), "Payroll"), :offered("Expenses"))
     late = save_path(joined("bo"), "Payroll")
     reword_draft(editor, pay_question, "Is it about salary?")
     expect culprits(editor) == ["Is it about getting paid? 1"]
@@ -38,8 +38,8 @@ test "a late outcome counts against the words that the person read, even after a
     expect culprits(editor).is_empty() and counts_by_wording(editor, id) == [0, 1]
     kill()
     start([])
-    advise(ada, late, "Budget Office")
-    advise(ada, save_path(joined("cy"), "Expenses"), "Payroll")
+    advise(ada, late, :offered("Budget Office"))
+    advise(ada, save_path(joined("cy"), "Expenses"), :offered("Payroll"))
     expect culprits(editor) == ["Is it about salary? 1"] and counts_by_wording(editor, id) == [1, 2]
   })
 }
@@ -47,7 +47,7 @@ test "a late outcome counts against the words that the person read, even after a
 test "a stray space doesn't take the worst question off the ranking" {
   play(() => {
     (editor, (ada, _)) = (publish_example(), invited("ada", :adviser))
-    advise(ada, save_path(joined("ann"), "Payroll"), "Expenses")
+    advise(ada, save_path(joined("ann"), "Payroll"), :offered("Expenses"))
     reword_draft(editor, pay_question, "{pay_question} ")
     reword_draft(editor, "Is it personal?", "Is it private?")
     publish_draft(editor)
@@ -111,11 +111,11 @@ test "correcting an outcome moves its blame" {
   play(() => {
     (editor, (ada, _)) = (publish_example(), invited("ada", :adviser))
     id = save_path(joined("ann"), "Expenses")
-    advise(ada, id, "Budget Office")
+    advise(ada, id, :offered("Budget Office"))
     expect culprits(editor) == ["Has the money been spent? 1"]
-    advise(ada, id, "Purchasing")
+    advise(ada, id, :offered("Purchasing"))
     expect culprits(editor) == ["What do you need help with? 1"]
-    advise(ada, id, "Expenses")
+    advise(ada, id, :offered("Expenses"))
     expect culprits(editor).is_empty()
   })
 }
@@ -126,7 +126,7 @@ test "a question that has been removed still takes the blame for those who answe
     (path, pay) = (save_path(joined("ann"), "Payroll"), junction_of(editor, pay_question))
     replace_with_service(editor, pay_question, "Finance")
     publish_draft(editor)
-    advise(ada, path, "Expenses")
+    advise(ada, path, :offered("Expenses"))
     expect culprits(editor).is_empty() and counts_by_wording(editor, pay.question_id) == [1]
     expect editor.send(Server.ranking.overview()).removed.map(it => it.current.wording.text)
       == [pay_question, "Has the money been spent?"]

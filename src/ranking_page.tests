@@ -6,7 +6,7 @@ import ../share/question_form { QuestionForm }
 import ./drafting
 import ./main { play }
 import ./scenes/accounts { invited, joined, signed_in }
-import ./scenes/advice { advise, first_outcome, save_path, share_new }
+import ./scenes/advice { advise, save_path, share_new }
 import ./scenes/guides { publish_draft, publish_example, replace_with_service, reword_draft }
 import ./scenes/screens { bar_lengths }
 import ./scenes/trial_runs { make_try, start_trial }
@@ -19,22 +19,26 @@ fn busy_office() -> TestClient {
   [ann, bo, cy, di, ed] = ["ann", "bo", "cy", "di", "ed"].map(name => joined(name)) else never
 
   // The question about pay misleads three people, and one of them twice.
-  advise(ada, save_path(cy, "Expenses"), "Payroll")
-  advise(ada, save_path(ann, "Payroll", "I haven't been paid for a train ticket"), "Expenses")
-  advise(ada, save_path(ann, "Payroll", "Who pays for my course?"), "Budget Office")
-  advise(ada, save_path(bo, "Payroll"), "Expenses")
-  advise(ada, save_path(di, "Expenses"), "Expenses")
-  advise(ada, save_path(di, "Payroll"), "Payroll")
+  advise(ada, save_path(cy, "Expenses"), :offered("Payroll"))
+  advise(
+    ada,
+    save_path(ann, "Payroll", "I haven't been paid for a train ticket"),
+    :offered("Expenses"),
+  )
+  advise(ada, save_path(ann, "Payroll", "Who pays for my course?"), :offered("Budget Office"))
+  advise(ada, save_path(bo, "Payroll"), :offered("Expenses"))
+  advise(ada, save_path(di, "Expenses"), :offered("Expenses"))
+  advise(ada, save_path(di, "Payroll"), :offered("Payroll"))
 
   // Two more questions mislead one each.
-  advise(ada, save_path(ed, "Payroll"), "HR Services")
-  advise(ada, save_path(bo, "Employee Relations"), "HR Services")
-  advise(ada, save_path(cy, "HR Services"), "HR Services")
-  advise(ada, save_path(ann, "HR Services", "Parental leave"), "HR Services")
+  advise(ada, save_path(ed, "Payroll"), :offered("HR Services"))
+  advise(ada, save_path(bo, "Employee Relations"), :offered("HR Services"))
+  advise(ada, save_path(cy, "HR Services"), :offered("HR Services"))
+  advise(ada, save_path(ann, "HR Services", "Parental leave"), :offered("HR Services"))
 
-  ada.send(first_outcome(save_path(di, "Facilities"), :missing("Catering")))
-  ada.send(first_outcome(save_path(ann, "Purchasing"), :missing("Legal")))
-  ada.send(first_outcome(save_path(bo, "Purchasing"), :missing("legal")))
+  advise(ada, save_path(di, "Facilities"), :missing("Catering"))
+  advise(ada, save_path(ann, "Purchasing"), :missing("Legal"))
+  advise(ada, save_path(bo, "Purchasing"), :missing("legal"))
   _ = save_path(di, "Payroll", "My hotel bill from the conference")
   admin
 }
@@ -134,7 +138,7 @@ test "each of three wordings has its own date, and the newest is compared with t
     reword_draft(editor, "Is it personal?", "Is it private?")
     publish_draft(editor)
     wait(24h)
-    advise(signed_in("ada"), save_path(signed_in("bo"), "HR Services"), "HR Services")
+    advise(signed_in("ada"), save_path(signed_in("bo"), "HR Services"), :offered("HR Services"))
     reword_draft(editor, "Is it private?", "Is it a complaint?")
     publish_draft(editor)
     tab = editor.open_tab("/ranking")
@@ -168,13 +172,13 @@ test "missing services that tie are in alphabetical order, whatever their accent
   play(() => {
     (editor, ann, (ada, _)) = (publish_example(), joined("ann"), invited("ada", :adviser))
     for name in ["Zoo", "École", "Archive", "Fleet"] {
-      ada.send(first_outcome(save_path(ann, "Payroll"), :missing(name)))
+      advise(ada, save_path(ann, "Payroll"), :missing(name))
     }
 
     tab = editor.open_tab("/ranking")
     expect tab.texts(css(".missing li")).map(it => it.cut(' ').0).join(" ")
       == "Archive École Fleet Zoo"
-    ada.send(first_outcome(save_path(joined("bo"), "Payroll"), :missing("Zoo")))
+    advise(ada, save_path(joined("bo"), "Payroll"), :missing("Zoo"))
     tab.reload()
     expect tab.texts(css(".missing li")).map(it => it.cut(' ').0).join(" ")
       == "Zoo Archive École Fleet"
@@ -189,8 +193,8 @@ test "wrong turns that tie are in alphabetical order, whatever their case, in a 
     typed.answers[0].label = "eLearning, equipment or access"
     _ = editor.send(Server.drafting.reword(first.id, Edit.of(QuestionForm(first), typed)))
     publish_draft(editor)
-    _ = share_new(ann, "Payroll", "Facilities", "My lamp")
-    advise(ada, save_path(ann, "Purchasing"), "Facilities")
+    _ = share_new(ann, ada, "Payroll", :offered("Facilities"), "My lamp")
+    advise(ada, save_path(ann, "Purchasing"), :offered("Facilities"))
     turns: List<Text> = [
       "1 person answered “eLearning, equipment or access” but needed “The building”",
       "1 person answered “Money” but needed “The building”",

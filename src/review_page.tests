@@ -103,7 +103,7 @@ test "an adviser is shown a colleague's outcome before they can replace it" {
     id = save_path(joined("ann"), "Payroll")
     tab = invited("ada", :adviser).0.open_tab("/paths/{id}")
     choose_service(tab, "Expenses")
-    advise(al, id, "Facilities")
+    advise(al, id, :offered("Facilities"))
     wait(15s)
     tab.click("Record outcome")
     expect tab.screen().contains("has changed") and tab.screen().contains("Recorded by al")
@@ -149,7 +149,7 @@ test "Review and a path's page fit a phone, even with a long address" {
     (_, (ada, _)) = (publish_example(), invited("ada", :adviser))
     owner = joined(name, shown_as: "Sam Lee")
     id = save_path(owner, "Payroll", "My train ticket")
-    advise(ada, save_path(owner, "Payroll"), "Expenses")
+    advise(ada, save_path(owner, "Payroll"), :offered("Expenses"))
     tab = ada.open_tab("/")
     tab.resize(390, 800)
     for address in ["/review", "/review?pile=recorded", "/paths/{id}"] {

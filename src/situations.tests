@@ -5,7 +5,7 @@ import ./outcomes
 import ./paths
 import ./roles { Role }
 import ./scenes/accounts { invited, joined }
-import ./scenes/advice { advise, advise_need, hotel, save_path, share, situation_on, words_on }
+import ./scenes/advice { Needed, advise, hotel, save_path, share, situation_on, words_on }
 import ./scenes/guides { publish_example }
 
 with scenarios
@@ -14,7 +14,7 @@ test "a situation has up to 300 characters, and only goes with a wrong or missin
   play(() => {
     (_, ann, (ada, _)) = (publish_example(), joined("ann"), invited("ada", :adviser))
     id = save_path(ann, "Payroll")
-    expect advise(ada, id, "Payroll", hotel) fails e
+    expect advise(ada, id, :offered("Payroll"), hotel) fails e
       and e.message == "A right result can't have a situation."
     expect ann.send(Server.paths.one(id)).advice is none
 
@@ -26,7 +26,7 @@ test "a situation has up to 300 characters, and only goes with a wrong or missin
     }
 
     expect words_on(ann, id) == "é".repeat(300)
-    advise_need(ada, id, :missing("Legal"), " {hotel}\n")
+    advise(ada, id, :missing("Legal"), " {hotel}\n")
     expect words_on(ann, id) == hotel
   })
 }
@@ -37,8 +37,8 @@ test "a blank situation is none" {
     id = save_path(ann, "Payroll")
     for blank in ["", " \n", "\u{a0}\u{200b}"] {
       for service in ["Expenses", "Payroll"] {
-        advise(ada, id, "Expenses", hotel)
-        advise(ada, id, service, blank)
+        advise(ada, id, :offered("Expenses"), hotel)
+        advise(ada, id, :offered(service), blank)
         expect words_on(ann, id) is none
       }
     }
@@ -51,7 +51,7 @@ test "only its owner shares or declines a situation, whatever their role" {
     (admin, (ann, _), (ada, _)) =
       (publish_example(), invited("ann", role), invited("ada", :adviser))
     id = save_path(ann, "Payroll")
-    advise(ada, id, "Expenses", hotel)
+    advise(ada, id, :offered("Expenses"), hotel)
     seen = Seen.of(situation_on(ann, id))
     for other in [joined("bo"), ada, admin] {
       for is_shared in [true, false] {
@@ -74,20 +74,20 @@ test "a correction asks again just when it changes the words or the needed servi
   play(() => {
     (_, ann, (ada, _)) = (publish_example(), joined("ann"), invited("ada", :adviser))
     id = save_path(ann, "Payroll")
-    advise_need(ada, id, :offered([1, 1, 0]), hotel)
-    corrections: List<(Need, Text, Bool)> = [
-      (:offered([1, 1, 0]), "{hotel} ", false),
-      (:offered([1, 1, 0]), hotel.lower_ascii(), true),
-      (:offered([1, 1, 0]), hotel, true),
-      (:offered([1, 1, 1]), hotel, true),
+    advise(ada, id, :offered("Expenses"), hotel)
+    corrections: List<(Needed, Text, Bool)> = [
+      (:offered("Expenses"), "{hotel} ", false),
+      (:offered("Expenses"), hotel.lower_ascii(), true),
+      (:offered("Expenses"), hotel, true),
+      (:offered("Budget Office"), hotel, true),
       (:missing("Legal"), hotel, true),
       (:missing("LEGAL"), hotel, false),
       (:missing("Travel"), hotel, true),
     ]
-    for i, (need, words, asks_again) in corrections {
+    for i, (needed, words, asks_again) in corrections {
       share(ann, id, is_shared)
       answered = situation_on(ann, id)
-      advise_need(ada, id, need, words, "Reply {i}")
+      advise(ada, id, needed, words, "Reply {i}")
       expect (situation_on(ann, id) == answered) == not asks_again
       expect ann.send(Server.situations.awaited_count()) == if asks_again { 1 } else { 0 }
     }
@@ -98,14 +98,14 @@ test "an answer that arrives late doesn't undo a newer one, or share what was wr
   play(() => {
     (_, ann, (ada, _)) = (publish_example(), joined("ann"), invited("ada", :adviser))
     id = save_path(ann, "Payroll")
-    advise(ada, id, "Expenses", hotel)
+    advise(ada, id, :offered("Expenses"), hotel)
     share(ann, id, false)
     late = Server.situations.answer(id, Seen.of(situation_on(ann, id)), true)
     for is_shared in [true, false] { share(ann, id, is_shared) }
     expect ann.send(late) fails e and e.message.contains("has changed since you saw it")
-    advise(ada, id, "Payroll")
+    advise(ada, id, :offered("Payroll"))
     expect ann.send(late) fails e and e.message == "An adviser has removed this situation."
-    advise(ada, id, "Expenses", hotel)
+    advise(ada, id, :offered("Expenses"), hotel)
     expect ann.send(late) fails e and e.message.contains("has changed since you saw it")
   })
 }
@@ -114,7 +114,7 @@ test "words that are corrected as their owner shares them aren't shared" {
   play(() => {
     (_, ann, (ada, _)) = (publish_example(), joined("ann"), invited("ada", :adviser))
     id = save_path(ann, "Payroll")
-    advise(ada, id, "Expenses", hotel)
+    advise(ada, id, :offered("Expenses"), hotel)
     attempts = [
       (copy ann, Server.situations.answer(id, Seen.of(situation_on(ann, id)), true)),
       (ada, Server.outcomes.record(id, Seen.of(1), :offered([1, 1, 0]), "A taxi", "")),

@@ -4,7 +4,7 @@ import server/scenarios { wait }
 import ./main { play }
 import ./paths
 import ./scenes/accounts { invited, joined }
-import ./scenes/advice { advise, hotel, save_path, share, share_new, situation_on }
+import ./scenes/advice { Needed, advise, hotel, save_path, share, share_new, situation_on }
 import ./scenes/guides { pay_question, publish_draft, publish_example, reword_draft }
 
 with scenarios, test_tabs
@@ -13,9 +13,9 @@ test "the link counts what awaits an answer, and the owner can change their mind
   play(() => {
     (_, ann, (ada, _)) = (publish_example(), joined("ann"), invited("ada", :adviser))
     id = save_path(ann, "Payroll")
-    advise(ada, id, "Expenses", hotel)
-    advise(ada, save_path(ann, "Payroll"), "Expenses", "A taxi")
-    advise(ada, save_path(ann, "Payroll"), "Expenses")
+    advise(ada, id, :offered("Expenses"), hotel)
+    advise(ada, save_path(ann, "Payroll"), :offered("Expenses"), "A taxi")
+    advise(ada, save_path(ann, "Payroll"), :offered("Expenses"))
     tab = ann.open_tab("/")
     tab.click("My paths (2)")
     expect tab.texts(css(".awaited a")) == [hotel, "A taxi"]
@@ -40,9 +40,9 @@ test "sharing is refused if the words change on screen, and the new ones are sho
   play(() => {
     (_, ann, (ada, _)) = (publish_example(), joined("ann"), invited("ada", :adviser))
     id = save_path(ann, "Payroll")
-    advise(ada, id, "Expenses", hotel)
+    advise(ada, id, :offered("Expenses"), hotel)
     tab = ann.open_tab("/paths/{id}")
-    advise(ada, id, "Expenses", "I paid for a taxi.")
+    advise(ada, id, :offered("Expenses"), "I paid for a taxi.")
     wait(each(0s, 15s))
     tab.click("Share it")
     wait(15s)
@@ -60,7 +60,7 @@ test "the service needed is on the first screen, before the situation, at any wi
   play(() => {
     (_, ann, (ada, _)) = (publish_example(), joined("ann"), invited("ada", :adviser))
     id = save_path(ann, "Payroll", note)
-    advise(ada, id, "Expenses", hotel)
+    advise(ada, id, :offered("Expenses"), hotel)
     tab = ann.open_tab("/paths/{id}")
     expect tab.texts(css(".service h2, .contact")) == ["Expenses", "Room 310, extension 4320"]
     for width in [1280, 800, 390] {
@@ -76,7 +76,7 @@ test "the service needed is on the first screen, before the situation, at any wi
     tab.click("Share it")
     expect situation_on(ann, id).consent is :given
 
-    tab.visit("/paths/{share_new(ann, "Payroll", "Legal", "My will")}")
+    tab.visit("/paths/{share_new(ann, ada, "Payroll", :missing("Legal"), "My will")}")
     expect tab.bounding_box(css(".alert", showing: "Legal")).y
       < tab.bounding_box(css(".situation-card")).y
   })
@@ -97,7 +97,7 @@ test "an editor reads a situation once it's shared, and nothing else of its path
   play(() => {
     (_, (ann, ann_id), (ada, _)) = (publish_example(), invited("annabel"), invited("ada", :adviser))
     id = save_path(ann, "Payroll", "Room 12, 3 May")
-    advise(ada, id, "Expenses", hotel, "Bring the receipt")
+    advise(ada, id, :offered("Expenses"), hotel, "Bring the receipt")
     tab = invited("ed", :editor).0.open_tab("/ranking")
     expect tab.texts(css(".score small"))[0] == "100% of 1 person"
     for target in [pay_question, "Reword"] { tab.click(target) }
@@ -119,7 +119,7 @@ test "an editor reads a situation once it's shared, and nothing else of its path
 test "a correction hides a situation until it's shared again, unless it's only to the reply" {
   play(() => {
     (editor, ann, (ada, _)) = (publish_example(), joined("ann"), invited("ada", :adviser))
-    (id, tab) = (share_new(ann, "Payroll", "Expenses", hotel), editor.open_tab("/"))
+    (id, tab) = (share_new(ann, ada, "Payroll", :offered("Expenses"), hotel), editor.open_tab("/"))
     advisers_tab = ada.open_tab("/paths/{id}")
     advisers_tab.click("Correct the outcome")
     advisers_tab.type("Reply (optional)", "Bring the receipt")
@@ -127,30 +127,30 @@ test "a correction hides a situation until it's shared again, unless it's only t
     expect ann.send(Server.paths.one(id)).advice?.reply == "Bring the receipt"
     expect listed(tab) == ["{pay_question} {hotel} Needed Expenses"]
 
-    advise(ada, id, "Facilities", hotel)
+    advise(ada, id, :offered("Facilities"), hotel)
     expect listed(tab).is_empty()
     share(ann, id)
     expect listed(tab) == ["What do you need help with? {hotel} Needed Facilities"]
-    advise(ada, id, "Payroll")
+    advise(ada, id, :offered("Payroll"))
     expect listed(tab).is_empty()
   })
 }
 
 test "situations go in alphabetical order, under the words that were read or the missing service" {
   play(() => {
-    (editor, ann, _) = (publish_example(), joined("ann"), invited("ada", :adviser))
+    (editor, ann, (ada, _)) = (publish_example(), joined("ann"), invited("ada", :adviser))
     for words in ["Zoo tickets", "a hotel", "École fees", "Bus fare"] {
-      _ = share_new(ann, "Payroll", "Expenses", words)
+      _ = share_new(ann, ada, "Payroll", :offered("Expenses"), words)
     }
 
     for (old_text, text) in [(pay_question, "Is it salary?"), ("Is it salary?", "Is it wages?")] {
       reword_draft(editor, old_text, text)
       publish_draft(editor)
-      _ = share_new(ann, "Expenses", "Payroll", "After {text}")
+      _ = share_new(ann, ada, "Expenses", :offered("Payroll"), "After {text}")
     }
 
-    for (needed, words) in [("legal", "My will"), ("Travel", "A visa"), ("Legal", "a lease")] {
-      _ = share_new(ann, "Payroll", needed, words)
+    for (name, words) in [("legal", "My will"), ("Travel", "A visa"), ("Legal", "a lease")] {
+      _ = share_new(ann, ada, "Payroll", :missing(name), words)
     }
 
     tab = editor.open_tab("/")

@@ -23,8 +23,8 @@ fn listed(reader: TestClient) -> List<Text> {
 
 test "a trial needs a draft that's fit to publish, and that has each needed service" {
   play(() => {
-    (editor, _) = (publish_example(), invited("ada", :adviser))
-    _ = share_new(joined("bo"), "HR Services", "Legal", "My will")
+    (editor, (ada, _)) = (publish_example(), invited("ada", :adviser))
+    _ = share_new(joined("bo"), ada, "HR Services", :missing("Legal"), "My will")
     expect start_trial(editor, ["My will"]) fails e and e.message.contains("leads to Legal")
 
     some(:question(first)) = editor.send(Server.drafting.workbench()).root.at([]) else never
@@ -51,7 +51,7 @@ test "a trial has 1 to 10 situations, which are all shared" {
     (editor, ann, (ada, _)) = (publish_example(), joined("ann"), invited("ada", :adviser))
     ids = List.filled_by(
       11,
-      i => situation_on(ann, share_new(ann, "Payroll", "Expenses", "Trip {i}")).id,
+      i => situation_on(ann, share_new(ann, ada, "Payroll", :offered("Expenses"), "Trip {i}")).id,
     )
     for refused in [ids[..0], ids[..], [ids[0], ids[0]][..]] {
       expect editor.send(Server.trials.start(seen_draft(editor), refused)) fails e
@@ -59,7 +59,7 @@ test "a trial has 1 to 10 situations, which are all shared" {
     }
 
     path_id = save_path(ann, "Payroll")
-    advise(ada, path_id, "Expenses", hotel)
+    advise(ada, path_id, :offered("Expenses"), hotel)
     var unshared: List<Text> = [path_id, situation_on(ann, path_id).id]
     for is_shared in [true, false] {
       share(ann, path_id, is_shared)
@@ -80,7 +80,7 @@ test "only editors and admins start and close trials, one at a time and for good
   play(() => {
     (admin, ann, (ada, _), (ed, _)) =
       (publish_example(), joined("ann"), invited("ada", :adviser), invited("ed", :editor))
-    _ = share_new(ann, "Payroll", "Expenses", hotel)
+    _ = share_new(ann, ada, "Payroll", :offered("Expenses"), hotel)
     starting = Server.trials.start(seen_draft(ed), ids_of(ed, [hotel]))
     for other in [ann, ada] { expect other.send(starting) fails e and e.kind is :forbidden }
 
@@ -102,8 +102,8 @@ test "only editors and admins start and close trials, one at a time and for good
 
 test "when two editors start a trial at once, just one succeeds" {
   play(() => {
-    (editors, _) = ([publish_example(), invited("ed", :editor).0], invited("ada", :adviser))
-    _ = share_new(joined("ann"), "Payroll", "Expenses", hotel)
+    (editors, (ada, _)) = ([publish_example(), invited("ed", :editor).0], invited("ada", :adviser))
+    _ = share_new(joined("ann"), ada, "Payroll", :offered("Expenses"), hotel)
     starting = Server.trials.start(seen_draft(editors[0]), ids_of(editors[0], [hotel]))
     replies = simulate(only: [], () => tasks.map_index(2, i => editors[i].post_call(starting)))
     expect replies.count(reply => reply.contains("already open")) == 1
@@ -117,24 +117,24 @@ test "however its sharing ends, a situation leaves every trial for good" {
   ending = Ending.all[each(0..5)]
   play(() => {
     (editor, ann, (ada, _)) = (publish_example(), joined("ann"), invited("ada", :adviser))
-    id = share_new(ann, "Payroll", "Expenses", hotel)
-    _ = share_new(ann, "Payroll", "Expenses", "A taxi")
+    id = share_new(ann, ada, "Payroll", :offered("Expenses"), hotel)
+    _ = share_new(ann, ada, "Payroll", :offered("Expenses"), "A taxi")
     editor.send(Server.trials.close(start_trial(editor, [hotel, "A taxi"])))
     _ = start_trial(editor, [hotel])
     share(ann, id)
-    advise(ada, id, "Expenses", hotel, "Bring the receipt")
+    advise(ada, id, :offered("Expenses"), hotel, "Bring the receipt")
     expect listed(editor) == ["2 open 1", "1 closed 2"]
 
     match ending {
       :decline => share(ann, id, false)
-      :new_words => advise(ada, id, "Expenses", "A motel")
-      :new_need => advise(ada, id, "Facilities", hotel)
-      :right_result => advise(ada, id, "Payroll")
-      :blank => advise(ada, id, "Expenses")
+      :new_words => advise(ada, id, :offered("Expenses"), "A motel")
+      :new_need => advise(ada, id, :offered("Facilities"), hotel)
+      :right_result => advise(ada, id, :offered("Payroll"))
+      :blank => advise(ada, id, :offered("Expenses"))
     }
 
     expect listed(editor) == ["2 open 0", "1 closed 1"]
-    advise(ada, id, "Expenses", hotel)
+    advise(ada, id, :offered("Expenses"), hotel)
     share(ann, id)
     expect listed(editor) == ["2 open 0", "1 closed 1"]
   })

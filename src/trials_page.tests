@@ -90,10 +90,10 @@ test "an editor picks situations and starts a trial, and is told why if it's ref
     expect tab.is_visible("Pick 1 to 10 different situations.")
 
     _ = (
-      share_new(ann, "Payroll", "Legal", "My will"),
-      share_new(ann, "Payroll", "Expenses", hotel),
+      share_new(ann, ada, "Payroll", :missing("Legal"), "My will"),
+      share_new(ann, ada, "Payroll", :offered("Expenses"), hotel),
     )
-    taxi = share_new(ann, "Payroll", "Expenses", "a taxi")
+    taxi = share_new(ann, ada, "Payroll", :offered("Expenses"), "a taxi")
     wait(15s)
     expect tab.texts(css(".wrapped"))
       == ["a taxi", "Expenses", hotel, "Expenses", "My will", "Legal"]
@@ -120,9 +120,9 @@ test "every screen with situations or trials fits a phone, even with the longest
     (admin, ann, bo, (ada, _)) =
       (publish_example(), joined("ann"), joined("bo"), invited("ada", :adviser))
     longest = ["W".repeat(300), "A word ".repeat(42) + "more"]
-    ids = longest.map(words => share_new(ann, "Payroll", "Expenses", words))
-    _ = share_new(ann, "Payroll", "Legal", "M".repeat(300))
-    advise(ada, save_path(ann, "Payroll"), "Expenses", longest[0])
+    ids = longest.map(words => share_new(ann, ada, "Payroll", :offered("Expenses"), words))
+    _ = share_new(ann, ada, "Payroll", :missing("Legal"), "M".repeat(300))
+    advise(ada, save_path(ann, "Payroll"), :offered("Expenses"), longest[0])
     _ = start_trial(admin, longest)
     pay = junction_of(admin, pay_question)
     trying: Text = "/practice/1?situation={situation_on(ann, ids[0]).id}"
@@ -162,7 +162,7 @@ test "an admin's six links fit the bar at any width" {
   set_time_limit(2m)
   play(() => {
     (admin, (ada, _)) = (publish_example(), invited("ada", :adviser))
-    advise(ada, save_path(admin, "Payroll"), "Expenses", hotel)
+    advise(ada, save_path(admin, "Payroll"), :offered("Expenses"), hotel)
     tab = admin.open_tab("/trials")
     for width in [320, 740, 768, 769, 860, 1000, 1152, 1280] {
       tab.resize(width, 700)

@@ -6,7 +6,7 @@ import ../share/situation { Consent }
 import ./main { play }
 import ./paths
 import ./scenes/accounts { invited, joined }
-import ./scenes/advice { advise, advise_need, hotel, save_path, share, situation_on, words_on }
+import ./scenes/advice { Needed, advise, hotel, save_path, share, situation_on, words_on }
 import ./scenes/guides { publish_example }
 import ./scenes/screens { choose_service, situation_field }
 import ./scenes/trial_runs { make_try, start_trial }
@@ -33,7 +33,7 @@ test "agreeing with a colleague keeps their situation, its sharing and its tries
   play(() => {
     desk = open_desk()
     Desk { editor, ann, al, id, tab } = desk
-    advise(al, id, "Expenses", hotel, "Bring the receipt")
+    advise(al, id, :offered("Expenses"), hotel, "Bring the receipt")
     share(ann, id)
     trial = start_trial(editor, [hotel])
     make_try(joined("bo"), hotel, "Expenses")
@@ -57,12 +57,12 @@ test "a correction keeps a colleague's new words, unless its adviser typed or cl
   play(() => {
     desk = open_desk()
     Desk { ann, al, id, tab, .. } = desk
-    advise(al, id, "Expenses", hotel, "Bring the receipt")
+    advise(al, id, :offered("Expenses"), hotel, "Bring the receipt")
     share(ann, id)
     tab.reload()
     tab.click("Correct the outcome")
     if typed is some(words) { tab.type(situation_field, words) }
-    advise(al, id, "Expenses", room, "Bring the receipt")
+    advise(al, id, :offered("Expenses"), room, "Bring the receipt")
     share(ann, id)
 
     tab.type("Reply (optional)", "Ask at the desk")
@@ -83,20 +83,20 @@ test "a correction keeps a colleague's new words, unless its adviser typed or cl
   })
 }
 
-table Pick | service: Str {
-  right    | "Payroll"
-  wrong    | "Expenses"
-  other    | "Facilities"
-  missing  | "Legal"
+table Pick | needed: Needed {
+  right    | :offered("Payroll")
+  wrong    | :offered("Expenses")
+  other    | :offered("Facilities")
+  missing  | :missing("Legal")
 }
 
 fn Desk.choose(self, pick: Pick) {
-  match pick {
-    :right => @tab.click("Payroll, as the guide said")
-    :wrong | :other => choose_service(@tab, pick.service)
-    :missing => {
+  match pick.needed {
+    :offered(name) if pick is :right => @tab.click("{name}, as the guide said")
+    :offered(name) => choose_service(@tab, name)
+    :missing(name) => {
       @tab.click("One that the guide didn't offer")
-      @tab.type("Missing service", pick.service)
+      @tab.type("Missing service", name)
     }
   }
 }
@@ -108,12 +108,7 @@ fn Desk.open_form(self, pick: Pick) {
 
 fn Desk.al_records(self, pick: Pick, words: Str) {
   situation = if pick is :right { "" } else { words }
-  if pick is :missing {
-    advise_need(@al, @id, :missing(pick.service), situation)
-  } else {
-    advise(@al, @id, pick.service, situation)
-  }
-
+  advise(@al, @id, pick.needed, situation)
   if situation != "" { share(@ann, @id) }
 }
 

@@ -10,7 +10,6 @@ import ../guide
 import ../outcomes { Pile }
 import ../paths
 import ../situations { SituationDetail }
-import ./accounts { signed_in }
 
 pub fn route_to(root: Node, service: Str) -> Route {
   outline.destinations(root).first_where(it => it.service.name == service)?.route
@@ -23,17 +22,26 @@ pub fn save_path(employee: TestClient, service: Str, note: Str = "") -> Text {
   employee.send(Server.paths.save(latest.edition, route_to(latest.root, service), note))
 }
 
-// Records, or corrects, which of the guide's services someone needed.
-pub fn advise(adviser: TestClient, id: Str, service: Str, situation: Str = "", reply: Str = "") {
-  root = adviser.send(Server.paths.one(id)).root
-  advise_need(adviser, id, :offered(route_to(root, service)), situation, reply)
+// A `Need`, with the service's name in place of its route.
+pub type Needed = offered(Text) | missing(Text)
+
+// Records, or corrects, which service someone needed.
+pub fn advise(adviser: TestClient, id: Str, needed: Needed, situation: Str = "", reply: Str = "") {
+  need: Need = match needed {
+    :offered(name) => :offered(route_to(adviser.send(Server.paths.one(id)).root, name))
+    :missing(name) => :missing(name)
+  }
+
+  record_need(adviser, id, need, situation, reply)
 }
 
-pub fn advise_need(adviser: TestClient, id: Str, need: Need, situation: Str, reply: Str = "") {
+// For a model, which works out its own routes.
+pub fn record_need(adviser: TestClient, id: Str, need: Need, situation: Str, reply: Str = "") {
   seen = Seen.of(adviser.send(Server.paths.one(id)).advice?.revision else 0)
   adviser.send(Server.outcomes.record(id, seen, need, situation, reply))
 }
 
+// For a scene that sends the call itself, to race it or to see it refused.
 pub fn first_outcome(id: Str, need: Need) -> calls.ExportCall<()> {
   Server.outcomes.record(id, Seen.of(0), need, "", "")
 }
@@ -72,14 +80,15 @@ pub fn share(owner: TestClient, path_id: Str, is_shared: Bool = true) {
 }
 
 // Saves a path that went wrong, and shares its situation. Returns the path's id.
-pub fn share_new(owner: TestClient, sent_to: Str, needed: Str, words: Str) -> Text {
+pub fn share_new(
+  owner: TestClient,
+  adviser: TestClient,
+  sent_to: Str,
+  needed: Needed,
+  words: Str,
+) -> Text {
   id = save_path(owner, sent_to)
-  if needed.lower_ascii() is "legal" | "travel" {
-    advise_need(signed_in("ada"), id, :missing(needed), words)
-  } else {
-    advise(signed_in("ada"), id, needed, words)
-  }
-
+  advise(adviser, id, needed, words)
   share(owner, id)
   id
 }

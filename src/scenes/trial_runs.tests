@@ -50,8 +50,8 @@ pub fn begin_trial() -> Cast {
   (_, (adviser, _), (editor, _)) =
     (publish_example(), invited("ada", :adviser), invited("ed", :editor))
   [a, b, c, d, e] = ["ann", "bo", "cy", "di", "eve"].map(name => joined(name)) else never
-  hotel_path = share_new(a, "Payroll", "Expenses", hotel)
-  course_path = share_new(b, "HR Services", "Budget Office", course)
+  hotel_path = share_new(a, adviser, "Payroll", :offered("Expenses"), hotel)
+  course_path = share_new(b, adviser, "HR Services", :offered("Budget Office"), course)
   reword_draft(editor, pay_question, salary_question)
   _ = start_trial(editor, [course, hotel])
   Cast { editor, adviser, a, b, c, d, e, hotel_path, course_path }
