@@ -13,7 +13,7 @@ import ./people
 import ./practice
 import ./ranking
 import ./roles { Role }
-import ./scenes/accounts { address_of, invited, joined, signed_in }
+import ./scenes/accounts { address_of, id_of, invited, joined, signed_in }
 import ./scenes/advice { Needed, advise, hotel, put_aside, put_back, save_path, share, share_new }
 import ./scenes/guides {
   junction_of, pay_question, publish_draft, publish_example, reword_draft, salary_question,
@@ -69,7 +69,7 @@ fn hold_trial(editor: TestClient, adviser: TestClient, employee: TestClient) {
 test "no other employee can tell where Ann was sent, or what she needed" with scenarios {
   set_time_limit(5m)
   two_worlds.run(play_with_guide, worlds => {
-    (ann, bo, (ada, _)) = (joined("ann"), joined("bo"), invited("ada", :adviser))
+    (ann, bo, ada) = (joined("ann"), joined("bo"), invited("ada", :adviser))
     _ = worlds.secretly_either(
       owner: ann,
       outsiders: [bo, anonymous()],
@@ -83,8 +83,8 @@ test "no other employee can tell where Ann was sent, or what she needed" with sc
 test "editors and admins can't tell who was misled, or what they wrote" with scenarios {
   set_time_limit(5m)
   two_worlds.run(play_with_guide, worlds => {
-    (ann, bo, (ada, _)) = (joined("ann"), joined("bo"), invited("ada", :adviser))
-    (ed, _) = invited("ed", :editor)
+    (ann, bo, ada) = (joined("ann"), joined("bo"), invited("ada", :adviser))
+    ed = invited("ed", :editor)
     _ = worlds.secretly_either(
       owner: ada,
       outsiders: [ed, signed_in("admin")],
@@ -137,8 +137,7 @@ test "editors and admins can tell nothing about a busy office but its figures" w
   set_time_limit(10m)
   two_worlds.run(play_with_guide, worlds => {
     (ann, bo, cy) = (joined("ann"), joined("bo"), joined("cy"))
-    (ada, al, ed) =
-      (invited("ada", :adviser).0, invited("al", :adviser).0, invited("ed", :editor).0)
+    (ada, al, ed) = (invited("ada", :adviser), invited("al", :adviser), invited("ed", :editor))
     _ = worlds.secretly_either(
       owner: ada,
       outsiders: [ed, signed_in("admin")],
@@ -174,7 +173,7 @@ test "editors and admins can tell nothing about a busy office but its figures" w
 test "no other employee can tell that Ann has saved anything" with scenarios {
   set_time_limit(5m)
   two_worlds.run(play_with_guide, worlds => {
-    (ann, bo, (ada, _)) = (joined("ann"), joined("bo"), invited("ada", :adviser))
+    (ann, bo, ada) = (joined("ann"), joined("bo"), invited("ada", :adviser))
     _ = handle(bo, "Payroll", ada, [:offered("Expenses")], "My tax")
     _ = worlds.secretly(owner: ann, outsiders: [bo, anonymous()], () => {
       ann.send(Server.paths.withdraw(handle(ann, "Facilities", ada, [], "Never mind")))
@@ -191,7 +190,7 @@ test "only its owner and the advisers can tell that a path was set aside, or why
   set_time_limit(10m)
   two_worlds.run(play_with_guide, worlds => {
     (ann, bo, ada, ed) =
-      (joined("ann"), joined("bo"), invited("ada", :adviser).0, invited("ed", :editor).0)
+      (joined("ann"), joined("bo"), invited("ada", :adviser), invited("ed", :editor))
     waiting = handle(ann, "Payroll", ada, [], "My tax")
     right = handle(ann, "Expenses", ada, [:offered("Expenses")], "A taxi")
     _ = worlds.secretly(owner: ann, outsiders: [bo, ed, signed_in("admin"), anonymous()], () => {
@@ -211,8 +210,8 @@ test "only its owner and the advisers can tell that a path was set aside, or why
 test "only an admin can tell the address of someone who has saved no path" with scenarios {
   set_time_limit(5m)
   two_worlds.run(play_with_guide, worlds => {
-    (admin, (bo, _)) = (signed_in("admin"), invited("bo"))
-    (ada, ed) = (invited("ada", :adviser).0, invited("ed", :editor).0)
+    (admin, bo) = (signed_in("admin"), invited("bo"))
+    (ada, ed) = (invited("ada", :adviser), invited("ed", :editor))
     _ = worlds.secretly_either(
       owner: admin,
       outsiders: [bo, ada, ed, anonymous()],
@@ -230,7 +229,7 @@ test "advisers can tell the address of a path's owner, and employees and editors
   set_time_limit(5m)
   two_worlds.run(play_with_guide, worlds => {
     (one, two) = (joined("one", shown_as: "Sam"), joined("two", shown_as: "Sam"))
-    (bo, ada, ed) = (joined("bo"), invited("ada", :adviser).0, invited("ed", :editor).0)
+    (bo, ada, ed) = (joined("bo"), invited("ada", :adviser), invited("ed", :editor))
     _ = worlds.secretly_either(
       owner: ada,
       outsiders: [bo, ed, anonymous()],
@@ -246,7 +245,7 @@ test "advisers can tell the address of a path's owner, and employees and editors
 test "each reply about a path has its owner's address for an adviser, and no other" with scenarios {
   role = Role.all[each(0..4)]
   play_with_guide(() => {
-    (reader, ada) = (invited("reader", role).0, invited("ada", :adviser).0)
+    (reader, ada) = (invited("reader", role), invited("ada", :adviser))
     for (name, owner) in [("reader", copy reader), ("one", joined("one")), ("two", joined("two"))] {
       for pile in Pile.all {
         note = "{name}{pile.name}"
@@ -273,7 +272,7 @@ test "only its owner and the advisers can tell anything of a situation that isn'
   set_time_limit(10m)
   two_worlds.run(play_with_guide, worlds => {
     (ann, bo, ada, ed) =
-      (joined("ann"), joined("bo"), invited("ada", :adviser).0, invited("ed", :editor).0)
+      (joined("ann"), joined("bo"), invited("ada", :adviser), invited("ed", :editor))
     ids = List.filled_by(4, _ => save_path(ann, "Payroll"))
     for id in ids { advise(ada, id, :offered("Expenses")) }
     _ = worlds.secretly(owner: ann, outsiders: [bo, ed, signed_in("admin"), anonymous()], () => {
@@ -299,7 +298,7 @@ test "nobody but the advisers can tell whose a shared situation is" with scenari
   set_time_limit(10m)
   two_worlds.run(play_with_guide, worlds => {
     (ann, bo, cy) = (joined("ann"), joined("bo"), joined("cy"))
-    (ada, ed) = (invited("ada", :adviser).0, invited("ed", :editor).0)
+    (ada, ed) = (invited("ada", :adviser), invited("ed", :editor))
     _ = worlds.secretly_either(
       owner: ada,
       outsiders: [cy, ed, signed_in("admin"), anonymous()],
@@ -339,7 +338,7 @@ test "an employee can't tell which service a situation needed, or whether their 
     with scenarios {
   set_time_limit(10m)
   two_worlds.run(play_with_guide, worlds => {
-    (ann, bo, (ada, _)) = (joined("ann"), joined("bo"), invited("ada", :adviser))
+    (ann, bo, ada) = (joined("ann"), joined("bo"), invited("ada", :adviser))
     _ = worlds.secretly_either(
       owner: ann,
       outsiders: [bo, anonymous()],
@@ -387,7 +386,8 @@ test "an employee can tell nothing of a draft but the open trial's copy" with sc
 // The server keeps a mutation's reply, in case the call is sent again.
 test "a demoted admin can't fetch the withdrawn addresses again" with scenarios {
   play(() => {
-    ((ann, ann_id), (bo, bo_id)) = (invited("ann", :admin), invited("bo", :admin))
+    (ann, bo) = (invited("ann", :admin), invited("bo", :admin))
+    (ann_id, bo_id) = (id_of(ann, "ann"), id_of(ann, "bo"))
     bo.send(Server.people.invite("Cy", "cy@example.com", :employee))
     same_call = ann.with_header("idempotency-key", "disable-bo")
     expect same_call.send(Server.people.set_disabled(bo_id, true)) == ["cy@example.com"]
@@ -401,9 +401,10 @@ test "a demoted admin can't fetch the withdrawn addresses again" with scenarios 
 fn set_up_users(name: Str) -> Customer {
   (user, signed_out, admin) = (joined(name), joined("old-{name}"), signed_in("admin"))
   expect signed_out.post("/_calls/sign_out", "").status() == 204
-  (leaver, leaver_id) = invited("left-{name}", :adviser)
+  leaver = invited("left-{name}", :adviser)
+  leaver_id = id_of(admin, "left-{name}")
   _ = save_path(user, "Payroll", "A question from {name}")
-  (adviser, _) = invited("adviser-{name}", :adviser)
+  adviser = invited("adviser-{name}", :adviser)
   advise(adviser, save_path(user, "Expenses", "A receipt from {name}"), :offered("Payroll"))
   advise(adviser, save_path(user, "Expenses"), :offered("Payroll"), "A payslip for {name}")
   declined = save_path(user, "Expenses")

@@ -101,6 +101,6 @@ test "with no domains, an earlier code is refused, and accounts and invitations 
     expect consistently(5s, () => not tab.is_visible("Create an account"))
     sign_in_by_form(tab, "ann", "a-password")
     expect tab.is_visible("Sign out")
-    expect invited("i@elsewhere.example").0.send(Server.account.me()).role is :employee
+    expect invited("i@elsewhere.example").send(Server.account.me()).role is :employee
   })
 }

@@ -26,7 +26,7 @@ fn listed_under(tab: BrowserTab, pile: Str) -> List<Text> {
 
 test "an adviser sets a duplicate aside, its owner reads why, and another brings it back" {
   play(() => {
-    (_, ann, (ada, _)) = (publish_example(), joined("ann"), invited("ada", :adviser))
+    (_, ann, ada) = (publish_example(), joined("ann"), invited("ada", :adviser))
     (_, id) = (save_path(ann, "Payroll"), save_path(ann, "Payroll", "Hotel bill"))
     _ = save_path(joined("bo"), "Facilities")
     tab = ada.open_tab("/paths/{id}")
@@ -55,7 +55,7 @@ test "an adviser sets a duplicate aside, its owner reads why, and another brings
     expect anns_tab.is_visible("Withdraw this path")
     expect not anns_tab.is_visible(promise) and not anns_tab.is_visible("Bring it back")
 
-    als_tab = invited("al", :adviser).0.open_tab("/paths/{id}")
+    als_tab = invited("al", :adviser).open_tab("/paths/{id}")
     als_tab.double_click("Bring it back")
     als_tab.click("Review (3)")
     expect als_tab.texts(css(".excerpt")) == ["", "Hotel bill", ""]
@@ -68,7 +68,7 @@ test "an adviser sets a duplicate aside, its owner reads why, and another brings
 
 test "Set aside lists the newest saved first, and the lists sort by what they show" {
   play(() => {
-    (_, ann, (ada, _)) = (publish_example(), joined("ann"), invited("ada", :adviser))
+    (_, ann, ada) = (publish_example(), joined("ann"), invited("ada", :adviser))
     ids = ["Payroll", "Expenses", "Facilities", "Purchasing"].map(it => save_path(ann, it))
     advise(ada, ids[0], :offered("Payroll"))
     for (i, reason) in [(1, Reason.duplicate), (2, Reason.mistake), (0, Reason.unknown)] {
@@ -88,7 +88,7 @@ test "Set aside lists the newest saved first, and the lists sort by what they sh
 
 test "recording the outcome of a path that's set aside ends that" {
   play(() => {
-    (editor, bo, (ada, _)) = (publish_example(), joined("bo"), invited("ada", :adviser))
+    (editor, bo, ada) = (publish_example(), joined("bo"), invited("ada", :adviser))
     id = save_path(bo, "Facilities")
     tab = ada.open_tab("/paths/{id}")
     set_aside_as(tab, "Outcome unknown")
@@ -119,9 +119,9 @@ fn press_too_late(tab: BrowserTab, button: Str, change: fn()) {
 
 test "an adviser whose screen is out of date is refused, and shown the path as it now is" {
   play(() => {
-    (_, ann, (al, _)) = (publish_example(), joined("ann"), invited("al", :adviser))
+    (_, ann, al) = (publish_example(), joined("ann"), invited("al", :adviser))
     id = save_path(ann, "Payroll")
-    tab = invited("ada", :adviser).0.open_tab("/paths/{id}")
+    tab = invited("ada", :adviser).open_tab("/paths/{id}")
     tab.type("Reason to set it aside", "Saved by mistake")
     press_too_late(tab, "Set it aside", () => put_aside(al, id))
     expect tab.screen().contains("has changed") and tab.is_visible("Duplicate")
@@ -143,7 +143,7 @@ test "an adviser whose screen is out of date is refused, and shown the path as i
 test "Review's three tabs, and a path that's set aside, fit a phone" {
   set_time_limit(2m)
   play(() => {
-    (_, (ada, _)) = (publish_example(), invited("ada", :adviser))
+    (_, ada) = (publish_example(), invited("ada", :adviser))
     id = save_path(joined("annabel"), "Payroll", "My train ticket, and the hotel bill from May")
     put_aside(ada, id, :mistake)
     tab = ada.open_tab("/review?pile=set_aside")

@@ -472,7 +472,7 @@ test "every figure that an editor is sent matches a plain model" (seed: u64) wit
     var office = Office {
       dice: random.new(seed),
       editor: signed_in("admin"),
-      adviser: invited("ada", :adviser).0,
+      adviser: invited("ada", :adviser),
       employees: ["ann", "bo", "cy", "di", "eve"].map(name => joined(name)),
     }
 

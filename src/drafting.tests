@@ -44,7 +44,7 @@ test "an empty, unfinished or unchanged draft isn't published" with scenarios {
 test "an editor whose screen is behind can't publish or remove what they haven't seen"
     with scenarios {
   play(() => {
-    (admin, (ed, _)) = (publish_example(), invited("ed", :editor))
+    (admin, ed) = (publish_example(), invited("ed", :editor))
     stale = seen_draft(ed)
     reword_draft(admin, "Is it personal?", "Is it sensitive?")
     for call in [
@@ -62,7 +62,7 @@ test "an editor whose screen is behind can't publish or remove what they haven't
 
 test "when two editors fill the same open end at once, just one succeeds" with scenarios {
   play(() => {
-    editors = [invited("ed", :editor).0, invited("flo", :editor).0]
+    editors = [invited("ed", :editor), invited("flo", :editor)]
     replies = tasks.map_index(
       2,
       i => editors[i].post_call(Server.drafting.add_question("start", yes_or_no("Q{i}?"))),
@@ -74,7 +74,7 @@ test "when two editors fill the same open end at once, just one succeeds" with s
 
 test "employees and advisers can't see, edit or publish the draft" with scenarios {
   play(() => {
-    (outsider, _) = invited("ann", each(:employee, :adviser))
+    outsider = invited("ann", each(:employee, :adviser))
     expect outsider.send(Server.drafting.workbench()) fails e and e.kind is :forbidden
     for call in [Server.drafting.start_from_example(), Server.drafting.publish(Seen.of(0))] {
       expect outsider.send(call) fails e and e.message == "Only editors can work on the guide."

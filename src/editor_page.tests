@@ -23,7 +23,7 @@ fn add_service(tab: BrowserTab, answer: Str, name: Str) {
 
 // Returns the tab of an editor who has written one question, and led its first answer to Payroll.
 fn begin_guide() -> BrowserTab {
-  tab = invited("ed", :editor).0.open_tab("/")
+  tab = invited("ed", :editor).open_tab("/")
   tab.click("Write the guide")
   tab.type("Question", "Is it about pay?")
   tab.type("Answer 1", "Yes")
@@ -70,7 +70,7 @@ test "an editor adds, reorders and removes answers, but not one that leads somew
 test "one editor's rewording doesn't overwrite another's unasked" {
   play(() => {
     admin = publish_example()
-    (first, second) = (admin.open_tab("/editor"), invited("ed", :editor).0.open_tab("/editor"))
+    (first, second) = (admin.open_tab("/editor"), invited("ed", :editor).open_tab("/editor"))
     first.type("Question", "What's wrong?")
     second.type("Question", "What's it about?")
     first.click("Save question")
@@ -135,7 +135,7 @@ test "discarding the draft brings back the published guide" {
 
 test "Publish is stopped once if another editor changes the draft during the review" {
   play(() => {
-    (admin, (ed, _)) = (publish_example(), invited("ed", :editor))
+    (admin, ed) = (publish_example(), invited("ed", :editor))
     reword_draft(ed, "Is it personal?", "Is it sensitive?")
     tab = ed.open_tab("/editor")
     tab.click("Review and publish")
@@ -151,7 +151,7 @@ test "Publish is stopped once if another editor changes the draft during the rev
 
 test "what's typed for one question stays with it while the editor looks at another" {
   play(() => {
-    tab = invited("ed", :editor).0.open_tab("/editor")
+    tab = invited("ed", :editor).open_tab("/editor")
     tab.click("Start from an example")
     tab.type("Question", "What's wrong?")
     select(tab, "My job or my team → Is it personal?")

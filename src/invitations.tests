@@ -14,7 +14,8 @@ with scenarios, test_tabs
 
 test "a removed admin can't come back by inviting their home address" {
   play(() => {
-    (first, (second, id)) = (signed_in("admin"), invited("second", :admin))
+    (first, second) = (signed_in("admin"), invited("second", :admin))
+    id = id_of(first, "second")
     code = send_invitation(second, "a@home.example", :admin)
     _ = first.send(
       each(Server.people.set_disabled(id, true), Server.people.set_role(id, :employee))
@@ -27,7 +28,7 @@ fn reported(tab: BrowserTab) -> List<Text> { tab.texts(css(".withdrawn li")) }
 
 test "disabling an admin withdraws their open invitations for good, and says whose" {
   play(() => {
-    (second, _) = invited("second", :admin)
+    second = invited("second", :admin)
     code = send_invitation(second, "a@home.example", :admin)
     expect accepts(send_invitation(second, "b"))
     kill()
@@ -58,7 +59,7 @@ test "disabling an admin withdraws their open invitations for good, and says who
 
 test "an invitation belongs to whoever sent it last, and a withdrawn one can be sent afresh" {
   play(() => {
-    (first, (second, _)) = (signed_in("admin"), invited("second", :admin))
+    (first, second) = (signed_in("admin"), invited("second", :admin))
     older_codes = ["c", "d"].map(name => send_invitation(second, name))
     newer_code = send_invitation(first, "d")
     tab = first.open_tab("/people")
@@ -73,7 +74,7 @@ test "an invitation belongs to whoever sent it last, and a withdrawn one can be 
 test "the notice gathers the withdrawn addresses until it's dismissed" {
   play(() => {
     for (sender, invitees) in [("second", ["d", "c"]), ("third", ["e", "f"])] {
-      (admin, _) = invited(sender, :admin)
+      admin = invited(sender, :admin)
       for name in invitees { _ = send_invitation(admin, name) }
     }
 
@@ -98,7 +99,8 @@ test "the notice gathers the withdrawn addresses until it's dismissed" {
 
 test "an invitation that's accepted as its sender is disabled either stands or is reported" {
   play(() => {
-    (first, (second, id)) = (signed_in("admin"), invited("second", :admin))
+    (first, second) = (signed_in("admin"), invited("second", :admin))
+    id = id_of(first, "second")
     code = send_invitation(second, "a@home.example", :admin)
     (accept_after, disable_after) = each((0ms, 0ms), (0ms, 1ms), (0ms, 20ms), (1ms, 0ms))
     (is_accepted, told) = simulate(
@@ -122,7 +124,8 @@ test "an invitation that's accepted as its sender is disabled either stands or i
 
 test "an invitation that's sent as its sender is removed is refused or reported" {
   play(() => {
-    (first, (second, id)) = (signed_in("admin"), invited("second", :admin))
+    (first, second) = (signed_in("admin"), invited("second", :admin))
+    id = id_of(first, "second")
     removal = each(Server.people.set_disabled(id, true), Server.people.set_role(id, :editor))
     (reply, told) = simulate(
       only: [],
@@ -138,7 +141,8 @@ test "an invitation that's sent as its sender is removed is refused or reported"
 
 test "a crash can't remove an admin and leave their invitation" {
   play(() => {
-    (first, (second, id)) = (signed_in("admin"), invited("second", :admin))
+    (first, second) = (signed_in("admin"), invited("second", :admin))
+    id = id_of(first, "second")
     code = send_invitation(second, "a@home.example", :admin)
     _ = simulate(() => first.post_call(Server.people.set_disabled(id, true)))
     expect accepts(code) == can_sign_in("second")

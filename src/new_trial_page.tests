@@ -35,7 +35,7 @@ test "ticks last through a search or a filter, unless their situation stops bein
   (is_filter, is_cleared, is_lamp_shared) =
     (each(false, true), each(false, true), each(true, false))
   play(() => {
-    (editor, ann, (ada, _)) = (publish_example(), joined("ann"), invited("ada", :adviser))
+    (editor, ann, ada) = (publish_example(), joined("ann"), invited("ada", :adviser))
     _ = share_new(ann, ada, "Payroll", :offered("Expenses"), "A hotel")
     lamp = share_new(ann, ada, "Payroll", :offered("Facilities"), "B lamp")
     _ = share_new(ann, ada, "Payroll", :offered("Purchasing"), "C mouse")
@@ -70,7 +70,7 @@ test "a trial starts with just the ticked situations that are still shared, or i
   set_time_limit(5m)
   seed = u64(each(0..12))
   play(() => {
-    (editor, ann, (ada, _)) = (publish_example(), joined("ann"), invited("ada", :adviser))
+    (editor, ann, ada) = (publish_example(), joined("ann"), invited("ada", :adviser))
     all = List.filled_by(28, i => Text("Case {i.zero_pad(2)}"))
     paths = List.filled_by(
       all.size,
@@ -128,7 +128,7 @@ fn can_press(tab: BrowserTab, button: Str) -> Bool {
 
 test "the header's checkbox only affects the rows in sight, and an empty search says so" {
   play(() => {
-    (editor, ann, (ada, _)) = (publish_example(), joined("ann"), invited("ada", :adviser))
+    (editor, ann, ada) = (publish_example(), joined("ann"), invited("ada", :adviser))
     for i, words in ["A hotel", "B mouse", "C lamp", "D mouse"] {
       _ = share_new(ann, ada, "Payroll", :offered(services[i % 3]), words)
     }

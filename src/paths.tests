@@ -38,7 +38,7 @@ fn status_of(reader: TestClient, list: Str, part: Str, text: Str) -> Int {
 
 test "a list refuses a search or an order that's long enough to tie up the server" {
   play(() => {
-    (ada, _) = invited("ada", :adviser)
+    ada = invited("ada", :adviser)
     for list in ["paths/mine", "outcomes/list"] {
       for (part, separator) in [("search", " "), ("sort", ",")] {
         flood = List.filled_by(2_000, i => "a{i}").join(separator)
@@ -54,7 +54,7 @@ test "only an adviser can open someone else's path, and nobody else can withdraw
     (_, ann) = (publish_example(), joined("ann"))
     id = save_path(ann, "Payroll")
     for role in roles.Role.all {
-      (other, _) = invited("other-{role.name}", role)
+      other = invited("other-{role.name}", role)
       expect other.post_call(Server.paths.one(id)).status()
         == if role is :adviser { 200 } else { 404 }
       expect other.send(Server.paths.withdraw(id)) fails e and e.kind is :not_found
@@ -79,7 +79,7 @@ test "a path that stops short, runs on or has no edition isn't saved" {
 test "one account can't fill the advisers' queue" {
   set_time_limit(2m)
   play(() => {
-    (_, ann, (ada, _)) = (publish_example(), joined("ann"), invited("ada", :adviser))
+    (_, ann, ada) = (publish_example(), joined("ann"), invited("ada", :adviser))
     for _ in 0..210 { _ = ann.post_call(Server.paths.save(1, [3], "")) }
     _ = save_path(joined("bo"), "Payroll")
     expect ada.send(Server.outcomes.waiting_count()) == 201
@@ -89,7 +89,7 @@ test "one account can't fill the advisers' queue" {
 test "saves that race can't pass the limit, and an outcome or a withdrawal makes room" {
   set_time_limit(2m)
   play(() => {
-    (_, ann, (ada, _)) = (publish_example(), joined("ann"), invited("ada", :adviser))
+    (_, ann, ada) = (publish_example(), joined("ann"), invited("ada", :adviser))
     ids = List.filled_by(200, _ => ann.send(Server.paths.save(1, [3], "")))
     advise(ada, ids[0], :offered("Payroll"))
     ann.send(Server.paths.withdraw(ids[1]))
@@ -102,7 +102,7 @@ test "saves that race can't pass the limit, and an outcome or a withdrawal makes
 test "a path that's set aside frees a place, and can be brought back past the limit" {
   set_time_limit(2m)
   play(() => {
-    (_, ann, (ada, _)) = (publish_example(), joined("ann"), invited("ada", :adviser))
+    (_, ann, ada) = (publish_example(), joined("ann"), invited("ada", :adviser))
     saving = Server.paths.save(1, [3], "")
     ids = List.filled_by(200, _ => ann.send(saving))
     expect ann.send(saving) fails e and e.message.contains("200 paths waiting")

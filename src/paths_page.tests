@@ -38,7 +38,7 @@ test "an employee is told what editors see before they save" {
 
 test "an employee's list says how each path turned out" {
   play(() => {
-    (_, ann, (ada, _)) = (publish_example(), joined("ann"), invited("ada", :adviser))
+    (_, ann, ada) = (publish_example(), joined("ann"), invited("ada", :adviser))
     advise(ada, save_path(ann, "Payroll"), :offered("Expenses"))
     advise(ada, save_path(ann, "Facilities"), :offered("Facilities"))
     advise(ada, save_path(ann, "HR Services"), :missing("Legal"))
@@ -53,7 +53,7 @@ test "an employee's list says how each path turned out" {
 
 test "when the outcome comes, the drawing shows where the paths parted" {
   play(() => {
-    (_, ann, (ada, _)) = (publish_example(), joined("ann"), invited("ada", :adviser))
+    (_, ann, ada) = (publish_example(), joined("ann"), invited("ada", :adviser))
     id = save_path(ann, "Payroll")
     tab = ann.open_tab("/paths/{id}")
     expect tab.texts(css(".trail li"))
@@ -76,7 +76,7 @@ test "when the outcome comes, the drawing shows where the paths parted" {
 test "a path is found by the whole of a long note" {
   set_time_limit(2m)
   play(() => {
-    (_, (ada, _), note) = (publish_example(), invited("ada", :adviser), "Café ".repeat(200))
+    (_, ada, note) = (publish_example(), invited("ada", :adviser), "Café ".repeat(200))
     _ = (save_path(ada, "Purchasing", note), save_path(ada, "Payroll"))
     tab = ada.open_tab(each("/my-paths", "/review"))
     tab.type("Search", note)

@@ -52,11 +52,11 @@ test "the badges on People are clear of the names, and of each other" with scena
 
 test "only an admin can invite someone, give a role or disable an account" with scenarios {
   play(() => {
-    ((ann, ann_id), (_, bo_id)) =
-      (invited("ann", each(:employee, :adviser, :editor)), invited("bo"))
+    (admin, ann) = (signed_in("admin"), invited("ann", each(:employee, :adviser, :editor)))
+    _ = invited("bo")
     inviting = Server.people.invite("cy", "cy@example.com", :employee)
     expect ann.send(inviting) fails e and e.kind is :forbidden
-    for id in [ann_id, bo_id, id_of(signed_in("admin"), "admin")] {
+    for id in ["ann", "bo", "admin"].map(name => id_of(admin, name)) {
       expect ann.send(Server.people.set_role(id, :adviser)) fails e and e.kind is :forbidden
       expect ann.send(Server.people.set_disabled(id, true)) fails e and e.kind is :forbidden
     }
@@ -65,8 +65,9 @@ test "only an admin can invite someone, give a role or disable an account" with 
 
 test "only an admin can withdraw an invitation or enable an account" with scenarios {
   play(() => {
-    (admin, (ann, _), (_, bo_id)) =
-      (signed_in("admin"), invited("ann", each(:employee, :adviser, :editor)), invited("bo"))
+    (admin, ann) = (signed_in("admin"), invited("ann", each(:employee, :adviser, :editor)))
+    _ = invited("bo")
+    bo_id = id_of(admin, "bo")
     _ = admin.send(Server.people.set_disabled(bo_id, true))
     admin.send(Server.people.invite("cy", "cy@example.com", :adviser))
     withdrawing = Server.people.withdraw(id_of(admin, "cy"))
@@ -83,20 +84,22 @@ test "only an admin can withdraw an invitation or enable an account" with scenar
 
 test "an admin can disable another, even the first, but not themselves" with scenarios {
   play(() => {
-    ((ann, ann_id), first) = (invited("ann", :admin), signed_in("admin"))
+    (ann, first) = (invited("ann", :admin), signed_in("admin"))
     _ = ann.send(Server.people.set_disabled(id_of(ann, "admin"), true))
     expect first.send(Server.people.list()) fails e and e.kind is :signed_out
-    expect ann.send(Server.people.set_disabled(ann_id, true)) fails e and e.kind is :forbidden
+    expect ann.send(Server.people.set_disabled(id_of(ann, "ann"), true)) fails e
+      and e.kind is :forbidden
   })
 }
 
 test "when two admins demote or disable each other at once, one is left" with scenarios {
   play(() => {
     admins = [invited("ann", :admin), invited("bo", :admin)]
+    ids = ["ann", "bo"].map(name => id_of(admins[0], name))
     disablers = each(0, 1, 2)
     replies = simulate(only: [], () => tasks.map_index(2, i => {
-      other = admins[1 - i].1
-      admins[i].0.post_call(
+      other = ids[1 - i]
+      admins[i].post_call(
         if i < disablers {
           Server.people.set_disabled(other, true)
         } else {

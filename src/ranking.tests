@@ -27,7 +27,7 @@ fn counts_by_wording(editor: TestClient, id: Str) -> List<Int> {
 
 test "a late outcome counts against the words that the person read, even after a restart" {
   play(() => {
-    (editor, (ada, _)) = (publish_example(), invited("ada", :adviser))
+    (editor, ada) = (publish_example(), invited("ada", :adviser))
     id = junction_of(editor, pay_question).question_id
     advise(ada, save_path(joined("ann"), "Payroll"), :offered("Expenses"))
     late = save_path(joined("bo"), "Payroll")
@@ -46,7 +46,7 @@ test "a late outcome counts against the words that the person read, even after a
 
 test "a stray space doesn't take the worst question off the ranking" {
   play(() => {
-    (editor, (ada, _)) = (publish_example(), invited("ada", :adviser))
+    (editor, ada) = (publish_example(), invited("ada", :adviser))
     advise(ada, save_path(joined("ann"), "Payroll"), :offered("Expenses"))
     reword_draft(editor, pay_question, "{pay_question} ")
     reword_draft(editor, "Is it personal?", "Is it private?")
@@ -109,7 +109,7 @@ test "a count restarts just when its question reads differently" (
 
 test "correcting an outcome moves its blame" {
   play(() => {
-    (editor, (ada, _)) = (publish_example(), invited("ada", :adviser))
+    (editor, ada) = (publish_example(), invited("ada", :adviser))
     id = save_path(joined("ann"), "Expenses")
     advise(ada, id, :offered("Budget Office"))
     expect culprits(editor) == ["Has the money been spent? 1"]
@@ -122,7 +122,7 @@ test "correcting an outcome moves its blame" {
 
 test "a question that has been removed still takes the blame for those who answered it" {
   play(() => {
-    (editor, (ada, _)) = (publish_example(), invited("ada", :adviser))
+    (editor, ada) = (publish_example(), invited("ada", :adviser))
     (path, pay) = (save_path(joined("ann"), "Payroll"), junction_of(editor, pay_question))
     replace_with_service(editor, pay_question, "Finance")
     publish_draft(editor)

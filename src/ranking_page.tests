@@ -15,7 +15,7 @@ with scenarios, test_tabs
 
 // Records thirteen outcomes for five people, and returns the admin.
 fn busy_office() -> TestClient {
-  (admin, (ada, _)) = (publish_example(), invited("ada", :adviser))
+  (admin, ada) = (publish_example(), invited("ada", :adviser))
   [ann, bo, cy, di, ed] = ["ann", "bo", "cy", "di", "ed"].map(name => joined(name)) else never
 
   // The question about pay misleads three people, and one of them twice.
@@ -170,7 +170,7 @@ test "when a missing service replaces a question, the ranking says so and keeps 
 
 test "missing services that tie are in alphabetical order, whatever their accents" {
   play(() => {
-    (editor, ann, (ada, _)) = (publish_example(), joined("ann"), invited("ada", :adviser))
+    (editor, ann, ada) = (publish_example(), joined("ann"), invited("ada", :adviser))
     for name in ["Zoo", "École", "Archive", "Fleet"] {
       advise(ada, save_path(ann, "Payroll"), :missing(name))
     }
@@ -187,7 +187,7 @@ test "missing services that tie are in alphabetical order, whatever their accent
 
 test "wrong turns that tie are in alphabetical order, whatever their case, in a trial too" {
   play(() => {
-    (editor, ann, (ada, _)) = (publish_example(), joined("ann"), invited("ada", :adviser))
+    (editor, ann, ada) = (publish_example(), joined("ann"), invited("ada", :adviser))
     :question(first) = editor.send(Server.drafting.workbench()).root else never
     var typed = QuestionForm(first)
     typed.answers[0].label = "eLearning, equipment or access"

@@ -15,7 +15,7 @@ test "an adviser takes the oldest path, sees where it parted, and records the ou
     (_, ann) = (publish_example(), joined("ann"))
     id = save_path(ann, "Payroll")
     _ = (save_path(joined("cy"), "Facilities"), save_path(joined("bo"), "Facilities"))
-    tab = invited("ada", :adviser).0.open_tab("/")
+    tab = invited("ada", :adviser).open_tab("/")
     tab.click("Review (3)")
     expect tab.texts(css(".row-link")) == ["ann", "cy", "bo"]
     tab.click("Employee")
@@ -43,7 +43,7 @@ test "an adviser records a missing service, and then corrects that" {
   play(() => {
     _ = publish_example()
     id = save_path(joined("ann"), "Payroll")
-    tab = invited("ada", :adviser).0.open_tab("/paths/{id}")
+    tab = invited("ada", :adviser).open_tab("/paths/{id}")
     tab.click("One that the guide didn't offer")
     tab.type("Missing service", "Pensions")
     tab.click("Record outcome")
@@ -62,7 +62,7 @@ test "an adviser writes a situation from scratch, and a right result removes it"
   play(() => {
     (_, ann) = (publish_example(), joined("ann"))
     id = save_path(ann, "Payroll", "Room 12, 3 May")
-    tab = invited("ada", :adviser).0.open_tab("/paths/{id}")
+    tab = invited("ada", :adviser).open_tab("/paths/{id}")
     choose_service(tab, "Expenses")
     expect tab.value(situation_field) == "" and tab.screen().contains("Name nobody")
     tab.type(situation_field, "a".repeat(301))
@@ -86,7 +86,7 @@ test "a situation that's typed for one path doesn't turn up in another's form" {
   play(() => {
     _ = publish_example()
     for name in ["ann", "bo"] { _ = save_path(joined(name), "Payroll") }
-    tab = invited("ada", :adviser).0.open_tab("/review")
+    tab = invited("ada", :adviser).open_tab("/review")
     for name in ["ann", "bo"] {
       tab.click(name)
       choose_service(tab, "Expenses")
@@ -99,9 +99,9 @@ test "a situation that's typed for one path doesn't turn up in another's form" {
 
 test "an adviser is shown a colleague's outcome before they can replace it" {
   play(() => {
-    (_, (al, _)) = (publish_example(), invited("al", :adviser))
+    (_, al) = (publish_example(), invited("al", :adviser))
     id = save_path(joined("ann"), "Payroll")
-    tab = invited("ada", :adviser).0.open_tab("/paths/{id}")
+    tab = invited("ada", :adviser).open_tab("/paths/{id}")
     choose_service(tab, "Expenses")
     advise(al, id, :offered("Facilities"))
     wait(15s)
@@ -118,7 +118,7 @@ test "an adviser who types Tax doesn't get Payroll" {
     editor = publish_example()
     replace_with_service(editor, "Is it personal?", "Tax")
     publish_draft(editor)
-    tab = invited("ada", :adviser).0.open_tab("/paths/{save_path(joined("ann"), "Facilities")}")
+    tab = invited("ada", :adviser).open_tab("/paths/{save_path(joined("ann"), "Facilities")}")
     choose_service(tab, "Tax")
     expect tab.value("Service needed") == "Tax"
   })
@@ -128,7 +128,7 @@ test "an adviser can tell two colleagues of the same name apart" {
   play(() => {
     _ = publish_example()
     ids = ["one", "two"].map(it => save_path(joined(it, shown_as: "Sam Lee"), "Payroll"))
-    tab = invited("ada", :adviser).0.open_tab("/review")
+    tab = invited("ada", :adviser).open_tab("/review")
     expect tab.texts(css("td:first-child"))
       == ["Sam Lee one@example.com", "Sam Lee two@example.com"]
     tab.type("Search", "two@")
@@ -146,7 +146,7 @@ test "an adviser can tell two colleagues of the same name apart" {
 test "Review and a path's page fit a phone, even with a long address" {
   name = each("two", "w".repeat(64))
   play(() => {
-    (_, (ada, _)) = (publish_example(), invited("ada", :adviser))
+    (_, ada) = (publish_example(), invited("ada", :adviser))
     owner = joined(name, shown_as: "Sam Lee")
     id = save_path(owner, "Payroll", "My train ticket")
     advise(ada, save_path(owner, "Payroll"), :offered("Expenses"))
@@ -161,7 +161,7 @@ test "Review and a path's page fit a phone, even with a long address" {
 
 test "a path that's saved while Review is open appears there" {
   play(() => {
-    (_, tab) = (publish_example(), invited("ada", :adviser).0.open_tab("/review"))
+    (_, tab) = (publish_example(), invited("ada", :adviser).open_tab("/review"))
     _ = save_path(joined("ann"), "Payroll")
     wait(15s)
     expect tab.texts(css("td:first-child")) == ["ann ann@example.com"]

@@ -12,7 +12,7 @@ with scenarios
 
 test "a situation has up to 300 characters, and only goes with a wrong or missing result" {
   play(() => {
-    (_, ann, (ada, _)) = (publish_example(), joined("ann"), invited("ada", :adviser))
+    (_, ann, ada) = (publish_example(), joined("ann"), invited("ada", :adviser))
     id = save_path(ann, "Payroll")
     expect advise(ada, id, :offered("Payroll"), hotel) fails e
       and e.message == "A right result can't have a situation."
@@ -33,7 +33,7 @@ test "a situation has up to 300 characters, and only goes with a wrong or missin
 
 test "a blank situation is none" {
   play(() => {
-    (_, ann, (ada, _)) = (publish_example(), joined("ann"), invited("ada", :adviser))
+    (_, ann, ada) = (publish_example(), joined("ann"), invited("ada", :adviser))
     id = save_path(ann, "Payroll")
     for blank in ["", " \n", "\u{a0}\u{200b}"] {
       for service in ["Expenses", "Payroll"] {
@@ -48,8 +48,7 @@ test "a blank situation is none" {
 test "only its owner shares or declines a situation, whatever their role" {
   role = Role.all[each(0..4)]
   play(() => {
-    (admin, (ann, _), (ada, _)) =
-      (publish_example(), invited("ann", role), invited("ada", :adviser))
+    (admin, ann, ada) = (publish_example(), invited("ann", role), invited("ada", :adviser))
     id = save_path(ann, "Payroll")
     advise(ada, id, :offered("Expenses"), hotel)
     seen = Seen.of(situation_on(ann, id))
@@ -72,7 +71,7 @@ test "only its owner shares or declines a situation, whatever their role" {
 test "a correction asks again just when it changes the words or the needed service" {
   is_shared = each(true, false)
   play(() => {
-    (_, ann, (ada, _)) = (publish_example(), joined("ann"), invited("ada", :adviser))
+    (_, ann, ada) = (publish_example(), joined("ann"), invited("ada", :adviser))
     id = save_path(ann, "Payroll")
     advise(ada, id, :offered("Expenses"), hotel)
     corrections: List<(Needed, Text, Bool)> = [
@@ -96,7 +95,7 @@ test "a correction asks again just when it changes the words or the needed servi
 
 test "an answer that arrives late doesn't undo a newer one, or share what was written afresh" {
   play(() => {
-    (_, ann, (ada, _)) = (publish_example(), joined("ann"), invited("ada", :adviser))
+    (_, ann, ada) = (publish_example(), joined("ann"), invited("ada", :adviser))
     id = save_path(ann, "Payroll")
     advise(ada, id, :offered("Expenses"), hotel)
     share(ann, id, false)
@@ -112,7 +111,7 @@ test "an answer that arrives late doesn't undo a newer one, or share what was wr
 
 test "words that are corrected as their owner shares them aren't shared" {
   play(() => {
-    (_, ann, (ada, _)) = (publish_example(), joined("ann"), invited("ada", :adviser))
+    (_, ann, ada) = (publish_example(), joined("ann"), invited("ada", :adviser))
     id = save_path(ann, "Payroll")
     advise(ada, id, :offered("Expenses"), hotel)
     attempts = [

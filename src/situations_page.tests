@@ -3,7 +3,7 @@ import test_tabs { BrowserTab, css }
 import server/scenarios { wait }
 import ./main { play }
 import ./paths
-import ./scenes/accounts { invited, joined }
+import ./scenes/accounts { id_of, invited, joined }
 import ./scenes/advice { Needed, advise, hotel, save_path, share, share_new, situation_on }
 import ./scenes/guides { pay_question, publish_draft, publish_example, reword_draft }
 
@@ -11,7 +11,7 @@ with scenarios, test_tabs
 
 test "the link counts what awaits an answer, and the owner can change their mind" {
   play(() => {
-    (_, ann, (ada, _)) = (publish_example(), joined("ann"), invited("ada", :adviser))
+    (_, ann, ada) = (publish_example(), joined("ann"), invited("ada", :adviser))
     id = save_path(ann, "Payroll")
     advise(ada, id, :offered("Expenses"), hotel)
     advise(ada, save_path(ann, "Payroll"), :offered("Expenses"), "A taxi")
@@ -38,7 +38,7 @@ test "the link counts what awaits an answer, and the owner can change their mind
 
 test "sharing is refused if the words change on screen, and the new ones are shown" {
   play(() => {
-    (_, ann, (ada, _)) = (publish_example(), joined("ann"), invited("ada", :adviser))
+    (_, ann, ada) = (publish_example(), joined("ann"), invited("ada", :adviser))
     id = save_path(ann, "Payroll")
     advise(ada, id, :offered("Expenses"), hotel)
     tab = ann.open_tab("/paths/{id}")
@@ -58,7 +58,7 @@ test "the service needed is on the first screen, before the situation, at any wi
   set_time_limit(2m)
   note = each("", "A long story. ".repeat(70))
   play(() => {
-    (_, ann, (ada, _)) = (publish_example(), joined("ann"), invited("ada", :adviser))
+    (_, ann, ada) = (publish_example(), joined("ann"), invited("ada", :adviser))
     id = save_path(ann, "Payroll", note)
     advise(ada, id, :offered("Expenses"), hotel)
     tab = ann.open_tab("/paths/{id}")
@@ -95,10 +95,10 @@ fn listed(tab: BrowserTab) -> List<Text> {
 
 test "an editor reads a situation once it's shared, and nothing else of its path" {
   play(() => {
-    (_, (ann, ann_id), (ada, _)) = (publish_example(), invited("annabel"), invited("ada", :adviser))
+    (admin, ann, ada) = (publish_example(), invited("annabel"), invited("ada", :adviser))
     id = save_path(ann, "Payroll", "Room 12, 3 May")
     advise(ada, id, :offered("Expenses"), hotel, "Bring the receipt")
-    tab = invited("ed", :editor).0.open_tab("/ranking")
+    tab = invited("ed", :editor).open_tab("/ranking")
     expect tab.texts(css(".score small"))[0] == "100% of 1 person"
     for target in [pay_question, "Reword"] { tab.click(target) }
     expect not tab.received_text().contains("hotel")
@@ -110,7 +110,7 @@ test "an editor reads a situation once it's shared, and nothing else of its path
     tab.click(pay_question)
     expect tab.texts(css(".situations li")) == ["{hotel} Needed Expenses"]
     expect tab.received_text().contains("hotel")
-    for secret in ["Room 12", "receipt", "annabel", ann_id, id] {
+    for secret in ["Room 12", "receipt", "annabel", id_of(admin, "annabel"), id] {
       expect not tab.received_text().contains(secret)
     }
   })
@@ -118,7 +118,7 @@ test "an editor reads a situation once it's shared, and nothing else of its path
 
 test "a correction hides a situation until it's shared again, unless it's only to the reply" {
   play(() => {
-    (editor, ann, (ada, _)) = (publish_example(), joined("ann"), invited("ada", :adviser))
+    (editor, ann, ada) = (publish_example(), joined("ann"), invited("ada", :adviser))
     (id, tab) = (share_new(ann, ada, "Payroll", :offered("Expenses"), hotel), editor.open_tab("/"))
     advisers_tab = ada.open_tab("/paths/{id}")
     advisers_tab.click("Correct the outcome")
@@ -138,7 +138,7 @@ test "a correction hides a situation until it's shared again, unless it's only t
 
 test "situations go in alphabetical order, under the words that were read or the missing service" {
   play(() => {
-    (editor, ann, (ada, _)) = (publish_example(), joined("ann"), invited("ada", :adviser))
+    (editor, ann, ada) = (publish_example(), joined("ann"), invited("ada", :adviser))
     for words in ["Zoo tickets", "a hotel", "École fees", "Bus fare"] {
       _ = share_new(ann, ada, "Payroll", :offered("Expenses"), words)
     }

@@ -23,7 +23,7 @@ fn listed(reader: TestClient) -> List<Text> {
 
 test "a trial needs a draft that's fit to publish, and that has each needed service" {
   play(() => {
-    (editor, (ada, _)) = (publish_example(), invited("ada", :adviser))
+    (editor, ada) = (publish_example(), invited("ada", :adviser))
     _ = share_new(joined("bo"), ada, "HR Services", :missing("Legal"), "My will")
     expect start_trial(editor, ["My will"]) fails e and e.message.contains("leads to Legal")
 
@@ -48,7 +48,7 @@ test "a trial needs a draft that's fit to publish, and that has each needed serv
 
 test "a trial has 1 to 10 situations, which are all shared" {
   play(() => {
-    (editor, ann, (ada, _)) = (publish_example(), joined("ann"), invited("ada", :adviser))
+    (editor, ann, ada) = (publish_example(), joined("ann"), invited("ada", :adviser))
     ids = List.filled_by(
       11,
       i => situation_on(ann, share_new(ann, ada, "Payroll", :offered("Expenses"), "Trip {i}")).id,
@@ -78,7 +78,7 @@ test "a trial has 1 to 10 situations, which are all shared" {
 
 test "only editors and admins start and close trials, one at a time and for good" {
   play(() => {
-    (admin, ann, (ada, _), (ed, _)) =
+    (admin, ann, ada, ed) =
       (publish_example(), joined("ann"), invited("ada", :adviser), invited("ed", :editor))
     _ = share_new(ann, ada, "Payroll", :offered("Expenses"), hotel)
     starting = Server.trials.start(seen_draft(ed), ids_of(ed, [hotel]))
@@ -102,7 +102,7 @@ test "only editors and admins start and close trials, one at a time and for good
 
 test "when two editors start a trial at once, just one succeeds" {
   play(() => {
-    (editors, (ada, _)) = ([publish_example(), invited("ed", :editor).0], invited("ada", :adviser))
+    (editors, ada) = ([publish_example(), invited("ed", :editor)], invited("ada", :adviser))
     _ = share_new(joined("ann"), ada, "Payroll", :offered("Expenses"), hotel)
     starting = Server.trials.start(seen_draft(editors[0]), ids_of(editors[0], [hotel]))
     replies = simulate(only: [], () => tasks.map_index(2, i => editors[i].post_call(starting)))
@@ -116,7 +116,7 @@ type Ending = decline | new_words | new_need | right_result | blank
 test "however its sharing ends, a situation leaves every trial for good" {
   ending = Ending.all[each(0..5)]
   play(() => {
-    (editor, ann, (ada, _)) = (publish_example(), joined("ann"), invited("ada", :adviser))
+    (editor, ann, ada) = (publish_example(), joined("ann"), invited("ada", :adviser))
     id = share_new(ann, ada, "Payroll", :offered("Expenses"), hotel)
     _ = share_new(ann, ada, "Payroll", :offered("Expenses"), "A taxi")
     editor.send(Server.trials.close(start_trial(editor, [hotel, "A taxi"])))

@@ -80,7 +80,7 @@ test "an editor closes a trial, which stays in the list, where the newest is fir
 
 test "an editor picks situations and starts a trial, and is told why if it's refused" {
   play(() => {
-    (editor, ann, (ada, _)) = (publish_example(), joined("ann"), invited("ada", :adviser))
+    (editor, ann, ada) = (publish_example(), joined("ann"), invited("ada", :adviser))
     tab = editor.open_tab("/trials")
     expect tab.is_visible("No trial has been started yet.")
     expect not ada.open_tab("/trials").is_visible("Start a trial")
@@ -117,7 +117,7 @@ test "an editor picks situations and starts a trial, and is told why if it's ref
 test "every screen with situations or trials fits a phone, even with the longest words" {
   set_time_limit(3m)
   play(() => {
-    (admin, ann, bo, (ada, _)) =
+    (admin, ann, bo, ada) =
       (publish_example(), joined("ann"), joined("bo"), invited("ada", :adviser))
     longest = ["W".repeat(300), "A word ".repeat(42) + "more"]
     ids = longest.map(words => share_new(ann, ada, "Payroll", :offered("Expenses"), words))
@@ -161,7 +161,7 @@ test "every screen with situations or trials fits a phone, even with the longest
 test "an admin's six links fit the bar at any width" {
   set_time_limit(2m)
   play(() => {
-    (admin, (ada, _)) = (publish_example(), invited("ada", :adviser))
+    (admin, ada) = (publish_example(), invited("ada", :adviser))
     advise(ada, save_path(admin, "Payroll"), :offered("Expenses"), hotel)
     tab = admin.open_tab("/trials")
     for width in [320, 740, 768, 769, 860, 1000, 1152, 1280] {

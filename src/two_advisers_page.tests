@@ -18,9 +18,9 @@ with scenarios, test_tabs
 data Desk { editor: TestClient, ann: TestClient, al: TestClient, id: Text, tab: BrowserTab }
 
 fn open_desk() -> Desk {
-  (editor, ann, (al, _)) = (publish_example(), joined("ann"), invited("al", :adviser))
+  (editor, ann, al) = (publish_example(), joined("ann"), invited("al", :adviser))
   id = save_path(ann, "Payroll")
-  Desk { editor, ann, al, id, tab: invited("ada", :adviser).0.open_tab("/paths/{id}") }
+  Desk { editor, ann, al, id, tab: invited("ada", :adviser).open_tab("/paths/{id}") }
 }
 
 fn Desk.is_stopped(self) -> Bool {

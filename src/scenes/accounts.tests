@@ -60,11 +60,10 @@ pub fn sign_in_by_form(tab: BrowserTab, name: Str, password: Str) {
   tab.click("Sign in")
 }
 
-// Returns someone whom the admin has invited, and their account's id.
-pub fn invited(name: Str, role: Role = :employee) -> (TestClient, Text) {
-  admin = signed_in("admin")
-  expect accepts(send_invitation(admin, name, role))
-  (signed_in(name), id_of(admin, name))
+// Returns someone who has accepted the first admin's invitation.
+pub fn invited(name: Str, role: Role = :employee) -> TestClient {
+  expect accepts(send_invitation(signed_in("admin"), name, role))
+  signed_in(name)
 }
 
 // Returns the code in the mailed link.
