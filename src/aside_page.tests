@@ -8,6 +8,7 @@ import ./ranking
 import ./scenes/accounts { invited, joined }
 import ./scenes/advice { advise, piles, put_aside, put_back, save_path }
 import ./scenes/guides { publish_example }
+import ./scenes/office { Office, open_office }
 import ./scenes/screens { choose_service }
 
 with scenarios, test_tabs
@@ -26,7 +27,7 @@ fn listed_under(tab: BrowserTab, pile: Str) -> List<Text> {
 
 test "an adviser sets a duplicate aside, its owner reads why, and another brings it back" {
   play(() => {
-    (_, ann, ada) = (publish_example(), joined("ann"), invited("ada", :adviser))
+    Office { ann, ada, .. } = open_office()
     (_, id) = (save_path(ann, "Payroll"), save_path(ann, "Payroll", "Hotel bill"))
     _ = save_path(joined("bo"), "Facilities")
     tab = ada.open_tab("/paths/{id}")
@@ -68,7 +69,7 @@ test "an adviser sets a duplicate aside, its owner reads why, and another brings
 
 test "Set aside lists the newest saved first, and the lists sort by what they show" {
   play(() => {
-    (_, ann, ada) = (publish_example(), joined("ann"), invited("ada", :adviser))
+    Office { ann, ada, .. } = open_office()
     ids = ["Payroll", "Expenses", "Facilities", "Purchasing"].map(it => save_path(ann, it))
     advise(ada, ids[0], :offered("Payroll"))
     for (i, reason) in [(1, Reason.duplicate), (2, Reason.mistake), (0, Reason.unknown)] {
@@ -119,9 +120,10 @@ fn press_too_late(tab: BrowserTab, button: Str, change: fn()) {
 
 test "an adviser whose screen is out of date is refused, and shown the path as it now is" {
   play(() => {
-    (_, ann, al) = (publish_example(), joined("ann"), invited("al", :adviser))
+    Office { ann, ada, .. } = open_office()
+    al = invited("al", :adviser)
     id = save_path(ann, "Payroll")
-    tab = invited("ada", :adviser).open_tab("/paths/{id}")
+    tab = ada.open_tab("/paths/{id}")
     tab.type("Reason to set it aside", "Saved by mistake")
     press_too_late(tab, "Set it aside", () => put_aside(al, id))
     expect tab.screen().contains("has changed") and tab.is_visible("Duplicate")
@@ -143,7 +145,8 @@ test "an adviser whose screen is out of date is refused, and shown the path as i
 test "Review's three tabs, and a path that's set aside, fit a phone" {
   set_time_limit(2m)
   play(() => {
-    (_, ada) = (publish_example(), invited("ada", :adviser))
+    _ = publish_example()
+    ada = invited("ada", :adviser)
     id = save_path(joined("annabel"), "Payroll", "My train ticket, and the hotel bill from May")
     put_aside(ada, id, :mistake)
     tab = ada.open_tab("/review?pile=set_aside")

@@ -57,7 +57,8 @@ test "a missing guide and a mangled link are explained, and a visitor sees neith
 
 test "a double click answers only one question" {
   play(() => {
-    (_, tab) = (publish_example(), joined("ann").open_tab("/"))
+    _ = publish_example()
+    tab = joined("ann").open_tab("/")
     tab.double_click("Equipment or access")
     expect tab.texts(css("h1")) == ["Is something broken?"]
   })

@@ -3,9 +3,8 @@ import random
 import test_tabs { BrowserTab, css }
 import server/scenarios { TestClient, wait }
 import ./main { play }
-import ./scenes/accounts { invited, joined }
 import ./scenes/advice { share, share_new }
-import ./scenes/guides { publish_example }
+import ./scenes/office { Office, open_office }
 import ./scenes/screens { checkbox }
 import ./trials
 
@@ -35,7 +34,7 @@ test "ticks last through a search or a filter, unless their situation stops bein
   (is_filter, is_cleared, is_lamp_shared) =
     (each(false, true), each(false, true), each(true, false))
   play(() => {
-    (editor, ann, ada) = (publish_example(), joined("ann"), invited("ada", :adviser))
+    Office { admin: editor, ann, ada } = open_office()
     _ = share_new(ann, ada, "Payroll", :offered("Expenses"), "A hotel")
     lamp = share_new(ann, ada, "Payroll", :offered("Facilities"), "B lamp")
     _ = share_new(ann, ada, "Payroll", :offered("Purchasing"), "C mouse")
@@ -70,7 +69,7 @@ test "a trial starts with just the ticked situations that are still shared, or i
   set_time_limit(5m)
   seed = u64(each(0..12))
   play(() => {
-    (editor, ann, ada) = (publish_example(), joined("ann"), invited("ada", :adviser))
+    Office { admin: editor, ann, ada } = open_office()
     all = List.filled_by(28, i => Text("Case {i.zero_pad(2)}"))
     paths = List.filled_by(
       all.size,
@@ -128,7 +127,7 @@ fn can_press(tab: BrowserTab, button: Str) -> Bool {
 
 test "the header's checkbox only affects the rows in sight, and an empty search says so" {
   play(() => {
-    (editor, ann, ada) = (publish_example(), joined("ann"), invited("ada", :adviser))
+    Office { admin: editor, ann, ada } = open_office()
     for i, words in ["A hotel", "B mouse", "C lamp", "D mouse"] {
       _ = share_new(ann, ada, "Payroll", :offered(services[i % 3]), words)
     }

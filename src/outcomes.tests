@@ -9,7 +9,8 @@ import ./scenes/accounts { id_of, invited, joined, signed_in }
 import ./scenes/advice {
   advise, first_outcome, piles, put_aside, put_back, save_path, seen_path, share_new, situation_on,
 }
-import ./scenes/guides { publish_example, replace_with_service }
+import ./scenes/guides { replace_with_service }
+import ./scenes/office { Office, open_office }
 import ./scenes/trial_runs { start_trial }
 import ./trials
 
@@ -17,8 +18,8 @@ with scenarios
 
 test "only an adviser can list everyone's paths or record an outcome, and only while they are one" {
   play(() => {
-    (admin, ann, ed, ada) =
-      (publish_example(), joined("ann"), invited("ed", :editor), invited("ada", :adviser))
+    Office { admin, ann, ada } = open_office()
+    ed = invited("ed", :editor)
     recording = first_outcome(save_path(ann, "Payroll"), :offered([3]))
     expect ada.send(Server.outcomes.list(:waiting, Query {})).total == 1
     _ = admin.send(Server.people.set_role(id_of(admin, "ada"), :employee))
@@ -34,8 +35,8 @@ test "only an adviser can list everyone's paths or record an outcome, and only w
 
 test "an outcome has to be a service, and one that was offered isn't missing" {
   play(() => {
-    (_, ada) = (publish_example(), invited("ada", :adviser))
-    id = save_path(joined("ann"), "Payroll")
+    Office { ann, ada, .. } = open_office()
+    id = save_path(ann, "Payroll")
     expect ada.send(first_outcome(id, :offered([1]))) fails e
       and e.message.contains("Choose one of the services")
     expect ada.send(first_outcome(id, :missing("it  help desk"))) fails e
@@ -45,9 +46,9 @@ test "an outcome has to be a service, and one that was offered isn't missing" {
 
 test "when two advisers record at once, the second is told and the first stands" {
   play(() => {
-    _ = publish_example()
-    advisers = [invited("ada", :adviser), invited("al", :adviser)]
-    id = save_path(joined("ann"), "Payroll")
+    Office { ann, ada, .. } = open_office()
+    advisers = [ada, invited("al", :adviser)]
+    id = save_path(ann, "Payroll")
     replies = simulate(
       only: [],
       () => tasks.map_index(2, i => advisers[i].post_call(first_outcome(id, :offered([2, i])))),
@@ -60,8 +61,8 @@ test "when two advisers record at once, the second is told and the first stands"
 
 test "a path is either withdrawn or given an outcome, and never both" {
   play(() => {
-    _ = publish_example()
-    people = [joined("ann"), invited("ada", :adviser)]
+    Office { ann, ada, .. } = open_office()
+    people = [ann, ada]
     id = save_path(people[0], "Payroll")
     attempts = [Server.paths.withdraw(id), first_outcome(id, :offered([3]))]
     first = each(0, 1)
@@ -76,8 +77,8 @@ test "a path is either withdrawn or given an outcome, and never both" {
 
 test "a path that's set aside is in the third pile alone, and comes back as it was saved" {
   play(() => {
-    (editor, ann, ada, al) =
-      (publish_example(), joined("ann"), invited("ada", :adviser), invited("al", :adviser))
+    Office { admin: editor, ann, ada } = open_office()
+    al = invited("al", :adviser)
     (first, second) = (save_path(ann, "Payroll"), save_path(ann, "Payroll", "Hotel bill"))
     bos = save_path(joined("bo"), "Facilities")
     saved = ann.send(Server.paths.one(second))
@@ -112,8 +113,8 @@ test "a path that's set aside is in the third pile alone, and comes back as it w
 
 test "only an adviser sets a path aside, brings it back or lists those that are" {
   play(() => {
-    (admin, ann, bo) = (publish_example(), joined("ann"), joined("bo"))
-    (ed, ada) = (invited("ed", :editor), invited("ada", :adviser))
+    Office { admin, ann, ada } = open_office()
+    (bo, ed) = (joined("bo"), invited("ed", :editor))
     (first, second) = (save_path(ann, "Payroll"), save_path(ann, "Payroll"))
     put_aside(ada, second)
     for other in [ann, bo, ed, admin] {
@@ -147,7 +148,7 @@ test "only an adviser sets a path aside, brings it back or lists those that are"
 
 test "a path that has changed isn't set aside or brought back, even if it has changed back" {
   play(() => {
-    (_, ann, ada) = (publish_example(), joined("ann"), invited("ada", :adviser))
+    Office { ann, ada, .. } = open_office()
     id = save_path(ann, "Payroll")
     var stale = List<Seen<Int>>()
     for step in 0..5 {
@@ -175,8 +176,8 @@ test "a path that has changed isn't set aside or brought back, even if it has ch
 
 test "when two advisers set a path aside at once, the second is told and the first's reason stands" {
   play(() => {
-    (_, ann) = (publish_example(), joined("ann"))
-    advisers = [invited("ada", :adviser), invited("al", :adviser)]
+    Office { ann, ada, .. } = open_office()
+    advisers = [ada, invited("al", :adviser)]
     id = save_path(ann, "Payroll")
     replies = simulate(
       only: [],
@@ -200,7 +201,7 @@ test "when two advisers set a path aside at once, the second is told and the fir
 test "a path that's withdrawn or recorded just as it's set aside doesn't stay aside" {
   (is_withdrawn, first) = (each(false, true), each(0, 1))
   play(() => {
-    (_, ann, ada) = (publish_example(), joined("ann"), invited("ada", :adviser))
+    Office { ann, ada, .. } = open_office()
     id = save_path(ann, "Payroll")
     people = [copy ada, if is_withdrawn { ann } else { invited("al", :adviser) }]
     attempts = [
@@ -222,7 +223,7 @@ test "a path that's withdrawn or recorded just as it's set aside doesn't stay as
 test "a right result or a missing service leaves every figure while it's set aside" {
   need: Need = each(Need.offered([1, 0]), Need.missing("Legal"))
   play(() => {
-    (editor, ann, ada) = (publish_example(), joined("ann"), invited("ada", :adviser))
+    Office { admin: editor, ann, ada } = open_office()
     (wrong, waiting) = (save_path(ann, "Payroll"), save_path(ann, "Facilities"))
     advise(ada, wrong, :offered("Expenses"))
     without = editor.send(Server.ranking.overview())
@@ -247,7 +248,7 @@ test "a right result or a missing service leaves every figure while it's set asi
 
 test "a wrong result isn't set aside, and one that's corrected to wrong counts again" {
   play(() => {
-    (editor, ann, ada) = (publish_example(), joined("ann"), invited("ada", :adviser))
+    Office { admin: editor, ann, ada } = open_office()
     id = save_path(ann, "Payroll")
     advise(ada, id, :offered("Payroll"))
     put_aside(ada, id)
@@ -260,7 +261,7 @@ test "a wrong result isn't set aside, and one that's corrected to wrong counts a
 
 test "setting a path aside leaves its situation shared, and in its trial" {
   play(() => {
-    (editor, ann, ada) = (publish_example(), joined("ann"), invited("ada", :adviser))
+    Office { admin: editor, ann, ada } = open_office()
     id = share_new(ann, ada, "Payroll", :missing("Legal"), "My will")
     replace_with_service(editor, "Is it personal?", "Legal")
     report = Server.trials.report(start_trial(editor, ["My will"]))

@@ -7,6 +7,7 @@ import ./roles
 import ./scenes/accounts { invited, joined }
 import ./scenes/advice { advise, put_aside, put_back, save_path }
 import ./scenes/guides { publish_example }
+import ./scenes/office { Office, open_office }
 
 with scenarios
 
@@ -16,7 +17,8 @@ fn results(employee: TestClient, query: Query = Query {}) -> List<Text> {
 
 test "an employee's list has just their own paths, searched, sorted and paged" {
   play(() => {
-    (_, ann, bo) = (publish_example(), joined("ann"), joined("bo"))
+    _ = publish_example()
+    (ann, bo) = (joined("ann"), joined("bo"))
     _ = (
       save_path(ann, "Facilities"),
       save_path(ann, "Payroll", "My tax form"),
@@ -51,7 +53,8 @@ test "a list refuses a search or an order that's long enough to tie up the serve
 
 test "only an adviser can open someone else's path, and nobody else can withdraw it" {
   play(() => {
-    (_, ann) = (publish_example(), joined("ann"))
+    _ = publish_example()
+    ann = joined("ann")
     id = save_path(ann, "Payroll")
     for role in roles.Role.all {
       other = invited("other-{role.name}", role)
@@ -67,7 +70,8 @@ test "only an adviser can open someone else's path, and nobody else can withdraw
 
 test "a path that stops short, runs on or has no edition isn't saved" {
   play(() => {
-    (_, ann) = (publish_example(), joined("ann"))
+    _ = publish_example()
+    ann = joined("ann")
     attempts: List<(Int, Route)> = [(1, []), (1, [1]), (1, [3, 0]), (1, [-1]), (0, [3]), (2, [3])]
     for (edition, route) in attempts {
       expect ann.send(Server.paths.save(edition, route, "")) fails e
@@ -79,7 +83,7 @@ test "a path that stops short, runs on or has no edition isn't saved" {
 test "one account can't fill the advisers' queue" {
   set_time_limit(2m)
   play(() => {
-    (_, ann, ada) = (publish_example(), joined("ann"), invited("ada", :adviser))
+    Office { ann, ada, .. } = open_office()
     for _ in 0..210 { _ = ann.post_call(Server.paths.save(1, [3], "")) }
     _ = save_path(joined("bo"), "Payroll")
     expect ada.send(Server.outcomes.waiting_count()) == 201
@@ -89,7 +93,7 @@ test "one account can't fill the advisers' queue" {
 test "saves that race can't pass the limit, and an outcome or a withdrawal makes room" {
   set_time_limit(2m)
   play(() => {
-    (_, ann, ada) = (publish_example(), joined("ann"), invited("ada", :adviser))
+    Office { ann, ada, .. } = open_office()
     ids = List.filled_by(200, _ => ann.send(Server.paths.save(1, [3], "")))
     advise(ada, ids[0], :offered("Payroll"))
     ann.send(Server.paths.withdraw(ids[1]))
@@ -102,7 +106,7 @@ test "saves that race can't pass the limit, and an outcome or a withdrawal makes
 test "a path that's set aside frees a place, and can be brought back past the limit" {
   set_time_limit(2m)
   play(() => {
-    (_, ann, ada) = (publish_example(), joined("ann"), invited("ada", :adviser))
+    Office { ann, ada, .. } = open_office()
     saving = Server.paths.save(1, [3], "")
     ids = List.filled_by(200, _ => ann.send(saving))
     expect ann.send(saving) fails e and e.message.contains("200 paths waiting")
@@ -121,7 +125,8 @@ test "a path that's set aside frees a place, and can be brought back past the li
 
 test "a path is saved once, even if the server crashes or its disk fails" {
   play(() => {
-    (_, ann) = (publish_example(), joined("ann"))
+    _ = publish_example()
+    ann = joined("ann")
     same_call = ann.with_header("idempotency-key", "first-path")
     _ = simulate(() => same_call.post_call(Server.paths.save(1, [3], "")))
     _ = same_call.send(Server.paths.save(1, [3], ""))

@@ -5,12 +5,14 @@ import ./main { play }
 import ./scenes/accounts { invited, joined }
 import ./scenes/advice { advise, save_path }
 import ./scenes/guides { publish_draft, publish_example, reword_draft }
+import ./scenes/office { Office, open_office }
 
 with scenarios, test_tabs
 
 test "a result is saved once whatever the network does, and can be withdrawn" {
   play(() => {
-    (_, tab) = (publish_example(), joined("ann").open_tab("/"))
+    _ = publish_example()
+    tab = joined("ann").open_tab("/")
     tab.click("The building")
     tab.type("What do you need? (optional)", "It's cold")
     tab.set_network(each(:ok, :lost_request(1), :lost_reply(1), :repeat(5s)))
@@ -27,7 +29,8 @@ test "a result is saved once whatever the network does, and can be withdrawn" {
 
 test "an employee is told what editors see before they save" {
   play(() => {
-    (_, tab) = (publish_example(), joined("ann").open_tab("/"))
+    _ = publish_example()
+    tab = joined("ann").open_tab("/")
     tab.click("The building")
     expect tab.texts(css("form p, form button"))[1..] == [
       "Editors see counts without names, though a small count could point to you.",
@@ -38,7 +41,7 @@ test "an employee is told what editors see before they save" {
 
 test "an employee's list says how each path turned out" {
   play(() => {
-    (_, ann, ada) = (publish_example(), joined("ann"), invited("ada", :adviser))
+    Office { ann, ada, .. } = open_office()
     advise(ada, save_path(ann, "Payroll"), :offered("Expenses"))
     advise(ada, save_path(ann, "Facilities"), :offered("Facilities"))
     advise(ada, save_path(ann, "HR Services"), :missing("Legal"))
@@ -53,7 +56,7 @@ test "an employee's list says how each path turned out" {
 
 test "when the outcome comes, the drawing shows where the paths parted" {
   play(() => {
-    (_, ann, ada) = (publish_example(), joined("ann"), invited("ada", :adviser))
+    Office { ann, ada, .. } = open_office()
     id = save_path(ann, "Payroll")
     tab = ann.open_tab("/paths/{id}")
     expect tab.texts(css(".trail li"))
@@ -76,7 +79,8 @@ test "when the outcome comes, the drawing shows where the paths parted" {
 test "a path is found by the whole of a long note" {
   set_time_limit(2m)
   play(() => {
-    (_, ada, note) = (publish_example(), invited("ada", :adviser), "Café ".repeat(200))
+    _ = publish_example()
+    (ada, note) = (invited("ada", :adviser), "Café ".repeat(200))
     _ = (save_path(ada, "Purchasing", note), save_path(ada, "Payroll"))
     tab = ada.open_tab(each("/my-paths", "/review"))
     tab.type("Search", note)
@@ -89,7 +93,8 @@ const note_field = "What do you need? (optional)"
 
 test "an employee who changes an answer keeps their note" {
   play(() => {
-    (_, tab) = (publish_example(), joined("ann").open_tab("/"))
+    _ = publish_example()
+    tab = joined("ann").open_tab("/")
     for answer in ["Money", "Yes"] { tab.click(answer) }
     tab.type(note_field, "My train ticket")
     for answer in ["Change “Yes”", "No", "Yes"] { tab.click(answer) }

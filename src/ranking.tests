@@ -4,11 +4,12 @@ import server/scenarios { TestClient, kill, start }
 import ../share/question_form { Choice, QuestionForm }
 import ./drafting
 import ./main { play }
-import ./scenes/accounts { invited, joined, signed_in }
+import ./scenes/accounts { joined, signed_in }
 import ./scenes/advice { advise, save_path }
 import ./scenes/guides {
   junction_of, pay_question, publish_draft, publish_example, replace_with_service, reword_draft,
 }
+import ./scenes/office { Office, open_office }
 import ./scenes/slips { Slips }
 
 with scenarios
@@ -27,9 +28,9 @@ fn counts_by_wording(editor: TestClient, id: Str) -> List<Int> {
 
 test "a late outcome counts against the words that the person read, even after a restart" {
   play(() => {
-    (editor, ada) = (publish_example(), invited("ada", :adviser))
+    Office { admin: editor, ann, ada } = open_office()
     id = junction_of(editor, pay_question).question_id
-    advise(ada, save_path(joined("ann"), "Payroll"), :offered("Expenses"))
+    advise(ada, save_path(ann, "Payroll"), :offered("Expenses"))
     late = save_path(joined("bo"), "Payroll")
     reword_draft(editor, pay_question, "Is it about salary?")
     expect culprits(editor) == ["Is it about getting paid? 1"]
@@ -46,8 +47,8 @@ test "a late outcome counts against the words that the person read, even after a
 
 test "a stray space doesn't take the worst question off the ranking" {
   play(() => {
-    (editor, ada) = (publish_example(), invited("ada", :adviser))
-    advise(ada, save_path(joined("ann"), "Payroll"), :offered("Expenses"))
+    Office { admin: editor, ann, ada } = open_office()
+    advise(ada, save_path(ann, "Payroll"), :offered("Expenses"))
     reword_draft(editor, pay_question, "{pay_question} ")
     reword_draft(editor, "Is it personal?", "Is it private?")
     publish_draft(editor)
@@ -109,8 +110,8 @@ test "a count restarts just when its question reads differently" (
 
 test "correcting an outcome moves its blame" {
   play(() => {
-    (editor, ada) = (publish_example(), invited("ada", :adviser))
-    id = save_path(joined("ann"), "Expenses")
+    Office { admin: editor, ann, ada } = open_office()
+    id = save_path(ann, "Expenses")
     advise(ada, id, :offered("Budget Office"))
     expect culprits(editor) == ["Has the money been spent? 1"]
     advise(ada, id, :offered("Purchasing"))
@@ -122,8 +123,8 @@ test "correcting an outcome moves its blame" {
 
 test "a question that has been removed still takes the blame for those who answered it" {
   play(() => {
-    (editor, ada) = (publish_example(), invited("ada", :adviser))
-    (path, pay) = (save_path(joined("ann"), "Payroll"), junction_of(editor, pay_question))
+    Office { admin: editor, ann, ada } = open_office()
+    (path, pay) = (save_path(ann, "Payroll"), junction_of(editor, pay_question))
     replace_with_service(editor, pay_question, "Finance")
     publish_draft(editor)
     advise(ada, path, :offered("Expenses"))

@@ -8,6 +8,7 @@ import ./main { play }
 import ./scenes/accounts { invited, joined, signed_in }
 import ./scenes/advice { advise, save_path, share_new }
 import ./scenes/guides { publish_draft, publish_example, replace_with_service, reword_draft }
+import ./scenes/office { Office, open_office }
 import ./scenes/screens { bar_lengths }
 import ./scenes/trial_runs { make_try, start_trial }
 
@@ -170,7 +171,7 @@ test "when a missing service replaces a question, the ranking says so and keeps 
 
 test "missing services that tie are in alphabetical order, whatever their accents" {
   play(() => {
-    (editor, ann, ada) = (publish_example(), joined("ann"), invited("ada", :adviser))
+    Office { admin: editor, ann, ada } = open_office()
     for name in ["Zoo", "École", "Archive", "Fleet"] {
       advise(ada, save_path(ann, "Payroll"), :missing(name))
     }
@@ -187,7 +188,7 @@ test "missing services that tie are in alphabetical order, whatever their accent
 
 test "wrong turns that tie are in alphabetical order, whatever their case, in a trial too" {
   play(() => {
-    (editor, ann, ada) = (publish_example(), joined("ann"), invited("ada", :adviser))
+    Office { admin: editor, ann, ada } = open_office()
     :question(first) = editor.send(Server.drafting.workbench()).root else never
     var typed = QuestionForm(first)
     typed.answers[0].label = "eLearning, equipment or access"

@@ -6,16 +6,17 @@ import ./paths
 import ./scenes/accounts { invited, joined }
 import ./scenes/advice { advise, hotel, save_path, words_on }
 import ./scenes/guides { publish_draft, publish_example, replace_with_service }
+import ./scenes/office { Office, open_office }
 import ./scenes/screens { choose_service, situation_field }
 
 with scenarios, test_tabs
 
 test "an adviser takes the oldest path, sees where it parted, and records the outcome" {
   play(() => {
-    (_, ann) = (publish_example(), joined("ann"))
+    Office { ann, ada, .. } = open_office()
     id = save_path(ann, "Payroll")
     _ = (save_path(joined("cy"), "Facilities"), save_path(joined("bo"), "Facilities"))
-    tab = invited("ada", :adviser).open_tab("/")
+    tab = ada.open_tab("/")
     tab.click("Review (3)")
     expect tab.texts(css(".row-link")) == ["ann", "cy", "bo"]
     tab.click("Employee")
@@ -41,9 +42,9 @@ test "an adviser takes the oldest path, sees where it parted, and records the ou
 
 test "an adviser records a missing service, and then corrects that" {
   play(() => {
-    _ = publish_example()
-    id = save_path(joined("ann"), "Payroll")
-    tab = invited("ada", :adviser).open_tab("/paths/{id}")
+    Office { ann, ada, .. } = open_office()
+    id = save_path(ann, "Payroll")
+    tab = ada.open_tab("/paths/{id}")
     tab.click("One that the guide didn't offer")
     tab.type("Missing service", "Pensions")
     tab.click("Record outcome")
@@ -60,9 +61,9 @@ test "an adviser records a missing service, and then corrects that" {
 
 test "an adviser writes a situation from scratch, and a right result removes it" {
   play(() => {
-    (_, ann) = (publish_example(), joined("ann"))
+    Office { ann, ada, .. } = open_office()
     id = save_path(ann, "Payroll", "Room 12, 3 May")
-    tab = invited("ada", :adviser).open_tab("/paths/{id}")
+    tab = ada.open_tab("/paths/{id}")
     choose_service(tab, "Expenses")
     expect tab.value(situation_field) == "" and tab.screen().contains("Name nobody")
     tab.type(situation_field, "a".repeat(301))
@@ -99,9 +100,10 @@ test "a situation that's typed for one path doesn't turn up in another's form" {
 
 test "an adviser is shown a colleague's outcome before they can replace it" {
   play(() => {
-    (_, al) = (publish_example(), invited("al", :adviser))
-    id = save_path(joined("ann"), "Payroll")
-    tab = invited("ada", :adviser).open_tab("/paths/{id}")
+    Office { ann, ada, .. } = open_office()
+    al = invited("al", :adviser)
+    id = save_path(ann, "Payroll")
+    tab = ada.open_tab("/paths/{id}")
     choose_service(tab, "Expenses")
     advise(al, id, :offered("Facilities"))
     wait(15s)
@@ -115,10 +117,10 @@ test "an adviser is shown a colleague's outcome before they can replace it" {
 // Payroll comes first in the guide, and its description has "tax forms".
 test "an adviser who types Tax doesn't get Payroll" {
   play(() => {
-    editor = publish_example()
+    Office { admin: editor, ann, ada } = open_office()
     replace_with_service(editor, "Is it personal?", "Tax")
     publish_draft(editor)
-    tab = invited("ada", :adviser).open_tab("/paths/{save_path(joined("ann"), "Facilities")}")
+    tab = ada.open_tab("/paths/{save_path(ann, "Facilities")}")
     choose_service(tab, "Tax")
     expect tab.value("Service needed") == "Tax"
   })
@@ -146,7 +148,8 @@ test "an adviser can tell two colleagues of the same name apart" {
 test "Review and a path's page fit a phone, even with a long address" {
   name = each("two", "w".repeat(64))
   play(() => {
-    (_, ada) = (publish_example(), invited("ada", :adviser))
+    _ = publish_example()
+    ada = invited("ada", :adviser)
     owner = joined(name, shown_as: "Sam Lee")
     id = save_path(owner, "Payroll", "My train ticket")
     advise(ada, save_path(owner, "Payroll"), :offered("Expenses"))
@@ -161,8 +164,9 @@ test "Review and a path's page fit a phone, even with a long address" {
 
 test "a path that's saved while Review is open appears there" {
   play(() => {
-    (_, tab) = (publish_example(), invited("ada", :adviser).open_tab("/review"))
-    _ = save_path(joined("ann"), "Payroll")
+    Office { ann, ada, .. } = open_office()
+    tab = ada.open_tab("/review")
+    _ = save_path(ann, "Payroll")
     wait(15s)
     expect tab.texts(css("td:first-child")) == ["ann ann@example.com"]
   })

@@ -7,12 +7,13 @@ import ./roles { Role }
 import ./scenes/accounts { invited, joined }
 import ./scenes/advice { Needed, advise, hotel, save_path, share, situation_on, words_on }
 import ./scenes/guides { publish_example }
+import ./scenes/office { Office, open_office }
 
 with scenarios
 
 test "a situation has up to 300 characters, and only goes with a wrong or missing result" {
   play(() => {
-    (_, ann, ada) = (publish_example(), joined("ann"), invited("ada", :adviser))
+    Office { ann, ada, .. } = open_office()
     id = save_path(ann, "Payroll")
     expect advise(ada, id, :offered("Payroll"), hotel) fails e
       and e.message == "A right result can't have a situation."
@@ -33,7 +34,7 @@ test "a situation has up to 300 characters, and only goes with a wrong or missin
 
 test "a blank situation is none" {
   play(() => {
-    (_, ann, ada) = (publish_example(), joined("ann"), invited("ada", :adviser))
+    Office { ann, ada, .. } = open_office()
     id = save_path(ann, "Payroll")
     for blank in ["", " \n", "\u{a0}\u{200b}"] {
       for service in ["Expenses", "Payroll"] {
@@ -71,7 +72,7 @@ test "only its owner shares or declines a situation, whatever their role" {
 test "a correction asks again just when it changes the words or the needed service" {
   is_shared = each(true, false)
   play(() => {
-    (_, ann, ada) = (publish_example(), joined("ann"), invited("ada", :adviser))
+    Office { ann, ada, .. } = open_office()
     id = save_path(ann, "Payroll")
     advise(ada, id, :offered("Expenses"), hotel)
     corrections: List<(Needed, Text, Bool)> = [
@@ -95,7 +96,7 @@ test "a correction asks again just when it changes the words or the needed servi
 
 test "an answer that arrives late doesn't undo a newer one, or share what was written afresh" {
   play(() => {
-    (_, ann, ada) = (publish_example(), joined("ann"), invited("ada", :adviser))
+    Office { ann, ada, .. } = open_office()
     id = save_path(ann, "Payroll")
     advise(ada, id, :offered("Expenses"), hotel)
     share(ann, id, false)
@@ -111,7 +112,7 @@ test "an answer that arrives late doesn't undo a newer one, or share what was wr
 
 test "words that are corrected as their owner shares them aren't shared" {
   play(() => {
-    (_, ann, ada) = (publish_example(), joined("ann"), invited("ada", :adviser))
+    Office { ann, ada, .. } = open_office()
     id = save_path(ann, "Payroll")
     advise(ada, id, :offered("Expenses"), hotel)
     attempts = [

@@ -3,15 +3,16 @@ import test_tabs { BrowserTab, css }
 import server/scenarios { wait }
 import ./main { play }
 import ./paths
-import ./scenes/accounts { id_of, invited, joined }
+import ./scenes/accounts { id_of, invited }
 import ./scenes/advice { Needed, advise, hotel, save_path, share, share_new, situation_on }
 import ./scenes/guides { pay_question, publish_draft, publish_example, reword_draft }
+import ./scenes/office { Office, open_office }
 
 with scenarios, test_tabs
 
 test "the link counts what awaits an answer, and the owner can change their mind" {
   play(() => {
-    (_, ann, ada) = (publish_example(), joined("ann"), invited("ada", :adviser))
+    Office { ann, ada, .. } = open_office()
     id = save_path(ann, "Payroll")
     advise(ada, id, :offered("Expenses"), hotel)
     advise(ada, save_path(ann, "Payroll"), :offered("Expenses"), "A taxi")
@@ -38,7 +39,7 @@ test "the link counts what awaits an answer, and the owner can change their mind
 
 test "sharing is refused if the words change on screen, and the new ones are shown" {
   play(() => {
-    (_, ann, ada) = (publish_example(), joined("ann"), invited("ada", :adviser))
+    Office { ann, ada, .. } = open_office()
     id = save_path(ann, "Payroll")
     advise(ada, id, :offered("Expenses"), hotel)
     tab = ann.open_tab("/paths/{id}")
@@ -58,7 +59,7 @@ test "the service needed is on the first screen, before the situation, at any wi
   set_time_limit(2m)
   note = each("", "A long story. ".repeat(70))
   play(() => {
-    (_, ann, ada) = (publish_example(), joined("ann"), invited("ada", :adviser))
+    Office { ann, ada, .. } = open_office()
     id = save_path(ann, "Payroll", note)
     advise(ada, id, :offered("Expenses"), hotel)
     tab = ann.open_tab("/paths/{id}")
@@ -118,7 +119,7 @@ test "an editor reads a situation once it's shared, and nothing else of its path
 
 test "a correction hides a situation until it's shared again, unless it's only to the reply" {
   play(() => {
-    (editor, ann, ada) = (publish_example(), joined("ann"), invited("ada", :adviser))
+    Office { admin: editor, ann, ada } = open_office()
     (id, tab) = (share_new(ann, ada, "Payroll", :offered("Expenses"), hotel), editor.open_tab("/"))
     advisers_tab = ada.open_tab("/paths/{id}")
     advisers_tab.click("Correct the outcome")
@@ -138,7 +139,7 @@ test "a correction hides a situation until it's shared again, unless it's only t
 
 test "situations go in alphabetical order, under the words that were read or the missing service" {
   play(() => {
-    (editor, ann, ada) = (publish_example(), joined("ann"), invited("ada", :adviser))
+    Office { admin: editor, ann, ada } = open_office()
     for words in ["Zoo tickets", "a hotel", "École fees", "Bus fare"] {
       _ = share_new(ann, ada, "Payroll", :offered("Expenses"), words)
     }

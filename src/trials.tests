@@ -10,6 +10,7 @@ import ./ranking { Version }
 import ./scenes/accounts { invited, joined }
 import ./scenes/advice { advise, hotel, save_path, share, share_new, situation_on }
 import ./scenes/guides { publish_draft, publish_example, reword_draft, salary_question, seen_draft }
+import ./scenes/office { Office, open_office }
 import ./scenes/trial_runs { begin_trial, course, ids_of, make_try, start_trial, trying }
 import ./situations
 
@@ -48,7 +49,7 @@ test "a trial needs a draft that's fit to publish, and that has each needed serv
 
 test "a trial has 1 to 10 situations, which are all shared" {
   play(() => {
-    (editor, ann, ada) = (publish_example(), joined("ann"), invited("ada", :adviser))
+    Office { admin: editor, ann, ada } = open_office()
     ids = List.filled_by(
       11,
       i => situation_on(ann, share_new(ann, ada, "Payroll", :offered("Expenses"), "Trip {i}")).id,
@@ -78,8 +79,8 @@ test "a trial has 1 to 10 situations, which are all shared" {
 
 test "only editors and admins start and close trials, one at a time and for good" {
   play(() => {
-    (admin, ann, ada, ed) =
-      (publish_example(), joined("ann"), invited("ada", :adviser), invited("ed", :editor))
+    Office { admin, ann, ada } = open_office()
+    ed = invited("ed", :editor)
     _ = share_new(ann, ada, "Payroll", :offered("Expenses"), hotel)
     starting = Server.trials.start(seen_draft(ed), ids_of(ed, [hotel]))
     for other in [ann, ada] { expect other.send(starting) fails e and e.kind is :forbidden }
@@ -102,8 +103,9 @@ test "only editors and admins start and close trials, one at a time and for good
 
 test "when two editors start a trial at once, just one succeeds" {
   play(() => {
-    (editors, ada) = ([publish_example(), invited("ed", :editor)], invited("ada", :adviser))
-    _ = share_new(joined("ann"), ada, "Payroll", :offered("Expenses"), hotel)
+    Office { admin, ann, ada } = open_office()
+    editors = [admin, invited("ed", :editor)]
+    _ = share_new(ann, ada, "Payroll", :offered("Expenses"), hotel)
     starting = Server.trials.start(seen_draft(editors[0]), ids_of(editors[0], [hotel]))
     replies = simulate(only: [], () => tasks.map_index(2, i => editors[i].post_call(starting)))
     expect replies.count(reply => reply.contains("already open")) == 1
@@ -116,7 +118,7 @@ type Ending = decline | new_words | new_need | right_result | blank
 test "however its sharing ends, a situation leaves every trial for good" {
   ending = Ending.all[each(0..5)]
   play(() => {
-    (editor, ann, ada) = (publish_example(), joined("ann"), invited("ada", :adviser))
+    Office { admin: editor, ann, ada } = open_office()
     id = share_new(ann, ada, "Payroll", :offered("Expenses"), hotel)
     _ = share_new(ann, ada, "Payroll", :offered("Expenses"), "A taxi")
     editor.send(Server.trials.close(start_trial(editor, [hotel, "A taxi"])))

@@ -5,6 +5,7 @@ import ./main { play }
 import ./scenes/accounts { invited, joined }
 import ./scenes/advice { advise, hotel, save_path, share, share_new, situation_on }
 import ./scenes/guides { junction_of, pay_question, publish_example, reword_draft, salary_question }
+import ./scenes/office { Office, open_office }
 import ./scenes/screens { bar_lengths, checkbox }
 import ./scenes/trial_runs { begin_trial, course, make_try, start_trial }
 
@@ -80,7 +81,7 @@ test "an editor closes a trial, which stays in the list, where the newest is fir
 
 test "an editor picks situations and starts a trial, and is told why if it's refused" {
   play(() => {
-    (editor, ann, ada) = (publish_example(), joined("ann"), invited("ada", :adviser))
+    Office { admin: editor, ann, ada } = open_office()
     tab = editor.open_tab("/trials")
     expect tab.is_visible("No trial has been started yet.")
     expect not ada.open_tab("/trials").is_visible("Start a trial")
@@ -117,8 +118,8 @@ test "an editor picks situations and starts a trial, and is told why if it's ref
 test "every screen with situations or trials fits a phone, even with the longest words" {
   set_time_limit(3m)
   play(() => {
-    (admin, ann, bo, ada) =
-      (publish_example(), joined("ann"), joined("bo"), invited("ada", :adviser))
+    Office { admin, ann, ada } = open_office()
+    bo = joined("bo")
     longest = ["W".repeat(300), "A word ".repeat(42) + "more"]
     ids = longest.map(words => share_new(ann, ada, "Payroll", :offered("Expenses"), words))
     _ = share_new(ann, ada, "Payroll", :missing("Legal"), "M".repeat(300))

@@ -7,7 +7,7 @@ import ./main { play }
 import ./paths
 import ./scenes/accounts { invited, joined }
 import ./scenes/advice { Needed, advise, hotel, save_path, share, situation_on, words_on }
-import ./scenes/guides { publish_example }
+import ./scenes/office { Office, open_office }
 import ./scenes/screens { choose_service, situation_field }
 import ./scenes/trial_runs { make_try, start_trial }
 import ./trials
@@ -18,9 +18,10 @@ with scenarios, test_tabs
 data Desk { editor: TestClient, ann: TestClient, al: TestClient, id: Text, tab: BrowserTab }
 
 fn open_desk() -> Desk {
-  (editor, ann, al) = (publish_example(), joined("ann"), invited("al", :adviser))
+  Office { admin: editor, ann, ada } = open_office()
+  al = invited("al", :adviser)
   id = save_path(ann, "Payroll")
-  Desk { editor, ann, al, id, tab: invited("ada", :adviser).open_tab("/paths/{id}") }
+  Desk { editor, ann, al, id, tab: ada.open_tab("/paths/{id}") }
 }
 
 fn Desk.is_stopped(self) -> Bool {

@@ -47,7 +47,8 @@ pub data Cast {
 
 // Rewords the question about pay in the draft alone, and starts trial 1 of both situations.
 pub fn begin_trial() -> Cast {
-  (_, adviser, editor) = (publish_example(), invited("ada", :adviser), invited("ed", :editor))
+  _ = publish_example()
+  (adviser, editor) = (invited("ada", :adviser), invited("ed", :editor))
   [a, b, c, d, e] = ["ann", "bo", "cy", "di", "eve"].map(name => joined(name)) else never
   hotel_path = share_new(a, adviser, "Payroll", :offered("Expenses"), hotel)
   course_path = share_new(b, adviser, "HR Services", :offered("Budget Office"), course)
