@@ -9,7 +9,7 @@ import ./scenes/accounts { invited, joined }
 import ./scenes/advice { advise, piles, put_aside, put_back, save_path }
 import ./scenes/guides { publish_example }
 import ./scenes/office { Office, open_office }
-import ./scenes/screens { choose_service }
+import ./scenes/screens { catch_up_time, choose_service }
 
 with scenarios, test_tabs
 
@@ -62,7 +62,7 @@ test "an adviser sets a duplicate aside, its owner reads why, and another brings
     expect als_tab.texts(css(".excerpt")) == ["", "Hotel bill", ""]
     expect listed_under(als_tab, "Set aside").is_empty()
       and als_tab.is_visible("No path is set aside.")
-    wait(15s)
+    wait(catch_up_time)
     expect anns_tab.is_visible(promise) and not anns_tab.screen().contains("Duplicate")
   })
 }
@@ -115,7 +115,7 @@ fn press_too_late(tab: BrowserTab, button: Str, change: fn()) {
   tab.click(button)
   change()
   tab.set_network(:ok)
-  wait(15s)
+  wait(catch_up_time)
 }
 
 test "an adviser whose screen is out of date is refused, and shown the path as it now is" {
@@ -132,7 +132,7 @@ test "an adviser whose screen is out of date is refused, and shown the path as i
     // This change is on the screen by the press, but may not have been read.
     put_back(al, id)
     put_aside(al, id, :unknown)
-    wait(15s)
+    wait(catch_up_time)
     tab.click("Bring it back")
     expect tab.screen().contains("has changed") and tab.is_visible("Outcome unknown")
     expect piles(al) == [[], [], [id]]

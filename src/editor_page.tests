@@ -8,6 +8,7 @@ import ./drafting
 import ./main { play }
 import ./scenes/accounts { invited, signed_in }
 import ./scenes/guides { junction_of, publish_example, reword_draft }
+import ./scenes/screens { catch_up_time }
 
 with scenarios, test_tabs
 
@@ -141,7 +142,7 @@ test "Publish is stopped once if another editor changes the draft during the rev
     tab.click("Review and publish")
     expect tab.screen().contains("A fresh count starts for 1 reworded question.")
     reword_draft(admin, "Is something broken?", "Is anything broken?")
-    wait(15s)
+    wait(catch_up_time)
     tab.click("Publish")
     expect tab.screen().contains("2 reworded questions") and tab.screen().contains("has changed")
     tab.click("Publish")
@@ -204,7 +205,7 @@ test "what's typed for a service can still be read when another editor renames i
     place = outline.place_id(junction_of(admin, "Is it about pay?").question_id, 0)
     renaming = Edit.of(Service { name: "Payroll" }, Service { name: "Wages" })
     _ = admin.send(Server.drafting.change_service(place, renaming))
-    wait(15s)
+    wait(catch_up_time)
     expect tree_lines(tab)[1] == "Yes → Wages" and tab.screen().contains("Room 301")
   })
 }

@@ -5,6 +5,7 @@ import ./scenes/accounts { joined }
 import ./scenes/guides {
   pay_question, publish_draft, publish_example, reword_draft, salary_question,
 }
+import ./scenes/screens { catch_up_time }
 
 with scenarios, test_tabs
 
@@ -33,7 +34,7 @@ test "someone who is partway through keeps their edition, and is offered the new
     tab.click("Money")
     reword_draft(editor, pay_question, salary_question)
     publish_draft(editor)
-    wait(15s)
+    wait(catch_up_time)
     expect tab.texts(css("h1")) == [pay_question]
     tab.click("start the new guide")
     tab.click("Money")

@@ -5,7 +5,7 @@ import server/scenarios { TestClient, wait }
 import ./main { play }
 import ./scenes/advice { share, share_new }
 import ./scenes/office { Office, open_office }
-import ./scenes/screens { checkbox }
+import ./scenes/screens { catch_up_time, checkbox }
 import ./trials
 
 with scenarios, test_tabs
@@ -47,7 +47,7 @@ test "ticks last through a search or a filter, unless their situation stops bein
     var picked: List<Text> = ["A hotel", "B lamp", "C mouse"]
     if not is_lamp_shared {
       share(ann, lamp, false)
-      wait(15s)
+      wait(catch_up_time)
       _ = picked.remove(1)
     }
 
@@ -104,7 +104,7 @@ test "a trial starts with just the ticked situations that are still shared, or i
           i = all.find_where(it => ticked.has(it)) else 0
           for is_shared in [false, true] { share(ann, paths[i], is_shared) }
           _ = ticked.swap_remove(all[i])
-          wait(15s)
+          wait(catch_up_time)
         }
       }
 

@@ -11,6 +11,7 @@ import ./scenes/advice {
 }
 import ./scenes/guides { replace_with_service }
 import ./scenes/office { Office, open_office }
+import ./scenes/races { race }
 import ./scenes/trial_runs { start_trial }
 import ./trials
 
@@ -62,14 +63,8 @@ test "when two advisers record at once, the second is told and the first stands"
 test "a path is either withdrawn or given an outcome, and never both" {
   play(() => {
     Office { ann, ada, .. } = open_office()
-    people = [ann, ada]
-    id = save_path(people[0], "Payroll")
-    attempts = [Server.paths.withdraw(id), first_outcome(id, :offered([3]))]
-    first = each(0, 1)
-    replies = simulate(
-      only: [],
-      () => tasks.map_index(2, i => people[i ^ first].post_call(attempts[i ^ first])),
-    )
+    id = save_path(ann, "Payroll")
+    replies = race((ann, Server.paths.withdraw(id)), (ada, first_outcome(id, :offered([3]))))
     expect replies.count(reply => reply.status() == 200) == 1
     expect replies.count(reply => reply.contains("withdrawn")) == 1
   })
@@ -199,22 +194,20 @@ test "when two advisers set a path aside at once, the second is told and the fir
 }
 
 test "a path that's withdrawn or recorded just as it's set aside doesn't stay aside" {
-  (is_withdrawn, first) = (each(false, true), each(0, 1))
+  is_withdrawn = each(false, true)
   play(() => {
     Office { ann, ada, .. } = open_office()
     id = save_path(ann, "Payroll")
-    people = [copy ada, if is_withdrawn { ann } else { invited("al", :adviser) }]
-    attempts = [
-      Server.outcomes.set_aside(id, Seen.of(0), :unknown),
-      if is_withdrawn { Server.paths.withdraw(id) } else { first_outcome(id, :offered([3])) },
-    ]
-    replies = simulate(
-      only: [],
-      () => tasks.map_index(2, i => people[i ^ first].post_call(attempts[i ^ first])),
-    )
-    expect replies[1 ^ first].status() == 200
-    expect replies[first].status() == 200
-      or replies[first].contains(if is_withdrawn { "withdrawn" } else { "has changed" })
+    rival = if is_withdrawn {
+      (ann, Server.paths.withdraw(id))
+    } else {
+      (invited("al", :adviser), first_outcome(id, :offered([3])))
+    }
+
+    replies = race((ada, Server.outcomes.set_aside(id, Seen.of(0), :unknown)), rival)
+    expect replies[1].status() == 200
+    expect replies[0].status() == 200
+      or replies[0].contains(if is_withdrawn { "withdrawn" } else { "has changed" })
     expect piles(ada).map(it => it.size) == [0, if is_withdrawn { 0 } else { 1 }, 0]
     expect ada.send(Server.outcomes.waiting_count()) == 0
   })

@@ -6,6 +6,7 @@ import ./scenes/accounts { invited, joined }
 import ./scenes/advice { advise, save_path }
 import ./scenes/guides { publish_draft, publish_example, reword_draft }
 import ./scenes/office { Office, open_office }
+import ./scenes/screens { catch_up_time }
 
 with scenarios, test_tabs
 
@@ -63,7 +64,7 @@ test "when the outcome comes, the drawing shows where the paths parted" {
       == ["What do you need help with? Money", "Is it about getting paid? Yes", "Payroll"]
 
     advise(ada, id, :offered("Budget Office"))
-    expect becomes_true(15s, () => tab.is_visible("Wrong service"))
+    expect becomes_true(catch_up_time, () => tab.is_visible("Wrong service"))
     expect tab.texts(css(".shared li")) == ["What do you need help with? Money"]
     expect tab.texts(css(".fork h3")) == ["Is it about getting paid?"]
     expect tab.texts(css(".wrong li")) == ["Answered Yes", "Payroll"]
@@ -120,7 +121,7 @@ test "a note follows its writer through the guide, until it's saved" {
       :new_edition => {
         reword_draft(editor, "Is it personal?", "Is it private?")
         publish_draft(editor)
-        wait(15s)
+        wait(catch_up_time)
         ["start the new guide", "The building"]
       }
       :reload => {

@@ -4,6 +4,7 @@ import server/scenarios { wait }
 import ./main { play }
 import ./scenes/advice { hotel, share }
 import ./scenes/guides { publish_draft, reword_draft, salary_question }
+import ./scenes/screens { catch_up_time }
 import ./scenes/trial_runs { begin_trial, course, make_try }
 import ./trials
 
@@ -64,7 +65,7 @@ test "someone partway through keeps the trial's words, and is told when it close
     tab = cast.d.open_tab("/practice/1")
     reword_draft(cast.editor, salary_question, "Is it about wages?")
     publish_draft(cast.editor)
-    wait(15s)
+    wait(catch_up_time)
     for target in ["Try “{course}”", "Money"] { tab.click(target) }
     expect tab.texts(css("h1")) == [salary_question]
     tab.click("Yes")
@@ -88,7 +89,7 @@ test "a situation that stops being shared leaves the screen of someone who is tr
     tab = cast.c.open_tab("/practice/1")
     tab.click("Try “{hotel}”")
     share(cast.a, cast.hotel_path, false)
-    wait(15s)
+    wait(catch_up_time)
     expect tab.texts(css("q")) == [course] and tab.screen().contains("no longer in the trial")
   })
 }

@@ -7,7 +7,7 @@ import ./scenes/accounts { invited, joined }
 import ./scenes/advice { advise, hotel, save_path, words_on }
 import ./scenes/guides { publish_draft, publish_example, replace_with_service }
 import ./scenes/office { Office, open_office }
-import ./scenes/screens { choose_service, situation_field }
+import ./scenes/screens { catch_up_time, choose_service, situation_field }
 
 with scenarios, test_tabs
 
@@ -106,7 +106,7 @@ test "an adviser is shown a colleague's outcome before they can replace it" {
     tab = ada.open_tab("/paths/{id}")
     choose_service(tab, "Expenses")
     advise(al, id, :offered("Facilities"))
-    wait(15s)
+    wait(catch_up_time)
     tab.click("Record outcome")
     expect tab.screen().contains("has changed") and tab.screen().contains("Recorded by al")
     tab.click("Record outcome")
@@ -167,7 +167,7 @@ test "a path that's saved while Review is open appears there" {
     Office { ann, ada, .. } = open_office()
     tab = ada.open_tab("/review")
     _ = save_path(ann, "Payroll")
-    wait(15s)
+    wait(catch_up_time)
     expect tab.texts(css("td:first-child")) == ["ann ann@example.com"]
   })
 }

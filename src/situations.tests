@@ -1,4 +1,3 @@
-import tasks
 import server/scenarios
 import ./main { play }
 import ./outcomes
@@ -8,6 +7,7 @@ import ./scenes/accounts { invited, joined }
 import ./scenes/advice { Needed, advise, hotel, save_path, share, situation_on, words_on }
 import ./scenes/guides { publish_example }
 import ./scenes/office { Office, open_office }
+import ./scenes/races { race }
 
 with scenarios
 
@@ -115,14 +115,9 @@ test "words that are corrected as their owner shares them aren't shared" {
     Office { ann, ada, .. } = open_office()
     id = save_path(ann, "Payroll")
     advise(ada, id, :offered("Expenses"), hotel)
-    attempts = [
-      (copy ann, Server.situations.answer(id, Seen.of(situation_on(ann, id)), true)),
+    _ = race(
+      (ann, Server.situations.answer(id, Seen.of(situation_on(ann, id)), true)),
       (ada, Server.outcomes.record(id, Seen.of(1), :offered([1, 1, 0]), "A taxi", "")),
-    ]
-    first = each(0, 1)
-    _ = simulate(
-      only: [],
-      () => tasks.map_index(2, i => attempts[i ^ first].0.post_call(attempts[i ^ first].1)),
     )
     expect situation_on(ann, id) is SituationDetail { words: "A taxi", consent: :awaited, .. }
   })

@@ -7,6 +7,7 @@ import ./scenes/accounts { id_of, invited }
 import ./scenes/advice { Needed, advise, hotel, save_path, share, share_new, situation_on }
 import ./scenes/guides { pay_question, publish_draft, publish_example, reword_draft }
 import ./scenes/office { Office, open_office }
+import ./scenes/screens { catch_up_time }
 
 with scenarios, test_tabs
 
@@ -44,13 +45,13 @@ test "sharing is refused if the words change on screen, and the new ones are sho
     advise(ada, id, :offered("Expenses"), hotel)
     tab = ann.open_tab("/paths/{id}")
     advise(ada, id, :offered("Expenses"), "I paid for a taxi.")
-    wait(each(0s, 15s))
+    wait(each(0s, catch_up_time))
     tab.click("Share it")
-    wait(15s)
+    wait(catch_up_time)
     expect tab.screen().contains("has changed") and tab.is_visible("I paid for a taxi.")
     expect situation_on(ann, id).consent is :awaited
     tab.click("Share it")
-    wait(15s)
+    wait(catch_up_time)
     expect situation_on(ann, id).consent is :given
   })
 }
@@ -105,7 +106,7 @@ test "an editor reads a situation once it's shared, and nothing else of its path
     expect not tab.received_text().contains("hotel")
 
     share(ann, id)
-    wait(15s)
+    wait(catch_up_time)
     expect tab.texts(css(".situations li")) == ["{hotel} Needed Expenses"]
     expect listed(tab) == ["{pay_question} {hotel} Needed Expenses"]
     tab.click(pay_question)

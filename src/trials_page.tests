@@ -6,7 +6,7 @@ import ./scenes/accounts { invited, joined }
 import ./scenes/advice { advise, hotel, save_path, share, share_new, situation_on }
 import ./scenes/guides { junction_of, pay_question, publish_example, reword_draft, salary_question }
 import ./scenes/office { Office, open_office }
-import ./scenes/screens { bar_lengths, checkbox }
+import ./scenes/screens { bar_lengths, catch_up_time, checkbox }
 import ./scenes/trial_runs { begin_trial, course, make_try, start_trial }
 
 with scenarios, test_tabs
@@ -95,7 +95,7 @@ test "an editor picks situations and starts a trial, and is told why if it's ref
       share_new(ann, ada, "Payroll", :offered("Expenses"), hotel),
     )
     taxi = share_new(ann, ada, "Payroll", :offered("Expenses"), "a taxi")
-    wait(15s)
+    wait(catch_up_time)
     expect tab.texts(css(".wrapped"))
       == ["a taxi", "Expenses", hotel, "Expenses", "My will", "Legal"]
     for words in ["a taxi", hotel, "My will"] { tab.click(checkbox(words)) }
@@ -105,7 +105,7 @@ test "an editor picks situations and starts a trial, and is told why if it's ref
     tab.click(checkbox("My will"))
     share(ann, taxi, false)
     reword_draft(editor, pay_question, salary_question)
-    wait(15s)
+    wait(catch_up_time)
     tab.click("Start the trial")
     expect tab.screen().contains("has changed") and tab.screen().contains("unpublished changes")
     tab.click("Start the trial")

@@ -8,7 +8,7 @@ import ./paths
 import ./scenes/accounts { invited, joined }
 import ./scenes/advice { Needed, advise, hotel, save_path, share, situation_on, words_on }
 import ./scenes/office { Office, open_office }
-import ./scenes/screens { choose_service, situation_field }
+import ./scenes/screens { catch_up_time, choose_service, situation_field }
 import ./scenes/trial_runs { make_try, start_trial }
 import ./trials
 
@@ -26,7 +26,7 @@ fn open_desk() -> Desk {
 
 fn Desk.is_stopped(self) -> Bool {
   @tab.click("Record outcome")
-  wait(15s)
+  wait(catch_up_time)
   @tab.address() != "/review"
 }
 
@@ -160,7 +160,7 @@ test "a situation's words only change if its field was edited, or for a right re
           desk.open_form(chosen)
           typed = none
         }
-        7 => wait(15s)
+        7 => wait(catch_up_time)
         else => if desk.check_press(chosen, typed) {
           desk.tab.visit("/paths/{desk.id}")
           desk.open_form(chosen)

@@ -1,6 +1,10 @@
 // Steps on the page that several files' scenes take.
 import test_tabs { BrowserTab, css, in_row }
 
+// An open tab learns of other people's changes a little after they're saved, and no step waits for
+// that. This is ample for it, and for a request that a scene has held back to be answered.
+pub const catch_up_time = 15s
+
 pub fn choose_service(tab: BrowserTab, search: Str) {
   tab.click("Another service in the guide")
   tab.type("Service needed", search)
