@@ -1,13 +1,13 @@
 // Scenes in which advisers set paths aside, and their owners read why.
 import test_tabs { BrowserTab, css, role }
-import server/scenarios { kill, start, wait }
+import server/scenarios { TestClient, kill, start, wait }
 import ../share/aside { Reason, why_wrong_stays }
 import ./main { play }
 import ./paths
 import ./ranking
 import ./scenes/accounts { invited, joined }
 import ./scenes/advice { advise, piles, put_aside, put_back, save_path }
-import ./scenes/guides { publish_example }
+import ./scenes/guides { pay_question, publish_example }
 import ./scenes/office { Office, open_office }
 import ./scenes/screens { catch_up_time, choose_service }
 
@@ -159,5 +159,36 @@ test "Review's three tabs, and a path that's set aside, fit a phone" {
 
     tab.click("annabel")
     expect tab.is_visible("Saved by mistake") and not tab.overflows_horizontally(css("html"))
+  })
+}
+
+// A search finds the path by its note, and not by its reason.
+fn set_aside_and_search(adviser: TestClient, id: Str) {
+  put_aside(adviser, id, :duplicate)
+  expect piles(adviser, "hotel") == [[], [], [id]] and piles(adviser, "duplicate") == [[], [], []]
+}
+
+test "a colleague's setting a path aside doesn't stop a correction to its outcome" {
+  play(() => {
+    Office { admin: editor, ann, ada } = open_office()
+    (al, id) = (invited("al", :adviser), save_path(ann, "Payroll", "Hotel bill"))
+    advise(ada, id, :offered("Payroll"))
+    tab = ada.open_tab("/paths/{id}")
+    tab.click("Correct the outcome")
+    choose_service(tab, "Expenses")
+
+    has_caught_up = each(true, false)
+    if has_caught_up {
+      set_aside_and_search(al, id)
+      wait(catch_up_time)
+      expect tab.is_visible("Bring it back")
+      tab.click("Record outcome")
+    } else {
+      press_too_late(tab, "Record outcome", () => set_aside_and_search(al, id))
+    }
+
+    expect tab.address() == "/review" and piles(ada) == [[], [id], []]
+    worst = editor.send(Server.ranking.overview()).questions[0].current
+    expect (worst.wording.text, worst.score.misled, worst.score.reached) == (pay_question, 1, 1)
   })
 }

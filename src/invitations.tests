@@ -71,6 +71,20 @@ test "an invitation belongs to whoever sent it last, and a withdrawn one can be 
   })
 }
 
+test "asking for a new link doesn't free an invitation from its sender" {
+  play(() => {
+    (first, second) = (signed_in("admin"), invited("second", :admin))
+    older_code = send_invitation(second, "d")
+    wait(1h)
+    since = checkpoint()
+    anonymous().send(Server.reset.send_link("d@example.com"))
+    newer_code = mailed_code("d", since)
+    expect newer_code != older_code
+    expect first.send(Server.people.set_disabled(id_of(first, "second"), true)) == ["d@example.com"]
+    expect not accepts(older_code) and not accepts(newer_code)
+  })
+}
+
 test "the notice gathers the withdrawn addresses until it's dismissed" {
   play(() => {
     for (sender, invitees) in [("second", ["d", "c"]), ("third", ["e", "f"])] {

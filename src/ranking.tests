@@ -56,6 +56,22 @@ test "a stray space doesn't take the worst question off the ranking" {
   })
 }
 
+test "a zero-width space isn't a rewording, but a direction mark is" {
+  play(() => {
+    Office { admin: editor, ann, ada } = open_office()
+    id = junction_of(editor, pay_question).question_id
+    advise(ada, save_path(ann, "Payroll"), :offered("Expenses"))
+    reword_draft(editor, pay_question, "{pay_question}\u{200b}")
+    bench = editor.send(Server.drafting.workbench())
+    expect bench.root == bench.published
+
+    reword_draft(editor, pay_question, "{pay_question}\u{200e}")
+    publish_draft(editor)
+    expect editor.send(Server.ranking.question(id)).versions.map(it => it.score)
+      == [Score { misled: 0, reached: 0 }, Score { misled: 1, reached: 1 }]
+  })
+}
+
 type FormPart = text | hint | first_answer | last_answer
 
 fn with_change(take form: QuestionForm, part: FormPart, change: fn(Str) -> Text) -> QuestionForm {
@@ -131,6 +147,27 @@ test "a question that has been removed still takes the blame for those who answe
     expect culprits(editor).is_empty() and counts_by_wording(editor, pay.question_id) == [1]
     expect editor.send(Server.ranking.overview()).removed.map(it => it.current.wording.text)
       == [pay_question, "Has the money been spent?"]
+  })
+}
+
+test "whether a service is missing goes by the edition that the person saw" {
+  play(() => {
+    Office { admin: editor, ann, ada } = open_office()
+    anns = save_path(ann, "Payroll")
+    replace_with_service(editor, "Is it personal?", "Legal")
+    publish_draft(editor)
+    bos = save_path(joined("bo"), "Payroll")
+    advise(ada, anns, :missing("Legal"))
+    expect advise(ada, bos, :missing("Legal")) fails e
+      and e.message == "The guide did offer Legal, so choose it from the list."
+    advise(ada, bos, :offered("Legal"))
+
+    figures = editor.send(Server.ranking.overview())
+    expect (figures.right, figures.wrong, figures.missing) == (0, 1, 1)
+    expect figures.missing_services
+      == [MissingService { name: "Legal", people: 1, is_offered_now: true }]
+    expect culprits(editor) == ["What do you need help with? 1"]
+    expect figures.questions[0].current.score.reached == 1
   })
 }
 

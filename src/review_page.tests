@@ -4,8 +4,8 @@ import server/scenarios { wait }
 import ./main { play }
 import ./paths
 import ./scenes/accounts { invited, joined }
-import ./scenes/advice { advise, hotel, save_path, words_on }
-import ./scenes/guides { publish_draft, publish_example, replace_with_service }
+import ./scenes/advice { Needed, advise, hotel, save_path, words_on }
+import ./scenes/guides { pay_question, publish_draft, publish_example, replace_with_service }
 import ./scenes/office { Office, open_office }
 import ./scenes/screens { catch_up_time, choose_service, situation_field }
 
@@ -169,5 +169,25 @@ test "a path that's saved while Review is open appears there" {
     _ = save_path(ann, "Payroll")
     wait(catch_up_time)
     expect tab.texts(css("td:first-child")) == ["ann ann@example.com"]
+  })
+}
+
+test "an adviser records the outcome of her own path, and shares its situation" {
+  play(() => {
+    _ = publish_example()
+    ada = invited("ada", :adviser)
+    id = save_path(ada, "Payroll")
+    tab = ada.open_tab("/paths/{id}")
+    expect tab.is_visible("Withdraw this path") and not tab.is_visible("Record outcome")
+    tab.click("Record the outcome")
+    choose_service(tab, "Expenses")
+    tab.type(situation_field, hotel)
+    for target in ["Record outcome", "Ranking"] { tab.click(target) }
+    expect tab.texts(css(".ranking a"))[0] == pay_question
+    expect tab.texts(css(".score small"))[0] == "100% of 1 person"
+    expect tab.count(css(".situations li")) == 0
+
+    for target in ["My paths (1)", hotel, "Share it", "Ranking"] { tab.click(target) }
+    expect tab.texts(css(".ranking > li:first-child li")) == ["{hotel} Needed Expenses"]
   })
 }

@@ -6,10 +6,15 @@ import ../share/question_form { Choice, QuestionForm }
 import ../share/tree { Service }
 import ./drafting
 import ./main { play }
+import ./paths
+import ./people
+import ./practice
 import ./ranking { Version }
-import ./scenes/accounts { invited, joined }
+import ./scenes/accounts { id_of, invited, joined }
 import ./scenes/advice { advise, hotel, save_path, share, share_new, situation_on }
-import ./scenes/guides { publish_draft, publish_example, reword_draft, salary_question, seen_draft }
+import ./scenes/guides {
+  pay_question, publish_draft, publish_example, reword_draft, salary_question, seen_draft,
+}
 import ./scenes/office { Office, open_office }
 import ./scenes/trial_runs { begin_trial, course, ids_of, make_try, start_trial, trying }
 import ./situations
@@ -251,5 +256,45 @@ test "a crash can't end a situation's sharing and leave it in a trial" {
     is_shared = situation_on(cast.a, cast.hotel_path).consent is :given
     row = cast.editor.send(Server.trials.list())[0]
     expect (row.situations, row.tries) == if is_shared { (2, 1) } else { (1, 0) }
+  })
+}
+
+test "taking part goes by the role at the time, and a try outlasts a change of role" {
+  play(() => {
+    Office { admin, ann, ada } = open_office()
+    (bo, ed) = (joined("bo"), invited("ed", :editor))
+    _ = share_new(ann, ada, "Payroll", :offered("Expenses"), hotel)
+    _ = start_trial(admin, [hotel])
+    to_payroll = trying(bo, hotel, "Payroll")
+    bo.send(to_payroll)
+    expect ed.send(to_payroll) fails e and e.kind is :forbidden
+
+    _ = admin.send(Server.people.set_role(id_of(admin, "bo"), :editor))
+    _ = admin.send(Server.people.set_role(id_of(admin, "ed"), :employee))
+    make_try(ed, hotel, "Expenses")
+    expect figures(admin)[..2] == ["{hotel} Expenses 1/2", "1 {pay_question} 1/2, 1 Yes>No"]
+
+    _ = admin.send(Server.people.set_role(id_of(admin, "bo"), :employee))
+    expect bo.send(Server.practice.invitation()) is none
+    expect bo.send(to_payroll) fails e and e.message == "You've already tried this situation."
+  })
+}
+
+test "disabling a path's owner and its adviser leaves it counted, shared and in its trial" {
+  play(() => {
+    Office { admin, ann, ada } = open_office()
+    id = share_new(ann, ada, "Payroll", :offered("Expenses"), hotel)
+    _ = start_trial(admin, [hotel])
+    for name in ["ann", "ada"] {
+      _ = admin.send(Server.people.set_disabled(id_of(admin, name), true))
+    }
+
+    worst = admin.send(Server.ranking.overview()).questions[0].current
+    expect (worst.wording.text, worst.score.misled, worst.score.reached) == (pay_question, 1, 1)
+    expect worst.situations.map(it => it.words) == [hotel]
+    make_try(joined("bo"), hotel, "Expenses")
+    expect figures(admin)[0] == "{hotel} Expenses 1/1"
+    path = invited("al", :adviser).send(Server.paths.one(id))
+    expect path.email == "ann@example.com" and path.advice?.adviser == "ada"
   })
 }
