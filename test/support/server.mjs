@@ -47,9 +47,19 @@ export function mailedCodes(address) {
 // Waits for the nth link to an address, and returns its code.
 export const mailedCode = (address, nth = 1) => eventually(() => mailedCodes(address)[nth - 1])
 
+const serverIsUp = () => eventually(() => fetch(`${url}/healthz`).then(reply => reply.ok, () => false))
+
+// Returns a client for someone who already has an account at example.com.
+export async function signedIn(name) {
+  await serverIsUp()
+  const user = client()
+  await user("account/sign_in", { email: `${name}@example.com`, password })
+  return user
+}
+
 // Signs in the first admin, and a colleague whom they invite to this role.
 export async function signIn(admin, colleague, role) {
-  await eventually(() => fetch(`${url}/healthz`).then(reply => reply.ok, () => false))
+  await serverIsUp()
   await admin("account/sign_in", { email: "admin@example.com", password })
   await admin("people/invite", { name: "Ada", email: "ada@example.com", role })
   await colleague("reset/set_password", { code: await mailedCode("ada@example.com"), password })

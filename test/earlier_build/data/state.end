@@ -1,0 +1,2 @@
+
+623967553 33599 47 2 5810
