@@ -47,6 +47,18 @@ pub fn open<T>(user_id: Str, rank: Int, stored: Private<T>) -> read T? {
   stored.read(private_rows.read_as(reader_id))
 }
 
+// To `open`, an employee is someone who may read their own rows and no others. So passing this rank
+// reads as one person, whatever their role. That keeps an adviser to their own rows, and it lets a
+// function read as a row's owner, and then pass on just the part that its caller may have.
+const own_rows_only = Role.employee.rank()
+
+// Returns none if the row is someone else's. main.stet limits which functions can reach this.
+fn open_as<T>(owner_id: Str, stored: Private<T>) -> read T? {
+  from stored
+
+  open(owner_id, own_rows_only, stored)
+}
+
 pub data PathRecord {
   id: Text,
   owner_id: Text,
@@ -75,6 +87,11 @@ fn find_path(db: State, user_id: Str, rank: Int, id: Str) -> PathRecord? {
   if db.situations.get(id) is some(situation) { record.situation = open(user_id, rank, situation) }
   if db.asides.get(id) is some(reason) { record.aside = open(user_id, rank, reason) }
   record
+}
+
+// Returns none if the path is someone else's.
+fn find_path_as(db: State, owner_id: Str, id: Str) -> PathRecord? {
+  find_path(db, owner_id, own_rows_only, id)
 }
 
 // Colleagues can share a name, so an adviser is also told the owner's address.
@@ -136,7 +153,7 @@ pub fn situation_to_answer(db: State, tx: Tx, path_id: Str) -> Situation {
   claim if succeeds { db.situations.row(path_id)?.owner == tx.user_id }
 
   check_owns_path(db, tx.user_id, path_id)
-  find_path(db, tx.user_id, Role.employee.rank(), path_id)?.situation
+  find_path_as(db, tx.user_id, path_id)?.situation
     else fail calls.invalid("An adviser has removed this situation.")
 }
 
@@ -146,9 +163,10 @@ pub fn paths_awaiting_answer(db: State, user: User) -> List<PathRecord> {
   db.situations
     .all_with_key(it => it.awaited, user.id)
     .keys()
-    .filter_map(id => find_path(db, user.id, Role.employee.rank(), id))
+    .filter_map(id => find_path_as(db, user.id, id))
 }
 
+// How a claim looks inside a row, whoever is calling.
 pub spec fn as_owner<T: Copy>(row: Private<T>?) -> T? {
   stored = try row
   open(stored.owner, Role.employee.rank(), stored)
@@ -159,8 +177,7 @@ pub spec fn revision_of(db: State, path_id: Text) -> Int {
 }
 
 pub spec fn situation_on(db: State, path_id: Text) -> Situation? {
-  stored = try db.situations.row(path_id)
-  open(stored.owner, Role.employee.rank(), stored)
+  as_owner(db.situations.row(path_id))
 }
 
 // Whether someone is sharing these exact words, under this id.
@@ -201,7 +218,7 @@ pub fn shared_case(db: State, rank: Int, id: Str) -> SharedCase? {
 fn case_on(db: State, path_id: Str) -> SharedCase? {
   claim if result is some(it) { is_shared_on(db, path_id, it.id, it.words) }
 
-  record = try find_path(db, try db.situations.get(path_id)?.owner, Role.employee.rank(), path_id)
+  record = try find_path_as(db, try db.situations.get(path_id)?.owner, path_id)
   some(Situation { id, words, consent: :given }) = record.situation else return none
   SharedCase {
     id,
@@ -234,7 +251,7 @@ fn prompt_for(db: State, user_id: Str, id: Str) -> Prompt? {
 
   (path_id, stored) = try db.situations.find(it => it.shared, id)
   if stored.owner == user_id { return none }
-  words = try open(stored.owner, Role.employee.rank(), stored)?.words
+  words = try open_as(stored.owner, stored)?.words
   prove is_shared_on(db, path_id, id, words)
   Prompt { id, words }
 }
@@ -286,8 +303,8 @@ pub fn findings(db: State, user: User) -> List<Finding> {
     }
 
     stored_path = db.paths.get(id) else panic("an outcome's path is never removed")
-    reader = private_rows.read_as(stored_path.owner)
-    (some(saved), some(outcome)) = (stored_path.read(reader), stored_outcome.read(reader))
+    owner = stored_path.owner
+    (some(saved), some(outcome)) = (open_as(owner, stored_path), open_as(owner, stored_outcome))
       else panic("an outcome has its path's owner")
     next_number = numbers.size
     person = numbers.get_or_insert(stored_path.owner, next_number)
@@ -349,10 +366,9 @@ spec fn is_attempt_for(attempt: Attempt, db: State, key: TryKey, made: Try) -> B
 }
 
 spec fn is_finding_for(finding: Finding, db: State, id: Text) -> Bool {
-  (some(stored_path), some(stored_outcome)) =
-    (db.paths.row(id), db.outcomes.row(id)) else return false
-  open(stored_path.owner, Role.employee.rank(), stored_path) is some(saved)
-    and open(stored_path.owner, Role.employee.rank(), stored_outcome) is some(outcome)
+  as_owner(db.paths.row(id)) is some(saved)
+    and as_owner(db.outcomes.row(id)) is some(outcome)
+    and db.outcomes.row(id)?.owner == db.paths.row(id)?.owner
     and finding.edition == saved.edition
     and finding.taken == saved.route
     and finding.need == outcome.need

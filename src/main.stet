@@ -26,7 +26,7 @@ import ./state { database }
 import ./trials
 
 // Only these can look inside a saved path, an outcome, a situation or a path's reason.
-claim never uses private_rows.read_as except [access.open, access.findings, state.State.rules]
+claim never uses private_rows.read_as except [access.open, state.State.rules]
 
 claim never uses private_rows.Private.read_for_index except [state.SituationIndexes.add_keys]
 
@@ -41,6 +41,7 @@ claim never uses access.open except [
   access.shared_cases,
   access.shared_case,
   access.left_to_try,
+  access.findings,
 ]
 
 // The findings have each person's route, so only the ranking may read them.
