@@ -9,7 +9,7 @@ import ../share/tree { Route }
 import ../share/verdict { Need }
 import ./roles { Duty, Role }
 import ./state { Outcome, SavedDraft, SavedPath, Situation, State, Try, TryKey }
-import ./tally { Finding }
+import ./tally { Finding, trial_edition }
 
 // A query passes `user.role`. A mutation passes `tx.role`, which is what the rules look at.
 pub fn permit(rank: Int, duty: Duty) {
@@ -291,30 +291,29 @@ pub fn findings(db: State, user: User) -> List<Finding> {
   }
 
   permit(user.role, :see_ranking)
-  var numbers = Map<Text, Int>(), found = List<Finding>()
-  for done, (id, stored_outcome) in db.counted_outcomes() {
-    invariant found.size == done
-    invariant every i, it in found {
-      is_finding_for(it, db, rows[i].0) and numbers.get(rows[i].1.owner) == it.person
-    }
-
-    invariant every a, number in numbers {
-      number < numbers.size and every b, other in numbers { a == b or number != other }
-    }
-
-    stored_path = db.paths.get(id) else panic("an outcome's path is never removed")
-    owner = stored_path.owner
-    (some(saved), some(outcome)) = (open_as(owner, stored_path), open_as(owner, stored_outcome))
-      else panic("an outcome has its path's owner")
-    next_number = numbers.size
-    person = numbers.get_or_insert(stored_path.owner, next_number)
-    found.push(Finding { person, edition: saved.edition, taken: saved.route, need: outcome.need })
-  }
-
-  found
+  counted = db.counted_outcomes()
+  people = person_numbers(counted.map(it => it.1.owner[..]))
+  List.filled_by(counted.size, i => finding_of(db, counted[i].0, counted[i].1, people[i]))
 }
 
-// A try, with a number in place of the person. The trial's number stands for an edition.
+fn finding_of(db: State, id: Str, stored_outcome: Private<Outcome>, person: Int) -> Finding {
+  stored_path = db.paths.get(id) else panic("an outcome's path is never removed")
+  owner = stored_path.owner
+  (some(saved), some(outcome)) = (open_as(owner, stored_path), open_as(owner, stored_outcome))
+    else panic("an outcome has its path's owner")
+  Finding { person, edition: saved.edition, taken: saved.route, need: outcome.need }
+}
+
+spec fn is_finding_for(finding: Finding, db: State, id: Text) -> Bool {
+  as_owner(db.paths.row(id)) is some(saved)
+    and as_owner(db.outcomes.row(id)) is some(outcome)
+    and db.outcomes.row(id)?.owner == db.paths.row(id)?.owner
+    and finding.edition == saved.edition
+    and finding.taken == saved.route
+    and finding.need == outcome.need
+}
+
+// A try, with a number in place of the person.
 pub data Attempt { situation_id: Text, finding: Finding }
 
 pub fn attempts(db: State, user: User, trial: Int) -> List<Attempt> {
@@ -336,25 +335,18 @@ pub fn attempts(db: State, user: User, trial: Int) -> List<Attempt> {
   }
 
   permit(user.role, :see_ranking)
-  var numbers = Map<Text, Int>(), found = List<Attempt>()
-  for done, ((situation_id, _, user_id), made) in db.tries_in(trial) {
-    invariant found.size == done
-    invariant every i, it in found {
-      is_attempt_for(it, db, rows[i].0, rows[i].1) and numbers.get(rows[i].0.2) == it.finding.person
-    }
+  tries = db.tries_in(trial)
+  people = person_numbers(tries.map(it => it.0.2[..]))
+  List.filled_by(tries.size, i => attempt_of(db, tries[i].0, tries[i].1, people[i]))
+}
 
-    invariant every a, number in numbers {
-      number < numbers.size and every b, other in numbers { a == b or number != other }
-    }
-
-    pick = db.picks.get((situation_id, trial)) else panic("a situation's tries leave with it")
-    next_number = numbers.size
-    person = numbers.get_or_insert(user_id, next_number)
-    finding = Finding { person, edition: trial, taken: made.route, need: :offered(pick.correct) }
-    found.push(Attempt { situation_id, finding })
+fn attempt_of(db: State, key: TryKey, made: Try, person: Int) -> Attempt {
+  (situation_id, trial, _) = key
+  pick = db.picks.get((situation_id, trial)) else panic("a situation's tries leave with it")
+  Attempt {
+    situation_id,
+    finding: Finding { person, edition: trial_edition, taken: made.route, need: :offered(pick.correct) },
   }
-
-  found
 }
 
 spec fn is_attempt_for(attempt: Attempt, db: State, key: TryKey, made: Try) -> Bool {
@@ -365,11 +357,23 @@ spec fn is_attempt_for(attempt: Attempt, db: State, key: TryKey, made: Try) -> B
     and correct == pick.correct
 }
 
-spec fn is_finding_for(finding: Finding, db: State, id: Text) -> Bool {
-  as_owner(db.paths.row(id)) is some(saved)
-    and as_owner(db.outcomes.row(id)) is some(outcome)
-    and db.outcomes.row(id)?.owner == db.paths.row(id)?.owner
-    and finding.edition == saved.edition
-    and finding.taken == saved.route
-    and finding.need == outcome.need
+// Gives a number in place of each id, so that people can be counted without being known.
+fn person_numbers(user_ids: [Str]) -> List<Int> {
+  claim result.size == user_ids.size
+  claim every j in 0..result.size {
+    every i in 0..j { (result[i] == result[j]) == (user_ids[i] == user_ids[j]) }
+  }
+
+  var numbers = Map<Str, Int>(), found = List<Int>()
+  for done, user_id in user_ids {
+    invariant found.size == done and every i, number in found { numbers.get(user_ids[i]) == number }
+    invariant every a, number in numbers {
+      number < numbers.size and every b, other in numbers { a == b or number != other }
+    }
+
+    next_number = numbers.size
+    found.push(numbers.get_or_insert(user_id, next_number))
+  }
+
+  found
 }

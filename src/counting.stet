@@ -4,7 +4,7 @@ import ../share/outline { Identity, Wording, asks, is_question }
 import ../share/tree { Node }
 import ./flaws { has_distinct_questions }
 import ./state { State }
-import ./tally { Count, Finding, History, Ledger, Mark, earns }
+import ./tally { Count, Finding, History, Ledger, Mark, earns, trial_edition }
 
 // The store's invariants see to it that `db.has_valid_editions()`.
 pub fn ledger_for(db: State, findings: [Finding]) -> Ledger {
@@ -23,7 +23,6 @@ pub fn ledger_for(db: State, findings: [Finding]) -> Ledger {
   ledger
 }
 
-// A trial's copy is counted as if it were the only edition.
 pub fn ledger_for_trial(root: Node, findings: [Finding]) -> Ledger {
   // Each question is counted under the copy's words, and has just those whom their tries put there.
   claim every it: Identity {
@@ -39,7 +38,7 @@ pub fn ledger_for_trial(root: Node, findings: [Finding]) -> Ledger {
   }
 
   var ledger = Ledger()
-  ledger.add_edition(1, root, findings)
+  ledger.add_edition(trial_edition, root, findings)
   ledger
 }
 

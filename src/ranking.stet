@@ -12,7 +12,7 @@ import ./flaws
 import ./roles
 import ./shared_situations { Listing, SharedSituation, are_shared, is_from }
 import ./state { State, Trial }
-import ./tally { Count, Finding, History }
+import ./tally { Count, Finding, History, trial_edition }
 
 pub data Score { misled: Int, reached: Int }
 
@@ -130,7 +130,7 @@ pub fn of_trial(trial: Trial, findings: [Finding]) -> List<RankedQuestion> {
   claim every it in result { it.current.situations.is_empty() }
 
   var dates = Map<Int, Moment>()
-  dates[1] = trial.started_at
+  dates[trial_edition] = trial.started_at
   ranking_of(question_ids(trial.root), ledger_for_trial(trial.root, findings).histories, Captions {
     dates,
   })

@@ -8,6 +8,9 @@ import ./flaws { has_distinct_questions }
 // A path and its outcome, with a number in place of the person.
 pub data Finding { person: Int, edition: Int, taken: Route, need: Need }
 
+// A trial's copy is counted as if it were the only edition.
+pub const trial_edition = 1
+
 // What can befall someone at a question. `turned` has the answer that they gave, and the one that
 // they needed.
 pub type Fate = reached | misled | turned(took: Int, needed: Int)
