@@ -7,6 +7,7 @@ import server/private_rows { Private }
 import ../share/aside { Reason }
 import ../share/tree { Route }
 import ../share/verdict { Need }
+import ./revisions { PathRevision }
 import ./roles { Duty, Role }
 import ./state { Outcome, SavedDraft, SavedPath, Situation, State, Try, TryKey }
 import ./tally { Finding, trial_edition }
@@ -69,9 +70,8 @@ pub data PathRecord {
   aside: Reason? = none,
 }
 
-// This goes up whenever the path is set aside, brought back or given an outcome.
-pub fn PathRecord.revision(self, db: State) -> Int {
-  (@outcome?.revision else 0) + (db.moves.get(@id) else 0)
+pub fn PathRecord.path_revision(self, db: State) -> PathRevision {
+  (@outcome?.revision else 0) + (db.aside_changes.get(@id) else 0)
 }
 
 fn find_path(db: State, user_id: Str, rank: Int, id: Str) -> PathRecord? {
@@ -172,8 +172,8 @@ pub spec fn as_owner<T: Copy>(row: Private<T>?) -> T? {
   open(stored.owner, Role.employee.rank(), stored)
 }
 
-pub spec fn revision_of(db: State, path_id: Text) -> Int {
-  (as_owner(db.outcomes.row(path_id))?.revision else 0) + (db.moves.row(path_id) else 0)
+pub spec fn path_revision_of(db: State, path_id: Text) -> Int {
+  (as_owner(db.outcomes.row(path_id))?.revision else 0) + (db.aside_changes.row(path_id) else 0)
 }
 
 pub spec fn situation_on(db: State, path_id: Text) -> Situation? {

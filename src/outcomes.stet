@@ -11,6 +11,7 @@ import ../share/situation { SituationText }
 import ../share/verdict { Need, verdict_on }
 import ./access { PathRecord }
 import ./path_list { PathRow }
+import ./revisions { OutcomeRevision, PathRevision }
 import ./roles { Role }
 import ./situations
 import ./state { Note, Outcome, State, database }

@@ -145,7 +145,7 @@ test "a path that has changed isn't set aside or brought back, even if it has ch
   play(() => {
     Office { ann, ada, .. } = open_office()
     id = save_path(ann, "Payroll")
-    var stale = List<Seen<Int>>()
+    var stale = List<Seen<PathRevision>>()
     for step in 0..5 {
       stale.push(seen_path(ada, id))
       match step {

@@ -11,6 +11,7 @@ import ../share/verdict { Need }
 import ./access
 import ./account
 import ./path_list { PathRow }
+import ./revisions { OutcomeRevision, PathRevision }
 import ./roles
 import ./situations { SituationDetail }
 import ./state { Note, Outcome, SavedPath, State, database, max_waiting_paths }
@@ -27,7 +28,13 @@ export query mine(user: User, db: State, query: ListQuery) -> ServerPage<PathRow
   path_list.page(db, access.own_paths(db, user), query)
 }
 
-pub data Advice { need: Need, reply: Text, adviser: Text, recorded_at: Moment, revision: Int }
+pub data Advice {
+  need: Need,
+  reply: Text,
+  adviser: Text,
+  recorded_at: Moment,
+  revision: OutcomeRevision,
+}
 
 fn advice_in(db: State, outcome: Outcome) -> Advice {
   Outcome { need, reply, adviser_id, recorded_at, revision } = outcome
@@ -48,7 +55,7 @@ pub data PathDetail {
   advice: Advice?,
   situation: SituationDetail?,
   aside: Reason?,
-  revision: Int,
+  revision: PathRevision,  // This isn't the number in `advice`.
   may_advise: Bool,
 }
 
@@ -103,7 +110,7 @@ pub fn detail(user: User, db: State, accounts: Members, id: Text) -> PathDetail 
     advice: record.outcome.map(outcome => advice_in(db, outcome)),
     situation: record.situation.map(it => situations.detail_of(it)),
     aside: record.aside,
-    revision: record.revision(db),
+    revision: record.path_revision(db),
     may_advise: roles.may(user.role, :advise),
   }
 }
@@ -155,5 +162,5 @@ export mutation withdraw(edit db: State, edit tx: Tx, id: Text) {
 
   db.paths.remove(id)
   db.asides.remove(id)
-  db.moves.remove(id)
+  db.aside_changes.remove(id)
 }

@@ -7,6 +7,7 @@ import server/private_rows { Private }
 import ../share/aside { Reason }
 import ./outcomes
 import ./paths
+import ./revisions { PathRevision }
 import ./roles { Role }
 import ./situations { SituationDetail }
 import ./state { Outcome, SavedPath, Situation, State }
@@ -18,7 +19,7 @@ pub data Secret {
   outcome: Private<Outcome>?,
   situation: Private<Situation>?,
   aside: Private<Reason>?,
-  moves: Int?,
+  aside_changes: Int?,
 }
 
 // Saving, changing or removing someone else's path, outcome or situation, or setting it aside,
@@ -80,11 +81,11 @@ pub fn answering_tells_nothing(
 }
 
 // And for trying to set one aside, or with no reason, to bring it back. This covers their own too.
-pub fn moving_tells_nothing(
+pub fn setting_aside_tells_nothing(
   edit db: State,
   edit tx: Tx,
   secret: Secret,
-  seen: Seen<Int>,
+  seen: Seen<PathRevision>,
   reason: Reason?,
 ) -> ProofOnly<Bool> fails nothing {
   claim result
@@ -94,12 +95,12 @@ pub fn moving_tells_nothing(
 
   // allow(lost-edit): Only the reply from this copy matters.
   plant(edit other, secret)
-  before = reply_to(() => move_path(edit db, edit tx, secret.id, seen, reason))
-  after = reply_to(() => move_path(edit other, edit tx, secret.id, seen, reason))
+  before = reply_to(() => set_aside_or_bring_back(edit db, edit tx, secret.id, seen, reason))
+  after = reply_to(() => set_aside_or_bring_back(edit other, edit tx, secret.id, seen, reason))
   proof_only(identical(before, after))
 }
 
-fn move_path(edit db: State, edit tx: Tx, id: Text, seen: Seen<Int>, reason: Reason?) {
+fn set_aside_or_bring_back(edit db: State, edit tx: Tx, id: Text, seen: Seen<PathRevision>, reason: Reason?) {
   match reason {
     some(it) => outcomes.set_aside(edit db, edit tx, id, seen, it)
     none => outcomes.bring_back(edit db, edit tx, id, seen)
@@ -131,7 +132,7 @@ fn plant(edit db: State, secret: Secret) {
     db.asides.remove(secret.id)
   }
 
-  if secret.moves is some(row) { db.moves.put(secret.id, row) } else { db.moves.remove(secret.id) }
+  if secret.aside_changes is some(row) { db.aside_changes.put(secret.id, row) } else { db.aside_changes.remove(secret.id) }
 }
 
 type Reply<T, E> = sent(T) | refused(E)

@@ -11,6 +11,7 @@ import ../share/tree { Node, Route }
 import ../share/verdict { Need, Verdict, verdict_on }
 import ./addresses
 import ./flaws
+import ./revisions { OutcomeRevision }
 import ./roles { Role }
 
 part state/lookups, state/rules, state/valid_editions
@@ -37,7 +38,13 @@ pub PathIndexes is store.Indexes<Text, Private<SavedPath>> {
 }
 
 // No blame or count is saved. They're worked out from the path, its edition and this.
-pub data Outcome { need: Need, reply: Note, adviser_id: Text, recorded_at: Moment, revision: Int }
+pub data Outcome {
+  need: Need,
+  reply: Note,
+  adviser_id: Text,
+  recorded_at: Moment,
+  revision: OutcomeRevision,
+}
 
 // Every change gives a situation a new id. So an id stands for one spell of sharing one set of
 // words, and once that's over, it's never heard of again.
@@ -105,7 +112,7 @@ pub type State {
   pub asides: store.Table<Text, Private<Reason>> = store.Table(),
 
   // How often a path has been set aside or brought back, by its id. With no row, it never has.
-  pub moves: store.Table<Text, Int> = store.Table(),
+  pub aside_changes: store.Table<Text, Int> = store.Table(),
 
   pub trials: store.Table<Int, Trial> = store.Table(),  // by number
   pub open_trial: Int? = none,
@@ -119,7 +126,8 @@ pub type State {
     store.Table(),
 }
 
-pub State is store.Tables
+// The table was first called `moves`, and keeps that name on disk so that earlier data opens.
+pub State is store.Tables { aside_changes as "moves" }
 
 const draft_key = "guide"
 

@@ -250,7 +250,8 @@ test "only advisers set a path aside or bring it back" {
   role = Role.all[each(0..4)]
   expect may_set_aside("waiting", role: role) == (role is :adviser)
   expect may_change_aside("ann", role, db => db.asides.remove("waiting")) == (role is :adviser)
-  expect may_change_aside("ann", role, db => db.moves.put("waiting", 1)) == (role is :adviser)
+  expect may_change_aside("ann", role, db => db.aside_changes.put("waiting", 1))
+    == (role is :adviser)
 }
 
 test "a reason has its path's owner, and goes when that does" {

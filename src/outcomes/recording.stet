@@ -1,12 +1,11 @@
 // Recording which service someone really needed, and correcting that.
 part of outcomes
 
-// `seen` is the outcome's revision as the adviser saw it, which is 0 if there was none.
 export mutation record(
   edit db: State,
   edit tx: Tx,
   id: Text,
-  seen: Seen<Int>,
+  seen: Seen<OutcomeRevision>,
   need: Need,
   situation: SituationText,
   reply: Note,

@@ -9,6 +9,7 @@ import ../../share/verdict { Need }
 import ../guide
 import ../outcomes { Pile }
 import ../paths
+import ../revisions { PathRevision }
 import ../situations { SituationDetail }
 
 pub fn route_to(root: Node, service: Str) -> Route {
@@ -46,7 +47,7 @@ pub fn first_outcome(id: Str, need: Need) -> calls.ExportCall<()> {
   Server.outcomes.record(id, Seen.of(0), need, "", "")
 }
 
-pub fn seen_path(adviser: TestClient, id: Str) -> Seen<Int> {
+pub fn seen_path(adviser: TestClient, id: Str) -> Seen<PathRevision> {
   Seen.of(adviser.send(Server.paths.one(id)).revision)
 }
 

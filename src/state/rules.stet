@@ -18,7 +18,7 @@ pub State is saved_state.Stored {
       outcomes: _,
       situations: _,
       asides: _,
-      moves: _,
+      aside_changes: _,
       trials: _,
       open_trial: _,
       picks: _,
@@ -249,11 +249,14 @@ fn situation_fits(db: State, path_id: Str) -> Bool {
 }
 
 fn aside_rules(before: State, after: State, edit tx: saved_state.Tx) {
-  State { paths, outcomes, asides, moves, .. } = after
+  State { paths, outcomes, asides, aside_changes, .. } = after
 
   is_adviser = tx.role == Role.adviser.rank()
   is_by_adviser = asides.all_changes(before.asides, (id, _, _) => is_adviser or not paths.has(id))
-    and moves.all_changes(before.moves, (id, _, _) => is_adviser or not paths.has(id))
+    and aside_changes.all_changes(
+      before.aside_changes,
+      (id, _, _) => is_adviser or not paths.has(id),
+    )
   kept_advisers = tx.keeps_rule("only advisers set a path aside or bring it back", is_by_adviser)
   proved require kept_advisers
 
