@@ -1,6 +1,7 @@
 import ../share/tree { Answer, ask, end, small_guide }
 import ./reshaping
 import ./scenes/slips { Slips }
+import ./service_names
 
 fn mentions(flaw: Text?, words: Str) -> Bool { flaw is some(text) and text.contains(words) }
 
@@ -22,7 +23,7 @@ test "no two branches end at the same service, however it's spelled" {
 test "a pasted no-break space doesn't make a different service" {
   pasted = "Help\u{a0}Desk"
   expect mentions(in_edition(ask("Q", [end("Help Desk"), end(pasted)])), "Another branch")
-  expect offers(ask("Q", [end("Help Desk"), end("HR")]), pasted)
+  expect service_names.offers(ask("Q", [end("Help Desk"), end("HR")]), pasted)
 }
 
 test "names are the same just when they read the same, whatever their case" (slips: Slips) {
@@ -30,7 +31,7 @@ test "names are the same just when they read the same, whatever their case" (sli
   different: List<Text> = ["Cafe Help Desk", "Café HelpDesk", "Café Help Desk 2"]
   for name in copy same + different {
     (typed, is_same) = (slips.retype(name), same.has(name))
-    expect offers(ask("Q", [end(same[0]), end("HR")]), typed) == is_same
+    expect service_names.offers(ask("Q", [end(same[0]), end("HR")]), typed) == is_same
     expect (in_edition(ask("Q", [end(same[0]), end(typed)])) is not none) == is_same
 
     answers: List<Answer> = [Answer { id: 0, label: same[0] }, Answer { id: 1, label: typed }]

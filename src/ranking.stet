@@ -10,6 +10,7 @@ import ./access
 import ./counting { ledger_for, ledger_for_trial }
 import ./flaws
 import ./roles
+import ./service_names
 import ./shared_situations { Listing, SharedSituation, are_shared, is_from }
 import ./state { State, Trial }
 import ./tally { Count, Finding, History, trial_edition }
@@ -353,11 +354,7 @@ fn version_of(id: Str, number: Int, count: Count, captions: Captions) -> Version
 }
 
 // The alphabet settles spellings and ties, so that neither shows whose path was saved first.
-fn missing_services(
-  findings: [Finding],
-  root: Node,
-  situations: Listing = Map(),
-) -> List<MissingService> {
+fn missing_services(findings: [Finding], root: Node, situations: Listing) -> List<MissingService> {
   claim every it in result { is_from(situations, it.situations) }
 
   var by_key = Map<Text, (Text, Set<Int>)>()
@@ -368,7 +365,7 @@ fn missing_services(
     _ = group.1.add(finding.person)
   }
 
-  offered = flaws.service_keys(root)
+  offered = service_names.service_keys(root)
   by_key
     .map((key, (name, people)) => MissingService {
       name,

@@ -208,7 +208,7 @@ fn lacking(person: Int, name: tree.ServiceName) -> Finding {
 
 test "a missing service's spelling doesn't show whose path was saved first" {
   (anns, bos) = (lacking(0, "Legal"), lacking(1, "legal"))
-  expect missing_services([anns, bos], :open) == missing_services([bos, anns], :open)
+  expect missing_services([anns, bos], :open, Map()) == missing_services([bos, anns], :open, Map())
 }
 
 // Each service's spellings, in alphabetical order with capitals first.
@@ -234,7 +234,7 @@ test "the missing services depend on what was needed, and not on its order" (
     }
   })
 
-  expect missing_services(findings, root) == expected.sorted_by(it => -it.people)
+  expect missing_services(findings, root, Map()) == expected.sorted_by(it => -it.people)
 }
 
 // In alphabetical order. Those in one row differ only in their accents.
@@ -269,11 +269,11 @@ test "ties are alphabetical, ignoring case and accents, whichever result came fi
   }
 
   turns = of_trial(trial, findings)[0].current.turns
-  services = missing_services(findings, :open)
+  services = missing_services(findings, :open, Map())
   expect turns == turns.sorted_by(it => (-it.people, letter_of(it.took), letter_of(it.needed)))
   expect services == services.sorted_by(it => (-it.people, letter_of(it.name)))
 
   dice.shuffle(edit findings)
   expect of_trial(trial, findings)[0].current.turns == turns
-  expect missing_services(findings, :open) == services
+  expect missing_services(findings, :open, Map()) == services
 }

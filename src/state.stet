@@ -13,6 +13,7 @@ import ./addresses
 import ./flaws
 import ./revisions { OutcomeRevision }
 import ./roles { Role }
+import ./service_names
 
 part state/lookups, state/rules, state/valid_editions
 

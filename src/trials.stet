@@ -10,6 +10,7 @@ import ./drafting
 import ./flaws
 import ./ranking { RankedQuestion }
 import ./roles
+import ./service_names
 import ./shared_situations { SharedSituation, sort_key }
 import ./state { Pick, State, Trial }
 
@@ -169,7 +170,7 @@ fn pick_for(db: State, rank: Int, id: Text, root: Node) -> Pick {
   situation = shared_situations.find(db, rank, id) else fail calls.invalid(
     "One of those situations isn't being shared. Check them, and try again."
   )
-  correct = flaws.route_to(root, situation.needed) else fail calls.invalid(
+  correct = service_names.route_to(root, situation.needed) else fail calls.invalid(
     "No answer in the draft leads to {situation.needed}, which one of these situations needs."
   )
   Pick { correct }

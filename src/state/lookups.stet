@@ -33,7 +33,7 @@ pub fn State.is_possible_need(self, edition: Int, need: Need) -> Bool {
   match need {
     :offered(route) => @leads_to_service(edition, route)
     :missing(name) =>
-      @editions.get(edition) is some(published) and not flaws.offers(published.root, name)
+      @editions.get(edition) is some(published) and not service_names.offers(published.root, name)
   }
 }
 
