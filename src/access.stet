@@ -345,7 +345,12 @@ fn attempt_of(db: State, key: TryKey, made: Try, person: Int) -> Attempt {
   pick = db.picks.get((situation_id, trial)) else panic("a situation's tries leave with it")
   Attempt {
     situation_id,
-    finding: Finding { person, edition: trial_edition, taken: made.route, need: :offered(pick.correct) },
+    finding: Finding {
+      person,
+      edition: trial_edition,
+      taken: made.route,
+      need: :offered(pick.correct),
+    },
   }
 }
 

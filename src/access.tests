@@ -37,8 +37,8 @@ fn play_with_trial(scene: fn()) {
 }
 
 // This fails if a user can see or change what's another's, or use what's only for staff. It finds
-// each export by itself. If the app is meant to share
-// something, list that here.
+// each export by itself. The list has what's meant to be shared: the ways in, the published guide
+// and the open trial.
 test "each route keeps users apart" with scenarios {
   set_time_limit(5m)
   access_test.run(play_with_trial, set_up_users, [
@@ -396,8 +396,8 @@ test "a demoted admin can't fetch the withdrawn addresses again" with scenarios 
   })
 }
 
-// This is called for each of two users, on one server. If the test can't make an export work, it
-// prints a line to add here, and a release waits for that.
+// The first test calls this for each of two users, on one server. It gives each of them a path in
+// every state and a try, and lists what each role may not call.
 fn set_up_users(name: Str) -> Customer {
   (user, signed_out, admin) = (joined(name), joined("old-{name}"), signed_in("admin"))
   expect signed_out.post("/_calls/sign_out", "").status() == 204

@@ -24,9 +24,7 @@ export query me(user: User, db: State) -> Profile {
 export query is_joining_offered() -> Bool by anyone { join_domains.are_any_listed() }
 
 // The page calls this twice: the first call mails a code, and the second brings it. Without that, a
-// stranger could take someone's address, and be given their records by an admin who goes by it. The
-// function that's passed last runs in the transaction that adds the user. It can refuse them or
-// save rows.
+// stranger could take someone's address, and be given their role by an admin who goes by it.
 export mutation join(
   edit session: Session,
   name: UserName,

@@ -173,7 +173,7 @@ type Deed = invite(Role) | accept | withdraw | set_role(Role) | set_disabled(Boo
 // `admin` picks one of those who are serving at the time.
 data Step { admin: Who, deed: Deed, whom: Who }
 
-// An account as the ticket describes it. It has a sender until its invitation is accepted.
+// The model of an account. It has a sender until its invitation is accepted.
 data Account { role: Role, sender: Text? = none, is_disabled: Bool = false, has_link: Bool = false }
 
 type Office { accounts: Map<Text, Account> = Map(), codes: Map<Text, Text> = Map() }

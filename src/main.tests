@@ -2,7 +2,7 @@
 import server/scenarios { anonymous }
 import ./account  // so that stet eval has it
 
-// Put any settings that the server needs here, as in "LIMIT=5".
+// Every scene's server starts with these, unless the scene restarts it with others.
 pub fn scene_settings() -> List<Text> {
   [
     "ADMIN_EMAIL=admin@example.com",
@@ -14,7 +14,7 @@ pub fn scene_settings() -> List<Text> {
   ]
 }
 
-// Starts the server and runs a scene.
+// Starts the server and runs a scene. The steps that scenes share are in scenes/.
 pub fn play(scene: fn()) {
   scenarios.run(main, settings: scene_settings().map(it => it[..]), scene)
 }

@@ -100,7 +100,13 @@ pub fn setting_aside_tells_nothing(
   proof_only(identical(before, after))
 }
 
-fn set_aside_or_bring_back(edit db: State, edit tx: Tx, id: Text, seen: Seen<PathRevision>, reason: Reason?) {
+fn set_aside_or_bring_back(
+  edit db: State,
+  edit tx: Tx,
+  id: Text,
+  seen: Seen<PathRevision>,
+  reason: Reason?,
+) {
   match reason {
     some(it) => outcomes.set_aside(edit db, edit tx, id, seen, it)
     none => outcomes.bring_back(edit db, edit tx, id, seen)
@@ -132,7 +138,11 @@ fn plant(edit db: State, secret: Secret) {
     db.asides.remove(secret.id)
   }
 
-  if secret.aside_changes is some(row) { db.aside_changes.put(secret.id, row) } else { db.aside_changes.remove(secret.id) }
+  if secret.aside_changes is some(row) {
+    db.aside_changes.put(secret.id, row)
+  } else {
+    db.aside_changes.remove(secret.id)
+  }
 }
 
 type Reply<T, E> = sent(T) | refused(E)

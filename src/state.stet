@@ -96,7 +96,7 @@ pub InvitationIndexes is store.Indexes<Text, SentInvitation> {
 }
 
 pub type State {
-  // By user id. Show these to others. Only admins and advisers see email addresses.
+  // By user id. Email addresses are kept with the accounts, and only admins and advisers see those.
   pub names: store.Table<Text, UserName> = store.Table(),
   drafts: store.Table<Text, SavedDraft> = store.Table(),    // Its one row is under `draft_key`.
   pub editions: store.Table<Int, Edition> = store.Table(),  // by number
@@ -142,8 +142,7 @@ pub const store_options: saved_state.Options = saved_state.Options {
   members: members.Options {
     token_transport: :cookie,
     names: :confirmed_emails,
-    // So that an admin who leaves can be removed by another. Any admin can then demote or disable
-    // the rest, so say that in your README.
+    // Any admin can demote or disable the rest, so that one who leaves can be removed.
     top_role: Role.admin.rank(),
   },
 }
