@@ -38,6 +38,10 @@ pub State is saved_state.Stored {
 
     trial_rules(before, after, edit tx)
     try_rules(before, after, edit tx)
+
+    // A function only passes its helpers' `proved require` lines on to its callers if it has one of
+    // its own. So this has the groups' rules proved of each mutation, and not of any two States.
+    proved require true
   }
 
   // These run after every change too, and on all the rows when a new build starts.
