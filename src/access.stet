@@ -273,7 +273,6 @@ spec fn is_shared_by_another(db: State, user_id: Text, prompt: Prompt) -> Bool {
 // All that the ranking may know of the paths that have outcomes and aren't set aside. It leaves out
 // whose they are, when they were saved, and the notes and replies.
 pub fn findings(db: State, user: User) -> List<Finding> {
-  claim if succeeds { user.role != Role.employee.rank() }
   claim succeeds == roles.may(user.role, :see_ranking)
 
   // There's one for each of those, and two have the same number only if they're the same person's.

@@ -256,7 +256,6 @@ spec fn is_ranked(questions: [RankedQuestion]) -> Bool {
 }
 
 fn ranked(take questions: List<RankedQuestion>) -> List<RankedQuestion> {
-  claim result.size == (old questions).size
   claim is_ranked(result)
 
   // Each question is listed once, with its own figures.

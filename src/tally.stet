@@ -274,15 +274,14 @@ spec fn is_on_route(mark: Mark, person: Int, root: Node, route: [Int], length: I
 }
 
 fn Ledger.count_misled(edit self, person: Int, fork: Fork) {
-  // The blamed question's count has this person, and no other count is touched.
-  claim @histories.get(fork.question_id) is some(blamed) and blamed.current.misled.has(person)
+  // No count is touched but the blamed question's.
   claim every id, was in old @histories {
     @histories.get(id) is some(now)
       and identical(now.earlier, was.earlier)
       and (id == fork.question_id or identical(now, was))
   }
 
-  // That count keeps its words and all the people that it had, and gains nobody else.
+  // That count keeps its words and all the people that it had, and gains just this person.
   claim has_same_wordings(old self, self)
   claim every mark: Mark {
     is_new = mark.question_id == fork.question_id

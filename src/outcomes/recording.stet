@@ -39,14 +39,18 @@ export mutation record(
           }
   }
 
-  // No other path's situation changes, and if this one does, it leaves every trial.
+  // The rest are for the proofs of two rules in state/rules.stet, which go by what's claimed here.
+
+  // No other path's situation changes, and if this one does, it leaves every trial. Without these,
+  // "a situation that changes leaves every trial" is only just proved, and any edit may lose it.
   claim if succeeds { db.situations.differs_only_at((old db).situations, id) }
   claim if succeeds and access.situation_on(old db, id) is some(was) {
     identical(db.situations, (old db).situations)
       or (db.picks.count_under(was.id) == 0 and db.tries.count_under(was.id) == 0)
   }
 
-  // An answer about sharing only stands if the service does.
+  // An answer about sharing only stands if the service does. Without this, "a correction to the
+  // needed service asks again" isn't proved.
   claim if succeeds and access.situation_on(db, id) is some(now) and now.consent is not :awaited {
     access.as_owner((old db).outcomes.row(id)) is some(earlier)
       and state.is_same_service(earlier.need, need)
