@@ -28,7 +28,7 @@
 
 ### Accounts
 - An invitation belongs to the admin who last sent it. Changing the invitee's role doesn't pass it on, and nor does their asking for a new link.
-- Expired invitations count toward an admin's 10,000. At that limit they can't take over anyone else's.
+- Expired invitations count toward an admin's 10,000. At that limit they can resend their own, but can't take over anyone else's.
 - The change that disables or demotes an admin withdraws their expired invitations too, and restoring the admin restores none. Whoever made it is shown the addresses, until they dismiss the notice or reload.
 - Someone whose domain isn't in JOIN_DOMAINS is told that they need an invitation, and is mailed nothing. A code that they were mailed while it was listed is refused. With no domain listed, the sign-in page doesn't offer joining.
 - An empty entry in JOIN_DOMAINS, as after a last comma, is ignored. A name with no dot, an IP address and a wildcard aren't domains.
@@ -41,7 +41,7 @@
 - Rewording is any change to what a person reads at that question: its text, its hint, or its answers' words, number or order. That includes going back to an earlier wording, and adding or removing a direction mark or a joiner, even where it doesn't show.
 - Moving a question, or changing where an answer leads, isn't rewording. Nor is any other change that doesn't show, such as a stray space, which is dropped when the question is saved. No count restarts until the draft is published.
 - The review before publishing lists a move whenever an answer with the same words leads somewhere else than in the live guide, even if its question is reworded too. It names what those words now lead to, or, if that's new, what they used to lead to. Only reordering answers, or giving one words that the question didn't have, moves nothing.
-- Someone who is partway through when an edition is published is told so, and may finish and save on the one that they began.
+- Any old edition can still be answered and saved. Someone who is partway through when a new one is published is told so.
 
 ### Paths and outcomes
 - An unsaved note follows its writer to whichever result they reach next, for as long as they stay in the guide.
@@ -67,11 +67,11 @@
 - A missing service is shown in whichever of its spellings sorts first, with capitals before small letters.
 
 ### Situations
-- A situation has up to 300 characters. Spaces at its ends are dropped, and one with nothing visible in it is none.
+- A situation has up to 300 characters. Spaces at its ends are dropped, and one with nothing visible in it is none. Correcting its outcome to a right result removes it.
 - Until an adviser edits the Situation field, it shows the situation as it now is, even if a colleague has changed that since the form opened. What they've typed or cleared stays so, until they cancel.
 - Its owner may change their mind about sharing it. Their answer is refused if it has changed since they saw it. Advisers see the answer, and it stands if the owner's account is disabled.
 - The My paths link counts the situations that await an answer, and that screen lists them.
-- A correction to the words or the needed service asks again even after a decline. Another spelling of the same missing service doesn't.
+- A correction to the words or the needed service ends the sharing and asks again, even after a decline. Another spelling of the same missing service doesn't.
 - The ranking's readers see each shared situation, with the service needed, under the blamed wording or the missing service. The editor's form for a question has its live wording's.
 - Situations are always listed in alphabetical order, ignoring case and accents.
 
@@ -81,4 +81,4 @@
 - A trial stays open even if all its situations have left. One that's shared again may be picked for a new trial.
 - The guide's first page invites the employees who have a situation left to try, and they choose which. Each person has one try at each situation in each trial.
 - Taking part goes by the role at the time of the try. So a demoted editor may take part, and an employee's tries stay when they're promoted.
-- Trials are listed newest first. Each shows its figures while it's open too.
+- Trials are listed newest first. Each shows how many of a situation's tries were right, and ranks its copy's questions, while it's open too.

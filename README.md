@@ -1,71 +1,72 @@
 # Where the Questions Misled
 
-A branching guide to the right office service, which learns which of its questions sends people the wrong way. Editors build a tree of questions and publish it. Employees answer their way to a service and save the result. Advisers record which service each person really needed. The app blames each wrong result on the question where the two paths parted, and ranks the questions by how many people they misled.
+This web app guides people to the right office service, and learns which of its questions sends them the wrong way.
 
-An adviser can *set aside* a path that shouldn't count, such as a duplicate, and bring it back later.
+Editors share a draft of a tree of questions, and publish it as a numbered *edition*. An employee answers their way to a service, and saves that *path*. Later an adviser records the *outcome*, which is the service that they really needed. The app blames each wrong result on the question where the two paths parted, and ranks the questions by how many people they misled, so that editors know what to reword. If the guide didn't offer the service at all, editors get it in a list of *missing services*.
 
-An adviser can also write the *situation* that someone came about, which editors read if that person shares it. Under Trials, editors have employees try a copy of the draft on shared situations, to see which of its questions mislead before they publish it.
+An adviser can *set aside* a path that shouldn't count, such as a duplicate. With a wrong or missing result, they can also write the *situation* that the person came about, which editors read if that person shares it. In a *trial*, employees *try* a copy of the draft on shared situations, which shows whether new words mislead before they're published.
 
-    ADMIN_EMAIL=you@example.com ADMIN_PASSWORD=… stet run --watch
+## Try it
+You need Stet, and Node 22.15 or later. Start the server from this folder. It saves in data/, so remove that folder to start again.
 
-Open http://127.0.0.1:8081 and sign in. Under Editor, write a guide or start from the example, and publish it. Under People, invite an adviser, since an admin can't record outcomes. `stet run` prints the mail that it would send. That and the tests need Node 22.15 or later.
+    ADMIN_EMAIL=admin@example.com ADMIN_PASSWORD=a-long-demo-password stet run
 
-NOTES.md has the rules. To check them, run `stet prove` and `stet test --scripts`.
+1. Open http://127.0.0.1:8080, and sign in with that address and password.
+2. Under **Editor**, press **Start from an example**, then **Review and publish**, then **Publish**.
+3. Suppose that you paid for a hotel, and want the money back. Under **Guide**, answer **Money**, and then **Yes** to "Is it about getting paid?". That sends you to Payroll. Press **Save this result**.
+4. An admin can't record outcomes, so you need an adviser. Under **People**, invite Ada at ada@example.com, with the role **adviser**.
+5. The server prints her invitation in the terminal instead of mailing it. Open its link, which has `/reset#` in it, and set the same password. Press **Sign in with it**, and sign in as ada@example.com.
+6. Under **Review**, open the path by pressing **Admin**. Choose **Another service in the guide**, pick **Expenses**, and press **Record outcome**.
+7. Open **Ranking**. "Is it about getting paid?" is first, having misled 100% of 1 person.
 
 ## What's proved, and what's only tested
-The proofs are about the server. Where a row says who may change something, or that it never changes, that's proved of every change that the app can make.
+`stet prove` checks the proofs, which are about the server, and `stet test --scripts` runs the tests. In the next two sections, each paragraph is proved apart from what it calls only tested. NOTES.md has the rules in detail.
 
-| Rule | Proved | Only tested |
-|-|-|-|
-| Each wrong result is blamed on exactly one question | It's the question that both paths reach by the same answers, and leave by different ones. A right result or a missing service is blamed on none | |
-| The figures are right | Every outcome is counted, unless its path is set aside. A wording's count has just the people who read those words and were misled there, each once. The counts of who reached it and who took each wrong turn are as exact, and so are the totals of right, wrong and missing results | The list of missing services with its counts, and each wording's date |
-| Rewording starts a fresh count and keeps the old one | A count starts just when a question is published new or with new words, and all of its earlier counts are still reported. An edit changes no question that it isn't meant to, and a reworded question is still the same question. No edition changes, and no outcome or its path is removed | That an edit saves what was typed, in the place that was chosen, and loses no service. That a change which doesn't show, such as a stray space, is dropped. That a new question doesn't inherit a removed one's counts |
-| Questions are ranked by people misled | Each question that was ever published is listed once, as current or as removed. Higher counts come first, and then higher rates. A rank is one more than the number of questions in that list that misled more people | |
-| Each branch ends at a different service | In a published guide, every answer leads somewhere, no two branches end at the same name, and no question is in two places. Editions are numbered from 1 with no gap. Only editors and admins change the guide | The limit of 200 questions, and that a good draft is accepted |
-| Only advisers record outcomes | Nobody else can, and the service that's saved is the one that the adviser gave. It's in the edition that the person saw, or else is recorded as missing and really wasn't there | That a good outcome is accepted, and one from a stale screen is refused. That the path's page and the lists show the outcome that was saved |
-| Nobody forges or edits a path | A path is accepted just when it leads to a service and its owner has under 200 waiting. Its answers and note are saved as given, never change, and are shown with the edition that the person saw. Its owner can withdraw it until it has an outcome. Saving or withdrawing touches no other path | Counting the paths that are waiting |
-| Only advisers set a path aside or bring it back | Nobody else can, and their refusal tells them nothing of the path. An adviser can set aside any path without a wrong result, and bring any back. Each raises the path's revision number, and is refused if the screen sends an old one. The reason is saved as given, and no path, outcome or situation changes. A wrong result is never set aside, and recording an outcome or withdrawing the path ends the setting aside | That the screen gets the right number, and that recording an outcome raises it too. That the owner is shown the reason. Which tab lists a path, and Review's count |
-| Employees see only their own paths | A path opens for just its owner and the advisers. Anyone else who tries to open or withdraw it learns nothing, not even whether it exists. My paths lists only mine, only advisers can list everyone's, and employees can't read the ranking | That My paths misses none of mine |
-| A situation is only shown to others while its owner shares those words | Only advisers write or remove one. Only its owner shares or declines it, and their answer is about the words that they saw. Changing the words or the needed service asks them again. Every situation in the ranking, in a trial or on offer for one is being shared, in those exact words. Trying to answer for someone else tells nothing of their path | That a shared one is shown, under the right heading and with the right needed service. The count of those that await an answer |
-| Recording an outcome doesn't lose a colleague's situation | An outcome that's recorded with the situation's own words keeps those words. With the same service too, its sharing, its trials and its tries stay as they were | That the form sends those words, as they now are, unless the adviser edited the field or chose a right result |
-| A trial starts with just the situations that were ticked | It has every situation that the screen sent, each of which is being shared, and no other is added to it | That the screen sends, and counts, just the ticked ones that are still shared |
-| Trials and sharing change no real figure | Sharing, declining, starting or closing a trial, and making a try all leave the ranking's counts, ranks and totals as they were | |
-| Each wrong try is blamed on exactly one question | A trial counts each try once, in its own copy of the draft, by the ranking's rules. A situation's score is its right tries out of all its tries. A try is right if it reaches the service that the trial takes to be needed | That this service is the one that the adviser recorded. That every situation still in the trial is listed, and the totals in the list of trials |
-| Employees see just the open trial's copy | Only editors and admins start or close a trial. One is open at a time, and none reopens. Its copy is the draft as it was, is fit to publish, never changes, and is only sent for practice while the trial is open. Nobody is offered their own situation, or one that they've tried. A try is an employee's own, reaches a service and is never edited | The limit of 10 situations, and that a good trial or try is accepted |
-| A situation that stops being shared leaves every trial | Any change to a situation, or its removal, takes it and its tries out of every trial | That sharing it again doesn't bring it back |
-| Only admins manage people | Only an admin can invite someone, withdraw an invitation, give a role, or disable or enable an account | That admins can't disable themselves |
-| A removed admin's invitations are withdrawn | An invitation is recorded as its sender's. Disabling or demoting an admin leaves none on record as theirs, and changes nobody else's | That the links then stop working, and that whoever removed them is told the right addresses |
-| An admin has at most 10,000 invitations open | Sending one never takes them past that, or further past it | That they can still resend their own, and that a refusal mails nothing |
-| Strangers can't join | A code to join is only mailed or accepted for an address that passes the check against JOIN_DOMAINS. The app has no other way to join, apart from an invitation or ADMIN_EMAIL | That the check lets in just the listed domains |
-| Employees and editors get nobody else's address | An opened path has its owner's address for an adviser, and for nobody else. My paths has none | That Review shows and finds the right address |
+### The rules in SPEC.md
+**Each branch ends at a different service.** In a published guide every answer leads somewhere, and no two branches end at the same name. Only editors and admins change the guide, and an edition never changes. The limit of 200 questions, and that a good draft is accepted, are only tested.
 
-These are only tested, whichever rule they belong to:
-- **That no other reply gives a secret away.** The compiler limits which code can look inside a path, but not what that code passes on. So only tests show that:
-  - employees and editors learn nothing else of other people's paths or addresses, or of what's set aside and why;
-  - only advisers learn whose a shared situation is, and nobody learns who made another's try;
-  - employees see no more of the draft, and no try's needed service or verdict.
-- **Which spellings count as the same name or domain,** and that each spelling of an address reaches its account.
-- **The order of lists,** apart from the ranking's order by count and rate.
-- **The page,** with its figures, percentages, lists and drawings, and the review before publishing. All that's proved there is that an adviser's search puts a service that's named in full first.
+**Employees see only their own paths.** A path opens for just its owner and the advisers, and anyone else who tries to open or withdraw it can't even tell whether it exists. My paths lists only mine, only advisers can list everyone's, and employees can't read the ranking. That My paths misses none of mine is only tested.
 
-These rules aren't proved, but are checked on every change, which is refused if it breaks one:
-- Only admins give roles, or set someone else's name.
+**Only advisers record outcomes.** The service that's saved is the one that the adviser gave. It's in the edition that the person saw, or else is recorded as missing and really wasn't there. It's only tested that a good outcome is accepted, that one from a stale screen is refused, and that the screens show it.
+
+**Each wrong result is blamed on exactly one question.** That's the question which both paths reach by the same answers, and leave by different ones. A right result or a missing service is blamed on none.
+
+**Questions are ranked by the people they misled.** Every outcome is counted unless its path is set aside. A wording's count has just the people who read those words and were misled there, each once, and its rate, its wrong turns and the totals are as exact. Every question that was ever published is listed once, as current or removed, in the order of those counts. The list of missing services and each wording's date are only tested.
+
+**Rewording starts a fresh count and keeps the old one.** A count starts just when a question is published new or with new words, and its earlier counts are still reported. An edit changes no question that it isn't meant to. It's only tested that an edit saves what was typed and loses no service, that a stray space is dropped, and that a new question doesn't inherit a removed one's counts.
+
+### The other rules
+**A path is saved as it was given.** It's accepted just when it leads to a service and its owner has under 200 waiting, and it never changes. Its owner can withdraw it until it has an outcome. Counting the waiting paths is only tested.
+
+**Only advisers set a path aside or bring it back.** They can set aside any path but a wrong result, and doing so changes no path, outcome or situation. It's only tested that a stale screen is refused, and that the lists show what's set aside.
+
+**A situation is its owner's to share.** Only advisers write one, and changing its words or the needed service asks the owner again. Every situation in the ranking or in a trial is being shared, in those exact words. Recording an outcome with the same words keeps them, and with the same service it keeps the sharing and the tries too. It's only tested that the form sends those words, and that a shared situation is shown in the right place.
+
+**Trials and sharing change no real figure.** Only editors and admins start or close a trial. One is open at a time, and none reopens. Its copy is the draft as it was, is fit to publish and never changes. It gets just the situations that were sent, and one that changes leaves every trial, with its tries. It's only tested that the screen sends the ticked situations, that a trial takes 1 to 10, and that sharing one again doesn't bring it back.
+
+**Each wrong try is blamed by the ranking's rules.** A try is an employee's own, reaches a service and is never edited. Nobody is offered their own situation, one that they've tried, or a closed trial's copy. That a try is judged against the service which the adviser recorded is only tested.
+
+**Only admins invite people, give roles and disable accounts.** An invitation never takes an admin past 10,000 open ones, and disabling or demoting them leaves none on record as theirs. Without an invitation or ADMIN_EMAIL, an address has to pass the check against JOIN_DOMAINS. It's only tested that this lets in just the listed domains, that withdrawn links stop working, and that admins can't disable themselves.
+
+### Checked on every change
+These rules aren't proved, but the server refuses any change that breaks one.
+- Only admins set someone else's name.
 - No new account has the same address as another, under any spelling of its domain.
 - No path is saved, and no invitation is sent, past its limit. Bringing a path back may take its owner past 200.
 - An invitation stays on record until it's accepted or withdrawn, and its sender is an admin who isn't disabled.
-- A situation goes with its owner's wrong or missing result.
-- A situation only joins a trial as that starts, and stays, with its tries, for as long as it's shared. Nobody tries their own.
+- A situation goes with its owner's wrong or missing result. It only joins a trial as that starts, and stays, with its tries, for as long as it's shared. Nobody tries their own.
 
-The proofs stop at these points:
-- They trust Stet's store and its accounts, and that sign-in found the right person.
-- They don't rule out a call that crashes, and say nothing of how long a reply takes.
-- They cover the changes that this build makes. In data that another build saved, the server only checks, as it starts, that the editions are numbered with no gap and that none repeats a question.
+### Only tested
+- Only tests show that no other reply gives a secret away, such as someone's address, who owns a shared situation or which service a try needed. The compiler limits which code can look inside a path, but not what that code passes on.
+- Only tests show which spellings count as the same name or domain, and that each spelling of an address reaches its account.
+- The order of every list is only tested, apart from the ranking's order by count and rate.
+- The page is only tested, including its figures and the review before publishing. The one thing proved there is that an adviser's search puts a service that's named in full first.
 
-src/counting.tests plays random offices against the real server, and compares Review, the ranking, its situations and the trials with a plain model. src/access.tests plays scenes twice, with different secrets, and compares what outsiders are sent. Other tests cover races, stale screens, lost replies, crashes and the largest guide.
+The proofs trust Stet's store and its accounts, and that sign-in found the right person. They don't rule out a call that crashes or is slow. They cover the changes that this build makes, so in another build's data the server only checks, as it starts, that the editions have no gap and that none repeats a question.
 
 ## Whom you have to trust
 - An admin can make any other account an adviser, including a second one of their own, and so read everyone's paths. They can also demote or disable other admins. Their open invitations are withdrawn when they're disabled or demoted. But invitations from before the app saved who sent them belong to nobody, and stay, so withdraw those under People.
-- An editor may guess who is behind a small count, above all by watching when it changes. In an office of any size, they can make sure by sending one person a link to an edition that nobody else has used. The form that saves a result warns of small counts.
+- Every count is shown, so an editor may guess who is behind a small one, above all by watching when it changes. In an office of any size, they can make sure by sending one person a link to an old edition that nobody else has used. The form that saves a result warns of small counts.
 - No reply to an editor says that a path was set aside. But if it had an outcome, one who watches the totals fall can guess that some path was, and so can one who finds its shared situation under Trials and not in the ranking, or finds more situations under a missing service than its count explains.
 - A wrong result can't be set aside, so one that an adviser invented to clear a path counts until it's corrected. An adviser who corrects it to a right result can then set it aside, which takes it out of an old wording's count too.
 - A situation's words may point to its owner, who is told so before they share it. Nothing checks that an adviser named nobody. Colleagues who compare screens can see who wasn't offered a situation, and an editor who watches a trial's counts may guess who has just made a try.
@@ -80,14 +81,15 @@ src/counting.tests plays random offices against the real server, and compares Re
 - Deep in the editor's tree, a long answer can hide where it leads. Selecting its row shows that.
 
 ## Reading the code
-Start with share/tree.stet and share/blame.stet. On the server, src/state.stet has the data and its rules, src/access.stet says who may see what, src/tally.stet counts one edition, and src/counting.stet says what makes the counts right. No count is saved: each is worked out from the editions and the outcomes, or from a trial's copy and its tries. src/outcomes.stet has recording and setting aside. src/situations.stet has writing and sharing, and src/shared_situations.stet lists what's shared. src/addresses.stet finds an address's account, however its domain is spelled. A trial is run in src/trials.stet, and taken in src/practice.stet. The page starts in site/src/app.stet. After changing a saved type, run `stet accept`.
+The server is in src/, the page is in site/, and what both use is in share/. Read it in this order.
+1. share/tree.stet defines the guide, and share/blame.stet finds the question to blame.
+2. src/state.stet has what's saved, and src/state/rules.stet has the rules that every change has to pass. The rest of src/state/ has lookups, and the proofs about editions.
+3. src/access.stet says who may see what, and the claims in src/main.stet limit which code may look inside a private row.
+4. src/routes.stet lists the modules that the page calls. src/drafting.stet edits the guide, and src/paths.stet saves paths. src/outcomes/ has Review, recording and setting aside. src/situations.stet has writing and sharing. A trial is run in src/trials.stet, and taken in src/practice.stet. src/people.stet and src/account.stet have the accounts.
+5. No count is saved, so each is worked out when it's read. src/tally.stet counts one edition, src/counting.stet says what makes the counts right, and src/ranking.stet puts them in order.
+6. The page starts in site/src/app.stet.
 
-The page uses Stet's look, data_table, tree_view, sortable, diff_view, icons, dialog, toasts, tabs, menus and combobox. It leaves out these parts that might have fitted:
-- **zoomable,** for the map, which scrolls so that its words stay readable.
-- **panes,** for the editor, whose two halves have to stack on a phone.
-- **data_table,** for the rankings and the situations under them, which are lists with one meaningful order.
-- **combobox's MultiSelect,** for picking a trial's situations, which are too long for chips. A table with checkboxes shows them whole.
-- **toasts,** for the withdrawn invitations, since a long one covers the form that invites people again.
+Each .tests file is beside the code that it tests. Most of their tests are *scenes*, which run the real server and page, and the steps that they share are in src/scenes/. src/counting.tests compares random offices with a plain model, and src/access.tests plays scenes twice, with different secrets, to compare what outsiders are sent. The scripts in test/ run the built server on the largest inputs, and on an earlier build's data.
 
 ## Putting it online
 Stet's pages are experimental, and `stet doc KNOWN.pages` lists their known bugs.
