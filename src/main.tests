@@ -1,6 +1,7 @@
 // Scenes run the real main on a simulated network, disk and clock.
 import server/scenarios { anonymous }
-import ./account  // so that stet eval has it
+import ./account
+import ./scenes/accounts { joined }  // so that stet eval has it
 
 // Every scene's server starts with these, unless the scene restarts it with others.
 pub fn scene_settings() -> List<Text> {
