@@ -64,6 +64,13 @@ fn hold_trial(editor: TestClient, adviser: TestClient, employee: TestClient) {
   make_try(employee, "A desk", "Facilities")
 }
 
+// Nor does it always find the revision that brings a path back.
+fn bring_one_back(adviser: TestClient, employee: TestClient) {
+  id = save_path(employee, "Facilities")
+  put_aside(adviser, id)
+  put_back(adviser, id)
+}
+
 // The next tests each play a scene twice, changing only a secret, and fail if any route then sends
 // an outsider something different.
 test "no other employee can tell where Ann was sent, or what she needed" with scenarios {
@@ -91,6 +98,7 @@ test "editors and admins can't tell who was misled, or what they wrote" with sce
       () => advise_and_read(ada, save_path(ann, "Payroll", "I'm in debt"), "Expenses"),
       () => advise_and_read(ada, save_path(bo, "Payroll", "I'm leaving"), "Expenses"),
     )
+    bring_one_back(ada, ann)
     hold_trial(ed, ada, joined("cy"))
     reshape_guide(ed)
   })
@@ -219,6 +227,7 @@ test "only an admin can tell the address of someone who has saved no path" with 
       () => admin.post_call(Server.people.invite("Ann", "amy@example.com", :employee)),
     )
     advise(ada, save_path(bo, "Payroll"), :offered("Expenses"))
+    bring_one_back(ada, bo)
     hold_trial(ed, ada, bo)
     reshape_guide(ed)
   })
@@ -237,6 +246,7 @@ test "advisers can tell the address of a path's owner, and employees and editors
       () => advise_and_read(ada, save_path(two, "Payroll"), "Expenses"),
     )
     advise(ada, save_path(bo, "Payroll"), :offered("Expenses"))
+    bring_one_back(ada, bo)
     hold_trial(ed, ada, bo)
     reshape_guide(ed)
   })
